@@ -1,0 +1,123 @@
+// Finds where a nested quotation begins and ends. Where the marks leave room for doubt, the longer
+// reading wins, since leaving a word alone is safer than rewriting someone else's.
+import unicode
+
+// A clerk's note in square brackets, such as [inaudible], is treated as a quotation too.
+type Family = double | single | angled | bracket
+
+// These follow an apostrophe that stands for missing letters, as in 'til.
+const clipped_words = ["em", "til", "till", "cause", "cos", "bout", "n", "tis", "twas"]
+
+fn family_of(mark: Char) -> Family? {
+  match mark {
+    '"' | '“' | '”' | '„' => :double
+    '\'' | '‘' | '’' => :single
+    '«' | '»' => :angled
+    '[' | ']' => :bracket
+    else => none
+  }
+}
+
+pub fn is_letter_or_digit(chars: [Char], at: Int) -> Bool {
+  chars.get(at) is some(char) and unicode.is_word_char(char)
+}
+
+pub fn is_blank(chars: [Char], at: Int) -> Bool {
+  char = chars.get(at) else return true
+  char.is_space() or char is '\u{a0}' | '\u{2000}'..='\u{200b}' | '\u{202f}' | '\u{feff}'
+}
+
+fn is_clipped_word(chars: [Char], start: Int) -> Bool {
+  var word = "", at = start
+  while is_letter_or_digit(chars, at) {
+    word.push_char(chars[at])
+    at += 1
+  }
+
+  is_decade = word.size == 3 and word[0].is_digit() and word.ends_with("0s")
+  is_decade or clipped_words.has(word)
+}
+
+fn opens(chars: [Char], at: Int) -> Bool {
+  starts_word = not is_letter_or_digit(chars, at - 1) and not is_blank(chars, at + 1)
+  follows_stop = chars.get(at - 1) is some('.' | '!' | '?' | ',' | '-' | '—' | '…' | ')')
+  is_placed = starts_word and (not follows_stop or is_letter_or_digit(chars, at + 1))
+  match chars[at] {
+    '“' | '„' | '«' | '[' => true
+    '"' => is_placed
+    '\'' | '‘' => is_placed and not is_clipped_word(chars, at + 1)
+    else => false
+  }
+}
+
+fn closes(chars: [Char], at: Int) -> Bool {
+  match chars[at] {
+    '”' | '»' | ']' | '"' => true
+    '\'' | '’' => not is_blank(chars, at - 1) and not is_letter_or_digit(chars, at + 1)
+    else => false
+  }
+}
+
+// The marks in "a 6" pipe" and 'the drivers' rota' only look like the end of a quotation.
+fn may_belong_to_word(chars: [Char], at: Int) -> Bool {
+  before = chars.get(at - 1) else return false
+  match chars[at] {
+    '"' | '”' => before.is_digit()
+    '\'' | '’' => before is 's' | 'n' or before.is_digit()
+    else => false
+  }
+}
+
+pub fn is_paragraph_break(chars: [Char], at: Int) -> Bool {
+  if chars[at] != '\n' { return false }
+  var next = at + 1
+  while next < chars.size and chars[next] != '\n' and is_blank(chars, next) { next += 1 }
+  chars.get(next) == '\n'
+}
+
+fn paragraph_end(chars: [Char], start: Int) -> Int {
+  var end = start + 1
+  while end < chars.size and not is_paragraph_break(chars, end) { end += 1 }
+  while end > start + 1 and is_blank(chars, end - 1) { end -= 1 }
+  end
+}
+
+// Returns the position just after the mark that closes the quotation which opens at `start`.
+fn closing_end(chars: [Char], start: Int, family: Family) -> Int? {
+  var depth = 1
+  var likely_end: Int? = none
+  for at in start + 1..chars.size {
+    if likely_end is not none and is_paragraph_break(chars, at) { break }
+    if family_of(chars[at]) != family { continue }
+    if opens(chars, at) {
+      if likely_end is not none { break }
+      depth += 1
+    } else if closes(chars, at) {
+      if depth > 1 {
+        depth -= 1
+      } else if may_belong_to_word(chars, at) {
+        likely_end = at + 1
+      } else {
+        return at + 1
+      }
+    }
+  }
+
+  likely_end
+}
+
+pub data Extent { end: Int, is_closed: Bool }
+
+// Measures the quotation that opens at `start`, if one does. One that's never closed runs to the
+// end of its paragraph.
+pub fn quotation_at(chars: [Char], start: Int) -> Extent? {
+  family = try family_of(chars[start])
+
+  // A straight double mark with space on both sides can't be an inch mark or an apostrophe.
+  stands_alone = chars[start] == '"' and is_blank(chars, start - 1)
+  if not opens(chars, start) and not stands_alone { return none }
+  match closing_end(chars, start, family) {
+    some(end) => Extent { end, is_closed: true }
+    none => Extent { end: paragraph_end(chars, start), is_closed: false }
+  }
+}

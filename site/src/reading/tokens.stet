@@ -1,0 +1,59 @@
+// Cuts text into words, punctuation marks and quotations. A whole quotation is one token, so no
+// later step can reach the words inside it.
+import unicode
+import ./quotations { is_blank, is_letter_or_digit, quotation_at }
+
+pub type Shape = word | mark | quotation(is_closed: Bool)
+
+// `gap` is the white space that comes before the token.
+pub data Token { gap: Text, text: Text, shape: Shape }
+
+fn is_digit(chars: [Char], at: Int) -> Bool { chars.get(at) is some(char) and char.is_digit() }
+
+// Whether the mark at `at` is inside a word, as in "didn't", "1,200", "9:15" and "a.m".
+fn joins(chars: [Char], at: Int) -> Bool {
+  if not is_letter_or_digit(chars, at + 1) { return false }
+  is_inside_number = is_digit(chars, at - 1) and is_digit(chars, at + 1)
+  match chars[at] {
+    '\'' | '’' | '-' | '@' | '&' => true
+    ',' | ':' | '/' => is_inside_number
+    '.' => is_inside_number or unicode.is_lower(chars[at + 1]) or chars.get(at + 2) == '.'
+    else => false
+  }
+}
+
+// A number keeps its sign, as in "£40" and "-3".
+fn starts_word(chars: [Char], at: Int) -> Bool {
+  is_sign = chars[at] is '£' | '$' | '€' | '-' | '−' and is_digit(chars, at + 1)
+  is_sign or is_letter_or_digit(chars, at)
+}
+
+fn word_end(chars: [Char], start: Int) -> Int {
+  var end = start + 1
+  while end < chars.size and (is_letter_or_digit(chars, end) or joins(chars, end)) { end += 1 }
+  if chars.get(end) == '%' { end + 1 } else { end }
+}
+
+fn measure(chars: [Char], start: Int) -> (Int, Shape) {
+  if quotation_at(chars, start) is some(found) { return (found.end, :quotation(found.is_closed)) }
+  if starts_word(chars, start) { (word_end(chars, start), :word) } else { (start + 1, :mark) }
+}
+
+fn text_of(chars: [Char]) -> Text {
+  var text = ""
+  for char in chars { text.push_char(char) }
+  text
+}
+
+pub fn tokens_of(text: Str) -> List<Token> {
+  chars = text.char_list()
+  var tokens = List<Token>(), done = 0
+  loop {
+    var start = done
+    while start < chars.size and is_blank(chars, start) { start += 1 }
+    if start == chars.size { return tokens }
+    (end, shape) = measure(chars, start)
+    tokens.push(Token { gap: text_of(chars[done..start]), text: text_of(chars[start..end]), shape })
+    done = end
+  }
+}

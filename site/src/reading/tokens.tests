@@ -1,0 +1,53 @@
+fn texts(text: Str) -> List<Text> { tokens_of(text).map(token => token.text) }
+
+fn quoted(text: Str) -> List<Text> {
+  tokens_of(text).filter(token => token.shape is :quotation(_)).map(token => token.text)
+}
+
+test "a number stays in one piece" {
+  expect texts("£1,200.50, -3, 9:15, 40%.")
+    == ["£1,200.50", ",", "-3", ",", "9:15", ",", "40%", "."]
+}
+
+test "a word keeps its apostrophe and its hyphens" {
+  expect texts("O’Neill didn't re-check") == ["O’Neill", "didn't", "re-check"]
+}
+
+test "a quotation is one token, whichever marks it has" {
+  marks = each(("\"", "\""), ("“", "”"), ("'", "'"), ("‘", "’"), ("«", "»"), ("[", "]"))
+  quotation = "{marks.0}I can't. We won't go tomorrow.{marks.1}"
+  expect texts("He said {quotation} to me") == ["He", "said", quotation, "to", "me"]
+}
+
+test "a quotation may hold another" {
+  expect quoted(`He said "she told me "I will" today" twice`) == [`"she told me "I will" today"`]
+  expect quoted("He said “I heard ‘we are late’ today” twice") == ["“I heard ‘we are late’ today”"]
+}
+
+test "two quotations are kept apart" {
+  expect quoted(`I said "yes" and he said "no".`) == [`"yes"`, `"no"`]
+  expect quoted("I said 'yes' and he said 'no'.") == ["'yes'", "'no'"]
+}
+
+test "an apostrophe or an inch mark opens nothing" {
+  expect quoted(`The drivers' 6" pipe lasted 'til the '90s.`).is_empty()
+}
+
+test "an apostrophe or an inch mark doesn't end a quotation early" {
+  expect quoted("He said 'the drivers' rota is mine' to me") == ["'the drivers' rota is mine'"]
+  expect quoted(`He said "the 6" pipe is mine" to me`) == [`"the 6" pipe is mine"`]
+}
+
+test "a quotation that's never closed runs to the end of its paragraph" {
+  expect texts("He said \"I will go. I am late.\n\nI left")
+    == ["He", "said", "\"I will go. I am late.", "I", "left"]
+}
+
+test "a quotation that's closed may span paragraphs" {
+  expect quoted("It said “I am late.\n\nI am sorry.” I left") == ["“I am late.\n\nI am sorry.”"]
+}
+
+test "any text can be put back together from its tokens" (text: Text) {
+  joined = tokens_of(text).map(token => token.gap + token.text).join("")
+  expect text.strip_prefix(joined) is some(rest) and tokens_of(rest).is_empty()
+}
