@@ -1,0 +1,84 @@
+// Divides pasted testimony into sentences.
+import unicode
+import ./tokens { Token, tokens_of }
+
+pub data Passage { text: Text, starts_paragraph: Bool }
+
+// A full stop after one of these never ends a sentence.
+const titles = [
+  "mr", "mrs", "ms", "mx", "dr", "prof", "cllr", "sgt", "insp", "supt", "capt", "rev", "hon", "st",
+  "e.g", "i.e", "v", "vs", "cf",
+]
+
+// Nor does one after these, if a number comes next.
+const before_numbers = [
+  "no", "nos", "p", "pp", "para", "s", "vol", "fig", "approx", "jan", "feb", "mar", "apr", "jun",
+  "jul", "aug", "sep", "sept", "oct", "nov", "dec",
+]
+
+pub fn is_stop(text: Str) -> Bool { text is "." | "?" | "!" | "…" }
+
+pub fn starts_with_capital(text: Str) -> Bool {
+  text.char_list().first() is some(first) and unicode.is_upper(first)
+}
+
+// Whether a quotation brings its own full stop, as "Stop." does.
+pub fn ends_with_stop(quotation: Str) -> Bool {
+  last = quotation.char_list().last_where(char => char is not '"' | '\'' | '”' | '’' | '»' | ' ')
+  last is some('.' | '?' | '!' | '…')
+}
+
+fn is_abbreviation(word: Str, next: Str) -> Bool {
+  is_initial = word.size == 1 and word != "I" and starts_with_capital(word)
+  lower = word.lower_ascii()
+  is_initial or titles.has(lower) or (before_numbers.has(lower) and next[0].is_digit())
+}
+
+fn ends_sentence(tokens: [Token], at: Int) -> Bool {
+  token = tokens[at]
+  next = tokens.get(at + 1) else return true
+  if next.gap.count("\n") > 1 { return true }
+  if next.shape == :mark and (next.gap.is_empty() or next.text != "(") { return false }
+  if unicode.is_lower(next.text.char_list()[0]) { return false }
+  before = if at > 0 { tokens[at - 1].text } else { "" }
+  match token.shape {
+    :word => false
+    :quotation(_) => ends_with_stop(token.text)
+    :mark if token.text == "." => not is_abbreviation(before, next.text)
+    :mark => is_stop(token.text) or (token.text == ")" and is_stop(before))
+  }
+}
+
+// Quotation marks round the whole of the testimony are the witness's own, and nest nothing.
+fn without_outer_marks(testimony: Str) -> List<Token> {
+  tokens = tokens_of(testimony)
+  if tokens is [only] and only.shape == :quotation(true) and not only.text.starts_with("[") {
+    var inside = only.text[..]
+    _ = inside.next_char()
+    _ = inside.next_back()
+    return tokens_of(inside)
+  }
+
+  tokens
+}
+
+// A line break in the middle of a sentence is only a wrapped line, and one between sentences starts
+// a paragraph.
+pub fn sentences_of(testimony: Str) -> List<Passage> {
+  tokens = without_outer_marks(testimony)
+  var passages = List<Passage>(), text = "", starts_paragraph = true
+  for at, token in tokens {
+    if text.is_empty() {
+      starts_paragraph = at == 0 or token.gap.has('\n')
+    } else if not token.gap.is_empty() {
+      text.add(" ")
+    }
+
+    text.add(token.text)
+    if ends_sentence(tokens, at) {
+      passages.push(Passage { text: replace(edit text, ""), starts_paragraph })
+    }
+  }
+
+  passages
+}

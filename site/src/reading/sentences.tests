@@ -1,0 +1,40 @@
+fn split(testimony: Str) -> List<Text> { sentences_of(testimony).map(passage => passage.text) }
+
+test "a sentence ends at a full stop, a question mark or an exclamation mark" {
+  expect split("I left. Did you? No!  It rained") == ["I left.", "Did you?", "No!", "It rained"]
+  expect split(" \n ").is_empty()
+}
+
+test "an abbreviation doesn't end a sentence" {
+  sentence = "Dr. J. Rao checked pump No. 4 at 9 a.m. on 3 Jan. 2026, e.g. Bay 2."
+  expect split(sentence) == [sentence]
+  expect split("I said no. He left at 9 p.m. So did I. It rained.")
+    == ["I said no.", "He left at 9 p.m.", "So did I.", "It rained."]
+}
+
+test "a stop inside a quotation only ends a sentence if the quotation does" {
+  expect split(`He said "Stop. I mean it." I stopped. "Why?" he asked.`)
+    == [`He said "Stop. I mean it."`, "I stopped.", `"Why?" he asked.`]
+}
+
+test "several stops and a closing bracket stay with their sentence" {
+  expect split("Really?! (It was late.) I left...") == ["Really?!", "(It was late.)", "I left..."]
+}
+
+test "a wrapped line is joined, and a break between sentences starts a paragraph" {
+  passages = sentences_of("I wrote to\nyou. I left.\nIt rained\n\nWe waited.")
+  expect passages.map(it => it.text) == ["I wrote to you.", "I left.", "It rained", "We waited."]
+  expect passages.map(it => it.starts_paragraph) == [true, false, true, true]
+}
+
+test "quotation marks round the whole testimony are taken off" {
+  expect split(`"I wrote. He said 'go'."`) == ["I wrote.", "He said 'go'."]
+  expect split("[inaudible]") == ["[inaudible]"]
+}
+
+test "no token is lost, and each sentence reads alone as it did in place" (picks: List<u8>) {
+  parts = ["I", " went", " Dr", ".", "?", " \"", "\"", " '", "s'", " 6", " “", "”", "\n\n", " No"]
+  testimony = "So" + picks.map(pick => parts[Int(pick) % parts.size]).join("")
+  expect split(testimony).flat_map(sentence => tokens_of(sentence)).map(token => token.text)
+    == tokens_of(testimony).map(token => token.text)
+}
