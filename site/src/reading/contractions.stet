@@ -1,0 +1,62 @@
+// Takes contractions apart, so that the "not" in "didn't" is a word that can be kept.
+import ./kinds { word_set }
+
+// `spoken` is a part of the contraction, and `text` is that part in full.
+pub data Part { spoken: Text, text: Text }
+
+// What "'s" and "'d" stand for depends on the verb after them, so that's settled with the tense.
+const endings = [
+  ("n't", "not"), ("'m", "am"), ("'re", "are"), ("'ve", "have"), ("'ll", "will"), ("'d", "'d"),
+  ("'s", "'s"),
+]
+
+const never_owners = word_set("he she it that there here what who where when why how")
+const never_owned = word_set("been got not never a an the my our your going")
+
+// People leave the apostrophe out of these, and no other word is spelled the same.
+const unmarked_negatives = word_set("""
+  dont doesnt didnt isnt arent wasnt werent hasnt havent hadnt couldnt wouldnt shouldnt
+  """)
+
+table stem_before_not(stem: Str) -> Str? {
+  "ca"  => "can"
+  "wo"  => "will"
+  "sha" => "shall"
+  "ai"  => "'s"
+  else  => none
+}
+
+pub fn term_of(word: Str) -> Text { word.replace("’", "'").lower_ascii() }
+
+fn cut_off(word: Str, char_count: Int) -> (Str, Str) {
+  stem = word.first_chars(word.char_count() - char_count)
+  (stem, word[stem.size..])
+}
+
+fn with_ending(word: Str, char_count: Int, text: Str) -> List<Part> {
+  (stem, ending) = cut_off(word, char_count)
+  stem_text = if text == "not" { stem_before_not(term_of(stem)) else stem } else { stem }
+  [Part { spoken: stem, text: stem_text }, Part { spoken: ending, text }]
+}
+
+// The next word tells "the pump's been mended" from "the pump's seal".
+fn halves_of(word: Str, next: Str) -> List<Part>? {
+  term = term_of(word)
+  if term == "cannot" { return with_ending(word, 3, "not") }
+  if term == "let's" { return with_ending(word, 2, "us") }
+  if unmarked_negatives.has(term) { return with_ending(word, 2, "not") }
+  for (ending, text) in endings {
+    stem = term.strip_suffix(ending) else continue
+    is_owner = ending == "'s" and not never_owners.has(stem) and not never_owned.has(term_of(next))
+    if not stem.is_empty() and not is_owner { return with_ending(word, ending.size, text) }
+  }
+
+  none
+}
+
+pub fn parts_of(word: Str, next: Str) -> List<Part> {
+  [stem, ending] = halves_of(word, next) else return [Part { spoken: word, text: word }]
+
+  // A stem may be a contraction itself, as in "shouldn't've".
+  (halves_of(stem.spoken, ending.text) else [stem]) + [ending]
+}
