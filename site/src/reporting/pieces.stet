@@ -1,0 +1,83 @@
+// Carries out a draft. All converted wording is made here, so whatever a rule proposes, the claims
+// in this file hold.
+import ../reading/kinds { Kind }
+import ../reading/words { Word }
+import ./draft { Change, Choice, Draft }
+
+// Names a word of the sentence as spoken, or the place just before it.
+pub data Slot { at: Int, is_insertion: Bool }
+
+pub data Piece {
+  key slot: Slot,
+  spoken: Text,
+  // A word that the minutes leave out has no text.
+  text: Text,
+  kind: Kind,
+  is_spaced: Bool,
+  change: Change? = none,
+  choice: Choice? = none,
+}
+
+pub fn Piece.is_open(self) -> Bool { @choice is some(choice) and choice.answer is none }
+
+// The negatives, numbers, hedges and quotations that were spoken, in order.
+pub spec fn protected_words(words: [Word]) -> [Text] {
+  words.filter(word => word.kind.is_protected).map(word => word.text)
+}
+
+// Those that are written.
+pub spec fn protected_pieces(pieces: [Piece]) -> [Text] {
+  pieces.filter(piece => piece.kind.is_protected).map(piece => piece.text)
+}
+
+fn inserted_before(word: Word, change: Change) -> Piece {
+  Piece {
+    slot: Slot { at: word.at, is_insertion: true },
+    spoken: "",
+    text: change.text,
+    kind: :plain,
+    is_spaced: word.is_spaced or word.kind == :mark,
+    change,
+  }
+}
+
+fn piece_for(word: Word, draft: Draft, at: Int) -> Piece {
+  follows_insertion = draft.insertions.has(at) and word.kind != :mark
+  as_spoken = Piece {
+    slot: Slot { at: word.at, is_insertion: false },
+    spoken: word.spoken,
+    text: word.text,
+    kind: word.kind,
+    is_spaced: word.is_spaced or follows_insertion,
+  }
+
+  if word.is_protected() { return as_spoken }
+  change = draft.replacements.get(at) else return as_spoken
+  Piece { ..as_spoken, text: change.text, change, choice: draft.choices.get(at) }
+}
+
+pub fn pieces_of(words: [Word], draft: Draft) -> List<Piece> {
+  claim protected_pieces(result) == protected_words(words)
+
+  var pieces = List<Piece>()
+  for at, word in words {
+    invariant protected_pieces(pieces) == protected_words(words[..at])
+
+    if draft.insertions.get(at) is some(change) { pieces.push(inserted_before(word, change)) }
+    pieces.push(piece_for(word, draft, at))
+  }
+
+  pieces
+}
+
+pub fn text_of(pieces: [Piece]) -> Text {
+  claim every piece in pieces { result.contains(piece.text) }
+
+  var text = ""
+  for piece in pieces {
+    if piece.is_spaced and not piece.text.is_empty() and not text.is_empty() { text.add(" ") }
+    text.add(piece.text)
+  }
+
+  text
+}
