@@ -1,0 +1,77 @@
+// A verb group is a run such as "would probably not have been told". Only its first verb has a
+// tense.
+import ../reading/words { Word, term_at }
+import ./verbs
+import ./vocabulary { after, class_at, is_be, is_do, is_have, is_modal }
+
+// What a group's last verb is, which a verb that's joined to it by "and" may share.
+pub type Ending = finite | linking | infinitive | perfect | passive
+
+pub data Group { last: Int, ending: Ending }
+
+// Whether the auxiliary at `at` comes before its subject, as in "nor did I see it".
+pub fn is_inverted(words: [Word], at: Int) -> Bool {
+  leads = term_at(words, at - 1) is "nor" | "neither" | "so"
+    or (class_at(words, at - 1) is :edge | :adverb and at <= 1)
+  subject = after(words, at)
+  leads and (class_at(words, subject) == :subject or term_at(words, subject) is "you" | "it")
+}
+
+// The position of the word that the auxiliary at `at` would govern.
+pub fn governed(words: [Word], at: Int) -> Int {
+  next = after(words, at)
+  if is_inverted(words, at) { after(words, next) } else { next }
+}
+
+pub fn is_infinitive(words: [Word], at: Int) -> Bool {
+  term = term_at(words, at)
+  term == "be" or verbs.is_base(term)
+}
+
+// Whether "do" at `at` only helps another verb, as in "did not see", and isn't the verb itself.
+pub fn is_helping_do(words: [Word], at: Int) -> Bool {
+  verb = governed(words, at)
+  is_negated = any between in at + 1..verb { term_at(words, between) == "not" }
+  needs_verb = is_negated or is_inverted(words, at)
+  is_infinitive(words, verb) or (needs_verb and class_at(words, verb) is :open | :adjective)
+}
+
+pub fn is_participle(words: [Word], at: Int) -> Bool {
+  term = term_at(words, at)
+  term == "been" or verbs.is_participle(term)
+}
+
+fn link_from(words: [Word], at: Int) -> Ending? {
+  term = term_at(words, at)
+  next = governed(words, at)
+  if is_participle(words, next) {
+    if is_have(term) or term is "'s" | "'d" { return :perfect }
+    if is_be(term) or term is "get" | "gets" | "got" { return :passive }
+  }
+
+  if is_modal(term) or term == "'d" {
+    return if class_at(words, next) == :open or is_infinitive(words, next) {
+      :infinitive
+    } else {
+      none
+    }
+  }
+
+  if is_do(term) and is_helping_do(words, at) { return :infinitive }
+  if term == "to" and is_infinitive(words, next) { :infinitive } else { none }
+}
+
+// Follows the group that begins at `first`, with a finite verb or with "to".
+pub fn group_from(words: [Word], first: Int) -> Group {
+  term = term_at(words, first)
+  var group = Group {
+    last: first,
+    ending: if is_be(term) or term == "'s" { :linking } else { :finite },
+  }
+
+  while link_from(words, group.last) is some(ending) {
+    group = Group { last: governed(words, group.last), ending }
+  }
+
+  group
+}

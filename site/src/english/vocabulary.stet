@@ -1,0 +1,125 @@
+// The small words that show how a sentence is built.
+import ../reading/kinds { word_set }
+import ../reading/words { Word, term_at }
+import ./verbs
+
+pub type Class =
+  | subject      // "I", "they"
+  | pronoun      // "you", "it", "nobody", which may be a subject or an object
+  | object       // "me", "them"
+  | determiner   // "the", "my", "Smith's"
+  | pointer      // "this", "some", which stand before a noun or alone
+  | relative     // "who", "that"
+  | conjunction  // "because", which always opens a clause
+  | link         // "before", which may open one
+  | joiner       // "and", and punctuation
+  | preposition
+  | adverb
+  | adjective
+  | auxiliary
+  | name  // It may be a quotation too.
+  | number
+  | open  // Any other word, most often a noun or a verb.
+  | edge  // Before the first word, or after the last.
+
+table listed_words(class: Class) -> Str {
+  :subject     => "i we he she they"
+  :pronoun     => """
+    you it there one nobody no-one nothing none somebody someone something anybody anyone anything
+    everybody everyone everything
+    """
+  :object      => "me us him them"
+  :determiner  => "a an the my our your his her its their every no whose"
+  :pointer     => "this these those some any each another either neither many most much few several"
+  :relative    => "who whom which that what whoever whatever"
+  :conjunction => """
+    because although though while whilst whereas if unless when whenever where wherever whether why
+    how
+    """
+  :link        => "before after since until till as once than"
+  :joiner      => "and but or nor so yet"
+  :preposition => """
+    about above across against along among around at behind below beside between beyond by despite
+    down during except for from in inside into near of off on onto out outside over per through
+    throughout to towards under up upon via with within without
+    """
+  :adverb      => """
+    not never always often also just still already ever even then now soon later again all both too
+    sometimes perhaps maybe almost seldom quite rather very therefore however indeed first somehow
+    myself ourselves yourself himself herself itself themselves yesterday today tomorrow tonight here
+    """
+  :adjective   => """
+    new old main recent other such own last next same good bad big small large high low long short
+    serious regular further full early late daily weekly monthly sure able aware true ready safe
+    right wrong clear responsible present happy sorry possible necessary unsafe adequate correct
+    """
+  :auxiliary   => """
+    am is are was were be been being has have had do does did will shall can may must could would
+    should might ought 's 'd
+    """
+  else         => ""
+}
+
+fn index_classes() -> Map<Text, Class> {
+  var index = Map<Text, Class>()
+  for class in Class.all {
+    for term in listed_words(class).words() { index[term] = class }
+  }
+
+  index
+}
+
+const classes = index_classes()
+const nouns_in_ly = word_set("family assembly ally anomaly monopoly july italy elderly friendly")
+const plurals = word_set("people staff men women children police crew others data media")
+const singulars = word_set("gas news lens series canvas")
+
+pub fn class_at(words: [Word], at: Int) -> Class {
+  word = words.get(at) else return :edge
+  term = word.term
+  if word.kind == :mark { return :joiner }
+  if word.text.ends_with("'s") or word.text.ends_with("’s") {
+    if word.text.char_count() > 2 { return :determiner }
+  }
+
+  if term.is_empty() { return :name }
+
+  // "No longer" and "no one" don't introduce a noun.
+  if term == "longer" and term_at(words, at - 1) == "no" { return :adverb }
+  if term == "no" and term_at(words, at + 1) == "longer" { return :adverb }
+  if classes.get(term) is some(class) { return class }
+  if word.kind == :number { return :number }
+  is_adverb = term.ends_with("ly") and not nouns_in_ly.has(term) and not verbs.is_base(term)
+  if is_adverb { :adverb } else { :open }
+}
+
+// The position of the nearest word before `at` that isn't an adverb.
+pub fn before(words: [Word], at: Int) -> Int {
+  var earlier = at - 1
+  while class_at(words, earlier) == :adverb { earlier -= 1 }
+  earlier
+}
+
+// The position of the nearest word after `at` that isn't an adverb.
+pub fn after(words: [Word], at: Int) -> Int {
+  var later = at + 1
+  while class_at(words, later) == :adverb { later += 1 }
+  later
+}
+
+pub fn is_plural(term: Str) -> Bool {
+  has_ending = term.ends_with("s") and not ["ss", "us", "is"].any(ending => term.ends_with(ending))
+  plurals.has(term) or (has_ending and not singulars.has(term))
+}
+
+pub fn is_modal(term: Str) -> Bool {
+  term is "will" | "shall" | "can" | "may" | "must" | "could" | "would" | "should" | "might"
+}
+
+pub fn is_be(term: Str) -> Bool {
+  term is "am" | "is" | "are" | "was" | "were" | "be" | "been" | "being"
+}
+
+pub fn is_have(term: Str) -> Bool { term is "have" | "has" | "had" | "having" }
+
+pub fn is_do(term: Str) -> Bool { term is "do" | "does" | "did" }
