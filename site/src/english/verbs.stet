@@ -102,3 +102,13 @@ pub fn participle_of_past(past: Str) -> Text {
   (prefix, verb) = split_compound(past)
   prefix + (by_past.get(verb)?.participle else verb)
 }
+
+// The base of a known verb in any of its simple forms. Any other word comes back as it is.
+pub fn any_base_of(term: Str) -> Text {
+  if by_past.get(term) is some(verb) { return verb.base }
+  if is_third_person(term) { return base_of(term) }
+  stem = term.strip_suffix("ed") else return term
+  undoubled = stem.first_chars(stem.char_count() - 1)
+  bases: List<Text> = [stem, "{stem}e", undoubled, "{undoubled}y"]
+  bases.first_where(base => regulars.has(base) and with_ed(base) == term) else term
+}
