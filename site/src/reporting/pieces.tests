@@ -32,7 +32,8 @@ test "a doubt stays in brackets until it has an answer that's one of its reading
   }
 
   var draft = Draft {}
-  draft.ask(words, 0, doubt, answer, :person)
+  if answer is some(meaning) { draft.answers[0] = meaning }
+  draft.ask(words, 0, doubt, :person)
   pieces = pieces_of(words, draft)
   expect text_of(pieces) == expected
   expect pieces[0].is_open() == (answer != :others)
