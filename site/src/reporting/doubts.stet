@@ -10,7 +10,6 @@ pub type Meaning =
   | others
   | listener
   | inquiry
-  | audience
   | anyone
   | past
   | present
