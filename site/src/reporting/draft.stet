@@ -7,7 +7,8 @@ pub type Reason = frame | tense | person | day | question | clerk
 
 pub data Change { text: Text, reason: Reason, note: Text }
 
-pub data Choice { doubt: Doubt, answer: Meaning? }
+// `phrase` is the word or words in doubt.
+pub data Choice { phrase: Text, doubt: Doubt, answer: Meaning? }
 
 // The clerk's answers, each under its word's place in the sentence as spoken.
 pub type Answers = Map<Int, Meaning>
@@ -20,8 +21,10 @@ pub data Draft {
   choices: Map<Int, Choice> = Map(),
 }
 
-pub fn Draft.replace(edit self, at: Int, text: Str, reason: Reason, note: Str) {
+// Puts one text in place of `size` words.
+pub fn Draft.replace(edit self, at: Int, text: Str, reason: Reason, note: Str, size: Int = 1) {
   @replacements[at] = Change { text, reason, note }
+  for later in at + 1..at + size { @replacements[later] = Change { text: "", reason, note } }
 }
 
 pub fn Draft.insert(edit self, at: Int, text: Str, reason: Reason, note: Str) {
@@ -39,12 +42,14 @@ pub fn Draft.ask(
   doubt: Doubt,
   reason: Reason,
   assumed: Meaning? = none,
+  size: Int = 1,
 ) -> ignorable Meaning? {
   reading = doubt.reading(@answers.get(words[at].at)) else doubt.reading(assumed)
-  @choices[at] = Choice { doubt, answer: reading?.meaning }
+  phrase = words[at..at + size].map(word => word.text).join(" ")
+  @choices[at] = Choice { phrase, doubt, answer: reading?.meaning }
   match reading {
-    some(chosen) => @replace(at, chosen.text, reason, chosen.note)
-    none => @replace(at, "[{words[at].text}?]", reason, doubt.question)
+    some(chosen) => @replace(at, chosen.text, reason, chosen.note, size: size)
+    none => @replace(at, "[{phrase}?]", reason, doubt.question, size: size)
   }
 
   reading?.meaning

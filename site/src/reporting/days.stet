@@ -1,0 +1,127 @@
+// Replaces day words with dates, which are counted from the hearing.
+import ../english/vocabulary { class_at }
+import ../reading/words { Word, term_at }
+import ./calendar { Offset, counted_from, long_date }
+import ./doubts { Doubt, Reading }
+import ./draft { Draft }
+import ./hearing { HearingDate }
+import ./occasions { Occasion, Phrase, phrase_at, weekday_of }
+import ./tenses { verbs_to_shift }
+
+const counts = ["one", "two", "three", "four", "five", "six", "seven", "eight", "nine", "ten"]
+
+// The word as a day phrase is matched, without a capital or an owner's "'s".
+fn plain_form(word: Word) -> Text {
+  // "This may be" has no month in it.
+  if word.kind == :quotation or word.text is "may" | "march" { return "" }
+  word.text.lower_ascii().trim_suffix("'s").trim_suffix("’s")
+}
+
+fn is_weekday(word: Word) -> Bool { weekday_of(plain_form(word)) is not none }
+
+// Whether the sentence already leads into the date, as "since yesterday" does. The "to" of "the man
+// I spoke to yesterday" belongs to the verb.
+fn has_preposition(words: [Word], at: Int) -> Bool {
+  match term_at(words, at - 1) {
+    "to" => term_at(words, at - 2) is not "spoke" | "spoken" | "talked" | "wrote" | "referred"
+    "on" => is_weekday(words[at]) or class_at(words, at - 2) != :pronoun
+    "since" | "until" | "till" | "by" | "from" | "of" | "for" | "before" | "after" | "than" => true
+    "during" | "between" => true
+    else => false
+  }
+}
+
+fn is_owner(words: [Word], at: Int, size: Int) -> Bool {
+  class_at(words, at + size - 1) == :determiner
+}
+
+// "Yesterday's meeting" becomes "the meeting of 2 March 2027".
+fn put_after_noun(edit draft: Draft, words: [Word], at: Int, size: Int, occasion: Occasion) {
+  finite = verbs_to_shift(draft, words).map(verb => verb.at)
+  var end = at + size
+  while class_at(words, end) is :open | :adjective | :name | :number and not finite.has(end) {
+    end += 1
+  }
+
+  if end == words.size {
+    return draft.replace(at, "{occasion.name}’s", :day, occasion.note, size: size)
+  }
+
+  draft.replace(at, "the", :day, occasion.note, size: size)
+  draft.insert(end, "of {occasion.name}", :day, occasion.note)
+}
+
+fn wording(words: [Word], at: Int, size: Int, occasion: Occasion) -> Text {
+  if is_owner(words, at, size) { return "{occasion.name}’s" }
+  is_subject = class_at(words, at - 1) is :edge | :joiner | :relative | :conjunction
+    and class_at(words, at + size) == :auxiliary
+  if is_subject or has_preposition(words, at) { return occasion.name }
+  "{occasion.preposition} {occasion.name}"
+}
+
+// "The last week of May" and "Monday 3 May" aren't counted from the hearing.
+fn is_fixed(words: [Word], at: Int, size: Int) -> Bool {
+  earlier = term_at(words, at - 1)
+  is_described = earlier != "her" and class_at(words, at - 1) == :determiner
+    or earlier is "this" | "each" | "following" | "previous" | "next" | "last" | "same"
+  next = if term_at(words, at + size) is "," | "the" { at + size + 1 } else { at + size }
+  is_dated = words.get(next)?.kind == :number and words[next].text[0].is_digit()
+  is_described or (is_weekday(words[at + size - 1]) and (is_dated or earlier is "that" | "one"))
+}
+
+fn resolve_phrase(edit draft: Draft, words: [Word], at: Int, phrase: Phrase) {
+  if is_owner(words, at, phrase.size) and phrase.occasions is [occasion] {
+    return put_after_noun(edit draft, words, at, phrase.size, occasion)
+  }
+
+  var readings = phrase.occasions.map(occasion => Reading {
+    meaning: occasion.meaning,
+    text: wording(words, at, phrase.size, occasion),
+    note: occasion.note,
+  })
+
+  // A bare "Monday" may belong to the witness's story, and "her last week" may be her final one.
+  is_her_last = term_at(words, at - 1) == "her" and words[at].term == "last"
+  if is_weekday(words[at]) or is_her_last {
+    text = words[at..at + phrase.size].map(word => word.text).join(" ")
+    readings.push(Reading { meaning: :unchanged, text, note: "Not counted from the hearing" })
+  }
+
+  if readings is [only] {
+    return draft.replace(at, only.text, :day, only.note, size: phrase.size)
+  }
+
+  draft.ask(words, at, Doubt { question: "When is meant?", readings }, :day, size: phrase.size)
+}
+
+// The number of days in "three days ago". A rough count or a range has none.
+fn days_ago(words: [Word], ago: Int) -> Offset? {
+  if term_at(words, ago - 1) is not "day" | "days" { return none }
+  is_rough = words.get(ago - 3)?.kind is some(:hedge | :number)
+    or term_at(words, ago - 3) is "or" | "to" | "and" | "than" | "least" | "most" | "over" | "under"
+      | "-" | "–"
+  if is_rough { return none }
+  count = term_at(words, ago - 2)
+  Offset.of(-(count.to_int() else (1 + (try counts.find(count)))))
+}
+
+// The number in "three days ago" is protected, so the date goes beside it and not in its place.
+fn resolve_ago(edit draft: Draft, words: [Word], at: Int, hearing: HearingDate) {
+  date = days_ago(words, at).map(days => " ({long_date(counted_from(hearing, days))})") else ""
+  draft.replace(at, "before the hearing{date}", :day, "Counted back from the hearing")
+}
+
+pub fn resolve_days(edit draft: Draft, words: [Word], hearing: HearingDate) {
+  forms = words.map(word => plain_form(word))
+  plain = forms.map(form => form[..])
+  var at = 0
+  while at < words.size {
+    if words[at].term == "ago" { resolve_ago(edit draft, words, at, hearing) }
+    if phrase_at(plain[at..], hearing) is some(phrase) and not is_fixed(words, at, phrase.size) {
+      resolve_phrase(edit draft, words, at, phrase)
+      at += phrase.size
+    } else {
+      at += 1
+    }
+  }
+}

@@ -1,0 +1,67 @@
+import ../reading/words { words_of }
+import ./doubts { Meaning }
+import ./helpers { hearing_of }
+import ./pieces { pieces_of, text_of }
+
+// The hearing is on Wednesday 3 March 2027.
+fn dated(sentence: Str, answer: Meaning? = none) -> Text {
+  words = words_of(sentence)
+  var draft = Draft {}
+  if answer is some(meaning) { draft.answers = Map.of(words, word => (word.at, meaning)) }
+  resolve_days(edit draft, words, hearing_of().date)
+  text_of(pieces_of(words, draft))
+}
+
+test "a day word becomes a date" {
+  (spoken, expected) = each(
+    ("yesterday", "on 2 March 2027"),
+    ("today", "on 3 March 2027"),
+    ("tomorrow afternoon", "on the afternoon of 4 March 2027"),
+    ("the day before yesterday", "on 1 March 2027"),
+    ("the day after tomorrow", "on 5 March 2027"),
+    ("last night", "on the night of 2 March 2027"),
+    ("this morning", "on the morning of 3 March 2027"),
+    ("last week", "in the week beginning 22 February 2027"),
+    ("next week", "in the week beginning 8 March 2027"),
+    ("last month", "in February 2027"),
+    ("next year", "in 2028"),
+    ("last June", "in June 2026"),
+    ("last summer", "in the summer before the hearing"),
+    ("last Friday", "on Friday 26 February 2027"),
+    ("next Monday", "on Monday 8 March 2027"),
+  )
+
+  expect dated("I go {spoken}.") == "I go {expected}."
+}
+
+test "a date fits the words round it" {
+  expect dated("It has leaked since yesterday") == "It has leaked since 2 March 2027"
+  expect dated("the man I spoke to yesterday") == "the man I spoke to on 2 March 2027"
+  expect dated("Yesterday was wet") == "2 March 2027 was wet"
+  expect dated("Yesterday's site visit ended") == "the site visit of 2 March 2027 ended"
+  expect dated("I told her yesterday") == "I told her on 2 March 2027"
+}
+
+test "'ago' keeps its number, and gives a date only for an exact count of days" {
+  expect dated("three days ago") == "three days before the hearing (28 February 2027)"
+  expect dated("about 3 days ago") == "about 3 days before the hearing"
+  expect dated("two or three days ago") == "two or three days before the hearing"
+  expect dated("two years ago") == "two years before the hearing"
+}
+
+test "a time that isn't counted from the hearing is left" {
+  sentence = each("in the last week of May", "on Monday 3 May", "every Friday", "This may be so")
+  expect dated(sentence) == sentence
+}
+
+test "a day that could be either of two waits for the clerk" {
+  expect dated("last Monday") == "[last Monday?]"
+  expect dated("last Monday", answer: :past) == "on Monday 1 March 2027"
+  expect dated("last Monday", answer: :further) == "on Monday 22 February 2027"
+  expect dated("next Friday", answer: :further) == "on Friday 12 March 2027"
+  expect dated("on Friday", answer: :future) == "on Friday 5 March 2027"
+  expect dated("on Friday night", answer: :unchanged) == "on Friday night"
+  expect dated("last January", answer: :present) == "in January 2027"
+  expect dated("last January", answer: :further) == "in January 2026"
+  expect dated("in her last week") == "in her [last week?]"
+}
