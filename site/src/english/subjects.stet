@@ -1,0 +1,100 @@
+// Finds where the subject ends in a question such as "Was | the night manager | told?". It gives up
+// when that isn't clear, since a wrong guess would scramble the sentence.
+import ../reading/words { Word, term_at }
+import ./evidence { has_object }
+import ./verb_groups { is_infinitive, is_participle }
+import ./verbs
+import ./vocabulary { before, class_at, is_be, is_have }
+
+fn is_pointer(words: [Word], at: Int) -> Bool {
+  class_at(words, at) == :pointer or term_at(words, at) == "that"
+}
+
+fn follows_noun(words: [Word], at: Int, start: Int) -> Bool {
+  noun = before(words, at)
+  if noun < start { return false }
+  if is_pointer(words, noun) { return class_at(words, at + 1) != :open }
+  class_at(words, noun) is :open | :name | :number | :pronoun | :subject | :object
+}
+
+// A simple subject stops before any punctuation or inner clause.
+fn limit_of(words: [Word], start: Int) -> Int {
+  for at in start + 1..words.size {
+    is_joined = words[at].term is "and" | "or" or words[at - 1].term is "and" | "or"
+    is_boundary = class_at(words, at) is :joiner | :relative | :conjunction | :link | :subject
+    if is_boundary and not is_joined { return at }
+  }
+
+  words.size
+}
+
+fn first_after_noun(words: [Word], start: Int, test: fn(Int) -> Bool) -> Int? {
+  for at in start + 1..limit_of(words, start) {
+    if test(at) and follows_noun(words, at, start) { return at }
+  }
+
+  none
+}
+
+fn end_before_infinitive(words: [Word], start: Int) -> Int? {
+  verb = try first_after_noun(words, start, at => is_infinitive(words, at))
+  is_pronoun = verb == start + 1 and class_at(words, start) == :pronoun
+  if is_pronoun or not is_infinitive(words, verb + 1) { return before(words, verb) + 1 }
+
+  // Either of two words could be the verb, as in "Did the pump test fail?".
+  is_second = has_object(words, verb + 1) and words[verb].term is not "help" | "let" | "make"
+  if is_second or words[verb + 1].term == "be" { verb + 1 } else { none }
+}
+
+fn end_before_complement(words: [Word], start: Int, question_word: Str) -> Int? {
+  complement = first_after_noun(words, start, at => {
+    is_participle(words, at)
+      or verbs.is_ing_form(words[at].term)
+      or words[at].term == "being"
+      or class_at(words, at) is :adjective | :determiner
+  })
+
+  if complement is some(at) { return before(words, at) + 1 }
+  limit = limit_of(words, start)
+  if question_word is "who" | "what" | "which" {
+    return if class_at(words, limit - 1) == :preposition { limit - 1 } else { limit }
+  }
+
+  place = first_after_noun(words, start, at => {
+    class_at(words, at) is :preposition | :adverb and words[at].term != "of"
+      or words[at].term == "there"
+  })
+
+  // In "Was the pump faulty on Monday?", "faulty" might as well be part of the subject.
+  if place is some(at) {
+    return if class_at(words, at - 2) == :open and at - 2 >= start { none } else { at }
+  }
+
+  if question_word is "where" | "when" | "how" { return limit }
+  if follows_noun(words, limit - 1, start) { limit - 1 } else { none }
+}
+
+// Returns the position just after the subject that begins at `start`. `question_word` is "" in a
+// question that takes a yes or a no.
+pub fn subject_end(words: [Word], auxiliary: Str, start: Int, question_word: Str) -> Int? {
+  term = term_at(words, start)
+  is_linking = is_be(auxiliary) or auxiliary == "'s"
+
+  // In "Who did it?" and "Who was there?", the question word is the subject.
+  may_be_asked_for = question_word is "who" | "what" | "which" | "whose" | "many"
+  is_pronoun = class_at(words, start) == :subject
+    or (term is "you" | "it" and (is_linking or not may_be_asked_for))
+    or (term == "there" and not may_be_asked_for)
+  if is_pronoun and term_at(words, start + 1) is not "and" | "or" { return start + 1 }
+  is_verb = is_infinitive(words, start) or is_participle(words, start) or verbs.is_ing_form(term)
+  can_begin = match class_at(words, start) {
+    :open => not is_verb and not (may_be_asked_for and is_linking)
+    :determiner | :name | :number | :pointer | :pronoun | :subject => term != "there"
+    else => term == "that"
+  }
+
+  if not can_begin { return none }
+  if is_linking { return end_before_complement(words, start, question_word) }
+  if not is_have(auxiliary) { return end_before_infinitive(words, start) }
+  before(words, try first_after_noun(words, start, at => is_participle(words, at))) + 1
+}

@@ -1,0 +1,114 @@
+// Puts a simple question into the order of a statement: "Why did you go?" into "why you did go".
+import ../english/evidence { is_finite_auxiliary }
+import ../english/subjects { subject_end }
+import ../english/verb_groups { is_helping_do }
+import ../english/verbs
+import ../english/vocabulary { class_at }
+import ../reading/words { Word, term_at }
+import ./draft { Draft }
+import ./perfect { verbs_helped_by }
+
+// The words from `auxiliary` up to `subject` change places with those from `subject` up to `end`.
+pub data Inversion { auxiliary: Size, subject: Size, end: Size } where auxiliary <= subject <= end
+
+// `start` is where the question proper begins, after any "If so,".
+pub data Question { start: Int, is_yes_or_no: Bool, inversion: Inversion? = none }
+
+pub fn is_question(words: [Word]) -> Bool {
+  last_word = words.find_last_where(word => word.kind != :mark) else -1
+  words[last_word + 1..].any(word => word.text == "?")
+}
+
+fn is_question_word(term: Str) -> Bool {
+  term is "who" | "whom" | "whose" | "what" | "which" | "when" | "where" | "why" | "how"
+}
+
+fn after_negative(words: [Word], auxiliary: Int) -> Int {
+  if term_at(words, auxiliary + 1) == "not" { auxiliary + 2 } else { auxiliary + 1 }
+}
+
+// Whether there's a second question or a tag, as in "…, and did you reply?" or "…, didn't you?".
+fn asks_again(words: [Word], from: Int) -> Bool {
+  any at in from..words.size {
+    is_finite_auxiliary(words, at)
+      and (class_at(words, at - 1) == :joiner or is_question_word(term_at(words, at - 1)))
+      and class_at(words, after_negative(words, at)) is :subject | :pronoun | :determiner | :name
+  }
+}
+
+fn inversion_at(words: [Word], auxiliary: Int, question_word: Str) -> Inversion? {
+  subject = after_negative(words, auxiliary)
+  end = try subject_end(words, words[auxiliary].term, subject, question_word)
+  Inversion { auxiliary, subject, end }
+}
+
+// The auxiliary that follows a phrase such as "how many of them".
+fn auxiliary_after(words: [Word], question_word: Int) -> Int? {
+  for at in question_word + 1..words.size {
+    if is_finite_auxiliary(words, at) { return at }
+    is_verb = verbs.is_past(words[at].term) or class_at(words, at) is :subject | :determiner
+    if is_verb or class_at(words, at) == :joiner { break }
+  }
+
+  none
+}
+
+fn question_from(words: [Word], start: Int) -> Question? {
+  if is_finite_auxiliary(words, start) {
+    return Question { start, is_yes_or_no: true, inversion: try inversion_at(words, start, "") }
+  }
+
+  at = if class_at(words, start) == :preposition { start + 1 } else { start }
+  if not is_question_word(term_at(words, at)) { return none }
+  question_word = if term_at(words, at + 1) is "many" | "much" {
+    "many"
+  } else {
+    words[at].term[..]
+  }
+
+  inversion = if auxiliary_after(words, at) is some(auxiliary) {
+    inversion_at(words, auxiliary, question_word)
+  } else {
+    none
+  }
+
+  is_own_subject = at == start
+    and question_word is "who" | "what" | "which" | "whose" | "many"
+    and term_at(words, at + 1) is not "if" | "about"
+  if inversion is none and not is_own_subject { return none }
+  Question { start, is_yes_or_no: false, inversion }
+}
+
+// Returns none for a question that isn't simple.
+pub fn read_question(words: [Word], first: Int) -> Question? {
+  question = question_from(words, first) else {
+    if class_at(words, first) is not :conjunction | :link | :preposition { return none }
+    try question_from(words, 1 + (try words.find_last_where(word => word.text == ",")))
+  }
+
+  if asks_again(words, question.inversion?.end else (question.start + 2)) { none } else { question }
+}
+
+pub fn in_statement_order(words: [Word], inversion: Inversion?) -> List<Word> {
+  claim is_permutation(result, words)
+
+  Inversion { auxiliary, subject, end } = inversion else return words.list()
+  words[..auxiliary].list() + words[subject..end] + words[auxiliary..subject] + words[end..]
+}
+
+// Tidies the auxiliary, once the words are in statement order and their tenses have been shifted.
+pub fn settle_auxiliary(edit draft: Draft, words: [Word], inversion: Inversion) {
+  at = inversion.auxiliary + inversion.end - inversion.subject
+  if words[at].term == "shall" {
+    draft.replace(at, "should", :question, "A question’s “shall” is reported as “should”")
+  }
+
+  is_needed = term_at(words, at + 1) == "not" or not is_helping_do(words, at)
+  if words[at].term is "do" | "does" and not is_needed {
+    note = "A statement needs no “do”, so the verb takes the tense"
+    draft.replace(at, "", :question, note)
+    for verb in verbs_helped_by(words, at) {
+      draft.replace(verb, verbs.past_of(words[verb].term), :question, note)
+    }
+  }
+}

@@ -1,0 +1,46 @@
+import ../reading/words { words_of }
+
+fn reordered(sentence: Str) -> Text? {
+  words = words_of(sentence)
+  question = try read_question(words, 0)
+  in_statement_order(words, question.inversion).map(word => word.text.lower_ascii()).join(" ")
+}
+
+test "the subject moves in front of the auxiliary" {
+  (question, statement) = each(
+    ("Did you read it?", "you did read it ?"),
+    ("Why didn't the two engineers check?", "why the two engineers did not check ?"),
+    ("Has anyone at the Trust seen it?", "anyone at the trust has seen it ?"),
+    ("Was the pump in the shed checked?", "the pump in the shed was checked ?"),
+    ("Was the pump faulty?", "the pump was faulty ?"),
+    ("Is that true?", "that is true ?"),
+    ("Was there a plan?", "there was a plan ?"),
+    ("Who is the night manager?", "who the night manager is ?"),
+    ("What was the cause of the flood?", "what the cause of the flood was ?"),
+    ("How many pumps do we own?", "how many pumps we do own ?"),
+    ("Did the safety report mention it?", "the safety report did mention it ?"),
+    ("If it was safe, why was it shut?", "if it was safe , why it was shut ?"),
+  )
+
+  expect reordered(question) == statement
+}
+
+test "nothing moves when the question word is the subject" {
+  question =
+    each("who signed it", "who did it", "who was there", "what will happen", "who is in charge")
+  expect reordered("{question}?") == "{question} ?"
+}
+
+test "a question that isn't simple is refused" {
+  question = each(
+    "You read it, didn't you?",
+    "Did you read it, and did you reply?",
+    "Did the pump test fail?",
+    "Was the pump faulty on Monday?",
+    "What if it fails?",
+    "Why not?",
+    "Did?",
+  )
+
+  expect reordered(question) is none
+}
