@@ -90,7 +90,11 @@ pub fn class_at(words: [Word], at: Int) -> Class {
   if classes.get(term) is some(class) { return class }
   if word.kind == :number { return :number }
   is_adverb = term.ends_with("ly") and not nouns_in_ly.has(term) and not verbs.is_base(term)
-  if is_adverb { :adverb } else { :open }
+
+  // The first word has a capital anyway, so it's what follows that shows "Kelly" to be a name.
+  next = term_at(words, at + 1)
+  is_subject = at == 0 and (verbs.is_past(next) or next is "and" | "is" | "was" | "has" | "will")
+  if is_adverb and not is_subject { :adverb } else { :open }
 }
 
 // The position of the nearest word before `at` that isn't an adverb.

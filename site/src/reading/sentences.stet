@@ -5,7 +5,7 @@ import ./tokens { Token, tokens_of }
 pub data Passage { text: Text, starts_paragraph: Bool }
 
 // A full stop after one of these never ends a sentence.
-const titles = [
+pub const titles = [
   "mr", "mrs", "ms", "mx", "dr", "prof", "cllr", "sgt", "insp", "supt", "capt", "rev", "hon", "st",
   "e.g", "i.e", "v", "vs", "cf",
 ]

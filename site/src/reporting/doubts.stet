@@ -19,6 +19,7 @@ pub type Meaning =
   | at_hearing
   | elsewhere
   | spoken
+  | common
   | unchanged
 
 pub Meaning is Json

@@ -3,7 +3,7 @@
 import ../reading/words { Word }
 import ./doubts { Doubt, Meaning }
 
-pub type Reason = frame | tense | person | day | question | clerk
+pub type Reason = frame | tense | person | day | question | spelling | clerk
 
 pub data Change { text: Text, reason: Reason, note: Text }
 

@@ -1,0 +1,76 @@
+import ./doubts { Meaning }
+import ./helpers { hearing_of }
+
+// The hearing is on Wednesday 3 March 2027. "We" is the Trust, and "you" is the Chair.
+fn minuted(sentence: Str, place: Int = 0, answer: Meaning? = none) -> Text {
+  var context = Context { hearing: hearing_of(), place_in_paragraph: place }
+  for word in words_of(sentence) {
+    context.answers[word.at] = match word.term {
+      "we" | "us" | "our" => :body
+      "you" | "your" => :listener
+      else => answer else continue
+    }
+  }
+
+  report(sentence, context).text()
+}
+
+test "the brief's own example" {
+  sentence = "I wrote to you yesterday, and we will publish soon"
+  expect report(sentence, Context { hearing: hearing_of() }).text()
+    == "Ms Okafor said that she had written to [you?] on 2 March 2027, and [we?] would publish soon."
+  expect minuted(sentence)
+    == "Ms Okafor said that she had written to the Chair on 2 March 2027, and the Trust would publish soon."
+}
+
+test "the frame varies through a paragraph, and names the speaker where it has to" {
+  expect minuted("I agree!", place: 1) == "She added that she agreed."
+  expect minuted("But I agree.", place: 2) == "But she said that she agreed."
+  expect minuted("Well, this is new.", place: 2) == "She said that that was new."
+  expect minuted("She agrees.", place: 2) == "Ms Okafor said that she agreed."
+}
+
+test "a simple question becomes a statement" {
+  (spoken, expected) = each(
+    ("Did you read my letter?", "asked whether the Chair had read her letter."),
+    ("Why wasn't I told?!", "asked why she had not been told."),
+    ("Didn't the two pumps fail?", "asked whether the two pumps had not failed."),
+    ("What do you want?", "asked what the Chair wanted."),
+    ("Doesn't it matter?", "asked whether it did not matter."),
+    ("Shall I go on?", "asked whether she should go on."),
+    ("Would you agree?", "asked whether the Chair would agree."),
+    ("Are we late?", "asked whether the Trust was late."),
+    ("Who signed it?", "asked who had signed it."),
+    ("If it was safe, did they say so?", "asked, if it had been safe, whether they had said so."),
+  )
+
+  expect minuted(spoken) == "Ms Okafor {expected}"
+}
+
+test "a nested quotation is untouched" {
+  expect minuted(`He told me, "We won't be here tomorrow, I promise."`)
+    == `Ms Okafor said that he had told her, "We won't be here tomorrow, I promise."`
+}
+
+test "what can't safely be reworded is quoted" {
+  sentence =
+    each("Yes.", "Thank you.", "Please read what I wrote.", "Because I was late.", "Don't go.")
+  expect minuted(sentence) == "Ms Okafor said: “{sentence}”"
+  expect minuted("You knew, didn't you?") == "Ms Okafor asked: “You knew, didn't you?”"
+}
+
+test "the first word keeps its capital only if it's a name" {
+  expect minuted("Residents called.") == "Ms Okafor said that residents had called."
+  expect minuted("Mr Reid called.") == "Ms Okafor said that Mr Reid had called."
+  expect minuted("Kelly called.") == "Ms Okafor said that [Kelly?] had called."
+  expect minuted("Silt fell.", answer: :common) == "Ms Okafor said that silt had fallen."
+  context = Context { hearing: hearing_of(), names: capitals.names_in(["I met Kelly."]) }
+  expect report("Kelly called.", context).text() == "Ms Okafor said that Kelly had called."
+}
+
+test "'here' and 'now' wait for the clerk" {
+  expect minuted("I am here now.") == "Ms Okafor said that she was [here?] [now?]."
+  expect minuted("I am here.", answer: :at_hearing) == "Ms Okafor said that she was at the hearing."
+  expect minuted("It was late by now.", answer: :elsewhere)
+    == "Ms Okafor said that it had been late by then."
+}
