@@ -13,6 +13,8 @@ const plainly_verbs = word_set("""
   respond resign refuse complain say think believe know want decide try begin continue
   """)
 
+const times = word_set("morning afternoon evening week month year time")
+
 fn is_plainly_verb(term: Str) -> Bool { plainly_verbs.has(verbs.any_base_of(term)) }
 
 // "Wrote" and "went" can be nothing but a past tense.
@@ -25,6 +27,7 @@ pub fn has_object(words: [Word], at: Int) -> Bool {
   match class_at(words, at + 1) {
     :determiner | :object => true
     :pronoun => next != "there"
+    :pointer => next is "this" | "these" and not times.has(term_at(words, at + 2))
     :name => term_at(words, at) is not "called" | "named" | "dated" | "marked" | "headed"
     :subject | :relative => is_verb_of_saying(term_at(words, at))
     else => false
@@ -34,7 +37,10 @@ pub fn has_object(words: [Word], at: Int) -> Bool {
 pub fn is_finite_auxiliary(words: [Word], at: Int) -> Bool {
   term = term_at(words, at)
   earlier = class_at(words, at - 1)
-  if class_at(words, at) != :auxiliary or term is "be" | "been" | "being" { return false }
+  if class_at(words, at) != :auxiliary or term is "be" | "been" | "being" | "having" {
+    return false
+  }
+
   if term == "am" { return earlier != :number }
   is_noun = earlier is :determiner | :adjective or term_at(words, at - 1) is "at" | "of" | "free"
   not (term is "will" | "can" | "must" | "might" and is_noun)
@@ -80,6 +86,10 @@ fn past_after_noun(words: [Word], at: Int, clause: Clause) -> Verdict {
   if class_at(words, at - 1) is :number | :pointer and next == :open { return :no }
   if has_object(words, at) or is_plainly_verb(term) { return :verb }
   if is_verb_of_saying(term) and next != :preposition { return :verb }
+  if term is "stopped" | "started" | "kept" and verbs.is_ing_form(term_at(words, at + 1)) {
+    return :verb
+  }
+
   if term_at(words, at + 1) == "by" or next == :name { return :no }
   verdict = unless_rivalled(words, at, clause)
 
@@ -107,7 +117,10 @@ fn agrees(words: [Word], at: Int) -> Bool {
   is_many = is_plural(term) or term is "you" | "these" | "those" | "some" | "many" | "them" | "us"
 
   // In "one of the pumps leaks", the nearest noun isn't the subject.
-  is_compound = any earlier in 0..subject { term_at(words, earlier) is "of" | "and" }
+  is_compound = any earlier in 0..subject {
+    class_at(words, earlier) == :preposition or words[earlier].term == "and"
+  }
+
   if class_at(words, subject) == :relative or (is_compound and has_object(words, at)) {
     return true
   }

@@ -37,6 +37,7 @@ test "a verb is found after a noun" {
     "The man I *spoke to *told me nothing.",
     "The pump, which *was old, *leaked.",
     "Both of us *agreed.",
+    "Our records *show that it *rained and the pumps *stopped working.",
   )
 
   expect marked(sentence) == sentence
@@ -54,6 +55,8 @@ test "nouns and participles aren't taken for verbs" {
     "We *want to inspect the pump and replace the seal.",
     "I *let them do the work.",
     "A man called Smith *rang.",
+    "The documents attached to my statement *explain this.",
+    "Having read it, I *felt let down and ignored.",
   )
 
   expect marked(sentence) == sentence

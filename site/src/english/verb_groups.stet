@@ -9,6 +9,9 @@ pub type Ending = finite | linking | infinitive | perfect | passive
 
 pub data Group { last: Int, ending: Ending }
 
+// A participle after one of these describes the subject, as in "felt ignored".
+const linking_verbs = ["get", "feel", "seem", "look", "appear", "become", "remain"]
+
 // Whether the auxiliary at `at` comes before its subject, as in "nor did I see it".
 pub fn is_inverted(words: [Word], at: Int) -> Bool {
   leads = term_at(words, at - 1) is "nor" | "neither" | "so"
@@ -46,7 +49,7 @@ fn link_from(words: [Word], at: Int) -> Ending? {
   next = governed(words, at)
   if is_participle(words, next) {
     if is_have(term) or term is "'s" | "'d" { return :perfect }
-    if is_be(term) or term is "get" | "gets" | "got" { return :passive }
+    if is_be(term) or linking_verbs.has(verbs.any_base_of(term)) { return :passive }
   }
 
   if is_modal(term) or term == "'d" {

@@ -54,8 +54,8 @@ table listed_words(class: Class) -> Str {
     right wrong clear responsible present happy sorry possible necessary unsafe adequate correct
     """
   :auxiliary   => """
-    am is are was were be been being has have had do does did will shall can may must could would
-    should might ought 's 'd
+    am is are was were be been being has have had having do does did will shall can may must could
+    would should might ought 's 'd
     """
   else         => ""
 }

@@ -45,7 +45,8 @@ pub fn Draft.ask(
   size: Int = 1,
 ) -> ignorable Meaning? {
   reading = doubt.reading(@answers.get(words[at].at)) else doubt.reading(assumed)
-  phrase = words[at..at + size].map(word => word.text).join(" ")
+  spoken = words[at..at + size].map(word => word.text).join(" ")
+  phrase = if reason == :person { words[at].term } else { spoken }
   @choices[at] = Choice { phrase, doubt, answer: reading?.meaning }
   match reading {
     some(chosen) => @replace(at, chosen.text, reason, chosen.note, size: size)
