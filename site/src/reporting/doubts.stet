@@ -18,14 +18,15 @@ pub type Meaning =
   | obligation
   | at_hearing
   | elsewhere
+  | minuted
   | spoken
   | common
   | unchanged
 
 pub Meaning is Json
 
-// One answer may be given to all the open doubts on "we", or to all those on "you".
-pub type Topic = we | you | other
+// One answer may be given to all the open doubts on a topic, unless that's `other`.
+pub type Topic = we | you | frame | other
 
 pub data Reading { key meaning: Meaning, text: Text, note: Text }
 

@@ -5,11 +5,12 @@ import ../english/verbs
 import ../english/vocabulary { class_at }
 import ../reading/sentences { ends_with_stop, is_stop }
 import ../reading/words { Word, term_at }
+import ./context { Context }
 import ./draft { Draft }
-import ./hearing { Hearing }
+import ./hearing { capitalised }
 import ./parties { pronoun_for }
 import ./pronouns { is_taken }
-import ./questions { Question }
+import ./questions { Question, is_question }
 
 // The words before `first` come before the frame, or are left out if they're only a filler.
 pub data Opening { first: Int, has_connective: Bool = false, filler_size: Int = 0 }
@@ -30,16 +31,42 @@ pub fn opening_of(words: [Word]) -> Opening {
 }
 
 // The speaker is named at the start of a paragraph, and wherever a pronoun could be misread.
-pub fn speaker_in_frame(words: [Word], hearing: Hearing, place_in_paragraph: Int) -> Text {
-  pronoun = pronoun_for(hearing.gender)
-  is_named = place_in_paragraph == 0 or is_taken(words, pronoun)
-  if is_named { hearing.speaker_name() } else { pronoun.in_case(:subject) }
+fn speaker_in(words: [Word], context: Context) -> Text {
+  pronoun = pronoun_for(context.hearing.gender)
+  is_named = context.place_in_paragraph == 0 or is_taken(words, pronoun)
+  if is_named { context.hearing.speaker_name() } else { pronoun.in_case(:subject) }
 }
 
 // The verbs are neutral on purpose. "Admitted" or "claimed" would be a finding.
-pub fn frame_verb(question: Question?, first: Int, place_in_paragraph: Int) -> Text {
+fn frame_verb(question: Question?, first: Int, place_in_paragraph: Int) -> Text {
   asked = question else return if place_in_paragraph % 2 == 1 { "added that" } else { "said that" }
   if asked.start > first { "asked," } else { "asked" }
+}
+
+pub fn add_frame(
+  edit draft: Draft,
+  words: [Word],
+  opening: Opening,
+  question: Question?,
+  context: Context,
+) {
+  verb = frame_verb(question, opening.first, context.place_in_paragraph)
+  frame = "{speaker_in(words, context)} {verb}"
+  text = if opening.has_connective { frame } else { capitalised(frame) }
+  draft.insert(opening.first, text, :frame, "Who is speaking")
+  if question is some(asked) and asked.is_yes_or_no {
+    draft.insert(asked.start, "whether", :question, "A question that takes a yes or a no")
+  }
+
+  if opening.filler_size > 0 {
+    at = opening.first - opening.filler_size
+    draft.replace(at, "", :frame, "A filler is left out", size: opening.filler_size)
+  }
+}
+
+pub fn frame_for_quoting(words: [Word], context: Context) -> Text {
+  verb = if is_question(words) { "asked" } else { "said" }
+  capitalised("{speaker_in(words, context)} {verb}:")
 }
 
 // Whether the words make a statement, and not an order, a greeting or a fragment.

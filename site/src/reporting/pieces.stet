@@ -70,6 +70,18 @@ pub fn pieces_of(words: [Word], draft: Draft) -> List<Piece> {
   pieces
 }
 
+// One piece for a whole sentence that no rule may touch.
+pub fn untouched(sentence: Str, text: Str) -> Piece {
+  slot = Slot { at: 0, is_insertion: false }
+  Piece { slot, spoken: sentence, text, kind: :quotation, is_spaced: true }
+}
+
+pub fn frame_piece(text: Str) -> Piece {
+  slot = Slot { at: 0, is_insertion: true }
+  change = Change { text, reason: :frame, note: "Who is speaking" }
+  Piece { slot, spoken: "", text, kind: :plain, is_spaced: true, change }
+}
+
 pub fn text_of(pieces: [Piece]) -> Text {
   claim every piece in pieces { result.contains(piece.text) }
 

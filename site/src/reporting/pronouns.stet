@@ -31,8 +31,6 @@ table person_of(term: Str) -> (Person, Case)? {
   else                       => none
 }
 
-pub fn is_first_or_second_person(word: Word) -> Bool { person_of(word.term) is not none }
-
 fn is_noun(words: [Word], at: Int) -> Bool {
   term = term_at(words, at)
   is_verb = verbs.is_base(term)
@@ -49,6 +47,10 @@ fn is_a_mine(words: [Word], at: Int) -> Bool {
     and (class_at(words, at - 1) is :determiner | :pointer | :adjective | :name
       or is_noun(words, at - 1)
       or is_noun(words, at + 1))
+}
+
+pub fn is_first_or_second_person(words: [Word], at: Int) -> Bool {
+  person_of(words[at].term) is not none and not is_a_mine(words, at)
 }
 
 // Whether the witness uses this pronoun for someone or something else in the sentence.

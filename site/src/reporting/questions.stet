@@ -19,7 +19,7 @@ pub fn is_question(words: [Word]) -> Bool {
   words[last_word + 1..].any(word => word.text == "?")
 }
 
-fn is_question_word(term: Str) -> Bool {
+pub fn is_question_word(term: Str) -> Bool {
   term is "who" | "whom" | "whose" | "what" | "which" | "when" | "where" | "why" | "how"
 }
 

@@ -1,3 +1,4 @@
+import ./capitals { names_in }
 import ./doubts { Meaning }
 import ./helpers { hearing_of }
 
@@ -64,7 +65,7 @@ test "the first word keeps its capital only if it's a name" {
   expect minuted("Mr Reid called.") == "Ms Okafor said that Mr Reid had called."
   expect minuted("Kelly called.") == "Ms Okafor said that [Kelly?] had called."
   expect minuted("Silt fell.", answer: :common) == "Ms Okafor said that silt had fallen."
-  context = Context { hearing: hearing_of(), names: capitals.names_in(["I met Kelly."]) }
+  context = Context { hearing: hearing_of(), names: names_in(["I met Kelly."]) }
   expect report("Kelly called.", context).text() == "Ms Okafor said that Kelly had called."
 }
 
@@ -73,4 +74,24 @@ test "'here' and 'now' wait for the clerk" {
   expect minuted("I am here.", answer: :at_hearing) == "Ms Okafor said that she was at the hearing."
   expect minuted("It was late by now.", answer: :elsewhere)
     == "Ms Okafor said that it had been late by then."
+}
+
+test "minutes that are pasted back in are left as they are" {
+  sentence = each(
+    "Ms Okafor said that she knew that the pump was old.",
+    "But ms okafor asked whether it was safe.",
+    "Ms Okafor said: “Yes.”",
+  )
+
+  expect minuted(sentence) == sentence
+}
+
+test "the clerk says whether 'She said that' is minutes or testimony about someone else" {
+  sentence = "She added that it was late."
+  expect minuted(sentence) == "[She?] added that it was late."
+  expect minuted(sentence, answer: :minuted) == sentence
+  expect minuted(sentence, answer: :spoken)
+    == "Ms Okafor said that she had added that it had been late."
+  expect minuted("She said that I knew.")
+    == "Ms Okafor said that she had said that she (Ms Okafor) had known."
 }

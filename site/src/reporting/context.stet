@@ -1,0 +1,13 @@
+import ./draft { Answers }
+import ./hearing { Hearing }
+
+// What a sentence's minute depends on, apart from the sentence itself.
+pub data Context {
+  hearing: Hearing,
+  place_in_paragraph: Int = 0,
+  // Words that are known to be names from the rest of the testimony.
+  names: Set<Text> = Set(),
+  answers: Answers = Map(),
+  // Whether the clerk has chosen to quote the sentence.
+  is_quoted: Bool = false,
+}

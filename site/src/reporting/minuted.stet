@@ -1,0 +1,56 @@
+// Recognises a sentence that's in reported speech already, as when finished minutes are pasted back
+// in. Its verbs have been shifted once, and mustn't be again.
+import unicode
+import ../reading/words { Word, term_at, words_of }
+import ./doubts { Doubt, Reading }
+import ./frame { opening_of }
+import ./hearing { Hearing, capitalised }
+import ./parties { pronoun_for }
+import ./pronouns { is_first_or_second_person }
+import ./questions { is_question_word }
+
+// A witness doesn't speak of themselves by name, but "She said that…" may be about someone else.
+pub type Sign = unframed | by_name | by_pronoun
+
+fn is_frame_verb(words: [Word], at: Int) -> Bool {
+  next = term_at(words, at + 1)
+  match term_at(words, at) {
+    "said" | "added" | "stated" | "explained" => next is "that" | ":"
+    "asked" => next is "whether" | ":" | ","
+      or is_question_word(next)
+      or is_question_word(term_at(words, at + 2))
+    else => false
+  }
+}
+
+fn as_spoken(words: [Word]) -> Text {
+  unicode.lower(words.map(word => word.spoken).join("").trim())
+}
+
+fn is_framed_by(name: Str, words: [Word], first: Int) -> Bool {
+  name_words = words_of(name)
+  verb = first + name_words.size
+  is_frame_verb(words, verb) and as_spoken(words[first..verb]) == as_spoken(name_words)
+}
+
+pub fn sign_of_minutes(words: [Word], hearing: Hearing) -> Sign {
+  first = opening_of(words).first
+  if is_framed_by(hearing.speaker_name(), words, first) { return :by_name }
+  is_personal = any at in 0..words.size { is_first_or_second_person(words, at) }
+  pronoun = pronoun_for(hearing.gender).in_case(:subject)
+  if is_framed_by(pronoun, words, first) and not is_personal { :by_pronoun } else { :unframed }
+}
+
+pub fn doubt_on_frame(pronoun: Word, hearing: Hearing) -> Doubt {
+  speaker = "{hearing.speaker_name()}: these are minutes already, so leave them"
+  readings: List<Reading> = [
+    Reading { meaning: :minuted, text: pronoun.text, note: capitalised(speaker) },
+    Reading {
+      meaning: :spoken,
+      text: pronoun.term,
+      note: "Someone else: this is testimony, so convert it",
+    },
+  ]
+
+  Doubt { topic: :frame, question: "Who is “{pronoun.term}”?", readings }
+}

@@ -1,0 +1,33 @@
+// Applies every rule of reported speech to a sentence, in the order that they depend on each other.
+import ../reading/words { Word }
+import ./capitals { settle_capital }
+import ./context { Context }
+import ./days { resolve_days }
+import ./draft { Draft }
+import ./frame { Opening, add_frame, settle_stops }
+import ./pointers { resolve_pointers }
+import ./pronouns { resolve_pronouns }
+import ./questions { Question, settle_auxiliary }
+import ./tenses { shift_tenses }
+
+// The words are in the order of a statement.
+pub fn apply_rules(
+  edit draft: Draft,
+  words: [Word],
+  opening: Opening,
+  question: Question?,
+  context: Context,
+) {
+  add_frame(edit draft, words, opening, question, context)
+  resolve_days(edit draft, words, context.hearing.date)
+  resolve_pointers(edit draft, words)
+  plurals = resolve_pronouns(edit draft, words, context.hearing)
+  shift_tenses(edit draft, words, plurals)
+  if question?.inversion is some(inversion) { settle_auxiliary(edit draft, words, inversion) }
+  first_spoken = words.find_where(word => word.at == opening.first)
+  if first_spoken is some(at) and not opening.has_connective {
+    settle_capital(edit draft, words, at, context.names)
+  }
+
+  settle_stops(edit draft, words)
+}
