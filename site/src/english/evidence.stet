@@ -116,6 +116,11 @@ fn agrees(words: [Word], at: Int) -> Bool {
   term = term_at(words, subject)
   is_many = is_plural(term) or term is "you" | "these" | "those" | "some" | "many" | "them" | "us"
 
+  // A number counts the noun in "my 2 notes", but is a part of the subject in "pump 4 leaks".
+  is_count =
+    class_at(words, subject) == :number and class_at(words, subject - 1) is not :open | :name
+  if is_count and not has_object(words, at) { return false }
+
   // In "one of the pumps leaks", the nearest noun isn't the subject.
   is_compound = any earlier in 0..subject {
     class_at(words, earlier) == :preposition or words[earlier].term == "and"

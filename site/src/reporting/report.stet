@@ -4,24 +4,56 @@ import ./context { Context }
 import ./draft { Draft }
 import ./frame { frame_for_quoting, full_stop_for, is_statement, opening_of }
 import ./minuted { doubt_on_frame, sign_of_minutes }
-import ./pieces { Piece, frame_piece, pieces_of, text_of, untouched }
-import ./questions { in_statement_order, is_question, read_question }
+import ./pieces {
+  Piece, frame_piece, pieces_of, protected_pieces, protected_words, text_of, untouched,
+}
+import ./questions { Inversion, in_statement_order, is_question, read_question }
 import ./rules { apply_rules }
 import ./tenses { verbs_to_shift }
 
 // A sentence that can't safely be reworded is quoted as it was spoken.
 pub type Style = reported | quoted | already_minuted
 
-pub data Minute { style: Style, pieces: List<Piece> }
+// The page draws the pieces, and the fair copy is made of the text.
+pub type Minute {
+  pub readonly style: Style,
+  pub readonly pieces: List<Piece>,
+  pub readonly text: Text,
+}
+  claim every piece in @pieces { @text.contains(piece.text) }
 
-pub fn Minute.text(self) -> Text { text_of(@pieces) }
+fn Minute.new(style: Style, take pieces: List<Piece>) -> Minute {
+  Minute { style, text: text_of(pieces), pieces }
+}
+
+// Each negative, number, hedge and quotation is written as often as it was spoken, and unchanged.
+spec fn keeps_protected(pieces: [Piece], words: [Word]) -> Bool {
+  is_permutation(protected_pieces(pieces), protected_words(words))
+}
+
+// The words that the rules work on: in the order of a statement, and with a full stop.
+fn arranged(spoken: [Word], inversion: Inversion?) -> List<Word> {
+  claim is_permutation(protected_words(result), protected_words(spoken))
+
+  var words = in_statement_order(spoken, inversion)
+  proof permutation_filter(words, spoken, word => word.kind.is_protected)
+  proof permutation_map(
+    words.filter(word => word.kind.is_protected),
+    spoken.filter(word => word.kind.is_protected),
+    word => word.text,
+  )
+
+  if full_stop_for(words) is some(stop) { words.push(stop) }
+  words
+}
 
 // Returns none for an order, a fragment, or a question that isn't simple.
 fn reported(spoken: [Word], take draft: Draft, context: Context) -> List<Piece>? {
+  claim if result is some(pieces) { keeps_protected(pieces, spoken) }
+
   opening = opening_of(spoken)
   question = if is_question(spoken) { some(try read_question(spoken, opening.first)) } else { none }
-  var words = in_statement_order(spoken, question?.inversion)
-  if full_stop_for(words) is some(stop) { words.push(stop) }
+  words = arranged(spoken, question?.inversion)
   finite = verbs_to_shift(Draft {}, words)
   if finite.is_empty() or (question is none and not is_statement(words, opening.first, finite)) {
     return none
@@ -32,15 +64,18 @@ fn reported(spoken: [Word], take draft: Draft, context: Context) -> List<Piece>?
 }
 
 fn quoted(sentence: Str, words: [Word], context: Context) -> Minute {
+  claim result.text.contains(sentence)
+
   frame = frame_piece(frame_for_quoting(words, context))
-  Minute { style: :quoted, pieces: [frame, untouched(sentence, "“{sentence}”")] }
+  Minute(:quoted, [frame, untouched(sentence, "“{sentence}”")])
 }
 
-pub fn report(sentence: Str, context: Context) -> Minute {
-  words = words_of(sentence)
+fn minute_of(sentence: Str, words: [Word], context: Context) -> Minute {
+  claim result.text.contains(sentence) or keeps_protected(result.pieces, words)
+
   sign = sign_of_minutes(words, context.hearing)
   if sign == :by_name {
-    return Minute { style: :already_minuted, pieces: [untouched(sentence, sentence)] }
+    return Minute(:already_minuted, [untouched(sentence, sentence)])
   }
 
   if context.is_quoted { return quoted(sentence, words, context) }
@@ -48,11 +83,20 @@ pub fn report(sentence: Str, context: Context) -> Minute {
   if sign == :by_pronoun {
     first = opening_of(words).first
     answer = draft.ask(words, first, doubt_on_frame(words[first], context.hearing), :frame)
-    if answer != :spoken {
-      return Minute { style: :already_minuted, pieces: pieces_of(words, draft) }
-    }
+    if answer != :spoken { return Minute(:already_minuted, pieces_of(words, draft)) }
   }
 
   pieces = reported(words, draft, context) else return quoted(sentence, words, context)
-  Minute { style: :reported, pieces }
+  Minute(:reported, pieces)
+}
+
+pub fn report(sentence: Str, context: Context) -> Minute {
+  claim result.text.contains(sentence) or keeps_protected(result.pieces, words_of(sentence))
+
+  // Whoever reads the minutes finds every "not", "probably" and figure that the witness spoke.
+  claim result.text.contains(sentence) or every word in words_of(sentence) {
+    if word.kind is :negative | :number | :hedge | :quotation { result.text.contains(word.text) }
+  }
+
+  minute_of(sentence, words_of(sentence), context)
 }

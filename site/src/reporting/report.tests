@@ -13,12 +13,12 @@ fn minuted(sentence: Str, place: Int = 0, answer: Meaning? = none) -> Text {
     }
   }
 
-  report(sentence, context).text()
+  report(sentence, context).text
 }
 
 test "the brief's own example" {
   sentence = "I wrote to you yesterday, and we will publish soon"
-  expect report(sentence, Context { hearing: hearing_of() }).text()
+  expect report(sentence, Context { hearing: hearing_of() }).text
     == "Ms Okafor said that she had written to [you?] on 2 March 2027, and [we?] would publish soon."
   expect minuted(sentence)
     == "Ms Okafor said that she had written to the Chair on 2 March 2027, and the Trust would publish soon."
@@ -66,7 +66,7 @@ test "the first word keeps its capital only if it's a name" {
   expect minuted("Kelly called.") == "Ms Okafor said that [Kelly?] had called."
   expect minuted("Silt fell.", answer: :common) == "Ms Okafor said that silt had fallen."
   context = Context { hearing: hearing_of(), names: names_in(["I met Kelly."]) }
-  expect report("Kelly called.", context).text() == "Ms Okafor said that Kelly had called."
+  expect report("Kelly called.", context).text == "Ms Okafor said that Kelly had called."
 }
 
 test "'here' and 'now' wait for the clerk" {
@@ -94,4 +94,93 @@ test "the clerk says whether 'She said that' is minutes or testimony about someo
     == "Ms Okafor said that she had added that it had been late."
   expect minuted("She said that I knew.")
     == "Ms Okafor said that she had said that she (Ms Okafor) had known."
+}
+
+// Any of these may follow any other, which makes far stranger sentences than a witness would.
+const salad = """
+  I we you he she it my our your me am is are was were have had did do does will can must may 's
+  didn't won't I'd not never nobody probably perhaps about three 40 wrote checked put works see the
+  a pump reports Smith and but so if that who what why how many by to of yesterday yesterday's last
+  next Monday week days ago this here now Well , , ? ! . ( ) "I_am_late" [inaudible] said asked é
+  """
+
+fn tossed(picks: [u8]) -> Text {
+  words = salad.words().list()
+  picks.map(pick => words[Int(pick) % words.size].replace("_", " ")).join(" ")
+}
+
+fn answered(sentence: Str, meaning: Meaning, place: Int = 0) -> Minute {
+  answers = Map.of(words_of(sentence), word => (word.at, meaning))
+  report(sentence, Context { hearing: hearing_of(), answers, place_in_paragraph: place })
+}
+
+// This counts by spelling alone, so that it shares nothing with the code that recognises words.
+fn times_in(text: Str, word: Str) -> Int {
+  spelled_out = text.replace("n't", " not").replace("“", "").replace("”", "").lower_ascii()
+  spelled_out.split_in(ascii_set(" ,.?!()")).count(part => part == word)
+}
+
+test "no negative, number or hedge is lost or added" (picks: List<u8>, meaning: Meaning) {
+  sentence = tossed(picks)
+  text = answered(sentence, meaning).text
+  for word in ["not", "never", "nobody", "probably", "perhaps", "about", "three", "40"] {
+    expect times_in(text, word) == times_in(sentence, word)
+  }
+
+  expect text.count(`"I am late"`) == sentence.count(`"I am late"`)
+}
+
+test "converting the minutes changes nothing more" (picks: List<u8>, meaning: Meaning) {
+  first = answered("I saw {tossed(picks)}", meaning, place: each(0, 1)).text
+  expect answered(first, :minuted).text == first
+}
+
+test "a reported sentence has no 'I', 'we' or 'you' outside its quotations and doubts" (
+  picks: List<u8>,
+  meaning: Meaning,
+) {
+  minute = answered(tossed(picks), meaning)
+  if minute.style != :reported { return }
+  for piece in minute.pieces {
+    expect piece.text.lower_ascii() is not "i" | "me" | "my" | "we" | "our" | "you" | "your"
+  }
+}
+
+// A sentence that's built from parts whose minutes are known.
+data Parts { subject: u8, verb: u8, rest: u8, is_hedged: Bool }
+
+fn clause_from(parts: Parts) -> (Text, Text) {
+  subjects = [
+    ("I", "she"), ("they", "they"), ("the engineers", "the engineers"), ("we", "the Trust"),
+  ]
+  verbs = [
+    ("_saw", "had _seen"), ("_checked", "had _checked"), ("_know", "_knew"),
+    ("_didn't see", "_had not seen"), ("will _check", "would _check"),
+    ("have _seen", "had _seen"), ("had _seen", "had _seen"), ("_can't see", "_could not see"),
+  ]
+
+  rests = [
+    ("the valve", "the valve"),
+    ("my 2 notes", "her 2 notes"),
+    ("the gate yesterday", "the gate on 2 March 2027"),
+    (`the sign "I am out"`, `the sign "I am out"`),
+  ]
+
+  subject = subjects[Int(parts.subject) % subjects.size]
+  verb = verbs[Int(parts.verb) % verbs.size]
+  rest = rests[Int(parts.rest) % rests.size]
+  hedge = if parts.is_hedged { "probably " } else { "" }
+  (
+    "{subject.0} {verb.0.replace("_", hedge)} {rest.0}",
+    "{subject.1} {verb.1.replace("_", hedge)} {rest.1}",
+  )
+}
+
+test "two clauses are each reported as a clerk would" (first: Parts, second: Parts) {
+  link = each(", and", " but", " because", " when")
+  (a, b) = (clause_from(first), clause_from(second))
+
+  // The Trust is "it" once it's been named.
+  second_minute = if a.0.starts_with("we") { b.1.replace("the Trust", "it") } else { b.1 }
+  expect minuted("So {a.0}{link} {b.0}.") == "So Ms Okafor said that {a.1}{link} {second_minute}."
 }
