@@ -1,0 +1,57 @@
+// Works out the minutes from the record.
+import ../reporting/capitals { names_in }
+import ../reporting/context { Context }
+import ../reporting/doubts { Topic }
+import ../reporting/pieces { Piece }
+import ../reporting/report { Minute, report }
+import ./record { Record, Sentence }
+
+// A sentence that's waiting has no minute.
+pub data Line { key index: Int, sentence: Sentence, minute: Minute? }
+
+pub fn Line.open_pieces(self) -> List<Piece> {
+  minute = @minute else return []
+  minute.pieces.filter(piece => piece.is_open())
+}
+
+pub fn lines_of(record: Record) -> List<Line> {
+  names = names_in(record.sentences.map(sentence => sentence.spoken))
+  var context = Context { hearing: record.hearing, names }, lines = List<Line>()
+  for index, sentence in record.sentences {
+    context.place_in_paragraph = if sentence.starts_paragraph {
+      0
+    } else {
+      context.place_in_paragraph + 1
+    }
+
+    (context.answers, context.is_quoted) = (sentence.answers, sentence.stage == :quoted)
+    minute = if sentence.stage == :waiting { none } else { some(report(sentence.spoken, context)) }
+    lines.push(Line { index, sentence, minute })
+  }
+
+  lines
+}
+
+// A word in doubt, by its sentence and its place in that.
+pub data Place { sentence: Int, word: Int }
+
+// The first open doubt on a topic in each sentence. Any others in the sentence follow its answer.
+pub fn first_open_on(lines: [Line], topic: Topic) -> List<Place> {
+  lines.filter_map(line => {
+    open = line.open_pieces()
+    piece = try open.first_where(piece => piece.choice?.doubt.topic == topic)
+    Place { sentence: line.index, word: piece.slot.at }
+  })
+}
+
+pub data Progress { sentences: Int, converted: Int, open_doubts: Int }
+
+pub fn progress_of(lines: [Line]) -> Progress {
+  Progress {
+    sentences: lines.size,
+    converted: lines.count(line => line.minute is not none),
+    open_doubts: lines.sum(line => line.open_pieces().size),
+  }
+}
+
+pub fn Progress.is_finished(self) -> Bool { @converted == @sentences and @open_doubts == 0 }

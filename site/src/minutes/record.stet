@@ -1,0 +1,89 @@
+// The record is all that's saved: the testimony as it was spoken, and what the clerk has decided.
+// It holds no converted wording. Minutes are always worked out afresh from the spoken words, which
+// is why converting can't shift a sentence twice.
+import json { Json }
+import ../reading/sentences { sentences_of }
+import ../reporting/doubts { Meaning }
+import ../reporting/draft { Answers }
+import ../reporting/hearing { Hearing }
+
+pub type Stage = waiting | converted | quoted
+pub Stage is Json
+
+pub data Sentence {
+  spoken: Text,
+  starts_paragraph: Bool,
+  stage: Stage = :waiting,
+  answers: Answers = Map(),
+}
+
+pub Sentence is Json
+
+pub type Record {
+  pub readonly hearing: Hearing,
+  pub readonly testimony: Text = "",
+  pub readonly sentences: List<Sentence> = [],
+}
+  // Only pasting new testimony changes what the witness said.
+  claim every method except [revise] { has_same_words(old self, self) }
+
+pub Record is Json
+
+spec fn has_same_words(a: Record, b: Record) -> Bool {
+  a.testimony == b.testimony
+    and a.sentences.size == b.sentences.size
+    and every index in 0..a.sentences.size {
+      a.sentences[index].spoken == b.sentences[index].spoken
+    }
+}
+
+pub fn Record.new(hearing: Hearing) -> Record { Record { hearing } }
+
+// Replaces the testimony. A sentence that's still there, word for word, keeps its decisions.
+pub fn Record.revise(edit self, testimony: Str) {
+  var earlier = replace(edit @sentences, [])
+  for passage in sentences_of(testimony) {
+    kept = earlier.find_where(sentence => sentence.spoken == passage.text)
+    sentence = if kept is some(index) {
+      earlier.remove(index)
+    } else {
+      Sentence { spoken: passage.text, starts_paragraph: false }
+    }
+
+    @sentences.push(Sentence { ..sentence, starts_paragraph: passage.starts_paragraph })
+  }
+
+  @testimony = testimony
+}
+
+pub fn Record.set_hearing(edit self, hearing: Hearing) { @hearing = hearing }
+
+pub fn Record.next_waiting(self) -> Int? {
+  @sentences.find_where(sentence => sentence.stage == :waiting)
+}
+
+// Each of these methods ignores a sentence that isn't there, since another tab may have removed it.
+pub fn Record.convert(edit self, index: Int) {
+  // Afterwards the sentence isn't waiting, so converting it again changes nothing.
+  claim if old @sentences.get(index)?.stage != :waiting { identical(self, old self) }
+  claim @sentences.get(index)?.stage != :waiting
+
+  if @sentences.get(index)?.stage == :waiting { @sentences[index].stage = :converted }
+}
+
+pub fn Record.set_quoted(edit self, index: Int, is_quoted: Bool) {
+  if edit @sentences.get(index) is some(sentence) {
+    sentence.stage = if is_quoted { :quoted } else { :converted }
+  }
+}
+
+// Takes a sentence back to the words as spoken, and forgets what was decided about it.
+pub fn Record.put_back(edit self, index: Int) {
+  if edit @sentences.get(index) is some(sentence) {
+    sentence = Sentence { spoken: sentence.spoken, starts_paragraph: sentence.starts_paragraph }
+  }
+}
+
+pub fn Record.answer(edit self, index: Int, word: Int, meaning: Meaning) {
+  if edit @sentences.get(index) is some(sentence) { sentence.answers[word] = meaning }
+}
