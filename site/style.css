@@ -21,7 +21,7 @@
   --doubt-edge: light-dark(#d9a72e, #9c7a22);
 }
 
-body { background: var(--desk) }
+html, body { background: var(--desk) }
 
 /* The frame */
 
@@ -57,7 +57,7 @@ body { background: var(--desk) }
   gap: 1rem;
   padding-top: 1.25rem;
 
-  h2 { font-size: 1.25rem }
+  h2 { font: 700 1.3rem var(--font-serif) }
 }
 
 .hearing-fields {
@@ -101,7 +101,7 @@ body { background: var(--desk) }
   margin-inline-end: auto;
 
   p { margin: 0; font-size: 0.85rem; font-variant-numeric: tabular-nums }
-  progress { width: 9rem; height: 4px }
+  progress { width: 9rem; height: 4px; background: color-mix(in srgb, var(--foreground) 14%, transparent) }
 }
 
 .sheet {
@@ -160,4 +160,46 @@ body { background: var(--desk) }
 
 @keyframes fresh-ink {
   from { background: color-mix(in srgb, currentColor 24%, transparent) }
+}
+
+/* Doubts */
+
+.doubt {
+  display: inline-flex;
+  align-items: baseline;
+  gap: 0.1em;
+  width: auto;
+  padding: 0 0.1em;
+  border: 0;
+  border-bottom: 1px dashed currentColor;
+  border-radius: 0;
+  font: inherit;
+  line-height: 1.3;
+  color: inherit;
+  text-align: start;
+  cursor: pointer;
+
+  svg { align-self: center; width: 0.65em; height: 0.65em }
+  &.is-open { padding-inline: 0.35em 0.25em; border: 1px solid var(--doubt-edge); border-radius: 5px }
+}
+
+.doubt.is-open, .to-decide { color: var(--doubt); background: var(--doubt-fill) }
+.to-decide { border: 1px solid var(--doubt-edge) }
+
+.readings {
+  min-width: 15rem;
+  font: 400 0.875rem / 1.4 var(--font-sans);
+  color: var(--foreground);
+
+  button { height: auto; padding-block: 0.4rem; white-space: normal }
+}
+
+.for-all::after, .for-all::before { display: none }
+.doubt-question { margin: 0; padding: 0.4rem 0.6rem; font-weight: 600; color: var(--muted-foreground) }
+
+.reading {
+  display: grid;
+
+  span { font: 1.1rem var(--font-serif) }
+  small { color: var(--muted-foreground) }
 }

@@ -1,8 +1,9 @@
 // The page's state: the record, which is kept in the browser, and the minutes that follow from it.
 import storage
-import ./minutes/lines { lines_of, progress_of }
+import ./minutes/lines { Place, lines_of, progress_of }
 import ./minutes/record { Record }
 import ./minutes/sample { sample_record }
+import ./reporting/doubts { Meaning }
 import ./reporting/hearing { Hearing }
 
 live saved = storage.slot("record", sample_record())
@@ -19,4 +20,8 @@ pub fn convert(index: Int) { change(it => it.convert(index)) }
 
 pub fn convert_rest() {
   change(it => for index in 0..it.sentences.size { it.convert(index) })
+}
+
+pub fn answer(places: [Place], meaning: Meaning) {
+  change(it => for place in places { it.answer(place.sentence, place.word, meaning) })
 }

@@ -28,8 +28,8 @@ pub fn Draft.replace(edit self, at: Int, text: Str, reason: Reason, note: Str, s
 }
 
 pub fn Draft.insert(edit self, at: Int, text: Str, reason: Reason, note: Str) {
-  joined = if @insertions.get(at) is some(earlier) { "{earlier.text} {text}" } else { text }
-  @insertions[at] = Change { text: joined, reason, note }
+  if edit @insertions.get(at) is some(earlier) { return earlier.text.add(" {text}") }
+  @insertions[at] = Change { text, reason, note }
 }
 
 // Puts a doubt to the clerk, and returns the answer if it's one of the readings, or else what's

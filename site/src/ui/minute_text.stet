@@ -1,6 +1,8 @@
 // Draws a converted sentence, with each change and each protected word marked.
+import ../minutes/lines { Place }
 import ../reporting/pieces { Piece }
 import ../reporting/report { Minute }
+import ./doubt_menu { DoubtMenu }
 
 // The class that colours a piece, here and in the key.
 pub fn marking_of(piece: Piece) -> Literal? {
@@ -16,26 +18,31 @@ pub fn marking_of(piece: Piece) -> Literal? {
   }
 }
 
-view PieceText(piece: Piece) {
-  if marking_of(piece) is some(marking) {
+view PieceText(sentence: Int, piece: Piece) {
+  if piece.choice is some(choice) {
+    <span class={marking_of(piece)}>
+      <DoubtMenu place={Place { sentence, word: piece.slot.at }} choice={choice} text={piece.text}/>
+    </span>
+  } else if marking_of(piece) is some(marking) {
     <span class={marking}>{piece.text}</span>
   } else {
     {piece.text}
   }
 }
 
-pub view MinuteText(minute: Minute) {
-  <p class="minute">
+pub view MinuteText(sentence: Int, minute: Minute) {
+  <div class="minute">
     for piece in minute.pieces {
       if piece.text.is_empty() { continue }
       if piece.is_spaced { " " }
-      <PieceText piece={piece}/>
+      <PieceText sentence={sentence} piece={piece}/>
     }
-  </p>
+  </div>
 }
 
 pub view Key() {
   <ul class="key" aria-label="Key to the markings">
+    <li><span class="doubt is-open">"we"</span>"For you to decide"</li>
     <li><span class="is-tense">"had written"</span>"Tense"</li>
     <li><span class="is-person">"her"</span>"Pronoun"</li>
     <li><span class="is-day">"on 3 May"</span>"Time or place"</li>

@@ -37,7 +37,7 @@ pub view Sentences() {
       >
         <span class="numeral" aria-hidden="true">"{line.index + 1}"</span>
         match line.minute {
-          some(minute) => <MinuteText minute={minute}/>
+          some(minute) => <MinuteText sentence={line.index} minute={minute}/>
           none => <Waiting line={line}/>
         }
       </li>

@@ -1,6 +1,7 @@
 // Says how far the work has got, and offers the next step.
 import icons { Icon }
 import ../desk
+import ./doubt_menu { open_next_doubt }
 
 pub fn convert_next() {
   index = desk.record.next_waiting() else return
@@ -20,6 +21,11 @@ pub view Toolbar() {
         max={desk.progress.sentences}
       ></progress>
     </div>
+    if desk.progress.open_doubts > 0 {
+      <button class="to-decide" on.click={open_next_doubt()}>
+        "{desk.progress.open_doubts} to decide"
+      </button>
+    }
     <button class="ghost" disabled={@is_all_converted} on.click={desk.convert_rest()}>
       "Convert all"
     </button>
