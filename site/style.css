@@ -203,3 +203,45 @@ html, body { background: var(--desk) }
   span { font: 1.1rem var(--font-serif) }
   small { color: var(--muted-foreground) }
 }
+
+/* The original */
+
+.sentences > li > .ghost { color: var(--muted-foreground) }
+
+.remark {
+  grid-column: 2 / -1;
+  display: flex;
+  gap: 0.4rem;
+  margin: 0.15rem 0 0;
+  font-size: 0.8rem;
+  color: var(--muted-foreground);
+
+  svg { flex: none; margin-top: 0.15em }
+}
+
+.original {
+  grid-column: 2 / -1;
+  display: grid;
+  gap: 0.75rem;
+  margin-top: 0.5rem;
+  padding: 0.85rem 1rem;
+  border-radius: var(--radius);
+  background: color-mix(in srgb, var(--desk) 60%, transparent);
+
+  blockquote { padding: 0; border: 0; color: var(--foreground) }
+}
+
+.alterations {
+  display: grid;
+  grid-template-columns: auto auto auto 1fr;
+  gap: 0.15rem 0.75rem;
+  margin: 0;
+  padding: 0.75rem 0 0;
+  border-top: 1px solid var(--rule);
+  list-style: none;
+  color: var(--muted-foreground);
+
+  li { grid-column: 1 / -1; display: grid; grid-template-columns: subgrid; align-items: baseline; margin: 0 }
+  .was { font: 0.85rem var(--font-typed); color: var(--foreground) }
+  .now { font: 1.05rem var(--font-serif); animation: none }
+}

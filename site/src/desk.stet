@@ -25,3 +25,7 @@ pub fn convert_rest() {
 pub fn answer(places: [Place], meaning: Meaning) {
   change(it => for place in places { it.answer(place.sentence, place.word, meaning) })
 }
+
+pub fn set_quoted(index: Int, is_quoted: Bool) { change(it => it.set_quoted(index, is_quoted)) }
+
+pub fn put_back(index: Int) { change(it => it.put_back(index)) }

@@ -1,4 +1,5 @@
 // Works out the minutes from the record.
+import ../reading/tokens { tokens_of }
 import ../reporting/capitals { names_in }
 import ../reporting/context { Context }
 import ../reporting/doubts { Topic }
@@ -12,6 +13,20 @@ pub data Line { key index: Int, sentence: Sentence, minute: Minute? }
 pub fn Line.open_pieces(self) -> List<Piece> {
   minute = @minute else return []
   minute.pieces.filter(piece => piece.is_open())
+}
+
+// Says why a sentence, or a part of it, wasn't converted as the clerk might expect.
+pub fn Line.remark(self) -> Str? {
+  minute = try @minute
+  if @sentence.stage == :quoted { return none }
+  match minute.style {
+    :already_minuted => "This reads as minutes already, so it hasn’t been shifted again."
+    :quoted => "This isn’t a statement or a simple question, so it’s quoted as it was spoken."
+    :reported if tokens_of(@sentence.spoken).any(token => token.shape == :quotation(false)) => {
+      "A quotation here is never closed, so the rest of its paragraph is untouched."
+    }
+    :reported => none
+  }
 }
 
 pub fn lines_of(record: Record) -> List<Line> {

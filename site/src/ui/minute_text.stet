@@ -1,21 +1,24 @@
 // Draws a converted sentence, with each change and each protected word marked.
 import ../minutes/lines { Place }
+import ../reporting/draft { Reason }
 import ../reporting/pieces { Piece }
 import ../reporting/report { Minute }
 import ./doubt_menu { DoubtMenu }
 
-// The class that colours a piece, here and in the key.
-pub fn marking_of(piece: Piece) -> Literal? {
+// The class that colours a change.
+pub table marking_for(reason: Reason) -> Literal {
+  :frame              => "is-frame"
+  :tense or :question => "is-tense"
+  :person             => "is-person"
+  :day                => "is-day"
+  :clerk              => "is-clerk"
+  :spelling           => "is-respelled"
+}
+
+fn marking_of(piece: Piece) -> Literal? {
   if piece.kind == :quotation { return "is-quotation" }
   if piece.kind.is_protected { return "is-kept" }
-  match (try piece.change).reason {
-    :frame => "is-frame"
-    :tense | :question => "is-tense"
-    :person => "is-person"
-    :day => "is-day"
-    :clerk => "is-clerk"
-    :spelling => none
-  }
+  marking_for((try piece.change).reason)
 }
 
 view PieceText(sentence: Int, piece: Piece) {

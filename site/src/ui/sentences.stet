@@ -2,7 +2,9 @@
 import icons { Icon }
 import ../desk
 import ../minutes/lines { Line }
+import ../reporting/report { Minute }
 import ./minute_text { MinuteText }
+import ./original { Original }
 
 // The focus follows, since the button that was pressed may have gone.
 pub fn go_to_sentence(index: Int) {
@@ -24,6 +26,22 @@ view Waiting(line: Line) {
   </button>
 }
 
+view Converted(line: Line, minute: Minute) {
+  var shows_original = false
+
+  <MinuteText sentence={line.index} minute={minute}/>
+  <button
+    class="small ghost"
+    aria-label="Original of sentence {line.index + 1}"
+    aria-expanded={@shows_original}
+    on.click={@shows_original = not @shows_original}
+  >
+    "Original" <Icon name={if @shows_original { icons.chevron_up } else { icons.chevron_down }}/>
+  </button>
+  if line.remark() is some(remark) { <p class="remark"><Icon name={icons.info}/>{remark}</p> }
+  if @shows_original { <Original line={line} minute={minute}/> }
+}
+
 pub view Sentences() {
   live next = desk.record.next_waiting()
 
@@ -37,7 +55,7 @@ pub view Sentences() {
       >
         <span class="numeral" aria-hidden="true">"{line.index + 1}"</span>
         match line.minute {
-          some(minute) => <MinuteText sentence={line.index} minute={minute}/>
+          some(minute) => <Converted line={line} minute={minute}/>
           none => <Waiting line={line}/>
         }
       </li>

@@ -1,0 +1,60 @@
+// A converted sentence's original, with what was changed and why.
+import icons { Icon }
+import ../desk
+import ../minutes/alterations { Alteration, alterations_in }
+import ../minutes/lines { Line }
+import ../reading/words { words_of }
+import ../reporting/report { Minute }
+import ./minute_text { marking_for }
+import ./sentences { go_to_sentence }
+
+view AlterationItem(alteration: Alteration) {
+  <li>
+    <span class="was">
+      if alteration.spoken.is_empty() { <i>"added"</i> } else { {alteration.spoken} }
+    </span>
+    " → "
+    <span class="now {marking_for(alteration.reason)}">
+      if alteration.written.is_empty() { <i>"left out"</i> } else { {alteration.written} }
+    </span>
+    " "
+    <small>{alteration.note}</small>
+  </li>
+}
+
+pub view Original(line: Line, minute: Minute) {
+  live alterations = alterations_in(minute.pieces)
+
+  <div class="original">
+    <blockquote class="spoken">
+      for word in words_of(line.sentence.spoken) key word.at {
+        if word.is_protected() { <b>{word.spoken}</b> } else { {word.spoken} }
+      }
+    </blockquote>
+    if not @alterations.is_empty() {
+      <ul class="alterations" aria-label="What was changed">
+        for index, alteration in @alterations key index {
+          <AlterationItem alteration={alteration}/>
+        }
+      </ul>
+    }
+    <div class="row">
+      if minute.style == :reported or line.sentence.stage == :quoted {
+        is_quoted = line.sentence.stage == :quoted
+        <button class="small" on.click={desk.set_quoted(line.index, not is_quoted)}>
+          <Icon name={icons.quote}/>
+          if is_quoted { "Report it instead" } else { "Quote it instead" }
+        </button>
+      }
+      <button
+        class="small"
+        on.click={
+          go_to_sentence(line.index)
+          desk.put_back(line.index)
+        }
+      >
+        <Icon name={icons.rotate_ccw}/>"Put it back"
+      </button>
+    </div>
+  </div>
+}
