@@ -1,4 +1,6 @@
+import icons { Icon }
 import site
+import widgets/tooltips
 import ./desk
 import ./ui/hearing_fields { HearingFields }
 import ./ui/minute_text { Key }
@@ -13,6 +15,24 @@ view Masthead() {
       <h1>"Minuted"</h1>
       <p>"A witness’s own words, turned into reported speech"</p>
     </hgroup>
+    <button
+      class="ghost icon"
+      aria-label="Undo"
+      data-tip="Undo"
+      disabled={not desk.history.can_undo()}
+      on.click={desk.undo()}
+    >
+      <Icon name={icons.undo_2}/>
+    </button>
+    <button
+      class="ghost icon"
+      aria-label="Redo"
+      data-tip="Redo"
+      disabled={not desk.history.can_redo()}
+      on.click={desk.redo()}
+    >
+      <Icon name={icons.redo_2}/>
+    </button>
   </header>
 }
 
@@ -28,5 +48,6 @@ view Page() {
       <Toolbar/>
       <Sentences/>
     </main>
+    <tooltips.Tooltips/>
   </div>
 }

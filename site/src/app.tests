@@ -130,3 +130,27 @@ test "a sentence can be quoted, reported again and put back, and is only ever sh
   expect tab.texts(css(".remark"))
     == ["This isn’t a statement or a simple question, so it’s quoted as it was spoken."]
 }
+
+test "each step can be undone and redone, and typing a name is one step" {
+  tab = open_tab("/")
+  expect tab.is_disabled("Undo")
+  tab.click("Convert all")
+  tab.type("Speaker", "Dr")
+  tab.type("Speaker", "Dr Rao")
+  tab.click("Undo")
+  expect tab.value("Speaker") == "Ms Okafor" and tab.is_visible("11 of 11 converted")
+  tab.click("Undo")
+  expect tab.is_visible("4 of 11 converted") and tab.is_disabled("Undo")
+  tab.click("Redo")
+  expect tab.is_visible("11 of 11 converted")
+}
+
+test "two tabs share the work, and neither can undo the other's" {
+  (first, second) = (open_tab("/"), open_tab("/"))
+  first.click("Convert sentence 5")
+  second.click("Convert sentence 9")
+  expect first.is_visible("6 of 11 converted") and second.is_visible("6 of 11 converted")
+  expect first.is_disabled("Undo")
+  second.click("Undo")
+  expect first.texts(css(".minute"))[4..] == ["She asked why the alarm had been switched off."]
+}

@@ -1,20 +1,50 @@
 // The page's state: the record, which is kept in the browser, and the minutes that follow from it.
 import storage
+import extra/undo { History }
 import ./minutes/lines { Place, lines_of, progress_of }
 import ./minutes/record { Record }
 import ./minutes/sample { sample_record }
 import ./reporting/doubts { Meaning }
 import ./reporting/hearing { Hearing }
 
-live saved = storage.slot("record", sample_record())
+pub var history = History<Record>.new(max_steps: 200)
+
+// A run of changes to the hearing's details is one step to undo, and not one for each letter.
+var is_revising_hearing = false
+
+// Undoing past another tab's change would erase it.
+live saved = storage.slot("record", sample_record(), on.outside_change: forget_history())
 
 pub live record = @saved.value
 pub live lines = lines_of(@record)
 pub live progress = progress_of(@lines)
 
-fn change(make_change: pure fn(edit Record)) { @saved.change(make_change) }
+fn forget_history() {
+  @history.clear()
+  @is_revising_hearing = false
+}
 
-pub fn set_hearing(hearing: Hearing) { change(it => it.set_hearing(hearing)) }
+fn change(make_change: pure fn(edit Record), is_to_hearing: Bool = false) {
+  before = copy @record
+  @saved.change(make_change)
+  if @record == before { return }
+  if not (is_to_hearing and @is_revising_hearing) { @history.record(before) }
+  @is_revising_hearing = is_to_hearing
+}
+
+pub fn undo() {
+  var restored = copy @record
+  if @history.undo(edit restored) { @saved.set(restored) }
+  @is_revising_hearing = false
+}
+
+pub fn redo() {
+  var restored = copy @record
+  if @history.redo(edit restored) { @saved.set(restored) }
+  @is_revising_hearing = false
+}
+
+pub fn set_hearing(hearing: Hearing) { change(it => it.set_hearing(hearing), is_to_hearing: true) }
 
 pub fn convert(index: Int) { change(it => it.convert(index)) }
 
