@@ -245,3 +245,20 @@ html, body { background: var(--desk) }
   .was { font: 0.85rem var(--font-typed); color: var(--foreground) }
   .now { font: 1.05rem var(--font-serif); animation: none }
 }
+
+/* Dialogs */
+
+.outlined { border: 1px solid var(--input); background: var(--paper) }
+.footnote { margin-top: 1.25rem; text-align: center; color: var(--muted-foreground) }
+
+dialog h2 { font: 700 1.4rem var(--font-serif) }
+dialog footer small { flex: 1 1 14rem; align-self: center }
+
+dialog.testimony {
+  width: 50rem;
+  max-width: calc(100vw - 1.5rem);
+
+  form { max-width: none }
+  textarea { field-sizing: fixed; width: 100%; height: min(15rem, 32vh); font: 0.92rem / 1.6 var(--font-typed) }
+  .hearing-fields { grid-template-columns: repeat(auto-fill, minmax(13rem, 1fr)) }
+}

@@ -2,12 +2,18 @@ import icons { Icon }
 import site
 import widgets/tooltips
 import ./desk
+import ./minutes/sample { is_sample }
 import ./ui/hearing_fields { HearingFields }
 import ./ui/minute_text { Key }
 import ./ui/sentences { Sentences }
+import ./ui/testimony_dialogs { EditTestimony, NewTestimony }
 import ./ui/toolbar { Toolbar }
 
 const config = site.Config { base: "./" }
+
+type Dialog = new_testimony | edit_testimony
+
+var open_dialog: Dialog? = none
 
 view Masthead() {
   <header class="masthead">
@@ -33,6 +39,12 @@ view Masthead() {
     >
       <Icon name={icons.redo_2}/>
     </button>
+    <button class="ghost" on.click={@open_dialog = :edit_testimony}>
+      <Icon name={icons.pencil}/>"Edit"
+    </button>
+    <button class="outlined" on.click={@open_dialog = :new_testimony}>
+      <Icon name={icons.clipboard_paste}/>"New testimony"
+    </button>
   </header>
 }
 
@@ -47,7 +59,20 @@ view Page() {
     <main>
       <Toolbar/>
       <Sentences/>
+      if is_sample(desk.record) {
+        <p class="footnote">
+          "This hearing is made up. "
+          <button class="link" on.click={@open_dialog = :new_testimony}>
+            "Paste your own testimony"
+          </button>
+        </p>
+      }
     </main>
+    match @open_dialog {
+      some(:new_testimony) => <NewTestimony on.close={@open_dialog = none}/>
+      some(:edit_testimony) => <EditTestimony on.close={@open_dialog = none}/>
+      none => {}
+    }
     <tooltips.Tooltips/>
   </div>
 }

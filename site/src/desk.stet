@@ -44,6 +44,14 @@ pub fn redo() {
   @is_revising_hearing = false
 }
 
+pub fn start(testimony: Str, hearing: Hearing) {
+  var fresh = Record(hearing)
+  fresh.revise(testimony)
+  change(it => it = copy fresh)
+}
+
+pub fn revise(testimony: Str) { change(it => it.revise(testimony)) }
+
 pub fn set_hearing(hearing: Hearing) { change(it => it.set_hearing(hearing), is_to_hearing: true) }
 
 pub fn convert(index: Int) { change(it => it.convert(index)) }

@@ -27,3 +27,5 @@ pub fn sample_record() -> Record {
   for index in 0..4 { record.convert(index) }
   record
 }
+
+pub fn is_sample(record: Record) -> Bool { record.testimony == testimony }
