@@ -90,10 +90,15 @@ html, body { background: var(--desk) }
   display: flex;
   flex-wrap: wrap;
   align-items: center;
-  gap: 0.5rem;
+  gap: 0.5rem 1.5rem;
   padding-block: 0.75rem;
   background: var(--desk);
+
+  .row { --gap: 0.5rem }
+  [role="tablist"] { margin: 0 }
 }
+
+[role="tabpanel"] { margin: 0; padding: 0 }
 
 .tally {
   display: grid;
@@ -101,7 +106,7 @@ html, body { background: var(--desk) }
   margin-inline-end: auto;
 
   p { margin: 0; font-size: 0.85rem; font-variant-numeric: tabular-nums }
-  progress { width: 9rem; height: 4px; background: color-mix(in srgb, var(--foreground) 14%, transparent) }
+  progress { width: 100%; height: 4px; background: color-mix(in srgb, var(--foreground) 14%, transparent) }
 }
 
 .sheet {
@@ -261,4 +266,35 @@ dialog.testimony {
   form { max-width: none }
   textarea { field-sizing: fixed; width: 100%; height: min(15rem, 32vh); font: 0.92rem / 1.6 var(--font-typed) }
   .hearing-fields { grid-template-columns: repeat(auto-fill, minmax(13rem, 1fr)) }
+}
+
+/* The fair copy */
+
+.fair-copy {
+  min-height: 32rem;
+  padding: clamp(1.25rem, 6vw, 4rem) clamp(1.25rem, 8vw, 6rem);
+  font: 1.2rem / 1.7 var(--font-serif);
+
+  header { display: block; margin-bottom: 2rem; padding-bottom: 1.25rem; border-bottom: 1px solid var(--rule); text-align: center }
+  h2 { font: 700 1.7rem var(--font-serif) }
+  header p { margin: 0.35rem 0 0; font-style: italic; color: var(--muted-foreground) }
+  .paragraph { max-width: none; margin: 0 0 1.1em; overflow-wrap: anywhere }
+}
+
+.unfinished {
+  margin: 0 0 2rem;
+  padding: 0.5rem 0.85rem;
+  border-radius: var(--radius);
+  font: 0.875rem / 1.4 var(--font-sans);
+  color: var(--doubt);
+  background: var(--doubt-fill);
+  text-align: center;
+}
+
+@media print {
+  html, body { background: none }
+  .desk { display: block; padding: 0 }
+  .masthead, .details, .toolbar, .footnote { display: none }
+  .sheet { border: 0; background: none; box-shadow: none }
+  .fair-copy { padding: 0; font-size: 12pt }
 }

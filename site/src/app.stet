@@ -1,8 +1,11 @@
 import icons { Icon }
 import site
+import widgets/tabs
+import widgets/toasts
 import widgets/tooltips
 import ./desk
 import ./minutes/sample { is_sample }
+import ./ui/fair_copy_view { FairCopy }
 import ./ui/hearing_fields { HearingFields }
 import ./ui/minute_text { Key }
 import ./ui/sentences { Sentences }
@@ -14,6 +17,11 @@ const config = site.Config { base: "./" }
 type Dialog = new_testimony | edit_testimony
 
 var open_dialog: Dialog? = none
+
+fn ask_for_testimony() {
+  toolbar.show(:draft)
+  @open_dialog = :new_testimony
+}
 
 view Masthead() {
   <header class="masthead">
@@ -42,7 +50,7 @@ view Masthead() {
     <button class="ghost" on.click={@open_dialog = :edit_testimony}>
       <Icon name={icons.pencil}/>"Edit"
     </button>
-    <button class="outlined" on.click={@open_dialog = :new_testimony}>
+    <button class="outlined" on.click={ask_for_testimony()}>
       <Icon name={icons.clipboard_paste}/>"New testimony"
     </button>
   </header>
@@ -58,13 +66,16 @@ view Page() {
     </aside>
     <main>
       <Toolbar/>
-      <Sentences/>
+      <tabs.Panel id="papers">
+        match toolbar.paper {
+          :draft => <Sentences/>
+          :fair_copy => <FairCopy/>
+        }
+      </tabs.Panel>
       if is_sample(desk.record) {
         <p class="footnote">
           "This hearing is made up. "
-          <button class="link" on.click={@open_dialog = :new_testimony}>
-            "Paste your own testimony"
-          </button>
+          <button class="link" on.click={ask_for_testimony()}>"Paste your own testimony"</button>
         </p>
       }
     </main>
@@ -73,6 +84,7 @@ view Page() {
       some(:edit_testimony) => <EditTestimony on.close={@open_dialog = none}/>
       none => {}
     }
+    <toasts.ToastList/>
     <tooltips.Tooltips/>
   </div>
 }
