@@ -149,6 +149,7 @@ html, body { background: var(--desk) }
 .is-person { color: var(--person) }
 .is-day { color: var(--day) }
 .is-frame { color: var(--muted-foreground) }
+.is-clerk { color: var(--primary-text); font-style: italic }
 .is-kept { color: var(--foreground); font-weight: 700 }
 
 .is-quotation {
@@ -266,6 +267,29 @@ dialog.testimony {
   form { max-width: none }
   textarea { field-sizing: fixed; width: 100%; height: min(15rem, 32vh); font: 0.92rem / 1.6 var(--font-typed) }
   .hearing-fields { grid-template-columns: repeat(auto-fill, minmax(13rem, 1fr)) }
+}
+
+dialog.reword {
+  width: 54rem;
+  max-width: calc(100vw - 1.5rem);
+
+  form { max-width: none }
+  .preview { padding: 0.85rem 1rem; border-radius: var(--radius); background: var(--desk) }
+}
+
+.glosses { display: flex; flex-wrap: wrap; gap: 0.25rem 0.3rem }
+
+.gloss {
+  display: grid;
+  grid-template-rows: minmax(1.3rem, auto) minmax(2.2rem, auto) 1.1rem;
+  max-width: 100%;
+
+  .was { padding-inline: 0.45rem; font: 0.8rem var(--font-typed); color: var(--muted-foreground) }
+  input, .locked { padding: 0.3rem 0.45rem; font-family: var(--font-serif); font-size: 1.1rem; line-height: 1.4 }
+  input { field-sizing: content; width: auto; min-width: 1.8rem; max-width: 100%; height: auto }
+  .locked { border-radius: var(--radius); font-weight: 700; background: var(--secondary) }
+  small { display: flex; align-items: center; gap: 0.2rem; padding-inline: 0.2rem; font-size: 0.68rem; color: var(--muted-foreground) }
+  small svg { width: 0.65rem; height: 0.65rem }
 }
 
 /* The fair copy */

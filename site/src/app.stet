@@ -8,6 +8,7 @@ import ./minutes/sample { is_sample }
 import ./ui/fair_copy_view { FairCopy }
 import ./ui/hearing_fields { HearingFields }
 import ./ui/minute_text { Key }
+import ./ui/reword_dialog { RewordDialog }
 import ./ui/sentences { Sentences }
 import ./ui/testimony_dialogs { EditTestimony, NewTestimony }
 import ./ui/toolbar { Toolbar }
@@ -84,6 +85,7 @@ view Page() {
       some(:edit_testimony) => <EditTestimony on.close={@open_dialog = none}/>
       none => {}
     }
+    <RewordDialog/>
     <toasts.ToastList/>
     <tooltips.Tooltips/>
   </div>

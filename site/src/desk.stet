@@ -4,6 +4,7 @@ import extra/undo { History }
 import ./minutes/lines { Place, lines_of, progress_of }
 import ./minutes/record { Record }
 import ./minutes/sample { sample_record }
+import ./reporting/corrections { Correction }
 import ./reporting/doubts { Meaning }
 import ./reporting/hearing { Hearing }
 
@@ -67,3 +68,7 @@ pub fn answer(places: [Place], meaning: Meaning) {
 pub fn set_quoted(index: Int, is_quoted: Bool) { change(it => it.set_quoted(index, is_quoted)) }
 
 pub fn put_back(index: Int) { change(it => it.put_back(index)) }
+
+pub fn correct(index: Int, corrections: [Correction]) {
+  change(it => it.correct(index, corrections))
+}

@@ -29,22 +29,37 @@ pub fn Line.remark(self) -> Str? {
   }
 }
 
-pub fn lines_of(record: Record) -> List<Line> {
-  names = names_in(record.sentences.map(sentence => sentence.spoken))
-  var context = Context { hearing: record.hearing, names }, lines = List<Line>()
-  for index, sentence in record.sentences {
-    context.place_in_paragraph = if sentence.starts_paragraph {
-      0
-    } else {
-      context.place_in_paragraph + 1
-    }
+// Returns the context that all the sentences share.
+fn context_of(record: Record) -> Context {
+  Context { hearing: record.hearing, names: names_in(record.sentences.map(it => it.spoken)) }
+}
 
-    (context.answers, context.is_quoted) = (sentence.answers, sentence.stage == :quoted)
+fn turn_to(edit context: Context, sentences: [Sentence], index: Int) {
+  sentence = sentences[index]
+  paragraph_start = sentences[..=index].find_last_where(it => it.starts_paragraph) else 0
+  context.place_in_paragraph = index - paragraph_start
+  context.answers = sentence.answers
+  context.corrections = sentence.corrections
+  context.is_quoted = sentence.stage == :quoted
+}
+
+pub fn lines_of(record: Record) -> List<Line> {
+  var context = context_of(record), lines = List<Line>()
+  for index, sentence in record.sentences {
+    turn_to(edit context, record.sentences, index)
     minute = if sentence.stage == :waiting { none } else { some(report(sentence.spoken, context)) }
     lines.push(Line { index, sentence, minute })
   }
 
   lines
+}
+
+// What the page would write for a sentence without the clerk's own wording.
+pub fn uncorrected_pieces(record: Record, index: Int) -> List<Piece> {
+  var context = context_of(record)
+  turn_to(edit context, record.sentences, index)
+  context.corrections = []
+  report(record.sentences[index].spoken, context).pieces
 }
 
 // A word in doubt, by its sentence and its place in that.

@@ -1,8 +1,9 @@
 // The record is all that's saved: the testimony as it was spoken, and what the clerk has decided.
-// It holds no converted wording. Minutes are always worked out afresh from the spoken words, which
-// is why converting can't shift a sentence twice.
+// Minutes are always worked out afresh from the spoken words and never stored, which is why
+// converting can't shift a sentence twice.
 import json { Json }
 import ../reading/sentences { sentences_of }
+import ../reporting/corrections { Correction }
 import ../reporting/doubts { Meaning }
 import ../reporting/draft { Answers }
 import ../reporting/hearing { Hearing }
@@ -15,6 +16,7 @@ pub data Sentence {
   starts_paragraph: Bool,
   stage: Stage = :waiting,
   answers: Answers = Map(),
+  corrections: List<Correction> = [],
 }
 
 pub Sentence is Json
@@ -86,4 +88,8 @@ pub fn Record.put_back(edit self, index: Int) {
 
 pub fn Record.answer(edit self, index: Int, word: Int, meaning: Meaning) {
   if edit @sentences.get(index) is some(sentence) { sentence.answers[word] = meaning }
+}
+
+pub fn Record.correct(edit self, index: Int, corrections: [Correction]) {
+  if edit @sentences.get(index) is some(sentence) { sentence.corrections = corrections.list() }
 }

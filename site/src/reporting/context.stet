@@ -1,3 +1,4 @@
+import ./corrections { Correction }
 import ./draft { Answers }
 import ./hearing { Hearing }
 
@@ -8,6 +9,7 @@ pub data Context {
   // Words that are known to be names from the rest of the testimony.
   names: Set<Text> = Set(),
   answers: Answers = Map(),
+  corrections: List<Correction> = [],
   // Whether the clerk has chosen to quote the sentence.
   is_quoted: Bool = false,
 }

@@ -1,11 +1,13 @@
 // Carries out a draft. All converted wording is made here, so whatever a rule proposes, the claims
 // in this file hold.
+import json { Json }
 import ../reading/kinds { Kind }
 import ../reading/words { Word }
 import ./draft { Change, Choice, Draft }
 
 // Names a word of the sentence as spoken, or the place just before it.
 pub data Slot { at: Int, is_insertion: Bool }
+pub Slot is Json
 
 pub data Piece {
   key slot: Slot,

@@ -1,6 +1,7 @@
 // Turns one sentence of testimony into one sentence of minutes.
 import ../reading/words { Word, words_of }
 import ./context { Context }
+import ./corrections { corrected }
 import ./draft { Draft }
 import ./frame { frame_for_quoting, full_stop_for, is_statement, opening_of }
 import ./minuted { doubt_on_frame, sign_of_minutes }
@@ -60,7 +61,7 @@ fn reported(spoken: [Word], take draft: Draft, context: Context) -> List<Piece>?
   }
 
   apply_rules(edit draft, words, opening, question, context)
-  pieces_of(words, draft)
+  corrected(pieces_of(words, draft), context.corrections)
 }
 
 fn quoted(sentence: Str, words: [Word], context: Context) -> Minute {

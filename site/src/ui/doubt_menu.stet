@@ -5,6 +5,7 @@ import ../desk
 import ../minutes/lines { Place, first_open_on }
 import ../reporting/doubts { Meaning }
 import ../reporting/draft { Choice }
+import ./reword_dialog { reword }
 
 fn menu_id(place: Place) -> HtmlName { "doubt-{place.sentence}-{place.word}" }
 
@@ -44,6 +45,9 @@ view Readings(place: Place, choice: Choice) {
     >
       <span class="reading"><span>{reading.text}</span><small>{reading.note}</small></span>
     </menus.RadioItem>
+  }
+  if choice.doubt.topic != :frame {
+    <menus.MenuItem on.click={reword(place.sentence)}>"Something else…"</menus.MenuItem>
   }
   if not @others.is_empty() {
     <hr/>

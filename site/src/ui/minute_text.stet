@@ -51,5 +51,6 @@ pub view Key() {
     <li><span class="is-day">"on 3 May"</span>"Time or place"</li>
     <li><span class="is-kept">"not"</span>"Always kept"</li>
     <li><span class="is-quotation">"“I can’t”"</span>"Untouched"</li>
+    <li><span class="is-clerk">"the crew"</span>"Your own wording"</li>
   </ul>
 }

@@ -6,6 +6,7 @@ import ../minutes/lines { Line }
 import ../reading/words { words_of }
 import ../reporting/report { Minute }
 import ./minute_text { marking_for }
+import ./reword_dialog { reword }
 import ./sentences { go_to_sentence }
 
 view AlterationItem(alteration: Alteration) {
@@ -39,6 +40,11 @@ pub view Original(line: Line, minute: Minute) {
       </ul>
     }
     <div class="row">
+      if minute.style == :reported {
+        <button class="small" on.click={reword(line.index)}>
+          <Icon name={icons.pencil}/>"Reword it"
+        </button>
+      }
       if minute.style == :reported or line.sentence.stage == :quoted {
         is_quoted = line.sentence.stage == :quoted
         <button class="small" on.click={desk.set_quoted(line.index, not is_quoted)}>

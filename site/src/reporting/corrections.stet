@@ -1,0 +1,66 @@
+// The rules are only rules of thumb, so the clerk can reword any piece of a minute, apart from the
+// protected ones.
+import json { Json }
+import unicode
+import ./draft { Change }
+import ./pieces { Piece, Slot, protected_pieces }
+
+// A correction holds only while the page would still write `instead_of`. So a date that was
+// reworded by hand can't outlive a change to the hearing date.
+pub data Correction { slot: Slot, instead_of: Text, wording: Text }
+pub Correction is Json
+
+// What the page would write, or for a day that's in doubt, the dates that it would offer.
+fn proposal(piece: Piece) -> Text {
+  if piece.is_open() and piece.change?.reason == :day and piece.choice is some(choice) {
+    return choice.doubt.readings.map(reading => reading.text).join(" or ")
+  }
+
+  piece.text
+}
+
+fn corrected_piece(piece: Piece, corrections: [Correction]) -> Piece {
+  if piece.kind.is_protected { return piece }
+  correction = corrections.first_where(
+    it => it.slot == piece.slot and it.instead_of == proposal(piece)
+  ) else return piece
+  text = correction.wording
+
+  // A word in place of a comma needs the space that the comma didn't.
+  is_word = text.char_list().first() is some(first) and unicode.is_word_char(first)
+  Piece {
+    ..piece,
+    text,
+    is_spaced: piece.is_spaced or (piece.kind == :mark and is_word),
+    change: Change { text, reason: :clerk, note: "Your own wording" },
+    choice: none,
+  }
+}
+
+pub fn corrected(pieces: [Piece], corrections: [Correction]) -> List<Piece> {
+  claim protected_pieces(result) == protected_pieces(pieces)
+
+  var reworded = List<Piece>()
+  for index, piece in pieces {
+    invariant protected_pieces(reworded) == protected_pieces(pieces[..index])
+
+    reworded.push(corrected_piece(piece, corrections))
+  }
+
+  reworded
+}
+
+// The corrections that give each piece the wording at its position.
+pub fn corrections_for(pieces: [Piece], wordings: [Text]) -> List<Correction> {
+  require pieces.size == wordings.size
+
+  var corrections = List<Correction>()
+  for index, piece in pieces {
+    wording = unicode.trim(wordings[index])
+    if wording != piece.text {
+      corrections.push(Correction { slot: piece.slot, instead_of: proposal(piece), wording })
+    }
+  }
+
+  corrections
+}

@@ -1,0 +1,87 @@
+// A dialog that lays a sentence out word by word, so that the clerk can mend what the rules got
+// wrong.
+import icons { Icon }
+import widgets/dialog
+import ../desk
+import ../minutes/lines { uncorrected_pieces }
+import ../reporting/corrections { corrected, corrections_for }
+import ../reporting/pieces { Piece, text_of }
+
+// The sentence that's being reworded.
+var rewording: Int? = none
+
+pub fn reword(sentence: Int) { @rewording = sentence }
+
+view Gloss(piece: Piece, edit wording: Text) {
+  <div class="gloss">
+    <span class="was">{piece.spoken.trim()}</span>
+    if piece.kind.is_protected {
+      <span class="locked">{piece.text}</span>
+      <small><Icon name={icons.lock}/>{piece.kind.label}</small>
+    } else {
+      <input
+        aria-label="Wording for “{if piece.text.is_empty() { piece.spoken.trim() } else { piece.text }}”"
+        autocomplete="off"
+        class.is-clerk={@wording != piece.text}
+        value={edit @wording}
+      />
+    }
+  </div>
+}
+
+view RewordForm(sentence: Int, proposed: [Piece], current: [Piece]) {
+  var wordings = current.map(piece => piece.text)
+  live corrections = corrections_for(proposed, @wordings)
+
+  fn save() {
+    desk.correct(sentence, @corrections)
+    @rewording = none
+  }
+
+  <form on.submit={save()}>
+    <h2>"Reword sentence {sentence + 1}"</h2>
+    <div class="glosses">
+      for index, piece in proposed key index {
+        <Gloss piece={piece} wording={edit @wordings[index]}/>
+      }
+    </div>
+    <p class="minute preview">{text_of(corrected(proposed, @corrections))}</p>
+    <footer>
+      <small class="muted">
+        "If a name or the date changes later, so do the words that depend on it."
+      </small>
+      <button
+        type="button"
+        class="ghost"
+        disabled={@corrections.is_empty()}
+        on.click={@wordings = proposed.map(piece => piece.text)}
+      >
+        "Reset"
+      </button>
+      <button type="button" on.click={@rewording = none}>"Cancel"</button>
+      <button class="primary">"Save"</button>
+    </footer>
+  </form>
+}
+
+pub view RewordDialog() {
+  // If another tab takes the sentence away, the dialog mustn't come back with a later one.
+  task close_if_gone {
+    run while @rewording is some(index) and desk.lines.get(index)?.minute is none
+
+    @rewording = none
+  }
+
+  sentence = @rewording else return
+  minute = desk.lines.get(sentence)?.minute else return
+  proposed = uncorrected_pieces(desk.record, sentence)
+
+  <dialog.AlertDialog class="reword" aria-label="Reword" on.close={@rewording = none}>
+    <RewordForm
+      key={"{proposed.size} {text_of(proposed)}"}
+      sentence={sentence}
+      proposed={proposed}
+      current={minute.pieces}
+    />
+  </dialog.AlertDialog>
+}
