@@ -7,6 +7,7 @@ import ./desk
 import ./minutes/sample { is_sample }
 import ./ui/fair_copy_view { FairCopy }
 import ./ui/hearing_fields { HearingFields }
+import ./ui/keys { KeysDialog }
 import ./ui/minute_text { Key }
 import ./ui/reword_dialog { RewordDialog }
 import ./ui/sentences { Sentences }
@@ -30,6 +31,14 @@ view Masthead() {
       <h1>"Minuted"</h1>
       <p>"A witness’s own words, turned into reported speech"</p>
     </hgroup>
+    <button
+      class="ghost icon wide-only"
+      aria-label="Keys"
+      data-tip="Keys"
+      on.click={keys.show_keys()}
+    >
+      <Icon name={icons.keyboard}/>
+    </button>
     <button
       class="ghost icon"
       aria-label="Undo"
@@ -58,7 +67,7 @@ view Masthead() {
 }
 
 view Page() {
-  <div class="desk">
+  <div class="desk" on.keydown={keys.press(event)}>
     <Masthead/>
     <aside class="details" aria-label="The hearing">
       <h2>"The hearing"</h2>
@@ -86,6 +95,7 @@ view Page() {
       none => {}
     }
     <RewordDialog/>
+    <KeysDialog/>
     <toasts.ToastList/>
     <tooltips.Tooltips/>
   </div>

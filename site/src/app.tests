@@ -340,3 +340,32 @@ test "rewording ends if another tab puts the sentence back" {
   second.click("Convert next")
   expect not first.is_visible("Reword sentence 2")
 }
+
+test "the keyboard converts, decides and undoes" {
+  tab = open_tab("/")
+  tab.press("n")
+  expect tab.is_visible("5 of 11 converted")
+  tab.press("f")
+  expect tab.is_visible("Evidence of Ms Okafor")
+  tab.press("d")
+  tab.press("down")
+  tab.press("enter")
+  expect tab.is_visible("the Inquiry, decided in sentence 1")
+  tab.press("control+z")
+  expect tab.is_visible("you, to decide in sentence 1")
+  tab.press("?")
+  expect tab.is_visible("Convert the next sentence")
+}
+
+test "a letter that's typed in a field or a menu isn't a shortcut" {
+  tab = open_tab("/")
+  tab.press_in("Speaker", "n")
+  tab.click("2 to decide")
+  tab.press("n")
+  expect tab.is_visible("4 of 11 converted")
+}
+
+test "a run of random clicks and keys doesn't break the page" {
+  set_time_limit(120s)
+  open_tab("/").run_random_steps(80)
+}

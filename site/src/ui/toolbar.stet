@@ -25,7 +25,12 @@ view DraftButtons() {
   live is_all_converted = desk.progress.converted == desk.progress.sentences
 
   if desk.progress.open_doubts > 0 {
-    <button class="to-decide" on.click={open_next_doubt()}>
+    <button
+      class="to-decide"
+      data-tip="Open the next one"
+      data-tip-keys="D"
+      on.click={open_next_doubt()}
+    >
       "{desk.progress.open_doubts} to decide"
     </button>
   }
@@ -37,7 +42,13 @@ view DraftButtons() {
     <button class="ghost" disabled={@is_all_converted} on.click={desk.convert_rest()}>
       "Convert all"
     </button>
-    <button class="primary" disabled={@is_all_converted} on.click={convert_next()}>
+    <button
+      class="primary"
+      data-tip="Convert the next sentence"
+      data-tip-keys="N"
+      disabled={@is_all_converted}
+      on.click={convert_next()}
+    >
       "Convert next" <Icon name={icons.arrow_down}/>
     </button>
   }
