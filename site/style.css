@@ -51,13 +51,16 @@ html, body { background: var(--desk) }
 }
 
 .details {
-  position: sticky;
-  top: 0;
   display: grid;
   gap: 1rem;
   padding-top: 1.25rem;
 
   h2 { font: 700 1.3rem var(--font-serif) }
+}
+
+/* In a shorter window, the end of a sidebar that stuck could never be reached. */
+@media (min-height: 46rem) and (min-width: 60.01rem) {
+  .details { position: sticky; top: 0 }
 }
 
 .hearing-fields {
@@ -122,8 +125,9 @@ html, body { background: var(--desk) }
   margin: 0;
   padding: 0.75rem 0;
   list-style: none;
+  --margin: 3.25rem;
   /* The red line down the margin of a minute book. */
-  background-image: linear-gradient(to right, transparent 3.25rem, var(--margin-rule) 0 calc(3.25rem + 1px), transparent 0);
+  background-image: linear-gradient(to right, transparent var(--margin), var(--margin-rule) 0 calc(var(--margin) + 1px), transparent 0);
 
   > li {
     display: grid;
@@ -313,6 +317,33 @@ dialog.reword {
   color: var(--doubt);
   background: var(--doubt-fill);
   text-align: center;
+}
+
+/* On a narrow screen the sentences come first, and the hearing's details follow them. */
+
+@media screen and (max-width: 60rem) {
+  .desk { grid-template-columns: minmax(0, 1fr); padding-inline: 1rem }
+  .details { order: 1; margin-top: 1rem }
+  .hearing-fields, .key { grid-template-columns: repeat(auto-fill, minmax(14rem, 1fr)) }
+}
+
+@media screen and (max-width: 40rem) {
+  .desk { padding-inline: 0.6rem }
+  .masthead { gap: 0.5rem 0.25rem; padding-block: 0.75rem }
+  .masthead hgroup { flex-basis: 100% }
+  .masthead p { font-size: 0.95rem }
+  .masthead .outlined { margin-inline-start: auto }
+
+  .tally { margin-inline: auto 0 }
+  .toolbar .row { flex-basis: 100%; flex-wrap: nowrap; justify-content: end }
+
+  .sentences { --margin: 2rem }
+  .sentences > li { grid-template-columns: 1.6rem minmax(0, 1fr); gap: 0.15rem 1.1rem; padding-inline-end: 0.75rem }
+  .sentences > li > button { grid-column: 2; justify-self: end }
+  .minute, .fair-copy { font-size: 1.1rem }
+
+  .alterations { grid-template-columns: auto auto 1fr }
+  .alterations small { grid-column: 1 / -1; margin-bottom: 0.3rem }
 }
 
 @media print {

@@ -369,3 +369,13 @@ test "a run of random clicks and keys doesn't break the page" {
   set_time_limit(120s)
   open_tab("/").run_random_steps(80)
 }
+
+test "the page fits a phone" {
+  tab = open_tab("/")
+  tab.resize(360, 740)
+  tab.click("Convert all")
+  tab.click("Original of sentence 1")
+  expect not tab.overflows_horizontally(css("html"))
+  tab.click("Fair copy")
+  expect not tab.overflows_horizontally(css("html"))
+}
