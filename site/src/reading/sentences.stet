@@ -28,6 +28,12 @@ pub fn ends_with_stop(quotation: Str) -> Bool {
   last is some('.' | '?' | '!' | '…')
 }
 
+// Whether it's the "12." of a numbered statement, or the "A:" of a transcript.
+pub fn is_label(word: Str, mark: Str) -> Bool {
+  is_number = word.size <= 3 and word.bytes.all(byte => byte.is_digit())
+  (is_number or word == "A") and mark is "." | ":" | ")"
+}
+
 fn is_abbreviation(word: Str, next: Str) -> Bool {
   is_initial = word.size == 1 and word != "I" and starts_with_capital(word)
   lower = word.lower_ascii()
@@ -74,8 +80,13 @@ pub fn sentences_of(testimony: Str) -> List<Passage> {
       text.add(" ")
     }
 
+    is_labelled = starts_paragraph
+      and not text.is_empty()
+      and is_label(text, token.text)
+      and at + 1 < tokens.size
+      and not tokens[at + 1].gap.has('\n')
     text.add(token.text)
-    if ends_sentence(tokens, at) {
+    if ends_sentence(tokens, at) and not is_labelled {
       passages.push(Passage { text: replace(edit text, ""), starts_paragraph })
     }
   }

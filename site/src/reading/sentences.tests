@@ -38,3 +38,8 @@ test "no token is lost, and each sentence reads alone as it did in place" (picks
   expect split(testimony).flat_map(sentence => tokens_of(sentence)).map(token => token.text)
     == tokens_of(testimony).map(token => token.text)
 }
+
+test "a paragraph's number stays with its first sentence" {
+  expect split("1. I left.\n2. I counted. 12. No more.\n3.")
+    == ["1. I left.", "2. I counted.", "12.", "No more.", "3."]
+}

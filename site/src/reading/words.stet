@@ -2,7 +2,7 @@
 import unicode
 import ./contractions { parts_of, term_of }
 import ./kinds { Kind, kind_of, word_set }
-import ./sentences { starts_with_capital }
+import ./sentences { is_label, starts_with_capital }
 import ./tokens { Shape, tokens_of }
 
 pub data Word {
@@ -66,10 +66,16 @@ fn is_name(units: [Unit], at: Int, is_first: Bool) -> Bool {
   starts_with_capital(units[at].spoken.trim()) and not never_names.has(term_of(text))
 }
 
+// The position of the first word, after any paragraph number or opening bracket.
+pub fn first_spoken(texts: [Text]) -> Int {
+  start = if texts is [word, mark, _, ..] and is_label(word, mark) { 2 } else { 0 }
+  start + (texts[start..].find_where(text => tokens_of(text).any(it => it.shape != :mark)) else 0)
+}
+
 pub fn words_of(sentence: Str) -> List<Word> {
   units = units_of(sentence)
   terms = units.map(unit => term_of(unit.text))
-  first = units.find_where(unit => unit.shape != :mark)
+  first = first_spoken(units.map(unit => unit.text))
   var words = List<Word>()
   for at, unit in units {
     kind: Kind = match unit.shape {

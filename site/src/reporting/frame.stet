@@ -4,7 +4,7 @@ import ../english/verb_groups { is_inverted }
 import ../english/verbs
 import ../english/vocabulary { class_at }
 import ../reading/sentences { ends_with_stop, is_stop }
-import ../reading/words { Word, term_at }
+import ../reading/words { Word, first_spoken, term_at }
 import ./context { Context }
 import ./draft { Draft }
 import ./hearing { capitalised }
@@ -16,7 +16,7 @@ import ./questions { Question, is_question }
 pub data Opening { first: Int, has_connective: Bool = false, filler_size: Int = 0 }
 
 pub fn opening_of(words: [Word]) -> Opening {
-  start = words.find_where(word => word.kind != :mark) else 0
+  start = first_spoken(words.map(word => word.text))
   (term, next) = (term_at(words, start), term_at(words, start + 1))
   first = if next == "," { start + 2 } else { start + 1 }
   if first >= words.size { return Opening { first: start } }

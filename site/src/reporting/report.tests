@@ -31,6 +31,11 @@ test "the frame varies through a paragraph, and names the speaker where it has t
   expect minuted("She agrees.", place: 2) == "Ms Okafor said that she agreed."
 }
 
+test "a paragraph's number stays in front of the frame" {
+  expect minuted("12. The pump failed.") == "12. Ms Okafor said that the pump had failed."
+  expect minuted("A: Did it fail?") == "A: Ms Okafor asked whether it had failed."
+}
+
 test "a simple question becomes a statement" {
   (spoken, expected) = each(
     ("Did you read my letter?", "asked whether the Chair had read her letter."),
