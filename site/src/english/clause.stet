@@ -27,6 +27,7 @@ const verbs_of_saying = word_set("""
   say think know believe feel suppose guess assume presume expect hope doubt understand realise
   realize suspect reckon imagine recall remember admit agree mean tell assure warn promise insist
   fear wish gather explain suggest show confirm indicate prove reveal discover
+  state
   """)
 
 pub fn is_verb_of_saying(term: Str) -> Bool { verbs_of_saying.has(verbs.any_base_of(term)) }

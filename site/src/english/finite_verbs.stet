@@ -2,7 +2,7 @@
 import ../reading/words { Word, term_at }
 import ./clause { Clause, Tense }
 import ./evidence { Verdict, after_joiner, after_noun, has_object, is_finite_auxiliary }
-import ./verb_groups { group_from, is_participle }
+import ./verb_groups { group_from, is_modal_need, is_participle }
 import ./verbs
 import ./vocabulary { after, before, class_at, is_plural }
 
@@ -25,6 +25,8 @@ fn after_subject(words: [Word], at: Int) -> FiniteVerb? {
   is_dialect = verbs.is_participle(term) and not verbs.is_base(term)  // "I seen it."
   tense = tense_by_spelling(term) else (if is_dialect { Tense.past } else { Tense.present })
   if tense == :either and is_singular { return FiniteVerb { at, tense: :past } }
+
+  if is_modal_need(words, at) { return FiniteVerb { at, tense } }
 
   // "We asked that he resign" has no tense, and in "we engineers knew" the verb is still to come.
   if tense == :present and (is_singular != term.ends_with("s") or verbs.is_ing_form(term)) {

@@ -14,8 +14,10 @@ const linking_verbs = ["get", "feel", "seem", "look", "appear", "become", "remai
 
 // Whether the auxiliary at `at` comes before its subject, as in "nor did I see it".
 pub fn is_inverted(words: [Word], at: Int) -> Bool {
+  is_first_clause = every earlier in 0..at { class_at(words, earlier) is not :subject | :auxiliary }
   leads = term_at(words, at - 1) is "nor" | "neither" | "so"
     or (class_at(words, at - 1) is :edge | :adverb and at <= 1)
+    or (term_at(words, 0) is "not" | "only" and is_first_clause)
   subject = after(words, at)
   leads and (class_at(words, subject) == :subject or term_at(words, subject) is "you" | "it")
 }
@@ -44,6 +46,11 @@ pub fn is_participle(words: [Word], at: Int) -> Bool {
   term == "been" or verbs.is_participle(term)
 }
 
+// "Need not" works as "must not" does.
+pub fn is_modal_need(words: [Word], at: Int) -> Bool {
+  term_at(words, at) == "need" and term_at(words, at + 1) == "not"
+}
+
 fn link_from(words: [Word], at: Int) -> Ending? {
   term = term_at(words, at)
   next = governed(words, at)
@@ -52,7 +59,7 @@ fn link_from(words: [Word], at: Int) -> Ending? {
     if is_be(term) or linking_verbs.has(verbs.any_base_of(term)) { return :passive }
   }
 
-  if is_modal(term) or term == "'d" {
+  if is_modal(term) or term == "'d" or is_modal_need(words, at) {
     return if class_at(words, next) == :open or is_infinitive(words, next) {
       :infinitive
     } else {

@@ -74,6 +74,15 @@ const nouns_in_ly = word_set("family assembly ally anomaly monopoly july italy e
 const plurals = word_set("people staff men women children police crew others data media")
 const singulars = word_set("gas news lens series canvas")
 
+// Two words that act as one adverb: "no longer", and "sort of" in "I sort of knew".
+fn starts_adverb_pair(words: [Word], at: Int) -> Bool {
+  match (term_at(words, at), term_at(words, at + 1)) {
+    ("no", "longer") => true
+    ("sort" | "kind", "of") => classes.get(term_at(words, at - 1)) is some(:subject | :auxiliary)
+    else => false
+  }
+}
+
 pub fn class_at(words: [Word], at: Int) -> Class {
   word = words.get(at) else return :edge
   term = word.term
@@ -84,9 +93,7 @@ pub fn class_at(words: [Word], at: Int) -> Class {
 
   if term.is_empty() { return :name }
 
-  // "No longer" and "no one" don't introduce a noun.
-  if term == "longer" and term_at(words, at - 1) == "no" { return :adverb }
-  if term == "no" and term_at(words, at + 1) == "longer" { return :adverb }
+  if starts_adverb_pair(words, at) or starts_adverb_pair(words, at - 1) { return :adverb }
   if classes.get(term) is some(class) { return class }
   if word.kind == :number { return :number }
   is_adverb = term.ends_with("ly") and not nouns_in_ly.has(term) and not verbs.is_base(term)

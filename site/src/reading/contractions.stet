@@ -13,9 +13,9 @@ const endings = [
 const never_owners = word_set("he she it that there here what who where when why how")
 const never_owned = word_set("been got not never a an the my our your going")
 
-// People leave the apostrophe out of these, and no other word is spelled the same.
+// People leave the apostrophe out of these, and seldom mean another word by them.
 const unmarked_negatives = word_set("""
-  dont doesnt didnt isnt arent wasnt werent hasnt havent hadnt couldnt wouldnt shouldnt
+  dont doesnt didnt isnt arent wasnt werent hasnt havent hadnt couldnt wouldnt shouldnt cant wont
   """)
 
 table stem_before_not(stem: Str) -> Str? {

@@ -95,7 +95,7 @@ fn closing_end(chars: [Char], start: Int, family: Family) -> Int? {
     } else if closes(chars, at) {
       if depth > 1 {
         depth -= 1
-      } else if may_belong_to_word(chars, at) {
+      } else if may_belong_to_word(chars, at) or (chars[start], chars[at]) == ('“', '"') {
         likely_end = at + 1
       } else {
         return at + 1

@@ -38,6 +38,11 @@ test "an apostrophe or an inch mark doesn't end a quotation early" {
   expect quoted(`He said "the 6" pipe is mine" to me`) == [`"the 6" pipe is mine"`]
 }
 
+test "a straight mark only ends a curly quotation if no curly one does" {
+  expect quoted(`He said “go" and “stay”`) == [`“go"`, "“stay”"]
+  expect quoted(`He said “my " key is stuck” to me`) == [`“my " key is stuck”`]
+}
+
 test "a quotation that's never closed runs to the end of its paragraph" {
   expect texts("He said \"I will go. I am late.\n\nI left")
     == ["He", "said", "\"I will go. I am late.", "I", "left"]

@@ -8,6 +8,7 @@ test "contractions are spelled out" {
   expect spelled_out("I can't, won’t, cannot and didnt")
     == "I can not , will not , can not and did not"
   expect spelled_out("I'm sure we've said they'll go") == "I am sure we have said they will go"
+  expect spelled_out("i wont") == "i will not"
   expect spelled_out("you shouldn't've") == "you should not have"
 }
 

@@ -16,6 +16,7 @@ pub type Meaning =
   | future
   | further
   | obligation
+  | untruth
   | at_hearing
   | elsewhere
   | minuted

@@ -35,10 +35,21 @@ fn is_framed_by(name: Str, words: [Word], first: Int) -> Bool {
 
 pub fn sign_of_minutes(words: [Word], hearing: Hearing) -> Sign {
   first = opening_of(words).first
-  if is_framed_by(hearing.speaker_name(), words, first) { return :by_name }
-  is_personal = any at in 0..words.size { is_first_or_second_person(words, at) }
   pronoun = pronoun_for(hearing.gender).in_case(:subject)
-  if is_framed_by(pronoun, words, first) and not is_personal { :by_pronoun } else { :unframed }
+
+  // "[She?]" is how this page writes a frame that the clerk hasn't yet decided about.
+  is_named =
+    is_framed_by(hearing.speaker_name(), words, first) or is_framed_by("[{pronoun}?]", words, first)
+  if is_named { return :by_name }
+  if not is_framed_by(pronoun, words, first) { return :unframed }
+
+  // Minutes only say "I" or "you" where they quote.
+  is_quoting = term_at(words, first + 2) == ":"
+  if is_quoting or not words.any(word => is_first_or_second_person(word)) {
+    :by_pronoun
+  } else {
+    :unframed
+  }
 }
 
 pub fn doubt_on_frame(pronoun: Word, hearing: Hearing) -> Doubt {

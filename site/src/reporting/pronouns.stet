@@ -49,8 +49,9 @@ fn is_a_mine(words: [Word], at: Int) -> Bool {
       or is_noun(words, at + 1))
 }
 
-pub fn is_first_or_second_person(words: [Word], at: Int) -> Bool {
-  person_of(words[at].term) is not none and not is_a_mine(words, at)
+// "Mine" doesn't count, since it may be a noun.
+pub fn is_first_or_second_person(word: Word) -> Bool {
+  person_of(word.term) is not none and word.term != "mine"
 }
 
 // Whether the witness uses this pronoun for someone or something else in the sentence.

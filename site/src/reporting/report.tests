@@ -86,6 +86,7 @@ test "minutes that are pasted back in are left as they are" {
     "Ms Okafor said that she knew that the pump was old.",
     "But ms okafor asked whether it was safe.",
     "Ms Okafor said: “Yes.”",
+    "[She?] said that it was late.",
   )
 
   expect minuted(sentence) == sentence
@@ -97,6 +98,8 @@ test "the clerk says whether 'She said that' is minutes or testimony about someo
   expect minuted(sentence, answer: :minuted) == sentence
   expect minuted(sentence, answer: :spoken)
     == "Ms Okafor said that she had added that it had been late."
+  expect minuted("She said that mine workers knew.") == "[She?] said that mine workers knew."
+  expect minuted(`She said: “a " was you “”`).starts_with("[She?] said:")
   expect minuted("She said that I knew.")
     == "Ms Okafor said that she had said that she (Ms Okafor) had known."
 }

@@ -1,7 +1,7 @@
 // Moves each finite verb one step back in time. Every rule reads the word as it was spoken.
 import ../english/evidence { has_object }
 import ../english/finite_verbs { FiniteVerb, finite_verbs }
-import ../english/verb_groups { governed, is_inverted, is_participle }
+import ../english/verb_groups { governed, is_inverted, is_modal_need, is_participle }
 import ../english/verbs
 import ../english/vocabulary { before, class_at }
 import ../reading/words { Word, term_at }
@@ -111,6 +111,10 @@ fn readings_of(verb: FiniteVerb, term: Str) -> List<Reading> {
     readings.push(Reading { meaning: :present, text, note: "Something that happens" })
   }
 
+  if term is "lie" | "lies" {
+    readings.push(Reading { meaning: :untruth, text: "lied", note: "Not telling the truth" })
+  }
+
   if verb.is_doubtful {
     readings.push(Reading { meaning: :unchanged, text: term, note: "A thing or a description" })
   }
@@ -120,7 +124,8 @@ fn readings_of(verb: FiniteVerb, term: Str) -> List<Reading> {
 
 fn shift_main_verb(edit draft: Draft, words: [Word], verb: FiniteVerb) {
   term = words[verb.at].term
-  if term == "used" and term_at(words, verb.at + 1) == "to" { return }
+  is_used_to = term == "used" and term_at(words, verb.at + 1) == "to"
+  if is_used_to or is_modal_need(words, verb.at) { return }
   readings = readings_of(verb, term)
   meaning = if readings is [only] {
     some(only.meaning)

@@ -28,6 +28,8 @@ test "the past becomes the past perfect, with its adverbs in their places" {
     ("He didn't try to stop and check it.", "He had not tried to stop and check it."),
     ("He had no idea what they did.", "He had had no idea what they had done."),
     ("He didn't.", "He had not."),
+    ("He sort of knew.", "He had sort of known."),
+    ("Only then did he call.", "Only then had he called."),
     (
       "He left, nor did he see it, nor was he told.",
       "He had left, nor had he seen it, nor had he been told.",
@@ -43,6 +45,7 @@ test "what can go no further back is left" {
     "They would go, could stay and should have asked.",
     "He used to work there.",
     "He must not go, and must have known.",
+    "He need not have worried.",
     "If he knew, he would say.",
   )
 
@@ -61,6 +64,7 @@ test "a verb with two readings waits for the clerk" {
   expect shifted("They never read it.", answer: :present) == "They never read it."
   expect shifted("It's broken.") == "It ['s?] broken."
   expect shifted("It's broken.", answer: :past) == "It had broken."
+  expect shifted("He lies.", answer: :untruth) == "He lied."
   expect shifted("They must go.", answer: :obligation) == "They had to go."
   expect shifted("He saw a van and a car parked.", answer: :unchanged)
     == "He had seen a van and a car parked."
