@@ -1,0 +1,37 @@
+import test_tabs { css, open_tab }
+
+with test_tabs
+
+test "the original is one click away, with each change explained" {
+  tab = open_tab("/")
+  tab.click("Convert sentence 10")
+  tab.click("Original of sentence 10")
+  expect tab.texts(css(".original blockquote")) == ["I will bring the originals next Friday."]
+  expect tab.texts(css(".alterations .was")) == ["I", "will"]
+  tab.click("next Friday, to decide in sentence 10")
+  tab.click("on Friday 11 December 2026")
+  expect tab.texts(css(".alterations .was")) == ["I", "will", "next Friday"]
+  expect tab.texts(css(".alterations .now")) == ["she", "would", "on Friday 11 December 2026"]
+  expect tab.texts(css(".alterations small"))
+    == ["The speaker", "“will” moves back to “would”", "10 days after the hearing"]
+  tab.click("Original of sentence 10")
+  expect tab.count(css(".original")) == 0
+}
+
+test "a sentence can be quoted, reported again and put back, and is only ever shifted once" {
+  tab = open_tab("/")
+  reported = "She added that she had managed the Millbrook pumping station for eleven years."
+  spoken = "I have managed the Millbrook pumping station for eleven years."
+  tab.click("Original of sentence 2")
+  tab.click("Quote it instead")
+  expect tab.texts(css(".minute"))[1] == "She said: “{spoken}”"
+  tab.click("Report it instead")
+  expect tab.texts(css(".minute"))[1] == reported
+  tab.click("Put it back")
+  expect tab.texts(css(".spoken"))[0] == spoken and tab.is_visible("3 of 11 converted")
+  tab.click("Convert next")
+  tab.click("Convert all")
+  expect tab.texts(css(".minute"))[1] == reported
+  expect tab.texts(css(".remark"))
+    == ["This isn’t a statement or a simple question, so it’s quoted as it was spoken."]
+}
