@@ -4,7 +4,7 @@ import ../reporting/capitals { names_in }
 import ../reporting/context { Context }
 import ../reporting/doubts { Topic }
 import ../reporting/pieces { Piece }
-import ../reporting/report { Minute, report }
+import ../reporting/report { Minute, report, survives_in }
 import ./record { Record, Sentence }
 
 // A sentence that's waiting has no minute.
@@ -43,9 +43,22 @@ fn turn_to(edit context: Context, sentences: [Sentence], index: Int) {
   context.is_quoted = sentence.stage == :quoted
 }
 
+spec fn is_line_for(line: Line, sentence: Sentence) -> Bool {
+  match line.minute {
+    some(minute) => sentence.stage != :waiting and survives_in(minute.text, sentence.spoken)
+    none => sentence.stage == :waiting
+  }
+}
+
 pub fn lines_of(record: Record) -> List<Line> {
+  claim result.size == record.sentences.size
+  claim every index in 0..result.size { is_line_for(result[index], record.sentences[index]) }
+
   var context = context_of(record), lines = List<Line>()
   for index, sentence in record.sentences {
+    invariant lines.size == index
+    invariant every done in 0..index { is_line_for(lines[done], record.sentences[done]) }
+
     turn_to(edit context, record.sentences, index)
     minute = if sentence.stage == :waiting { none } else { some(report(sentence.spoken, context)) }
     lines.push(Line { index, sentence, minute })

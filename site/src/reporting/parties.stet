@@ -72,7 +72,7 @@ pub fn parties_for_we(hearing: Hearing) -> List<Party> {
     parties.push(with_speaker(hearing, :with_listener, listener, "Speaker and listener"))
   }
 
-  note = "A group that's clear from the context"
+  note = "A group that’s clear from the context"
   parties.push(Party { meaning: :others, note, pronoun: :they, is_plural: true })
   parties
 }

@@ -8,7 +8,7 @@ fn doubt_on_here(is_object: Bool) -> Doubt {
   hearing = if is_object { "the hearing" } else { "at the hearing" }
   readings: List<Reading> = [
     Reading { meaning: :at_hearing, text: hearing, note: "In the room" },
-    Reading { meaning: :elsewhere, text: "there", note: "A place that's being discussed" },
+    Reading { meaning: :elsewhere, text: "there", note: "A place that’s being discussed" },
   ]
 
   Doubt { question: "Where is “here”?", readings }
@@ -19,7 +19,7 @@ fn doubt_on_now(is_object: Bool) -> Doubt {
   readings: List<Reading> = [
     Reading { meaning: :at_hearing, text: hearing, note: "As the witness speaks" },
     Reading { meaning: :elsewhere, text: "then", note: "A moment in the story" },
-    Reading { meaning: :unchanged, text: "now", note: "It's clear as it is" },
+    Reading { meaning: :unchanged, text: "now", note: "It’s clear as it is" },
   ]
 
   Doubt { question: "When is “now”?", readings }

@@ -91,13 +91,17 @@ fn minute_of(sentence: Str, words: [Word], context: Context) -> Minute {
   Minute(:reported, pieces)
 }
 
+// Whoever reads the text finds every "not", "probably", figure and quotation that was spoken.
+pub spec fn survives_in(text: Str, sentence: Str) -> Bool {
+  text.contains(sentence) or every word in words_of(sentence) {
+    if word.kind is :negative | :number | :hedge | :quotation { text.contains(word.text) }
+  }
+}
+
 pub fn report(sentence: Str, context: Context) -> Minute {
   claim result.text.contains(sentence) or keeps_protected(result.pieces, words_of(sentence))
 
-  // Whoever reads the minutes finds every "not", "probably" and figure that the witness spoke.
-  claim result.text.contains(sentence) or every word in words_of(sentence) {
-    if word.kind is :negative | :number | :hedge | :quotation { result.text.contains(word.text) }
-  }
+  claim survives_in(result.text, sentence)
 
   minute_of(sentence, words_of(sentence), context)
 }

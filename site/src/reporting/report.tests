@@ -1,5 +1,7 @@
+import time
 import ./capitals { names_in }
 import ./doubts { Meaning }
+import ./hearing { Hearing, HearingDate }
 import ./helpers { hearing_of }
 
 // The hearing is on Wednesday 3 March 2027. "We" is the Trust, and "you" is the Chair.
@@ -51,6 +53,19 @@ test "a simple question becomes a statement" {
   )
 
   expect minuted(spoken) == "Ms Okafor {expected}"
+}
+
+test "yesterday is the day before any hearing date" (date: HearingDate) {
+  context = Context { hearing: Hearing { ..hearing_of(), date } }
+  day = date.plus_days(-1) else panic("no such day")
+  written = "{day.day} {time.month_names[day.month - 1]} {day.year}"
+  expect report("I left yesterday.", context).text
+    == "Ms Okafor said that she had left on {written}."
+}
+
+test "a hedge that's a verb is shifted, and still hedges" {
+  expect minuted("I think it may have leaked, or so it seems.")
+    == "Ms Okafor said that she thought it might have leaked, or so it seemed."
 }
 
 test "a nested quotation is untouched" {

@@ -79,7 +79,7 @@ fn shift_must(edit draft: Draft, words: [Word], at: Int) {
   if verb > at + 1 or term_at(words, verb) == "have" { return }
   readings: List<Reading> = [
     Reading { meaning: :obligation, text: "had to", note: "It was necessary" },
-    Reading { meaning: :unchanged, text: "must", note: "It still is, or it's a deduction" },
+    Reading { meaning: :unchanged, text: "must", note: "It still is, or it’s a deduction" },
   ]
 
   draft.ask(words, at, Doubt { question: "What kind of “must” is this?", readings }, :tense)
