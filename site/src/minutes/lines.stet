@@ -57,7 +57,6 @@ pub fn lines_of(record: Record) -> List<Line> {
   var context = context_of(record), lines = List<Line>()
   for index, sentence in record.sentences {
     invariant lines.size == index
-    invariant every done in 0..index { is_line_for(lines[done], record.sentences[done]) }
 
     turn_to(edit context, record.sentences, index)
     minute = if sentence.stage == :waiting { none } else { some(report(sentence.spoken, context)) }

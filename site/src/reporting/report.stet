@@ -37,13 +37,6 @@ fn arranged(spoken: [Word], inversion: Inversion?) -> List<Word> {
   claim is_permutation(protected_words(result), protected_words(spoken))
 
   var words = in_statement_order(spoken, inversion)
-  proof permutation_filter(words, spoken, word => word.kind.is_protected)
-  proof permutation_map(
-    words.filter(word => word.kind.is_protected),
-    spoken.filter(word => word.kind.is_protected),
-    word => word.text,
-  )
-
   if full_stop_for(words) is some(stop) { words.push(stop) }
   words
 }
