@@ -25,6 +25,8 @@ test "sentences are converted one at a time, in order or out of it" {
   ]
 
   expect tab.is_visible("6 of 11 converted")
+  expect tab.attribute(css("progress"), "value") == "6"
+    and tab.attribute(css("progress"), "max") == "11"
   tab.click("Convert all")
   expect tab.is_visible("11 of 11 converted") and tab.count(css(".spoken")) == 0
 }

@@ -21,6 +21,14 @@ test "a day word becomes a date" {
     ("the day after tomorrow", "on 5 March 2027"),
     ("last night", "on the night of 2 March 2027"),
     ("this morning", "on the morning of 3 March 2027"),
+    ("tonight", "on the night of 3 March 2027"),
+    ("this week", "in the week beginning 1 March 2027"),
+    ("this month", "in March 2027"),
+    ("next month", "in April 2027"),
+    ("this year", "in 2027"),
+    ("last year", "in 2026"),
+    ("next February", "in February 2028"),
+    ("next weekend", "at the weekend after the hearing"),
     ("last week", "in the week beginning 22 February 2027"),
     ("next week", "in the week beginning 8 March 2027"),
     ("last month", "in February 2027"),

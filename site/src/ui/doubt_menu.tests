@@ -11,6 +11,7 @@ test "a doubtful word is a menu, and its answer can be changed" {
   tab.click("the Rivers Trust")
   expect tab.is_visible("1 to decide")
   tab.click("the Rivers Trust, decided in sentence 1")
+  expect tab.texts(css("[aria-checked=true] .reading span")) == ["the Rivers Trust"]
   tab.click("she and her colleagues")
   expect tab.texts(css(".minute"))[0].ends_with("and she and her colleagues would publish soon.")
 }

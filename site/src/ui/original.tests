@@ -35,3 +35,9 @@ test "a sentence can be quoted, reported again and put back, and is only ever sh
   expect tab.texts(css(".remark"))
     == ["This isn’t a statement or a simple question, so it’s quoted as it was spoken."]
 }
+
+test "the original picks out the words that are protected" {
+  tab = open_tab("/")
+  tab.click("Original of sentence 3")
+  expect tab.texts(css(".original b")) == ["probably", "n’t", "4.15"]
+}

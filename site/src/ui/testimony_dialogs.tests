@@ -1,4 +1,5 @@
-import test_tabs { css, open_tab }
+import test_tabs { css, open_blank_tab, open_tab }
+import time
 
 with test_tabs
 
@@ -71,4 +72,17 @@ test "an unclosed quotation and pasted minutes are each left alone, and the page
     "This reads as minutes already, so it hasn’t been shifted again.",
     "A quotation here is never closed, so the rest of its paragraph is untouched.",
   ]
+}
+
+test "the first witness is heard today, and the next on the same date as the last" {
+  tab = open_blank_tab()
+  tab.set_time_zone("UTC")
+  tab.visit("/")
+  tab.click("New testimony")
+  expect tab.value("Hearing date") == "{time.date(Clock.now())}"
+  tab.type("Testimony", "I left.")
+  tab.type("Hearing date", "2025-05-06")
+  tab.click("Start")
+  tab.click("New testimony")
+  expect tab.value("Hearing date") == "2025-05-06"
 }
