@@ -1,6 +1,7 @@
 // Recognises a sentence that's in reported speech already, as when finished minutes are pasted back
 // in. Its verbs have been shifted once, and mustn't be again.
 import unicode
+import ../reading/kinds { word_set }
 import ../reading/words { Word, term_at, words_of }
 import ./doubts { Doubt, Reading }
 import ./frame { opening_of }
@@ -12,14 +13,17 @@ import ./questions { is_question_word }
 // A witness doesn't speak of themselves by name, but "She said that…" may be about someone else.
 pub type Sign = unframed | by_name | by_pronoun
 
+// The page writes the first two, and a clerk may have put in any of the others.
+const frame_verbs =
+  word_set("said added stated explained accepted agreed confirmed noted recalled replied")
+
 fn is_frame_verb(words: [Word], at: Int) -> Bool {
   next = term_at(words, at + 1)
   match term_at(words, at) {
-    "said" | "added" | "stated" | "explained" => next is "that" | ":"
     "asked" => next is "whether" | ":" | ","
       or is_question_word(next)
       or is_question_word(term_at(words, at + 2))
-    else => false
+    else => frame_verbs.has(term_at(words, at)) and next is "that" | ":"
   }
 }
 

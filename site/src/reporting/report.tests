@@ -102,6 +102,7 @@ test "minutes that are pasted back in are left as they are" {
     "But ms okafor asked whether it was safe.",
     "Ms Okafor said: “Yes.”",
     "[She?] said that it was late.",
+    "Ms Okafor accepted that it was late.",
   )
 
   expect minuted(sentence) == sentence
