@@ -63,6 +63,24 @@ test "yesterday is the day before any hearing date" (date: HearingDate) {
     == "Ms Okafor said that she had left on {written}."
 }
 
+test "a day word is dated after a word that points or describes" {
+  (spoken, expected) = each(
+    ("I only saw this yesterday.", "she had only seen that on 2 March 2027."),
+    ("I will check this tomorrow.", "she would check that on 4 March 2027."),
+    ("I said the same yesterday.", "she had said the same on 2 March 2027."),
+    ("I was shown this this morning.", "she had been shown that on the morning of 3 March 2027."),
+    ("I saw this this week.", "she had seen that in the week beginning 1 March 2027."),
+    ("I went to Smith's yesterday.", "she had gone to Smith's on 2 March 2027."),
+    (
+      "I missed the tomorrow evening shift.",
+      "she had missed the shift of the evening of 4 March 2027.",
+    ),
+    ("I saw it on the Today programme.", "she had seen it on the Today programme."),
+  )
+
+  expect minuted(spoken) == "Ms Okafor said that {expected}"
+}
+
 test "a hedge that's a verb is shifted, and still hedges" {
   expect minuted("I think it may have leaked, or so it seems.")
     == "Ms Okafor said that she thought it might have leaked, or so it seemed."
