@@ -188,6 +188,38 @@ test "a reported sentence has no 'I', 'we' or 'you' outside its quotations and d
   }
 }
 
+// Words that a day phrase might be taken to belong to, as well as those of the salad.
+const neighbours =
+  "{salad} that one each every no his her Smith's same following previous on the_same"
+
+test "a day word gets its date whatever word comes before it" {
+  neighbour = each(neighbours.words().list()).replace("_", " ")
+  for (day, date) in [
+    ("yesterday", "2 March 2027"),
+    ("today", "3 March 2027"),
+    ("tomorrow", "4 March 2027"),
+    ("tonight", "the night of 3 March 2027"),
+    ("this morning", "the morning of 3 March 2027"),
+    ("this afternoon", "the afternoon of 3 March 2027"),
+    ("this evening", "the evening of 3 March 2027"),
+  ] {
+    expect minuted("I saw {neighbour} {day}.").contains(date)
+  }
+}
+
+test "a reported sentence has no 'yesterday', 'today' or 'tomorrow', whatever stands round it" (
+  before: List<u8>,
+  after: List<u8>,
+  meaning: Meaning,
+) {
+  day = each("yesterday", "today", "tomorrow's")
+  minute = answered("I saw {tossed(before)} {day} {tossed(after)}", meaning)
+  if minute.style != :reported { return }
+  for piece in minute.pieces.filter(piece => piece.kind != :quotation) {
+    expect not ["yesterday", "today", "tomorrow"].any(word => piece.text.contains(word))
+  }
+}
+
 // A sentence that's built from parts whose minutes are known.
 data Parts { subject: u8, verb: u8, rest: u8, is_hedged: Bool }
 
