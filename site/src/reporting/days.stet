@@ -1,5 +1,6 @@
 // Replaces day words with dates, which are counted from the hearing.
 import ../english/vocabulary { class_at }
+import ../reading/sentences { starts_with_capital }
 import ../reading/words { Word, term_at }
 import ./calendar { Offset, counted_from, long_date }
 import ./doubts { Doubt, Reading }
@@ -35,7 +36,12 @@ fn is_owner(words: [Word], at: Int, size: Int) -> Bool {
   class_at(words, at + size - 1) == :determiner
 }
 
-// "Yesterday's meeting" becomes "the meeting of 2 March 2027".
+// These need a noun, where "his" and "Smith's" can do without one.
+fn follows_article(words: [Word], at: Int) -> Bool {
+  term_at(words, at - 1) is "a" | "an" | "the" | "my" | "our" | "your" | "its" | "their"
+}
+
+// "Yesterday's meeting" and "the yesterday meeting" become "the meeting of 2 March 2027".
 fn put_after_noun(edit draft: Draft, words: [Word], at: Int, size: Int, occasion: Occasion) {
   finite = verbs_to_shift(draft, words).map(verb => verb.at)
   var end = at + size
@@ -44,10 +50,11 @@ fn put_after_noun(edit draft: Draft, words: [Word], at: Int, size: Int, occasion
   }
 
   if end == words.size {
-    return draft.replace(at, "{occasion.name}’s", :day, occasion.note, size: size)
+    return draft.replace(at, wording(words, at, size, occasion), :day, occasion.note, size: size)
   }
 
-  draft.replace(at, "the", :day, occasion.note, size: size)
+  article = if follows_article(words, at) { "" } else { "the" }
+  draft.replace(at, article, :day, occasion.note, size: size)
   draft.insert(end, "of {occasion.name}", :day, occasion.note)
 }
 
@@ -55,22 +62,54 @@ fn wording(words: [Word], at: Int, size: Int, occasion: Occasion) -> Text {
   if is_owner(words, at, size) { return "{occasion.name}’s" }
   is_subject = class_at(words, at - 1) is :edge | :joiner | :relative | :conjunction
     and class_at(words, at + size) == :auxiliary
-  if is_subject or has_preposition(words, at) { return occasion.name }
+  if is_subject or follows_article(words, at) or has_preposition(words, at) { return occasion.name }
   "{occasion.preposition} {occasion.name}"
+}
+
+// "Her" is left out, since it's as often an object.
+fn follows_determiner(words: [Word], at: Int) -> Bool {
+  term_at(words, at - 1) != "her" and class_at(words, at - 1) == :determiner
+}
+
+// As in "the Today programme", "USA Today" and "Tomorrow's World". A capital isn't enough by
+// itself, since it may be a slip or for emphasis.
+fn is_in_name(words: [Word], at: Int, size: Int) -> Bool {
+  text = words[at].text
+  if not starts_with_capital(text) or class_at(words, at - 1) is :edge | :joiner { return false }
+  if follows_determiner(words, at) { return true }
+  if text == text.upper_ascii() { return false }
+  is_beside_name = [at - 1, at + 1].any(it => words.get(it) is some(word) and word.is_name())
+  is_thing = term_at(words, at - 1) == "on" or class_at(words, at + size) == :open
+  is_beside_name or (is_thing and not is_owner(words, at, size))
+}
+
+// "Yesterday" and "this morning" can only be counted from the hearing.
+fn is_always_dated(phrase: [Word]) -> Bool {
+  forms = phrase.map(word => plain_form(word))
+  forms is ["this", "morning" | "afternoon" | "evening"]
+    or forms.any(form => form is "yesterday" | "today" | "tomorrow" | "tonight")
 }
 
 // "The last week of May" and "Monday 3 May" aren't counted from the hearing.
 fn is_fixed(words: [Word], at: Int, size: Int) -> Bool {
-  earlier = term_at(words, at - 1)
-  is_described = earlier != "her" and class_at(words, at - 1) == :determiner
-    or earlier is "this" | "each" | "following" | "previous" | "next" | "last" | "same"
+  if is_always_dated(words[at..at + size]) { return is_in_name(words, at, size) }
+  ends_in_weekday = is_weekday(words[at + size - 1])
   next = if term_at(words, at + size) is "," | "the" { at + size + 1 } else { at + size }
   is_dated = words.get(next)?.kind == :number and words[next].text[0].is_digit()
-  is_described or (is_weekday(words[at + size - 1]) and (is_dated or earlier is "that" | "one"))
+  if ends_in_weekday and is_dated { return true }
+
+  // No word before "this week" can make it another week.
+  if words[at].term == "this" { return false }
+  earlier = term_at(words, at - 1)
+  follows_determiner(words, at)
+    or earlier is "this" | "each" | "following" | "previous" | "next" | "last" | "same"
+    or (ends_in_weekday and earlier is "that" | "one")
 }
 
 fn resolve_phrase(edit draft: Draft, words: [Word], at: Int, phrase: Phrase) {
-  if is_owner(words, at, phrase.size) and phrase.occasions is [occasion] {
+  is_before_noun = is_owner(words, at, phrase.size)
+    or (follows_article(words, at) and class_at(words, at + phrase.size) == :open)
+  if is_before_noun and phrase.occasions is [occasion] {
     return put_after_noun(edit draft, words, at, phrase.size, occasion)
   }
 

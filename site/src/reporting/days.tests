@@ -62,6 +62,21 @@ test "a time that isn't counted from the hearing is left" {
   expect dated(sentence) == sentence
 }
 
+test "a day word in a name is left, but a capital alone doesn't make a name" {
+  for name in [
+    "the Today programme", "the TODAY programme", "the Radio 4 Today programme", "USA Today",
+    "Tomorrow's World", "This Morning", "the This Week programme", "The Day After Tomorrow",
+  ] {
+    expect dated("I saw {name} today") == "I saw {name} on 3 March 2027"
+  }
+
+  expect dated("I spoke on Today") == "I spoke on Today"
+  expect dated("I saw this Yesterday") == "I saw this on 2 March 2027"
+  expect dated("I told Smith YESTERDAY") == "I told Smith on 2 March 2027"
+  expect dated("But Yesterday Smith called") == "But on 2 March 2027 Smith called"
+  expect dated("I saw Yesterday's report.") == "I saw the report of 2 March 2027."
+}
+
 test "a day that could be either of two waits for the clerk" {
   expect dated("last Monday") == "[last Monday?]"
   expect dated("last Monday", answer: :past) == "on Monday 1 March 2027"

@@ -193,7 +193,10 @@ const neighbours =
   "{salad} that one each every no his her Smith's same following previous on the_same"
 
 test "a day word gets its date whatever word comes before it" {
-  neighbour = each(neighbours.words().list()).replace("_", " ")
+  word = each(neighbours.words().list())
+
+  // By itself, "'s" would open a quotation.
+  neighbour = if word == "'s" { "it's" } else { word.replace("_", " ") }
   for (day, date) in [
     ("yesterday", "2 March 2027"),
     ("today", "3 March 2027"),
