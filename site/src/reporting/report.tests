@@ -81,6 +81,13 @@ test "a day word is dated after a word that points or describes" {
   expect minuted(spoken) == "Ms Okafor said that {expected}"
 }
 
+test "a count after a weekday doesn't stop it being dated" {
+  expect minuted("Last Friday, 20 staff walked out.")
+    == "Ms Okafor said that on Friday 26 February 2027, 20 staff had walked out."
+  expect minuted("I left on Friday 14 June.")
+    == "Ms Okafor said that she had left on Friday 14 June."
+}
+
 test "a hedge that's a verb is shifted, and still hedges" {
   expect minuted("I think it may have leaked, or so it seems.")
     == "Ms Okafor said that she thought it might have leaked, or so it seemed."
