@@ -62,6 +62,49 @@ test "a time that isn't counted from the hearing is left" {
   expect dated(sentence) == sentence
 }
 
+test "a weekday is dated, or asked about, when the number after it isn't its date" {
+  number = each("1", "20", "31", "400", "1,200", "4.15", "£40", "20%", "twenty")
+  gap = each(" ", ", ", " the ", ", the ")
+  for rest in [
+    "staff left", "of them left", "walked out", "may have left", "or 50 left", "to 50 left",
+  ] {
+    expect dated("Last Friday{gap}{number} {rest}")
+      == "on Friday 26 February 2027{gap}{number} {rest}"
+    expect dated("On Friday{gap}{number} {rest}") == "On [Friday?]{gap}{number} {rest}"
+  }
+
+  expect dated("Last Friday{gap}2nd shift left") == "on Friday 26 February 2027{gap}2nd shift left"
+}
+
+test "a weekday that's followed by its own date is left" {
+  date = each(
+    " 14 June",
+    ", 14 June",
+    " 14 Jun",
+    " the 14th of June",
+    " 14-15 June",
+    " 14/6/2024",
+    " 14.6.24",
+    " 2024-06-14",
+    " the 26th",
+
+    " 1st",
+    " the 22nd",
+    " 26",
+    " 14 to Sunday 16 June",
+  )
+
+  for weekday in ["Friday", "last Friday", "this Friday"] {
+    for rest in [
+      "", ".", " I left", ", Smith left", " the pump failed", " was wet", " went badly",
+    ] {
+      // A bare figure before a verb may be its subject.
+      if date == " 26" and rest is " was wet" | " went badly" { continue }
+      expect dated("On {weekday}{date}{rest}") == "On {weekday}{date}{rest}"
+    }
+  }
+}
+
 test "a day word in a name is left, but a capital alone doesn't make a name" {
   for name in [
     "the Today programme", "the TODAY programme", "the Radio 4 Today programme", "USA Today",
