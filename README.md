@@ -63,6 +63,8 @@ testimony again, which took about 60 ms for 275 converted sentences and 200 ms f
 - "Yesterday", "today", "tomorrow", "tonight" and phrases such as "this morning" are dated whatever
   word comes before them, unless they're in a name. A name is told by a capital in mid-sentence and
   the words beside it, as in "the Today programme" or "USA Today".
+- A weekday is left as spoken if its own date follows it, as in "Friday 14 June" or "Friday the
+  26th". Any other number after it, as in "Last Friday, 20 staff left", makes no difference.
 - An order, a fragment, a tag question or a question with an unclear subject is quoted, not reworded.
 - The frame is always "said", "added" or "asked", since "admitted" or "claimed" would be a finding.
 - A later "we" or "you" follows the answer for the one before it in the sentence, until it's changed.

@@ -7,6 +7,7 @@ import ./doubts { Doubt, Reading }
 import ./draft { Draft }
 import ./hearing { HearingDate }
 import ./occasions { Occasion, Phrase, phrase_at, weekday_of }
+import ./spoken_dates { gives_date }
 import ./tenses { verbs_to_shift }
 
 const counts = ["one", "two", "three", "four", "five", "six", "seven", "eight", "nine", "ten"]
@@ -94,9 +95,7 @@ fn is_always_dated(phrase: [Word]) -> Bool {
 fn is_fixed(words: [Word], at: Int, size: Int) -> Bool {
   if is_always_dated(words[at..at + size]) { return is_in_name(words, at, size) }
   ends_in_weekday = is_weekday(words[at + size - 1])
-  next = if term_at(words, at + size) is "," | "the" { at + size + 1 } else { at + size }
-  is_dated = words.get(next)?.kind == :number and words[next].text[0].is_digit()
-  if ends_in_weekday and is_dated { return true }
+  if ends_in_weekday and gives_date(words, at + size) { return true }
 
   // No word before "this week" can make it another week.
   if words[at].term == "this" { return false }

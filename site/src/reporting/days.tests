@@ -66,7 +66,8 @@ test "a weekday is dated, or asked about, when the number after it isn't its dat
   number = each("1", "20", "31", "400", "1,200", "4.15", "£40", "20%", "twenty")
   gap = each(" ", ", ", " the ", ", the ")
   for rest in [
-    "staff left", "of them left", "walked out", "may have left", "or 50 left", "to 50 left",
+    "staff left", "of them left", "walked out", "may have left", "or 50 left", "or so left",
+    "to 50 left",
   ] {
     expect dated("Last Friday{gap}{number} {rest}")
       == "on Friday 26 February 2027{gap}{number} {rest}"
