@@ -88,6 +88,33 @@ test "a count after a weekday doesn't stop it being dated" {
     == "Ms Okafor said that she had left on Friday 14 June."
 }
 
+test "the clerk says whether 'that last night' is counted from the hearing" {
+  (spoken, open, meaning, settled) = each(
+    (
+      "I sat with him on that last night.",
+      "on that [last night?].",
+      Meaning.unchanged,
+      "on that last night.",
+    ),
+    (
+      "I said that last Friday.",
+      "said that [last Friday?].",
+      Meaning.past,
+      "said that on Friday 26 February 2027.",
+    ),
+    (
+      "I only saw this last week.",
+      "seen that [last week?].",
+      Meaning.present,
+      "seen that in the week beginning 22 February 2027.",
+    ),
+    ("Was that last Friday?", "been [last Friday?].", Meaning.unchanged, "been last Friday."),
+  )
+
+  expect minuted(spoken).ends_with(open)
+  expect minuted(spoken, answer: meaning).ends_with(settled)
+}
+
 test "a hedge that's a verb is shifted, and still hedges" {
   expect minuted("I think it may have leaked, or so it seems.")
     == "Ms Okafor said that she thought it might have leaked, or so it seemed."
