@@ -132,3 +132,42 @@ test "a day that could be either of two waits for the clerk" {
   expect dated("last January", answer: :further) == "in January 2026"
   expect dated("in her last week") == "in her [last week?]"
 }
+
+const steps_and_units = [
+  "last night", "last week", "next week", "last month", "next year", "next weekend", "last summer",
+  "last Monday", "last Friday", "next Friday", "last Friday night", "last January", "next June",
+]
+
+// What the clerk is offered, in a sentence with one day phrase.
+fn offered(sentence: Str, hearing: HearingDate) -> List<Text> {
+  words = words_of(sentence)
+  var draft = Draft {}
+  resolve_days(edit draft, words, hearing)
+  open = pieces_of(words, draft).filter(piece => piece.is_open())
+  open.flat_map(piece => piece.choice?.doubt.readings.map(reading => reading.text) else [])
+}
+
+test "a day that may belong to the story offers its dates and the words as spoken" (
+  hearing: HearingDate,
+) {
+  for phrase in steps_and_units {
+    forms = phrase.lower_ascii()
+    dates = (phrase_at(forms.words().list(), hearing) else panic("not a day phrase")).occasions
+    for lead in ["this", "that", "one", "the same", "her"] {
+      if lead == "her" and phrase.starts_with("next") { continue }
+      expect offered("I saw {lead} {phrase}.", hearing)
+        == dates.map(date => "{date.preposition} {date.name}") + [phrase]
+      expect offered("I saw {lead} {phrase}'s log.", hearing)
+        == dates.map(date => "{date.name}’s") + ["{phrase}'s"]
+    }
+  }
+}
+
+test "a day that can only belong to the story is left" {
+  phrase = each(steps_and_units)
+  for lead in ["his", "my", "the", "Smith's", "that same"] {
+    expect dated("on {lead} {phrase} in Leeds") == "on {lead} {phrase} in Leeds"
+  }
+
+  expect dated("I left that Friday.") == "I left that Friday."
+}
