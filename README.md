@@ -65,6 +65,10 @@ testimony again, which took about 60 ms for 275 converted sentences and 200 ms f
   the words beside it, as in "the Today programme" or "USA Today".
 - A weekday is left as spoken if its own date follows it, as in "Friday 14 June" or "Friday the
   26th". Any other number after it, as in "Last Friday, 20 staff left", makes no difference.
+- A day phrase that begins with "last" or "next", straight after "this", "that", "one" or "the
+  same", may be a day near the hearing or a day in the witness's story. So "that last night" is a
+  menu, as "her last week" is. It offers the date or dates and the words as spoken, and is undecided
+  until it's answered. "His last night", "the last Friday in June" and "that Friday" are left.
 - An order, a fragment, a tag question or a question with an unclear subject is quoted, not reworded.
 - The frame is always "said", "added" or "asked", since "admitted" or "claimed" would be a finding.
 - A later "we" or "you" follows the answer for the one before it in the sentence, until it's changed.

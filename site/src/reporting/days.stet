@@ -91,6 +91,22 @@ fn is_always_dated(phrase: [Word]) -> Bool {
     or forms.any(form => form is "yesterday" | "today" | "tomorrow" | "tonight")
 }
 
+// The term that was spoken `back` words earlier, which may have moved if this is a question.
+fn spoken_before(words: [Word], at: Int, back: Int) -> Text {
+  words.first_where(word => word.at == words[at].at - back)?.term else ""
+}
+
+// "That last night" may be a night in the story, or "that" and then the night before the hearing.
+// "Her last week" may be her final one.
+fn may_be_in_story(words: [Word], at: Int) -> Bool {
+  step = plain_form(words[at])
+  if step is not "last" | "next" { return false }
+  earlier = spoken_before(words, at, 1)
+  earlier is "this" | "that" | "one"
+    or (earlier == "same" and spoken_before(words, at, 2) == "the")
+    or (term_at(words, at - 1) == "her" and words[at].term == "last")
+}
+
 // "The last week of May" and "Monday 3 May" aren't counted from the hearing.
 fn is_fixed(words: [Word], at: Int, size: Int) -> Bool {
   if is_always_dated(words[at..at + size]) { return is_in_name(words, at, size) }
@@ -98,7 +114,7 @@ fn is_fixed(words: [Word], at: Int, size: Int) -> Bool {
   if ends_in_weekday and gives_date(words, at + size) { return true }
 
   // No word before "this week" can make it another week.
-  if words[at].term == "this" { return false }
+  if words[at].term == "this" or may_be_in_story(words, at) { return false }
   earlier = term_at(words, at - 1)
   follows_determiner(words, at)
     or earlier is "this" | "each" | "following" | "previous" | "next" | "last" | "same"
@@ -106,9 +122,11 @@ fn is_fixed(words: [Word], at: Int, size: Int) -> Bool {
 }
 
 fn resolve_phrase(edit draft: Draft, words: [Word], at: Int, phrase: Phrase) {
+  // A bare "Monday" may belong to the witness's story too.
+  may_be_left = is_weekday(words[at]) or may_be_in_story(words, at)
   is_before_noun = is_owner(words, at, phrase.size)
     or (follows_article(words, at) and class_at(words, at + phrase.size) == :open)
-  if is_before_noun and phrase.occasions is [occasion] {
+  if is_before_noun and not may_be_left and phrase.occasions is [occasion] {
     return put_after_noun(edit draft, words, at, phrase.size, occasion)
   }
 
@@ -118,9 +136,7 @@ fn resolve_phrase(edit draft: Draft, words: [Word], at: Int, phrase: Phrase) {
     note: occasion.note,
   })
 
-  // A bare "Monday" may belong to the witness's story, and "her last week" may be her final one.
-  is_her_last = term_at(words, at - 1) == "her" and words[at].term == "last"
-  if is_weekday(words[at]) or is_her_last {
+  if may_be_left {
     text = words[at..at + phrase.size].map(word => word.text).join(" ")
     readings.push(Reading { meaning: :unchanged, text, note: "Not counted from the hearing" })
   }

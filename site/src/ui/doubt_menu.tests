@@ -50,3 +50,18 @@ test "an answer follows its name, and is asked for again if the name is cleared"
   tab.type("Speaking for", "")
   expect tab.is_visible("we, to decide in sentence 1")
 }
+
+test "'that last Friday' is undecided until the clerk picks the date or the words as spoken" {
+  answer = each("on Friday 27 November 2026", "last Friday")
+  tab = open_tab("/")
+  tab.click("Edit")
+  tab.type("Testimony", "I said that last Friday.")
+  tab.click("Save")
+  tab.click("Convert all")
+  tab.click("1 to decide")
+  expect tab.texts(css(".reading span")) == ["on Friday 27 November 2026", "last Friday"]
+  tab.click(answer)
+  expect tab.count(css(".to-decide")) == 0
+  tab.click("Fair copy")
+  expect tab.texts(css(".paragraph")) == ["Ms Okafor said that she had said that {answer}."]
+}
