@@ -55,6 +55,24 @@ test "a simple question becomes a statement" {
   expect minuted(spoken) == "Ms Okafor {expected}"
 }
 
+test "'Didn't anyone check?' is quoted, since the minute would ask something else" {
+  question = each("Didn't anyone check?", "Why wasn't anything done?", "Why didn't anyone call me?")
+  expect minuted(question) == "Ms Okafor asked: “{question}”"
+}
+
+test "any other negative question is reported" {
+  (spoken, expected) = each(
+    ("Didn't the nurse see anyone?", "whether the nurse had not seen anyone."),
+    ("Did anyone not sign?", "whether anyone had not signed."),
+    ("Didn't a nurse come?", "whether a nurse had not come."),
+    ("Wasn't there anyone on duty?", "whether there had not been anyone on duty."),
+    ("Who hasn't any money?", "who had not any money."),
+    ("Did he know there wasn't any water?", "whether he had known there had not been any water."),
+  )
+
+  expect minuted(spoken) == "Ms Okafor asked {expected}"
+}
+
 test "yesterday is the day before any hearing date" (date: HearingDate) {
   context = Context { hearing: Hearing { ..hearing_of(), date } }
   day = date.plus_days(-1) else panic("no such day")
