@@ -275,6 +275,40 @@ test "a reported sentence has no 'yesterday', 'today' or 'tomorrow', whatever st
   }
 }
 
+// "Not anyone" is nobody, but "anyone not" is somebody.
+const swayed_subjects = [
+  "anyone", "anybody", "anything", "everyone", "everybody", "everything", "any nurse",
+  "any of them", "either nurse", "every nurse", "one nurse", "one of them", "a single nurse",
+  "anyone's nurse", "ANYONE",
+]
+
+test "a negative that was asked before 'anyone', or its like, is never minuted after it" {
+  lead = each("", "why ", "what ", "which pump ", "But ", "If so, why ", "Did he go, and ")
+  (auxiliary, rest) = each(
+    ("didn't", "check"),
+    ("did not", "check it"),
+    ("doesnt", "know"),
+    ("can’t", "help me"),
+    ("cannot", "say"),
+    ("wasn't", "told"),
+    ("hasn't", "been seen"),
+    ("won't", "recalibrate"),
+    ("didn't", "call, who was on duty"),
+  )
+
+  for subject in swayed_subjects {
+    question = "{lead}{auxiliary} {subject} {rest}?"
+    expect minuted(question) == "Ms Okafor asked: “{question}”"
+  }
+}
+
+test "a question with no negative before 'anyone', or its like, is still reported" {
+  subject = each(swayed_subjects)
+  expect minuted("Did {subject} check?") == "Ms Okafor asked whether {subject} had checked."
+  expect minuted("Did {subject} not check?") == "Ms Okafor asked whether {subject} had not checked."
+  expect minuted("Didn't he see {subject}?") == "Ms Okafor asked whether he had not seen {subject}."
+}
+
 // A sentence that's built from parts whose minutes are known.
 data Parts { subject: u8, verb: u8, rest: u8, is_hedged: Bool }
 
