@@ -70,6 +70,9 @@ testimony again, which took about 60 ms for 275 converted sentences and 200 ms f
   menu, as "her last week" is. It offers the date or dates and the words as spoken, and is undecided
   until it's answered. "His last night", "the last Friday in June" and "that Friday" are left.
 - An order, a fragment, a tag question or a question with an unclear subject is quoted, not reworded.
+- A question is quoted if a negative was spoken before its subject, and the subject begins with
+  "any", "either", "every", "one", "a single" or a compound such as "anyone" or "everything". "Didn't
+  anyone check?" asks whether nobody did, and "whether anyone had not checked" wouldn't.
 - The frame is always "said", "added" or "asked", since "admitted" or "claimed" would be a finding.
 - A later "we" or "you" follows the answer for the one before it in the sentence, until it's changed.
 - Where someone else shares the speaker's pronoun, the speaker is named, as in "her (Ms Okafor)".

@@ -3,7 +3,9 @@ import ../english/evidence { is_finite_auxiliary }
 import ../english/subjects { subject_end }
 import ../english/verb_groups { is_helping_do }
 import ../english/verbs
-import ../english/vocabulary { class_at }
+import ../english/vocabulary { class_at, is_be, is_have }
+import ../reading/contractions { term_of }
+import ../reading/kinds { word_set }
 import ../reading/words { Word, term_at }
 import ./draft { Draft }
 import ./perfect { verbs_helped_by }
@@ -79,6 +81,35 @@ fn question_from(words: [Word], start: Int) -> Question? {
   Question { start, is_yes_or_no: false, inversion }
 }
 
+const quantifiers = word_set("""
+  any anyone anybody anything anywhere either every everyone everybody everything everywhere one
+  """)
+
+fn starts_with_quantifier(words: [Word], at: Int) -> Bool {
+  text = words.get(at)?.text else return false
+  quantifiers.has(term_of(text).trim_suffix("'s"))
+    or (term_at(words, at) == "a" and term_at(words, at + 1) == "single")
+}
+
+// Whether this auxiliary was spoken before its subject, even if the subject's end wasn't found. In
+// "Who hasn't any money?", what follows is an object.
+fn leads_subject(words: [Word], at: Int, question: Question) -> Bool {
+  opens_question = class_at(words, at - 1) is :joiner | :conjunction
+  if question.inversion is some(inversion) { return opens_question or at == inversion.auxiliary }
+  takes_object = is_be(words[at].term) or is_have(words[at].term)
+  opens_question or (at == auxiliary_after(words, question.start) and not takes_object)
+}
+
+// "Didn't anyone check?" asks whether nobody did, which "whether anyone had not checked" doesn't.
+fn negates_quantifier(words: [Word], question: Question) -> Bool {
+  any at in 0..words.size {
+    term_at(words, at + 1) == "not"
+      and is_finite_auxiliary(words, at)
+      and starts_with_quantifier(words, at + 2)
+      and leads_subject(words, at, question)
+  }
+}
+
 // Returns none for a question that isn't simple.
 pub fn read_question(words: [Word], first: Int) -> Question? {
   question = question_from(words, first) else {
@@ -86,6 +117,7 @@ pub fn read_question(words: [Word], first: Int) -> Question? {
     try question_from(words, 1 + (try words.find_last_where(word => word.text == ",")))
   }
 
+  if negates_quantifier(words, question) { return none }
   if asks_again(words, question.inversion?.end else (question.start + 2)) { none } else { question }
 }
 
