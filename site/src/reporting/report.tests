@@ -133,6 +133,13 @@ test "the clerk says whether 'that last night' is counted from the hearing" {
   expect minuted(spoken, answer: meaning).ends_with(settled)
 }
 
+test "'a week ago yesterday' is counted from yesterday" {
+  expect minuted("I wrote a week ago yesterday.")
+    == "Ms Okafor said that she had written a week before 2 March 2027."
+  expect minuted("I wrote two weeks ago last Friday.")
+    == "Ms Okafor said that she had written two weeks before Friday 26 February 2027."
+}
+
 test "a hedge that's a verb is shifted, and still hedges" {
   expect minuted("I think it may have leaked, or so it seems.")
     == "Ms Okafor said that she thought it might have leaked, or so it seemed."
