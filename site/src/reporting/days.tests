@@ -57,6 +57,32 @@ test "'ago' keeps its number, and gives a date only for an exact count of days" 
   expect dated("two years ago") == "two years before the hearing"
 }
 
+test "'ago' is counted from a day that comes straight after it, and not from the hearing" {
+  span = each("a week", "three days", "about 3 days", "two years")
+  for (day, date) in [
+    ("yesterday", "2 March 2027"),
+    ("today", "3 March 2027"),
+    ("tomorrow", "4 March 2027"),
+    ("the day before yesterday", "1 March 2027"),
+    ("last night", "the night of 2 March 2027"),
+    ("this morning", "the morning of 3 March 2027"),
+    ("last Friday", "Friday 26 February 2027"),
+    ("last Monday", "Monday 1 March 2027"),
+    ("Friday", "Friday 26 February 2027"),
+    ("Friday 14 June", "Friday 14 June"),
+    ("this week", "the week beginning 1 March 2027"),
+    ("last June", "June 2026"),
+  ] {
+    expect dated("{span} ago {day}.", answer: :past) == "{span} before {date}."
+  }
+}
+
+test "'ago' is counted from the hearing when the day after it starts something else" {
+  expect dated("years ago today's rules were new")
+    == "years before the hearing the rules of 3 March 2027 were new"
+  expect dated("years ago This Morning was new") == "years before the hearing This Morning was new"
+}
+
 test "a time that isn't counted from the hearing is left" {
   sentence = each("in the last week of May", "on Monday 3 May", "every Friday", "This may be so")
   expect dated(sentence) == sentence

@@ -140,6 +140,21 @@ test "'a week ago yesterday' is counted from yesterday" {
     == "Ms Okafor said that she had written two weeks before Friday 26 February 2027."
 }
 
+test "a question never parts 'ago' from the day that it's counted from" {
+  day = each(
+    "yesterday",
+    "today",
+    "yesterday morning",
+    "this morning",
+    "last Friday",
+    "last night",
+    "Friday",
+  )
+  for form in ["Did the visit _ help?", "Was the visit _ minuted?", "Was _ the day?", "Was it _?"] {
+    expect not minuted(form.replace("_", "a week ago {day}")).contains("the hearing")
+  }
+}
+
 test "a hedge that's a verb is shifted, and still hedges" {
   expect minuted("I think it may have leaked, or so it seems.")
     == "Ms Okafor said that she thought it might have leaked, or so it seemed."
