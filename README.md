@@ -69,6 +69,8 @@ testimony again, which took about 60 ms for 275 converted sentences and 200 ms f
   same", may be a day near the hearing or a day in the witness's story. So "that last night" is a
   menu, as "her last week" is. It offers the date or dates and the words as spoken, and is undecided
   until it's answered. "His last night", "the last Friday in June" and "that Friday" are left.
+- "Ago" is counted from a day word that comes straight after it, so "a week ago yesterday" is "a week
+  before 2 March 2027". Otherwise it's counted from the hearing.
 - An order, a fragment, a tag question or a question with an unclear subject is quoted, not reworded.
 - A question is quoted if a negative was spoken before its subject, and the subject begins with
   "any", "either", "every", "one", "a single" or a compound such as "anyone" or "everything". "Didn't

@@ -28,7 +28,7 @@ fn has_preposition(words: [Word], at: Int) -> Bool {
     "to" => term_at(words, at - 2) is not "spoke" | "spoken" | "talked" | "wrote" | "referred"
     "on" => is_weekday(words[at]) or class_at(words, at - 2) != :pronoun
     "since" | "until" | "till" | "by" | "from" | "of" | "for" | "before" | "after" | "than" => true
-    "during" | "between" => true
+    "during" | "between" | "ago" => true
     else => false
   }
 }
@@ -160,7 +160,15 @@ fn days_ago(words: [Word], ago: Int) -> Offset? {
 }
 
 // The number in "three days ago" is protected, so the date goes beside it and not in its place.
-fn resolve_ago(edit draft: Draft, words: [Word], at: Int, hearing: HearingDate) {
+fn resolve_ago(edit draft: Draft, words: [Word], at: Int, next: Phrase?, hearing: HearingDate) {
+  // "A week ago yesterday" is counted from yesterday, but "years ago today's rules were new" isn't.
+  is_from_day = next is some(day)
+    and not is_owner(words, at + 1, day.size)
+    and (is_weekday(words[at + 1]) or not is_in_name(words, at + 1, day.size))
+  if is_from_day {
+    return draft.replace(at, "before", :day, "Counted back from the day that follows")
+  }
+
   date = days_ago(words, at).map(days => " ({long_date(counted_from(hearing, days))})") else ""
   draft.replace(at, "before the hearing{date}", :day, "Counted back from the hearing")
 }
@@ -170,7 +178,10 @@ pub fn resolve_days(edit draft: Draft, words: [Word], hearing: HearingDate) {
   plain = forms.map(form => form[..])
   var at = 0
   while at < words.size {
-    if words[at].term == "ago" { resolve_ago(edit draft, words, at, hearing) }
+    if words[at].term == "ago" {
+      resolve_ago(edit draft, words, at, phrase_at(plain[at + 1..], hearing), hearing)
+    }
+
     if phrase_at(plain[at..], hearing) is some(phrase) and not is_fixed(words, at, phrase.size) {
       resolve_phrase(edit draft, words, at, phrase)
       at += phrase.size

@@ -40,7 +40,14 @@ fn asks_again(words: [Word], from: Int) -> Bool {
 
 fn inversion_at(words: [Word], auxiliary: Int, question_word: Str) -> Inversion? {
   subject = after_negative(words, auxiliary)
-  end = try subject_end(words, words[auxiliary].term, subject, question_word)
+  var end = try subject_end(words, words[auxiliary].term, subject, question_word)
+
+  // The auxiliary mustn't come between "a week ago" and the day that it's counted from.
+  if term_at(words, end - 1) == "ago" {
+    if term_at(words, end) is "last" | "next" { return none }
+    if term_at(words, end) is "yesterday" | "today" | "tomorrow" | "tonight" { end += 1 }
+  }
+
   Inversion { auxiliary, subject, end }
 }
 
