@@ -155,6 +155,20 @@ test "a question never parts 'ago' from the day that it's counted from" {
   }
 }
 
+test "the 'last' of 'last night' is no verb" {
+  (spoken, expected) = each(
+    ("Did the one last night work?", "asked whether the one [last night?] had worked."),
+    ("I didn't last Friday.", "said that she had not on Friday 26 February 2027."),
+    (
+      "I didn't go today or last Friday.",
+      "said that she had not gone on 3 March 2027 or on Friday 26 February 2027.",
+    ),
+    ("Did it last long?", "asked whether it had lasted long."),
+  )
+
+  expect minuted(spoken) == "Ms Okafor {expected}"
+}
+
 test "a hedge that's a verb is shifted, and still hedges" {
   expect minuted("I think it may have leaked, or so it seems.")
     == "Ms Okafor said that she thought it might have leaked, or so it seemed."
