@@ -311,6 +311,22 @@ test "a reported sentence has no 'yesterday', 'today' or 'tomorrow', whatever st
   }
 }
 
+test "no other rule takes a day out of the minute" {
+  neighbour = each(neighbours.words().list()).replace("_", " ")
+  for day in ["last Friday", "last week", "last night", "last June", "next year"] {
+    for form in [
+      "I saw _.",
+      "I _ left.",
+      "I didn't go _.",
+      "Did _ help?",
+      "Did the visit _ help?",
+    ] {
+      text = minuted(form.replace("_", "{neighbour} {day}"))
+      expect text.contains(day) or ["2026", "2027", "2028"].any(year => text.contains(year))
+    }
+  }
+}
+
 // "Not anyone" is nobody, but "anyone not" is somebody.
 const swayed_subjects = [
   "anyone", "anybody", "anything", "everyone", "everybody", "everything", "any nurse",
