@@ -4,7 +4,7 @@ import ./clause { Clause, Tense }
 import ./evidence { Verdict, after_joiner, after_noun, has_object, is_finite_auxiliary }
 import ./verb_groups { group_from, is_modal_need, is_participle }
 import ./verbs
-import ./vocabulary { after, before, class_at, is_plural }
+import ./vocabulary { after, before, class_at, is_plural, starts_time }
 
 pub data FiniteVerb { at: Int, tense: Tense, is_doubtful: Bool = false }
 
@@ -71,6 +71,7 @@ fn verb_at(words: [Word], at: Int, clause: Clause) -> FiniteVerb? {
     }
   }
 
+  if starts_time(words, at) { return none }
   earlier = before(words, at)
   class = class_at(words, at)
   if class_at(words, earlier) == :subject and (class == :open or verbs.is_base(term)) {

@@ -2,7 +2,7 @@
 // tense.
 import ../reading/words { Word, term_at }
 import ./verbs
-import ./vocabulary { after, class_at, is_be, is_do, is_have, is_modal }
+import ./vocabulary { after, class_at, is_be, is_do, is_have, is_modal, starts_time }
 
 // What a group's last verb is, which a verb that's joined to it by "and" may share.
 pub type Ending = finite | linking | infinitive | perfect | passive
@@ -30,12 +30,13 @@ pub fn governed(words: [Word], at: Int) -> Int {
 
 pub fn is_infinitive(words: [Word], at: Int) -> Bool {
   term = term_at(words, at)
-  term == "be" or verbs.is_base(term)
+  term == "be" or (verbs.is_base(term) and not starts_time(words, at))
 }
 
 // Whether "do" at `at` only helps another verb, as in "did not see", and isn't the verb itself.
 pub fn is_helping_do(words: [Word], at: Int) -> Bool {
   verb = governed(words, at)
+  if starts_time(words, verb) { return false }
   is_negated = any between in at + 1..verb { term_at(words, between) == "not" }
   needs_verb = is_negated or is_inverted(words, at)
   is_infinitive(words, verb) or (needs_verb and class_at(words, verb) is :open | :adjective)

@@ -1,4 +1,5 @@
 // The small words that show how a sentence is built.
+import ../reading/contractions { term_of }
 import ../reading/kinds { word_set }
 import ../reading/words { Word, term_at }
 import ./verbs
@@ -116,6 +117,19 @@ pub fn after(words: [Word], at: Int) -> Int {
   var later = at + 1
   while class_at(words, later) == :adverb { later += 1 }
   later
+}
+
+const times = word_set("""
+  night week weekend month year spring summer autumn winter monday tuesday wednesday thursday friday
+  saturday sunday january february march april may june july august september october november
+  december
+  """)
+
+// "Last" is a verb in "it didn't last", but there's none in "last night" or "next Friday".
+pub fn starts_time(words: [Word], at: Int) -> Bool {
+  if term_at(words, at) is not "last" | "next" { return false }
+  next = words.get(at + 1)?.text else return false
+  next != "may" and times.has(term_of(next).trim_suffix("'s"))
 }
 
 pub fn is_plural(term: Str) -> Bool {
