@@ -85,7 +85,9 @@ testimony again, which took about 60 ms for 275 converted sentences and 200 ms f
 - An opening "Well," or "Now," is left out, and a paragraph's number is kept.
 - The past tense of a supposition, as in "if I knew, I would say", isn't shifted.
 - The clerk's own wording for a word lapses if the page's wording for it changes, so that a date
-  can't go stale.
+  can't go stale. In work that was saved while the page left a day phrase as spoken, or dated it
+  without asking, the clerk's wording for it holds until the hearing date changes. It gives way at
+  once if it would leave a "yesterday" in the minute, or if it's part of "a week ago yesterday".
 
 ## The code
 

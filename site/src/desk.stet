@@ -4,6 +4,7 @@ import extra/undo { History }
 import ./minutes/lines { Place, lines_of, progress_of }
 import ./minutes/record { Record }
 import ./minutes/sample { sample_record }
+import ./minutes/saved_work { record_from }
 import ./reporting/corrections { Correction }
 import ./reporting/doubts { Meaning }
 import ./reporting/hearing { Hearing }
@@ -14,7 +15,12 @@ pub var history = History<Record>.new(max_steps: 200)
 var is_revising_hearing = false
 
 // Undoing past another tab's change would erase it.
-live saved = storage.slot("record", sample_record(), on.outside_change: forget_history())
+live saved = storage.slot(
+  "record",
+  sample_record(),
+  from_text: record_from,
+  on.outside_change: forget_history(),
+)
 
 pub live record = @saved.value
 pub live lines = lines_of(@record)

@@ -11,7 +11,7 @@ pub data Correction { slot: Slot, instead_of: Text, wording: Text }
 pub Correction is Json
 
 // What the page would write, or for a day that's in doubt, the dates that it would offer.
-fn proposal(piece: Piece) -> Text {
+pub fn proposal(piece: Piece) -> Text {
   if piece.is_open() and piece.change?.reason == :day and piece.choice is some(choice) {
     return choice.doubt.readings.map(reading => reading.text).join(" or ")
   }

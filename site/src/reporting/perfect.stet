@@ -67,7 +67,9 @@ pub fn verbs_helped_by(words: [Word], at: Int) -> List<Int> {
   for later in first + 2..words.size {
     if class_at(words, later) is :subject | :relative | :conjunction | :auxiliary { break }
     if group_from(words, later - 1).ending == :infinitive { break }
-    is_joined = words[later - 1].term is "and" | "or" and verbs.is_base(words[later].term) and not starts_time(words, later)
+    is_joined = words[later - 1].term is "and" | "or"
+      and verbs.is_base(words[later].term)
+      and not starts_time(words, later)
     if is_joined and (later == first + 2 or has_object(words, later)) { helped.push(later) }
   }
 

@@ -1,4 +1,5 @@
-// Tells a date that the witness gave, as in "Friday 14 June", from any other number after a weekday.
+// Tells a date that the witness gave, as in "Friday 14 June", from any other number after a
+// weekday.
 import time
 import ../english/verbs
 import ../english/vocabulary { class_at }
@@ -24,7 +25,9 @@ fn is_in_figures(term: Str) -> Bool {
 // Whether the word could be what's numbered in "the 2nd pump".
 fn is_thing(words: [Word], at: Int) -> Bool {
   term = term_at(words, at)
-  class_at(words, at) is :open | :adjective and term is not "last" | "next" and not verbs.is_past(term)
+  class_at(words, at) is :open | :adjective
+    and term is not "last" | "next"
+    and not verbs.is_past(term)
 }
 
 // Whether the words from `start`, which follow a weekday, give that day's date.

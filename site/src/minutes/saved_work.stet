@@ -1,0 +1,78 @@
+// Opens saved work. A rewording holds only while the page would write what it replaced, but some
+// were saved by a page that left a day phrase as spoken, or dated it without asking. Those are tied
+// to what the page writes now, so that they hold until the hearing date changes, as any other does.
+import json
+import ../reporting/context { Context }
+import ../reporting/corrections { Correction, proposal }
+import ../reporting/pieces { Piece }
+import ../reporting/report { report }
+import ./record { Record }
+
+fn as_left(piece: Piece) -> Text {
+  spoken = piece.spoken.trim()
+  match spoken {
+    "this" | "This" => "that"
+    "Last" | "Next" => spoken.lower_ascii()
+    else => spoken
+  }
+}
+
+fn wording_for(piece: Piece, instead_of: Str, corrections: [Correction]) -> Text? {
+  if instead_of == proposal(piece) { return none }
+  corrections.first_where(it => it.slot == piece.slot and it.instead_of == instead_of)?.wording
+}
+
+// The clerk's wording in place of a date that's now only offered.
+fn wording_for_guess(piece: Piece, corrections: [Correction]) -> Text? {
+  if not piece.is_open() { return none }
+  readings = (try piece.choice).doubt.readings
+  readings.filter_map(reading => wording_for(piece, reading.text, corrections)).first()
+}
+
+// The clerk's wording for a whole phrase that was left as spoken, unless it still needs a date.
+fn wording_for_left(phrase: [Piece], corrections: [Correction]) -> Text? {
+  if phrase.all(piece => wording_for(piece, as_left(piece), corrections) is none) { return none }
+  var words = List<Text>()
+  for piece in phrase {
+    wording = wording_for(piece, as_left(piece), corrections)
+    is_undated = as_left(piece).lower_ascii() is "yesterday" | "today" | "tomorrow" | "tonight"
+    if wording is none and is_undated { return none }
+    words.push(wording else as_left(piece))
+  }
+
+  words.filter(word => not word.is_empty()).join(" ")
+}
+
+fn carried_over(pieces: [Piece], saved: [Correction]) -> List<Correction> {
+  var corrections = saved.list()
+  for start, first in pieces {
+    if first.change?.reason != :day or first.text.is_empty() { continue }
+
+    // The later words of a phrase have no text of their own.
+    later = pieces[start + 1..]
+    size =
+      later.find_where(it => it.change?.reason != :day or not it.text.is_empty()) else later.size
+    phrase = pieces[start..=start + size]
+    if wording_for_guess(first, saved) is some(wording) {
+      corrections.retain(it => it.slot != first.slot)
+      corrections.push(Correction { slot: first.slot, instead_of: proposal(first), wording })
+    } else if wording_for_left(phrase, saved) is some(wording) {
+      corrections.retain(it => phrase.all(piece => piece.slot != it.slot))
+      corrections.push(Correction { slot: first.slot, instead_of: proposal(first), wording })
+    }
+  }
+
+  corrections
+}
+
+pub fn record_from(text: Str) -> Record? {
+  var record = try json.try_decode<Record>(text)
+  for index in 0..record.sentences.size {
+    sentence = record.sentences[index]
+    if sentence.corrections.is_empty() { continue }
+    minute = report(sentence.spoken, Context { hearing: record.hearing, answers: sentence.answers })
+    record.correct(index, carried_over(minute.pieces, sentence.corrections))
+  }
+
+  record
+}
