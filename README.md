@@ -32,7 +32,8 @@ propose and however the clerk rewords it. The only other outcome is that the who
 word for word. It's also proved that the copied or downloaded text holds every converted sentence.
 Recognising the words is only tested. That goes by digits and the lists in `reading/kinds.stet`, and
 includes spelling "n't" out as "not". A hedge that's a verb, such as "I think" or "may", is shifted
-like any other verb. Its survival is only tested, and it isn't locked against rewording.
+like any other verb. Its survival is only tested, and it isn't locked against rewording. That a
+negative still denies the same thing, once a question has been reordered, is only tested too.
 
 **A nested quotation is untouched.** A whole quotation is one such protected word, so the same proof
 covers it. Finding where it begins and ends is only tested.
@@ -62,15 +63,16 @@ testimony again, which took about 60 ms for 275 converted sentences and 200 ms f
 
 - "Yesterday", "today", "tomorrow", "tonight" and phrases such as "this morning" are dated whatever
   word comes before them, unless they're in a name. A name is told by a capital in mid-sentence and
-  the words beside it, as in "the Today programme" or "USA Today".
+  the words beside it, as in "the Today programme" or "USA Today". A day word that's hyphened to
+  another, as in "yesterday-ish", isn't recognised.
 - A weekday is left as spoken if its own date follows it, as in "Friday 14 June" or "Friday the
   26th". Any other number after it, as in "Last Friday, 20 staff left", makes no difference.
 - A day phrase that begins with "last" or "next", straight after "this", "that", "one" or "the
   same", may be a day near the hearing or a day in the witness's story. So "that last night" is a
   menu, as "her last week" is. It offers the date or dates and the words as spoken, and is undecided
   until it's answered. "His last night", "the last Friday in June" and "that Friday" are left.
-- "Ago" is counted from a day word that comes straight after it, so "a week ago yesterday" is "a week
-  before 2 March 2027". Otherwise it's counted from the hearing.
+- "Ago" is counted from a day word that comes straight after it, so "a week ago yesterday" is a week
+  before yesterday's date. Otherwise it's counted from the hearing.
 - An order, a fragment, a tag question or a question with an unclear subject is quoted, not reworded.
 - A question is quoted if a negative was spoken before its subject, and the subject begins with
   "any", "either", "every", "one", "a single" or a compound such as "anyone" or "everything". "Didn't
