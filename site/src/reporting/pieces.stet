@@ -78,6 +78,19 @@ pub fn untouched(sentence: Str, text: Str) -> Piece {
   Piece { slot, spoken: sentence, text, kind: :quotation, is_spaced: true }
 }
 
+// A part of such a sentence, with its own spaces.
+pub fn verbatim(slot: Slot, text: Str) -> Piece {
+  Piece { slot, spoken: text, text, kind: :quotation, is_spaced: false }
+}
+
+// Asks whether a sentence is minutes already, and stands in brackets until that's answered.
+pub fn menu_piece(slot: Slot, spoken: Str, choice: Choice) -> Piece {
+  text: Text = if choice.answer is none { "[{choice.phrase}?]" } else { spoken }
+  note = choice.doubt.reading(choice.answer)?.note else choice.doubt.question
+  change = Change { text, reason: :frame, note }
+  Piece { slot, spoken, text, kind: :plain, is_spaced: false, change, choice }
+}
+
 pub fn frame_piece(text: Str) -> Piece {
   slot = Slot { at: 0, is_insertion: true }
   change = Change { text, reason: :frame, note: "Who is speaking" }

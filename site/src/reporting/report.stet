@@ -2,11 +2,12 @@
 import ../reading/words { Word, words_of }
 import ./context { Context }
 import ./corrections { corrected }
-import ./draft { Draft }
+import ./draft { Choice, Draft }
 import ./frame { frame_for_quoting, full_stop_for, is_statement, opening_of }
 import ./minuted { doubt_on_frame, sign_of_minutes }
 import ./pieces {
-  Piece, frame_piece, pieces_of, protected_pieces, protected_words, text_of, untouched,
+  Piece, Slot, frame_piece, menu_piece, pieces_of, protected_pieces, protected_words, text_of,
+  untouched, verbatim,
 }
 import ./questions { Inversion, in_statement_order, is_question, read_question }
 import ./rules { apply_rules }
@@ -64,6 +65,16 @@ fn quoted(sentence: Str, words: [Word], context: Context) -> Minute {
   Minute(:quoted, [frame, untouched(sentence, "“{sentence}”")])
 }
 
+// The rest of the sentence is cut from what was pasted, so not even a contraction is spelled out.
+fn left_with_menu(sentence: Str, pronoun: Word, choice: Choice) -> Minute {
+  (before, some(after)) = sentence.cut_text(pronoun.text) else panic("the pronoun was spoken")
+  Minute(:already_minuted, [
+    verbatim(Slot { at: pronoun.at, is_insertion: true }, before),
+    menu_piece(Slot { at: pronoun.at, is_insertion: false }, pronoun.text, choice),
+    verbatim(Slot { at: pronoun.at + 1, is_insertion: false }, after),
+  ])
+}
+
 fn minute_of(sentence: Str, words: [Word], context: Context) -> Minute {
   claim result.text.contains(sentence) or keeps_protected(result.pieces, words)
 
@@ -77,7 +88,9 @@ fn minute_of(sentence: Str, words: [Word], context: Context) -> Minute {
   if sign == :by_pronoun {
     first = opening_of(words).first
     answer = draft.ask(words, first, doubt_on_frame(words[first], context.hearing), :frame)
-    if answer != :spoken { return Minute(:already_minuted, pieces_of(words, draft)) }
+    if answer != :spoken {
+      return left_with_menu(sentence, words[first], draft.choices[first])
+    }
   }
 
   pieces = reported(words, draft, context) else return quoted(sentence, words, context)

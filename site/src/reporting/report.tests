@@ -226,6 +226,13 @@ test "the clerk says whether 'She said that' is minutes or testimony about someo
     == "Ms Okafor said that she had said that she (Ms Okafor) had known."
 }
 
+test "minutes that open with a pronoun keep even their contractions" {
+  rest = each("added that she had seen the Trust’s not.", "said that it's late, and didn't go.")
+  expect minuted("She {rest}") == "[She?] {rest}"
+  expect minuted("12. But she {rest}") == "12. But [she?] {rest}"
+  expect minuted("12. But she {rest}", answer: :minuted) == "12. But she {rest}"
+}
+
 // Any of these may follow any other, which makes far stranger sentences than a witness would.
 const salad = """
   I we you he she it my our your me am is are was were have had did do does will can must may 's
