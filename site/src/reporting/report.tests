@@ -214,6 +214,32 @@ test "minutes that are pasted back in are left as they are" {
   expect minuted(sentence) == sentence
 }
 
+test "minutes are left however the speaker's name is punctuated, and whatever follows 'said'" {
+  name = each("Ms Okafor", "Ms. Okafor", "MS OKAFOR", "3. Ms. Okafor", "But Ms Okafor")
+  for frame in [
+    "said", "said that", "added,", "asked if", "asked whether", "then said that", "also explained",
+    "told the Chair that", "denied that", "said to Your Honour that",
+  ] {
+    sentence = "{name} {frame} the ward was closed."
+    expect minuted(sentence) == sentence
+  }
+}
+
+test "the page's own minute is left, whatever the speaker is called" {
+  speaker =
+    each("", "Dr. J.R. Rao", "So Yeon", "Jo (nurse)", "Tom Lee Jr.", "Witness 3", "[X]", "Éa")
+  context = Context { hearing: Hearing { ..hearing_of(), speaker } }
+  for spoken in ["I am unwell.", "But I am unwell.", "12. Is it late?", "Thank you."] {
+    first = report(spoken, context).text
+    expect report(first, context).text == first
+  }
+}
+
+test "a 'Your' in a name doesn't make minutes into testimony" {
+  expect minuted("She said that Your Honour was right.")
+    == "[She?] said that Your Honour was right."
+}
+
 test "the clerk says whether 'She said that' is minutes or testimony about someone else" {
   sentence = "She added that it was late."
   expect minuted(sentence) == "[She?] added that it was late."
