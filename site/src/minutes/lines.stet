@@ -3,6 +3,7 @@ import ../reading/tokens { tokens_of }
 import ../reporting/capitals { names_in }
 import ../reporting/context { Context }
 import ../reporting/doubts { Topic }
+import ../reporting/minuted { is_minutes_by_name }
 import ../reporting/pieces { Piece }
 import ../reporting/report { Minute, report, survives_in }
 import ./record { Record, Sentence }
@@ -34,10 +35,14 @@ fn context_of(record: Record) -> Context {
   Context { hearing: record.hearing, names: names_in(record.sentences.map(it => it.spoken)) }
 }
 
+// Moves on to a sentence from the one before it.
 fn turn_to(edit context: Context, sentences: [Sentence], index: Int) {
   sentence = sentences[index]
-  paragraph_start = sentences[..=index].find_last_where(it => it.starts_paragraph) else 0
-  context.place_in_paragraph = index - paragraph_start
+  is_first = index == 0 or sentence.starts_paragraph
+  context.place_in_paragraph = if is_first { 0 } else { context.place_in_paragraph + 1 }
+  context.follows_minutes = not is_first
+    and (context.follows_minutes
+      or is_minutes_by_name(sentences[index - 1].spoken, context.hearing))
   context.answers = sentence.answers
   context.corrections = sentence.corrections
   context.is_quoted = sentence.stage == :quoted
@@ -69,7 +74,7 @@ pub fn lines_of(record: Record) -> List<Line> {
 // What the page would write for a sentence without the clerk's own wording.
 pub fn uncorrected_pieces(record: Record, index: Int) -> List<Piece> {
   var context = context_of(record)
-  turn_to(edit context, record.sentences, index)
+  for reached in 0..=index { turn_to(edit context, record.sentences, reached) }
   context.corrections = []
   report(record.sentences[index].spoken, context).pieces
 }

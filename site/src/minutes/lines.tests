@@ -56,3 +56,15 @@ test "only the doubts in converted sentences are counted" {
   expect first_open_on(lines, :you)
     == [Place { sentence: 0, word: 2 }, Place { sentence: 1, word: 2 }]
 }
+
+test "a sentence with no frame is asked about if it follows minutes in its paragraph" {
+  var record = record_of("It was late. Ms Okafor said so. It was wet. I left.\nIt was dry.")
+  for index in 0..5 { record.convert(index) }
+  expect texts(record) == [
+    "Ms Okafor said that it had been late.",
+    "Ms Okafor said so.",
+    "[Minutes?] It was wet.",
+    "She added that she had left.",
+    "Ms Okafor said that it had been dry.",
+  ]
+}

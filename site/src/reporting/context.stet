@@ -6,6 +6,8 @@ import ./hearing { Hearing }
 pub data Context {
   hearing: Hearing,
   place_in_paragraph: Int = 0,
+  // Whether an earlier sentence of its paragraph is plainly minutes already.
+  follows_minutes: Bool = false,
   // Words that are known to be names from the rest of the testimony.
   names: Set<Text> = Set(),
   answers: Answers = Map(),

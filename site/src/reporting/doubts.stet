@@ -27,7 +27,7 @@ pub type Meaning =
 pub Meaning is Json
 
 // One answer may be given to all the open doubts on a topic, unless that's `other`.
-pub type Topic = we | you | frame | other
+pub type Topic = we | you | frame | sentence | other
 
 pub data Reading { key meaning: Meaning, text: Text, note: Text }
 

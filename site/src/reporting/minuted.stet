@@ -1,19 +1,27 @@
 // Recognises a sentence that's in reported speech already, as when finished minutes are pasted back
 // in. Its verbs have been shifted once, and mustn't be again.
 import unicode
-import ../english/vocabulary { after }
+import ../english/verbs
+import ../english/vocabulary { after, class_at }
 import ../reading/kinds { word_set }
 import ../reading/sentences { starts_with_capital }
-import ../reading/words { Word, term_at }
+import ../reading/words { Word, term_at, words_of }
+import ./context { Context }
 import ./doubts { Doubt, Reading }
+import ./draft { Choice, Draft }
 import ./frame { opening_of }
 import ./hearing { Hearing, capitalised }
 import ./parties { pronoun_for }
 import ./pronouns { is_first_or_second_person }
 import ./questions { is_question_word }
+import ./tenses { verbs_to_shift }
 
 // A witness doesn't speak of themselves by name, but "She said that…" may be about someone else.
-pub type Sign = unframed | by_name | by_pronoun
+// `unsure` is for any other sentence that could be minutes, such as "She said she was unwell".
+pub type Sign = unframed | by_name | by_pronoun | unsure
+
+// An unsure sentence is asked about as a whole, so its answer is kept at a place that no word has.
+pub const whole_sentence = -1
 
 // The page writes the first three, and a clerk may have put in any of the others.
 const frame_verbs = word_set("""
@@ -84,21 +92,81 @@ fn starts_name(words: [Word], at: Int) -> Bool {
     and next.is_name()
 }
 
-pub fn sign_of_minutes(words: [Word], hearing: Hearing) -> Sign {
-  first = opening_of(words).first
-  if after_name(hearing.speaker_name(), words, first) is some(verb) {
-    if is_full_frame(words, verb) { return :by_name }
-    if is_loose_frame(words, verb) and not is_in_own_voice(words) { return :by_name }
+fn is_framed_by_name(words: [Word], first: Int, hearing: Hearing) -> Bool {
+  // This is how the page writes minutes that the clerk hasn't yet decided about.
+  opening = words.get(first)?.text.lower_ascii() else ""
+  pronoun = pronoun_for(hearing.gender).in_case(:subject)
+  if opening == "[minutes?]" or (opening == "[{pronoun}?]" and is_full_frame(words, first + 1)) {
+    return true
   }
 
-  if not is_full_frame(words, first + 1) { return :unframed }
-  pronoun = pronoun_for(hearing.gender).in_case(:subject)
+  verb = after_name(hearing.speaker_name(), words, first) else return false
+  is_full_frame(words, verb) or (is_loose_frame(words, verb) and not is_in_own_voice(words))
+}
 
-  // "[She?]" is how this page writes a frame that the clerk hasn't yet decided about.
-  if words[first].text.lower_ascii() == "[{pronoun}?]" { return :by_name }
-  is_quoting = term_at(words, first + 2) == ":"
-  is_framed = words[first].text.lower_ascii() == pronoun
-  if is_framed and (is_quoting or not is_in_own_voice(words)) { :by_pronoun } else { :unframed }
+// "Okafor" and "Mrs Okafor" may be the speaker or a relative, and "the witness" may be another one.
+fn is_framed_by_other_name(words: [Word], first: Int, hearing: Hearing) -> Bool {
+  if after_name("the witness", words, first) is some(verb) and is_loose_frame(words, verb) {
+    return true
+  }
+
+  name = hearing.speaker_name()
+  surname = letters_of(name.words().list().last() else "")
+  for at in first..words.size {
+    if name_end(surname, words, at) is some(verb) and is_loose_frame(words, verb) { return true }
+    if not starts_with_capital(words[at].spoken.trim()) and words[at].text != "." { break }
+  }
+
+  false
+}
+
+// "She said it was late" may be minutes, but "She said nothing" and "She agreed and left" aren't.
+fn reports_clause(words: [Word], first: Int) -> Bool {
+  verb = after(words, first)
+  is_loose_frame(words, verb)
+    and (term_at(words, verb + 1) is not "and" | "but")
+    and verbs_to_shift(Draft {}, words).size > 1
+}
+
+fn opens_with_speaker(words: [Word], first: Int, hearing: Hearing) -> Bool {
+  end = after_name(hearing.speaker_name(), words, first) else return false
+  verb = after(words, end - 1)
+  verbs.is_past(term_at(words, verb)) or class_at(words, verb) == :auxiliary
+}
+
+// Whether a sentence is plainly minutes, so that those after it in its paragraph may be too.
+pub fn is_minutes_by_name(sentence: Str, hearing: Hearing) -> Bool {
+  words = words_of(sentence)
+  is_framed_by_name(words, opening_of(words).first, hearing)
+}
+
+pub fn sign_of_minutes(words: [Word], context: Context) -> Sign {
+  (first, hearing) = (opening_of(words).first, context.hearing)
+  if is_framed_by_name(words, first, hearing) { return :by_name }
+  pronoun = pronoun_for(hearing.gender).in_case(:subject)
+  has_pronoun = words.get(first)?.text.lower_ascii() == pronoun
+  is_framed = has_pronoun and is_full_frame(words, first + 1)
+  if is_framed and term_at(words, first + 2) == ":" { return :by_pronoun }
+  if is_in_own_voice(words) {
+    return if is_framed and context.follows_minutes { :unsure } else { :unframed }
+  }
+
+  if is_framed { return :by_pronoun }
+  is_unsure = context.follows_minutes
+    or (has_pronoun and reports_clause(words, first))
+    or opens_with_speaker(words, first, hearing)
+    or is_framed_by_other_name(words, first, hearing)
+  if is_unsure { :unsure } else { :unframed }
+}
+
+pub fn choice_on_sentence() -> Choice {
+  readings: List<Reading> = [
+    Reading { meaning: :minuted, text: "Minutes", note: "It’s been shifted already, so leave it" },
+    Reading { meaning: :spoken, text: "Testimony", note: "The witness said this, so convert it" },
+  ]
+
+  doubt = Doubt { topic: :sentence, question: "Is this sentence minutes already?", readings }
+  Choice { phrase: "Minutes", doubt, answer: none }
 }
 
 pub fn doubt_on_frame(pronoun: Word, hearing: Hearing) -> Doubt {

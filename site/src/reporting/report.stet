@@ -4,7 +4,7 @@ import ./context { Context }
 import ./corrections { corrected }
 import ./draft { Choice, Draft }
 import ./frame { frame_for_quoting, full_stop_for, is_statement, opening_of }
-import ./minuted { doubt_on_frame, sign_of_minutes }
+import ./minuted { choice_on_sentence, doubt_on_frame, sign_of_minutes, whole_sentence }
 import ./pieces {
   Piece, Slot, frame_piece, menu_piece, pieces_of, protected_pieces, protected_words, text_of,
   untouched, verbatim,
@@ -65,6 +65,13 @@ fn quoted(sentence: Str, words: [Word], context: Context) -> Minute {
   Minute(:quoted, [frame, untouched(sentence, "“{sentence}”")])
 }
 
+fn left_whole(sentence: Str, is_sure: Bool) -> Minute {
+  whole = untouched(sentence, sentence)
+  if is_sure { return Minute(:already_minuted, [whole]) }
+  menu = menu_piece(Slot { at: whole_sentence, is_insertion: true }, "", choice_on_sentence())
+  Minute(:already_minuted, [menu, whole])
+}
+
 // The rest of the sentence is cut from what was pasted, so not even a contraction is spelled out.
 fn left_with_menu(sentence: Str, pronoun: Word, choice: Choice) -> Minute {
   (before, some(after)) = sentence.cut_text(pronoun.text) else panic("the pronoun was spoken")
@@ -78,12 +85,13 @@ fn left_with_menu(sentence: Str, pronoun: Word, choice: Choice) -> Minute {
 fn minute_of(sentence: Str, words: [Word], context: Context) -> Minute {
   claim result.text.contains(sentence) or keeps_protected(result.pieces, words)
 
-  sign = sign_of_minutes(words, context.hearing)
-  if sign == :by_name {
-    return Minute(:already_minuted, [untouched(sentence, sentence)])
+  sign = sign_of_minutes(words, context)
+  if sign == :by_name { return left_whole(sentence, true) }
+  if context.is_quoted { return quoted(sentence, words, context) }
+  if sign == :unsure and context.answers.get(whole_sentence) != :spoken {
+    return left_whole(sentence, context.answers.get(whole_sentence) == :minuted)
   }
 
-  if context.is_quoted { return quoted(sentence, words, context) }
   var draft = Draft { answers: context.answers }
   if sign == :by_pronoun {
     first = opening_of(words).first

@@ -252,6 +252,42 @@ test "the clerk says whether 'She said that' is minutes or testimony about someo
     == "Ms Okafor said that she had said that she (Ms Okafor) had known."
 }
 
+test "the clerk is asked about any other sentence that could be minutes" {
+  (sentence, converted) = each(
+    ("She said she was unwell.", "she had said she had been unwell."),
+    ("She then asked if it was shut.", "she had then asked if it had been shut."),
+    ("Mrs Okafor said it was late.", "Mrs Okafor had said it had been late."),
+    ("Ms Grace Okafor said that it was.", "Ms Grace Okafor had said that it had been."),
+    ("The witness said that it was late.", "the witness had said that it had been late."),
+    ("Ms Okafor was unwell.", "Ms Okafor had been unwell."),
+  )
+
+  expect minuted(sentence) == "[Minutes?] {sentence}"
+  expect minuted("[Minutes?] {sentence}") == "[Minutes?] {sentence}"
+  for (answer, expected) in [
+    (Meaning.minuted, sentence),
+    (Meaning.spoken, "Ms Okafor said that {converted}"),
+    (Meaning.past, "[Minutes?] {sentence}"),
+  ] {
+    var context = Context { hearing: hearing_of() }
+    context.answers[whole_sentence] = answer
+    expect report(sentence, context).text == expected
+  }
+}
+
+test "testimony about what someone else said is converted without asking" {
+  sentence = each(
+    "She said nothing.",
+    "She agreed and left.",
+    "She said I was late.",
+    "He said it was late.",
+    "Mr Reid said it was late.",
+    "Mr Okafor told me it was late.",
+  )
+
+  expect report(sentence, Context { hearing: hearing_of() }).style == :reported
+}
+
 test "minutes that open with a pronoun keep even their contractions" {
   rest = each("added that she had seen the Trust’s not.", "said that it's late, and didn't go.")
   expect minuted("She {rest}") == "[She?] {rest}"

@@ -46,7 +46,7 @@ view Readings(place: Place, choice: Choice) {
       <span class="reading"><span>{reading.text}</span><small>{reading.note}</small></span>
     </menus.RadioItem>
   }
-  if choice.doubt.topic != :frame {
+  if choice.doubt.topic is not :frame | :sentence {
     <menus.MenuItem on.click={reword(place.sentence)}>"Something else…"</menus.MenuItem>
   }
   if not @others.is_empty() {

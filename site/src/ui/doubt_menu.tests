@@ -65,3 +65,25 @@ test "'that last Friday' is undecided until the clerk picks the date or the word
   tab.click("Fair copy")
   expect tab.texts(css(".paragraph")) == ["Ms Okafor said that she had said that {answer}."]
 }
+
+test "the clerk says whether pasted sentences are minutes already, for all of them at once" {
+  (answer, minutes) = each(
+    ("Minutes", "She said it was late. She said it was wet."),
+    (
+      "Testimony",
+      "Ms Okafor said that she had said it had been late. "
+        + "Ms Okafor added that she had said it had been wet.",
+    ),
+  )
+
+  tab = open_tab("/")
+  tab.click("Edit")
+  tab.type("Testimony", "She said it was late. She said it was wet.")
+  tab.click("Save")
+  tab.click("Convert all")
+  tab.click("2 to decide")
+  tab.click("Answer for 1 other sentence too")
+  tab.click(answer)
+  tab.click("Fair copy")
+  expect tab.texts(css(".paragraph")) == [minutes] and tab.count(css(".unfinished")) == 0
+}
