@@ -1,6 +1,9 @@
 import time { Date }
-import ../reporting/hearing { Hearing }
-import ../reporting/helpers { hearing_of }
+import ../reading/words { words_of }
+import ../reporting/doubts { Meaning }
+import ../reporting/hearing { Gender, Hearing }
+import ../reporting/helpers { hearing_of, tossed }
+import ./fair_copy { fair_text, paragraphs_of }
 
 fn record_of(testimony: Str) -> Record {
   var record = Record(hearing_of())
@@ -67,4 +70,59 @@ test "a sentence with no frame is asked about if it follows minutes in its parag
     "She added that she had left.",
     "Ms Okafor said that it had been dry.",
   ]
+}
+
+fn converted(testimony: Str, hearing: Hearing, answer: Meaning) -> List<Line> {
+  var record = Record(hearing)
+  record.revise(testimony)
+  for index in 0..record.sentences.size {
+    record.convert(index)
+    for word in -1..words_of(record.sentences[index].spoken).size {
+      record.answer(index, word, answer)
+    }
+  }
+
+  lines_of(record)
+}
+
+fn fair_copy_of(lines: [Line]) -> Text {
+  paragraphs_of(lines).map(paragraph => paragraph.map(fair_text).join(" ")).join("\n\n")
+}
+
+// The minutes may be cut into other sentences than the testimony was, which can move a space.
+fn paste_back(testimony: Str, hearing: Hearing, answer: Meaning) {
+  minutes = fair_copy_of(converted(testimony, hearing, answer))
+  again = fair_copy_of(converted(minutes, hearing, :minuted))
+  expect again.replace(" ", "") == minutes.replace(" ", "")
+}
+
+test "a minute that reads as two sentences isn't shifted again when it's pasted back" {
+  hearing = Hearing { ..hearing_of(), body: "Acme", listener: "Your Honour" }
+  testimony = each(`"Stop!" we said, and it is so.`, `I left. "Why?" you say, and it is late.`)
+  for answer in [Meaning.body, Meaning.listener, Meaning.past] {
+    paste_back(testimony, hearing, answer)
+  }
+}
+
+const speakers = ["Ms Okafor", "", "Dr. J. Rao", "Det. Sgt. Jones", "Tom Lee Jr.", "Witness A"]
+const stops = [". ", "? ", ".\n\n", ` "Stop!" `, " at 9 p.m. "]
+
+data Passage { picks: List<u8>, stop: u8 } where picks.size <= 12
+type Passages = List<Passage> where it.size <= 5
+
+test "a whole fair copy that's pasted back comes out as it went in" (
+  passages: Passages,
+  speaker: u8,
+  gender: Gender,
+  answer: Meaning,
+) {
+  hearing = Hearing {
+    ..hearing_of(gender: gender),
+    speaker: speakers[Int(speaker) % speakers.size],
+    body: "Acme Ltd.",
+    listener: "Your Honour",
+  }
+
+  said = passages.map(it => "we saw {tossed(it.picks)}{stops[Int(it.stop) % stops.size]}We")
+  paste_back(said.join(" know "), hearing, answer)
 }

@@ -7,7 +7,7 @@ pub data Passage { text: Text, starts_paragraph: Bool }
 // A full stop after one of these never ends a sentence.
 pub const titles = [
   "mr", "mrs", "ms", "mx", "dr", "prof", "cllr", "sgt", "insp", "supt", "capt", "rev", "hon", "st",
-  "e.g", "i.e", "v", "vs", "cf",
+  "det", "lt", "col", "maj", "cpl", "pte", "fr", "revd", "e.g", "i.e", "v", "vs", "cf",
 ]
 
 // Nor does one after these, if a number comes next.

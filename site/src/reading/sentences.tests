@@ -6,7 +6,7 @@ test "a sentence ends at a full stop, a question mark or an exclamation mark" {
 }
 
 test "an abbreviation doesn't end a sentence" {
-  sentence = "Dr. J. Rao checked pump No. 4 at 9 a.m. on 3 Jan. 2026, e.g. Bay 2."
+  sentence = "Dr. J. Rao and Det. Sgt. Lee checked pump No. 4 at 9 a.m. on 3 Jan. 2026, e.g. Bay 2."
   expect split(sentence) == [sentence]
   expect split("I said no. He left at 9 p.m. So did I. It rained.")
     == ["I said no.", "He left at 9 p.m.", "So did I.", "It rained."]

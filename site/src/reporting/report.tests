@@ -2,7 +2,7 @@ import time
 import ./capitals { names_in }
 import ./doubts { Meaning }
 import ./hearing { Hearing, HearingDate }
-import ./helpers { hearing_of }
+import ./helpers { hearing_of, salad, tossed }
 
 // The hearing is on Wednesday 3 March 2027. "We" is the Trust, and "you" is the Chair.
 fn minuted(sentence: Str, place: Int = 0, answer: Meaning? = none) -> Text {
@@ -293,19 +293,6 @@ test "minutes that open with a pronoun keep even their contractions" {
   expect minuted("She {rest}") == "[She?] {rest}"
   expect minuted("12. But she {rest}") == "12. But [she?] {rest}"
   expect minuted("12. But she {rest}", answer: :minuted) == "12. But she {rest}"
-}
-
-// Any of these may follow any other, which makes far stranger sentences than a witness would.
-const salad = """
-  I we you he she it my our your me am is are was were have had did do does will can must may 's
-  didn't won't I'd not never nobody probably perhaps about three 40 wrote checked put works see the
-  a pump reports Smith and but so if that who what why how many by to of yesterday yesterday's last
-  next Monday week days ago this here now Well , , ? ! . ( ) "I_am_late" [inaudible] said asked é
-  """
-
-fn tossed(picks: [u8]) -> Text {
-  words = salad.words().list()
-  picks.map(pick => words[Int(pick) % words.size].replace("_", " ")).join(" ")
 }
 
 fn answered(sentence: Str, meaning: Meaning, place: Int = 0) -> Minute {
