@@ -21,17 +21,22 @@ pub data Sentence {
 
 pub Sentence is Json
 
+// Work that was saved with an earlier edition is brought up to date once, when it's opened.
+pub const current_edition = 1
+
 pub type Record {
   pub readonly hearing: Hearing,
   pub readonly testimony: Text = "",
   pub readonly sentences: List<Sentence> = [],
+  pub readonly edition: Int = 0,
 }
   // Only pasting new testimony changes what the witness said.
   claim every method except [revise] { has_same_words(old self, self) }
+  claim every method except [mark_current] { @edition == old @edition }
 
 pub Record is Json
 
-spec fn has_same_words(a: Record, b: Record) -> Bool {
+pub spec fn has_same_words(a: Record, b: Record) -> Bool {
   a.testimony == b.testimony
     and a.sentences.size == b.sentences.size
     and every index in 0..a.sentences.size {
@@ -39,7 +44,13 @@ spec fn has_same_words(a: Record, b: Record) -> Bool {
     }
 }
 
-pub fn Record.new(hearing: Hearing) -> Record { Record { hearing } }
+pub fn Record.new(hearing: Hearing) -> Record {
+  claim result.edition == current_edition
+
+  Record { hearing, edition: current_edition }
+}
+
+pub fn Record.mark_current(edit self) { @edition = current_edition }
 
 // Replaces the testimony. A sentence that's still there, word for word, keeps its decisions.
 pub fn Record.revise(edit self, testimony: Str) {

@@ -4,9 +4,11 @@
 import json
 import ../reporting/context { Context }
 import ../reporting/corrections { Correction, proposal }
+import ../reporting/draft { Answers }
+import ../reporting/minuted { whole_sentence }
 import ../reporting/pieces { Piece }
 import ../reporting/report { report }
-import ./record { Record }
+import ./record { Record, current_edition, has_same_words }
 
 fn as_left(piece: Piece) -> Text {
   spoken = piece.spoken.trim()
@@ -25,8 +27,11 @@ fn wording_for(piece: Piece, instead_of: Str, corrections: [Correction]) -> Text
 // The clerk's wording in place of a date that's now only offered.
 fn wording_for_guess(piece: Piece, corrections: [Correction]) -> Text? {
   if not piece.is_open() { return none }
-  readings = (try piece.choice).doubt.readings
-  readings.filter_map(reading => wording_for(piece, reading.text, corrections)).first()
+  doubt = (try piece.choice).doubt
+
+  // Any other day is in doubt for only some hearing dates, so its rewording has simply lapsed.
+  if doubt.reading(:unchanged) is none { return none }
+  doubt.readings.filter_map(reading => wording_for(piece, reading.text, corrections)).first()
 }
 
 // The clerk's wording for a whole phrase that was left as spoken, unless it still needs a date.
@@ -43,10 +48,13 @@ fn wording_for_left(phrase: [Piece], corrections: [Correction]) -> Text? {
   words.filter(word => not word.is_empty()).join(" ")
 }
 
-fn carried_over(pieces: [Piece], saved: [Correction]) -> List<Correction> {
+fn carried_over(pieces: [Piece], answers: Answers, saved: [Correction]) -> List<Correction> {
   var corrections = saved.list()
   for start, first in pieces {
     if first.change?.reason != :day or first.text.is_empty() { continue }
+
+    // A phrase that has an answer was asked about, so it was neither left nor guessed at.
+    if answers.has(first.slot.at) { continue }
 
     // The later words of a phrase have no text of their own.
     later = pieces[start + 1..]
@@ -65,14 +73,33 @@ fn carried_over(pieces: [Piece], saved: [Correction]) -> List<Correction> {
   corrections
 }
 
-pub fn record_from(text: Str) -> Record? {
-  var record = try json.try_decode<Record>(text)
+fn bring_up_to_date(edit record: Record) {
   for index in 0..record.sentences.size {
+    if record.sentences[index].stage == :waiting { continue }
+
+    // The clerk has had this sentence converted as testimony, before the page ever asked.
+    record.answer(index, whole_sentence, :spoken)
     sentence = record.sentences[index]
     if sentence.corrections.is_empty() { continue }
     minute = report(sentence.spoken, Context { hearing: record.hearing, answers: sentence.answers })
-    record.correct(index, carried_over(minute.pieces, sentence.corrections))
+    record.correct(index, carried_over(minute.pieces, sentence.answers, sentence.corrections))
   }
 
+  record.mark_current()
+}
+
+pub fn record_from(text: Str) -> Record? {
+  // Work of this edition opens just as it was saved, so no rewording can lapse or come back.
+  claim match json.try_decode<Record>(text) {
+    some(saved) => result is some(opened)
+      and opened.edition >= current_edition
+      and opened.hearing == saved.hearing
+      and has_same_words(saved, opened)
+      and if saved.edition >= current_edition { identical(opened, saved) }
+    none => result is none
+  }
+
+  var record = try json.try_decode<Record>(text)
+  if record.edition < current_edition { bring_up_to_date(edit record) }
   record
 }

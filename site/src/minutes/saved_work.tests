@@ -1,8 +1,12 @@
 import test_tabs { css, open_blank_tab }
+import time { Date }
 import ../reading/words { words_of }
 import ../reporting/corrections { corrections_for }
 import ../reporting/doubts { Meaning }
+import ../reporting/hearing { Hearing }
 import ../reporting/helpers { hearing_of }
+import ./fair_copy { plain_text }
+import ./lines { lines_of, uncorrected_pieces }
 
 with test_tabs
 
@@ -80,7 +84,106 @@ test "a rewording of what the page writes now is opened just as it was saved" {
       answers = Map.of(words_of(spoken), word => (word.at, answer))
       pieces = report(spoken, Context { hearing: hearing_of(), answers }).pieces
       saved = corrections_for(pieces, pieces.map(piece => "{piece.text} or so"))
-      expect carried_over(pieces, saved) == saved
+      expect carried_over(pieces, answers, saved) == saved
     }
+  }
+}
+
+fn fair_copy_of(record: Record) -> Text { plain_text(record.hearing, lines_of(record)) }
+
+fn converted(testimony: Str) -> Record {
+  var record = Record(hearing_of())
+  record.revise(testimony)
+  for index in 0..record.sentences.size { record.convert(index) }
+  record
+}
+
+// Rewords the pieces that were spoken as `word`, as the dialog would.
+fn reword(edit record: Record, index: Int, word: Int, wording: Str) {
+  minute = lines_of(record)[index].minute else return
+  if minute.style != :reported { return }
+  wordings: List<Text> =
+    minute.pieces.map(piece => if piece.slot.at == word { wording } else { piece.text })
+  record.correct(index, corrections_for(uncorrected_pieces(record, index), wordings))
+}
+
+fn move_hearing(edit record: Record, days: Int) {
+  date = Date.from_day_number(hearing_of().date.day_number() + days)
+  record.set_hearing(Hearing { ..record.hearing, date })
+}
+
+// The page saved no edition at first, even after it had stopped leaving day phrases as spoken.
+fn reopened_copy(record: Record, has_edition: Bool) -> Text {
+  saved = json.encode(record)
+  text = if has_edition { saved } else { saved.replace(`,"edition":1`, "") }
+  expect text.contains("edition") == has_edition
+  fair_copy_of(record_from(text) else panic("the work can't be read"))
+}
+
+test "a rewording that lapsed with the hearing date stays lapsed when the work is opened" {
+  var record = converted("I left last Friday.")
+  reword(edit record, 0, 2, "the week before")
+  expect fair_copy_of(record).contains("had left the week before.")
+  move_hearing(edit record, -4)
+  expect reopened_copy(record, each(true, false)).contains("had left [last Friday?].")
+}
+
+test "a rewording that lapsed with an answer stays lapsed when the work is opened" {
+  var record = converted("I left on Friday.")
+  record.answer(0, 3, :unchanged)
+  reword(edit record, 0, 3, "some Friday")
+  expect fair_copy_of(record).contains("had left on some Friday.")
+  record.answer(0, 3, :past)
+  expect reopened_copy(record, each(true, false)).contains("had left on Friday 26 February 2027.")
+}
+
+test "earlier work is carried over only once" {
+  var record = record_from(earlier_work.replace("2027-03-03", "2027-03-10")) else panic("unread")
+  move_hearing(edit record, 0)
+  expect fair_copy_of(record).contains("with him on that [last night?].")
+  expect reopened_copy(record, true) == fair_copy_of(record)
+}
+
+test "earlier work isn't asked again whether its converted sentences are minutes" {
+  var record = converted("She said it was late. She said it was wet.")
+  record.put_back(1)
+  var opened = record_from(json.encode(record).replace(`,"edition":1`, "")) else panic("unread")
+  opened.convert(1)
+  expect fair_copy_of(opened)
+    .ends_with("said that she had said it had been late. [Minutes?] She said it was wet.\n")
+}
+
+// Each has its doubt or its day at word 3, so that the steps often meet.
+const dated_sentences = [
+  "I left it last Friday.", "I left on Friday.", "I saw that last night.", "I saw this yesterday.",
+  "I saw that last Monday.", "I saw it last March.", "It is late now.", "I saw the yesterday log.",
+  "I saw it this morning.", "I read it, we said.",
+]
+
+type Answer = past | present | further | unchanged | body
+type Days = Int where -7 <= it <= 7
+type Near = Int where 2 <= it <= 4
+type Step = answer(Answer) | reword(Near) | move_hearing(Days) | quote(Bool) | start_again
+type Steps = List<Step> where it.size <= 8
+
+test "any work that's saved reopens with the same fair copy" (steps: Steps) {
+  set_time_limit(120s)
+  for spoken in dated_sentences {
+    var record = converted(spoken)
+    for step in steps {
+      match step {
+        :answer(answer) => record.answer(0, 3, Meaning.from_name(answer.name) else panic("unknown"))
+        :reword(word) => reword(edit record, 0, word, "whenever")
+        :move_hearing(days) => move_hearing(edit record, days)
+        :quote(is_quoted) => record.set_quoted(0, is_quoted)
+        :start_again => {
+          record.put_back(0)
+          record.convert(0)
+        }
+      }
+    }
+
+    expect record_from(json.encode(record)) == record
+    expect reopened_copy(record, false) == fair_copy_of(record)
   }
 }
