@@ -1,7 +1,7 @@
 // Reads a sentence as the words that the rules of reported speech work on.
 import unicode
 import ./contractions { parts_of, term_of }
-import ./kinds { Kind, kind_of, word_set }
+import ./kinds { Kind, kinds_of, word_set }
 import ./sentences { is_label, starts_with_capital }
 import ./tokens { Shape, tokens_of }
 
@@ -75,11 +75,12 @@ pub fn first_spoken(texts: [Text]) -> Int {
 pub fn words_of(sentence: Str) -> List<Word> {
   units = units_of(sentence)
   terms = units.map(unit => term_of(unit.text))
+  kinds = kinds_of(terms)
   first = first_spoken(units.map(unit => unit.text))
   var words = List<Word>()
   for at, unit in units {
     kind: Kind = match unit.shape {
-      :word => kind_of(terms[at], terms[at + 1..])
+      :word => kinds[at]
       :mark => :mark
       :quotation(_) => :quotation
     }

@@ -25,6 +25,23 @@ test "negatives, numbers, hedges and quotations are recognised" {
   expect of_kind(sentence, :quotation) == [`"no go"`]
 }
 
+test "a hedge of several words is recognised, apart from its pronoun" {
+  (sentence, hedge) = each(
+    ("Sort of knew", "sort of"),
+    ("It was some kind of valve", "kind of"),
+    ("What sort of valve is that kind of thing?", ""),
+    ("I'm pretty sure it was a pretty garden", "pretty sure"),
+    ("I'm fairly certain", "fairly certain"),
+    ("I can't be sure", "be sure"),
+    ("I didn't make sure", ""),
+    ("To the best of my knowledge", "to the best of knowledge"),
+    ("As far as I know it ran as far as Leeds", "as far as"),
+    ("It was up to 40 or so, but it was up to him", "up to or so"),
+  )
+
+  expect of_kind(sentence, :hedge).join(" ") == hedge
+}
+
 test "a name that's spelled like a pronoun or a verb is still a name" {
   names = words_of("Will told US staff in May that I wrote Part I").filter(word => word.is_name())
   expect names.map(word => word.at) == [0, 2, 5, 9, 10]

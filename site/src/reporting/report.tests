@@ -1,5 +1,6 @@
 import time
 import ./capitals { names_in }
+import ./corrections { corrections_for }
 import ./doubts { Meaning }
 import ./hearing { Hearing, HearingDate }
 import ./helpers { hearing_of, salad, tossed }
@@ -172,6 +173,31 @@ test "the 'last' of 'last night' is no verb" {
 test "a hedge that's a verb is shifted, and still hedges" {
   expect minuted("I think it may have leaked, or so it seems.")
     == "Ms Okafor said that she thought it might have leaked, or so it seemed."
+}
+
+// What's left of the minute if the clerk tries to put `wording` in place of every piece.
+fn overwritten(sentence: Str, wording: Str) -> Text {
+  context = Context { hearing: hearing_of() }
+  pieces = report(sentence, context).pieces
+  corrections = corrections_for(pieces, List<Text>.filled(pieces.size, wording))
+  report(sentence, Context { ..context, corrections }).text
+}
+
+test "a hedge of several words is converted, but can't be reworded away" {
+  (spoken, expected, kept) = each(
+    ("I sort of knew.", "she had sort of known.", "sort of"),
+    ("I'm pretty sure it was.", "she was pretty sure it had been.", "pretty sure"),
+    ("I'm not quite certain.", "she was not quite certain.", "not quite certain"),
+    ("In my view it is safe.", "in her view it was safe.", "in view"),
+    ("So far as I know, it is.", "so far as she knew, it was.", "so far as"),
+    ("It is more or less full.", "it was more or less full.", "more or less"),
+    ("At least 40 came.", "at least 40 had come.", "at least 40"),
+    ("It is 9, give or take an hour.", "it was 9, give or take an hour.", "9 give or take"),
+    ("It is possible.", "it was possible.", "possible"),
+  )
+
+  expect minuted(spoken) == "Ms Okafor said that {expected}"
+  expect overwritten(spoken, "") == kept
 }
 
 test "a nested quotation is untouched" {
