@@ -289,8 +289,9 @@ dialog.reword {
   max-width: 100%;
 
   .was { padding-inline: 0.45rem; font: 0.8rem var(--font-typed); color: var(--muted-foreground) }
-  input, .locked { padding: 0.3rem 0.45rem; font-family: var(--font-serif); font-size: 1.1rem; line-height: 1.4 }
-  input { field-sizing: content; width: auto; min-width: 1.8rem; max-width: 100%; height: auto }
+  input, select, .locked { padding-block: 0.3rem; font-family: var(--font-serif); font-size: 1.1rem; line-height: 1.4 }
+  input, .locked { padding-inline: 0.45rem }
+  input, select { field-sizing: content; width: auto; min-width: 1.8rem; max-width: 100%; height: auto }
   .locked { border-radius: var(--radius); font-weight: 700; background: var(--secondary) }
   small { display: flex; align-items: center; gap: 0.2rem; padding-inline: 0.2rem; font-size: 0.68rem; color: var(--muted-foreground) }
   small svg { width: 0.65rem; height: 0.65rem }

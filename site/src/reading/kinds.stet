@@ -6,6 +6,7 @@ pub table Kind | is_protected: Bool | label: Str {
   negative     | true               | "negative"
   number       | true               | "number"
   hedge        | true               | "hedge"
+  hedging_verb | false              | "hedge"
   quotation    | true               | "quotation"
 }
 

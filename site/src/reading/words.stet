@@ -1,6 +1,7 @@
 // Reads a sentence as the words that the rules of reported speech work on.
 import unicode
 import ./contractions { parts_of, term_of }
+import ./hedging_verbs { is_hedging_verb }
 import ./kinds { Kind, kinds_of, word_set }
 import ./sentences { is_label, starts_with_capital }
 import ./tokens { Shape, tokens_of }
@@ -94,7 +95,11 @@ pub fn words_of(sentence: Str) -> List<Word> {
       spoken: unit.spoken,
       text: if is_lowered { unicode.lower(unit.text) } else { unit.text },
       term: if has_term { terms[at] } else { "" },
-      kind,
+      kind: if kind == :plain and has_term and is_hedging_verb(terms[at]) {
+        :hedging_verb
+      } else {
+        kind
+      },
       is_spaced: unit.is_spaced,
     })
   }

@@ -1,5 +1,5 @@
 // The rules are only rules of thumb, so the clerk can reword any piece of a minute, apart from the
-// protected ones.
+// protected ones. A hedge that's a verb can only be given another of its forms.
 import json { Json }
 import unicode
 import ./draft { Change }
@@ -20,11 +20,11 @@ pub fn proposal(piece: Piece) -> Text {
 }
 
 fn corrected_piece(piece: Piece, corrections: [Correction]) -> Piece {
-  if piece.kind.is_protected { return piece }
   correction = corrections.first_where(
     it => it.slot == piece.slot and it.instead_of == proposal(piece)
   ) else return piece
   text = correction.wording
+  if not piece.may_become(text) { return piece }
 
   // A word in place of a comma needs the space that the comma didn't.
   is_word = text.char_list().first() is some(first) and unicode.is_word_char(first)

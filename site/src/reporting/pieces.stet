@@ -1,6 +1,7 @@
 // Carries out a draft. All converted wording is made here, so whatever a rule proposes, the claims
 // in this file hold.
 import json { Json }
+import ../reading/hedging_verbs { is_form_of }
 import ../reading/kinds { Kind }
 import ../reading/words { Word }
 import ./draft { Change, Choice, Draft }
@@ -21,6 +22,11 @@ pub data Piece {
 }
 
 pub fn Piece.is_open(self) -> Bool { @choice is some(choice) and choice.answer is none }
+
+// Whether a rule, or the clerk, may put this text in the piece's place.
+pub fn Piece.may_become(self, text: Str) -> Bool {
+  if @kind == :hedging_verb { is_form_of(text, @spoken) } else { not @kind.is_protected }
+}
 
 // The negatives, numbers, hedges and quotations that were spoken, in order.
 pub spec fn protected_words(words: [Word]) -> [Text] {
@@ -53,8 +59,8 @@ fn piece_for(word: Word, draft: Draft, at: Int) -> Piece {
     is_spaced: word.is_spaced or follows_insertion,
   }
 
-  if word.is_protected() { return as_spoken }
   change = draft.replacements.get(at) else return as_spoken
+  if not as_spoken.may_become(change.text) { return as_spoken }
   Piece { ..as_spoken, text: change.text, change, choice: draft.choices.get(at) }
 }
 

@@ -200,6 +200,56 @@ test "a hedge of several words is converted, but can't be reworded away" {
   expect overwritten(spoken, "") == kept
 }
 
+test "a hedge that's a verb can't be reworded away, or into another verb" {
+  sentence = "I think it may have leaked, or so it seemed, and I don't recall why."
+  expect overwritten(sentence, "") == "thought might or so had seemed not recall"
+  expect overwritten(sentence, "knew").replace("knew", "").words().list().join(" ")
+    == "thought might or so had seemed not recall"
+  expect overwritten("I think so.", "thinks") == "thinks thinks thinks thinks thinks"
+}
+
+test "each hedging verb is still shifted in every tense" {
+  (base, present, past) = each(
+    ("think", "thinks", "thought"),
+    ("believe", "believes", "believed"),
+    ("suppose", "supposes", "supposed"),
+    ("guess", "guesses", "guessed"),
+    ("reckon", "reckons", "reckoned"),
+    ("suspect", "suspects", "suspected"),
+    ("assume", "assumes", "assumed"),
+    ("presume", "presumes", "presumed"),
+    ("imagine", "imagines", "imagined"),
+    ("expect", "expects", "expected"),
+    ("understand", "understands", "understood"),
+    ("doubt", "doubts", "doubted"),
+    ("estimate", "estimates", "estimated"),
+    ("recall", "recalls", "recalled"),
+    ("recollect", "recollects", "recollected"),
+    ("remember", "remembers", "remembered"),
+    ("allege", "alleges", "alleged"),
+    ("seem", "seems", "seemed"),
+    ("appear", "appears", "appeared"),
+    ("tend", "tends", "tended"),
+  )
+
+  for (spoken, expected, kept) in [
+    ("I {base} so.", "said that she {past} so.", past[..]),
+    ("He {present} so.", "said that he {past} so.", past),
+    ("I {past} so.", "said that she had {past} so.", "had {past}"),
+    ("I never {past} so.", "said that she had never {past} so.", "never {past}"),
+    ("I didn't {base} so.", "said that she had not {past} so.", "not {past}"),
+    ("Do they {base} so?", "asked whether they {past} so.", past),
+  ] {
+    expect minuted(spoken) == "Ms Okafor {expected}"
+    expect overwritten(spoken, "") == kept
+  }
+}
+
+test "the month of May is no hedge" {
+  expect overwritten("I left in May.", "") == ""
+  expect overwritten("May I go?", "") == "might"
+}
+
 test "a nested quotation is untouched" {
   expect minuted(`He told me, "We won't be here tomorrow, I promise."`)
     == `Ms Okafor said that he had told her, "We won't be here tomorrow, I promise."`

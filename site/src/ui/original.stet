@@ -29,7 +29,11 @@ pub view Original(line: Line, minute: Minute) {
   <div class="original">
     <blockquote class="spoken">
       for word in words_of(line.sentence.spoken) key word.at {
-        if word.is_protected() { <b>{word.spoken}</b> } else { {word.spoken} }
+        if word.is_protected() or word.kind == :hedging_verb {
+          <b>{word.spoken}</b>
+        } else {
+          {word.spoken}
+        }
       }
     </blockquote>
     if not @alterations.is_empty() {

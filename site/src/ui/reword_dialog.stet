@@ -4,6 +4,7 @@ import icons { Icon }
 import widgets/dialog
 import ../desk
 import ../minutes/lines { uncorrected_pieces }
+import ../reading/hedging_verbs { wordings_of }
 import ../reporting/corrections { corrected, corrections_for }
 import ../reporting/pieces { Piece, text_of }
 
@@ -12,11 +13,29 @@ var rewording: Int? = none
 
 pub fn reword(sentence: Int) { @rewording = sentence }
 
+fn forms_offered(piece: Piece, wording: Str) -> List<Text> {
+  var forms = wordings_of(piece.spoken)
+  for text in [piece.text[..], wording] {
+    if not forms.has(text) { forms.push(text) }
+  }
+
+  forms
+}
+
 view Gloss(piece: Piece, edit wording: Text) {
   <div class="gloss">
     <span class="was">{piece.spoken.trim()}</span>
     if piece.kind.is_protected {
       <span class="locked">{piece.text}</span>
+      <small><Icon name={icons.lock}/>{piece.kind.label}</small>
+    } else if piece.kind == :hedging_verb {
+      <select
+        aria-label="Form of “{piece.text}”"
+        class.is-clerk={@wording != piece.text}
+        value={edit @wording}
+      >
+        for form in forms_offered(piece, @wording) { <option value={form}>{form}</option> }
+      </select>
       <small><Icon name={icons.lock}/>{piece.kind.label}</small>
     } else {
       <input

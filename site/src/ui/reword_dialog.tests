@@ -21,6 +21,23 @@ test "a sentence can be reworded, but not its negatives, numbers or hedges" {
   expect tab.texts(css(".minute"))[2] == reworded
 }
 
+test "a hedge that's a verb can only be given another of its forms" {
+  tab = open_tab("/")
+  tab.click("Edit")
+  tab.type("Testimony", "I think it sort of works.")
+  tab.click("Save")
+  tab.click("Convert all")
+  tab.click("Original of sentence 1")
+  expect tab.texts(css(".original b")) == ["think", "sort", "of"]
+  tab.click("Reword it")
+  expect tab.texts(css(".gloss option"))
+    == ["think", "thinks", "thought", "thinking", "had thought"]
+  expect tab.count(css(".gloss small")) == 3 and tab.value("Form of “thought”") == "thought"
+  tab.type("Form of “thought”", "had thought")
+  tab.click("Save")
+  expect tab.texts(css(".minute .is-clerk")) == ["had thought"]
+}
+
 test "a doubt can be settled in the clerk's own words" {
   tab = open_tab("/")
   tab.click("we, to decide in sentence 1")
