@@ -173,6 +173,15 @@ fn resolve_ago(edit draft: Draft, words: [Word], at: Int, next: Phrase?, hearing
   draft.replace(at, "before the hearing{date}", :day, "Counted back from the hearing")
 }
 
+// Whether a word that's put in before `at` would cut a phrase such as "this morning" in two.
+pub fn is_inside_day(words: [Word], at: Int, hearing: HearingDate) -> Bool {
+  forms = words.map(word => plain_form(word))
+  plain = forms.map(form => form[..])
+  any start in 0..at {
+    phrase_at(plain[start..], hearing) is some(phrase) and start + phrase.size > at
+  }
+}
+
 pub fn resolve_days(edit draft: Draft, words: [Word], hearing: HearingDate) {
   forms = words.map(word => plain_form(word))
   plain = forms.map(form => form[..])

@@ -2,6 +2,7 @@
 import ../reading/words { Word, words_of }
 import ./context { Context }
 import ./corrections { corrected }
+import ./days { is_inside_day }
 import ./draft { Choice, Draft }
 import ./frame { frame_for_quoting, full_stop_for, is_statement, opening_of }
 import ./minuted { choice_on_sentence, doubt_on_frame, sign_of_minutes, whole_sentence }
@@ -42,12 +43,25 @@ fn arranged(spoken: [Word], inversion: Inversion?) -> List<Word> {
   words
 }
 
+// "Was the meeting this morning?" mustn't become "whether the meeting that had been morning". In
+// "Is this Friday?", though, "this" may well be the whole subject.
+fn parts_day(spoken: [Word], inversion: Inversion, context: Context) -> Bool {
+  Inversion { subject, end, .. } = inversion
+  is_pointing =
+    end == subject + 1 and spoken[subject].term == "this" and spoken.get(end)?.term == ""
+  not is_pointing and is_inside_day(spoken, end, context.hearing.date)
+}
+
 // Returns none for an order, a fragment, or a question that isn't simple.
 fn reported(spoken: [Word], take draft: Draft, context: Context) -> List<Piece>? {
   claim if result is some(pieces) { keeps_protected(pieces, spoken) }
 
   opening = opening_of(spoken)
   question = if is_question(spoken) { some(try read_question(spoken, opening.first)) } else { none }
+  if question?.inversion is some(inversion) and parts_day(spoken, inversion, context) {
+    return none
+  }
+
   words = arranged(spoken, question?.inversion)
   finite = verbs_to_shift(Draft {}, words)
   if finite.is_empty() or (question is none and not is_statement(words, opening.first, finite)) {

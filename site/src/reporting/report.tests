@@ -156,6 +156,35 @@ test "a question never parts 'ago' from the day that it's counted from" {
   }
 }
 
+test "a question is given the date of its day phrase, or else is quoted" {
+  (day, date) = each(
+    ("yesterday morning", "the morning of 2 March 2027"),
+    ("this morning", "the morning of 3 March 2027"),
+    ("last night", "the night of 2 March 2027"),
+    ("the day before yesterday", " 1 March 2027"),
+    ("the day after tomorrow", " 5 March 2027"),
+    ("this week", "the week beginning 1 March 2027"),
+    ("last Friday", "Friday 26 February 2027"),
+    ("Friday night", "the night of Friday 26 February 2027"),
+    ("next month", "April 2027"),
+  )
+
+  for form in [
+    "Was the meeting _?", "When was _?", "How was _?", "Where was Smith _?", "Was the ward busy _?",
+    "Was _ wet?", "Did the visit _ help?", "Has the nurse _ gone?", "Did _ go well?",
+  ] {
+    question = form.replace("_", day)
+    text = minuted(question, answer: :past)
+    expect text.contains(date) or text == "Ms Okafor asked: “{question}”"
+  }
+
+  expect minuted("Was it {day}?", answer: :past).contains(date)
+}
+
+test "'this' may be a question's whole subject, even before a weekday" {
+  expect minuted("Is this Friday?") == "Ms Okafor asked whether that was [Friday?]."
+}
+
 test "the 'last' of 'last night' is no verb" {
   (spoken, expected) = each(
     ("Did the one last night work?", "asked whether the one [last night?] had worked."),
