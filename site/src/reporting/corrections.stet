@@ -4,6 +4,7 @@ import json { Json }
 import unicode
 import ./draft { Change }
 import ./pieces { Piece, Slot, protected_pieces }
+import ./spacing { kept_apart }
 
 // A correction holds only while the page would still write `instead_of`. So a date that was
 // reworded by hand can't outlive a change to the hearing date.
@@ -47,7 +48,7 @@ pub fn corrected(pieces: [Piece], corrections: [Correction]) -> List<Piece> {
     reworded.push(corrected_piece(piece, corrections))
   }
 
-  reworded
+  kept_apart(reworded)
 }
 
 // The corrections that give each piece the wording at its position.

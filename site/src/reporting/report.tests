@@ -212,6 +212,28 @@ fn overwritten(sentence: Str, wording: Str) -> Text {
   report(sentence, Context { ..context, corrections }).text
 }
 
+// The minute once the clerk has put `wording` in place of one mark.
+fn with_mark_reworded(sentence: Str, mark: Str, wording: Str) -> Text {
+  context = Context { hearing: hearing_of() }
+  pieces = report(sentence, context).pieces
+  wordings: List<Text> = pieces.map(piece => if piece.text == mark { wording } else { piece.text })
+  report(sentence, Context { ..context, corrections: corrections_for(pieces, wordings) }).text
+}
+
+test "rewording a mark never runs a negative or a number into another word" {
+  (spoken, mark, wording, expected) = each(
+    ("I saw 4 (50 in all).", "(", "", "4 50 in all)."),
+    ("I saw 4,(500).", "(", "", "4, 500)."),
+    ("I paid (£40).", "(", "", "paid £40)."),
+    ("I saw it (no more).", "(", "k", "it k no more)."),
+    ("I saw it (no more).", "(", "café", "it café no more)."),
+    ("I saw 4—not 5.", "—", "but", "4 but not 5."),
+    ("I saw it (no more).", "(", "[", "it [no more)."),
+  )
+
+  expect with_mark_reworded(spoken, mark, wording).ends_with(expected)
+}
+
 test "a hedge of several words is converted, but can't be reworded away" {
   (spoken, expected, kept) = each(
     ("I sort of knew.", "she had sort of known.", "sort of"),
@@ -419,6 +441,27 @@ test "no negative, number or hedge is lost or added" (picks: List<u8>, meaning: 
   }
 
   expect text.count(`"I am late"`) == sentence.count(`"I am late"`)
+}
+
+test "no negative, number or hedge is lost, however the clerk rewords" (
+  picks: List<u8>,
+  choices: List<u8>,
+) {
+  // Brackets and dashes touch the words beside them.
+  sentence = "I saw {tossed(picks)}".replace("( ", "(").replace(" ! ", "—")
+  context = Context { hearing: hearing_of() }
+  pieces = report(sentence, context).pieces
+  var wordings = pieces.map(piece => piece.text)
+  for index, choice in choices {
+    if index < wordings.size { wordings[index] = ["", "k", "0", ","][Int(choice) % 4] }
+  }
+
+  text =
+    report(sentence, Context { ..context, corrections: corrections_for(pieces, wordings) }).text
+  (written, spoken) = (text.replace("—", " "), sentence.replace("—", " "))
+  for word in ["not", "never", "nobody", "probably", "perhaps", "three", "40"] {
+    expect times_in(written, word) == times_in(spoken, word)
+  }
 }
 
 test "converting the minutes changes nothing more" (picks: List<u8>, meaning: Meaning) {
