@@ -32,6 +32,23 @@ pub fn Draft.insert(edit self, at: Int, text: Str, reason: Reason, note: Str) {
   @insertions[at] = Change { text, reason, note }
 }
 
+// Takes in another draft, whose changes stand in place of these, and whose insertions come first.
+pub fn Draft.give_way_to(edit self, other: Draft) {
+  for at, change in other.replacements {
+    @replacements[at] = change
+    if other.choices.get(at) is some(choice) {
+      @choices[at] = choice
+    } else {
+      _ = @choices.swap_remove(at)
+    }
+  }
+
+  for at, change in other.insertions {
+    later = if @insertions.get(at) is some(own) { " {own.text}" } else { "" }
+    @insertions[at] = Change { ..change, text: change.text + later }
+  }
+}
+
 // Puts a doubt to the clerk, and returns the answer if it's one of the readings, or else what's
 // assumed from an earlier answer. Until then the word stands in brackets, so that it can't pass for
 // finished minutes.

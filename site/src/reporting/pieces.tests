@@ -38,3 +38,16 @@ test "a doubt stays in brackets until it has an answer that's one of its reading
   expect text_of(pieces) == expected
   expect pieces[0].is_open() == (answer != :others)
 }
+
+test "a draft that gives way loses its change and its doubt, and inserts after the other" {
+  words = words_of("this log ended")
+  var draft = Draft {}, days = Draft {}
+  draft.ask(words, 0, Doubt { question: "What?", readings: [] }, :day)
+  draft.insert(2, "had", :tense, "")
+  days.replace(0, "the", :day, "")
+  days.insert(2, "of May", :day, "")
+  draft.give_way_to(days)
+  pieces = pieces_of(words, draft)
+  expect text_of(pieces) == "the log of May had ended"
+  expect pieces.all(piece => piece.choice is none)
+}

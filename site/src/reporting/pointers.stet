@@ -25,7 +25,7 @@ fn doubt_on_now(is_object: Bool) -> Doubt {
   Doubt { question: "When is “now”?", readings }
 }
 
-// A word that an earlier rule has taken, such as the "this" of "this morning", is passed over.
+// A word that an earlier rule has taken, such as an opening "Now,", is passed over.
 pub fn resolve_pointers(edit draft: Draft, words: [Word]) {
   note = "Seen from outside the hearing"
   for at, word in words {

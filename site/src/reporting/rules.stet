@@ -19,7 +19,6 @@ pub fn apply_rules(
   context: Context,
 ) {
   add_frame(edit draft, words, opening, question, context)
-  resolve_days(edit draft, words, context.hearing.date)
   resolve_pointers(edit draft, words)
   plurals = resolve_pronouns(edit draft, words, context.hearing)
   shift_tenses(edit draft, words, plurals)
@@ -30,4 +29,9 @@ pub fn apply_rules(
   }
 
   settle_stops(edit draft, words)
+
+  // The days are drafted apart and have the last word, so no other rule can take a date out.
+  var days = Draft { answers: draft.answers }
+  resolve_days(edit days, words, context.hearing.date)
+  draft.give_way_to(days)
 }
