@@ -13,8 +13,12 @@ pub fn fair_text(line: Line) -> Text {
 }
 
 pub fn paragraphs_of(lines: [Line]) -> List<List<Line>> {
+  claim identical(result.flat_map(paragraph => paragraph), lines)
+
   var paragraphs = List<List<Line>>()
-  for line in lines {
+  for index, line in lines {
+    invariant identical(paragraphs.flat_map(paragraph => paragraph), lines[..index])
+
     if not line.sentence.starts_paragraph and edit paragraphs.last() is some(paragraph) {
       paragraph.push(line)
     } else {
@@ -25,16 +29,24 @@ pub fn paragraphs_of(lines: [Line]) -> List<List<Line>> {
   paragraphs
 }
 
+// Each sentence has its own place, in order, with white space before it.
+spec fn set_out(lines: [Line]) -> [u8] {
+  lines.flat_map(line => {
+    gap = if line.sentence.starts_paragraph { "\n\n" } else { " " }
+    match line.minute {
+      some(minute) => gap + minute.text
+      none => gap + "[Not yet converted: " + line.sentence.spoken + "]"
+    }
+  })
+}
+
 pub fn plain_text(hearing: Hearing, lines: [Line]) -> Text {
-  claim every line in lines {
-    if line.minute is some(minute) { result.contains(minute.text) }
-  }
+  claim result == title_of(hearing) + "\n" + dateline_of(hearing) + set_out(lines) + "\n"
 
   var text = "{title_of(hearing)}\n{dateline_of(hearing)}"
+  spec heading = text
   for index, line in lines {
-    invariant every done in lines[..index] {
-      if done.minute is some(minute) { text.contains(minute.text) }
-    }
+    invariant text == heading + set_out(lines[..index])
 
     text.add(if line.sentence.starts_paragraph { "\n\n" } else { " " })
     text.add(fair_text(line))

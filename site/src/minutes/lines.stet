@@ -5,7 +5,8 @@ import ../reporting/context { Context }
 import ../reporting/doubts { Topic }
 import ../reporting/minuted { is_minutes_by_name }
 import ../reporting/pieces { Piece }
-import ../reporting/report { Minute, report, survives_in }
+import ../reporting/promises { survives_in }
+import ../reporting/report { Minute, report }
 import ./record { Record, Sentence }
 
 // A sentence that's waiting has no minute.
@@ -49,8 +50,8 @@ fn turn_to(edit context: Context, sentences: [Sentence], index: Int) {
 }
 
 spec fn is_line_for(line: Line, sentence: Sentence) -> Bool {
-  match line.minute {
-    some(minute) => sentence.stage != :waiting and survives_in(minute.text, sentence.spoken)
+  identical(line.sentence, sentence) and match line.minute {
+    some(minute) => sentence.stage != :waiting and survives_in(minute, sentence.spoken)
     none => sentence.stage == :waiting
   }
 }

@@ -54,6 +54,8 @@ pub fn Record.mark_current(edit self) { @edition = current_edition }
 
 // Replaces the testimony. A sentence that's still there, word for word, keeps its decisions.
 pub fn Record.revise(edit self, testimony: Str) {
+  claim @sentences.map(it => it.spoken) == sentences_of(testimony).map(it => it.text)
+
   var earlier = replace(edit @sentences, [])
   for passage in sentences_of(testimony) {
     kept = earlier.find_where(sentence => sentence.spoken == passage.text)

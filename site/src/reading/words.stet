@@ -74,6 +74,8 @@ pub fn first_spoken(texts: [Text]) -> Int {
 }
 
 pub fn words_of(sentence: Str) -> List<Word> {
+  claim every index, word in result { word.at == index }
+
   units = units_of(sentence)
   terms = units.map(unit => term_of(unit.text))
   kinds = kinds_of(terms)

@@ -4,7 +4,7 @@ import json { Json }
 import unicode
 import ./draft { Change }
 import ./pieces { Piece, Slot, protected_pieces }
-import ./spacing { kept_apart }
+import ./spacing { are_apart, kept_apart }
 
 // A correction holds only while the page would still write `instead_of`. So a date that was
 // reworded by hand can't outlive a change to the hearing date.
@@ -18,6 +18,17 @@ pub fn proposal(piece: Piece) -> Text {
   }
 
   piece.text
+}
+
+// A piece changes only by the clerk's wording for what the page writes there now. So one that was
+// meant for another date, or another answer, has no effect.
+pub spec fn is_reworded_as(piece: Piece, reworded: Piece, corrections: [Correction]) -> Bool {
+  is_clerks = any it in corrections {
+    it.slot == piece.slot and it.instead_of == proposal(piece) and it.wording == reworded.text
+  }
+
+  (reworded.slot, reworded.kind, reworded.spoken) == (piece.slot, piece.kind, piece.spoken)
+    and (reworded.text == piece.text or (is_clerks and piece.may_become(reworded.text)))
 }
 
 fn corrected_piece(piece: Piece, corrections: [Correction]) -> Piece {
@@ -40,10 +51,14 @@ fn corrected_piece(piece: Piece, corrections: [Correction]) -> Piece {
 
 pub fn corrected(pieces: [Piece], corrections: [Correction]) -> List<Piece> {
   claim protected_pieces(result) == protected_pieces(pieces)
+  claim are_apart(result) and result.size == pieces.size
+  claim every index, piece in pieces { is_reworded_as(piece, result[index], corrections) }
 
   var reworded = List<Piece>()
   for index, piece in pieces {
     invariant protected_pieces(reworded) == protected_pieces(pieces[..index])
+    invariant reworded.size == index
+    invariant every done in 0..index { is_reworded_as(pieces[done], reworded[done], corrections) }
 
     reworded.push(corrected_piece(piece, corrections))
   }

@@ -38,6 +38,22 @@ pub spec fn protected_pieces(pieces: [Piece]) -> [Text] {
   pieces.filter(piece => piece.kind.is_protected).map(piece => piece.text)
 }
 
+// The piece stands for this hedging verb, and is that verb in one of its forms.
+pub spec fn keeps_verb(piece: Piece, word: Word) -> Bool {
+  piece.slot == Slot { at: word.at, is_insertion: false }
+    and piece.kind == word.kind
+    and piece.spoken == word.spoken
+    and (piece.text == word.text or is_form_of(piece.text, word.spoken))
+}
+
+pub spec fn keeps_verbs(pieces: [Piece], words: [Word]) -> Bool {
+  every word in words {
+    if word.kind == :hedging_verb {
+      any piece in pieces { keeps_verb(piece, word) }
+    }
+  }
+}
+
 fn inserted_before(word: Word, change: Change) -> Piece {
   Piece {
     slot: Slot { at: word.at, is_insertion: true },
@@ -66,10 +82,12 @@ fn piece_for(word: Word, draft: Draft, at: Int) -> Piece {
 
 pub fn pieces_of(words: [Word], draft: Draft) -> List<Piece> {
   claim protected_pieces(result) == protected_words(words)
+  claim keeps_verbs(result, words)
 
   var pieces = List<Piece>()
   for at, word in words {
     invariant protected_pieces(pieces) == protected_words(words[..at])
+    invariant keeps_verbs(pieces, words[..at])
 
     if draft.insertions.get(at) is some(change) { pieces.push(inserted_before(word, change)) }
     pieces.push(piece_for(word, draft, at))
@@ -103,11 +121,21 @@ pub fn frame_piece(text: Str) -> Piece {
   Piece { slot, spoken: "", text, kind: :plain, is_spaced: true, change }
 }
 
+// The pieces in order, with nothing between them but their spaces.
+pub spec fn written(pieces: [Piece]) -> [u8] {
+  last = pieces.last() else return []
+  before = written(pieces[..pieces.size - 1])
+  has_space = last.is_spaced and last.text.size > 0 and before.size > 0
+  if has_space { before + " " + last.text } else { before + last.text }
+}
+
 pub fn text_of(pieces: [Piece]) -> Text {
-  claim every piece in pieces { result.contains(piece.text) }
+  claim result == written(pieces)
 
   var text = ""
-  for piece in pieces {
+  for index, piece in pieces {
+    invariant text == written(pieces[..index])
+
     if piece.is_spaced and not piece.text.is_empty() and not text.is_empty() { text.add(" ") }
     text.add(piece.text)
   }

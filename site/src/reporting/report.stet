@@ -8,8 +8,9 @@ import ./frame { frame_for_quoting, full_stop_for, is_statement, opening_of }
 import ./minuted { choice_on_sentence, doubt_on_frame, sign_of_minutes, whole_sentence }
 import ./pieces {
   Piece, Slot, frame_piece, menu_piece, pieces_of, protected_pieces, protected_words, text_of,
-  untouched, verbatim,
+  untouched, verbatim, written,
 }
+import ./promises { every_word_is_written, is_left_as, keeps_words, survives_in }
 import ./questions { Inversion, in_statement_order, is_question, read_question }
 import ./rules { apply_rules }
 import ./tenses { verbs_to_shift }
@@ -23,20 +24,16 @@ pub type Minute {
   pub readonly pieces: List<Piece>,
   pub readonly text: Text,
 }
-  claim every piece in @pieces { @text.contains(piece.text) }
+  claim @text == written(@pieces)
 
 fn Minute.new(style: Style, take pieces: List<Piece>) -> Minute {
   Minute { style, text: text_of(pieces), pieces }
 }
 
-// Each negative, number, hedge and quotation is written as often as it was spoken, and unchanged.
-spec fn keeps_protected(pieces: [Piece], words: [Word]) -> Bool {
-  is_permutation(protected_pieces(pieces), protected_words(words))
-}
-
 // The words that the rules work on: in the order of a statement, and with a full stop.
 fn arranged(spoken: [Word], inversion: Inversion?) -> List<Word> {
   claim is_permutation(protected_words(result), protected_words(spoken))
+  claim every word in spoken { result.has(word) }
 
   var words = in_statement_order(spoken, inversion)
   if full_stop_for(words) is some(stop) { words.push(stop) }
@@ -53,8 +50,8 @@ fn parts_day(spoken: [Word], inversion: Inversion, context: Context) -> Bool {
 }
 
 // Returns none for an order, a fragment, or a question that isn't simple.
-fn reported(spoken: [Word], take draft: Draft, context: Context) -> List<Piece>? {
-  claim if result is some(pieces) { keeps_protected(pieces, spoken) }
+fn reported(spoken: [Word], take draft: Draft, context: Context) -> Minute? {
+  claim if result is some(minute) { minute.style == :reported and keeps_words(minute, spoken) }
 
   opening = opening_of(spoken)
   question = if is_question(spoken) { some(try read_question(spoken, opening.first)) } else { none }
@@ -69,17 +66,22 @@ fn reported(spoken: [Word], take draft: Draft, context: Context) -> List<Piece>?
   }
 
   apply_rules(edit draft, words, opening, question, context)
-  corrected(pieces_of(words, draft), context.corrections)
+  pieces = corrected(pieces_of(words, draft), context.corrections)
+  proof every_word_is_written(pieces, spoken)
+  Minute(:reported, pieces)
 }
 
 fn quoted(sentence: Str, words: [Word], context: Context) -> Minute {
-  claim result.text.contains(sentence)
+  claim result.style == :quoted and result.text.ends_with("“" + sentence + "”")
 
   frame = frame_piece(frame_for_quoting(words, context))
   Minute(:quoted, [frame, untouched(sentence, "“{sentence}”")])
 }
 
 fn left_whole(sentence: Str, is_sure: Bool) -> Minute {
+  claim result.style == :already_minuted and is_left_as(result, sentence)
+  claim if is_sure { result.text == sentence }
+
   whole = untouched(sentence, sentence)
   if is_sure { return Minute(:already_minuted, [whole]) }
   menu = menu_piece(Slot { at: whole_sentence, is_insertion: true }, "", choice_on_sentence())
@@ -88,6 +90,9 @@ fn left_whole(sentence: Str, is_sure: Bool) -> Minute {
 
 // The rest of the sentence is cut from what was pasted, so not even a contraction is spelled out.
 fn left_with_menu(sentence: Str, pronoun: Word, choice: Choice) -> Minute {
+  proved require choice.phrase == pronoun.text
+  claim result.style == :already_minuted and is_left_as(result, sentence)
+
   (before, some(after)) = sentence.cut_text(pronoun.text) else panic("the pronoun was spoken")
   Minute(:already_minuted, [
     verbatim(Slot { at: pronoun.at, is_insertion: true }, before),
@@ -96,9 +101,19 @@ fn left_with_menu(sentence: Str, pronoun: Word, choice: Choice) -> Minute {
   ])
 }
 
-fn minute_of(sentence: Str, words: [Word], context: Context) -> Minute {
-  claim result.text.contains(sentence) or keeps_protected(result.pieces, words)
+pub fn report(sentence: Str, context: Context) -> Minute {
+  claim survives_in(result, sentence)
 
+  // What reads as minutes is never shifted, unless the clerk has said that it's testimony.
+  claim match sign_of_minutes(words_of(sentence), context) {
+    :by_name => result.text == sentence
+    :by_pronoun => result.style != :reported
+      or context.answers.get(opening_of(words_of(sentence)).first) == :spoken
+    :unsure => result.style != :reported or context.answers.get(whole_sentence) == :spoken
+    :unframed => result.style != :already_minuted
+  }
+
+  words = words_of(sentence)
   sign = sign_of_minutes(words, context)
   if sign == :by_name { return left_whole(sentence, true) }
   if context.is_quoted { return quoted(sentence, words, context) }
@@ -115,21 +130,5 @@ fn minute_of(sentence: Str, words: [Word], context: Context) -> Minute {
     }
   }
 
-  pieces = reported(words, draft, context) else return quoted(sentence, words, context)
-  Minute(:reported, pieces)
-}
-
-// Whoever reads the text finds every "not", "probably", figure and quotation that was spoken.
-pub spec fn survives_in(text: Str, sentence: Str) -> Bool {
-  text.contains(sentence) or every word in words_of(sentence) {
-    if word.kind is :negative | :number | :hedge | :quotation { text.contains(word.text) }
-  }
-}
-
-pub fn report(sentence: Str, context: Context) -> Minute {
-  claim result.text.contains(sentence) or keeps_protected(result.pieces, words_of(sentence))
-
-  claim survives_in(result.text, sentence)
-
-  minute_of(sentence, words_of(sentence), context)
+  reported(words, draft, context) else quoted(sentence, words, context)
 }

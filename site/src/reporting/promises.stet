@@ -1,0 +1,53 @@
+// What the brief promises of a minute, for the claims in report.stet and lines.stet.
+import ../reading/words { Word, words_of }
+import ./pieces { Piece, keeps_verbs, protected_pieces, protected_words, written }
+import ./report { Minute }
+import ./spacing { are_apart, protected_pieces_are_written }
+import ./whole_words { times_in }
+
+spec fn must_survive(word: Word) -> Bool { word.kind is :negative | :number | :hedge | :quotation }
+
+// Each negative, number, hedge and quotation is an unchanged piece of the minute, once for each
+// time that it was spoken. A reader finds it that often in the text too, as a whole word.
+pub spec fn keeps_words(minute: Minute, words: [Word]) -> Bool {
+  spoken = protected_words(words)
+  is_permutation(protected_pieces(minute.pieces), spoken)
+    and keeps_verbs(minute.pieces, words)
+    and are_apart(minute.pieces)
+    and every word in words {
+      if must_survive(word) and word.text.size > 0 {
+        word.is_protected() and times_in(minute.text, word.text) >= spoken.count_of(word.text)
+      }
+    }
+}
+
+pub proof fn every_word_is_written(pieces: [Piece], words: [Word]) {
+  require are_apart(pieces), is_permutation(protected_pieces(pieces), protected_words(words))
+  claim every word in words {
+    if word.text.size > 0 {
+      times_in(written(pieces), word.text) >= protected_words(words).count_of(word.text)
+    }
+  } by {
+    protected_pieces_are_written(pieces, word.text)
+    permutation_count_of(protected_pieces(pieces), protected_words(words), word.text)
+  }
+}
+
+// The sentence is as it was pasted, apart from the brackets of an open menu.
+pub spec fn is_left_as(minute: Minute, sentence: Str) -> Bool {
+  minute.text == sentence or match minute.pieces {
+    [menu, _] => menu.is_open() and menu.text == "[Minutes?]" and minute.text.ends_with(sentence)
+    [before, menu, after] => menu.is_open()
+      and sentence == before.text + menu.spoken + after.text
+      and minute.text == before.text + "[" + menu.spoken + "?]" + after.text
+    else => false
+  }
+}
+
+pub spec fn survives_in(minute: Minute, sentence: Str) -> Bool {
+  match minute.style {
+    :reported => keeps_words(minute, words_of(sentence))
+    :quoted => minute.text.ends_with("“" + sentence + "”")
+    :already_minuted => is_left_as(minute, sentence)
+  }
+}
