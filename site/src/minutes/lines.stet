@@ -1,7 +1,9 @@
 // Works out the minutes from the record.
 import ../reading/tokens { tokens_of }
+import ../reading/words { words_of }
 import ../reporting/capitals { names_in }
 import ../reporting/context { Context }
+import ../reporting/day_promises { dates_days }
 import ../reporting/doubts { Topic }
 import ../reporting/minuted { is_minutes_by_name }
 import ../reporting/pieces { Piece }
@@ -60,9 +62,21 @@ pub fn lines_of(record: Record) -> List<Line> {
   claim result.size == record.sentences.size
   claim every index in 0..result.size { is_line_for(result[index], record.sentences[index]) }
 
+  // The dates are counted from the record's hearing as it stands now.
+  claim every line in result {
+    if line.minute is some(minute) and minute.style == :reported {
+      dates_days(
+        minute,
+        words_of(line.sentence.spoken),
+        record.hearing.date,
+        line.sentence.corrections,
+      )
+    }
+  }
+
   var context = context_of(record), lines = List<Line>()
   for index, sentence in record.sentences {
-    invariant lines.size == index
+    invariant lines.size == index and context.hearing == record.hearing
 
     turn_to(edit context, record.sentences, index)
     minute = if sentence.stage == :waiting { none } else { some(report(sentence.spoken, context)) }

@@ -1,7 +1,8 @@
 import time { Date }
 import ../reading/words { words_of }
+import ../reporting/corrections { corrections_for }
 import ../reporting/doubts { Meaning }
-import ../reporting/hearing { Gender, Hearing }
+import ../reporting/hearing { Gender, Hearing, HearingDate }
 import ../reporting/helpers { hearing_of, tossed }
 import ./fair_copy { fair_text, paragraphs_of }
 
@@ -28,6 +29,34 @@ test "the minutes follow the hearing date and the speaker" {
   date = Date { year: 2028, month: 1, day: 1 }
   record.set_hearing(Hearing { ..hearing_of(gender: :he), speaker: " ", date })
   expect texts(record) == ["The witness said that he had left on 31 December 2027."]
+}
+
+// The proof leaves out the phrases of several words.
+test "every day phrase follows a change of hearing date, even once it's been reworded" (
+  first: HearingDate,
+  second: HearingDate,
+) {
+  for (phrase, days, lead) in [
+    ("the day before yesterday", -2, "on"),
+    ("yesterday", -1, "on"),
+    ("last night", -1, "on the night of"),
+    ("this morning", 0, "on the morning of"),
+    ("tomorrow evening", 1, "on the evening of"),
+    ("the day after tomorrow", 2, "on"),
+  ] {
+    var record = record_of("I go {phrase}.")
+    record.convert(0)
+    record.set_hearing(Hearing { ..hearing_of(), date: first })
+    pieces = uncorrected_pieces(record, 0)
+    wordings: List<Text> =
+      pieces.map(it => if it.text.starts_with("on ") { "then" } else { it.text })
+    record.correct(0, corrections_for(pieces, wordings))
+    record.set_hearing(Hearing { ..hearing_of(), date: second })
+    day = second.plus_days(days) else panic("no such day")
+    dated = "{lead} {day.day} {time.month_names[day.month - 1]} {day.year}"
+    expected = if first == second { "then" } else { dated }
+    expect texts(record) == ["Ms Okafor said that she went {expected}."]
+  }
 }
 
 test "revised testimony keeps the decisions on the sentences that are still there" {

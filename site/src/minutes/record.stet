@@ -71,7 +71,11 @@ pub fn Record.revise(edit self, testimony: Str) {
   @testimony = testimony
 }
 
-pub fn Record.set_hearing(edit self, hearing: Hearing) { @hearing = hearing }
+pub fn Record.set_hearing(edit self, hearing: Hearing) {
+  claim identical(self, Record { ..old self, hearing })
+
+  @hearing = hearing
+}
 
 pub fn Record.next_waiting(self) -> Int? {
   @sentences.find_where(sentence => sentence.stage == :waiting)

@@ -3,17 +3,24 @@ import ../english/vocabulary { class_at }
 import ../reading/sentences { starts_with_capital }
 import ../reading/words { Word, term_at }
 import ./calendar { Offset, counted_from, long_date }
+import ./day_promises {
+  builds_on, date_in_words, days_after_hearing, days_meant_by, has_dates, is_named_in, keeps_dates,
+  may_skip_a_day, name_gives_date,
+}
 import ./doubts { Doubt, Reading }
 import ./draft { Draft }
 import ./hearing { HearingDate }
 import ./occasions { Occasion, Phrase, phrase_at, weekday_of }
 import ./spoken_dates { gives_date }
 import ./tenses { verbs_to_shift }
+import ./whole_words { closes_with }
 
 const counts = ["one", "two", "three", "four", "five", "six", "seven", "eight", "nine", "ten"]
 
 // The word as a day phrase is matched, without a capital or an owner's "'s".
-fn plain_form(word: Word) -> Text {
+pub fn plain_form(word: Word) -> Text {
+  claim if days_meant_by(word, true) is some(days) { days_after_hearing(result) == days }
+
   // "This may be" has no month in it.
   if word.kind == :quotation or word.text is "may" | "march" { return "" }
   word.text.lower_ascii().trim_suffix("'s").trim_suffix("’s")
@@ -44,6 +51,10 @@ fn follows_article(words: [Word], at: Int) -> Bool {
 
 // "Yesterday's meeting" and "the yesterday meeting" become "the meeting of 2 March 2027".
 fn put_after_noun(edit draft: Draft, words: [Word], at: Int, size: Int, occasion: Occasion) {
+  proved require at >= 0 and size >= 1 and at + size <= words.size
+  claim builds_on(draft, old draft, at) and identical(draft.choices, old draft.choices)
+  claim old draft.choices.has(at) or is_named_in(draft, words.size, at, occasion.name)
+
   finite = verbs_to_shift(draft, words).map(verb => verb.at)
   var end = at + size
   while class_at(words, end) is :open | :adjective | :name | :number and not finite.has(end) {
@@ -60,6 +71,8 @@ fn put_after_noun(edit draft: Draft, words: [Word], at: Int, size: Int, occasion
 }
 
 fn wording(words: [Word], at: Int, size: Int, occasion: Occasion) -> Text {
+  claim closes_with(result, occasion.name) or result == occasion.name + "’s"
+
   if is_owner(words, at, size) { return "{occasion.name}’s" }
   is_subject = class_at(words, at - 1) is :edge | :joiner | :relative | :conjunction
     and class_at(words, at + size) == :auxiliary
@@ -109,6 +122,8 @@ fn may_be_in_story(words: [Word], at: Int) -> Bool {
 
 // "The last week of May" and "Monday 3 May" aren't counted from the hearing.
 fn is_fixed(words: [Word], at: Int, size: Int) -> Bool {
+  claim if size >= 1 and days_meant_by(words[at], at == 0) is not none { not result }
+
   if is_always_dated(words[at..at + size]) { return is_in_name(words, at, size) }
   ends_in_weekday = is_weekday(words[at + size - 1])
   if ends_in_weekday and gives_date(words, at + size) { return true }
@@ -122,6 +137,13 @@ fn is_fixed(words: [Word], at: Int, size: Int) -> Bool {
 }
 
 fn resolve_phrase(edit draft: Draft, words: [Word], at: Int, phrase: Phrase) {
+  proved require at >= 0 and phrase.size >= 1 and at + phrase.size <= words.size
+  claim builds_on(draft, old draft, at)
+  claim every other, _ in draft.choices { other == at or old draft.choices.has(other) }
+  claim if days_meant_by(words[at], true) is not none and phrase.occasions is [only] {
+    old draft.choices.has(at) or is_named_in(draft, words.size, at, only.name)
+  }
+
   // A bare "Monday" may belong to the witness's story too.
   may_be_left = is_weekday(words[at]) or may_be_in_story(words, at)
   is_before_noun = is_owner(words, at, phrase.size)
@@ -161,6 +183,8 @@ fn days_ago(words: [Word], ago: Int) -> Offset? {
 
 // The number in "three days ago" is protected, so the date goes beside it and not in its place.
 fn resolve_ago(edit draft: Draft, words: [Word], at: Int, next: Phrase?, hearing: HearingDate) {
+  claim builds_on(draft, old draft, at) and identical(draft.choices, old draft.choices)
+
   // "A week ago yesterday" is counted from yesterday, but "years ago today's rules were new" isn't.
   is_from_day = next is some(day)
     and not is_owner(words, at + 1, day.size)
@@ -183,18 +207,42 @@ pub fn is_inside_day(words: [Word], at: Int, hearing: HearingDate) -> Bool {
 }
 
 pub fn resolve_days(edit draft: Draft, words: [Word], hearing: HearingDate) {
+  claim if old draft.choices.is_empty() and not may_skip_a_day(words) {
+    has_dates(draft, words, words.size, hearing)
+  }
+
   forms = words.map(word => plain_form(word))
   plain = forms.map(form => form[..])
+  spec is_covered = draft.choices.is_empty() and not may_skip_a_day(words)
   var at = 0
   while at < words.size {
-    if words[at].term == "ago" {
-      resolve_ago(edit draft, words, at, phrase_at(plain[at + 1..], hearing), hearing)
+    invariant 0 <= at <= words.size
+    invariant if is_covered {
+      every asked, _ in draft.choices { asked < at }
     }
 
+    invariant if is_covered { has_dates(draft, words, at, hearing) }
+
+    spec before_ago = draft
+    if words[at].term == "ago" {
+      resolve_ago(edit draft, words, at, phrase_at(plain[at + 1..], hearing), hearing)
+      proof keeps_dates(draft, before_ago, words, at, hearing)
+    }
+
+    spec before_phrase = draft
     if phrase_at(plain[at..], hearing) is some(phrase) and not is_fixed(words, at, phrase.size) {
       resolve_phrase(edit draft, words, at, phrase)
+      proof keeps_dates(draft, before_phrase, words, at, hearing)
+      spec date = date_in_words(hearing, days_meant_by(words[at], true) else 0)
+      proof name_gives_date(draft, words.size, at, phrase.occasions.first()?.name else "", date)
+      prove if is_covered { has_dates(draft, words, at + 1, hearing) }
+      prove if is_covered {
+        every later in at + 1..at + phrase.size { days_meant_by(words[later], true) is none }
+      }
+
       at += phrase.size
     } else {
+      prove days_meant_by(words[at], at == 0) is none
       at += 1
     }
   }

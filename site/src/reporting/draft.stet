@@ -1,6 +1,7 @@
 // A draft collects what the rules would like to do to a sentence. It holds only proposals, and
 // pieces.stet decides which of them are carried out.
 import ../reading/words { Word }
+import ./day_promises { builds_on }
 import ./doubts { Doubt, Meaning }
 
 pub type Reason = frame | tense | person | day | question | spelling | clerk
@@ -34,6 +35,8 @@ pub fn Draft.insert(edit self, at: Int, text: Str, reason: Reason, note: Str) {
 
 // Takes in another draft, whose changes stand in place of these, and whose insertions come first.
 pub fn Draft.give_way_to(edit self, other: Draft) {
+  claim every end: Int { builds_on(self, other, end) }
+
   for at, change in other.replacements {
     @replacements[at] = change
     if other.choices.get(at) is some(choice) {

@@ -4,8 +4,10 @@ import ./calendar {
   NamedDay, Weekday, counted_from, date_of, date_with_weekday, days_since, days_until, long_date,
   month_name, weekday_names,
 }
+import ./day_promises { date_in_words, days_after_hearing }
 import ./doubts { Meaning }
 import ./hearing { HearingDate }
+import ./whole_words { closes_with }
 
 pub data Occasion {
   meaning: Meaning = :present,
@@ -55,7 +57,24 @@ fn with_part_of_day(phrase: Phrase, words: [Str]) -> Phrase {
   Phrase { size: phrase.size + 1, occasions: phrase.occasions.map(it => in_part(it, part)) }
 }
 
+// A day word by itself means one occasion, whose name ends with its date.
+pub spec fn names_date(phrase: Phrase, date: [u8]) -> Bool {
+  phrase.occasions is [only] and closes_with(only.name, date)
+}
+
+// No day word is hidden in the rest of another phrase, apart from "the day before" or "after".
+pub spec fn hides_no_day(phrase: Phrase, words: [Str]) -> Bool {
+  1 <= phrase.size <= words.size
+    and (words is [_, "day", "before" | "after", ..]
+      or every at in 1..phrase.size { days_after_hearing(words[at]) is none })
+}
+
 fn named_day(words: [Str], hearing: HearingDate) -> Phrase? {
+  claim if result is some(phrase) { hides_no_day(phrase, words) }
+  claim if words.size > 0 and days_after_hearing(words[0]) is some(days) {
+    result is some(phrase) and names_date(phrase, date_in_words(hearing, days))
+  }
+
   (size, day, part): (Int, NamedDay, Str?) = match words {
     ["the", "day", "before", "yesterday", ..] => (4, :day_before_yesterday, none)
     ["the", "day", "after", "tomorrow", ..] => (4, :day_after_tomorrow, none)
@@ -141,15 +160,24 @@ fn months(step: Step, month: time.Month, hearing: HearingDate) -> List<Occasion>
 }
 
 pub fn weekday_of(word: Str) -> Weekday? {
+  claim if days_after_hearing(word) is not none { result is none }
+
   Weekday.of(1 + (try weekday_names.find_where(name => name.lower_ascii() == word)))
 }
 
 fn month_of(word: Str) -> time.Month? {
+  claim if days_after_hearing(word) is not none { result is none }
+
   time.Month.of(1 + (try time.month_names.find_where(name => name.lower_ascii() == word)))
 }
 
 // Reads the phrase at the start of these words, which are in lower case.
 pub fn phrase_at(words: [Str], hearing: HearingDate) -> Phrase? {
+  claim if result is some(phrase) { hides_no_day(phrase, words) }
+  claim if words.size > 0 and days_after_hearing(words[0]) is some(days) {
+    result is some(phrase) and names_date(phrase, date_in_words(hearing, days))
+  }
+
   if named_day(words, hearing) is some(phrase) { return phrase }
   if weekday_of(try words.first()) is some(weekday) {
     return with_part_of_day(Phrase { size: 1, occasions: weekdays(0, weekday, hearing) }, words)

@@ -54,6 +54,28 @@ pub spec fn keeps_verbs(pieces: [Piece], words: [Word]) -> Bool {
   }
 }
 
+// What the draft proposes for an ordinary word, or before any word, is among the pieces.
+pub spec fn carries_out(pieces: [Piece], draft: Draft, word: Word, at: Int) -> Bool {
+  is_replaced = if word.kind == :plain and draft.replacements.get(at) is some(change) {
+    any piece in pieces {
+      piece.slot == Slot { at: word.at, is_insertion: false }
+        and piece.text == change.text
+        and (piece.choice is none or draft.choices.has(at))
+    }
+  } else {
+    true
+  }
+
+  is_replaced
+    and if draft.insertions.get(at) is some(change) {
+      any piece in pieces {
+        piece.slot.is_insertion and piece.text == change.text and piece.choice is none
+      }
+    } else {
+      true
+    }
+}
+
 fn inserted_before(word: Word, change: Change) -> Piece {
   Piece {
     slot: Slot { at: word.at, is_insertion: true },
@@ -83,11 +105,13 @@ fn piece_for(word: Word, draft: Draft, at: Int) -> Piece {
 pub fn pieces_of(words: [Word], draft: Draft) -> List<Piece> {
   claim protected_pieces(result) == protected_words(words)
   claim keeps_verbs(result, words)
+  claim every at, word in words { carries_out(result, draft, word, at) }
 
   var pieces = List<Piece>()
   for at, word in words {
     invariant protected_pieces(pieces) == protected_words(words[..at])
     invariant keeps_verbs(pieces, words[..at])
+    invariant every done in 0..at { carries_out(pieces, draft, words[done], done) }
 
     if draft.insertions.get(at) is some(change) { pieces.push(inserted_before(word, change)) }
     pieces.push(piece_for(word, draft, at))

@@ -2,6 +2,7 @@
 import ../reading/words { Word, words_of }
 import ./context { Context }
 import ./corrections { corrected }
+import ./day_promises { dates_are_written, dates_days, may_skip_a_day }
 import ./days { is_inside_day }
 import ./draft { Choice, Draft }
 import ./frame { frame_for_quoting, full_stop_for, is_statement, opening_of }
@@ -34,6 +35,8 @@ fn Minute.new(style: Style, take pieces: List<Piece>) -> Minute {
 fn arranged(spoken: [Word], inversion: Inversion?) -> List<Word> {
   claim is_permutation(protected_words(result), protected_words(spoken))
   claim every word in spoken { result.has(word) }
+  claim may_skip_a_day(spoken) or not may_skip_a_day(result)
+  claim if inversion is none { spoken.is_prefix_of(result) }
 
   var words = in_statement_order(spoken, inversion)
   if full_stop_for(words) is some(stop) { words.push(stop) }
@@ -52,6 +55,9 @@ fn parts_day(spoken: [Word], inversion: Inversion, context: Context) -> Bool {
 // Returns none for an order, a fragment, or a question that isn't simple.
 fn reported(spoken: [Word], take draft: Draft, context: Context) -> Minute? {
   claim if result is some(minute) { minute.style == :reported and keeps_words(minute, spoken) }
+  claim if result is some(minute) {
+    dates_days(minute, spoken, context.hearing.date, context.corrections)
+  }
 
   opening = opening_of(spoken)
   question = if is_question(spoken) { some(try read_question(spoken, opening.first)) } else { none }
@@ -66,7 +72,9 @@ fn reported(spoken: [Word], take draft: Draft, context: Context) -> Minute? {
   }
 
   apply_rules(edit draft, words, opening, question, context)
-  pieces = corrected(pieces_of(words, draft), context.corrections)
+  proposed = pieces_of(words, draft)
+  pieces = corrected(proposed, context.corrections)
+  proof dates_are_written(pieces, proposed, draft, words, context.hearing.date, context.corrections)
   proof every_word_is_written(pieces, spoken)
   Minute(:reported, pieces)
 }
@@ -103,6 +111,9 @@ fn left_with_menu(sentence: Str, pronoun: Word, choice: Choice) -> Minute {
 
 pub fn report(sentence: Str, context: Context) -> Minute {
   claim survives_in(result, sentence)
+  claim if result.style == :reported {
+    dates_days(result, words_of(sentence), context.hearing.date, context.corrections)
+  }
 
   // What reads as minutes is never shifted, unless the clerk has said that it's testimony.
   claim match sign_of_minutes(words_of(sentence), context) {

@@ -2,6 +2,7 @@
 import ../reading/words { Word }
 import ./capitals { settle_capital }
 import ./context { Context }
+import ./day_promises { has_dates, keeps_dates, may_skip_a_day }
 import ./days { resolve_days }
 import ./draft { Draft }
 import ./frame { Opening, add_frame, settle_stops }
@@ -18,6 +19,8 @@ pub fn apply_rules(
   question: Question?,
   context: Context,
 ) {
+  claim may_skip_a_day(words) or has_dates(draft, words, words.size, context.hearing.date)
+
   add_frame(edit draft, words, opening, question, context)
   resolve_pointers(edit draft, words)
   plurals = resolve_pronouns(edit draft, words, context.hearing)
@@ -34,4 +37,5 @@ pub fn apply_rules(
   var days = Draft { answers: draft.answers }
   resolve_days(edit days, words, context.hearing.date)
   draft.give_way_to(days)
+  proof keeps_dates(draft, days, words, words.size, context.hearing.date)
 }

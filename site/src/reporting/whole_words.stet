@@ -81,6 +81,38 @@ proof fn keeps_after(before: [u8], after: [u8], part: [u8], end: Int) {
   }
 }
 
+// The text is `part`, or has it as its first words.
+pub spec fn opens_with(text: [u8], part: [u8]) -> Bool {
+  text == part or text.starts_with(part + " ")
+}
+
+// The text is `part`, or has it as its last words.
+pub spec fn closes_with(text: [u8], part: [u8]) -> Bool {
+  text == part or text.ends_with(" " + part)
+}
+
+pub proof fn adding_words_keeps(longer: [u8], text: [u8], part: [u8]) {
+  claim if opens_with(longer, text) { times_in(longer, part) >= times_in(text, part) }
+
+  if longer != text and opens_with(longer, text) {
+    joining_keeps(text, longer[text.size..], part)
+    prove longer == text + longer[text.size..]
+  }
+}
+
+pub proof fn last_words_stand(text: [u8], part: [u8]) {
+  claim if part.size > 0 and closes_with(text, part) {
+    times_in(text, part) > 0 and times_in(text + "’s", part) > 0
+  }
+
+  stands_in_itself(part)
+  joining_keeps(text, "’s", part)
+  if text != part and closes_with(text, part) {
+    joining_keeps(text[..text.size - part.size], part, part)
+    prove text == text[..text.size - part.size] + part
+  }
+}
+
 // A count that found a word inside another would make every claim that uses it weaker.
 pub proof fn finds_only_whole_words() {
   claim times_in("know", "no") == 0 and times_in("40", "4") == 0
