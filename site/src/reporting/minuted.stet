@@ -136,6 +136,12 @@ fn opens_with_speaker(words: [Word], first: Int, hearing: Hearing) -> Bool {
 
 // Whether a sentence is plainly minutes, so that those after it in its paragraph may be too.
 pub fn is_minutes_by_name(sentence: Str, hearing: Hearing) -> Bool {
+  // This is asked of every sentence on every change, and most needn't be read word by word.
+  lower = sentence.lower_ascii()
+  if not lower.contains("[minutes?]") and not frame_verbs.any(verb => lower.contains(verb)) {
+    return false
+  }
+
   words = words_of(sentence)
   is_framed_by_name(words, opening_of(words).first, hearing)
 }
