@@ -44,10 +44,7 @@ pub fn plain_text(hearing: Hearing, lines: [Line]) -> Text {
   claim result == title_of(hearing) + "\n" + dateline_of(hearing) + set_out(lines) + "\n"
 
   var text = "{title_of(hearing)}\n{dateline_of(hearing)}"
-  spec heading = text
-  for index, line in lines {
-    invariant text == heading + set_out(lines[..index])
-
+  for line in lines {
     text.add(if line.sentence.starts_paragraph { "\n\n" } else { " " })
     text.add(fair_text(line))
   }

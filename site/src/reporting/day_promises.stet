@@ -132,12 +132,6 @@ pub proof fn name_gives_date(draft: Draft, size: Int, at: Int, name: [u8], date:
 
   if is_named_in(draft, size, at, name) and closes_with(name, date) and date.size > 0 {
     last_words_stand(name, date)
-    last_words_stand(draft.replacements[at].text, date)
-    prove every _, inserted in draft.insertions {
-      if closes_with(inserted.text, name) { times_in(inserted.text, date) > 0 }
-    } by {
-      last_words_stand(inserted.text, date)
-    }
   }
 }
 
@@ -185,14 +179,6 @@ pub proof fn date_is_written(
   require every index, piece in proposed { is_reworded_as(piece, pieces[index], corrections) }
   claim gives_date(pieces, words[at], date, corrections)
   claim corrections.size > 0 or times_in(written(pieces), date) > 0
-
-  prove any piece in proposed {
-    (piece.slot == Slot { at: words[at].at, is_insertion: false } or piece.slot.is_insertion)
-      and times_in(piece.text, date) > 0
-      and piece.choice is none
-  }
-
-  prove gives_date(pieces, words[at], date, corrections)
 
   writing_keeps(pieces, date)
 }

@@ -157,9 +157,7 @@ pub fn text_of(pieces: [Piece]) -> Text {
   claim result == written(pieces)
 
   var text = ""
-  for index, piece in pieces {
-    invariant text == written(pieces[..index])
-
+  for piece in pieces {
     if piece.is_spaced and not piece.text.is_empty() and not text.is_empty() { text.add(" ") }
     text.add(piece.text)
   }

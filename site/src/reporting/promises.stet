@@ -29,7 +29,6 @@ pub proof fn every_word_is_written(pieces: [Piece], words: [Word]) {
     }
   } by {
     protected_pieces_are_written(pieces, word.text)
-    permutation_count_of(protected_pieces(pieces), protected_words(words), word.text)
   }
 }
 

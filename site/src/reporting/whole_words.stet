@@ -54,18 +54,11 @@ pub proof fn joining_keeps(before: [u8], after: [u8], part: [u8]) {
   require not runs_on(before, after)
   claim times_in(before + after, part) >= times_in(before, part) + times_in(after, part)
 
+  // The words of the first text stay where they were.
   keeps_before(before, after, part, before.size)
+
+  // Those of the second move along by the size of the first.
   keeps_after(before, after, part, after.size)
-}
-
-proof fn keeps_before(before: [u8], after: [u8], part: [u8], end: Int) {
-  require not runs_on(before, after), 0 <= end <= before.size
-  claim times_before(before + after, part, end) >= times_before(before, part, end)
-
-  if end > 0 {
-    keeps_before(before, after, part, end - 1)
-    prove if stands_at(before, part, end - 1) { stands_at(before + after, part, end - 1) }
-  }
 }
 
 proof fn keeps_after(before: [u8], after: [u8], part: [u8], end: Int) {
@@ -73,12 +66,14 @@ proof fn keeps_after(before: [u8], after: [u8], part: [u8], end: Int) {
   claim times_before(before + after, part, before.size + end)
     >= times_before(before + after, part, before.size) + times_before(after, part, end)
 
-  if end > 0 {
-    keeps_after(before, after, part, end - 1)
-    prove if stands_at(after, part, end - 1) {
-      stands_at(before + after, part, before.size + end - 1)
-    }
-  }
+  if end > 0 { keeps_after(before, after, part, end - 1) }
+}
+
+proof fn keeps_before(before: [u8], after: [u8], part: [u8], end: Int) {
+  require not runs_on(before, after), 0 <= end <= before.size
+  claim times_before(before + after, part, end) >= times_before(before, part, end)
+
+  if end > 0 { keeps_before(before, after, part, end - 1) }
 }
 
 // The text is `part`, or has it as its first words.
@@ -94,10 +89,7 @@ pub spec fn closes_with(text: [u8], part: [u8]) -> Bool {
 pub proof fn adding_words_keeps(longer: [u8], text: [u8], part: [u8]) {
   claim if opens_with(longer, text) { times_in(longer, part) >= times_in(text, part) }
 
-  if longer != text and opens_with(longer, text) {
-    joining_keeps(text, longer[text.size..], part)
-    prove longer == text + longer[text.size..]
-  }
+  if longer != text and opens_with(longer, text) { joining_keeps(text, longer[text.size..], part) }
 }
 
 pub proof fn last_words_stand(text: [u8], part: [u8]) {
@@ -107,10 +99,6 @@ pub proof fn last_words_stand(text: [u8], part: [u8]) {
 
   stands_in_itself(part)
   joining_keeps(text, "’s", part)
-  if text != part and closes_with(text, part) {
-    joining_keeps(text[..text.size - part.size], part, part)
-    prove text == text[..text.size - part.size] + part
-  }
 }
 
 // A count that found a word inside another would make every claim that uses it weaker.
