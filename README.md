@@ -26,31 +26,50 @@ It's written in Stet, whose pages are experimental, and has only been tried in C
 
 ## The rules that it keeps
 
-**Negatives, numbers and hedges survive.** It's proved that each word which is recognised as one of
-these is in the converted sentence, unchanged and as often as it was spoken, whatever the rules
-propose and however the clerk rewords it. The only other outcome is that the whole sentence is kept
-word for word. It's also proved that the copied or downloaded text holds every converted sentence.
-Recognising the words is only tested. That goes by digits and the lists in `reading/kinds.stet`, and
-includes spelling "n't" out as "not". A hedge that's a verb, such as "I think" or "may", is shifted
-like any other verb. Its survival is only tested, and it isn't locked against rewording. That a
-negative still denies the same thing, once a question has been reordered, is only tested too.
+**Negatives, numbers and hedges survive.** These are proved, whatever the rules propose and however
+the clerk rewords:
+
+- Each word that's recognised as one of these is written unchanged, once for each time that it was
+  spoken. It stands whole in the minute's text, with no ASCII letter or digit run into it, so the
+  "no" of "know" and the "4" of "40" don't count.
+- A hedge that's a verb, such as "think" or "may", is written as one of its own listed forms.
+- The only other outcome is that the whole sentence is kept word for word, apart from the brackets
+  of an open menu.
+- The copied or downloaded text is exactly the heading and then every sentence, in order.
+
+Recognising the words is only tested. That goes by digits and the lists in `reading/kinds.stet` and
+`reading/hedging_verbs.stet`, and includes spelling "n't" out as "not". It's only tested that an
+ordinary sentence is reported and not just quoted, and that a negative still denies the same thing
+once a question has been reordered. Nothing limits what a clerk adds, such as a "not" of their own.
 
 **A nested quotation is untouched.** A whole quotation is one such protected word, so the same proof
 covers it. Finding where it begins and ends is only tested.
 
 **"Yesterday" is counted from the hearing date.** It's proved, for every hearing date from the year
-2 to 9997, that the dates worked out for yesterday, today, tomorrow and the days either side are the
-right number of days away. So is the count to the nearest Monday, or other weekday, before and after.
-Spotting those words, writing the date out, and weeks, months and years are only tested.
+2 to 9997, that a "yesterday", "today", "tonight" or "tomorrow" in a reported sentence reaches the
+minute as the right date, written as "2 March 2027". That's counted from the hearing date as it now
+stands, and only the clerk's rewording of that very date can take its place. The proof covers these
+words in lower case, with or without "'s", and with a capital as the very first word of a statement.
+It leaves out any sentence that has "day" as well as "before" or "after".
+
+The count to the nearest Monday, or other weekday, is proved too, and so is the count for "the day
+before yesterday" and "the day after tomorrow". That those reach the minute is only tested, as are
+"last night", "this morning", "ago", weeks, months, years, and cutting a sentence into words.
 
 **A sentence is never shifted back twice.** Minutes are worked out afresh from the spoken words, and
 are never stored. It's proved that converting a sentence again changes nothing, and that no
-conversion, answer, rewording or change to the hearing's details alters the spoken words. It's only
-tested that "had written" and "would" go no further back, and that the page's own minutes are
-recognised if they're pasted back in.
+conversion, answer, rewording or change to the hearing's details alters the spoken words. It's also
+proved that a sentence which is recognised as minutes, or as possibly minutes, isn't shifted unless
+the clerk says that it's testimony. Recognising it is only tested, partly by pasting whole random
+fair copies back in. So is the rule that "had written" and "would" go no further back.
+
+**Saved work reopens as it was.** It's proved that opening changes nothing in work that this page
+saved, so no rewording lapses or comes back. Work from an earlier edition is brought up to date
+once, and it's proved that its spoken words and its hearing stay the same. What happens to its
+rewordings is only tested, and so is writing the work as JSON and reading it back.
 
 The proofs are about calls that return. Everything else is only tested: the grammar, the wording,
-saving, undo, and all that the page draws.
+the browser's storage, undo, and all that the page draws.
 
 ## What it can't do
 
@@ -58,6 +77,10 @@ The grammar is rules of thumb over word lists, for British English, and it will 
 verb or shift a word that isn't one. So read each sentence, and reword what's wrong. All of the text
 is taken to be one witness's, so remove counsel's questions first. Each change works out the whole
 testimony again, which took about 60 ms for 275 converted sentences and 200 ms for 1,100.
+
+A hedge that isn't listed can still be reworded, and so can a hedging verb with a capital in
+mid-sentence, which is taken for a name. A sentence of minutes that's pasted in by itself, with no
+"said" and no speaker's name, can't be told from testimony.
 
 ## Choices where the brief is silent
 
@@ -73,23 +96,37 @@ testimony again, which took about 60 ms for 275 converted sentences and 200 ms f
   until it's answered. "His last night", "the last Friday in June" and "that Friday" are left.
 - "Ago" is counted from a day word that comes straight after it, so "a week ago yesterday" is a week
   before yesterday's date. Otherwise it's counted from the hearing.
-- An order, a fragment, a tag question or a question with an unclear subject is quoted, not reworded.
+- An order, a fragment, a tag question or a question with an unclear subject is quoted, not
+  reworded.
 - A question is quoted if a negative was spoken before its subject, and the subject begins with
-  "any", "either", "every", "one", "a single" or a compound such as "anyone" or "everything". "Didn't
-  anyone check?" asks whether nobody did, and "whether anyone had not checked" wouldn't.
+  "any", "either", "every", "one", "a single" or a compound such as "anyone" or "everything".
+  "Didn't anyone check?" asks whether nobody did, and "whether anyone had not checked" wouldn't.
+- A question is quoted if reordering it would cut a day phrase, as in "Was the meeting this
+  morning?".
 - The frame is always "said", "added" or "asked", since "admitted" or "claimed" would be a finding.
-- A later "we" or "you" follows the answer for the one before it in the sentence, until it's changed.
+- A later "we" or "you" follows the answer for the one before it in the sentence, until it's
+  changed.
 - Where someone else shares the speaker's pronoun, the speaker is named, as in "her (Ms Okafor)".
-- A sentence that opens with the speaker's name and "said that" is left as minutes. For "She said
-  that", the clerk is asked, unless it goes on to say "I", "we" or "you".
+- A sentence that opens with the speaker's name, however it's punctuated, and a verb such as "said",
+  "asked" or "told" is left as minutes. For "She said that", the clerk is asked.
+- Any other sentence that could be minutes waits behind a **Minutes** menu. That's "She said it
+  was", "Okafor said", "The witness said", "Ms Okafor was", and whatever follows the speaker's named
+  minutes in the same paragraph. Once the menu is answered it goes, and **Put it back** asks again.
+- A sentence that says "I", "we" or "you" is testimony, unless it opens as "Ms Okafor said that"
+  does, or as "She said that" does among minutes. The "Your" of "Your Honour" doesn't count.
+- Earlier work isn't given a **Minutes** menu for a sentence that's been converted already.
+- A hedging verb is locked wherever it stands, so "appeared in court" and "the suspect" are too. The
+  clerk can only pick another of its forms. A bound such as "at least" or "up to 40" is a hedge.
 - Quotation marks round the whole testimony are taken off. A quotation that's never closed runs to
   the end of its paragraph, and a note in square brackets is treated as a quotation.
 - An opening "Well," or "Now," is left out, and a paragraph's number is kept.
 - The past tense of a supposition, as in "if I knew, I would say", isn't shifted.
 - The clerk's own wording for a word lapses if the page's wording for it changes, so that a date
-  can't go stale. In work that was saved while the page left a day phrase as spoken, or dated it
-  without asking, the clerk's wording for it holds until the hearing date changes. It gives way at
-  once if it would leave a "yesterday" in the minute, or if it's part of "a week ago yesterday".
+  can't go stale. It holds again only if the page's wording is changed back. A saved rewording that
+  took out a hedge has no effect. In work that was saved while the page left a day phrase as spoken,
+  or dated it without asking, the clerk's wording for it holds until the hearing date changes. It
+  gives way at once if it would leave a "yesterday" in the minute, or if it's part of "a week ago
+  yesterday".
 
 ## The code
 
@@ -98,6 +135,7 @@ testimony again, which took about 60 ms for 275 converted sentences and 200 ms f
 | `reading/` | Cuts text into sentences and words, and recognises the protected ones. |
 | `english/` | Verb forms, and finding the verbs and subjects of a sentence. |
 | `reporting/` | Each rule proposes changes in a draft, and `pieces.stet` carries them out. Start at `report.stet`. |
+| `reporting/promises.stet`, `day_promises.stet` | What the claims on `report` and `lines_of` mean. |
 | `minutes/` | The saved record, and the lines and fair copy that follow from it. |
 | `desk.stet`, `app.stet`, `ui/` | The page's state and views. |
 
