@@ -1,10 +1,28 @@
 import time { Date }
+import ../reading/words { words_of }
+import ./context { Context }
+import ./doubts { Meaning }
 import ./hearing { Gender, Hearing }
+import ./report { report }
 
 // Wednesday 3 March 2027.
 pub fn hearing_of(gender: Gender = :she) -> Hearing {
   date = Date { year: 2027, month: 3, day: 3 }
   Hearing { speaker: "Ms Okafor", gender, body: "the Trust", listener: "the Chair", date }
+}
+
+// The hearing is on Wednesday 3 March 2027. "We" is the Trust, and "you" is the Chair.
+pub fn minuted(sentence: Str, place: Int = 0, answer: Meaning? = none) -> Text {
+  var context = Context { hearing: hearing_of(), place_in_paragraph: place }
+  for word in words_of(sentence) {
+    context.answers[word.at] = match word.term {
+      "we" | "us" | "our" => :body
+      "you" | "your" => :listener
+      else => answer else continue
+    }
+  }
+
+  report(sentence, context).text
 }
 
 // Any of these may follow any other, which makes far stranger sentences than a witness would.

@@ -3,21 +3,7 @@ import ./capitals { names_in }
 import ./corrections { corrections_for }
 import ./doubts { Meaning }
 import ./hearing { Hearing, HearingDate }
-import ./helpers { hearing_of, salad, tossed }
-
-// The hearing is on Wednesday 3 March 2027. "We" is the Trust, and "you" is the Chair.
-fn minuted(sentence: Str, place: Int = 0, answer: Meaning? = none) -> Text {
-  var context = Context { hearing: hearing_of(), place_in_paragraph: place }
-  for word in words_of(sentence) {
-    context.answers[word.at] = match word.term {
-      "we" | "us" | "our" => :body
-      "you" | "your" => :listener
-      else => answer else continue
-    }
-  }
-
-  report(sentence, context).text
-}
+import ./helpers { hearing_of, minuted, salad, tossed }
 
 test "the brief's own example" {
   sentence = "I wrote to you yesterday, and we will publish soon"
