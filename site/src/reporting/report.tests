@@ -292,6 +292,17 @@ test "a nested quotation is untouched" {
     == `Ms Okafor said that he had told her, "We won't be here tomorrow, I promise."`
 }
 
+test "a nested quotation is untouched, however it opens" {
+  quotation = each(
+    `,"£40 is what I want today"`,
+    ` 'cause of death is unknown, I will check tomorrow'`,
+    ` ‘ I will go tomorrow ’`,
+    ` ”I will go tomorrow”`,
+  )
+
+  expect minuted("He said{quotation}.") == "Ms Okafor said that he had said{quotation}."
+}
+
 test "what can't safely be reworded is quoted" {
   sentence =
     each("Yes.", "Thank you.", "Please read what I wrote.", "Because I was late.", "Don't go.")
