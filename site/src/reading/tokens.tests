@@ -56,3 +56,32 @@ test "any text can be put back together from its tokens" (text: Text) {
   joined = tokens_of(text).map(token => token.gap + token.text).join("")
   expect text.strip_prefix(joined) is some(rest) and tokens_of(rest).is_empty()
 }
+
+const pairs_of_marks = [
+  ("\"", "\""), ("“", "”"), ("”", "”"), ("'", "'"), ("‘", "’"), ("’", "’"), ("`", "'"),
+  ("``", "''"), ("«", "»"), ("‹", "›"),
+]
+
+test "a quotation is found whatever touches its marks" {
+  (open, close) = each(pairs_of_marks)
+  lead = each("", "He said ", "He said,", "He said:", "He said—", "He said (")
+  for first in ["I", " I", "£40", "...I", "(I)", "[He]", "cause", "till", "90s"] {
+    for last in ["go", "go.", "go ", "40%", "(go)", "[sic]"] {
+      for rest in ["", ".", ", and I left", " and I left"] {
+        quotation = "{open}{first} will {last}{close}"
+        expect quoted(lead + quotation + rest) == [quotation]
+      }
+    }
+  }
+}
+
+test "a clipped word or a stray closing mark opens nothing" {
+  text = each(
+    "I waited 'til the drivers' strike, 'cause I had to.",
+    "I waited ’til the ’90s, and told ’em so.",
+    `I am late", he said.`,
+    `It was 6"x4" in all.`,
+  )
+
+  expect quoted(text).is_empty()
+}
