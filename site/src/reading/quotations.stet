@@ -11,8 +11,8 @@ const clipped_words = ["em", "til", "till", "cause", "cos", "bout", "n", "tis", 
 fn family_of(mark: Char) -> Family? {
   match mark {
     '"' | '“' | '”' | '„' => :double
-    '\'' | '‘' | '’' => :single
-    '«' | '»' => :angled
+    '\'' | '‘' | '’' | '`' => :single
+    '«' | '»' | '‹' | '›' => :angled
     '[' | ']' => :bracket
     else => none
   }
@@ -38,22 +38,42 @@ fn is_clipped_word(chars: [Char], start: Int) -> Bool {
   is_decade or clipped_words.has(word)
 }
 
+// Whether the marks at `at` end a clause. An ellipsis may as well begin one.
+fn ends_clause(chars: [Char], at: Int) -> Bool {
+  chars.get(at) is some('.' | ',' | ';' | ':' | '?' | '!' | ')') and chars.get(at + 1) != '.'
+}
+
 fn opens(chars: [Char], at: Int) -> Bool {
-  starts_word = not is_letter_or_digit(chars, at - 1) and not is_blank(chars, at + 1)
-  follows_stop = chars.get(at - 1) is some('.' | '!' | '?' | ',' | '-' | '—' | '…' | ')')
-  is_placed = starts_word and (not follows_stop or is_letter_or_digit(chars, at + 1))
+  follows_gap = is_blank(chars, at - 1) or chars[at - 1] is '(' | '[' | ':'
+  leads_on = follows_gap
+    and not is_blank(chars, at + 1)
+    and not ends_clause(chars, at + 1)
+    and chars[at + 1] != chars[at]
+  follows_word = is_letter_or_digit(chars, at - 1)
+  is_placed = leads_on or (not follows_word and is_letter_or_digit(chars, at + 1))
   match chars[at] {
-    '“' | '„' | '«' | '[' => true
+    '“' | '„' | '«' | '‹' | '[' => true
+    '`' => not follows_word
     '"' => is_placed
     '\'' | '‘' => is_placed and not is_clipped_word(chars, at + 1)
     else => false
   }
 }
 
+// A mark that's oddly placed, or faces the wrong way, still opens a quotation if another closes it.
+fn may_open(chars: [Char], at: Int) -> Bool {
+  follows_word = is_letter_or_digit(chars, at - 1)
+  match chars[at] {
+    '"' | '”' => not follows_word or not (chars[at - 1].is_digit() or is_blank(chars, at + 1))
+    '\'' | '‘' | '’' => not follows_word
+    else => false
+  }
+}
+
 fn closes(chars: [Char], at: Int) -> Bool {
   match chars[at] {
-    '”' | '»' | ']' | '"' => true
-    '\'' | '’' => not is_blank(chars, at - 1) and not is_letter_or_digit(chars, at + 1)
+    '”' | '»' | '›' | ']' | '"' => true
+    '\'' | '’' | '`' => not is_letter_or_digit(chars, at + 1)
     else => false
   }
 }
@@ -66,6 +86,12 @@ fn may_belong_to_word(chars: [Char], at: Int) -> Bool {
     '\'' | '’' => before is 's' | 'n' or before.is_digit()
     else => false
   }
+}
+
+// A closing mark that's unlike the opening one ends the quotation only if no better one does.
+fn is_odd_partner(chars: [Char], start: Int, at: Int) -> Bool {
+  is_spaced_alone = is_blank(chars, at - 1) and not is_blank(chars, start + 1)
+  (is_spaced_alone and family_of(chars[at]) == :single) or (chars[start], chars[at]) == ('“', '"')
 }
 
 pub fn is_paragraph_break(chars: [Char], at: Int) -> Bool {
@@ -83,7 +109,7 @@ fn paragraph_end(chars: [Char], start: Int) -> Int {
 }
 
 // Returns the position just after the mark that closes the quotation which opens at `start`.
-fn closing_end(chars: [Char], start: Int, family: Family) -> Int? {
+fn closing_end(chars: [Char], start: Int, family: Family, is_sure: Bool) -> Int? {
   var depth = 1
   var likely_end: Int? = none
   for at in start + 1..chars.size {
@@ -95,7 +121,10 @@ fn closing_end(chars: [Char], start: Int, family: Family) -> Int? {
     } else if closes(chars, at) {
       if depth > 1 {
         depth -= 1
-      } else if may_belong_to_word(chars, at) or (chars[start], chars[at]) == ('“', '"') {
+      } else if may_belong_to_word(chars, at) {
+        // There's no quotation in "'til the drivers' strike".
+        if is_sure or chars.get(at + 1) is not some(' ' | '\n' | '\r') { likely_end = at + 1 }
+      } else if is_odd_partner(chars, start, at) {
         likely_end = at + 1
       } else {
         return at + 1
@@ -115,8 +144,13 @@ pub fn quotation_at(chars: [Char], start: Int) -> Extent? {
 
   // A straight double mark with space on both sides can't be an inch mark or an apostrophe.
   stands_alone = chars[start] == '"' and is_blank(chars, start - 1)
-  if not opens(chars, start) and not stands_alone { return none }
-  match closing_end(chars, start, family) {
+  if not opens(chars, start) and not stands_alone {
+    if not may_open(chars, start) { return none }
+    paragraph = chars[..paragraph_end(chars, start)]
+    return Extent { end: try closing_end(paragraph, start, family, false), is_closed: true }
+  }
+
+  match closing_end(chars, start, family, true) {
     some(end) => Extent { end, is_closed: true }
     none => Extent { end: paragraph_end(chars, start), is_closed: false }
   }

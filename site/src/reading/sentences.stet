@@ -45,6 +45,9 @@ fn ends_sentence(tokens: [Token], at: Int) -> Bool {
   next = tokens.get(at + 1) else return true
   if next.gap.count("\n") > 1 { return true }
   if next.shape == :mark and (next.gap.is_empty() or next.text != "(") { return false }
+
+  // A quotation mark is read by what it touches, so the two stay together.
+  if next.shape != :word and next.gap.is_empty() and not next.text.starts_with("[") { return false }
   if unicode.is_lower(next.text.char_list()[0]) { return false }
   before = if at > 0 { tokens[at - 1].text } else { "" }
   match token.shape {
