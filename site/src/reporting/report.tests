@@ -303,6 +303,16 @@ test "a nested quotation is untouched, however it opens" {
   expect minuted("He said{quotation}.") == "Ms Okafor said that he had said{quotation}."
 }
 
+test "a nested quotation is untouched to its very end" {
+  quotation = each(
+    `'the drivers' rota is 'wrong' and I will fix it'`,
+    `"the 6" pipe is "fine" and I will go tomorrow"`,
+    `'a cup o' tea is what I want today'`,
+  )
+
+  expect minuted("He said {quotation}.") == "Ms Okafor said that he had said {quotation}."
+}
+
 test "what can't safely be reworded is quoted" {
   sentence =
     each("Yes.", "Thank you.", "Please read what I wrote.", "Because I was late.", "Don't go.")
