@@ -85,3 +85,24 @@ test "a clipped word or a stray closing mark opens nothing" {
 
   expect quoted(text).is_empty()
 }
+
+type Picks = List<u8> where it.size <= 6
+
+test "nothing that a quotation holds ends it early" (picks: Picks) {
+  (open, close) = each(("\"", "\""), ("“", "”"), ("'", "'"), ("‘", "’"))
+  parts = [
+    " the drivers' rota", " the drivers’ rota", " goin' home", " a cup o' tea", ` a 6" pipe`,
+    " a 6” pipe", " 'til then", " it's", " 'wrong'", " 'pumps'", " ‘wrong’", ` "fine"`, " “fine”",
+    ` " fine "`, " ' fine '", ". So",
+  ]
+
+  held = picks.map(pick => parts[Int(pick) % parts.size]).join("")
+  ending = each(" too", ".\n\nI will go.")
+  quotation = "{open}I saw{held}{ending}{close}"
+  expect quoted("He said {quotation} and then {open}no{close}.") == [quotation, "{open}no{close}"]
+}
+
+test "quotations that end as an owner or a length would are still kept apart" {
+  expect quoted("I said 'yes'.\n\nI saw the drivers' rota. He said 'no'.") == ["'yes'", "'no'"]
+  expect quoted(`I said "4", he said "5" and she said "no".`) == [`"4"`, `"5"`, `"no"`]
+}
