@@ -83,15 +83,22 @@ fn may_belong_to_word(chars: [Char], at: Int) -> Bool {
   before = chars.get(at - 1) else return false
   match chars[at] {
     '"' | '”' => before.is_digit()
-    '\'' | '’' => before is 's' | 'n' or before.is_digit()
+    '\'' | '’' => {
+      before is 's' | 'n' or before.is_digit() or (before == 'o' and is_blank(chars, at - 2))
+    }
     else => false
   }
+}
+
+// Such a mark is too little to make a quotation of "'til the drivers' strike".
+fn is_inside_phrase(chars: [Char], at: Int) -> Bool {
+  may_belong_to_word(chars, at) and at + 1 < chars.size and is_blank(chars, at + 1)
 }
 
 // A closing mark that's unlike the opening one ends the quotation only if no better one does.
 fn is_odd_partner(chars: [Char], start: Int, at: Int) -> Bool {
   is_spaced_alone = is_blank(chars, at - 1) and not is_blank(chars, start + 1)
-  (is_spaced_alone and family_of(chars[at]) == :single) or (chars[start], chars[at]) == ('“', '"')
+  (is_spaced_alone and chars[at] is '"' | '\'' | '’') or (chars[start], chars[at]) == ('“', '"')
 }
 
 pub fn is_paragraph_break(chars: [Char], at: Int) -> Bool {
@@ -110,24 +117,21 @@ fn paragraph_end(chars: [Char], start: Int) -> Int {
 
 // Returns the position just after the mark that closes the quotation which opens at `start`.
 fn closing_end(chars: [Char], start: Int, family: Family, is_sure: Bool) -> Int? {
-  var depth = 1
+  var depth = 1, has_left_paragraph = false
   var likely_end: Int? = none
   for at in start + 1..chars.size {
-    if likely_end is not none and is_paragraph_break(chars, at) { break }
+    if likely_end is not none and is_paragraph_break(chars, at) { has_left_paragraph = true }
     if family_of(chars[at]) != family { continue }
     if opens(chars, at) {
-      if likely_end is not none { break }
+      if has_left_paragraph { break }
       depth += 1
     } else if closes(chars, at) {
       if depth > 1 {
         depth -= 1
-      } else if may_belong_to_word(chars, at) {
-        // There's no quotation in "'til the drivers' strike".
-        if is_sure or chars.get(at + 1) is not some(' ' | '\n' | '\r') { likely_end = at + 1 }
-      } else if is_odd_partner(chars, start, at) {
-        likely_end = at + 1
-      } else {
+      } else if not may_belong_to_word(chars, at) and not is_odd_partner(chars, start, at) {
         return at + 1
+      } else if not has_left_paragraph and (is_sure or not is_inside_phrase(chars, at)) {
+        likely_end = at + 1
       }
     }
   }
