@@ -1,4 +1,5 @@
 import ../reading/words { words_of }
+import ./helpers { minuted }
 
 fn reordered(sentence: Str) -> Text? {
   words = words_of(sentence)
@@ -43,4 +44,9 @@ test "a question that isn't simple is refused" {
   )
 
   expect reordered(question) is none
+}
+
+test "'Didn't you or anyone check?' is quoted, since the minute would ask something else" {
+  question = each("Didn't you or anyone check?", "Didn't someone check?", "Wasn't something done?")
+  expect minuted(question) == "Ms Okafor asked: “{question}”"
 }
