@@ -542,7 +542,9 @@ test "no other rule takes a day out of the minute" {
 const swayed_subjects = [
   "anyone", "anybody", "anything", "everyone", "everybody", "everything", "any nurse",
   "any of them", "either nurse", "every nurse", "one nurse", "one of them", "a single nurse",
-  "anyone's nurse", "ANYONE",
+  "anyone's nurse", "ANYONE", "someone", "somebody", "something", "some nurses", "each nurse",
+  "many nurses", "most nurses", "several nurses", "nobody", "two nurses", "a few nurses",
+  "Smith or Jones", "they or anyone", "the nurse or the doctor", "a member of any team",
 ]
 
 test "a negative that was asked before 'anyone', or its like, is never minuted after it" {
