@@ -98,9 +98,10 @@ mid-sentence, which is taken for a name. A sentence of minutes that's pasted in 
   before yesterday's date. Otherwise it's counted from the hearing.
 - An order, a fragment, a tag question or a question with an unclear subject is quoted, not
   reworded.
-- A question is quoted if a negative was spoken before its subject, and the subject begins with
-  "any", "either", "every", "one", "a single" or a compound such as "anyone" or "everything".
-  "Didn't anyone check?" asks whether nobody did, and "whether anyone had not checked" wouldn't.
+- A question is quoted if a negative was spoken before its subject, and the subject begins with a
+  count, or has an "or" or a word of quantity: "any", "either", "every", "each", "some", "many",
+  "one", "a single" or a compound such as "anyone" or "something". "Didn't anyone check?" asks
+  whether nobody did, and "whether anyone had not checked" wouldn't.
 - A question is quoted if reordering it would cut a day phrase, as in "Was the meeting this
   morning?".
 - The frame is always "said", "added" or "asked", since "admitted" or "claimed" would be a finding.

@@ -3,7 +3,7 @@ import ../english/evidence { is_finite_auxiliary }
 import ../english/subjects { subject_end }
 import ../english/verb_groups { is_helping_do }
 import ../english/verbs
-import ../english/vocabulary { class_at, is_be, is_have }
+import ../english/vocabulary { class_at, is_be, is_do, is_have }
 import ../reading/contractions { term_of }
 import ../reading/kinds { word_set }
 import ../reading/words { Word, term_at }
@@ -62,6 +62,16 @@ fn auxiliary_after(words: [Word], question_word: Int) -> Int? {
   none
 }
 
+// "Who did the work?" has an object after its auxiliary, but "What did Smith rewire?" has a
+// subject.
+fn has_later_subject(words: [Word], question_word: Int) -> Bool {
+  auxiliary = auxiliary_after(words, question_word) else return false
+  (term, next) = (words[auxiliary].term[..], after_negative(words, auxiliary))
+  is_main_do = is_do(term) and next == auxiliary + 1 and words[question_word].term != "what"
+  takes_object = is_be(term) or is_have(term) or term == "'s" or is_main_do
+  not takes_object and class_at(words, next) is :subject | :determiner | :name
+}
+
 fn question_from(words: [Word], start: Int) -> Question? {
   if is_finite_auxiliary(words, start) {
     return Question { start, is_yes_or_no: true, inversion: try inversion_at(words, start, "") }
@@ -84,18 +94,23 @@ fn question_from(words: [Word], start: Int) -> Question? {
   is_own_subject = at == start
     and question_word is "who" | "what" | "which" | "whose" | "many"
     and term_at(words, at + 1) is not "if" | "about"
+    and not has_later_subject(words, at)
   if inversion is none and not is_own_subject { return none }
   Question { start, is_yes_or_no: false, inversion }
 }
 
 const quantifiers = word_set("""
   any anyone anybody anything anywhere either every everyone everybody everything everywhere one
+  some someone somebody something each many most much no none nobody no-one nothing
   """)
 
+fn is_quantifier(word: Word) -> Bool { quantifiers.has(term_of(word.text).trim_suffix("'s")) }
+
 fn starts_with_quantifier(words: [Word], at: Int) -> Bool {
-  text = words.get(at)?.text else return false
-  quantifiers.has(term_of(text).trim_suffix("'s"))
-    or (term_at(words, at) == "a" and term_at(words, at + 1) == "single")
+  word = words.get(at) else return false
+  is_quantifier(word)
+    or word.kind == :number
+    or (word.term == "a" and term_at(words, at + 1) is "single" | "few")
 }
 
 // Whether this auxiliary was spoken before its subject, even if the subject's end wasn't found. In
@@ -109,6 +124,11 @@ fn leads_subject(words: [Word], at: Int, question: Question) -> Bool {
 
 // "Didn't anyone check?" asks whether nobody did, which "whether anyone had not checked" doesn't.
 fn negates_quantifier(words: [Word], question: Question) -> Bool {
+  if question.inversion is some(inversion) and term_at(words, inversion.auxiliary + 1) == "not" {
+    subject = words[inversion.subject..inversion.end]
+    if subject.any(word => is_quantifier(word) or word.term == "or") { return true }
+  }
+
   any at in 0..words.size {
     term_at(words, at + 1) == "not"
       and is_finite_auxiliary(words, at)
@@ -124,7 +144,10 @@ pub fn read_question(words: [Word], first: Int) -> Question? {
     try question_from(words, 1 + (try words.find_last_where(word => word.text == ",")))
   }
 
-  if negates_quantifier(words, question) { return none }
+  if negates_quantifier(words, question) or asks_again(words[..question.start], first) {
+    return none
+  }
+
   if asks_again(words, question.inversion?.end else (question.start + 2)) { none } else { question }
 }
 
