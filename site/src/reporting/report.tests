@@ -185,6 +185,18 @@ test "the 'last' of 'last night' is no verb" {
   expect minuted(spoken) == "Ms Okafor {expected}"
 }
 
+test "a negative survives an odd apostrophe, or none" {
+  (spoken, expected) = each(
+    ("I didn´t see it.", "she had not seen it."),
+    ("I didn‘t see it.", "she had not seen it."),
+    ("I mustnt go.", "she must not go."),
+    ("I didnae see it.", "she had not seen it."),
+    ("I didn`t see yesterday`s log.", "she had not seen the log of 2 March 2027."),
+  )
+
+  expect minuted(spoken) == "Ms Okafor said that {expected}"
+}
+
 test "a hedge that's a verb is shifted, and still hedges" {
   expect minuted("I think it may have leaked, or so it seems.")
     == "Ms Okafor said that she thought it might have leaked, or so it seemed."
