@@ -52,3 +52,14 @@ test "the words as spoken add up to the sentence" (picks: List<u8>) {
   sentence = "So" + picks.map(pick => parts[Int(pick) % parts.size]).join("")
   expect words_of(sentence).map(word => word.spoken).join("") == sentence
 }
+
+test "every contracted negative is read as its verb and 'not', however it's typed" {
+  plain = "do does did is are was were has have had could would should might must need ought dare"
+  changed = [("ca", "can"), ("wo", "will"), ("sha", "shall"), ("ai", "'s")]
+  (stem, verb) = each(plain.words().list().map(it => (it, it)) + changed)
+  for apostrophe in ["'", "’", "‘", "´", "`", "ʼ", ""] {
+    sentence = "It {stem}n{apostrophe}t go"
+    expect spelled_out(sentence) == "It {verb} not go"
+    expect of_kind(sentence, :negative) == ["not"]
+  }
+}
