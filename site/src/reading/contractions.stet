@@ -16,17 +16,34 @@ const never_owned = word_set("been got not never a an the my our your going")
 // People leave the apostrophe out of these, and seldom mean another word by them.
 const unmarked_negatives = word_set("""
   dont doesnt didnt isnt arent wasnt werent hasnt havent hadnt couldnt wouldnt shouldnt cant wont
+  mightnt mustnt neednt oughtnt darent shant aint
+  """)
+
+const scots_negatives = word_set("""
+  dinnae doesnae didnae isnae wasnae werenae hasnae havenae hadnae couldnae wouldnae shouldnae
+  cannae willnae
   """)
 
 table stem_before_not(stem: Str) -> Str? {
   "ca"  => "can"
   "wo"  => "will"
   "sha" => "shall"
+  "din" => "do"
   "ai"  => "'s"
   else  => none
 }
 
-pub fn term_of(word: Str) -> Text { word.replace("’", "'").lower_ascii() }
+// Some keyboards and word processors give an accent, or a mark that faces the wrong way.
+pub fn is_apostrophe(char: Char) -> Bool { char is '\'' | '’' | '‘' | '´' | '`' | 'ʼ' }
+
+pub fn term_of(word: Str) -> Text {
+  var term = ""
+  for char in word.chars {
+    term.push_char(if is_apostrophe(char) { '\'' } else { char })
+  }
+
+  term.lower_ascii()
+}
 
 fn cut_off(word: Str, char_count: Int) -> (Str, Str) {
   stem = word.first_chars(word.char_count() - char_count)
@@ -45,6 +62,7 @@ fn halves_of(word: Str, next: Str) -> List<Part>? {
   if term == "cannot" { return with_ending(word, 3, "not") }
   if term == "let's" { return with_ending(word, 2, "us") }
   if unmarked_negatives.has(term) { return with_ending(word, 2, "not") }
+  if scots_negatives.has(term) { return with_ending(word, 3, "not") }
   for (ending, text) in endings {
     stem = term.strip_suffix(ending) else continue
     is_owner = ending == "'s" and not never_owners.has(stem) and not never_owned.has(term_of(next))
@@ -54,8 +72,14 @@ fn halves_of(word: Str, next: Str) -> List<Part>? {
   none
 }
 
+// The rules know an owner by one of the two usual apostrophes.
+fn whole(word: Str) -> Part {
+  is_odd_owner = word.ends_with("s") and not word.ends_with("'s") and term_of(word).ends_with("'s")
+  Part { spoken: word, text: if is_odd_owner { "{cut_off(word, 2).0}’s" } else { word } }
+}
+
 pub fn parts_of(word: Str, next: Str) -> List<Part> {
-  [stem, ending] = halves_of(word, next) else return [Part { spoken: word, text: word }]
+  [stem, ending] = halves_of(word, next) else return [whole(word)]
 
   // A stem may be a contraction itself, as in "shouldn't've".
   (halves_of(stem.spoken, ending.text) else [stem]) + [ending]

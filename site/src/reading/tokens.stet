@@ -1,6 +1,7 @@
 // Cuts text into words, punctuation marks and quotations. A whole quotation is one token, so no
 // later step can reach the words inside it.
 import unicode
+import ./contractions { is_apostrophe }
 import ./quotations { is_blank, is_letter_or_digit, quotation_at }
 
 pub type Shape = word | mark | quotation(is_closed: Bool)
@@ -15,10 +16,10 @@ fn joins(chars: [Char], at: Int) -> Bool {
   if not is_letter_or_digit(chars, at + 1) { return false }
   is_inside_number = is_digit(chars, at - 1) and is_digit(chars, at + 1)
   match chars[at] {
-    '\'' | '’' | '-' | '@' | '&' => true
+    '-' | '@' | '&' => true
     ',' | ':' | '/' => is_inside_number
     '.' => is_inside_number or unicode.is_lower(chars[at + 1]) or chars.get(at + 2) == '.'
-    else => false
+    else => is_apostrophe(chars[at])
   }
 }
 
