@@ -25,6 +25,17 @@ test "a paragraph's number stays in front of the frame" {
   expect minuted("A: Did it fail?") == "A: Ms Okafor asked whether it had failed."
 }
 
+test "a number keeps its sign and its decimal point" {
+  (spoken, expected) = each(
+    ("–5 was the reading.", "–5 had been the reading."),
+    ("<5 came.", "<5 had come."),
+    ("£ 40 was missing.", "£ 40 had been missing."),
+    (".5 was the reading.", ".5 had been the reading."),
+  )
+
+  expect minuted(spoken) == "Ms Okafor said that {expected}"
+}
+
 test "a simple question becomes a statement" {
   (spoken, expected) = each(
     ("Did you read my letter?", "asked whether the Chair had read her letter."),
