@@ -155,3 +155,17 @@ test "a whole fair copy that's pasted back comes out as it went in" (
   said = passages.map(it => "we saw {tossed(it.picks)}{stops[Int(it.stop) % stops.size]}We")
   paste_back(said.join(" know "), hearing, answer)
 }
+
+test "a number reaches the fair copy with all its signs, however the clerk rewords" {
+  sign = each("", "-", "–", "−", "+", "±", "<", "> ", "≤", "~", "#", "£", "£ ", "¥", "-£", "<-")
+  for figure in ["5", ".5", "0.25"] {
+    for form in ["_ was the reading.", "It read _ on the gauge.", "It was low (_).", "Was it _?"] {
+      var record = record_of(form.replace("_", sign + figure))
+      record.convert(0)
+      expect texts(record) is [only] and only.contains(sign + figure)
+      pieces = uncorrected_pieces(record, 0)
+      record.correct(0, corrections_for(pieces, List<Text>.filled(pieces.size, "")))
+      expect texts(record) == [sign + figure]
+    }
+  }
+}
