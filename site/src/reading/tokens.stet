@@ -23,10 +23,13 @@ fn joins(chars: [Char], at: Int) -> Bool {
   }
 }
 
-// A number keeps its sign, as in "£40" and "-3".
+// A number keeps its sign and its point, as in "£40", "-3" and ".5".
 fn starts_word(chars: [Char], at: Int) -> Bool {
   is_sign = chars[at] is '£' | '$' | '€' | '-' | '−' and is_digit(chars, at + 1)
-  is_sign or is_letter_or_digit(chars, at)
+  follows_text = is_letter_or_digit(chars, at - 1)
+    or chars.get(at - 1) is some('.' | ')' | ']' | '%' | '"' | '”' | '\'' | '’')
+  is_point = chars[at] == '.' and is_digit(chars, at + 1) and not follows_text
+  is_sign or is_point or is_letter_or_digit(chars, at)
 }
 
 fn word_end(chars: [Char], start: Int) -> Int {

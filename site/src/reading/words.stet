@@ -67,10 +67,34 @@ fn is_name(units: [Unit], at: Int, is_first: Bool) -> Bool {
   starts_with_capital(units[at].spoken.trim()) and not never_names.has(term_of(text))
 }
 
+// Whether the mark at `at` is a part of the number after it, as in "<5", "-£40" and "£ 40". A dash
+// is one only if it touches that number and no earlier word.
+fn is_sign(units: [Unit], at: Int) -> Bool {
+  match units[at].text {
+    "£" | "$" | "€" | "¥" | "<" | ">" | "≤" | "≥" | "±" | "~" | "≈" | "+" | "#" => true
+    "-" | "–" | "−" =>
+      not units[at + 1].is_spaced and (units[at].is_spaced or units[at - 1].shape == :mark)
+    else => false
+  }
+}
+
+fn kinds_in(units: [Unit], terms: [Text]) -> List<Kind> {
+  var kinds = kinds_of(terms)
+  for at, unit in reverse units {
+    kinds[at] = match unit.shape {
+      :word => kinds[at]
+      :mark => if kinds.get(at + 1) == :number and is_sign(units, at) { :number } else { :mark }
+      :quotation(_) => :quotation
+    }
+  }
+
+  kinds
+}
+
 // The position of the first word, after any paragraph number or opening bracket.
-pub fn first_spoken(texts: [Text]) -> Int {
+pub fn first_spoken(texts: [Text], kinds: [Kind]) -> Int {
   start = if texts is [word, mark, _, ..] and is_label(word, mark) { 2 } else { 0 }
-  start + (texts[start..].find_where(text => tokens_of(text).any(it => it.shape != :mark)) else 0)
+  start + (kinds[start..].find_where(kind => kind != :mark) else 0)
 }
 
 pub fn words_of(sentence: Str) -> List<Word> {
@@ -78,16 +102,11 @@ pub fn words_of(sentence: Str) -> List<Word> {
 
   units = units_of(sentence)
   terms = units.map(unit => term_of(unit.text))
-  kinds = kinds_of(terms)
-  first = first_spoken(units.map(unit => unit.text))
+  kinds = kinds_in(units, terms)
+  first = first_spoken(units.map(unit => unit.text), kinds)
   var words = List<Word>()
   for at, unit in units {
-    kind: Kind = match unit.shape {
-      :word => kinds[at]
-      :mark => :mark
-      :quotation(_) => :quotation
-    }
-
+    kind = kinds[at]
     has_term = kind != :quotation and not (kind == :plain and is_name(units, at, at == first))
 
     // No rule may touch a protected word, so one that opens the sentence loses its capital here.
