@@ -68,6 +68,15 @@ test "revised testimony keeps the decisions on the sentences that are still ther
   expect texts(record) == ["", "She added that the Trust had left.", ""]
 }
 
+test "a sentence that was said twice keeps its own answer when the other is cut" {
+  var record = record_of("I met the board. We agreed. I met my crew. We agreed.")
+  for index in 0..4 { record.convert(index) }
+  record.answer(1, 0, :body)
+  record.answer(3, 0, :colleagues)
+  record.revise("I met my crew. We agreed.")
+  expect texts(record)[1] == "She added that she and her colleagues had agreed."
+}
+
 test "putting a sentence back forgets its answers" {
   var record = record_of("We left.")
   record.convert(0)
