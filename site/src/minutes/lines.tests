@@ -77,6 +77,32 @@ test "a sentence that was said twice keeps its own answer when the other is cut"
   expect texts(record)[1] == "She added that she and her colleagues had agreed."
 }
 
+test "cutting or adding a passage leaves every other sentence with its own decisions" {
+  (start, size) = (each(0..4), each(1..3))
+  passages = List.filled_by(5, day => "I met team {day}. We agreed.")
+  var record = record_of(passages.join("\n"))
+  for index in 0..10 { record.answer(index, index, :body) }
+  before = copy record.sentences
+  kept = before[..2 * start].list() + before[2 * (start + size)..]
+  record.revise((passages[..start].list() + passages[start + size..]).join("\n"))
+  expect record.sentences == kept
+
+  // The passage comes back, in the same edit as changes at both ends.
+  record.revise("I swear.\n{passages.join("\n")}\nThat is all.")
+  for index, sentence in record.sentences[1..11] {
+    is_new = start <= index / 2 < start + size
+    expect if is_new { sentence.answers.is_empty() } else { sentence == before[index] }
+  }
+}
+
+test "a sentence that's moved keeps its decisions" {
+  var record = record_of("We left. It rained. It froze.")
+  record.convert(0)
+  record.answer(0, 0, :body)
+  record.revise("It rained. It froze. We left.")
+  expect texts(record) == ["", "", "She said that the Trust had left."]
+}
+
 test "putting a sentence back forgets its answers" {
   var record = record_of("We left.")
   record.convert(0)
