@@ -7,6 +7,7 @@ import ../reporting/corrections { Correction }
 import ../reporting/doubts { Meaning }
 import ../reporting/draft { Answers }
 import ../reporting/hearing { Hearing }
+import ./matching { sources_of }
 
 pub type Stage = waiting | converted | quoted
 pub Stage is Json
@@ -56,16 +57,21 @@ pub fn Record.mark_current(edit self) { @edition = current_edition }
 pub fn Record.revise(edit self, testimony: Str) {
   claim @sentences.map(it => it.spoken) == sentences_of(testimony).map(it => it.text)
 
-  var earlier = replace(edit @sentences, [])
-  for passage in sentences_of(testimony) {
-    kept = earlier.find_where(sentence => sentence.spoken == passage.text)
-    sentence = if kept is some(index) {
-      earlier.remove(index)
+  earlier = replace(edit @sentences, [])
+  passages = sentences_of(testimony)
+  sources = sources_of(passages.map(it => it.text), earlier.map(it => it.spoken))
+  for index, passage in passages {
+    sentence = if sources[index] is some(source) {
+      earlier[source]
     } else {
       Sentence { spoken: passage.text, starts_paragraph: false }
     }
 
-    @sentences.push(Sentence { ..sentence, starts_paragraph: passage.starts_paragraph })
+    @sentences.push(Sentence {
+      ..sentence,
+      spoken: passage.text,
+      starts_paragraph: passage.starts_paragraph,
+    })
   }
 
   @testimony = testimony
