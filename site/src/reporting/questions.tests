@@ -50,3 +50,8 @@ test "'Didn't you or anyone check?' is quoted, since the minute would ask someth
   question = each("Didn't you or anyone check?", "Didn't someone check?", "Wasn't something done?")
   expect minuted(question) == "Ms Okafor asked: “{question}”"
 }
+
+test "a question isn't reordered through the middle of a number or a name" {
+  question = each("Was the cost £4 million?", "Was the date 14 June?", "Was the manager Jo Smith?")
+  expect minuted(question) == "Ms Okafor asked: “{question}”"
+}
