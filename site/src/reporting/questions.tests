@@ -55,3 +55,27 @@ test "a question isn't reordered through the middle of a number or a name" {
   question = each("Was the cost £4 million?", "Was the date 14 June?", "Was the manager Jo Smith?")
   expect minuted(question) == "Ms Okafor asked: “{question}”"
 }
+
+test "an amount or a name that's asked about follows the verb whole, or else is quoted" {
+  amount = each("£4 million", "two hundred", "40 metres", "14 June", "9 am", "<5", "Jo Smith")
+  for subject in ["it", "that", "the answer", "the last answer", "his answer"] {
+    for rest in ["", " then", " in May", " high"] {
+      question = "Is {subject} {amount}{rest}?"
+      text = minuted(question)
+      expect text == "Ms Okafor asked whether {subject} was {amount}{rest}."
+        or text == "Ms Okafor asked: “{question}”"
+    }
+  }
+}
+
+test "a number or a name may still be a part of a question's subject" {
+  (subject, rest) = each(
+    ("Ward 4", "busy"),
+    ("the second pump", "faulty"),
+    ("the number 4 pump", "checked"),
+    ("Jo Smith", "there"),
+    ("Smith", "40"),
+  )
+
+  expect minuted("Is {subject} {rest}?") == "Ms Okafor asked whether {subject} was {rest}."
+}
