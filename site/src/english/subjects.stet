@@ -4,7 +4,7 @@ import ../reading/words { Word, term_at }
 import ./evidence { has_object }
 import ./verb_groups { is_infinitive, is_participle }
 import ./verbs
-import ./vocabulary { before, class_at, is_be, is_have }
+import ./vocabulary { after, before, class_at, is_be, is_have }
 
 fn is_pointer(words: [Word], at: Int) -> Bool {
   class_at(words, at) == :pointer or term_at(words, at) == "that"
@@ -74,6 +74,20 @@ fn end_before_complement(words: [Word], start: Int, question_word: Str) -> Int? 
   if follows_noun(words, limit - 1, start) { limit - 1 } else { none }
 }
 
+// In "Was the cost £4 million?" and "Was that Jo Smith?", what's asked about may begin before
+// `end`.
+fn may_cut_answer(words: [Word], start: Int, end: Int) -> Bool {
+  has_verb = is_participle(words, after(words, end - 1))
+    or verbs.is_ing_form(term_at(words, after(words, end - 1)))
+  if has_verb or end == limit_of(words, start) { return false }
+  is_cut =
+    (class_at(words, end - 1), class_at(words, end)) is (:number, :number | :name) | (:name, :name)
+  is_cut or any at in start + 1..end {
+    class_at(words, at) is :number | :name
+      and (class_at(words, at - 1) == :open or is_pointer(words, at - 1))
+  }
+}
+
 // Returns the position just after the subject that begins at `start`. `question_word` is "" in a
 // question that takes a yes or a no.
 pub fn subject_end(words: [Word], auxiliary: Str, start: Int, question_word: Str) -> Int? {
@@ -94,7 +108,11 @@ pub fn subject_end(words: [Word], auxiliary: Str, start: Int, question_word: Str
   }
 
   if not can_begin { return none }
-  if is_linking { return end_before_complement(words, start, question_word) }
+  if is_linking {
+    end = try end_before_complement(words, start, question_word)
+    return if may_cut_answer(words, start, end) { none } else { end }
+  }
+
   if not is_have(auxiliary) { return end_before_infinitive(words, start) }
   before(words, try first_after_noun(words, start, at => is_participle(words, at))) + 1
 }
