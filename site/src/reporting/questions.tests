@@ -79,3 +79,14 @@ test "a number or a name may still be a part of a question's subject" {
 
   expect minuted("Is {subject} {rest}?") == "Ms Okafor asked whether {subject} was {rest}."
 }
+
+test "only a question's own verb is shifted" {
+  (question, expected) = each(
+    ("Which pump failed?", "which pump had failed."),
+    ("Why did the safety checks fail?", "why the safety checks had failed."),
+    ("Who checked the pumps installed in May?", "who had checked the pumps installed in May."),
+    ("Aren't I right?", "whether she was not right."),
+  )
+
+  expect minuted(question) == "Ms Okafor asked {expected}"
+}
