@@ -90,3 +90,21 @@ test "only a question's own verb is shifted" {
 
   expect minuted(question) == "Ms Okafor asked {expected}"
 }
+
+test "a question is shifted just as the same statement is" {
+  noun = each("pump", "report", "test", "safety checks", "repairs", "valve")
+  for word in ["why", "how", "when", "where"] {
+    expect minuted("{word} did the {noun} fail?") == "Ms Okafor asked {word} the {noun} had failed."
+  }
+
+  for word in ["which", "what"] {
+    for (rest, expected) in [
+      ("failed", "had failed"),
+      ("did he see", "he had seen"),
+      ("did Smith see", "Smith had seen"),
+      ("will be sent", "would be sent"),
+    ] {
+      expect minuted("But {word} {noun} {rest}?") == "But Ms Okafor asked {word} {noun} {expected}."
+    }
+  }
+}
