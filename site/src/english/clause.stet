@@ -49,13 +49,23 @@ fn only_points(words: [Word], at: Int) -> Bool {
   term_at(words, at) == "that" and class_at(words, at - 1) is :preposition | :edge
 }
 
+// The word that a question begins with opens no second clause, as "what" does in "What I saw is
+// this".
+pub fn opens_question(words: [Word], at: Int) -> Bool {
+  is_first = every earlier in 0..at { class_at(words, earlier) is :joiner | :preposition | :number }
+  is_first
+    and term_at(words, at) != "that"
+    and words.any(word => word.text == "?")
+    and not words[at..].any(word => word.text == ",")
+}
+
 // Takes in a word that isn't a verb.
 pub fn Clause.pass(edit self, words: [Word], at: Int) {
   is_at_start = not @has_subject and not @has_verb
   match class_at(words, at) {
     :subject => @open(true)
     :relative if only_points(words, at) => if not @is_preamble { @has_subject = true }
-    :relative | :conjunction => @open(false)
+    :relative | :conjunction => if not opens_question(words, at) { @open(false) }
     :joiner => @join()
     :link => {
       @join()

@@ -1,6 +1,6 @@
 // Finds the verbs that carry a tense, which are the only ones that reported speech shifts.
 import ../reading/words { Word, term_at }
-import ./clause { Clause, Tense }
+import ./clause { Clause, Tense, opens_question }
 import ./evidence { Verdict, after_joiner, after_noun, has_object, is_finite_auxiliary }
 import ./verb_groups { group_from, is_modal_need, is_participle }
 import ./verbs
@@ -34,6 +34,18 @@ fn after_subject(words: [Word], at: Int) -> FiniteVerb? {
   }
 
   FiniteVerb { at, tense }
+}
+
+// As in "Which pump failed?", where a verb would be "Which works?". In "What checks did he make?",
+// the auxiliary has since moved from beside the word.
+fn is_thing_asked_for(words: [Word], at: Int) -> Bool {
+  if words[at].at == at and words.get(at + 1) is some(next) and next.at > at + 1 { return true }
+  term_at(words, at - 1) is "which" | "what"
+    and opens_question(words, at - 1)
+    and verbs.is_base(term_at(words, at))
+    and any later in at + 1..words.size {
+      is_finite_auxiliary(words, later) or verbs.is_past(words[later].term)
+    }
 }
 
 fn verdict_on(words: [Word], at: Int, tense: Tense, clause: Clause) -> Verdict {
@@ -78,7 +90,7 @@ fn verb_at(words: [Word], at: Int, clause: Clause) -> FiniteVerb? {
     return after_subject(words, at)
   }
 
-  if class != :open { return none }
+  if class != :open or is_thing_asked_for(words, at) { return none }
   var tense = try tense_by_spelling(term)
 
   // After a singular subject, the present tense of "put" would be "puts".

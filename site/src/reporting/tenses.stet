@@ -34,7 +34,9 @@ fn pronoun_subject(words: [Word], at: Int) -> Int? {
 
   // In "Smith and I are" and "some of you are", it's only a part of the subject.
   is_part = class_at(words, earlier - 1) == :preposition
-    or (term_at(words, earlier) == "i" and words[at].term == "are")
+    or (term_at(words, earlier) == "i"
+      and term_at(words, earlier - 1) is "and" | "or" | "nor"
+      and words[at].term == "are")
     or (term_at(words, earlier - 1) == "and" and class_at(words, earlier - 2) is :name | :subject)
   if is_part { none } else { earlier }
 }
