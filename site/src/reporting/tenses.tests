@@ -69,3 +69,8 @@ test "a verb with two readings waits for the clerk" {
   expect shifted("He saw a van and a car parked.", answer: :unchanged)
     == "He had seen a van and a car parked."
 }
+
+test "a past perfect isn't shifted again when words come between its parts" {
+  sentence = each("He had twice written.", "He had by then left.", "Had Smith known, he would go.")
+  expect shifted(sentence) == sentence
+}
