@@ -74,3 +74,36 @@ test "a past perfect isn't shifted again when words come between its parts" {
   sentence = each("He had twice written.", "He had by then left.", "Had Smith known, he would go.")
   expect shifted(sentence) == sentence
 }
+
+test "an aside inside a verb group makes no difference to how it's shifted" {
+  aside = each(
+    " yet",
+    " once",
+    " twice",
+    " by then",
+    " at that point",
+    " at any time",
+    " in fact",
+    " on two occasions",
+    " at first",
+    " more or less",
+    ", however,",
+    ", of course,",
+  )
+
+  for (spoken, expected) in [
+    ("had never_ written", "had never_ written"),
+    ("has not_ checked", "had not_ checked"),
+    ("did not_ see", "had not_ seen"),
+    ("does not_ know", "did not_ know"),
+    ("will not_ publish", "would not_ publish"),
+  ] {
+    expect shifted("He {spoken.replace("_", aside)} it.") == "He {expected.replace("_", aside)} it."
+  }
+}
+
+test "'had' and 'did' are still shifted when they're verbs by themselves" {
+  expect shifted("He had each pump checked.") == "He had had each pump checked."
+  expect shifted("He had at that point no idea.") == "He had had at that point no idea."
+  expect shifted("He did much work.") == "He had done much work."
+}
