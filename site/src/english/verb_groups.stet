@@ -1,6 +1,7 @@
 // A verb group is a run such as "would probably not have been told". Only its first verb has a
 // tense.
 import ../reading/words { Word, term_at }
+import ./asides { past_asides }
 import ./verbs
 import ./vocabulary { after, class_at, is_be, is_do, is_have, is_modal, starts_time }
 
@@ -25,7 +26,15 @@ pub fn is_inverted(words: [Word], at: Int) -> Bool {
 // The position of the word that the auxiliary at `at` would govern.
 pub fn governed(words: [Word], at: Int) -> Int {
   next = after(words, at)
-  if is_inverted(words, at) { after(words, next) } else { next }
+  if is_inverted(words, at) { return after(words, next) }
+  if can_govern(words, at, next) or class_at(words, at) != :auxiliary { return next }
+  if past_asides(words, at) is some(later) and can_govern(words, at, later) { later } else { next }
+}
+
+fn can_govern(words: [Word], auxiliary: Int, verb: Int) -> Bool {
+  term = term_at(words, auxiliary)
+  (is_have(term) or term is "'s" | "'d") and is_participle(words, verb)
+    or (is_do(term) or is_modal(term) or term == "'d") and is_infinitive(words, verb)
 }
 
 pub fn is_infinitive(words: [Word], at: Int) -> Bool {

@@ -13,7 +13,7 @@ const irregulars = irregular_text.lines().map(line => {
 
 const by_base = Map.of(irregulars, verb => (verb.base, verb))
 const by_past = Map.of(irregulars, verb => (verb.past, verb))
-const participles = Set.of(irregulars.map(verb => verb.participle))
+const participles = Set.of(irregulars.map(verb => verb.participle) + ["gotten", "proven"])
 const regulars = word_set(regular_text)
 
 // Verbs of several syllables that double their last letter.

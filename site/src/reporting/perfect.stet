@@ -2,7 +2,7 @@
 import ../english/evidence { has_object }
 import ../english/verb_groups { governed, group_from, is_helping_do, is_inverted }
 import ../english/verbs
-import ../english/vocabulary { after, class_at, starts_time }
+import ../english/vocabulary { after, before, class_at, starts_time }
 import ../reading/kinds { word_set }
 import ../reading/words { Word, term_at }
 import ./draft { Draft }
@@ -56,6 +56,7 @@ fn stands_alone(words: [Word], at: Int) -> Bool {
 pub fn shift_had(edit draft: Draft, words: [Word], at: Int) {
   is_auxiliary = group_from(words, at).last > at
     or stands_alone(words, at)
+    or class_at(words, before(words, at)) == :edge
     or term_at(words, at + 1) is "better" | "not"
   if not is_auxiliary { put_in_perfect(edit draft, words, at, "had") }
 }
