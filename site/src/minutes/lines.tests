@@ -136,6 +136,13 @@ test "a sentence with no frame is asked about if it follows minutes in its parag
   ]
 }
 
+test "a sentence is asked about if it follows one that the clerk has said is minutes" {
+  var record = record_of("She said that it was late. It was wet.")
+  for index in 0..2 { record.convert(index) }
+  record.answer(0, 0, :minuted)
+  expect texts(record) == ["She said that it was late.", "[Minutes?] It was wet."]
+}
+
 fn converted(testimony: Str, hearing: Hearing, answer: Meaning) -> List<Line> {
   var record = Record(hearing)
   record.revise(testimony)
