@@ -9,3 +9,13 @@ test "minutes aren't shifted again when something comes before the speaker" {
 
   expect minuted(sentence) == "[Minutes?] {sentence}"
 }
+
+test "a sentence that reports the speaker is never shifted unasked, however it's led into" {
+  lead = each("", "Asked why, ", "In reply, ", "(a) ", "(12) ", "[12] ", "12 ", "1.2 ", "• ")
+  for speaker in ["Ms Okafor", "Ms Okafor, the manager,", "Okafor", "the witness", "she"] {
+    for verb in ["said that", "then said", "asked if", "insisted that", "conceded", "told him"] {
+      sentence = "{lead}{speaker} {verb} the ward was closed."
+      expect minuted(sentence).ends_with(" {verb} the ward was closed.")
+    }
+  }
+}
