@@ -111,8 +111,9 @@ mid-sentence, which is taken for a name. A sentence of minutes that's pasted in 
 - A sentence that opens with the speaker's name, however it's punctuated, and a verb such as "said",
   "asked" or "told" is left as minutes. For "She said that", the clerk is asked.
 - Any other sentence that could be minutes waits behind a **Minutes** menu. That's "She said it
-  was", "Okafor said", "The witness said", "Ms Okafor was", and whatever follows the speaker's named
-  minutes in the same paragraph. Once the menu is answered it goes, and **Put it back** asks again.
+  was", "Okafor said", or "The witness said", even after an opening such as "In reply,". It's also
+  one that names the speaker anywhere, and whatever follows known minutes in the same paragraph.
+  Once the menu is answered it goes, and **Put it back** asks again.
 - A sentence that says "I", "we" or "you" is testimony, unless it opens as "Ms Okafor said that"
   does, or as "She said that" does among minutes. The "Your" of "Your Honour" doesn't count.
 - Earlier work isn't given a **Minutes** menu for a sentence that's been converted already.

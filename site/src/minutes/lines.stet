@@ -38,14 +38,18 @@ fn context_of(record: Record) -> Context {
   Context { hearing: record.hearing, names: names_in(record.sentences.map(it => it.spoken)) }
 }
 
+fn is_minutes(sentence: Sentence, context: Context) -> Bool {
+  sentence.answers.any((_, answer) => answer == :minuted)
+    or is_minutes_by_name(sentence.spoken, context.hearing)
+}
+
 // Moves on to a sentence from the one before it.
 fn turn_to(edit context: Context, sentences: [Sentence], index: Int) {
   sentence = sentences[index]
   is_first = index == 0 or sentence.starts_paragraph
   context.place_in_paragraph = if is_first { 0 } else { context.place_in_paragraph + 1 }
-  context.follows_minutes = not is_first
-    and (context.follows_minutes
-      or is_minutes_by_name(sentences[index - 1].spoken, context.hearing))
+  context.follows_minutes =
+    not is_first and (context.follows_minutes or is_minutes(sentences[index - 1], context))
   context.answers = sentence.answers
   context.corrections = sentence.corrections
   context.is_quoted = sentence.stage == :quoted

@@ -1,7 +1,6 @@
 // Recognises a sentence that's in reported speech already, as when finished minutes are pasted back
 // in. Its verbs have been shifted once, and mustn't be again.
 import unicode
-import ../english/verbs
 import ../english/vocabulary { after, class_at }
 import ../reading/kinds { word_set }
 import ../reading/sentences { starts_with_capital }
@@ -26,7 +25,7 @@ pub const whole_sentence = -1
 // The page writes the first three, and a clerk may have put in any of the others.
 const frame_verbs = word_set("""
   said added asked stated explained accepted agreed confirmed noted recalled replied told answered
-  denied admitted
+  denied admitted insisted maintained acknowledged conceded claimed emphasised stressed testified
   """)
 
 // Whether the words from `at` go on as the page's own frames do.
@@ -105,16 +104,14 @@ fn is_framed_by_name(words: [Word], first: Int, hearing: Hearing) -> Bool {
 }
 
 // "Okafor" and "Mrs Okafor" may be the speaker or a relative, and "the witness" may be another one.
-fn is_framed_by_other_name(words: [Word], first: Int, hearing: Hearing) -> Bool {
-  if after_name("the witness", words, first) is some(verb) and is_loose_frame(words, verb) {
-    return true
-  }
-
+fn may_name_speaker(words: [Word], hearing: Hearing) -> Bool {
   name = hearing.speaker_name()
-  surname = letters_of(name.words().list().last() else "")
-  for at in first..words.size {
-    if name_end(surname, words, at) is some(verb) and is_loose_frame(words, verb) { return true }
-    if not starts_with_capital(words[at].spoken.trim()) and words[at].text != "." { break }
+  (whole, surname) = (letters_of(name), letters_of(name.words().list().last() else ""))
+  for at, word in words {
+    if word.term != "the" and not starts_with_capital(word.text) { continue }
+    if not whole.is_empty() and name_end(whole, words, at) is not none { return true }
+    other = if word.term == "the" { "thewitness" } else { surname[..] }
+    if name_end(other, words, at) is some(verb) and is_loose_frame(words, verb) { return true }
   }
 
   false
@@ -128,10 +125,13 @@ fn reports_clause(words: [Word], first: Int) -> Bool {
     and verbs_to_shift(Draft {}, words).size > 1
 }
 
-fn opens_with_speaker(words: [Word], first: Int, hearing: Hearing) -> Bool {
-  end = after_name(hearing.speaker_name(), words, first) else return false
-  verb = after(words, end - 1)
-  verbs.is_past(term_at(words, verb)) or class_at(words, verb) == :auxiliary
+// The pronoun may come after an opening such as "In reply," or "1.2".
+fn may_be_framed_by(pronoun: Str, words: [Word], first: Int) -> Bool {
+  any at in first..words.size {
+    (at == first or words[at - 1].kind is :mark | :number | :quotation)
+      and words[at].text.lower_ascii() == pronoun
+      and reports_clause(words, at)
+  }
 }
 
 // Whether a sentence is plainly minutes, so that those after it in its paragraph may be too.
@@ -159,9 +159,8 @@ pub fn sign_of_minutes(words: [Word], context: Context) -> Sign {
 
   if is_framed { return :by_pronoun }
   is_unsure = context.follows_minutes
-    or (has_pronoun and reports_clause(words, first))
-    or opens_with_speaker(words, first, hearing)
-    or is_framed_by_other_name(words, first, hearing)
+    or may_be_framed_by(pronoun, words, first)
+    or may_name_speaker(words, hearing)
   if is_unsure { :unsure } else { :unframed }
 }
 
