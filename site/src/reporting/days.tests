@@ -1,6 +1,6 @@
 import ../reading/words { words_of }
 import ./doubts { Meaning }
-import ./helpers { hearing_of }
+import ./helpers { hearing_of, minuted }
 import ./pieces { pieces_of, text_of }
 
 // The hearing is on Wednesday 3 March 2027.
@@ -196,4 +196,18 @@ test "a day that can only belong to the story is left" {
   }
 
   expect dated("I left that Friday.") == "I left that Friday."
+}
+
+test "'a week last Friday' isn't minuted as that Friday without asking" {
+  (spoken, answer, expected) = each(
+    ("I wrote a week last Friday.", Meaning.past, "written a week before Friday 26 February 2027."),
+    ("I will write a week tomorrow.", Meaning.future, "write a week after 4 March 2027."),
+    (
+      "I wrote a week ago on Friday.",
+      Meaning.past,
+      "written a week before Friday 26 February 2027.",
+    ),
+  )
+
+  expect minuted(spoken, answer: answer).ends_with(expected)
 }
