@@ -211,3 +211,39 @@ test "'a week last Friday' isn't minuted as that Friday without asking" {
 
   expect minuted(spoken, answer: answer).ends_with(expected)
 }
+
+test "a span of time before a day is asked about, and reads as the clerk answers" {
+  span = each("a week", "two weeks", "a fortnight", "a month", "3 years")
+  for (day, date) in [
+    ("yesterday", "2 March 2027"),
+    ("today", "3 March 2027"),
+    ("tomorrow night", "the night of 4 March 2027"),
+    ("last Friday", "Friday 26 February 2027"),
+    ("next Monday", "Monday 8 March 2027"),
+    ("on Friday 14 June", "Friday 14 June"),
+  ] {
+    expect minuted("I go {span} {day}.").ends_with("?] {date}.")
+    for (answer, link) in [
+      (Meaning.past, "before"),
+      (Meaning.future, "after"),
+      (Meaning.present, "on"),
+    ] {
+      expect minuted("I go {span} {day}.", answer: answer).ends_with("went {span} {link} {date}.")
+    }
+  }
+}
+
+test "a span before a longer period, or an owner, isn't counted from it" {
+  expect minuted("I took a week last year.").ends_with("taken a week in 2026.")
+  expect minuted("For a week today's log is kept.")
+    .ends_with("a week the log of 3 March 2027 was kept.")
+}
+
+test "'ago' never gives the hearing a date that the witness spoke of" {
+  span = each("a week", "three days", "two years")
+  for day in ["Friday", "Friday 14 June", "5 May", "the 5th"] {
+    for answer in Meaning.all {
+      expect not minuted("I wrote {span} ago on {day}.", answer: answer).contains("hearing on")
+    }
+  }
+}
