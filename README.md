@@ -96,6 +96,8 @@ mid-sentence, which is taken for a name. A sentence of minutes that's pasted in 
   until it's answered. "His last night", "the last Friday in June" and "that Friday" are left.
 - "Ago" is counted from a day word that comes straight after it, so "a week ago yesterday" is a week
   before yesterday's date. Otherwise it's counted from the hearing.
+- A span before a day, as in "a week tomorrow", "a fortnight last Friday" or "a week ago on Friday",
+  is a menu. The clerk says whether it's counted back from that day, on from it, or neither.
 - An order, a fragment, a tag question or a question with an unclear subject is quoted, not
   reworded.
 - A question is quoted if a negative was spoken before its subject, and the subject begins with a

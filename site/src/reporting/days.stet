@@ -11,6 +11,7 @@ import ./doubts { Doubt, Reading }
 import ./draft { Draft }
 import ./hearing { HearingDate }
 import ./occasions { Occasion, Phrase, phrase_at, weekday_of }
+import ./spans { follows_span }
 import ./spoken_dates { gives_date }
 import ./tenses { verbs_to_shift }
 import ./whole_words { closes_with }
@@ -31,6 +32,7 @@ fn is_weekday(word: Word) -> Bool { weekday_of(plain_form(word)) is not none }
 // Whether the sentence already leads into the date, as "since yesterday" does. The "to" of "the man
 // I spoke to yesterday" belongs to the verb.
 fn has_preposition(words: [Word], at: Int) -> Bool {
+  if follows_span(words, at) { return true }
   match term_at(words, at - 1) {
     "to" => term_at(words, at - 2) is not "spoke" | "spoken" | "talked" | "wrote" | "referred"
     "on" => is_weekday(words[at]) or class_at(words, at - 2) != :pronoun
@@ -185,6 +187,8 @@ fn days_ago(words: [Word], ago: Int) -> Offset? {
 fn resolve_ago(edit draft: Draft, words: [Word], at: Int, next: Phrase?, hearing: HearingDate) {
   claim builds_on(draft, old draft, at) and identical(draft.choices, old draft.choices)
 
+  if term_at(words, at + 1) == "on" and follows_span(words, at + 2) { return }
+
   // "A week ago yesterday" is counted from yesterday, but "years ago today's rules were new" isn't.
   is_from_day = next is some(day)
     and not is_owner(words, at + 1, day.size)
@@ -194,7 +198,10 @@ fn resolve_ago(edit draft: Draft, words: [Word], at: Int, next: Phrase?, hearing
   }
 
   date = days_ago(words, at).map(days => " ({long_date(counted_from(hearing, days))})") else ""
-  draft.replace(at, "before the hearing{date}", :day, "Counted back from the hearing")
+
+  // Without a comma, "before the hearing on 5 May" would date the hearing.
+  comma = if term_at(words, at + 1) == "on" { "," } else { "" }
+  draft.replace(at, "before the hearing{date}{comma}", :day, "Counted back from the hearing")
 }
 
 // Whether a word that's put in before `at` would cut a phrase such as "this morning" in two.

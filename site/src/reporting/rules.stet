@@ -9,6 +9,7 @@ import ./frame { Opening, add_frame, settle_stops }
 import ./pointers { resolve_pointers }
 import ./pronouns { resolve_pronouns }
 import ./questions { Question, settle_auxiliary }
+import ./spans { resolve_spans }
 import ./tenses { shift_tenses }
 
 // The words are in the order of a statement.
@@ -32,6 +33,7 @@ pub fn apply_rules(
   }
 
   settle_stops(edit draft, words)
+  resolve_spans(edit draft, words)
 
   // The days are drafted apart and have the last word, so no other rule can take a date out.
   var days = Draft { answers: draft.answers }

@@ -1,0 +1,55 @@
+// "A week tomorrow" is most often a week after that day, and "a week last Friday" a week before it.
+// But "I booked a week yesterday" is neither, so the clerk says which is meant.
+import ../reading/words { Word, term_at }
+import ./doubts { Doubt, Reading }
+import ./draft { Draft }
+import ./occasions { weekday_of }
+
+// How many words, from a unit of time at `at`, lead up to a day that it may be counted from.
+fn link_size(words: [Word], at: Int) -> Int? {
+  if term_at(words, at).trim_suffix("s") is not "week" | "fortnight" | "month" | "year" {
+    return none
+  }
+
+  if term_at(words, at - 1) != "a" and words.get(at - 1)?.kind != :number { return none }
+  later = words[at + 1..min(at + 4, words.size)].map(word => word.text.lower_ascii())
+  match later {
+    ["yesterday" | "today" | "tonight" | "tomorrow", ..] => 1
+    ["last" | "this" | "next", day, ..] if weekday_of(day) is not none => 1
+    [day, ..] if weekday_of(day) is not none => 1
+    ["on", day, ..] if weekday_of(day) is not none => 2
+    ["ago", "on", day] if weekday_of(day) is not none => 3
+    else => none
+  }
+}
+
+// Whether the words before `at` are asked about, and so bring their own preposition.
+pub fn follows_span(words: [Word], at: Int) -> Bool {
+  any size in 1..=3 { link_size(words, at - size) == size }
+}
+
+fn doubt_on_span(unit: Str, is_ago: Bool) -> Doubt {
+  var readings: List<Reading> = [
+    Reading { meaning: :past, text: "{unit} before", note: "Counted back from that day" },
+  ]
+
+  if not is_ago {
+    readings.push(Reading {
+      meaning: :future,
+      text: "{unit} after",
+      note: "Counted on from that day",
+    })
+  }
+
+  text = if is_ago { "{unit} before the hearing, on" } else { "{unit} on" }
+  readings.push(Reading { meaning: :present, text, note: "That day itself" })
+  Doubt { question: "Is this counted from the day that follows?", readings }
+}
+
+pub fn resolve_spans(edit draft: Draft, words: [Word]) {
+  for at, word in words {
+    size = link_size(words, at) else continue
+    doubt = doubt_on_span(word.text, term_at(words, at + 1) == "ago")
+    draft.ask(words, at, doubt, :day, size: size)
+  }
+}
