@@ -247,3 +247,9 @@ test "'ago' never gives the hearing a date that the witness spoke of" {
     }
   }
 }
+
+test "a day isn't guessed at after 'her', 'no' or 'at Smith's'" {
+  expect dated("Her next week was worse.") == "Her [next week?] was worse."
+  expect dated("I said no last night.") == "I said no [last night?]."
+  expect dated("I was at Smith's last week.") == "I was at Smith's [last week?]."
+}
