@@ -179,8 +179,7 @@ test "a day that may belong to the story offers its dates and the words as spoke
   for phrase in steps_and_units {
     forms = phrase.lower_ascii()
     dates = (phrase_at(forms.words().list(), hearing) else panic("not a day phrase")).occasions
-    for lead in ["this", "that", "one", "the same", "her"] {
-      if lead == "her" and phrase.starts_with("next") { continue }
+    for lead in ["this", "that", "one", "the same", "her", "no", "at Smith's", "to Jo’s"] {
       expect offered("I saw {lead} {phrase}.", hearing)
         == dates.map(date => "{date.preposition} {date.name}") + [phrase]
       expect offered("I saw {lead} {phrase}'s log.", hearing)
