@@ -92,8 +92,9 @@ mid-sentence, which is taken for a name. A sentence of minutes that's pasted in 
   26th". Any other number after it, as in "Last Friday, 20 staff left", makes no difference.
 - A day phrase that begins with "last" or "next", straight after "this", "that", "one" or "the
   same", may be a day near the hearing or a day in the witness's story. So "that last night" is a
-  menu, as "her last week" is. It offers the date or dates and the words as spoken, and is undecided
-  until it's answered. "His last night", "the last Friday in June" and "that Friday" are left.
+  menu, as are "her next week", "said no last night" and "at Smith's last week". It offers the date
+  or dates and the words as spoken, and is undecided until it's answered.
+  "His last night", "the last Friday in June" and "that Friday" are left.
 - "Ago" is counted from a day word that comes straight after it, so "a week ago yesterday" is a week
   before yesterday's date. Otherwise it's counted from the hearing.
 - A span before a day, as in "a week tomorrow", "a fortnight last Friday" or "a week ago on Friday",

@@ -112,14 +112,19 @@ fn spoken_before(words: [Word], at: Int, back: Int) -> Text {
 }
 
 // "That last night" may be a night in the story, or "that" and then the night before the hearing.
-// "Her last week" may be her final one.
+// "Her last week" may be her final one, and "at Smith's last week" a visit to his house.
 fn may_be_in_story(words: [Word], at: Int) -> Bool {
   step = plain_form(words[at])
   if step is not "last" | "next" { return false }
   earlier = spoken_before(words, at, 1)
-  earlier is "this" | "that" | "one"
+  is_place = follows_determiner(words, at)
+    and not follows_article(words, at)
+    and term_at(words, at - 1) != "his"
+    and term_at(words, at - 2) is "at" | "to" | "from"
+  is_place
+    or earlier is "this" | "that" | "one" | "no"
     or (earlier == "same" and spoken_before(words, at, 2) == "the")
-    or (term_at(words, at - 1) == "her" and words[at].term == "last")
+    or term_at(words, at - 1) == "her"
 }
 
 // "The last week of May" and "Monday 3 May" aren't counted from the hearing.
