@@ -252,3 +252,8 @@ test "a day isn't guessed at after 'her', 'no' or 'at Smith's'" {
   expect dated("I said no last night.") == "I said no [last night?]."
   expect dated("I was at Smith's last week.") == "I was at Smith's [last week?]."
 }
+
+test "a date neither swallows an 'on' nor leaves 'the' without a noun" {
+  expect dated("The heating was on yesterday.") == "The heating was on on 2 March 2027."
+  expect dated("I read yesterday's.") == "I read 2 March 2027’s."
+}
