@@ -257,3 +257,19 @@ test "a date neither swallows an 'on' nor leaves 'the' without a noun" {
   expect dated("The heating was on yesterday.") == "The heating was on on 2 March 2027."
   expect dated("I read yesterday's.") == "I read 2 March 2027’s."
 }
+
+test "a date reads the same whichever way the words before it end" {
+  day = each("yesterday", "today", "tomorrow", "last night", "this morning", "last Friday")
+  date = dated("I go {day}").trim_prefix("I go on ")
+  for lead in ["It was on", "I turned the pump on", "I turned it on", "It went on", "It was off"] {
+    expect dated("{lead} {day}.") == "{lead} on {date}."
+  }
+
+  for lead in ["I left later on", "It depends on"] {
+    expect dated("{lead} {day}.") == "{lead} {date}."
+  }
+
+  for rest in [".", " was worse.", " and others.", " very long log."] {
+    expect dated("So {day}'s{rest}") == "So {date}’s{rest}"
+  }
+}
