@@ -1,5 +1,6 @@
 // Replaces day words with dates, which are counted from the hearing.
 import ../english/vocabulary { class_at }
+import ../reading/kinds { word_set }
 import ../reading/sentences { starts_with_capital }
 import ../reading/words { Word, term_at }
 import ./calendar { Offset, counted_from, long_date }
@@ -29,13 +30,31 @@ pub fn plain_form(word: Word) -> Text {
 
 fn is_weekday(word: Word) -> Bool { weekday_of(plain_form(word)) is not none }
 
+const before_on = word_set("""
+  early earlier later depend depends depended rely relied focus focused based reflect reflected
+  comment commented
+  """)
+
+// Nobody says "on yesterday" for when a thing happened, so the "on" of "it was on yesterday" has a
+// meaning of its own. A longer period is different, as in "up on last year".
+fn is_on_of_verb(words: [Word], at: Int) -> Bool {
+  if class_at(words, at - 2) == :pronoun { return true }
+  if class_at(words, at - 2) is :edge | :joiner or before_on.has(term_at(words, at - 2)) {
+    return false
+  }
+
+  if plain_form(words[at]) is not "last" | "this" | "next" { return words[at].term != "the" }
+  unit = words[at + 1]
+  is_weekday(unit) or unit.term is "morning" | "afternoon" | "evening" | "night"
+}
+
 // Whether the sentence already leads into the date, as "since yesterday" does. The "to" of "the man
 // I spoke to yesterday" belongs to the verb.
 fn has_preposition(words: [Word], at: Int) -> Bool {
   if follows_span(words, at) { return true }
   match term_at(words, at - 1) {
     "to" => term_at(words, at - 2) is not "spoke" | "spoken" | "talked" | "wrote" | "referred"
-    "on" => is_weekday(words[at]) or class_at(words, at - 2) != :pronoun
+    "on" => is_weekday(words[at]) or not is_on_of_verb(words, at)
     "since" | "until" | "till" | "by" | "from" | "of" | "for" | "before" | "after" | "than" => true
     "during" | "between" | "ago" => true
     else => false
@@ -63,7 +82,7 @@ fn put_after_noun(edit draft: Draft, words: [Word], at: Int, size: Int, occasion
     end += 1
   }
 
-  if end == words.size {
+  if end == words.size or end == at + size {
     return draft.replace(at, wording(words, at, size, occasion), :day, occasion.note, size: size)
   }
 
