@@ -273,3 +273,10 @@ test "a date reads the same whichever way the words before it end" {
     expect dated("So {day}'s{rest}") == "So {date}’s{rest}"
   }
 }
+
+test "the page adds no date that the witness's own words rule out" {
+  expect dated("I left last Friday, June 14.") == "I left last Friday, June 14."
+  expect dated("I left last June 14.") == "I left last June 14."
+  expect dated("three, four days ago") == "three, four days before the hearing"
+  expect dated("-9223372036854775808 days ago") == "-9223372036854775808 days before the hearing"
+}
