@@ -108,6 +108,10 @@ test "a weekday that's followed by its own date is left" {
     " 14 June",
     ", 14 June",
     " 14 Jun",
+    " June 14",
+    ", June 14th",
+    " June the 14th",
+    " the first of June",
     " the 14th of June",
     " 14-15 June",
     " 14/6/2024",
@@ -279,4 +283,21 @@ test "the page adds no date that the witness's own words rule out" {
   expect dated("I left last June 14.") == "I left last June 14."
   expect dated("three, four days ago") == "three, four days before the hearing"
   expect dated("-9223372036854775808 days ago") == "-9223372036854775808 days before the hearing"
+}
+
+test "a month that's followed by its own day or year is left, but not by a count" {
+  for rest in [" 14.", " 14th.", " the 14th.", " 2019.", " 2019 I left."] {
+    expect dated("So last June{rest}") == "So last June{rest}"
+  }
+
+  for rest in [" 14 staff left.", " 2000 staff left.", ", 14 left."] {
+    expect dated("So last June{rest}") == "So in June 2026{rest}"
+  }
+}
+
+test "a range of days is given no date, however it's joined" {
+  joint = each(" or ", " to ", ", ", ", maybe ", "-", " - ", " -", "–", "—", "/", "...")
+  for (low, high) in [("3", "4"), ("three", "four")] {
+    expect dated("{low}{joint}{high} days ago") == "{low}{joint}{high} days before the hearing"
+  }
 }
