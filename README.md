@@ -89,7 +89,8 @@ mid-sentence, which is taken for a name. A sentence of minutes that's pasted in 
   the words beside it, as in "the Today programme" or "USA Today". A day word that's hyphened to
   another, as in "yesterday-ish", isn't recognised.
 - A weekday is left as spoken if its own date follows it, as in "Friday 14 June" or "Friday the
-  26th". Any other number after it, as in "Last Friday, 20 staff left", makes no difference.
+  26th", and so is a month, as in "last June 14". Any other number after it, as in "Last Friday, 20
+  staff left", makes no difference.
 - A day phrase that begins with "last" or "next", straight after "this", "that", "one" or "the
   same", may be a day near the hearing or a day in the witness's story. So "that last night" is a
   menu, as are "her next week", "said no last night" and "at Smith's last week". It offers the date

@@ -1,7 +1,7 @@
 // Replaces day words with dates, which are counted from the hearing.
 import ../english/vocabulary { class_at }
 import ../reading/kinds { word_set }
-import ../reading/sentences { starts_with_capital }
+import ../reading/sentences { is_label, starts_with_capital }
 import ../reading/words { Word, term_at }
 import ./calendar { Offset, counted_from, long_date }
 import ./day_promises {
@@ -13,7 +13,7 @@ import ./draft { Draft }
 import ./hearing { HearingDate }
 import ./occasions { Occasion, Phrase, phrase_at, weekday_of }
 import ./spans { follows_span }
-import ./spoken_dates { gives_date }
+import ./spoken_dates { gives_date, is_dated_month }
 import ./tenses { verbs_to_shift }
 import ./whole_words { closes_with }
 
@@ -153,6 +153,7 @@ fn is_fixed(words: [Word], at: Int, size: Int) -> Bool {
   if is_always_dated(words[at..at + size]) { return is_in_name(words, at, size) }
   ends_in_weekday = is_weekday(words[at + size - 1])
   if ends_in_weekday and gives_date(words, at + size) { return true }
+  if is_dated_month(words, at + size - 1) { return true }
 
   // No word before "this week" can make it another week.
   if words[at].term == "this" or may_be_in_story(words, at) { return false }
@@ -202,9 +203,15 @@ fn days_ago(words: [Word], ago: Int) -> Offset? {
   is_rough = words.get(ago - 3)?.kind is some(:hedge | :number)
     or term_at(words, ago - 3) is "or" | "to" | "and" | "than" | "least" | "most" | "over" | "under"
       | "-" | "–"
-  if is_rough { return none }
+  earlier = words[..max(0, ago - 2)].last_where(word => word.kind != :mark)
+  if is_rough
+      or (earlier?.kind == :number
+        and not is_label(term_at(words, ago - 4), term_at(words, ago - 3))) {
+    return none
+  }
+
   count = term_at(words, ago - 2)
-  Offset.of(-(count.to_int() else (1 + (try counts.find(count)))))
+  Offset.of(-(count.parse_digits(10) else (1 + (try counts.find(count)))))
 }
 
 // The number in "three days ago" is protected, so the date goes beside it and not in its place.

@@ -30,21 +30,41 @@ fn is_thing(words: [Word], at: Int) -> Bool {
     and not verbs.is_past(term)
 }
 
-// Whether the words from `start`, which follow a weekday, give that day's date.
-pub fn gives_date(words: [Word], start: Int) -> Bool {
+// A bare "Friday 26" is a date only if there's nothing for it to count, as in "Friday 26 I left"
+// and "Friday 26 to Sunday 28".
+fn counts_nothing(words: [Word], at: Int) -> Bool {
+  class_at(words, at + 1) is :edge | :subject | :determiner
+    or term_at(words, at + 1) is "." | "," | ";" | "?" | "!"
+    or weekday_names.has(words.get(at + 2)?.text else "")
+}
+
+// Whether the words from `start` begin with a day of the month.
+fn gives_day(words: [Word], start: Int) -> Bool {
   at = if term_at(words, start) is "," | "the" { start + 1 } else { start }
   term = term_at(words, at)
+  is_of_month = term_at(words, at + 1) == "of" and is_month(words, at + 2)
+  if words.get(at)?.kind == :number and is_of_month { return true }
   digits = term.bytes.skip(0, figures)
   day = term[..digits].to_int() else return false
   if is_in_figures(term) { return true }
   if not (1 <= day <= 31) { return false }
-  if is_month(words, if term_at(words, at + 1) == "of" { at + 2 } else { at + 1 }) { return true }
+  if is_month(words, at + 1) { return true }
   if term[digits..] is "st" | "nd" | "rd" | "th" { return not is_thing(words, at + 1) }
 
-  // A bare "Friday 26" is a date only if there's nothing for it to count, as in "Friday 26 I left"
-  // and "Friday 26 to Sunday 28".
-  counts_nothing = class_at(words, at + 1) is :edge | :subject | :determiner
-    or term_at(words, at + 1) is "." | "," | ";" | "?" | "!"
-    or weekday_names.has(words.get(at + 2)?.text else "")
-  digits == term.size and term_at(words, start) != "," and counts_nothing
+  digits == term.size and term_at(words, start) != "," and counts_nothing(words, at)
+}
+
+// Whether a month is followed by its own day or year, as in "June 14" and "June 2019".
+pub fn is_dated_month(words: [Word], at: Int) -> Bool {
+  if not is_month(words, at) { return false }
+  is_year = term_at(words, at + 1).to_int() is some(1900..=2099) and counts_nothing(words, at + 1)
+  is_year or gives_day(words, at + 1)
+}
+
+// Whether the words from `start`, which follow a weekday, give that day's date.
+pub fn gives_date(words: [Word], start: Int) -> Bool {
+  month = if term_at(words, start) == "," { start + 1 } else { start }
+  gives_day(words, start)
+    or (is_month(words, month)
+      and (words.get(month + 1)?.kind == :number or gives_day(words, month + 1)))
 }
