@@ -84,3 +84,15 @@ test "rewording ends if another tab puts the sentence back" {
   second.click("Convert next")
   expect not first.is_visible("Reword sentence 2")
 }
+
+test "a reworded frame is kept when a sentence is added before it" {
+  tab = open_tab("/")
+  tab.click("Original of sentence 2")
+  tab.click("Reword it")
+  tab.type("Wording for “She added that”", "She accepted that")
+  tab.click("Save")
+  tab.click("Edit")
+  tab.type("Testimony", "I swear. {tab.value("Testimony")}")
+  tab.click("Save")
+  expect tab.texts(css(".minute .is-clerk")) == ["She accepted that"]
+}
