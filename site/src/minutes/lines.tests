@@ -211,3 +211,15 @@ test "a number reaches the fair copy with all its signs, however the clerk rewor
     }
   }
 }
+
+test "a rewording holds wherever its sentence is moved to" {
+  sentence = each("I left.", "But I left.", "Did it fail?", "If so, why did it fail?")
+  (from, to) = (each(0..4), each(0..4))
+  var record = record_of("It rained. ".repeat(from) + sentence)
+  record.convert(from)
+  pieces = uncorrected_pieces(record, from)
+  record.correct(from, corrections_for(pieces, List.filled_by(pieces.size, index => "w{index}")))
+  reworded = texts(record)[from]
+  record.revise("It rained. ".repeat(to) + sentence)
+  expect texts(record)[to] == reworded
+}
