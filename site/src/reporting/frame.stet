@@ -7,7 +7,7 @@ import ../reading/sentences { ends_with_stop, is_stop }
 import ../reading/words { Word, first_spoken, term_at }
 import ./context { Context }
 import ./draft { Draft }
-import ./hearing { capitalised }
+import ./hearing { Hearing, capitalised }
 import ./parties { pronoun_for }
 import ./pronouns { is_taken }
 import ./questions { Question, is_question }
@@ -31,10 +31,10 @@ pub fn opening_of(words: [Word]) -> Opening {
 }
 
 // The speaker is named at the start of a paragraph, and wherever a pronoun could be misread.
-fn speaker_in(words: [Word], context: Context) -> Text {
-  pronoun = pronoun_for(context.hearing.gender)
-  is_named = context.place_in_paragraph == 0 or is_taken(words, pronoun)
-  if is_named { context.hearing.speaker_name() } else { pronoun.in_case(:subject) }
+fn speaker_in(words: [Word], hearing: Hearing, place_in_paragraph: Int) -> Text {
+  pronoun = pronoun_for(hearing.gender)
+  is_named = place_in_paragraph == 0 or is_taken(words, pronoun)
+  if is_named { hearing.speaker_name() } else { pronoun.in_case(:subject) }
 }
 
 // The verbs are neutral on purpose. "Admitted" or "claimed" would be a finding.
@@ -50,9 +50,16 @@ pub fn add_frame(
   question: Question?,
   context: Context,
 ) {
-  verb = frame_verb(question, opening.first, context.place_in_paragraph)
-  frame = "{speaker_in(words, context)} {verb}"
-  text = if opening.has_connective { frame } else { capitalised(frame) }
+  frames = [context.place_in_paragraph, 0, 1, 2].map(place => {
+    speaker = speaker_in(words, context.hearing, place)
+    frame = "{speaker} {frame_verb(question, opening.first, place)}"
+    if opening.has_connective { frame } else { capitalised(frame) }
+  })
+
+  // A frame that's been reworded stays when its sentence moves, so that the rewording holds.
+  text = frames.first_where(
+    frame => context.corrections.any(it => it.instead_of.starts_with(frame))
+  ) else frames[0]
   draft.insert(opening.first, text, :frame, "Who is speaking")
   if question is some(asked) and asked.is_yes_or_no {
     draft.insert(asked.start, "whether", :question, "A question that takes a yes or a no")
@@ -66,7 +73,7 @@ pub fn add_frame(
 
 pub fn frame_for_quoting(words: [Word], context: Context) -> Text {
   verb = if is_question(words) { "asked" } else { "said" }
-  capitalised("{speaker_in(words, context)} {verb}:")
+  capitalised("{speaker_in(words, context.hearing, context.place_in_paragraph)} {verb}:")
 }
 
 // Whether the words make a statement, and not an order, a greeting or a fragment.
