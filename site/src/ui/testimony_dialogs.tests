@@ -86,3 +86,12 @@ test "the first witness is heard today, and the next on the same date as the las
   tab.click("New testimony")
   expect tab.value("Hearing date") == "2025-05-06"
 }
+
+test "an edit that was left open can't replace the next witness's testimony" {
+  (first, second) = (open_tab("/"), open_tab("/"))
+  first.click("Edit")
+  second.click("New testimony")
+  second.type("Testimony", "I am new.")
+  second.click("Start")
+  expect first.is_disabled("Save")
+}
