@@ -95,3 +95,20 @@ test "an edit that was left open can't replace the next witness's testimony" {
   second.click("Start")
   expect first.is_disabled("Save")
 }
+
+test "an edit is refused just when another tab has changed the words, and what's typed stays" {
+  step = each("Edit", "New testimony", "Convert all")
+  (first, second) = (open_tab("/"), open_tab("/"))
+  first.click("Edit")
+  first.type("Testimony", "I came.")
+  second.click(step)
+  is_stale = step != "Convert all"
+  if is_stale {
+    second.type("Testimony", "I left.")
+    second.click(if step == "Edit" { "Save" } else { "Start" })
+  }
+
+  expect first.is_disabled("Save") == is_stale
+  expect first.has_text(css("dialog"), "changed in another tab") == is_stale
+  expect first.value("Testimony") == "I came."
+}
