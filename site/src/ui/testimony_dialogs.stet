@@ -22,6 +22,7 @@ view TestimonyForm(
   notice: Str,
   initial: Str,
   accept: Str,
+  is_stale: Bool = false,
   children: view(),
   on.accept: Text,
   on.close,
@@ -63,10 +64,15 @@ view TestimonyForm(
         <small class="end muted">{@sentence_count.with_noun("sentence", "sentences")}</small>
       </div>
       children()
+      if is_stale {
+        <p class="danger" role="alert">
+          "The testimony has been changed in another tab. Copy what you need, then cancel and edit again."
+        </p>
+      }
       <footer>
         <small class="muted">{notice}</small>
         <button type="button" on.click={on.close()}>"Cancel"</button>
-        <button class="primary" disabled={@sentence_count == 0}>{accept}</button>
+        <button class="primary" disabled={@sentence_count == 0 or is_stale}>{accept}</button>
       </footer>
     </form>
   </dialog.AlertDialog>
@@ -91,11 +97,14 @@ pub view NewTestimony(on.close) {
 }
 
 pub view EditTestimony(on.close) {
+  var opened_on = copy desk.record.testimony
+
   <TestimonyForm
     title="Edit the testimony"
     notice="A sentence that you leave as it is keeps its conversion."
     initial={desk.record.testimony}
     accept="Save"
+    is_stale={desk.record.testimony != @opened_on}
     on.accept={
       desk.revise(value)
       on.close()
