@@ -302,3 +302,9 @@ test "a range of days is given no date, however it's joined" {
     expect dated("{low}{joint}{high} days ago") == "{low}{joint}{high} days before the hearing"
   }
 }
+
+test "a day word or a negative isn't hidden by a hyphen after it" {
+  expect minuted("I left yesterday-it was late.")
+    .ends_with("left on 2 March 2027-it had been late.")
+  expect minuted("I don't-I didn't see it.").ends_with("she did not-she had not seen it.")
+}
