@@ -106,3 +106,8 @@ test "quotations that end as an owner or a length would are still kept apart" {
   expect quoted("I said 'yes'.\n\nI saw the drivers' rota. He said 'no'.") == ["'yes'", "'no'"]
   expect quoted(`I said "4", he said "5" and she said "no".`) == [`"4"`, `"5"`, `"no"`]
 }
+
+test "a hyphen joins nothing to a day word or a contracted negative" {
+  word = each("yesterday", "Today", "tomorrow", "tonight", "don't", "Wasn’t")
+  for next in ["I", "it", "ish", "the"] { expect texts("{word}-{next}") == [word, "-", next] }
+}
