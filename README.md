@@ -87,7 +87,7 @@ mid-sentence, which is taken for a name. A sentence of minutes that's pasted in 
 - "Yesterday", "today", "tomorrow", "tonight" and phrases such as "this morning" are dated whatever
   word comes before them, unless they're in a name. A name is told by a capital in mid-sentence and
   the words beside it, as in "the Today programme" or "USA Today". A day word that's hyphened to
-  another, as in "yesterday-ish", isn't recognised.
+  the word before it, as in "not-today", isn't recognised.
 - A weekday is left as spoken if its own date follows it, as in "Friday 14 June" or "Friday the
   26th", and so is a month, as in "last June 14". Any other number after it, as in "Last Friday, 20
   staff left", makes no difference.

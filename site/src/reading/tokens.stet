@@ -1,7 +1,7 @@
 // Cuts text into words, punctuation marks and quotations. A whole quotation is one token, so no
 // later step can reach the words inside it.
 import unicode
-import ./contractions { is_apostrophe }
+import ./contractions { is_apostrophe, term_of }
 import ./quotations { is_blank, is_letter_or_digit, quotation_at }
 
 pub type Shape = word | mark | quotation(is_closed: Bool)
@@ -32,9 +32,19 @@ fn starts_word(chars: [Char], at: Int) -> Bool {
   is_sign or is_point or is_letter_or_digit(chars, at)
 }
 
+// A hyphen after one of these was typed for a dash, as in "I don't-I didn't".
+fn takes_no_hyphen(word: [Char]) -> Bool {
+  term = term_of(text_of(word))
+  term is "yesterday" | "today" | "tonight" | "tomorrow" or term.ends_with("n't")
+}
+
 fn word_end(chars: [Char], start: Int) -> Int {
   var end = start + 1
-  while end < chars.size and (is_letter_or_digit(chars, end) or joins(chars, end)) { end += 1 }
+  while end < chars.size and (is_letter_or_digit(chars, end) or joins(chars, end)) {
+    if chars[end] == '-' and takes_no_hyphen(chars[start..end]) { break }
+    end += 1
+  }
+
   if chars.get(end) == '%' { end + 1 } else { end }
 }
 
