@@ -108,3 +108,8 @@ test "a question is shifted just as the same statement is" {
     }
   }
 }
+
+test "a question whose auxiliary is unclear, or that has no question mark, is quoted" {
+  expect minuted("Why'd he leave?") == "Ms Okafor asked: “Why'd he leave?”"
+  expect minuted("Why did I go.") == "Ms Okafor said: “Why did I go.”"
+}
