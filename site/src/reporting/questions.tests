@@ -113,3 +113,23 @@ test "a question whose auxiliary is unclear, or that has no question mark, is qu
   expect minuted("Why'd he leave?") == "Ms Okafor asked: “Why'd he leave?”"
   expect minuted("Why did I go.") == "Ms Okafor said: “Why did I go.”"
 }
+
+test "a question is minuted as its plain form is, or else is quoted" {
+  word = each("Why", "How", "Where", "When", "What", "Who")
+  for subject in ["he", "you", "Smith", "the nurse"] {
+    for (auxiliary, plain, stop) in [
+      ("'d", "did", "?"),
+      ("'s", "does", "?"),
+      (" did", "did", "."),
+      (" could", "could", "!"),
+    ] {
+      spoken = "{word}{auxiliary} {subject} leave{stop}"
+      text = minuted(spoken)
+      expect text.ends_with("“{spoken}”") or text == minuted("{word} {plain} {subject} leave?")
+    }
+  }
+}
+
+test "a statement may still open with a question word" {
+  expect minuted("What is clear is that I left.").ends_with("what was clear was that she had left.")
+}
