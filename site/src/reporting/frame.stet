@@ -10,7 +10,7 @@ import ./draft { Draft }
 import ./hearing { Hearing, capitalised }
 import ./parties { pronoun_for }
 import ./pronouns { is_taken }
-import ./questions { Question, is_question }
+import ./questions { Question, is_question, opens_as_question }
 
 // The words before `first` come before the frame, or are left out if they're only a filler.
 pub data Opening { first: Int, has_connective: Bool = false, filler_size: Int = 0 }
@@ -88,7 +88,10 @@ pub fn is_statement(words: [Word], first: Int, finite: [FiniteVerb]) -> Bool {
         or term_at(words, first + 1) == "at"))
   is_exclamation = term is "what" | "how" and words.any(word => word.text == "!")
   clauses_needed = if class_at(words, first) == :conjunction { 2 } else { 1 }
-  finite.size >= clauses_needed and not is_order and not is_exclamation
+  finite.size >= clauses_needed
+    and not is_order
+    and not is_exclamation
+    and not opens_as_question(words, first)
 }
 
 fn needs_full_stop(words: [Word]) -> Bool {

@@ -1,9 +1,9 @@
 // Puts a simple question into the order of a statement: "Why did you go?" into "why you did go".
 import ../english/evidence { is_finite_auxiliary }
 import ../english/subjects { subject_end }
-import ../english/verb_groups { is_helping_do }
+import ../english/verb_groups { is_helping_do, is_infinitive }
 import ../english/verbs
-import ../english/vocabulary { class_at, is_be, is_do, is_have }
+import ../english/vocabulary { after, class_at, is_be, is_do, is_have }
 import ../reading/contractions { term_of }
 import ../reading/kinds { word_set }
 import ../reading/words { Word, term_at }
@@ -137,6 +137,22 @@ fn negates_quantifier(words: [Word], question: Question) -> Bool {
   }
 }
 
+// The "'d" of "Why'd he go?" may be "did" or "would", and the "'s" of "What's he want?" is "does".
+fn may_be_short_for_do(words: [Word], question: Question) -> Bool {
+  at = question.start + 1
+  term_at(words, at) is "'d" | "'s"
+    and subject_end(words, "do", at + 1, "") is some(end)
+    and is_infinitive(words, after(words, end - 1))
+}
+
+// Whether it's in the order of a question, whatever stop it has.
+pub fn opens_as_question(words: [Word], first: Int) -> Bool {
+  is_question_word(term_at(words, first))
+    and is_finite_auxiliary(words, first + 1)
+    and class_at(words, after_negative(words, first + 1)) is :subject | :pronoun | :determiner
+      | :name
+}
+
 // Returns none for a question that isn't simple.
 pub fn read_question(words: [Word], first: Int) -> Question? {
   question = question_from(words, first) else {
@@ -148,6 +164,7 @@ pub fn read_question(words: [Word], first: Int) -> Question? {
     return none
   }
 
+  if may_be_short_for_do(words, question) { return none }
   if asks_again(words, question.inversion?.end else (question.start + 2)) { none } else { question }
 }
 
