@@ -43,3 +43,7 @@ test "a paragraph's number stays with its first sentence" {
   expect split("1. I left.\n2. I counted. 12. No more.\n3.")
     == ["1. I left.", "2. I counted.", "12.", "No more.", "3."]
 }
+
+test "a sentence may end with a letter" {
+  expect split("I went to Ward B. I saw him.") == ["I went to Ward B.", "I saw him."]
+}
