@@ -47,3 +47,14 @@ test "a paragraph's number stays with its first sentence" {
 test "a sentence may end with a letter" {
   expect split("I went to Ward B. I saw him.") == ["I went to Ward B.", "I saw him."]
 }
+
+test "a letter is an initial only if a name could follow it" {
+  lead = each("I saw Witness A.", "It is Exhibit C.", "I met Dr X.")
+  for next in ["I left.", "I'm sure.", "She didn’t.", "The pump failed.", "Did you?", "But why?"] {
+    expect split("{lead} {next}") == [lead, next]
+  }
+
+  for rest in ["Rao there.", "J. Rao there.", "I. Rao there."] {
+    expect split("{lead} {rest}") == ["{lead} {rest}"]
+  }
+}
