@@ -1,5 +1,7 @@
 // Divides pasted testimony into sentences.
 import unicode
+import ./contractions { term_of }
+import ./kinds { word_set }
 import ./tokens { Token, tokens_of }
 
 pub data Passage { text: Text, starts_paragraph: Bool }
@@ -40,6 +42,21 @@ fn is_abbreviation(word: Str, next: Str) -> Bool {
   is_initial or titles.has(lower) or (before_numbers.has(lower) and next[0].is_digit())
 }
 
+const never_surnames = word_set("""
+  i we you he she it they there my our your his her their the this that these those and but so then
+  did was were is are has have had if when why what who where how nobody nothing yesterday today
+  """)
+
+// The "B" of "Ward B. I left" is no initial, though that of "B. I. Rao" is.
+fn is_final_letter(tokens: [Token], stop: Int) -> Bool {
+  stop > 1
+    and tokens[stop - 1].text.size == 1
+    and not tokens[stop - 1].gap.has('\n')
+    and starts_with_capital(tokens[stop - 1].text)
+    and never_surnames.has(term_of(tokens[stop + 1].text).cut('\'').0)
+    and tokens.get(stop + 2)?.text != "."
+}
+
 fn ends_sentence(tokens: [Token], at: Int) -> Bool {
   token = tokens[at]
   next = tokens.get(at + 1) else return true
@@ -53,7 +70,9 @@ fn ends_sentence(tokens: [Token], at: Int) -> Bool {
   match token.shape {
     :word => false
     :quotation(_) => ends_with_stop(token.text)
-    :mark if token.text == "." => not is_abbreviation(before, next.text)
+    :mark if token.text == "." and before == "I" => tokens.get(at - 2)?.text != "."
+    :mark if token.text == "." =>
+      is_final_letter(tokens, at) or not is_abbreviation(before, next.text)
     :mark => is_stop(token.text) or (token.text == ")" and is_stop(before))
   }
 }

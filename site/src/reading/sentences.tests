@@ -46,6 +46,7 @@ test "a paragraph's number stays with its first sentence" {
 
 test "a sentence may end with a letter" {
   expect split("I went to Ward B. I saw him.") == ["I went to Ward B.", "I saw him."]
+  expect split("B. I left.\nC. I came.") == ["B. I left.", "C. I came."]
 }
 
 test "a letter is an initial only if a name could follow it" {
