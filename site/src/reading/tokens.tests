@@ -111,3 +111,7 @@ test "a hyphen joins nothing to a day word or a contracted negative" {
   word = each("yesterday", "Today", "tomorrow", "tonight", "don't", "Wasn’t")
   for next in ["I", "it", "ish", "the"] { expect texts("{word}-{next}") == [word, "-", next] }
 }
+
+test "an owner's apostrophe after two quotations doesn't make them one" {
+  expect quoted("He said 'yes', I said 'no', and the boys' coats were wet.") == ["'yes'", "'no'"]
+}

@@ -18,6 +18,7 @@ test "the subject moves in front of the auxiliary" {
     ("Was there a plan?", "there was a plan ?"),
     ("Who is the night manager?", "who the night manager is ?"),
     ("What was the cause of the flood?", "what the cause of the flood was ?"),
+    ("What is the pump 4 gauge for?", "what the pump 4 gauge is for ?"),
     ("How many pumps do we own?", "how many pumps we do own ?"),
     ("Did the safety report mention it?", "the safety report did mention it ?"),
     ("If it was safe, why was it shut?", "if it was safe , why it was shut ?"),
