@@ -110,7 +110,7 @@ pub fn subject_end(words: [Word], auxiliary: Str, start: Int, question_word: Str
   if not can_begin { return none }
   if is_linking {
     end = try end_before_complement(words, start, question_word)
-    return if may_cut_answer(words, start, end) { none } else { end }
+    return if not may_be_asked_for and may_cut_answer(words, start, end) { none } else { end }
   }
 
   if not is_have(auxiliary) { return end_before_infinitive(words, start) }

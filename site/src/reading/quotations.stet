@@ -92,7 +92,7 @@ fn may_belong_to_word(chars: [Char], at: Int) -> Bool {
 
 // Such a mark is too little to make a quotation of "'til the drivers' strike".
 fn is_inside_phrase(chars: [Char], at: Int) -> Bool {
-  may_belong_to_word(chars, at) and at + 1 < chars.size and is_blank(chars, at + 1)
+  may_belong_to_word(chars, at) and is_blank(chars, at + 1) and is_letter_or_digit(chars, at + 2)
 }
 
 // A closing mark that's unlike the opening one ends the quotation only if no better one does.
@@ -115,23 +115,29 @@ fn paragraph_end(chars: [Char], start: Int) -> Int {
   end
 }
 
+// How many quotations are looked past for a surer end. With no limit, each 'yes' in a long
+// testimony would have all the rest of it searched.
+const max_later_quotations = 6
+
 // Returns the position just after the mark that closes the quotation which opens at `start`.
 fn closing_end(chars: [Char], start: Int, family: Family, is_sure: Bool) -> Int? {
-  var depth = 1, has_left_paragraph = false
+  var depth = 1, has_left_paragraph = false, later_quotations = 0
   var likely_end: Int? = none
   for at in start + 1..chars.size {
     if likely_end is not none and is_paragraph_break(chars, at) { has_left_paragraph = true }
     if family_of(chars[at]) != family { continue }
     if opens(chars, at) {
-      if has_left_paragraph { break }
+      if likely_end is not none { later_quotations += 1 }
+      if has_left_paragraph or later_quotations > max_later_quotations { break }
       depth += 1
     } else if closes(chars, at) {
       if depth > 1 {
         depth -= 1
       } else if not may_belong_to_word(chars, at) and not is_odd_partner(chars, start, at) {
         return at + 1
-      } else if not has_left_paragraph and (is_sure or not is_inside_phrase(chars, at)) {
-        likely_end = at + 1
+      } else if not has_left_paragraph {
+        is_expected = is_sure and later_quotations == 0
+        if is_expected or not is_inside_phrase(chars, at) { likely_end = at + 1 }
       }
     }
   }

@@ -115,3 +115,8 @@ test "a hyphen joins nothing to a day word or a contracted negative" {
 test "an owner's apostrophe after two quotations doesn't make them one" {
   expect quoted("He said 'yes', I said 'no', and the boys' coats were wet.") == ["'yes'", "'no'"]
 }
+
+test "the end of a paragraph closes a quotation as the end of the text does" {
+  quotation = "'the drivers' rota is 'wrong' for the pumps'"
+  expect quoted("He said {quotation}{each("", "\n\nI left.")}") == [quotation]
+}
