@@ -40,7 +40,9 @@ the clerk rewords:
 Recognising the words is only tested. That goes by digits and the lists in `reading/kinds.stet` and
 `reading/hedging_verbs.stet`, and includes spelling "n't" out as "not". It's only tested that an
 ordinary sentence is reported and not just quoted, and that a negative still denies the same thing
-once a question has been reordered. Nothing limits what a clerk adds, such as a "not" of their own.
+once a question has been reordered. The proof doesn't cover the words' order, so it's only tested
+that "£4 million" or "<5" stays together. Nothing limits what a clerk adds, such as a "not" of their
+own, and they can reword a word such as "unsafe" or "metres".
 
 **A nested quotation is untouched.** A whole quotation is one such protected word, so the same proof
 covers it. Finding where it begins and ends is only tested.
@@ -54,7 +56,8 @@ It leaves out any sentence that has "day" as well as "before" or "after".
 
 The count to the nearest Monday, or other weekday, is proved too, and so is the count for "the day
 before yesterday" and "the day after tomorrow". That those reach the minute is only tested, as are
-"last night", "this morning", "ago", weeks, months, years, and cutting a sentence into words.
+"last night", "this morning", "ago", weeks, months, years, the words round a date, such as the
+"after" for "a week tomorrow", and cutting a sentence into words.
 
 **A sentence is never shifted back twice.** Minutes are worked out afresh from the spoken words, and
 are never stored. It's proved that converting a sentence again changes nothing, and that no
@@ -64,9 +67,11 @@ the clerk says that it's testimony. Recognising it is only tested, partly by pas
 fair copies back in. So is the rule that "had written" and "would" go no further back.
 
 **Saved work reopens as it was.** It's proved that opening changes nothing in work that this page
-saved, so no rewording lapses or comes back. Work from an earlier edition is brought up to date
-once, and it's proved that its spoken words and its hearing stay the same. What happens to its
-rewordings is only tested, and so is writing the work as JSON and reading it back.
+saved, so no rewording lapses or comes back while the page's rules stay the same. A later page whose
+rules read a sentence differently may reword it, or ask about it again. Work from an earlier edition
+is brought up to date once, and it's proved that its spoken words and its hearing stay the same.
+What happens to its rewordings is only tested, and so is writing the work as JSON and reading it
+back.
 
 The proofs are about calls that return. Everything else is only tested: the grammar, the wording,
 the browser's storage, undo, and all that the page draws.
@@ -80,7 +85,19 @@ testimony again, which took about 60 ms for 275 converted sentences and 200 ms f
 
 A hedge that isn't listed can still be reworded, and so can a hedging verb with a capital in
 mid-sentence, which is taken for a name. A sentence of minutes that's pasted in by itself, with no
-"said" and no speaker's name, can't be told from testimony.
+"said" and no speaker's name, can't be told from testimony, and nor can minutes of anyone but the
+speaker who's been set.
+
+These are known to come out wrong with no menu, and need rewording or quoting:
+
+- Someone else's words with no quotation marks, as in "He said, I will go", are shifted as the
+  witness's own. In "He said 'yes' and I saw the boys' coats", the quotation runs on to "boys'".
+- "Tomorrow week" is dated as tomorrow. "I told Smith Yesterday" is taken to hold a name, and an
+  opening "Today programme" or "IT" isn't.
+- "Was that last Friday difficult?" and "Who did the safety check?" are put in the wrong order, and
+  a question inside a statement isn't reordered.
+- The nouns "wont" and "cant" are read as negatives, and "dunno" isn't.
+- A paragraph number such as "1.2" or "(a)" is put after the frame.
 
 ## Choices where the brief is silent
 
@@ -94,8 +111,8 @@ mid-sentence, which is taken for a name. A sentence of minutes that's pasted in 
 - A day phrase that begins with "last" or "next", straight after "this", "that", "one" or "the
   same", may be a day near the hearing or a day in the witness's story. So "that last night" is a
   menu, as are "her next week", "said no last night" and "at Smith's last week". It offers the date
-  or dates and the words as spoken, and is undecided until it's answered.
-  "His last night", "the last Friday in June" and "that Friday" are left.
+  or dates and the words as spoken, and is undecided until it's answered. "His last night", "the
+  last Friday in June" and "that Friday" are left.
 - "Ago" is counted from a day word that comes straight after it, so "a week ago yesterday" is a week
   before yesterday's date. Otherwise it's counted from the hearing.
 - A span before a day, as in "a week tomorrow", "a fortnight last Friday" or "a week ago on Friday",
@@ -106,8 +123,9 @@ mid-sentence, which is taken for a name. A sentence of minutes that's pasted in 
   count, or has an "or" or a word of quantity: "any", "either", "every", "each", "some", "many",
   "one", "a single" or a compound such as "anyone" or "something". "Didn't anyone check?" asks
   whether nobody did, and "whether anyone had not checked" wouldn't.
-- A question is quoted if reordering it would cut a day phrase, as in "Was the meeting this
-  morning?".
+- A question is quoted if reordering it would cut a day phrase, an amount or a name, as in "Was the
+  meeting this morning?" or "Was the cost £4 million?". So is one with no question mark, and one
+  whose "'d" or "'s" may be "did" or "does".
 - The frame is always "said", "added" or "asked", since "admitted" or "claimed" would be a finding.
 - A later "we" or "you" follows the answer for the one before it in the sentence, until it's
   changed.
@@ -126,6 +144,8 @@ mid-sentence, which is taken for a name. A sentence of minutes that's pasted in 
 - Quotation marks round the whole testimony are taken off. A quotation that's never closed runs to
   the end of its paragraph, and a note in square brackets is treated as a quotation.
 - An opening "Well," or "Now," is left out, and a paragraph's number is kept.
+- When testimony is edited, a sentence that's said twice is told from its twin by its neighbours.
+  An edit can't be saved once another tab has changed the testimony.
 - The past tense of a supposition, as in "if I knew, I would say", isn't shifted.
 - The clerk's own wording for a word lapses if the page's wording for it changes, so that a date
   can't go stale. It holds again only if the page's wording is changed back. A saved rewording that
