@@ -635,3 +635,12 @@ test "two clauses are each reported as a clerk would" (first: Parts, second: Par
   second_minute = if a.0.starts_with("we") { b.1.replace("the Trust", "it") } else { b.1 }
   expect minuted("So {a.0}{link} {b.0}.") == "So Ms Okafor said that {a.1}{link} {second_minute}."
 }
+
+test "the doctor's denial isn't minuted as the witness's" {
+  sentence = each(
+    "The doctor said, I did not give the dose.",
+    "The manager told me, we will sack you tomorrow.",
+  )
+
+  expect minuted(sentence) == "Ms Okafor said: “{sentence}”"
+}
