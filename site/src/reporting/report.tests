@@ -644,3 +644,76 @@ test "the doctor's denial isn't minuted as the witness's" {
 
   expect minuted(sentence) == "Ms Okafor said: “{sentence}”"
 }
+
+test "words that follow 'said' or 'told' with no marks are never shifted, whoever hears them" {
+  lead = each(
+    "He said",
+    "Smith says",
+    "I said",
+    "I was told",
+    "He said to me",
+    "He said to the night nurse",
+    "He told us all",
+    "He told her",
+    "He told her sister",
+    "He told Dr. Rao",
+    "He told everyone",
+    "He told me and my two sisters",
+    "He told one of the nurses",
+    "He told Smith's deputy",
+    "He told the nurse in charge",
+    "As I left the doctor said",
+    "As soon as he said",
+    "HE SAID",
+  )
+
+  for mark in [",", ":"] {
+    for words in [
+      "I did not go", "We will sack you", "that was my fault", "the pump is mine", "don't tell me",
+      "if you go I will know", "[pause] I am late", "what I want is this",
+    ] {
+      sentence = "{lead}{mark} {words}."
+      expect minuted(sentence) == "Ms Okafor said: “{sentence}”"
+    }
+  }
+}
+
+test "a sentence is still reported where 'said' or 'told' brings in nobody's words" {
+  (spoken, expected) = each(
+    ("I told the manager, but he ignored me.", "she had told the manager, but he had ignored her."),
+    ("I told the manager, who left.", "she had told the manager, who had left."),
+    ("I told him, because it was late.", "she had told him, because it had been late."),
+    ("I told him, when he came.", "she had told him, when he had come."),
+    ("He said, however, that I knew.", "he had said, however, that she had known."),
+    ("He told me to wait, I think.", "he had told her to wait, she thought."),
+    ("He told me the rule, I think.", "he had told her the rule, she thought."),
+    ("I told Smith it was late, I think.", "she had told Smith it had been late, she thought."),
+    ("He said nothing, I think.", "he had said nothing, she thought."),
+    (`He said to me: "I will go."`, `he had said to her: "I will go."`),
+    ("As I said, I will go.", "as she had said, she would go."),
+  )
+
+  expect minuted(spoken) == "Ms Okafor said that {expected}"
+}
+
+test "an aside such as 'As I said,' brings in nobody's words" {
+  aside = each(
+    "As I said",
+    "Like I said",
+    "But as I have already said",
+    "As I told you",
+    "As I was told",
+    "As the doctor said to me",
+    "Just as Dr. Rao says",
+    "As I think I said",
+    "As said",
+    "That said",
+    "That being said",
+    "All told",
+    "Truth be told",
+    "It has to be said",
+  )
+
+  expect minuted("{aside}, I will go.").ends_with(", she would go.")
+  expect minuted("It rained and, {aside.lower_ascii()}, I left.").ends_with(", she had left.")
+}
