@@ -90,8 +90,11 @@ speaker who's been set.
 
 These are known to come out wrong with no menu, and need rewording or quoting:
 
-- Someone else's words with no quotation marks, as in "He said, I will go", are shifted as the
-  witness's own. In "He said 'yes' and I saw the boys' coats", the quotation runs on to "boys'".
+- Someone else's words with no quotation marks are shifted as the witness's own if there's no comma
+  or colon ("He said I will go"), if the verb is another ("He shouted, I will go"), if more than a
+  listener comes before the comma ("He told me yesterday, I will go"), or if they open with a
+  joining word ("He said, but I will go").
+- In "He said 'yes' and I saw the boys' coats", the quotation runs on to "boys'".
 - "Tomorrow week" is dated as tomorrow. "I told Smith Yesterday" is taken to hold a name, and an
   opening "Today programme" or "IT" isn't.
 - "Was that last Friday difficult?" and "Who did the safety check?" are put in the wrong order, and
@@ -117,6 +120,11 @@ These are known to come out wrong with no menu, and need rewording or quoting:
   before yesterday's date. Otherwise it's counted from the hearing.
 - A span before a day, as in "a week tomorrow", "a fortnight last Friday" or "a week ago on Friday",
   is a menu. The clerk says whether it's counted back from that day, on from it, or neither.
+- A sentence is quoted where "said", "says" or "told", with or without a listener, has a comma or a
+  colon next, and then neither a quotation nor a joining word such as "but", "because" or "which".
+  "If" or "when" joins unless two clauses follow it. An aside such as "As I said," or "That said,"
+  doesn't count. This also catches "The pump, he said, was old" and "I told the truth, I swear", so
+  a remark says why, and **Report it instead** overrules it.
 - An order, a fragment, a tag question or a question with an unclear subject is quoted, not
   reworded.
 - A question is quoted if a negative was spoken before its subject, and the subject begins with a

@@ -8,7 +8,7 @@ import ../reporting/doubts { Topic }
 import ../reporting/minuted { is_minutes_by_name }
 import ../reporting/pieces { Piece }
 import ../reporting/promises { survives_in }
-import ../reporting/report { Minute, report }
+import ../reporting/report { Ground, Minute, report }
 import ./record { Record, Sentence }
 
 // A sentence that's waiting has no minute.
@@ -19,13 +19,18 @@ pub fn Line.open_pieces(self) -> List<Piece> {
   minute.pieces.filter(piece => piece.is_open())
 }
 
+table remark_on(ground: Ground) -> Str {
+  :not_simple      => "This isn’t a statement or a simple question, so it’s quoted as it was spoken."
+  :unmarked_speech => "This may give someone else’s words with no quotation marks, so it’s quoted."
+}
+
 // Says why a sentence, or a part of it, wasn't converted as the clerk might expect.
 pub fn Line.remark(self) -> Str? {
   minute = try @minute
   if @sentence.stage == :quoted { return none }
   match minute.style {
     :already_minuted => "This reads as minutes already, so it hasn’t been shifted again."
-    :quoted => "This isn’t a statement or a simple question, so it’s quoted as it was spoken."
+    :quoted => remark_on(try minute.ground)
     :reported if tokens_of(@sentence.spoken).any(token => token.shape == :quotation(false)) => {
       "A quotation here is never closed, so the rest of its paragraph is untouched."
     }
@@ -53,6 +58,7 @@ fn turn_to(edit context: Context, sentences: [Sentence], index: Int) {
   context.answers = sentence.answers
   context.corrections = sentence.corrections
   context.is_quoted = sentence.stage == :quoted
+  context.is_reported = sentence.stage == :reported
 }
 
 spec fn is_line_for(line: Line, sentence: Sentence) -> Bool {

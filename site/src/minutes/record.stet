@@ -9,7 +9,8 @@ import ../reporting/draft { Answers }
 import ../reporting/hearing { Hearing }
 import ./matching { sources_of }
 
-pub type Stage = waiting | converted | quoted
+// The last two are the clerk's own choice, where `converted` leaves it to the page.
+pub type Stage = waiting | converted | quoted | reported
 pub Stage is Json
 
 pub data Sentence {
@@ -98,7 +99,7 @@ pub fn Record.convert(edit self, index: Int) {
 
 pub fn Record.set_quoted(edit self, index: Int, is_quoted: Bool) {
   if edit @sentences.get(index) is some(sentence) {
-    sentence.stage = if is_quoted { :quoted } else { :converted }
+    sentence.stage = if is_quoted { :quoted } else { :reported }
   }
 }
 

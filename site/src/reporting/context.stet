@@ -14,4 +14,6 @@ pub data Context {
   corrections: List<Correction> = [],
   // Whether the clerk has chosen to quote the sentence.
   is_quoted: Bool = false,
+  // Whether the clerk has chosen to report it, even if it may hold someone else's words.
+  is_reported: Bool = false,
 }

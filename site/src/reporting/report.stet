@@ -1,4 +1,5 @@
 // Turns one sentence of testimony into one sentence of minutes.
+import ../english/unmarked_speech { has_unmarked_speech }
 import ../reading/words { Word, words_of }
 import ./context { Context }
 import ./corrections { corrected }
@@ -19,16 +20,20 @@ import ./tenses { verbs_to_shift }
 // A sentence that can't safely be reworded is quoted as it was spoken.
 pub type Style = reported | quoted | already_minuted
 
+// Why the page has quoted a sentence of its own accord.
+pub type Ground = not_simple | unmarked_speech
+
 // The page draws the pieces, and the fair copy is made of the text.
 pub type Minute {
   pub readonly style: Style,
   pub readonly pieces: List<Piece>,
   pub readonly text: Text,
+  pub readonly ground: Ground?,
 }
   claim @text == written(@pieces)
 
-fn Minute.new(style: Style, take pieces: List<Piece>) -> Minute {
-  Minute { style, text: text_of(pieces), pieces }
+fn Minute.new(style: Style, take pieces: List<Piece>, ground: Ground? = none) -> Minute {
+  Minute { style, text: text_of(pieces), pieces, ground }
 }
 
 // The words that the rules work on: in the order of a statement, and with a full stop.
@@ -79,11 +84,11 @@ fn reported(spoken: [Word], take draft: Draft, context: Context) -> Minute? {
   Minute(:reported, pieces)
 }
 
-fn quoted(sentence: Str, words: [Word], context: Context) -> Minute {
+fn quoted(sentence: Str, words: [Word], context: Context, ground: Ground?) -> Minute {
   claim result.style == :quoted and result.text.ends_with("“" + sentence + "”")
 
   frame = frame_piece(frame_for_quoting(words, context))
-  Minute(:quoted, [frame, untouched(sentence, "“{sentence}”")])
+  Minute(:quoted, [frame, untouched(sentence, "“{sentence}”")], ground: ground)
 }
 
 fn left_whole(sentence: Str, is_sure: Bool) -> Minute {
@@ -127,7 +132,7 @@ pub fn report(sentence: Str, context: Context) -> Minute {
   words = words_of(sentence)
   sign = sign_of_minutes(words, context)
   if sign == :by_name { return left_whole(sentence, true) }
-  if context.is_quoted { return quoted(sentence, words, context) }
+  if context.is_quoted { return quoted(sentence, words, context, none) }
   if sign == :unsure and context.answers.get(whole_sentence) != :spoken {
     return left_whole(sentence, context.answers.get(whole_sentence) == :minuted)
   }
@@ -141,5 +146,10 @@ pub fn report(sentence: Str, context: Context) -> Minute {
     }
   }
 
-  reported(words, draft, context) else quoted(sentence, words, context)
+  minute = reported(words, draft, context) else return quoted(sentence, words, context, :not_simple)
+  if has_unmarked_speech(words) and not context.is_reported {
+    return quoted(sentence, words, context, :unmarked_speech)
+  }
+
+  minute
 }

@@ -49,8 +49,8 @@ pub view Original(line: Line, minute: Minute) {
           <Icon name={icons.pencil}/>"Reword it"
         </button>
       }
-      if minute.style == :reported or line.sentence.stage == :quoted {
-        is_quoted = line.sentence.stage == :quoted
+      is_quoted = line.sentence.stage == :quoted or minute.ground == :unmarked_speech
+      if minute.style == :reported or is_quoted {
         <button class="small" on.click={desk.set_quoted(line.index, not is_quoted)}>
           <Icon name={icons.quote}/>
           if is_quoted { "Report it instead" } else { "Quote it instead" }

@@ -41,3 +41,25 @@ test "the original picks out the words that are protected" {
   tab.click("Original of sentence 3")
   expect tab.texts(css(".original b")) == ["probably", "n’t", "4.15"]
 }
+
+test "someone else's unmarked words are quoted with a remark, until the clerk has them reported" {
+  tab = open_tab("/")
+  quoted = "Ms Okafor said: “The doctor said, I did not give the dose.”"
+  tab.click("Edit")
+  tab.type("Testimony", "The doctor said, I did not give the dose.")
+  tab.click("Save")
+  tab.click("Convert all")
+  expect tab.texts(css(".minute")) == [quoted]
+  expect tab.texts(css(".remark"))
+    == ["This may give someone else’s words with no quotation marks, so it’s quoted."]
+  tab.click("Original of sentence 1")
+  tab.click("Report it instead")
+  tab.reload()
+  expect tab.texts(css(".minute"))
+    == ["Ms Okafor said that the doctor had said, she had not given the dose."]
+  expect tab.count(css(".remark")) == 0
+  tab.click("Original of sentence 1")
+  tab.click("Put it back")
+  tab.click("Convert all")
+  expect tab.texts(css(".minute")) == [quoted]
+}

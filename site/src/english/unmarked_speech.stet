@@ -1,0 +1,84 @@
+// Finds words that may be someone else's but have no quotation marks, as in "He said, I will go".
+import ../reading/kinds { word_set }
+import ../reading/sentences { titles }
+import ../reading/words { Word, term_at }
+import ./finite_verbs { finite_verbs }
+import ./vocabulary { before, class_at, starts_time }
+
+const joining_words = word_set("""
+  and but or nor so yet then however because although though whereas while whilst as since until
+  till which
+  """)
+
+// These join a clause on, unless another follows it, as in "He said, if you go I will know".
+const leading_words = word_set("if unless whether when whenever where once before after")
+
+fn is_in_noun(words: [Word], at: Int, finite: [Int]) -> Bool {
+  match class_at(words, at) {
+    :open | :adjective | :name | :number => not finite.has(at) and not starts_time(words, at)
+    :determiner => words[at].text.ends_with("'s") or words[at].text.ends_with("’s")
+    else => term_at(words, at) == "." and titles.has(words[at - 1].text.lower_ascii())
+  }
+}
+
+// The position after the people who are named from `start`, such as "me and the nurse in charge".
+fn people_end(words: [Word], start: Int, finite: [Int]) -> Int {
+  var end = start
+  loop {
+    if class_at(words, end) is :subject | :object | :pronoun | :determiner | :pointer { end += 1 }
+    while is_in_noun(words, end, finite) { end += 1 }
+    if term_at(words, end) is "all" | "both" { end += 1 }
+    is_linked = term_at(words, end) is "and" | "or" | "of"
+      or (term_at(words, end), term_at(words, end + 1)) is ("in", "charge") | ("on", "duty")
+    if not is_linked { return end }
+    end += 1
+  }
+}
+
+// As in "as the doctor has said", "like I think I said", "that said" and "truth be told".
+fn is_aside(words: [Word], verb: Int, finite: [Int]) -> Bool {
+  if term_at(words, verb - 1) is "be" | "being" { return true }
+  is_idiom = (term_at(words, verb - 1), words[verb].term) is ("that", "said") | ("all", "told")
+  if is_idiom and class_at(words, verb - 2) is :edge | :joiner { return true }
+  var subject = before(words, verb)
+  while class_at(words, subject) == :auxiliary { subject = before(words, subject) }
+  any lead in 0..=subject {
+    is_hedged = class_at(words, lead + 1) == :subject and words[lead + 2].kind == :hedging_verb
+    words[lead].term is "as" | "like"
+      and term_at(words, lead - 1) is not "soon" | "such" | "known"
+      and people_end(words, if is_hedged { lead + 3 } else { lead + 1 }, finite) > subject
+  }
+}
+
+// Whether the words after the mark at `mark` are a quotation, or go on with the witness's own.
+fn is_accounted_for(words: [Word], mark: Int, finite: [Int]) -> Bool {
+  next = words.get(mark + 1) else return false
+  (next.kind == :quotation and not next.text.starts_with("["))
+    or joining_words.has(next.term)
+    or (leading_words.has(next.term) and finite.count(at => at > mark) < 2)
+    or (next.term is "who" | "whom" | "whose" and class_at(words, mark - 1) is :open | :name)
+}
+
+fn brings_in_speech(words: [Word], verb: Int) -> Bool {
+  finite = finite_verbs(words, _ => false).map(it => it.at)
+  mark = if words[verb].text.lower_ascii() == "told" {
+    people_end(words, verb + 1, finite)
+  } else if term_at(words, verb + 1) == "to" {
+    people_end(words, verb + 2, finite)
+  } else {
+    verb + 1
+  }
+
+  term_at(words, mark) is "," | ":"
+    and not is_accounted_for(words, mark, finite)
+    and not is_aside(words, verb, finite)
+}
+
+pub fn has_unmarked_speech(words: [Word]) -> Bool {
+  any at in 0..words.size {
+    // "Mr Said" is a name.
+    is_verb =
+      words[at].term is "said" | "says" | "told" or words[at].text is "SAID" | "SAYS" | "TOLD"
+    is_verb and brings_in_speech(words, at)
+  }
+}
