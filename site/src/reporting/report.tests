@@ -717,3 +717,10 @@ test "an aside such as 'As I said,' brings in nobody's words" {
   expect minuted("{aside}, I will go.").ends_with(", she would go.")
   expect minuted("It rained and, {aside.lower_ascii()}, I left.").ends_with(", she had left.")
 }
+
+test "the witness's words between 'yes' and a later owner aren't left as if they were quoted" {
+  sentence = "He said 'yes' and I checked the patients' notes."
+  expect minuted(sentence) == "Ms Okafor said: “{sentence}”"
+  expect minuted("He said 'the boys' coats are wet' and I left.")
+    == "Ms Okafor said that he had said 'the boys' coats are wet' and she had left."
+}
