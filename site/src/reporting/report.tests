@@ -724,3 +724,37 @@ test "the witness's words between 'yes' and a later owner aren't left as if they
   expect minuted("He said 'the boys' coats are wet' and I left.")
     == "Ms Okafor said that he had said 'the boys' coats are wet' and she had left."
 }
+
+test "whichever marks could end a quotation, its words and the witness's are never mixed" {
+  (open, close) = each(("'", "'"), ("‘", "’"), ("\"", "\""), ("“", "”"))
+  (inner, owner) =
+    ("{open}wrong{close}", "the {if open is "'" | "‘" { "boys" } else { "6" }}{close}")
+  for held in ["yes", "4", "no", "I ran", "I want {owner} pipe", "{owner} pipe is {inner} for us"] {
+    for rest in [
+      "it",
+      "{owner} pipe",
+      owner,
+      "{inner} on {owner} pipe",
+      "{open}{owner} pipe{close}",
+    ] {
+      quotation = "{open}{held}{close}"
+      sentence = "He said {quotation} and I saw {rest}."
+      text = minuted(sentence)
+      expect text == "Ms Okafor said that he had said {quotation} and she had seen {rest}."
+        or text == "Ms Okafor said: “{sentence}”"
+    }
+  }
+}
+
+test "a quotation that only one mark could end, or that one surely does, is still reported" {
+  said = each(
+    "'yes'",
+    "'no' to the boys' mother",
+    "'yes', not 'no', to the boys' mother",
+    "'the boys' and the girls' coats are wet'",
+    `"4", "5" or "no"`,
+  )
+
+  expect minuted("He said {said} and I left.")
+    == "Ms Okafor said that he had said {said} and she had left."
+}
