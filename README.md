@@ -94,7 +94,6 @@ These are known to come out wrong with no menu, and need rewording or quoting:
   or colon ("He said I will go"), if the verb is another ("He shouted, I will go"), if more than a
   listener comes before the comma ("He told me yesterday, I will go"), or if they open with a
   joining word ("He said, but I will go").
-- In "He said 'yes' and I saw the boys' coats", the quotation runs on to "boys'".
 - "Tomorrow week" is dated as tomorrow. "I told Smith Yesterday" is taken to hold a name, and an
   opening "Today programme" or "IT" isn't.
 - "Was that last Friday difficult?" and "Who did the safety check?" are put in the wrong order, and
@@ -125,6 +124,9 @@ These are known to come out wrong with no menu, and need rewording or quoting:
   "If" or "when" joins unless two clauses follow it. An aside such as "As I said," or "That said,"
   doesn't count. This also catches "The pump, he said, was old" and "I told the truth, I swear", so
   a remark says why, and **Report it instead** overrules it.
+- A sentence is quoted whole where two marks could end a quotation and none surely does, as in "He
+  said 'yes' and I saw the boys' coats". A mark isn't sure if it could belong to its word, as one
+  after an "s", an "n" or a figure could. Sentences between the two marks are quoted as one.
 - An order, a fragment, a tag question or a question with an unclear subject is quoted, not
   reworded.
 - A question is quoted if a negative was spoken before its subject, and the subject begins with a

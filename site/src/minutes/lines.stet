@@ -1,5 +1,5 @@
 // Works out the minutes from the record.
-import ../reading/tokens { tokens_of }
+import ../reading/tokens { has_quotation }
 import ../reading/words { words_of }
 import ../reporting/capitals { names_in }
 import ../reporting/context { Context }
@@ -20,8 +20,9 @@ pub fn Line.open_pieces(self) -> List<Piece> {
 }
 
 table remark_on(ground: Ground) -> Str {
-  :not_simple      => "This isn’t a statement or a simple question, so it’s quoted as it was spoken."
-  :unmarked_speech => "This may give someone else’s words with no quotation marks, so it’s quoted."
+  :not_simple        => "This isn’t a statement or a simple question, so it’s quoted as it was spoken."
+  :unmarked_speech   => "This may give someone else’s words with no quotation marks, so it’s quoted."
+  :unclear_quotation => "It isn’t clear where a quotation here ends, so the sentence is quoted whole."
 }
 
 // Says why a sentence, or a part of it, wasn't converted as the clerk might expect.
@@ -31,7 +32,7 @@ pub fn Line.remark(self) -> Str? {
   match minute.style {
     :already_minuted => "This reads as minutes already, so it hasn’t been shifted again."
     :quoted => remark_on(try minute.ground)
-    :reported if tokens_of(@sentence.spoken).any(token => token.shape == :quotation(false)) => {
+    :reported if has_quotation(@sentence.spoken, :missing) => {
       "A quotation here is never closed, so the rest of its paragraph is untouched."
     }
     :reported => none

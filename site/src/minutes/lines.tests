@@ -223,3 +223,11 @@ test "a rewording holds wherever its sentence is moved to" {
   record.revise("It rained. ".repeat(to) + sentence)
   expect texts(record)[to] == reworded
 }
+
+test "a quotation whose end is unclear is quoted with a remark, even across a full stop" {
+  testimony = "He said 'yes'. I checked the patients' notes."
+  [line] = converted(testimony, hearing_of(), :past) else panic("the quotation was cut")
+  expect fair_text(line) == "Ms Okafor said: “{testimony}”"
+  expect line.remark()
+    == "It isn’t clear where a quotation here ends, so the sentence is quoted whole."
+}

@@ -119,9 +119,16 @@ fn paragraph_end(chars: [Char], start: Int) -> Int {
 // testimony would have all the rest of it searched.
 const max_later_quotations = 6
 
-// Returns the position just after the mark that closes the quotation which opens at `start`.
-fn closing_end(chars: [Char], start: Int, family: Family, is_sure: Bool) -> Int? {
+// A quotation's end is `unclear` if two marks could be it, and none surely is.
+pub type Closing = clear | unclear | missing
+
+// `end` is the position just after the quotation.
+pub data Extent { end: Int, closing: Closing }
+
+// Looks for the mark that closes the quotation which opens at `start`.
+fn closed_extent(chars: [Char], start: Int, family: Family, is_sure: Bool) -> Extent? {
   var depth = 1, has_left_paragraph = false, later_quotations = 0
+  var has_two_ends = false, may_be_in_later = false
   var likely_end: Int? = none
   for at in start + 1..chars.size {
     if likely_end is not none and is_paragraph_break(chars, at) { has_left_paragraph = true }
@@ -133,19 +140,24 @@ fn closing_end(chars: [Char], start: Int, family: Family, is_sure: Bool) -> Int?
     } else if closes(chars, at) {
       if depth > 1 {
         depth -= 1
+
+        // In "'yes' and 'the boys' coat'", the last mark may end either quotation.
+        if likely_end is not none and may_belong_to_word(chars, at) { may_be_in_later = true }
       } else if not may_belong_to_word(chars, at) and not is_odd_partner(chars, start, at) {
-        return at + 1
+        return Extent { end: at + 1, closing: if may_be_in_later { :unclear } else { :clear } }
       } else if not has_left_paragraph {
-        is_expected = is_sure and later_quotations == 0
-        if is_expected or not is_inside_phrase(chars, at) { likely_end = at + 1 }
+        is_likely = (is_sure and later_quotations == 0) or not is_inside_phrase(chars, at)
+        if likely_end is some(end) and (is_likely or is_inside_phrase(chars, end - 1)) {
+          has_two_ends = true
+        }
+
+        if is_likely { likely_end = at + 1 }
       }
     }
   }
 
-  likely_end
+  Extent { end: try likely_end, closing: if has_two_ends { :unclear } else { :clear } }
 }
-
-pub data Extent { end: Int, is_closed: Bool }
 
 // Measures the quotation that opens at `start`, if one does. One that's never closed runs to the
 // end of its paragraph.
@@ -157,11 +169,9 @@ pub fn quotation_at(chars: [Char], start: Int) -> Extent? {
   if not opens(chars, start) and not stands_alone {
     if not may_open(chars, start) { return none }
     paragraph = chars[..paragraph_end(chars, start)]
-    return Extent { end: try closing_end(paragraph, start, family, false), is_closed: true }
+    return closed_extent(paragraph, start, family, false)
   }
 
-  match closing_end(chars, start, family, true) {
-    some(end) => Extent { end, is_closed: true }
-    none => Extent { end: paragraph_end(chars, start), is_closed: false }
-  }
+  if closed_extent(chars, start, family, true) is some(closed) { return closed }
+  Extent { end: paragraph_end(chars, start), closing: :missing }
 }

@@ -80,7 +80,9 @@ fn ends_sentence(tokens: [Token], at: Int) -> Bool {
 // Quotation marks round the whole of the testimony are the witness's own, and nest nothing.
 fn without_outer_marks(testimony: Str) -> List<Token> {
   tokens = tokens_of(testimony)
-  if tokens is [only] and only.shape == :quotation(true) and not only.text.starts_with("[") {
+  if tokens is [only]
+      and only.shape is :quotation(:clear | :unclear)
+      and not only.text.starts_with("[") {
     var inside = only.text[..]
     _ = inside.next_char()
     _ = inside.next_back()

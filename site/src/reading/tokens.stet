@@ -2,9 +2,9 @@
 // later step can reach the words inside it.
 import unicode
 import ./contractions { is_apostrophe, term_of }
-import ./quotations { is_blank, is_letter_or_digit, quotation_at }
+import ./quotations { Closing, is_blank, is_letter_or_digit, quotation_at }
 
-pub type Shape = word | mark | quotation(is_closed: Bool)
+pub type Shape = word | mark | quotation(Closing)
 
 // `gap` is the white space that comes before the token.
 pub data Token { gap: Text, text: Text, shape: Shape }
@@ -49,7 +49,7 @@ fn word_end(chars: [Char], start: Int) -> Int {
 }
 
 fn measure(chars: [Char], start: Int) -> (Int, Shape) {
-  if quotation_at(chars, start) is some(found) { return (found.end, :quotation(found.is_closed)) }
+  if quotation_at(chars, start) is some(found) { return (found.end, :quotation(found.closing)) }
   if starts_word(chars, start) { (word_end(chars, start), :word) } else { (start + 1, :mark) }
 }
 
@@ -70,4 +70,8 @@ pub fn tokens_of(text: Str) -> List<Token> {
     tokens.push(Token { gap: text_of(chars[done..start]), text: text_of(chars[start..end]), shape })
     done = end
   }
+}
+
+pub fn has_quotation(text: Str, closing: Closing) -> Bool {
+  tokens_of(text).any(token => token.shape == :quotation(closing))
 }

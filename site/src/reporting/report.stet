@@ -1,5 +1,6 @@
 // Turns one sentence of testimony into one sentence of minutes.
 import ../english/unmarked_speech { has_unmarked_speech }
+import ../reading/tokens { has_quotation }
 import ../reading/words { Word, words_of }
 import ./context { Context }
 import ./corrections { corrected }
@@ -21,7 +22,7 @@ import ./tenses { verbs_to_shift }
 pub type Style = reported | quoted | already_minuted
 
 // Why the page has quoted a sentence of its own accord.
-pub type Ground = not_simple | unmarked_speech
+pub type Ground = not_simple | unmarked_speech | unclear_quotation
 
 // The page draws the pieces, and the fair copy is made of the text.
 pub type Minute {
@@ -144,6 +145,10 @@ pub fn report(sentence: Str, context: Context) -> Minute {
     if answer != :spoken {
       return left_with_menu(sentence, words[first], draft.choices[first])
     }
+  }
+
+  if words.any(word => word.kind == :quotation) and has_quotation(sentence, :unclear) {
+    return quoted(sentence, words, context, :unclear_quotation)
   }
 
   minute = reported(words, draft, context) else return quoted(sentence, words, context, :not_simple)
