@@ -231,3 +231,24 @@ test "a quotation whose end is unclear is quoted with a remark, even across a fu
   expect line.remark()
     == "It isn’t clear where a quotation here ends, so the sentence is quoted whole."
 }
+
+// The fair copy of a testimony that's been converted, with nothing answered.
+fn minutes_of(testimony: Str) -> Text {
+  var record = record_of(testimony)
+  for index in 0..record.sentences.size { record.convert(index) }
+  fair_copy_of(lines_of(record))
+}
+
+test "a paragraph's label stays ahead of the frame, and its minute can be pasted back" {
+  (spoken, expected) = each(
+    ("1.2 I joined in 2019.", "1.2 Ms Okafor said that she had joined in 2019."),
+    ("(a) I wrote to the Trust.", "(a) Ms Okafor said that she had written to the Trust."),
+    (
+      "1.2 million people were affected.",
+      "Ms Okafor said that 1.2 million people had been affected.",
+    ),
+  )
+
+  expect minutes_of(spoken) == expected
+  expect minutes_of(expected) == expected
+}
