@@ -252,3 +252,53 @@ test "a paragraph's label stays ahead of the frame, and its minute can be pasted
   expect minutes_of(spoken) == expected
   expect minutes_of(expected) == expected
 }
+
+const labels = [
+  "1.2", "1.2.", "10.2.13", "1.2)", "12.", "12)", "A:", "a)", "b.", "iv.", "(a)", "(i)", "(I)",
+  "(ii)", "(B)", "(1)", "(a).", "3(a)", "1.2 (b)(ii)",
+]
+
+test "a sentence is minuted after any label just as it is without one" {
+  label = each(labels)
+  for sentence in [
+    "I left.", "The pump failed.", "Silt fell.", "Kelly called.", "We left.", "Nobody came.",
+    "Yesterday Smith called.", "Two days ago I left.", "But I left.", "Well, I left.", "Am I late?",
+    "Which pump failed?", "Never have I seen it.", "Thank you.", "He said, I will go.",
+    `"Stop" was the word.`, "She said that it was late.", "Ms Okafor said that it was late.",
+  ] {
+    expect minutes_of("{label} {sentence}") == "{label} {minutes_of(sentence)}"
+  }
+}
+
+test "a label starts a paragraph, however the line before it ends" {
+  label = each(labels)
+  for line in ["I did this:", "I wrote; and", "1.1 I am a nurse", "My role", "I said no."] {
+    expect minutes_of("{line}\n{label} I left.")
+      == "{minutes_of(line)}\n\n{label} Ms Okafor said that she had left."
+  }
+}
+
+test "a figure that's no label stays in its sentence" {
+  (spoken, expected) = each(
+    ("1.2 tonnes fell.", "Ms Okafor said that 1.2 tonnes had fallen."),
+    ("0.5 NTU was safe.", "Ms Okafor said that 0.5 NTU had been safe."),
+    ("40 NHS staff left.", "Ms Okafor said that 40 NHS staff had left."),
+    ("It rose. 1.2 NTU was safe.", "She added that 1.2 NTU had been safe."),
+    ("At\n4.15 I left.", "Ms Okafor said that at 4.15 she had left."),
+    ("I came at\n4.15. I left.", "she had come at 4.15. She added that she had left."),
+    ("(I left.)", "(Ms Okafor said that she had left.)"),
+  )
+
+  expect minutes_of(spoken).ends_with(expected)
+}
+
+test "numbered minutes that are pasted back are left with no menu, whatever the speaker is called" {
+  hearing = Hearing { ..hearing_of(), speaker: each("Ms Okafor", "", "A. Rao", "999 caller") }
+  for label in labels {
+    for sentence in ["I am unwell.", "But I am unwell.", "Is it late?", "Thank you."] {
+      minutes = fair_copy_of(converted("{label} {sentence}", hearing, :past))
+      expect minutes.starts_with("{label} ")
+      expect fair_copy_of(converted(minutes, hearing, :spoken)) == minutes
+    }
+  }
+}
