@@ -99,7 +99,8 @@ These are known to come out wrong with no menu, and need rewording or quoting:
 - "Was that last Friday difficult?" and "Who did the safety check?" are put in the wrong order, and
   a question inside a statement isn't reordered.
 - The nouns "wont" and "cant" are read as negatives, and "dunno" isn't.
-- A paragraph number such as "1.2" or "(a)" is put after the frame.
+- An amount that opens a line before a capital, as in "1.2 NTU was safe", is taken for a label. A
+  label with no capital after it, as in "(a) the pump failed", isn't, and nor is "12", "[12]" or "B.".
 
 ## Choices where the brief is silent
 
@@ -153,7 +154,11 @@ These are known to come out wrong with no menu, and need rewording or quoting:
   clerk can only pick another of its forms. A bound such as "at least" or "up to 40" is a hedge.
 - Quotation marks round the whole testimony are taken off. A quotation that's never closed runs to
   the end of its paragraph, and a note in square brackets is treated as a quotation.
-- An opening "Well," or "Now," is left out, and a paragraph's number is kept.
+- An opening "Well," or "Now," is left out.
+- A label such as "1.2", "1.2.", "(a)", "(ii)", "b)" or "3(a)", before a capital, stays ahead of the
+  frame, even where the sentence is quoted, and can't be reworded. "12.", "1.2." and "A:" need no capital.
+  A label that opens a line starts a paragraph, unless the line before leads into a figure, as "I
+  came at" does. In mid-line, a bare "1.2" is an amount.
 - When testimony is edited, a sentence that's said twice is told from its twin by its neighbours.
   An edit can't be saved once another tab has changed the testimony.
 - The past tense of a supposition, as in "if I knew, I would say", isn't shifted.

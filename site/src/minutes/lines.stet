@@ -41,7 +41,8 @@ pub fn Line.remark(self) -> Str? {
 
 // Returns the context that all the sentences share.
 fn context_of(record: Record) -> Context {
-  Context { hearing: record.hearing, names: names_in(record.sentences.map(it => it.spoken)) }
+  names = names_in(record.sentences.map(it => "{it.after_label()}"))
+  Context { hearing: record.hearing, names }
 }
 
 fn is_minutes(sentence: Sentence, context: Context) -> Bool {
@@ -53,6 +54,7 @@ fn is_minutes(sentence: Sentence, context: Context) -> Bool {
 fn turn_to(edit context: Context, sentences: [Sentence], index: Int) {
   sentence = sentences[index]
   is_first = index == 0 or sentence.starts_paragraph
+  context.opens_line = sentence.starts_paragraph
   context.place_in_paragraph = if is_first { 0 } else { context.place_in_paragraph + 1 }
   context.follows_minutes =
     not is_first and (context.follows_minutes or is_minutes(sentences[index - 1], context))
@@ -64,7 +66,8 @@ fn turn_to(edit context: Context, sentences: [Sentence], index: Int) {
 
 spec fn is_line_for(line: Line, sentence: Sentence) -> Bool {
   identical(line.sentence, sentence) and match line.minute {
-    some(minute) => sentence.stage != :waiting and survives_in(minute, sentence.spoken)
+    some(minute) =>
+      sentence.stage != :waiting and survives_in(minute, sentence.spoken, sentence.starts_paragraph)
     none => sentence.stage == :waiting
   }
 }
@@ -78,7 +81,7 @@ pub fn lines_of(record: Record) -> List<Line> {
     if line.minute is some(minute) and minute.style == :reported {
       dates_days(
         minute,
-        words_of(line.sentence.spoken),
+        words_of(line.sentence.after_label()),
         record.hearing.date,
         line.sentence.corrections,
       )

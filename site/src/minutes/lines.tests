@@ -302,3 +302,8 @@ test "numbered minutes that are pasted back are left with no menu, whatever the 
     }
   }
 }
+
+test "a number with a full stop is a label even before a figure" {
+  label = each("12.", "1.2.")
+  expect minutes_of("{label} 40 came.") == "{label} Ms Okafor said that 40 had come."
+}

@@ -2,6 +2,7 @@
 // Minutes are always worked out afresh from the spoken words and never stored, which is why
 // converting can't shift a sentence twice.
 import json { Json }
+import ../reading/labels { cut_label }
 import ../reading/sentences { sentences_of }
 import ../reporting/corrections { Correction }
 import ../reporting/doubts { Meaning }
@@ -23,8 +24,11 @@ pub data Sentence {
 
 pub Sentence is Json
 
+// The answers and corrections number these words.
+pub fn Sentence.after_label(self) -> Str { cut_label(@spoken, @starts_paragraph).1 }
+
 // Work that was saved with an earlier edition is brought up to date once, when it's opened.
-pub const current_edition = 1
+pub const current_edition = 2
 
 pub type Record {
   pub readonly hearing: Hearing,
@@ -112,6 +116,10 @@ pub fn Record.put_back(edit self, index: Int) {
 
 pub fn Record.answer(edit self, index: Int, word: Int, meaning: Meaning) {
   if edit @sentences.get(index) is some(sentence) { sentence.answers[word] = meaning }
+}
+
+pub fn Record.set_answers(edit self, index: Int, answers: Answers) {
+  if edit @sentences.get(index) is some(sentence) { sentence.answers = answers }
 }
 
 pub fn Record.correct(edit self, index: Int, corrections: [Correction]) {

@@ -9,6 +9,7 @@ import ../reporting/minuted { whole_sentence }
 import ../reporting/pieces { Piece }
 import ../reporting/report { report }
 import ./record { Record, current_edition, has_same_words }
+import ./renumbering { renumbered }
 
 fn as_left(piece: Piece) -> Text {
   spoken = piece.spoken.trim()
@@ -76,12 +77,17 @@ fn carried_over(pieces: [Piece], answers: Answers, saved: [Correction]) -> List<
 fn bring_up_to_date(edit record: Record) {
   for index in 0..record.sentences.size {
     if record.sentences[index].stage == :waiting { continue }
+    (answers, corrections) = renumbered(record.sentences[index])
+    record.set_answers(index, answers)
+    record.correct(index, corrections)
+    if record.edition > 0 { continue }
 
     // The clerk has had this sentence converted as testimony, before the page ever asked.
     record.answer(index, whole_sentence, :spoken)
     sentence = record.sentences[index]
     if sentence.corrections.is_empty() { continue }
-    minute = report(sentence.spoken, Context { hearing: record.hearing, answers: sentence.answers })
+    (hearing, opens_line) = (record.hearing, sentence.starts_paragraph)
+    minute = report(sentence.spoken, Context { hearing, opens_line, answers: sentence.answers })
     record.correct(index, carried_over(minute.pieces, sentence.answers, sentence.corrections))
   }
 

@@ -5,6 +5,7 @@ import ../reporting/corrections { corrections_for }
 import ../reporting/doubts { Meaning }
 import ../reporting/hearing { Hearing }
 import ../reporting/helpers { hearing_of }
+import ../reporting/pieces { Slot }
 import ./fair_copy { plain_text }
 import ./lines { lines_of, uncorrected_pieces }
 
@@ -115,7 +116,7 @@ fn move_hearing(edit record: Record, days: Int) {
 // The page saved no edition at first, even after it had stopped leaving day phrases as spoken.
 fn reopened_copy(record: Record, has_edition: Bool) -> Text {
   saved = json.encode(record)
-  text = if has_edition { saved } else { saved.replace(`,"edition":1`, "") }
+  text = if has_edition { saved } else { saved.replace(`,"edition":2`, "") }
   expect text.contains("edition") == has_edition
   fair_copy_of(record_from(text) else panic("the work can't be read"))
 }
@@ -147,7 +148,7 @@ test "earlier work is carried over only once" {
 test "earlier work isn't asked again whether its converted sentences are minutes" {
   var record = converted("She said it was late. She said it was wet.")
   record.put_back(1)
-  var opened = record_from(json.encode(record).replace(`,"edition":1`, "")) else panic("unread")
+  var opened = record_from(json.encode(record).replace(`,"edition":2`, "")) else panic("unread")
   opened.convert(1)
   expect fair_copy_of(opened)
     .ends_with("said that she had said it had been late. [Minutes?] She said it was wet.\n")
@@ -186,4 +187,39 @@ test "any work that's saved reopens with the same fair copy" (steps: Steps) {
     expect record_from(json.encode(record)) == record
     expect reopened_copy(record, false) == fair_copy_of(record)
   }
+}
+
+// A saved rewording of the word at `at`, or of the frame before it.
+fn rewording(at: Int, instead_of: Str, wording: Str, is_frame: Bool = false) -> Correction {
+  Correction { slot: Slot { at, is_insertion: is_frame }, instead_of, wording }
+}
+
+// The minute of a sentence that edition 1 saved with these decisions.
+fn from_edition_1(spoken: Str, answers: [(Int, Meaning)], corrections: [Correction] = []) -> Text {
+  var record = converted(spoken)
+  for (at, meaning) in answers { record.answer(0, at, meaning) }
+  record.correct(0, corrections)
+  saved = json.encode(record).replace(`"edition":2`, `"edition":1`)
+  opened = record_from(saved) else panic("the work can't be read")
+  expect record_from(json.encode(opened)) == opened
+  lines_of(opened)[0].minute?.text else ""
+}
+
+test "the decisions on a numbered sentence stay with their words" {
+  (label, size, frame) = each(("12.", 2, 2), ("1.2", 1, 0), ("(a)", 3, 1))
+  answers = [(size, Meaning.body), (size + 2, Meaning.others)]
+  corrections = [
+    rewording(frame, "Ms Okafor said that", "Ms Okafor accepted that", is_frame: true),
+    rewording(size + 3, "had left", "had gone"),
+  ]
+
+  expect from_edition_1("{label} We know we left.", answers, corrections: corrections)
+    == "{label} Ms Okafor accepted that the Trust knew they had gone."
+}
+
+test "a label that the clerk had moved by hand is written once" {
+  var corrections = [(0, "("), (1, "a"), (2, ")")].map(((at, text)) => rewording(at, text, ""))
+  corrections.push(rewording(1, "Ms Okafor said that", "(a) Ms Okafor said that", is_frame: true))
+  expect from_edition_1("(a) I left.", [], corrections: corrections)
+    == "(a) Ms Okafor said that she had left."
 }

@@ -2,6 +2,7 @@
 import unicode
 import ./contractions { term_of }
 import ./kinds { word_set }
+import ./labels { shape_size, starts_labelled_line }
 import ./tokens { Token, tokens_of }
 
 pub data Passage { text: Text, starts_paragraph: Bool }
@@ -28,12 +29,6 @@ pub fn starts_with_capital(text: Str) -> Bool {
 pub fn ends_with_stop(quotation: Str) -> Bool {
   last = quotation.char_list().last_where(char => char is not '"' | '\'' | '”' | '’' | '»' | ' ')
   last is some('.' | '?' | '!' | '…')
-}
-
-// Whether it's the "12." of a numbered statement, or the "A:" of a transcript.
-pub fn is_label(word: Str, mark: Str) -> Bool {
-  is_number = word.size <= 3 and word.bytes.all(byte => byte.is_digit())
-  (is_number or word == "A") and mark is "." | ":" | ")"
 }
 
 fn is_abbreviation(word: Str, next: Str) -> Bool {
@@ -92,25 +87,27 @@ fn without_outer_marks(testimony: Str) -> List<Token> {
   tokens
 }
 
-// A line break in the middle of a sentence is only a wrapped line, and one between sentences starts
-// a paragraph.
+// A line break in the middle of a sentence is only a wrapped line, and one between sentences, or
+// before a label, starts a paragraph.
 pub fn sentences_of(testimony: Str) -> List<Passage> {
   tokens = without_outer_marks(testimony)
-  var passages = List<Passage>(), text = "", starts_paragraph = true
+  var passages = List<Passage>(), text = "", starts_paragraph = true, label_end = 0
   for at, token in tokens {
     if text.is_empty() {
       starts_paragraph = at == 0 or token.gap.has('\n')
+      if starts_paragraph { label_end = at + shape_size(tokens[at..]) }
     } else if not token.gap.is_empty() {
       text.add(" ")
     }
 
-    is_labelled = starts_paragraph
-      and not text.is_empty()
-      and is_label(text, token.text)
-      and at + 1 < tokens.size
-      and not tokens[at + 1].gap.has('\n')
     text.add(token.text)
-    if ends_sentence(tokens, at) and not is_labelled {
+    is_last = if at < label_end {
+      ends_sentence(tokens, at) and (at + 1 == tokens.size or tokens[at + 1].gap.has('\n'))
+    } else {
+      ends_sentence(tokens, at) or starts_labelled_line(tokens, at + 1)
+    }
+
+    if is_last {
       passages.push(Passage { text: replace(edit text, ""), starts_paragraph })
     }
   }

@@ -3,7 +3,7 @@ import unicode
 import ./contractions { parts_of, term_of }
 import ./hedging_verbs { is_hedging_verb }
 import ./kinds { Kind, kinds_of, word_set }
-import ./sentences { is_label, starts_with_capital }
+import ./sentences { starts_with_capital }
 import ./tokens { Shape, tokens_of }
 
 pub data Word {
@@ -91,11 +91,8 @@ fn kinds_in(units: [Unit], terms: [Text]) -> List<Kind> {
   kinds
 }
 
-// The position of the first word, after any paragraph number or opening bracket.
-pub fn first_spoken(texts: [Text], kinds: [Kind]) -> Int {
-  start = if texts is [word, mark, _, ..] and is_label(word, mark) { 2 } else { 0 }
-  start + (kinds[start..].find_where(kind => kind != :mark) else 0)
-}
+// The position of the first word, after any opening bracket.
+pub fn first_spoken(kinds: [Kind]) -> Int { kinds.find_where(kind => kind != :mark) else 0 }
 
 pub fn words_of(sentence: Str) -> List<Word> {
   claim every index, word in result { word.at == index }
@@ -103,7 +100,7 @@ pub fn words_of(sentence: Str) -> List<Word> {
   units = units_of(sentence)
   terms = units.map(unit => term_of(unit.text))
   kinds = kinds_in(units, terms)
-  first = first_spoken(units.map(unit => unit.text), kinds)
+  first = first_spoken(kinds)
   var words = List<Word>()
   for at, unit in units {
     kind = kinds[at]

@@ -5,6 +5,7 @@ import ./hearing { Hearing }
 // What a sentence's minute depends on, apart from the sentence itself.
 pub data Context {
   hearing: Hearing,
+  opens_line: Bool = true,
   place_in_paragraph: Int = 0,
   // Whether an earlier sentence of its paragraph is plainly minutes already.
   follows_minutes: Bool = false,

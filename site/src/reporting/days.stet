@@ -1,7 +1,7 @@
 // Replaces day words with dates, which are counted from the hearing.
 import ../english/vocabulary { class_at }
 import ../reading/kinds { word_set }
-import ../reading/sentences { is_label, starts_with_capital }
+import ../reading/sentences { starts_with_capital }
 import ../reading/words { Word, term_at }
 import ./calendar { Offset, counted_from, long_date }
 import ./day_promises {
@@ -204,12 +204,7 @@ fn days_ago(words: [Word], ago: Int) -> Offset? {
     or term_at(words, ago - 3) is "or" | "to" | "and" | "than" | "least" | "most" | "over" | "under"
       | "-" | "–"
   earlier = words[..max(0, ago - 2)].last_where(word => word.kind != :mark)
-  if is_rough
-      or (earlier?.kind == :number
-        and not is_label(term_at(words, ago - 4), term_at(words, ago - 3))) {
-    return none
-  }
-
+  if is_rough or earlier?.kind == :number { return none }
   count = term_at(words, ago - 2)
   Offset.of(-(count.parse_digits(10) else (1 + (try counts.find(count)))))
 }

@@ -52,7 +52,8 @@ test "a date fits the words round it" {
 
 test "'ago' keeps its number, and gives a date only for an exact count of days" {
   expect dated("three days ago") == "three days before the hearing (28 February 2027)"
-  expect dated("12. Two days ago") == "12. two days before the hearing (1 March 2027)"
+  expect minuted("12. Two days ago I left.")
+    == "12. Ms Okafor said that two days before the hearing (1 March 2027) she had left."
   expect dated("about 3 days ago") == "about 3 days before the hearing"
   expect dated("two or three days ago") == "two or three days before the hearing"
   expect dated("two years ago") == "two years before the hearing"

@@ -16,7 +16,7 @@ import ./questions { Question, is_question, opens_as_question }
 pub data Opening { first: Int, has_connective: Bool = false, filler_size: Int = 0 }
 
 pub fn opening_of(words: [Word]) -> Opening {
-  start = first_spoken(words.map(word => word.text), words.map(word => word.kind))
+  start = first_spoken(words.map(word => word.kind))
   (term, next) = (term_at(words, start), term_at(words, start + 1))
   first = if next == "," { start + 2 } else { start + 1 }
   if first >= words.size { return Opening { first: start } }

@@ -1,4 +1,5 @@
 import time { Date }
+import ../reading/labels { cut_label }
 import ../reading/words { words_of }
 import ./context { Context }
 import ./doubts { Meaning }
@@ -14,7 +15,7 @@ pub fn hearing_of(gender: Gender = :she) -> Hearing {
 // The hearing is on Wednesday 3 March 2027. "We" is the Trust, and "you" is the Chair.
 pub fn minuted(sentence: Str, place: Int = 0, answer: Meaning? = none) -> Text {
   var context = Context { hearing: hearing_of(), place_in_paragraph: place }
-  for word in words_of(sentence) {
+  for word in words_of(cut_label(sentence, true).1) {
     context.answers[word.at] = match word.term {
       "we" | "us" | "our" => :body
       "you" | "your" => :listener

@@ -3,7 +3,9 @@
 import unicode
 import ../english/vocabulary { after, class_at }
 import ../reading/kinds { word_set }
+import ../reading/labels { cut_label, may_have_label, shape_size }
 import ../reading/sentences { starts_with_capital }
+import ../reading/tokens { tokens_of }
 import ../reading/words { Word, term_at, words_of }
 import ./context { Context }
 import ./doubts { Doubt, Reading }
@@ -103,6 +105,14 @@ fn is_framed_by_name(words: [Word], first: Int, hearing: Hearing) -> Bool {
   is_full_frame(words, verb) or (is_loose_frame(words, verb) and not is_in_own_voice(words))
 }
 
+// `words` are those after the label. But the "A." of "A. Rao said" only looks like one, and the
+// "1.2" of "1.2 999 caller said" is one with no capital after it.
+fn opens_with_speaker(sentence: Str, words: [Word], hearing: Hearing) -> Bool {
+  if is_framed_by_name(words, opening_of(words).first, hearing) { return true }
+  size = if may_have_label(sentence) { shape_size(tokens_of(sentence)) } else { 0 }
+  size > 0 and is_framed_by_name(words_of(sentence), size, hearing)
+}
+
 // "Okafor" and "Mrs Okafor" may be the speaker or a relative, and "the witness" may be another one.
 fn may_name_speaker(words: [Word], hearing: Hearing) -> Bool {
   name = hearing.speaker_name()
@@ -125,7 +135,7 @@ fn reports_clause(words: [Word], first: Int) -> Bool {
     and verbs_to_shift(Draft {}, words).size > 1
 }
 
-// The pronoun may come after an opening such as "In reply," or "1.2".
+// The pronoun may come after an opening such as "In reply," or "[12]".
 fn may_be_framed_by(pronoun: Str, words: [Word], first: Int) -> Bool {
   any at in first..words.size {
     (at == first or words[at - 1].kind is :mark | :number | :quotation)
@@ -142,13 +152,13 @@ pub fn is_minutes_by_name(sentence: Str, hearing: Hearing) -> Bool {
     return false
   }
 
-  words = words_of(sentence)
-  is_framed_by_name(words, opening_of(words).first, hearing)
+  opens_with_speaker(sentence, words_of(cut_label(sentence, true).1), hearing)
 }
 
-pub fn sign_of_minutes(words: [Word], context: Context) -> Sign {
+// `words` are those after any label.
+pub fn sign_of_minutes(sentence: Str, words: [Word], context: Context) -> Sign {
   (first, hearing) = (opening_of(words).first, context.hearing)
-  if is_framed_by_name(words, first, hearing) { return :by_name }
+  if opens_with_speaker(sentence, words, hearing) { return :by_name }
   pronoun = pronoun_for(hearing.gender).in_case(:subject)
   has_pronoun = words.get(first)?.text.lower_ascii() == pronoun
   is_framed = has_pronoun and is_full_frame(words, first + 1)

@@ -1,4 +1,5 @@
 // What the brief promises of a minute, for the claims in report.stet and lines.stet.
+import ../reading/labels { cut_label }
 import ../reading/words { Word, words_of }
 import ./pieces { Piece, keeps_verbs, protected_pieces, protected_words, written }
 import ./report { Minute }
@@ -43,10 +44,12 @@ pub spec fn is_left_as(minute: Minute, sentence: Str) -> Bool {
   }
 }
 
-pub spec fn survives_in(minute: Minute, sentence: Str) -> Bool {
-  match minute.style {
-    :reported => keeps_words(minute, words_of(sentence))
-    :quoted => minute.text.ends_with("“" + sentence + "”")
+// Any label opens the minute just as it opened the sentence, and the rest is what was said.
+pub spec fn survives_in(minute: Minute, sentence: Str, opens_line: Bool) -> Bool {
+  (label, said) = cut_label(sentence, opens_line)
+  label + said == sentence and match minute.style {
+    :reported => minute.text.starts_with(label) and keeps_words(minute, words_of(said))
+    :quoted => minute.text.starts_with(label) and minute.text.ends_with("“" + said + "”")
     :already_minuted => is_left_as(minute, sentence)
   }
 }

@@ -1,5 +1,6 @@
 // Turns one sentence of testimony into one sentence of minutes.
 import ../english/unmarked_speech { has_unmarked_speech }
+import ../reading/labels { cut_label }
 import ../reading/tokens { has_quotation }
 import ../reading/words { Word, words_of }
 import ./context { Context }
@@ -24,17 +25,24 @@ pub type Style = reported | quoted | already_minuted
 // Why the page has quoted a sentence of its own accord.
 pub type Ground = not_simple | unmarked_speech | unclear_quotation
 
-// The page draws the pieces, and the fair copy is made of the text.
+// The page draws the label and the pieces, and the fair copy is made of the text.
 pub type Minute {
   pub readonly style: Style,
+  // A sentence that's left as minutes has its label among its pieces.
+  pub readonly label: Text,
   pub readonly pieces: List<Piece>,
   pub readonly text: Text,
   pub readonly ground: Ground?,
 }
-  claim @text == written(@pieces)
+  claim @text == @label + written(@pieces)
 
-fn Minute.new(style: Style, take pieces: List<Piece>, ground: Ground? = none) -> Minute {
-  Minute { style, text: text_of(pieces), pieces, ground }
+fn Minute.new(
+  style: Style,
+  take pieces: List<Piece>,
+  label: Str = "",
+  ground: Ground? = none,
+) -> Minute {
+  Minute { style, label, text: label + text_of(pieces), pieces, ground }
 }
 
 // The words that the rules work on: in the order of a statement, and with a full stop.
@@ -59,8 +67,9 @@ fn parts_day(spoken: [Word], inversion: Inversion, context: Context) -> Bool {
 }
 
 // Returns none for an order, a fragment, or a question that isn't simple.
-fn reported(spoken: [Word], take draft: Draft, context: Context) -> Minute? {
-  claim if result is some(minute) { minute.style == :reported and keeps_words(minute, spoken) }
+fn reported(label: Str, spoken: [Word], take draft: Draft, context: Context) -> Minute? {
+  claim if result is some(minute) { minute.style == :reported and minute.label == label }
+  claim if result is some(minute) { keeps_words(minute, spoken) }
   claim if result is some(minute) {
     dates_days(minute, spoken, context.hearing.date, context.corrections)
   }
@@ -82,14 +91,15 @@ fn reported(spoken: [Word], take draft: Draft, context: Context) -> Minute? {
   pieces = corrected(proposed, context.corrections)
   proof dates_are_written(pieces, proposed, draft, words, context.hearing.date, context.corrections)
   proof every_word_is_written(pieces, spoken)
-  Minute(:reported, pieces)
+  Minute(:reported, pieces, label: label)
 }
 
-fn quoted(sentence: Str, words: [Word], context: Context, ground: Ground?) -> Minute {
-  claim result.style == :quoted and result.text.ends_with("“" + sentence + "”")
+fn quoted(label: Str, said: Str, words: [Word], context: Context, ground: Ground?) -> Minute {
+  claim result.style == :quoted and result.label == label
+  claim result.text.ends_with("“" + said + "”")
 
   frame = frame_piece(frame_for_quoting(words, context))
-  Minute(:quoted, [frame, untouched(sentence, "“{sentence}”")], ground: ground)
+  Minute(:quoted, [frame, untouched(said, "“{said}”")], label: label, ground: ground)
 }
 
 fn left_whole(sentence: Str, is_sure: Bool) -> Minute {
@@ -116,24 +126,26 @@ fn left_with_menu(sentence: Str, pronoun: Word, choice: Choice) -> Minute {
 }
 
 pub fn report(sentence: Str, context: Context) -> Minute {
-  claim survives_in(result, sentence)
+  spec spoken = words_of(cut_label(sentence, context.opens_line).1)
+  claim survives_in(result, sentence, context.opens_line)
   claim if result.style == :reported {
-    dates_days(result, words_of(sentence), context.hearing.date, context.corrections)
+    dates_days(result, spoken, context.hearing.date, context.corrections)
   }
 
   // What reads as minutes is never shifted, unless the clerk has said that it's testimony.
-  claim match sign_of_minutes(words_of(sentence), context) {
+  claim match sign_of_minutes(sentence, spoken, context) {
     :by_name => result.text == sentence
-    :by_pronoun => result.style != :reported
-      or context.answers.get(opening_of(words_of(sentence)).first) == :spoken
+    :by_pronoun =>
+      result.style != :reported or context.answers.get(opening_of(spoken).first) == :spoken
     :unsure => result.style != :reported or context.answers.get(whole_sentence) == :spoken
     :unframed => result.style != :already_minuted
   }
 
-  words = words_of(sentence)
-  sign = sign_of_minutes(words, context)
+  (label, said) = cut_label(sentence, context.opens_line)
+  words = words_of(said)
+  sign = sign_of_minutes(sentence, words, context)
   if sign == :by_name { return left_whole(sentence, true) }
-  if context.is_quoted { return quoted(sentence, words, context, none) }
+  if context.is_quoted { return quoted(label, said, words, context, none) }
   if sign == :unsure and context.answers.get(whole_sentence) != :spoken {
     return left_whole(sentence, context.answers.get(whole_sentence) == :minuted)
   }
@@ -147,13 +159,14 @@ pub fn report(sentence: Str, context: Context) -> Minute {
     }
   }
 
-  if words.any(word => word.kind == :quotation) and has_quotation(sentence, :unclear) {
-    return quoted(sentence, words, context, :unclear_quotation)
+  if words.any(word => word.kind == :quotation) and has_quotation(said, :unclear) {
+    return quoted(label, said, words, context, :unclear_quotation)
   }
 
-  minute = reported(words, draft, context) else return quoted(sentence, words, context, :not_simple)
+  minute = reported(label, words, draft, context)
+    else return quoted(label, said, words, context, :not_simple)
   if has_unmarked_speech(words) and not context.is_reported {
-    return quoted(sentence, words, context, :unmarked_speech)
+    return quoted(label, said, words, context, :unmarked_speech)
   }
 
   minute

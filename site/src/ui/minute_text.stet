@@ -35,6 +35,7 @@ view PieceText(sentence: Int, piece: Piece) {
 
 pub view MinuteText(sentence: Int, minute: Minute) {
   <div class="minute">
+    if not minute.label.is_empty() { <span class="is-kept">{minute.label}</span> }
     for piece in minute.pieces {
       if piece.text.is_empty() { continue }
       if piece.is_spaced { " " }

@@ -3,6 +3,7 @@ import icons { Icon }
 import ../desk
 import ../minutes/alterations { Alteration, alterations_in }
 import ../minutes/lines { Line }
+import ../reading/labels { cut_label }
 import ../reading/words { words_of }
 import ../reporting/report { Minute }
 import ./minute_text { marking_for }
@@ -28,7 +29,9 @@ pub view Original(line: Line, minute: Minute) {
 
   <div class="original">
     <blockquote class="spoken">
-      for word in words_of(line.sentence.spoken) key word.at {
+      (label, said) = cut_label(line.sentence.spoken, line.sentence.starts_paragraph)
+      {label}
+      for word in words_of(said) key word.at {
         if word.is_protected() or word.kind == :hedging_verb {
           <b>{word.spoken}</b>
         } else {

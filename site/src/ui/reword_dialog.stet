@@ -48,7 +48,7 @@ view Gloss(piece: Piece, edit wording: Text) {
   </div>
 }
 
-view RewordForm(sentence: Int, proposed: [Piece], current: [Piece]) {
+view RewordForm(sentence: Int, label: Str, proposed: [Piece], current: [Piece]) {
   var wordings = current.map(piece => piece.text)
   live corrections = corrections_for(proposed, @wordings)
 
@@ -64,7 +64,7 @@ view RewordForm(sentence: Int, proposed: [Piece], current: [Piece]) {
         <Gloss piece={piece} wording={edit @wordings[index]}/>
       }
     </div>
-    <p class="minute preview">{text_of(corrected(proposed, @corrections))}</p>
+    <p class="minute preview">"{label}{text_of(corrected(proposed, @corrections))}"</p>
     <footer>
       <small class="muted">
         "If a name or the date changes later, so do the words that depend on it."
@@ -99,6 +99,7 @@ pub view RewordDialog() {
     <RewordForm
       key={"{proposed.size} {text_of(proposed)}"}
       sentence={sentence}
+      label={minute.label}
       proposed={proposed}
       current={minute.pieces}
     />

@@ -96,3 +96,19 @@ test "a reworded frame is kept when a sentence is added before it" {
   tab.click("Save")
   expect tab.texts(css(".minute .is-clerk")) == ["She accepted that"]
 }
+
+test "a label is shown ahead of the frame, and can't be reworded" {
+  tab = open_tab("/")
+  tab.click("Edit")
+  tab.type("Testimony", "1.2 I left.")
+  tab.click("Save")
+  tab.click("Convert all")
+  tab.click("Original of sentence 1")
+  expect tab.texts(css(".original blockquote")) == ["1.2 I left."]
+  tab.click("Reword it")
+  tab.type("Wording for “had left”", "had gone")
+  expect tab.texts(css(".preview")) == ["1.2 Ms Okafor said that she had gone."]
+  expect tab.count(css(".gloss")) == 4
+  tab.click("Save")
+  expect tab.texts(css(".minute")) == ["1.2 Ms Okafor said that she had gone."]
+}
