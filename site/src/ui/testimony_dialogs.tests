@@ -112,3 +112,13 @@ test "an edit is refused just when another tab has changed the words, and what's
   expect first.has_text(css("dialog"), "changed in another tab") == is_stale
   expect first.value("Testimony") == "I came."
 }
+
+test "Escape doesn't throw away testimony that's been typed" {
+  tab = open_tab("/")
+  tab.click("New testimony")
+  tab.type("Testimony", "I left.")
+  tab.press("escape")
+  expect tab.count(css("dialog")) == 1 and tab.value("Testimony") == "I left."
+  tab.click("Cancel")
+  expect tab.count(css("dialog")) == 0
+}
