@@ -89,3 +89,53 @@ test "the page fits a phone" {
   tab.click("Fair copy")
   expect not tab.overflows_horizontally(css("html"))
 }
+
+fn open_dialog_by(tab: test_tabs.BrowserTab, button: Str) {
+  if button == "Reword it" and not tab.is_visible(button) { tab.click("Original of sentence 1") }
+  tab.click(button)
+}
+
+test "once any field of a dialog has changed, only its buttons close it" {
+  (button, field, typed) = each(
+    ("New testimony", "Testimony", "I left."),
+    ("New testimony", "Speaker", "Mx Lee"),
+    ("New testimony", "Pronouns", "he / him"),
+    ("New testimony", "Hearing date", "2025-05-06"),
+    ("New testimony", "Speaking for", "Acme"),
+    ("New testimony", "Speaking to", "the Panel"),
+    ("Edit", "Testimony", "I left."),
+    ("Edit", "Testimony", ""),
+    ("Reword it", "Wording for “had written”", "had replied"),
+  )
+
+  tab = open_tab("/")
+  open_dialog_by(tab, button)
+  tab.type(field, typed)
+  shown = tab.value(field)
+
+  // A browser may insist on closing a dialog at the second Escape.
+  for _ in 0..3 { tab.press("escape") }
+  expect tab.count(css("dialog[open]")) == 1 and tab.value(field) == shown
+  tab.click("Cancel")
+  expect tab.count(css("dialog")) == 0 and tab.is_disabled("Undo")
+  open_dialog_by(tab, button)
+  tab.press("escape")
+  expect tab.count(css("dialog")) == 0
+}
+
+test "opening a file, or resetting a rewording, is a change that Escape keeps too" {
+  tab = open_tab("/")
+  tab.add_file("day1.txt", "text/plain", "I left.".bytes)
+  tab.click("New testimony")
+  tab.type(css("input[type=file]"), "day1.txt")
+  tab.press("escape")
+  expect tab.count(css("dialog")) == 1 and tab.value("Testimony") == "I left."
+  tab.click("Cancel")
+  open_dialog_by(tab, "Reword it")
+  tab.type("Wording for “had written”", "had replied")
+  tab.click("Save")
+  tab.click("Reword it")
+  tab.click("Reset")
+  tab.press("escape")
+  expect tab.count(css("dialog")) == 1
+}
