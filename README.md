@@ -159,6 +159,7 @@ These are known to come out wrong with no menu, and need rewording or quoting:
   frame, even where the sentence is quoted, and can't be reworded. "12.", "1.2." and "A:" need no capital.
   A label that opens a line starts a paragraph, unless the line before leads into a figure, as "I
   came at" does. In mid-line, a bare "1.2" is an amount.
+- Once anything in a dialog has changed, only its buttons close it, even if the change is taken back.
 - When testimony is edited, a sentence that's said twice is told from its twin by its neighbours.
   An edit can't be saved once another tab has changed the testimony.
 - The past tense of a supposition, as in "if I knew, I would say", isn't shifted.

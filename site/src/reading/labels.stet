@@ -32,7 +32,10 @@ fn is_bracketed(tokens: [Token], at: Int) -> Bool {
 fn is_sure_label(tokens: [Token]) -> Bool {
   first = text_at(tokens, 0)
   if tokens.size <= 2 { return false }
-  if is_outline(first) { return tokens[1].text == "." and not tokens[2].gap.is_empty() }
+  if is_outline(first) {
+    return tokens[1].text == "." and not tokens[2].gap.is_empty()
+  }
+
   (is_count(first) or first == "A") and tokens[1].text is "." | ":" | ")"
 }
 

@@ -1,17 +1,21 @@
 // A dialog that lays a sentence out word by word, so that the clerk can mend what the rules got
 // wrong.
 import icons { Icon }
-import widgets/dialog
 import ../desk
 import ../minutes/lines { uncorrected_pieces }
 import ../reading/hedging_verbs { wordings_of }
 import ../reporting/corrections { corrected, corrections_for }
 import ../reporting/pieces { Piece, text_of }
+import ./form_dialog { FormDialog }
 
 // The sentence that's being reworded.
 var rewording: Int? = none
+var has_changed = false
 
-pub fn reword(sentence: Int) { @rewording = sentence }
+pub fn reword(sentence: Int) {
+  @rewording = sentence
+  @has_changed = false
+}
 
 fn forms_offered(piece: Piece, wording: Str) -> List<Text> {
   var forms = wordings_of(piece.spoken)
@@ -52,6 +56,11 @@ view RewordForm(sentence: Int, label: Str, proposed: [Piece], current: [Piece]) 
   var wordings = current.map(piece => piece.text)
   live corrections = corrections_for(proposed, @wordings)
 
+  fn reset() {
+    @wordings = proposed.map(piece => piece.text)
+    @has_changed = true
+  }
+
   fn save() {
     desk.correct(sentence, @corrections)
     @rewording = none
@@ -69,12 +78,7 @@ view RewordForm(sentence: Int, label: Str, proposed: [Piece], current: [Piece]) 
       <small class="muted">
         "If a name or the date changes later, so do the words that depend on it."
       </small>
-      <button
-        type="button"
-        class="ghost"
-        disabled={@corrections.is_empty()}
-        on.click={@wordings = proposed.map(piece => piece.text)}
-      >
+      <button type="button" class="ghost" disabled={@corrections.is_empty()} on.click={reset()}>
         "Reset"
       </button>
       <button type="button" on.click={@rewording = none}>"Cancel"</button>
@@ -95,7 +99,12 @@ pub view RewordDialog() {
   minute = desk.lines.get(sentence)?.minute else return
   proposed = uncorrected_pieces(desk.record, sentence)
 
-  <dialog.AlertDialog class="reword" aria-label="Reword" on.close={@rewording = none}>
+  <FormDialog
+    class="reword"
+    title="Reword"
+    has_changed={edit @has_changed}
+    on.close={@rewording = none}
+  >
     <RewordForm
       key={"{proposed.size} {text_of(proposed)}"}
       sentence={sentence}
@@ -103,5 +112,5 @@ pub view RewordDialog() {
       proposed={proposed}
       current={minute.pieces}
     />
-  </dialog.AlertDialog>
+  </FormDialog>
 }

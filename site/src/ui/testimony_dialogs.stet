@@ -2,11 +2,11 @@
 import icons { Icon }
 import locale
 import uploads
-import widgets/dialog
 import ../desk
 import ../minutes/sample { is_sample }
 import ../reading/sentences { sentences_of }
 import ../reporting/hearing { Hearing, HearingDate }
+import ./form_dialog { FormDialog }
 import ./hearing_fields { HearingFields }
 
 // The next witness is most likely at the same hearing, unless that was only the sample.
@@ -29,6 +29,7 @@ view TestimonyForm(
 ) {
   var testimony: Text = initial
   var is_unreadable = false
+  var has_changed = false
   live sentence_count = sentences_of(@testimony).size
 
   action open_file(file: File) {
@@ -37,10 +38,10 @@ view TestimonyForm(
     text = await Files.read_text(file)
     @is_unreadable = text is none
     @testimony = text else return
+    @has_changed = true
   }
 
-  // A click outside mustn't throw away what's been pasted, so this is an AlertDialog.
-  <dialog.AlertDialog class="testimony" aria-label={title} on.close={on.close()}>
+  <FormDialog class="testimony" title={title} has_changed={edit @has_changed} on.close={on.close()}>
     <form on.submit={on.accept(@testimony)}>
       <h2>{title}</h2>
       <textarea
@@ -75,7 +76,7 @@ view TestimonyForm(
         <button class="primary" disabled={@sentence_count == 0 or is_stale}>{accept}</button>
       </footer>
     </form>
-  </dialog.AlertDialog>
+  </FormDialog>
 }
 
 pub view NewTestimony(on.close) {

@@ -29,7 +29,7 @@ test "a dialog that's cancelled half filled changes nothing" {
   tab.click("New testimony")
   tab.type("Testimony", "I left.")
   tab.type("Speaker", "Mx Lee")
-  tab.press("escape")
+  tab.click("Cancel")
   expect tab.value("Speaker") == "Ms Okafor" and tab.is_visible("4 of 11 converted")
   expect tab.is_disabled("Undo")
 }
