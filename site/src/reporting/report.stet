@@ -18,6 +18,7 @@ import ./promises { every_word_is_written, is_left_as, keeps_words, survives_in 
 import ./questions { Inversion, in_statement_order, is_question, read_question }
 import ./rules { apply_rules }
 import ./tenses { verbs_to_shift }
+import ./whole_words { is_set_apart, label_keeps }
 
 // A sentence that can't safely be reworded is quoted as it was spoken.
 pub type Style = reported | quoted | already_minuted
@@ -68,6 +69,7 @@ fn parts_day(spoken: [Word], inversion: Inversion, context: Context) -> Bool {
 
 // Returns none for an order, a fragment, or a question that isn't simple.
 fn reported(label: Str, spoken: [Word], take draft: Draft, context: Context) -> Minute? {
+  proved require is_set_apart(label)
   claim if result is some(minute) { minute.style == :reported and minute.label == label }
   claim if result is some(minute) { keeps_words(minute, spoken) }
   claim if result is some(minute) {
@@ -91,6 +93,7 @@ fn reported(label: Str, spoken: [Word], take draft: Draft, context: Context) -> 
   pieces = corrected(proposed, context.corrections)
   proof dates_are_written(pieces, proposed, draft, words, context.hearing.date, context.corrections)
   proof every_word_is_written(pieces, spoken)
+  proof label_keeps(label, written(pieces))
   Minute(:reported, pieces, label: label)
 }
 

@@ -76,6 +76,18 @@ proof fn keeps_before(before: [u8], after: [u8], part: [u8], end: Int) {
   if end > 0 { keeps_before(before, after, part, end - 1) }
 }
 
+// The label can't make one word with whatever follows it.
+pub spec fn is_set_apart(label: [u8]) -> Bool {
+  label.size == 0 or not is_letter_or_digit(label[label.size - 1])
+}
+
+pub proof fn label_keeps(label: [u8], text: [u8]) {
+  require is_set_apart(label)
+  claim every part: [u8] { times_in(label + text, part) >= times_in(text, part) } by {
+    joining_keeps(label, text, part)
+  }
+}
+
 // The text is `part`, or has it as its first words.
 pub spec fn opens_with(text: [u8], part: [u8]) -> Bool {
   text == part or text.starts_with(part + " ")
