@@ -41,9 +41,7 @@ const earlier_work = [
 ].join("")
 
 fn reopened() -> test_tabs.BrowserTab {
-  tab = open_blank_tab()
-  tab.store(:local, "record", earlier_work)
-  tab.visit("/")
+  tab = opened_on(earlier_work)
   tab.click("Fair copy")
   tab
 }
@@ -222,4 +220,19 @@ test "a label that the clerk had moved by hand is written once" {
   corrections.push(rewording(1, "Ms Okafor said that", "(a) Ms Okafor said that", is_frame: true))
   expect from_edition_1("(a) I left.", [], corrections: corrections)
     == "(a) Ms Okafor said that she had left."
+}
+
+fn opened_on(saved: Str) -> test_tabs.BrowserTab {
+  tab = open_blank_tab()
+  tab.store(:local, "record", saved)
+  tab.visit("/")
+  tab
+}
+
+const notice = "The saved work couldn’t be read, so this is the sample."
+
+test "the clerk is told when the saved work can't be read" {
+  tab = opened_on("broken")
+  expect tab.is_visible("4 of 11 converted")
+  expect tab.texts(css("main [role=alert]")) == [notice]
 }
