@@ -236,3 +236,30 @@ test "the clerk is told when the saved work can't be read" {
   expect tab.is_visible("4 of 11 converted")
   expect tab.texts(css("main [role=alert]")) == [notice]
 }
+
+test "the notice is given for any damage to the saved work, and only then" {
+  (saved, is_damaged) = each(
+    (earlier_work, false),
+    (earlier_work.first_bytes(300), true),
+    (earlier_work.replace("converted", "shifted"), true),
+    (earlier_work.replace("2027-03-03", "0001-03-03"), true),
+    ("", true),
+    ("null", true),
+    (`{}`, true),
+  )
+
+  tab = opened_on(saved)
+  expect tab.is_visible(notice) == is_damaged
+  expect tab.is_visible("Paste your own testimony") == is_damaged
+  tab.reload()
+  expect tab.is_visible(notice) == is_damaged
+}
+
+test "there's no notice on a first visit, or once new work has been saved" {
+  first = open_blank_tab(browser: "new")
+  first.visit("/")
+  expect first.is_visible("4 of 11 converted") and not first.is_visible(notice)
+  tab = opened_on("broken")
+  tab.click("Convert next")
+  expect not tab.is_visible(notice)
+}
