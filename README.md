@@ -15,7 +15,8 @@ A web page that turns a witness's own words into third-person minutes.
    sentence, quote it instead, or put it back.
 5. Copy, download or print the **Fair copy**. Anything unfinished stands in square brackets.
 
-There's no server. The work is kept in the browser, one testimony at a time.
+There's no server. The work is kept in the browser, one testimony at a time. If it can't be read,
+the page says so and opens on the sample.
 
 It's written in Stet, whose pages are experimental, and has only been tried in Chromium.
 

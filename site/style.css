@@ -86,6 +86,8 @@ html, body { background: var(--desk) }
   span { font-family: var(--font-serif); font-size: 1rem; animation: none }
 }
 
+main > .alert { margin-top: 0.75rem }
+
 .toolbar {
   position: sticky;
   top: 0;
@@ -350,7 +352,7 @@ dialog.reword {
 @media print {
   html, body { background: none }
   .desk { display: block; padding: 0 }
-  .masthead, .details, .toolbar, .footnote { display: none }
+  .masthead, .details, .toolbar, .alert, .footnote { display: none }
   .sheet { border: 0; background: none; box-shadow: none }
   .fair-copy { padding: 0; font-size: 12pt }
 }

@@ -75,6 +75,11 @@ view Page() {
       <Key/>
     </aside>
     <main>
+      if desk.is_unreadable {
+        <p class="alert danger" role="alert">
+          "The saved work couldn’t be read, so this is the sample."
+        </p>
+      }
       <Toolbar/>
       <tabs.Panel id="papers">
         match toolbar.paper {

@@ -23,6 +23,7 @@ live saved = storage.slot(
 )
 
 pub live record = @saved.value
+pub live is_unreadable = @saved.is_unreadable
 pub live lines = lines_of(@record)
 pub live progress = progress_of(@lines)
 
