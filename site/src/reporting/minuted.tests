@@ -19,3 +19,9 @@ test "a sentence that reports the speaker is never shifted unasked, however it's
     }
   }
 }
+
+test "'Ms Okafor said that she would ring me' doesn't pass as finished minutes" {
+  expect minuted("Ms Okafor said that she would ring me.")
+    == "[Minutes?] Ms Okafor said that she would ring me."
+  expect minuted("Ms Okafor said that she was ill.") == "Ms Okafor said that she was ill."
+}
