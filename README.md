@@ -148,9 +148,10 @@ These are known to come out wrong with no menu, and need rewording or quoting:
   was", "Okafor said", or "The witness said", even after an opening such as "In reply,". It's also
   one that names the speaker anywhere, and whatever follows known minutes in the same paragraph.
   Once the menu is answered it goes, and **Put it back** asks again.
-- A sentence that says "I", "we" or "you" is testimony, unless it opens as "Ms Okafor said that"
-  does, or as "She said that" does among minutes. The "Your" of "Your Honour" doesn't count.
-- Earlier work isn't given a **Minutes** menu for a sentence that's been converted already.
+- A sentence that says "I", "we" or "you", in any of their forms, is testimony. But it gets the
+  **Minutes** menu if it opens as "Ms Okafor said that" does, or as "She said that" does among
+  minutes. One in a quotation or a name, such as "Your Honour", doesn't count.
+- Work from before there was a **Minutes** menu isn't given one for a sentence that it had shifted.
 - A hedging verb is locked wherever it stands, so "appeared in court" and "the suspect" are too. The
   clerk can only pick another of its forms. A bound such as "at least" or "up to 40" is a hedge.
 - Quotation marks round the whole testimony are taken off. A quotation that's never closed runs to

@@ -5,7 +5,7 @@ import ../reporting/capitals { names_in }
 import ../reporting/context { Context }
 import ../reporting/day_promises { dates_days }
 import ../reporting/doubts { Topic }
-import ../reporting/minuted { is_minutes_by_name }
+import ../reporting/minuted { named_sign, whole_sentence }
 import ../reporting/pieces { Piece }
 import ../reporting/promises { survives_in }
 import ../reporting/report { Ground, Minute, report }
@@ -46,8 +46,9 @@ fn context_of(record: Record) -> Context {
 }
 
 fn is_minutes(sentence: Sentence, context: Context) -> Bool {
-  sentence.answers.any((_, answer) => answer == :minuted)
-    or is_minutes_by_name(sentence.spoken, context.hearing)
+  if sentence.answers.any((_, answer) => answer == :minuted) { return true }
+  sign = named_sign(sentence.spoken, context.hearing) else return false
+  sign == :by_name or sentence.answers.get(whole_sentence) != :spoken
 }
 
 // Moves on to a sentence from the one before it.

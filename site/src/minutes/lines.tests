@@ -307,3 +307,17 @@ test "a number with a full stop is a label even before a figure" {
   label = each("12.", "1.2.")
   expect minutes_of("{label} 40 came.") == "{label} Ms Okafor said that 40 had come."
 }
+
+test "the clerk says whether the speaker's frame before a 'me' is minutes, and so what follows it" {
+  var record = record_of("Ms Okafor said that she would ring me. It was wet.")
+  record.convert(0)
+  expect progress_of(lines_of(record)).open_doubts == 1
+  record.convert(1)
+  record.answer(0, whole_sentence, :minuted)
+  expect texts(record) == ["Ms Okafor said that she would ring me.", "[Minutes?] It was wet."]
+  record.answer(0, whole_sentence, :spoken)
+  expect texts(record) == [
+    "Ms Okafor said that Ms Okafor had said that she would ring her (Ms Okafor).",
+    "She added that it had been wet.",
+  ]
+}

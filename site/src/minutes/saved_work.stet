@@ -5,7 +5,7 @@ import json
 import ../reporting/context { Context }
 import ../reporting/corrections { Correction, proposal }
 import ../reporting/draft { Answers }
-import ../reporting/minuted { whole_sentence }
+import ../reporting/minuted { named_sign, whole_sentence }
 import ../reporting/pieces { Piece }
 import ../reporting/report { report }
 import ./record { Record, current_edition, has_same_words }
@@ -77,18 +77,22 @@ fn carried_over(pieces: [Piece], answers: Answers, saved: [Correction]) -> List<
 fn bring_up_to_date(edit record: Record) {
   for index in 0..record.sentences.size {
     if record.sentences[index].stage == :waiting { continue }
-    (answers, corrections) = renumbered(record.sentences[index])
+    var (answers, corrections) = renumbered(record.sentences[index])
+
+    // The clerk has had this sentence converted as testimony, before the page ever asked. But one
+    // that opens with the speaker's frame was left as minutes, so that isn't settled.
+    if record.edition == 0 { answers[whole_sentence] = :spoken }
+    if named_sign(record.sentences[index].spoken, record.hearing) == :unsure {
+      _ = answers.swap_remove(whole_sentence)
+    }
+
     record.set_answers(index, answers)
     record.correct(index, corrections)
-    if record.edition > 0 { continue }
-
-    // The clerk has had this sentence converted as testimony, before the page ever asked.
-    record.answer(index, whole_sentence, :spoken)
+    if record.edition > 0 or corrections.is_empty() { continue }
     sentence = record.sentences[index]
-    if sentence.corrections.is_empty() { continue }
     (hearing, opens_line) = (record.hearing, sentence.starts_paragraph)
-    minute = report(sentence.spoken, Context { hearing, opens_line, answers: sentence.answers })
-    record.correct(index, carried_over(minute.pieces, sentence.answers, sentence.corrections))
+    minute = report(sentence.spoken, Context { hearing, opens_line, answers })
+    record.correct(index, carried_over(minute.pieces, answers, corrections))
   }
 
   record.mark_current()

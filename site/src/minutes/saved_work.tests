@@ -263,3 +263,11 @@ test "there's no notice on a first visit, or once new work has been saved" {
   tab.click("Convert next")
   expect not tab.is_visible(notice)
 }
+
+test "earlier work that was left as minutes isn't shifted unasked" {
+  sentence = "Ms Okafor said that she would ring me."
+  expect reopened_copy(converted(sentence), false).ends_with("\n[Minutes?] {sentence}\n")
+
+  // Edition 1 gave this answer to every converted sentence of still earlier work.
+  expect from_edition_1(sentence, [(whole_sentence, :spoken)]) == "[Minutes?] {sentence}"
+}

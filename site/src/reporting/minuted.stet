@@ -13,7 +13,7 @@ import ./draft { Choice, Draft }
 import ./frame { opening_of }
 import ./hearing { Hearing, capitalised }
 import ./parties { pronoun_for }
-import ./pronouns { is_first_or_second_person }
+import ./pronouns { is_a_mine, is_first_or_second_person }
 import ./questions { is_question_word }
 import ./tenses { verbs_to_shift }
 
@@ -93,24 +93,46 @@ fn starts_name(words: [Word], at: Int) -> Bool {
     and next.is_name()
 }
 
-fn is_framed_by_name(words: [Word], first: Int, hearing: Hearing) -> Bool {
+// As in "Dr I. Rao", or the speaker's own "Witness I".
+fn is_letter_in_name(words: [Word], at: Int, hearing: Hearing) -> Bool {
+  if words[at].text != "I" { return false }
+  letters = letters_of(hearing.speaker_name())
+  (term_at(words, at + 1) == "." and class_at(words, at + 2) == :name)
+    or any start in 0..=at { name_end(letters, words, start) is some(end) and end > at }
+}
+
+// "Ms Okafor said that she would ring me" may be about a relative.
+fn may_be_testimony(words: [Word], verb: Int, hearing: Hearing) -> Bool {
+  any at in verb..words.size {
+    is_person = is_first_or_second_person(words[at])
+      or (words[at].term == "mine" and not is_a_mine(words, at))
+    is_person and not starts_name(words, at) and not is_letter_in_name(words, at, hearing)
+  }
+}
+
+// Returns none unless the sentence opens with the speaker's name and a frame.
+fn sign_by_name(words: [Word], first: Int, hearing: Hearing) -> Sign? {
   // This is how the page writes minutes that the clerk hasn't yet decided about.
   opening = words.get(first)?.text.lower_ascii() else ""
   pronoun = pronoun_for(hearing.gender).in_case(:subject)
   if opening == "[minutes?]" or (opening == "[{pronoun}?]" and is_full_frame(words, first + 1)) {
-    return true
+    return :by_name
   }
 
-  verb = after_name(hearing.speaker_name(), words, first) else return false
-  is_full_frame(words, verb) or (is_loose_frame(words, verb) and not is_in_own_voice(words))
+  verb = try after_name(hearing.speaker_name(), words, first)
+  if is_full_frame(words, verb) {
+    return if may_be_testimony(words, verb, hearing) { :unsure } else { :by_name }
+  }
+
+  if is_loose_frame(words, verb) and not is_in_own_voice(words) { :by_name } else { none }
 }
 
 // `words` are those after the label. But the "A." of "A. Rao said" only looks like one, and the
 // "1.2" of "1.2 999 caller said" is one with no capital after it.
-fn opens_with_speaker(sentence: Str, words: [Word], hearing: Hearing) -> Bool {
-  if is_framed_by_name(words, opening_of(words).first, hearing) { return true }
+fn sign_of_speaker(sentence: Str, words: [Word], hearing: Hearing) -> Sign? {
+  if sign_by_name(words, opening_of(words).first, hearing) is some(sign) { return sign }
   size = if may_have_label(sentence) { shape_size(tokens_of(sentence)) } else { 0 }
-  size > 0 and is_framed_by_name(words_of(sentence), size, hearing)
+  if size == 0 { none } else { sign_by_name(words_of(sentence), size, hearing) }
 }
 
 // "Okafor" and "Mrs Okafor" may be the speaker or a relative, and "the witness" may be another one.
@@ -144,21 +166,22 @@ fn may_be_framed_by(pronoun: Str, words: [Word], first: Int) -> Bool {
   }
 }
 
-// Whether a sentence is plainly minutes, so that those after it in its paragraph may be too.
-pub fn is_minutes_by_name(sentence: Str, hearing: Hearing) -> Bool {
+// The sign of a sentence that opens with the speaker's name and a frame. Those after it in its
+// paragraph may be minutes too.
+pub fn named_sign(sentence: Str, hearing: Hearing) -> Sign? {
   // This is asked of every sentence on every change, and most needn't be read word by word.
   lower = sentence.lower_ascii()
   if not lower.contains("[minutes?]") and not frame_verbs.any(verb => lower.contains(verb)) {
-    return false
+    return none
   }
 
-  opens_with_speaker(sentence, words_of(cut_label(sentence, true).1), hearing)
+  sign_of_speaker(sentence, words_of(cut_label(sentence, true).1), hearing)
 }
 
 // `words` are those after any label.
 pub fn sign_of_minutes(sentence: Str, words: [Word], context: Context) -> Sign {
   (first, hearing) = (opening_of(words).first, context.hearing)
-  if opens_with_speaker(sentence, words, hearing) { return :by_name }
+  if sign_of_speaker(sentence, words, hearing) is some(sign) { return sign }
   pronoun = pronoun_for(hearing.gender).in_case(:subject)
   has_pronoun = words.get(first)?.text.lower_ascii() == pronoun
   is_framed = has_pronoun and is_full_frame(words, first + 1)

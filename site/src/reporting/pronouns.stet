@@ -42,7 +42,7 @@ fn is_noun(words: [Word], at: Int) -> Bool {
 }
 
 // As in "the mine", "a coal mine" and "mine workers".
-fn is_a_mine(words: [Word], at: Int) -> Bool {
+pub fn is_a_mine(words: [Word], at: Int) -> Bool {
   words[at].term == "mine"
     and (class_at(words, at - 1) is :determiner | :pointer | :adjective | :name
       or is_noun(words, at - 1)
