@@ -134,3 +134,9 @@ test "a question is minuted as its plain form is, or else is quoted" {
 test "a statement may still open with a question word" {
   expect minuted("What is clear is that I left.").ends_with("what was clear was that she had left.")
 }
+
+test "'Didn't a nurse come?' is quoted, since the minute would ask something else" {
+  expect minuted("Didn't a nurse come?") == "Ms Okafor asked: “Didn't a nurse come?”"
+  expect minuted("Why wasn't an ambulance called?")
+    == "Ms Okafor asked why an ambulance had not been called."
+}
