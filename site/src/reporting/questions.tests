@@ -140,3 +140,26 @@ test "'Didn't a nurse come?' is quoted, since the minute would ask something els
   expect minuted("Why wasn't an ambulance called?")
     == "Ms Okafor asked why an ambulance had not been called."
 }
+
+test "a negative is never moved past 'a' or 'an' in a question that takes a yes or a no" {
+  subject = each("a nurse", "an ambulance", "a member of staff", "Smith and a nurse")
+  for (auxiliary, rest, expected) in [
+    ("didn't", "come", "had not come"),
+    ("did not", "come", "had not come"),
+    ("wasn't", "called", "had not been called"),
+    ("hasn't", "been sent", "had not been sent"),
+    ("can’t", "come", "could not come"),
+  ] {
+    for lead in ["", "But ", "If so, "] {
+      question = "{lead}{auxiliary} {subject} {rest}?"
+      expect minuted(question) == "Ms Okafor asked: “{question}”"
+    }
+
+    expect minuted("Why {auxiliary} {subject} {rest}?")
+      == "Ms Okafor asked why {subject} {expected}."
+  }
+
+  expect minuted("Did {subject} come?") == "Ms Okafor asked whether {subject} had come."
+  expect minuted("Didn't he call {subject}?")
+    == "Ms Okafor asked whether he had not called {subject}."
+}
