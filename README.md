@@ -134,7 +134,8 @@ These are known to come out wrong with no menu, and need rewording or quoting:
 - A question is quoted if a negative was spoken before its subject, and the subject begins with a
   count, or has an "or" or a word of quantity: "any", "either", "every", "each", "some", "many",
   "one", "a single" or a compound such as "anyone" or "something". "Didn't anyone check?" asks
-  whether nobody did, and "whether anyone had not checked" wouldn't.
+  whether nobody did, and "whether anyone had not checked" wouldn't. In a question that takes a yes
+  or a no, the same goes for "a" and "an", as in "Didn't a nurse come?".
 - A question is quoted if reordering it would cut a day phrase, an amount or a name, as in "Was the
   meeting this morning?" or "Was the cost £4 million?". So is one with no question mark, and one
   whose "'d" or "'s" may be "did" or "does".

@@ -113,6 +113,13 @@ fn starts_with_quantifier(words: [Word], at: Int) -> Bool {
     or (word.term == "a" and term_at(words, at + 1) is "single" | "few")
 }
 
+// As in "a nurse" and "Smith and a nurse".
+fn is_indefinite(subject: [Word]) -> Bool {
+  any at in 0..subject.size {
+    subject[at].text.lower_ascii() is "a" | "an" and (at == 0 or subject[at - 1].term == "and")
+  }
+}
+
 // Whether this auxiliary was spoken before its subject, even if the subject's end wasn't found. In
 // "Who hasn't any money?", what follows is an object.
 fn leads_subject(words: [Word], at: Int, question: Question) -> Bool {
@@ -127,6 +134,7 @@ fn negates_quantifier(words: [Word], question: Question) -> Bool {
   if question.inversion is some(inversion) and term_at(words, inversion.auxiliary + 1) == "not" {
     subject = words[inversion.subject..inversion.end]
     if subject.any(word => is_quantifier(word) or word.term == "or") { return true }
+    if question.is_yes_or_no and is_indefinite(subject) { return true }
   }
 
   any at in 0..words.size {

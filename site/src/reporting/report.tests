@@ -62,7 +62,6 @@ test "any other negative question is reported" {
   (spoken, expected) = each(
     ("Didn't the nurse see anyone?", "whether the nurse had not seen anyone."),
     ("Did anyone not sign?", "whether anyone had not signed."),
-    ("Didn't a nurse come?", "whether a nurse had not come."),
     ("Wasn't there anyone on duty?", "whether there had not been anyone on duty."),
     ("Who hasn't any money?", "who had not any money."),
     ("Did he know there wasn't any water?", "whether he had known there had not been any water."),
