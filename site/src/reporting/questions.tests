@@ -163,3 +163,7 @@ test "a negative is never moved past 'a' or 'an' in a question that takes a yes 
   expect minuted("Didn't he call {subject}?")
     == "Ms Okafor asked whether he had not called {subject}."
 }
+
+test "'Who did the safety check?' isn't minuted as something that the safety did" {
+  expect minuted("Who did the safety check?") == "Ms Okafor asked: “Who did the safety check?”"
+}
