@@ -167,3 +167,34 @@ test "a negative is never moved past 'a' or 'an' in a question that takes a yes 
 test "'Who did the safety check?' isn't minuted as something that the safety did" {
   expect minuted("Who did the safety check?") == "Ms Okafor asked: “Who did the safety check?”"
 }
+
+test "a question is quoted where its last noun could be its verb" {
+  deed =
+    each("check", "test", "review", "audit", "repair", "work", "count", "transfer", "run", "call")
+  for lead in ["Who did", "Who does", "Which nurse did", "How many staff do", "But who did"] {
+    for thing in ["the safety", "the MRSA", "Smith's pump", "that", "the second", "blood"] {
+      for rest in ["", " yesterday", " on the ward"] {
+        question = "{lead} {thing} {deed}{rest}?"
+        expect minuted(question) == "Ms Okafor asked: “{question}”"
+      }
+    }
+  }
+}
+
+test "a question is still reported where only one word can be its verb" {
+  (question, expected) = each(
+    ("Who did the work?", "who had done the work."),
+    ("Who did the Trust appoint?", "who the Trust had appointed."),
+    ("Who did the driver see?", "who the driver had seen."),
+    ("Who did the nurse call?", "who the nurse had called."),
+    ("Who did Dr Rao check?", "who Dr Rao had checked."),
+    ("Who did they check?", "who they had checked."),
+    ("Who did the board report to?", "who the board had reported to."),
+    ("Who didn't the team check?", "who the team had not checked."),
+    ("Who will the team check?", "who the team would check."),
+    ("What did the team check?", "what the team had checked."),
+    ("When did the team check?", "when the team had checked."),
+  )
+
+  expect minuted(question) == "Ms Okafor asked {expected}"
+}
