@@ -33,7 +33,7 @@ fn split_compound(term: Str) -> (Str, Str) {
   (term[..at], term[at..])
 }
 
-fn head(term: Str) -> Str { split_compound(term).1 }
+pub fn head(term: Str) -> Str { split_compound(term).1 }
 
 fn doubles_last_letter(base: Str) -> Bool {
   [.., before, vowel, last] = base.bytes else return false

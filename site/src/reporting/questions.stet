@@ -153,6 +153,43 @@ fn may_be_short_for_do(words: [Word], question: Question) -> Bool {
     and is_infinitive(words, after(words, end - 1))
 }
 
+// The known verbs that also name something that can be done.
+const deeds = word_set("""
+  act address alert appeal approach arrest attempt audit brief build burn call care challenge change
+  charge check claim clean climb control copy count cover cut damage deal design dig draft drain draw
+  drive drop email escape estimate feed file fill finish fit fix flow forecast form guard handle help
+  hire interview launch lift list load lock log look mark measure monitor move note notice offer
+  order overflow override pass pay pick plan play present press print pump query question read
+  rebuild record release repair reply report request rescue reset review rewrite ring risk run search
+  set share shoot show sign start step stop store study supply support sweep switch talk test text
+  transfer trip turn update visit vote walk wash watch welcome work
+  """)
+
+// These seldom stand before another noun.
+const doers = word_set("""
+  nurse doctor surgeon consultant porter paramedic manager supervisor engineer inspector officer
+  director chairman contractor colleague man woman
+  """)
+
+// In "Who did the safety check?", "the safety check" may be what was done.
+fn may_ask_who_did(words: [Word], question: Question) -> Bool {
+  Inversion { auxiliary, subject, end } = question.inversion else return false
+  asked = term_at(words, question.start)
+  may_be_doer = asked is "who" | "which" | "whose"
+    or (asked == "what" and auxiliary > question.start + 1)
+    or term_at(words, question.start + 1) == "many"
+  is_named = every at in subject..end {
+    class_at(words, at) is :name | :subject | :pronoun | :joiner
+  }
+
+  is_stranded = class_at(words, end + 1) == :preposition and class_at(words, end + 2) == :joiner
+  may_be_doer
+    and is_do(words[auxiliary].term)
+    and subject == auxiliary + 1
+    and deeds.has(verbs.head(term_at(words, end)))
+    and not (is_named or is_stranded or doers.has(words[end - 1].term.trim_suffix("s")))
+}
+
 // Whether it's in the order of a question, whatever stop it has.
 pub fn opens_as_question(words: [Word], first: Int) -> Bool {
   is_question_word(term_at(words, first))
@@ -172,7 +209,7 @@ pub fn read_question(words: [Word], first: Int) -> Question? {
     return none
   }
 
-  if may_be_short_for_do(words, question) { return none }
+  if may_be_short_for_do(words, question) or may_ask_who_did(words, question) { return none }
   if asks_again(words, question.inversion?.end else (question.start + 2)) { none } else { question }
 }
 
