@@ -198,3 +198,8 @@ test "a question is still reported where only one word can be its verb" {
 
   expect minuted(question) == "Ms Okafor asked {expected}"
 }
+
+test "'Was that last Friday difficult?' isn't reordered through its subject" {
+  question = "Was that last Friday difficult?"
+  expect minuted(question) == "Ms Okafor asked: “{question}”"
+}
