@@ -203,3 +203,20 @@ test "'Was that last Friday difficult?' isn't reordered through its subject" {
   question = "Was that last Friday difficult?"
   expect minuted(question) == "Ms Okafor asked: “{question}”"
 }
+
+test "a day after 'that' is parted from it only where nothing more is asked of the day" {
+  day = each("last Friday", "next Monday", "last Friday night", "last June", "last Friday's shift")
+  for subject in ["that", "this", "the one"] {
+    for rest in ["difficult", "so hard", "cancelled", "a bad one", "at work difficult"] {
+      for lead in ["Was", "Why was", "Wasn't"] {
+        question = "{lead} {subject} {day} {rest}?"
+        expect minuted(question) == "Ms Okafor asked: “{question}”"
+      }
+    }
+  }
+
+  for rest in ["", " too", " at noon", " on the ward", " or later"] {
+    expect minuted("Was that {day}{rest}?", answer: :unchanged)
+      == "Ms Okafor asked whether that had been {day}{rest}."
+  }
+}
