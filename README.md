@@ -97,7 +97,7 @@ These are known to come out wrong with no menu, and need rewording or quoting:
   joining word ("He said, but I will go").
 - "Tomorrow week" is dated as tomorrow. "I told Smith Yesterday" is taken to hold a name, and an
   opening "Today programme" or "IT" isn't.
-- "Was that last Friday difficult?" and "Who had the pump checked?" are put in the wrong order, and
+- "Was the meeting last Friday difficult?" and "Who had the pump checked?" are put in the wrong order, and
   a question inside a statement isn't reordered.
 - The nouns "wont" and "cant" are read as negatives, and "dunno" isn't.
 - An amount that opens a line before a capital, as in "1.2 NTU was safe", is taken for a label. A
@@ -137,8 +137,8 @@ These are known to come out wrong with no menu, and need rewording or quoting:
   whether nobody did, and "whether anyone had not checked" wouldn't. In a question that takes a yes
   or a no, the same goes for "a" and "an", as in "Didn't a nurse come?".
 - A question is quoted if reordering it would cut a day phrase, an amount or a name, as in "Was the
-  meeting this morning?" or "Was the cost £4 million?". So is one with no question mark, and one
-  whose "'d" or "'s" may be "did" or "does".
+  meeting this morning?", "Was that last Friday difficult?" or "Was the cost £4 million?". So is one
+  with no question mark, and one whose "'d" or "'s" may be "did" or "does".
 - "Who did the safety check?" is quoted, since its last noun could be its verb. That goes by a list
   of such words, so "Who did the team call?" is quoted too. After a name, a pronoun or a word such
   as "nurse", it's taken for the verb.

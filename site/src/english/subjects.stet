@@ -4,7 +4,7 @@ import ../reading/words { Word, term_at }
 import ./evidence { has_object }
 import ./verb_groups { is_infinitive, is_participle }
 import ./verbs
-import ./vocabulary { after, before, class_at, is_be, is_have }
+import ./vocabulary { after, before, class_at, is_be, is_have, starts_time }
 
 fn is_pointer(words: [Word], at: Int) -> Bool {
   class_at(words, at) == :pointer or term_at(words, at) == "that"
@@ -88,6 +88,21 @@ fn may_cut_answer(words: [Word], start: Int, end: Int) -> Bool {
   }
 }
 
+// In "Was that last Friday difficult?", the day at `end` belongs to the subject. In "Was that last
+// Friday at noon?", it's what is asked.
+fn may_cut_off_day(words: [Word], start: Int, end: Int) -> Bool {
+  is_pointed_at = is_pointer(words, end - 1) or term_at(words, end - 1) == "one"
+  if not is_pointed_at or not starts_time(words, end) { return false }
+  has_noun = class_at(words, end + 1) == :determiner
+    or term_at(words, end + 2) is "morning" | "afternoon" | "evening" | "night"
+  var rest = after(words, if has_noun { end + 2 } else { end + 1 })
+  if class_at(words, rest) == :preposition {
+    rest = after(words, if class_at(words, rest + 1) == :determiner { rest + 2 } else { rest + 1 })
+  }
+
+  term_at(words, rest) == "so" or (rest < limit_of(words, start) and class_at(words, rest) != :joiner)
+}
+
 // Returns the position just after the subject that begins at `start`. `question_word` is "" in a
 // question that takes a yes or a no.
 pub fn subject_end(words: [Word], auxiliary: Str, start: Int, question_word: Str) -> Int? {
@@ -110,6 +125,7 @@ pub fn subject_end(words: [Word], auxiliary: Str, start: Int, question_word: Str
   if not can_begin { return none }
   if is_linking {
     end = try end_before_complement(words, start, question_word)
+    if may_cut_off_day(words, start, end) { return none }
     return if not may_be_asked_for and may_cut_answer(words, start, end) { none } else { end }
   }
 
