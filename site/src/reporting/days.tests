@@ -309,3 +309,7 @@ test "a day word or a negative isn't hidden by a hyphen after it" {
     .ends_with("left on 2 March 2027-it had been late.")
   expect minuted("I don't-I didn't see it.").ends_with("she did not-she had not seen it.")
 }
+
+test "'tomorrow week' isn't dated as tomorrow" {
+  expect minuted("I will go tomorrow week.") == "Ms Okafor said: “I will go tomorrow week.”"
+}
