@@ -313,3 +313,19 @@ test "a day word or a negative isn't hidden by a hyphen after it" {
 test "'tomorrow week' isn't dated as tomorrow" {
   expect minuted("I will go tomorrow week.") == "Ms Okafor said: “I will go tomorrow week.”"
 }
+
+test "a day with a span straight after it is never given its own date" {
+  day = each("yesterday", "today", "tomorrow", "Tomorrow", "tonight", "Friday", "next Friday")
+  for span in [" week", " fortnight", "-week"] {
+    for form in ["I will go _.", "_ I will go.", "It is _, I think.", "Will he go _?"] {
+      sentence = form.replace("_", day + span)
+      expect minuted(sentence).ends_with(": “{sentence}”")
+    }
+  }
+}
+
+test "a week that only stands near a day leaves it dated" {
+  expect minuted("Yesterday, week 3 began.").contains("on 2 March 2027, week 3")
+  expect minuted("Yesterday weeks of work ended.").contains("on 2 March 2027 weeks of work")
+  expect minuted("I began yesterday's week.").contains("the week of 2 March 2027")
+}
