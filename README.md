@@ -95,7 +95,7 @@ These are known to come out wrong with no menu, and need rewording or quoting:
   or colon ("He said I will go"), if the verb is another ("He shouted, I will go"), if more than a
   listener comes before the comma ("He told me yesterday, I will go"), or if they open with a
   joining word ("He said, but I will go").
-- "Tomorrow week" is dated as tomorrow. "I told Smith Yesterday" is taken to hold a name, and an
+- "I told Smith Yesterday" is taken to hold a name, and an
   opening "Today programme" or "IT" isn't.
 - "Was the meeting last Friday difficult?" and "Who had the pump checked?" are put in the wrong order, and
   a question inside a statement isn't reordered.
@@ -121,6 +121,8 @@ These are known to come out wrong with no menu, and need rewording or quoting:
   before yesterday's date. Otherwise it's counted from the hearing.
 - A span before a day, as in "a week tomorrow", "a fortnight last Friday" or "a week ago on Friday",
   is a menu. The clerk says whether it's counted back from that day, on from it, or neither.
+- A sentence with "week" or "fortnight" straight after a day word or a weekday, as in "tomorrow
+  week", is quoted.
 - A sentence is quoted where "said", "says" or "told", with or without a listener, has a comma or a
   colon next, and then neither a quotation nor a joining word such as "but", "because" or "which".
   "If" or "when" joins unless two clauses follow it. An aside such as "As I said," or "That said,"

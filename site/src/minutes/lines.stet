@@ -23,6 +23,7 @@ table remark_on(ground: Ground) -> Str {
   :not_simple        => "This isn’t a statement or a simple question, so it’s quoted as it was spoken."
   :unmarked_speech   => "This may give someone else’s words with no quotation marks, so it’s quoted."
   :unclear_quotation => "It isn’t clear where a quotation here ends, so the sentence is quoted whole."
+  :span_after_day    => "A day such as “tomorrow week” can’t safely be dated, so it’s quoted."
 }
 
 // Says why a sentence, or a part of it, wasn't converted as the clerk might expect.

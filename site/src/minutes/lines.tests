@@ -321,3 +321,8 @@ test "the clerk says whether the speaker's frame before a 'me' is minutes, and s
     "She added that it had been wet.",
   ]
 }
+
+test "a remark says why 'tomorrow week' is quoted" {
+  expect converted("I will go tomorrow week.", hearing_of(), :past)[0].remark()
+    == "A day such as “tomorrow week” can’t safely be dated, so it’s quoted."
+}

@@ -17,6 +17,7 @@ import ./pieces {
 import ./promises { every_word_is_written, is_left_as, keeps_words, survives_in }
 import ./questions { Inversion, in_statement_order, is_question, read_question }
 import ./rules { apply_rules }
+import ./spans { has_span_after_day }
 import ./tenses { verbs_to_shift }
 import ./whole_words { is_set_apart, label_keeps }
 
@@ -24,7 +25,7 @@ import ./whole_words { is_set_apart, label_keeps }
 pub type Style = reported | quoted | already_minuted
 
 // Why the page has quoted a sentence of its own accord.
-pub type Ground = not_simple | unmarked_speech | unclear_quotation
+pub type Ground = not_simple | unmarked_speech | unclear_quotation | span_after_day
 
 // The page draws the label and the pieces, and the fair copy is made of the text.
 pub type Minute {
@@ -166,6 +167,7 @@ pub fn report(sentence: Str, context: Context) -> Minute {
     return quoted(label, said, words, context, :unclear_quotation)
   }
 
+  if has_span_after_day(words) { return quoted(label, said, words, context, :span_after_day) }
   minute = reported(label, words, draft, context)
     else return quoted(label, said, words, context, :not_simple)
   if has_unmarked_speech(words) and not context.is_reported {

@@ -5,6 +5,10 @@ import ./doubts { Doubt, Reading }
 import ./draft { Draft }
 import ./occasions { weekday_of }
 
+fn is_day(word: Str) -> Bool {
+  word is "yesterday" | "today" | "tonight" | "tomorrow" or weekday_of(word) is not none
+}
+
 // How many words, from a unit of time at `at`, lead up to a day that it may be counted from.
 fn link_size(words: [Word], at: Int) -> Int? {
   if term_at(words, at).trim_suffix("s") is not "week" | "fortnight" | "month" | "year" {
@@ -14,9 +18,8 @@ fn link_size(words: [Word], at: Int) -> Int? {
   if term_at(words, at - 1) != "a" and words.get(at - 1)?.kind != :number { return none }
   later = words[at + 1..min(at + 4, words.size)].map(word => word.text.lower_ascii())
   match later {
-    ["yesterday" | "today" | "tonight" | "tomorrow", ..] => 1
+    [day, ..] if is_day(day) => 1
     ["last" | "this" | "next", day, ..] if weekday_of(day) is not none => 1
-    [day, ..] if weekday_of(day) is not none => 1
     ["on", day, ..] if weekday_of(day) is not none => 2
     ["ago", "on", day] if weekday_of(day) is not none => 3
     else => none
@@ -52,4 +55,20 @@ pub fn resolve_spans(edit draft: Draft, words: [Word]) {
     doubt = doubt_on_span(word.text, term_at(words, at + 1) == "ago")
     draft.ask(words, at, doubt, :day, size: size)
   }
+}
+
+// "Tomorrow week" isn't tomorrow, and has no place for a word that says which way it's counted.
+pub fn has_span_after_day(words: [Word]) -> Bool {
+  var earlier = ""
+  for word in words {
+    // A hyphen may be a word of its own, as in "tomorrow-week", or inside one, as in "Friday-week".
+    if word.spoken == "-" { continue }
+    parts = if word.kind == :quotation { "" } else { word.text.lower_ascii() }
+    for part in parts.split('-') {
+      if part is "week" | "fortnight" and is_day(earlier) { return true }
+      earlier = part
+    }
+  }
+
+  false
 }
