@@ -757,3 +757,7 @@ test "a quotation that only one mark could end, or that one surely does, is stil
   expect minuted("He said {said} and I left.")
     == "Ms Okafor said that he had said {said} and she had left."
 }
+
+test "an opening 'IT' is the department" {
+  expect minuted("IT told me to wait.") == "Ms Okafor said that IT had told her to wait."
+}
