@@ -761,3 +761,19 @@ test "a quotation that only one mark could end, or that one surely does, is stil
 test "an opening 'IT' is the department" {
   expect minuted("IT told me to wait.") == "Ms Okafor said that IT had told her to wait."
 }
+
+test "a name that's spelled like a pronoun is minuted as any other is, wherever it stands" {
+  name = each("IT", "US", "WHO")
+  for form in [
+    "_ told me.", "_ staff rang us.", "_ is slow.", "(_ rang.)", "But _ rang.", "1.2 _ rang.",
+    "_'s advice was clear.", "I read _'s advice.", "_'s been slow.", "Did _ ring?",
+  ] {
+    expect minuted(form.replace("_", name))
+      == minuted(form.replace("_", "NHS")).replace("NHS", name)
+  }
+}
+
+test "a sentence that's all in capitals opens with no such name" {
+  expect minuted("IT WAS LATE.") == "Ms Okafor said that it had been LATE."
+  expect minuted("(a) WHO WAS THERE?") == "(a) Ms Okafor asked who had been THERE."
+}
