@@ -96,7 +96,7 @@ These are known to come out wrong with no menu, and need rewording or quoting:
   listener comes before the comma ("He told me yesterday, I will go"), or if they open with a
   joining word ("He said, but I will go").
 - "I told Smith Yesterday" is taken to hold a name, and an
-  opening "Today programme" or "IT" isn't.
+  opening "Today programme" isn't.
 - "Was the meeting last Friday difficult?" and "Who had the pump checked?" are put in the wrong order, and
   a question inside a statement isn't reordered.
 - The nouns "wont" and "cant" are read as negatives, and "dunno" isn't.
@@ -144,6 +144,7 @@ These are known to come out wrong with no menu, and need rewording or quoting:
 - "Who did the safety check?" is quoted, since its last noun could be its verb. That goes by a list
   of such words, so "Who did the team call?" is quoted too. After a name, a pronoun or a word such
   as "nurse", it's taken for the verb.
+- An opening "IT", "US" or "WHO" is a name, unless the whole sentence is in capitals.
 - The frame is always "said", "added" or "asked", since "admitted" or "claimed" would be a finding.
 - A later "we" or "you" follows the answer for the one before it in the sentence, until it's
   changed.

@@ -1,8 +1,10 @@
 // A decision is saved under its word's place in the sentence. Before edition 2 a label's words were
-// counted too, so earlier decisions have to be moved to stay with their words.
+// counted too, and a few words were taken apart differently. So earlier decisions have to be moved
+// to stay with their words.
+import ../reading/contractions { is_acronym_with_s }
 import ../reading/labels { cut_label }
 import ../reading/tokens { tokens_of }
-import ../reading/words { words_of }
+import ../reading/words { Word, words_of }
 import ../reporting/corrections { Correction }
 import ../reporting/draft { Answers }
 import ../reporting/frame { opening_of }
@@ -10,26 +12,40 @@ import ../reporting/minuted { whole_sentence }
 import ../reporting/pieces { Slot }
 import ./record { Sentence }
 
-// Where the word that had this place is now, if it's still counted.
-fn place_now(earlier: Int, label: Str) -> Int? {
-  if earlier == whole_sentence { return earlier }
-  label_size = tokens_of(label).size
-  if earlier < label_size { none } else { earlier - label_size }
+// How many words this one was counted as.
+fn earlier_count(word: Word) -> Int { if is_acronym_with_s(word.text) { 2 } else { 1 } }
+
+// Where each word is now, by its earlier place. A label's words are no longer counted.
+fn places_now(label: Str, words: [Word]) -> Map<Int, Int> {
+  var places = Map<Int, Int>(), earlier = tokens_of(label).size
+  for word in words {
+    for _ in 0..earlier_count(word) {
+      places[earlier] = word.at
+      earlier += 1
+    }
+  }
+
+  // The page may add a full stop, or ask about the sentence as a whole.
+  places[earlier] = words.size
+  places[whole_sentence] = whole_sentence
+  places
 }
 
 pub fn renumbered(sentence: Sentence) -> (Answers, List<Correction>) {
   (label, said) = cut_label(sentence.spoken, sentence.starts_paragraph)
+  words = words_of(said)
+  places = places_now(label, words)
   var answers = Answers(), corrections = List<Correction>()
   for earlier, meaning in sentence.answers {
-    if place_now(earlier, label) is some(at) { answers[at] = meaning }
+    if places.get(earlier) is some(at) { answers[at] = meaning }
   }
 
   for correction in sentence.corrections {
-    if place_now(correction.slot.at, label) is some(at) {
+    if places.get(correction.slot.at) is some(at) {
       corrections.push(Correction { ..correction, slot: Slot { ..correction.slot, at } })
     } else if correction.slot.is_insertion {
       // The frame stood before the label or inside it, and the clerk may have put that right.
-      slot = Slot { at: opening_of(words_of(said)).first, is_insertion: true }
+      slot = Slot { at: opening_of(words).first, is_insertion: true }
       wording = correction.wording.trim_prefix(label)
       corrections.push(Correction { ..correction, slot, wording })
     }

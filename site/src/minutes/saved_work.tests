@@ -271,3 +271,12 @@ test "earlier work that was left as minutes isn't shifted unasked" {
   // Edition 1 gave this answer to every converted sentence of still earlier work.
   expect from_edition_1(sentence, [(whole_sentence, :spoken)]) == "[Minutes?] {sentence}"
 }
+
+test "the decisions after a word that's now taken apart differently stay with their words" {
+  (lead, size, minuted) = each([("After IT's call", 4, "after IT's call")])
+
+  answers = [(size, Meaning.body), (size + 2, Meaning.others)]
+  corrections = [rewording(size + 3, "had left", "had gone"), rewording(size + 4, ".", "!")]
+  expect from_edition_1("{lead} we know we left", answers, corrections: corrections)
+    == "Ms Okafor said that {minuted} the Trust knew they had gone!"
+}

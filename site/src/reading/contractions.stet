@@ -36,6 +36,14 @@ table stem_before_not(stem: Str) -> Str? {
 // Some keyboards and word processors give an accent, or a mark that faces the wrong way.
 pub fn is_apostrophe(char: Char) -> Bool { char is '\'' | '’' | '‘' | '´' | '`' | 'ʼ' }
 
+// In capitals, these are names.
+pub fn is_acronym(word: Str) -> Bool { word is "IT" | "US" | "WHO" }
+
+// As in "IT's advice". The small "s" shows that the capitals aren't those of a whole sentence.
+pub fn is_acronym_with_s(word: Str) -> Bool {
+  word.ends_with("s") and term_of(word).ends_with("'s") and is_acronym(cut_off(word, 2).0)
+}
+
 pub fn term_of(word: Str) -> Text {
   var term = ""
   for char in word.chars {
@@ -65,7 +73,9 @@ fn halves_of(word: Str, next: Str) -> List<Part>? {
   if scots_negatives.has(term) { return with_ending(word, 3, "not") }
   for (ending, text) in endings {
     stem = term.strip_suffix(ending) else continue
-    is_owner = ending == "'s" and not never_owners.has(stem) and not never_owned.has(term_of(next))
+    is_owner = ending == "'s"
+      and (not never_owners.has(stem) or is_acronym_with_s(word))
+      and not never_owned.has(term_of(next))
     if not stem.is_empty() and not is_owner { return with_ending(word, ending.size, text) }
   }
 

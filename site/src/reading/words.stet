@@ -1,6 +1,6 @@
 // Reads a sentence as the words that the rules of reported speech work on.
 import unicode
-import ./contractions { parts_of, term_of }
+import ./contractions { is_acronym, parts_of, term_of }
 import ./hedging_verbs { is_hedging_verb }
 import ./kinds { Kind, kinds_of, word_set }
 import ./sentences { starts_with_capital }
@@ -58,6 +58,10 @@ fn units_of(sentence: Str) -> List<Unit> {
 fn is_name(units: [Unit], at: Int, is_first: Bool) -> Bool {
   text = units[at].text
   if is_first {
+    if is_acronym(text) {
+      return units.any(unit => unit.spoken != unicode.upper(unit.spoken))
+    }
+
     // "Will told me" and "May was wet" open with a name, but "Will you go?" doesn't.
     is_question = units.any(unit => unit.text == "?") or units.get(at + 1)?.text == "I"
     return units[at].spoken.trim() is "Will" | "May" and not is_question

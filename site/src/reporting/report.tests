@@ -775,5 +775,5 @@ test "a name that's spelled like a pronoun is minuted as any other is, wherever 
 
 test "a sentence that's all in capitals opens with no such name" {
   expect minuted("IT WAS LATE.") == "Ms Okafor said that it had been LATE."
-  expect minuted("(a) WHO WAS THERE?") == "(a) Ms Okafor asked who had been THERE."
+  expect minuted("(a) WHO IS SMITH?") == "(a) Ms Okafor asked who SMITH was."
 }
