@@ -777,3 +777,13 @@ test "a sentence that's all in capitals opens with no such name" {
   expect minuted("IT WAS LATE.") == "Ms Okafor said that it had been LATE."
   expect minuted("(a) WHO IS SMITH?") == "(a) Ms Okafor asked who SMITH was."
 }
+
+test "'dunno' keeps its negative, and the noun 'wont' gains none" {
+  (spoken, expected) = each(
+    ("I dunno who signed it.", "she did not know who had signed it."),
+    ("As is my wont, I left early.", "as was her wont, she had left early."),
+    ("I wont go.", "she would not go."),
+  )
+
+  expect minuted(spoken) == "Ms Okafor said that {expected}"
+}
