@@ -787,3 +787,47 @@ test "'dunno' keeps its negative, and the noun 'wont' gains none" {
 
   expect minuted(spoken) == "Ms Okafor said that {expected}"
 }
+
+test "'dunno' is minuted just as 'don't know' is" {
+  for form in [
+    "I _.",
+    "They _ why.",
+    "I really _ if it was.",
+    "He left and I _ when.",
+    "We _, sorry.",
+  ] {
+    (short, plain) = (form.replace("_", "dunno"), form.replace("_", "don't know"))
+    expect minuted(short) == minuted(plain)
+    expect overwritten(short, "") == "not"
+  }
+}
+
+test "'wont' and 'cant' are negatives just where a verb could stand" {
+  for noun in [
+    "It is my wont.", "Our wont is to wait.", "He left, as is his wont.", "It is her wont to wait.",
+    "As was Smith's wont he left.", "Their wont was to wait.", "I was wont to wait.",
+    "It is my usual wont.", "I checked the cant of the rail.",
+  ] {
+    text = minuted(noun)
+    expect text.starts_with("Ms Okafor said that") and times_in(text, "not") == 0
+  }
+
+  for form in [
+    "I _.",
+    "Those who know her _ say.",
+    "A friend of his _ come.",
+    "The trouble is his _ start.",
+    "Mine will start but his _.",
+    "Their _ be time.",
+    "Smith's _ start.",
+    "Plan A _ work.",
+    "I _ to be honest.",
+    "The usual _ work.",
+    "The trouble is his _ ever start.",
+    "What I _ is lie.",
+  ] {
+    for (short, plain) in [("wont", "won't"), ("cant", "can't")] {
+      expect minuted(form.replace("_", short)) == minuted(form.replace("_", plain))
+    }
+  }
+}
