@@ -99,7 +99,8 @@ These are known to come out wrong with no menu, and need rewording or quoting:
   opening "Today programme" isn't.
 - "Was the meeting last Friday difficult?" and "Who had the pump checked?" are put in the wrong order, and
   a question inside a statement isn't reordered.
-- The nouns "wont" and "cant" are read as negatives, and "dunno" isn't.
+- "Wont" and "cant" are read as negatives unless the words round them show a noun, as in "my wont"
+  or "as is his wont". So "such cant" and "true to his wont" gain a "not".
 - An amount that opens a line before a capital, as in "1.2 NTU was safe", is taken for a label. A
   label with no capital after it, as in "(a) the pump failed", isn't, and nor is "12", "[12]" or "B.".
 

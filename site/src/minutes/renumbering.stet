@@ -12,8 +12,12 @@ import ../reporting/minuted { whole_sentence }
 import ../reporting/pieces { Slot }
 import ./record { Sentence }
 
-// How many words this one was counted as.
-fn earlier_count(word: Word) -> Int { if is_acronym_with_s(word.text) { 2 } else { 1 } }
+// How many words this one was counted as. The three parts of "dunno" were one.
+fn earlier_count(word: Word) -> Int {
+  spoken = word.spoken.lower_ascii()
+  if (spoken == "nn" and word.text == "not") or (spoken == "o" and word.text == "know") { return 0 }
+  if word.text.lower_ascii() is "wont" | "cant" or is_acronym_with_s(word.text) { 2 } else { 1 }
+}
 
 // Where each word is now, by its earlier place. A label's words are no longer counted.
 fn places_now(label: Str, words: [Word]) -> Map<Int, Int> {

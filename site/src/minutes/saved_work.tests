@@ -273,7 +273,12 @@ test "earlier work that was left as minutes isn't shifted unasked" {
 }
 
 test "the decisions after a word that's now taken apart differently stay with their words" {
-  (lead, size, minuted) = each([("After IT's call", 4, "after IT's call")])
+  (lead, size, minuted) = each(
+    ("After IT's call", 4, "after IT's call"),
+    ("I dunno if", 3, "she did not know if"),
+    ("As is my wont,", 6, "as was her wont,"),
+    ("I wont say", 4, "she would not say"),
+  )
 
   answers = [(size, Meaning.body), (size + 2, Meaning.others)]
   corrections = [rewording(size + 3, "had left", "had gone"), rewording(size + 4, ".", "!")]

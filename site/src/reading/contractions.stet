@@ -1,5 +1,6 @@
 // Takes contractions apart, so that the "not" in "didn't" is a word that can be kept.
 import ./kinds { word_set }
+import ./tokens { Token }
 
 // `spoken` is a part of the contraction, and `text` is that part in full.
 pub data Part { spoken: Text, text: Text }
@@ -23,6 +24,9 @@ const scots_negatives = word_set("""
   dinnae doesnae didnae isnae wasnae werenae hasnae havenae hadnae couldnae wouldnae shouldnae
   cannae willnae
   """)
+
+const forms_of_be = word_set("am is are was were been")
+const after_nouns = word_set("to i we you he she it they the and but when in on at")
 
 table stem_before_not(stem: Str) -> Str? {
   "ca"  => "can"
@@ -88,7 +92,36 @@ fn whole(word: Str) -> Part {
   Part { spoken: word, text: if is_odd_owner { "{cut_off(word, 2).0}’s" } else { word } }
 }
 
-pub fn parts_of(word: Str, next: Str) -> List<Part> {
+fn token_term(tokens: [Token], at: Int) -> Text { term_of(tokens.get(at)?.text else "") }
+
+// Whether the "wont" or "cant" at `at` is a word of its own. Where there's room for doubt it's a
+// negative, as in "a friend of his wont come".
+fn is_whole_word(tokens: [Token], at: Int) -> Bool {
+  if tokens[at].text.lower_ascii() is not "wont" | "cant" { return false }
+  owner = if token_term(tokens, at - 1) == "usual" { at - 2 } else { at - 1 }
+  (earlier, next) = (token_term(tokens, owner), token_term(tokens, at + 1))
+  if earlier is "my" | "our" or token_term(tokens, at - 1) == "the" { return true }
+  if forms_of_be.has(earlier) { return next == "to" }
+  if earlier is not "his" | "her" | "your" | "their" | "its" and not earlier.ends_with("'s") {
+    return false
+  }
+
+  ends_phrase = tokens.get(at + 1)?.shape != :word or after_nouns.has(next)
+  next is "is" | "was" or (ends_phrase and forms_of_be.has(token_term(tokens, owner - 1)))
+}
+
+// The parts of the word at `at`.
+pub fn parts_of(tokens: [Token], at: Int) -> List<Part> {
+  (word, next) = (tokens[at].text[..], tokens.get(at + 1)?.text else "")
+  if is_whole_word(tokens, at) { return [whole(word)] }
+  if word.equals_no_case_ascii("dunno") {
+    return [
+      Part { spoken: word[..2], text: "do" },
+      Part { spoken: word[2..4], text: "not" },
+      Part { spoken: word[4..], text: "know" },
+    ]
+  }
+
   [stem, ending] = halves_of(word, next) else return [whole(word)]
 
   // A stem may be a contraction itself, as in "shouldn't've".

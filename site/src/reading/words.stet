@@ -46,7 +46,7 @@ fn units_of(sentence: Str) -> List<Unit> {
       continue
     }
 
-    for index, part in parts_of(token.text, tokens.get(at + 1)?.text else "") {
+    for index, part in parts_of(tokens, at) {
       spoken = if index == 0 { gap + part.spoken } else { part.spoken }
       units.push(Unit { spoken, text: part.text, shape: :word, is_spaced: is_spaced or index > 0 })
     }

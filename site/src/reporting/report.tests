@@ -827,7 +827,11 @@ test "'wont' and 'cant' are negatives just where a verb could stand" {
     "What I _ is lie.",
   ] {
     for (short, plain) in [("wont", "won't"), ("cant", "can't")] {
-      expect minuted(form.replace("_", short)) == minuted(form.replace("_", plain))
+      sentence = form.replace("_", short)
+      expect words_of(sentence).count(word => word.kind == :negative) == 1
+
+      // A sentence that's quoted keeps its spelling.
+      expect minuted(sentence).replace(short, plain) == minuted(form.replace("_", plain))
     }
   }
 }
