@@ -85,3 +85,19 @@ test "a weekday is the nearest such day, or a week further if that's in the hear
     }
   }
 }
+
+test "'six days ago' is six days before the hearing" {
+  expect rung("six days ago", hearing_of().date)
+    == ["six days before the hearing (25 February 2027)"]
+}
+
+test "'ago' is counted from any hearing date, in words or in figures" (hearing: HearingDate) {
+  for (count, days) in [
+    ("one", 1), ("two", 2), ("three", 3), ("four", 4), ("five", 5), ("six", 6), ("seven", 7),
+    ("eight", 8), ("nine", 9), ("ten", 10), ("1", 1), ("10", 10), ("31", 31), ("365", 365),
+  ] {
+    span = "{count} {if days == 1 { "day" } else { "days" }}"
+    expect rung("{span} ago", hearing)
+      == ["{span} before the hearing ({spelled(moved(hearing, -days))})"]
+  }
+}
