@@ -2,6 +2,7 @@ import time { Date }
 import ../reading/labels { cut_label }
 import ../reading/words { words_of }
 import ./context { Context }
+import ./corrections { corrections_for }
 import ./doubts { Meaning }
 import ./hearing { Gender, Hearing }
 import ./report { report }
@@ -37,4 +38,12 @@ pub const salad = """
 pub fn tossed(picks: [u8]) -> Text {
   words = salad.words().list()
   picks.map(pick => words[Int(pick) % words.size].replace("_", " ")).join(" ")
+}
+
+// What's left of the minute if the clerk tries to put `wording` in place of every piece.
+pub fn overwritten(sentence: Str, wording: Str) -> Text {
+  context = Context { hearing: hearing_of() }
+  pieces = report(sentence, context).pieces
+  corrections = corrections_for(pieces, List<Text>.filled(pieces.size, wording))
+  report(sentence, Context { ..context, corrections }).text
 }

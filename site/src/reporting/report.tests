@@ -3,7 +3,7 @@ import ./capitals { names_in }
 import ./corrections { corrections_for }
 import ./doubts { Meaning }
 import ./hearing { Hearing, HearingDate }
-import ./helpers { hearing_of, minuted, salad, tossed }
+import ./helpers { hearing_of, minuted, overwritten, salad, tossed }
 
 test "the brief's own example" {
   sentence = "I wrote to you yesterday, and we will publish soon"
@@ -210,14 +210,6 @@ test "a negative survives an odd apostrophe, or none" {
 test "a hedge that's a verb is shifted, and still hedges" {
   expect minuted("I think it may have leaked, or so it seems.")
     == "Ms Okafor said that she thought it might have leaked, or so it seemed."
-}
-
-// What's left of the minute if the clerk tries to put `wording` in place of every piece.
-fn overwritten(sentence: Str, wording: Str) -> Text {
-  context = Context { hearing: hearing_of() }
-  pieces = report(sentence, context).pieces
-  corrections = corrections_for(pieces, List<Text>.filled(pieces.size, wording))
-  report(sentence, Context { ..context, corrections }).text
 }
 
 // The minute once the clerk has put `wording` in place of one mark.
