@@ -176,7 +176,19 @@ test "a minute that reads as two sentences isn't shifted again when it's pasted 
 }
 
 const speakers = ["Ms Okafor", "", "Dr. J. Rao", "Det. Sgt. Jones", "Tom Lee Jr.", "Witness A"]
-const stops = [". ", "? ", ".\n\n", ` "Stop!" `, " at 9 p.m. "]
+
+const stops = [
+  ". ",
+  "? ",
+  ".\n\n",
+  ` "Stop!" `,
+  " at 9 p.m. ",
+  "\n1.2 ",
+  ".\n(a) ",
+  ".\n3.4. ",
+  " said, ",
+  " 'yes' boys' ",
+]
 
 data Passage { picks: List<u8>, stop: u8 } where picks.size <= 12
 type Passages = List<Passage> where it.size <= 5

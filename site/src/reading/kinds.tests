@@ -23,6 +23,21 @@ const every_number = """
   fourteenth fifteenth sixteenth seventeenth eighteenth nineteenth twentieth thirtieth several few
   """
 
+const every_hedging_verb = """
+  may think thinks thought thinking believe believes believed believing suppose supposes supposed
+  supposing guess guesses guessed guessing reckon reckons reckoned reckoning suspect suspects
+  suspected suspecting assume assumes assumed assuming presume presumes presumed presuming imagine
+  imagines imagined imagining expect expects expected expecting understand understands understood
+  doubt doubts doubted doubting estimate estimates estimated estimating recall recalls recalled
+  recollect recollects recollected remember remembers remembered allege alleges alleged alleging
+  seem seems seemed seeming appear appears appeared appearing tend tends tended tending
+  """
+
+test "no form of a hedging verb can be reworded away" {
+  word = each(every_hedging_verb.words().list())
+  expect not overwritten("I saw the {word}.", "").is_empty()
+}
+
 test "the 'scarcely' of 'I scarcely slept' can't be reworded" {
   expect overwritten("I scarcely slept.", "") == "scarcely"
 }
