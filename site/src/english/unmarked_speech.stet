@@ -42,12 +42,10 @@ fn is_aside(words: [Word], verb: Int, finite: [Int]) -> Bool {
   if is_idiom and class_at(words, verb - 2) is :edge | :joiner { return true }
   var subject = before(words, verb)
   while class_at(words, subject) == :auxiliary { subject = before(words, subject) }
-  any lead in 0..=subject {
-    is_hedged = class_at(words, lead + 1) == :subject and words[lead + 2].kind == :hedging_verb
-    words[lead].term is "as" | "like"
-      and term_at(words, lead - 1) is not "soon" | "such" | "known"
-      and people_end(words, if is_hedged { lead + 3 } else { lead + 1 }, finite) > subject
-  }
+  lead = words[..verb].find_last_where(word => word.term is "as" | "like") else return false
+  is_hedged = class_at(words, lead + 1) == :subject and words[lead + 2].kind == :hedging_verb
+  term_at(words, lead - 1) is not "soon" | "such" | "known"
+    and people_end(words, if is_hedged { lead + 3 } else { lead + 1 }, finite) > subject
 }
 
 // Whether the words after the mark at `mark` are a quotation, or go on with the witness's own.
@@ -59,8 +57,7 @@ fn is_accounted_for(words: [Word], mark: Int, finite: [Int]) -> Bool {
     or (next.term is "who" | "whom" | "whose" and class_at(words, mark - 1) is :open | :name)
 }
 
-fn brings_in_speech(words: [Word], verb: Int) -> Bool {
-  finite = finite_verbs(words, _ => false).map(it => it.at)
+fn brings_in_speech(words: [Word], verb: Int, finite: [Int]) -> Bool {
   mark = if words[verb].text.lower_ascii() == "told" {
     people_end(words, verb + 1, finite)
   } else if term_at(words, verb + 1) == "to" {
@@ -74,11 +71,13 @@ fn brings_in_speech(words: [Word], verb: Int) -> Bool {
     and not is_aside(words, verb, finite)
 }
 
+// "Mr Said" is a name.
+fn is_said_or_told(word: Word) -> Bool {
+  word.term is "said" | "says" | "told" or word.text is "SAID" | "SAYS" | "TOLD"
+}
+
 pub fn has_unmarked_speech(words: [Word]) -> Bool {
-  any at in 0..words.size {
-    // "Mr Said" is a name.
-    is_verb =
-      words[at].term is "said" | "says" | "told" or words[at].text is "SAID" | "SAYS" | "TOLD"
-    is_verb and brings_in_speech(words, at)
-  }
+  if not words.any(is_said_or_told) { return false }
+  finite = finite_verbs(words, _ => false).map(verb => verb.at)
+  words.any(word => is_said_or_told(word) and brings_in_speech(words, word.at, finite))
 }

@@ -84,9 +84,11 @@ pub fn starts_labelled_line(tokens: [Token], at: Int) -> Bool {
   end > at and has_capital(tokens, end) and not tokens[end].gap.has('\n') and not is_wrapped
 }
 
-// Every sentence is looked at on every change, and most needn't be cut into tokens.
-pub fn may_have_label(sentence: Str) -> Bool {
-  sentence.first_bytes(8).bytes.any(byte => byte is '.' | ':' | '(' | ')')
+// As many tokens as a label could need. Every sentence is looked at on every change, and most have
+// no mark near enough to their start.
+pub fn opening_tokens(sentence: Str) -> List<Token> {
+  has_mark = sentence.first_bytes(8).bytes.any(byte => byte is '.' | ':' | '(' | ')')
+  if has_mark { tokens_of(sentence.first_bytes(32)) } else { [] }
 }
 
 // Returns the label with the space after it, and then the rest of the sentence.
@@ -94,8 +96,7 @@ pub fn cut_label(sentence: Str, opens_line: Bool) -> (Str, Str) {
   claim result.0 + result.1 == sentence
   claim result.0.is_empty() or result.0.bytes.last() is some(' ' | '.' | ':' | ')')
 
-  if not may_have_label(sentence) { return ("", sentence) }
-  tokens = tokens_of(sentence)
+  tokens = opening_tokens(sentence)
   size = label_size(tokens, opens_line)
   if size == 0 { return ("", sentence) }
   end = tokens[..size].sum(token => token.gap.size + token.text.size) + tokens[size].gap.size

@@ -3,9 +3,8 @@
 import unicode
 import ../english/vocabulary { after, class_at }
 import ../reading/kinds { word_set }
-import ../reading/labels { cut_label, may_have_label, shape_size }
+import ../reading/labels { cut_label, opening_tokens, shape_size }
 import ../reading/sentences { starts_with_capital }
-import ../reading/tokens { tokens_of }
 import ../reading/words { Word, term_at, words_of }
 import ./context { Context }
 import ./doubts { Doubt, Reading }
@@ -131,7 +130,7 @@ fn sign_by_name(words: [Word], first: Int, hearing: Hearing) -> Sign? {
 // "1.2" of "1.2 999 caller said" is one with no capital after it.
 fn sign_of_speaker(sentence: Str, words: [Word], hearing: Hearing) -> Sign? {
   if sign_by_name(words, opening_of(words).first, hearing) is some(sign) { return sign }
-  size = if may_have_label(sentence) { shape_size(tokens_of(sentence)) } else { 0 }
+  size = shape_size(opening_tokens(sentence))
   if size == 0 { none } else { sign_by_name(words_of(sentence), size, hearing) }
 }
 
