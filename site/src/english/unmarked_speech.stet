@@ -21,6 +21,15 @@ fn is_in_noun(words: [Word], at: Int, finite: [Int]) -> Bool {
   }
 }
 
+// Whether a listener goes on at `at`, as "the nurse on the ward" does and "me on the day" doesn't.
+fn is_link(words: [Word], at: Int) -> Bool {
+  match (term_at(words, at), term_at(words, at + 1)) {
+    ("and" | "or" | "of", _) | ("in", "charge") | ("on", "duty") => true
+    ("from", _) | ("at" | "in" | "on", "the") => class_at(words, at - 1) == :open
+    else => false
+  }
+}
+
 // The position after the people who are named from `start`, such as "me and the nurse in charge".
 fn people_end(words: [Word], start: Int, finite: [Int]) -> Int {
   var end = start
@@ -28,9 +37,7 @@ fn people_end(words: [Word], start: Int, finite: [Int]) -> Int {
     if class_at(words, end) is :subject | :object | :pronoun | :determiner | :pointer { end += 1 }
     while is_in_noun(words, end, finite) { end += 1 }
     if term_at(words, end) is "all" | "both" { end += 1 }
-    is_linked = term_at(words, end) is "and" | "or" | "of"
-      or (term_at(words, end), term_at(words, end + 1)) is ("in", "charge") | ("on", "duty")
-    if not is_linked { return end }
+    if not is_link(words, end) { return end }
     end += 1
   }
 }

@@ -653,6 +653,8 @@ test "words that follow 'said' or 'told' with no marks are never shifted, whoeve
     "He told one of the nurses",
     "He told Smith's deputy",
     "He told the nurse in charge",
+    "He told the nurse on the ward",
+    "He said to the man from Acme",
     "As I left the doctor said",
     "As soon as he said",
     "HE SAID",
