@@ -130,6 +130,7 @@ fn sign_by_name(words: [Word], first: Int, hearing: Hearing) -> Sign? {
 // "1.2" of "1.2 999 caller said" is one with no capital after it.
 fn sign_of_speaker(sentence: Str, words: [Word], hearing: Hearing) -> Sign? {
   if sign_by_name(words, opening_of(words).first, hearing) is some(sign) { return sign }
+  if not words.any(word => frame_verbs.has(word.term)) { return none }
   size = shape_size(opening_tokens(sentence))
   if size == 0 { none } else { sign_by_name(words_of(sentence), size, hearing) }
 }
