@@ -36,6 +36,8 @@ the clerk rewords:
 - A hedge that's a verb, such as "think" or "may", is written as one of its own listed forms.
 - The only other outcome is that the whole sentence is kept word for word, apart from the brackets
   of an open menu.
+- A paragraph's label, such as "1.2", is written unchanged. It opens the minute, so a quoted
+  sentence's marks begin after it. Finding the label is only tested.
 - The copied or downloaded text is exactly the heading and then every sentence, in order.
 
 Recognising the words is only tested. That goes by digits and the lists in `reading/kinds.stet` and
@@ -43,17 +45,18 @@ Recognising the words is only tested. That goes by digits and the lists in `read
 ordinary sentence is reported and not just quoted, and that a negative still denies the same thing
 once a question has been reordered. The proof doesn't cover the words' order, so it's only tested
 that "£4 million" or "<5" stays together. Nothing limits what a clerk adds, such as a "not" of their
-own, and they can reword a word such as "unsafe" or "metres".
+own, and they can reword a word such as "unsafe" or "metres", with no warning.
 
 **A nested quotation is untouched.** A whole quotation is one such protected word, so the same proof
-covers it. Finding where it begins and ends is only tested.
+covers it. Finding where it begins and ends is only tested, and so is noticing someone else's words
+that have no marks.
 
 **"Yesterday" is counted from the hearing date.** It's proved, for every hearing date from the year
 2 to 9997, that a "yesterday", "today", "tonight" or "tomorrow" in a reported sentence reaches the
 minute as the right date, written as "2 March 2027". That's counted from the hearing date as it now
 stands, and only the clerk's rewording of that very date can take its place. The proof covers these
-words in lower case, with or without "'s", and with a capital as the very first word of a statement.
-It leaves out any sentence that has "day" as well as "before" or "after".
+words in lower case, with or without "'s", and with a capital as the very first word of a statement,
+after any label. It leaves out any sentence that has "day" as well as "before" or "after".
 
 The count to the nearest Monday, or other weekday, is proved too, and so is the count for "the day
 before yesterday" and "the day after tomorrow". That those reach the minute is only tested, as are
@@ -71,8 +74,8 @@ fair copies back in. So is the rule that "had written" and "would" go no further
 saved, so no rewording lapses or comes back while the page's rules stay the same. A later page whose
 rules read a sentence differently may reword it, or ask about it again. Work from an earlier edition
 is brought up to date once, and it's proved that its spoken words and its hearing stay the same.
-What happens to its rewordings is only tested, and so is writing the work as JSON and reading it
-back.
+What happens to its answers and rewordings is only tested, and so is writing the work as JSON and
+reading it back.
 
 The proofs are about calls that return. Everything else is only tested: the grammar, the wording,
 the browser's storage, undo, and all that the page draws.
@@ -89,20 +92,23 @@ mid-sentence, which is taken for a name. A sentence of minutes that's pasted in 
 "said" and no speaker's name, can't be told from testimony, and nor can minutes of anyone but the
 speaker who's been set.
 
+A reload ends Undo, so testimony that's been replaced can't then be brought back. A browser that's
+killed may lose its last minute of saves.
+
 These are known to come out wrong with no menu, and need rewording or quoting:
 
 - Someone else's words with no quotation marks are shifted as the witness's own if there's no comma
   or colon ("He said I will go"), if the verb is another ("He shouted, I will go"), if more than a
-  listener comes before the comma ("He told me yesterday, I will go"), or if they open with a
+  plain listener comes before the comma ("He told me yesterday, I will go"), or if they open with a
   joining word ("He said, but I will go").
-- "I told Smith Yesterday" is taken to hold a name, and an
-  opening "Today programme" isn't.
-- "Was the meeting last Friday difficult?" and "Who had the pump checked?" are put in the wrong order, and
-  a question inside a statement isn't reordered.
+- "I told Smith Yesterday" is taken to hold a name, and an opening "Today programme" isn't.
+- "Was the meeting last Friday difficult?" and "Who had the pump checked?" are put in the wrong
+  order, and a question inside a statement isn't reordered.
 - "Wont" and "cant" are read as negatives unless the words round them show a noun, as in "my wont"
   or "as is his wont". So "such cant" and "true to his wont" gain a "not".
 - An amount that opens a line before a capital, as in "1.2 NTU was safe", is taken for a label. A
-  label with no capital after it, as in "(a) the pump failed", isn't, and nor is "12", "[12]" or "B.".
+  label with no capital after it, as in "(a) the pump failed", isn't, and nor is "12", "[12]" or
+  "B.".
 
 ## Choices where the brief is silent
 
@@ -128,7 +134,8 @@ These are known to come out wrong with no menu, and need rewording or quoting:
   colon next, and then neither a quotation nor a joining word such as "but", "because" or "which".
   "If" or "when" joins unless two clauses follow it. An aside such as "As I said," or "That said,"
   doesn't count. This also catches "The pump, he said, was old" and "I told the truth, I swear", so
-  a remark says why, and **Report it instead** overrules it.
+  a remark says why, and **Report it instead** overrules it, with any rewording that it had. One
+  that could be minutes, such as "She said: I will go", is asked about first.
 - A sentence is quoted whole where two marks could end a quotation and none surely does, as in "He
   said 'yes' and I saw the boys' coats". A mark isn't sure if it could belong to its word, as one
   after an "s", an "n" or a figure could. Sentences between the two marks are quoted as one.
@@ -166,10 +173,12 @@ These are known to come out wrong with no menu, and need rewording or quoting:
   the end of its paragraph, and a note in square brackets is treated as a quotation.
 - An opening "Well," or "Now," is left out.
 - A label such as "1.2", "1.2.", "(a)", "(ii)", "b)" or "3(a)", before a capital, stays ahead of the
-  frame, even where the sentence is quoted, and can't be reworded. "12.", "1.2." and "A:" need no capital.
-  A label that opens a line starts a paragraph, unless the line before leads into a figure, as "I
-  came at" does. In mid-line, a bare "1.2" is an amount.
-- Once anything in a dialog has changed, only its buttons close it, even if the change is taken back.
+  frame, even where the sentence is quoted, and can't be reworded. "12.", "1.2." and "A:" need no
+  capital. A label that opens a line starts a paragraph, unless the line before leads into a figure,
+  as "I came at" does. In mid-line, a bare "1.2" is an amount. Earlier work keeps its old division
+  into sentences until it's edited.
+- Once anything in a dialog has changed, only its buttons close it, even if the change is taken
+  back.
 - When testimony is edited, a sentence that's said twice is told from its twin by its neighbours.
   An edit can't be saved once another tab has changed the testimony.
 - The past tense of a supposition, as in "if I knew, I would say", isn't shifted.
