@@ -36,8 +36,8 @@ the clerk rewords:
 - A hedge that's a verb, such as "think" or "may", is written as one of its own listed forms.
 - The only other outcome is that the whole sentence is kept word for word, apart from the brackets
   of an open menu.
-- A paragraph's label, such as "1.2", is written unchanged. It opens the minute, so a quoted
-  sentence's marks begin after it. Finding the label is only tested.
+- A paragraph's label, such as "1.2", is written unchanged. It opens a reported or quoted minute,
+  so a quoted sentence's marks begin after it. Finding the label is only tested.
 - The copied or downloaded text is exactly the heading and then every sentence, in order.
 
 Recognising the words is only tested. That goes by digits and the lists in `reading/kinds.stet` and
