@@ -100,7 +100,8 @@ fn may_cut_off_day(words: [Word], start: Int, end: Int) -> Bool {
     rest = after(words, if class_at(words, rest + 1) == :determiner { rest + 2 } else { rest + 1 })
   }
 
-  term_at(words, rest) == "so" or (rest < limit_of(words, start) and class_at(words, rest) != :joiner)
+  term_at(words, rest) == "so"
+    or (rest < limit_of(words, start) and class_at(words, rest) != :joiner)
 }
 
 // Returns the position just after the subject that begins at `start`. `question_word` is "" in a
