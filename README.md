@@ -25,6 +25,45 @@ It's written in Stet, whose pages are experimental, and has only been tried in C
     stet test           # runs the tests
     stet release        # writes the site to site/dist
 
+## Transcripts
+
+Tick **Transcript**, in **New testimony** or **Edit**, and each turn is minuted as its speaker's. In
+new testimony the box ticks itself while there are two different tags, unless you've set it.
+Unticked, a tag is only more of the witness's text. Earlier saved work opens unticked.
+
+**Turns.** A tag opens a line. It's "Q" or "A" with a full stop or a colon, or one to four words in
+capitals with a colon. It starts a turn and a paragraph, even if the line before broke off, and the
+turn lasts until the next tag. A tag inside a closed quotation is only quoted words, and a quotation
+that's never closed ends with its turn at the latest. Minutes leave the tag out, but originals and
+unconverted sentences show it.
+
+**People.** "A", "THE WITNESS" and the Speaker's name are the witness. "Q" is the person last named
+in a tag, other than the witness and "THE CHAIR", or "Counsel" if there's none. The others are
+listed under the hearing's details, where their names and pronouns can be changed. A name starts as
+"Mr Hale" or "the Chair". Mr, Sir and Lord start as "he"; Ms, Mrs, Miss, Lady and Dame as "she"; and
+anyone else as "they". The working draft shows whose each turn is, and **Original** gives a turn to
+the witness or to anyone listed.
+
+**Pronouns.** The frame and "I" go by whose turn it is, and only the witness's "we" offers her
+organisation. In a "Q" turn, "you" is already answered as the witness. She's named the first time in
+each sentence, and then takes her pronoun, which is "she (Ms Okafor)" if the questioner or someone
+else in the sentence shares it. In any other turn, or a "Q" that's been given to the witness, "you"
+is an open menu. It offers the previous speaker, the other people and then the usual choices, but
+never whoever is speaking, or anyone twice.
+
+**Answers.** The witness's first sentence after someone else's turn has "replied" in place of
+"said", whether it's reported or quoted. A question is still "asked". An answer is never filled out
+from its question, so a bare "No." is quoted. So is a sentence that breaks off with a dash at the end
+of a turn.
+
+**Notes.** Text before the first tag, and a line that's wholly in round brackets, are nobody's
+words. They stand unchanged, as paragraphs of their own, and need no converting. A turn carries on
+after a note.
+
+**Pasting back.** A fair copy has no tags. Where any paragraph opens as the witness's minutes,
+another that opens with a name and "said", "asked", "added" or "replied" waits behind **Minutes**
+menus, one for each sentence. So does a bracketed note.
+
 ## The rules that it keeps
 
 **Negatives, numbers and hedges survive.** These are proved, whatever the rules propose and however
@@ -83,9 +122,9 @@ the browser's storage, undo, and all that the page draws.
 ## What it can't do
 
 The grammar is rules of thumb over word lists, for British English, and it will sometimes miss a
-verb or shift a word that isn't one. So read each sentence, and reword what's wrong. All of the text
-is taken to be one witness's, so remove counsel's questions first. Each change works out the whole
-testimony again, which took about 60 ms for 275 converted sentences and 200 ms for 1,100.
+verb or shift a word that isn't one. So read each sentence, and reword what's wrong. Unless
+**Transcript** is ticked, all of the text is taken to be one witness's. Each change works out the
+whole testimony again, which took about 60 ms for 275 converted sentences and 200 ms for 1,100.
 
 A hedge that isn't listed can still be reworded, and so can a hedging verb with a capital in
 mid-sentence, which is taken for a name. A sentence of minutes that's pasted in by itself, with no
@@ -153,7 +192,8 @@ These are known to come out wrong with no menu, and need rewording or quoting:
   of such words, so "Who did the team call?" is quoted too. After a name, a pronoun or a word such
   as "nurse", it's taken for the verb.
 - An opening "IT", "US" or "WHO" is a name, unless the whole sentence is in capitals.
-- The frame is always "said", "added" or "asked", since "admitted" or "claimed" would be a finding.
+- The frame is always "said", "added", "asked" or "replied", since "admitted" or "claimed" would be
+  a finding.
 - A later "we" or "you" follows the answer for the one before it in the sentence, until it's
   changed.
 - Where someone else shares the speaker's pronoun, the speaker is named, as in "her (Ms Okafor)".
