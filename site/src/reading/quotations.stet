@@ -159,6 +159,13 @@ fn closed_extent(chars: [Char], start: Int, family: Family, is_sure: Bool) -> Ex
   Extent { end: try likely_end, closing: if has_two_ends { :unclear } else { :clear } }
 }
 
+// Whether the quotation from `start` up to `end` has two marks that can't be taken for apostrophes,
+// as those of "'til the strike was the drivers'" and "'go to the boys' room" can.
+pub fn is_surely_marked(chars: [Char], start: Int, end: Int) -> Bool {
+  (opens(chars, start) or family_of(chars[start]) == :double)
+    and not is_inside_phrase(chars, end - 1)
+}
+
 // Measures the quotation that opens at `start`, if one does. One that's never closed runs to the
 // end of its paragraph.
 pub fn quotation_at(chars: [Char], start: Int) -> Extent? {

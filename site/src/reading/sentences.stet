@@ -3,7 +3,8 @@ import unicode
 import ./contractions { term_of }
 import ./kinds { word_set }
 import ./labels { shape_size, starts_labelled_line }
-import ./tokens { Token, tokens_of }
+import ./quotations { is_blank, quotation_at }
+import ./tokens { Token, text_of, tokens_of }
 
 pub data Passage { text: Text, starts_paragraph: Bool }
 
@@ -73,29 +74,34 @@ fn ends_sentence(tokens: [Token], at: Int) -> Bool {
 }
 
 // Quotation marks round the whole of the testimony are the witness's own, and nest nothing.
-fn without_outer_marks(testimony: Str) -> List<Token> {
-  tokens = tokens_of(testimony)
-  if tokens is [only]
-      and only.shape is :quotation(:clear | :unclear)
-      and not only.text.starts_with("[") {
-    var inside = only.text[..]
-    _ = inside.next_char()
-    _ = inside.next_back()
-    return tokens_of(inside)
-  }
+pub fn without_outer_marks(testimony: Str) -> Text {
+  chars = testimony.char_list()
+  var start = 0, end = chars.size
+  while start < end and is_blank(chars, start) { start += 1 }
+  while start < end and is_blank(chars, end - 1) { end -= 1 }
+  is_quoted = start < end
+    and chars[start] != '['
+    and quotation_at(chars, start) is some(found)
+    and found.end == end
+    and found.closing != :missing
+  if is_quoted { text_of(chars[start + 1..end - 1]) } else { testimony }
+}
 
-  tokens
+pub fn sentences_of(testimony: Str) -> List<Passage> {
+  sentences_in(without_outer_marks(testimony))
 }
 
 // A line break in the middle of a sentence is only a wrapped line, and one between sentences, or
-// before a label, starts a paragraph.
-pub fn sentences_of(testimony: Str) -> List<Passage> {
-  tokens = without_outer_marks(testimony)
+// before a label, starts a paragraph. The "12." of an answer that follows its tag is no label.
+pub fn sentences_in(speech: Str, follows_tag: Bool = false) -> List<Passage> {
+  tokens = tokens_of(speech)
   var passages = List<Passage>(), text = "", starts_paragraph = true, label_end = 0
   for at, token in tokens {
     if text.is_empty() {
       starts_paragraph = at == 0 or token.gap.has('\n')
-      if starts_paragraph { label_end = at + shape_size(tokens[at..]) }
+      if starts_paragraph and not (follows_tag and at == 0) {
+        label_end = at + shape_size(tokens[at..])
+      }
     } else if not token.gap.is_empty() {
       text.add(" ")
     }

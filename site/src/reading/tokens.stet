@@ -48,12 +48,13 @@ fn word_end(chars: [Char], start: Int) -> Int {
   if chars.get(end) == '%' { end + 1 } else { end }
 }
 
-fn measure(chars: [Char], start: Int) -> (Int, Shape) {
+// Where the token that begins at `start` ends, and what it is.
+pub fn measure(chars: [Char], start: Int) -> (Int, Shape) {
   if quotation_at(chars, start) is some(found) { return (found.end, :quotation(found.closing)) }
   if starts_word(chars, start) { (word_end(chars, start), :word) } else { (start + 1, :mark) }
 }
 
-fn text_of(chars: [Char]) -> Text {
+pub fn text_of(chars: [Char]) -> Text {
   var text = ""
   for char in chars { text.push_char(char) }
   text
