@@ -30,3 +30,13 @@ pub fn capitalised(text: Str) -> Text {
   first = text.first_chars(1)
   unicode.upper(first) + text[first.size..]
 }
+
+// "Ms. Okafor" and "MS OKAFOR" have the same letters.
+pub fn letters_of(text: Str) -> Text {
+  var letters = ""
+  for char in unicode.lower(text).chars {
+    if unicode.is_word_char(char) { letters.push_char(char) }
+  }
+
+  letters
+}

@@ -1,6 +1,5 @@
 // Recognises a sentence that's in reported speech already, as when finished minutes are pasted back
 // in. Its verbs have been shifted once, and mustn't be again.
-import unicode
 import ../english/vocabulary { after, class_at }
 import ../reading/kinds { word_set }
 import ../reading/labels { cut_label, opening_tokens, shape_size }
@@ -10,7 +9,7 @@ import ./context { Context }
 import ./doubts { Doubt, Reading }
 import ./draft { Choice, Draft }
 import ./frame { opening_of }
-import ./hearing { Hearing, capitalised }
+import ./hearing { Hearing, capitalised, letters_of }
 import ./parties { pronoun_for }
 import ./pronouns { is_a_mine, is_first_or_second_person }
 import ./questions { is_question_word }
@@ -44,16 +43,6 @@ fn is_full_frame(words: [Word], at: Int) -> Bool {
 // As in "said she was", "then asked if" and "told the Chair".
 fn is_loose_frame(words: [Word], at: Int) -> Bool {
   frame_verbs.has(term_at(words, after(words, at - 1)))
-}
-
-// "Ms. Okafor" and "MS OKAFOR" have the same letters.
-fn letters_of(text: Str) -> Text {
-  var letters = ""
-  for char in unicode.lower(text).chars {
-    if unicode.is_word_char(char) { letters.push_char(char) }
-  }
-
-  letters
 }
 
 // The position just after a name that begins at `start`, and after any stop that ends it.

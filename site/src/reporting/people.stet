@@ -1,0 +1,53 @@
+// The people who speak in a transcript.
+import json { Json }
+import unicode
+import ./hearing { Gender, capitalised }
+
+// Anyone else is known by the name in their tag, such as "MR HALE", whatever the minutes call them.
+pub type Who = witness | other(Text)
+pub Who is Json
+
+pub data Person { key who: Who, name: Text, gender: Gender }
+
+pub table gender_for_title(title: Str) -> Gender? {
+  "Mr" or "Sir" or "Lord"                     => :he
+  "Ms" or "Mrs" or "Miss" or "Lady" or "Dame" => :she
+  else                                        => none
+}
+
+fn word_of_name(word: Str) -> Text {
+  lower = unicode.lower(word)
+  if word is "KC" | "QC" | "MP" { return word }
+  if word is "THE" | "TO" | "OF" | "FOR" { return lower }
+  var name = ""
+  for (at, char) in unicode.char_indices(lower) {
+    starts_part = lower[..at] is "" | "mc" | "o'" | "d'" or lower[..at].ends_with("-")
+    name.push_char(if starts_part { unicode.upper_char(char) } else { char })
+  }
+
+  name
+}
+
+// How someone starts out, before the clerk changes anything.
+pub fn person_tagged(tagged: Str) -> Person {
+  name = tagged.words().list().map(word_of_name).join(" ")
+  Person { who: :other(tagged), name, gender: gender_for_title(name.cut(' ').0) else :they }
+}
+
+test "a name and its pronouns start from the tag" {
+  (tagged, name, gender) = each(
+    ("MR HALE", "Mr Hale", Gender.he),
+    ("SIR JOHN O'NEIL KC", "Sir John O'Neil KC", Gender.he),
+    ("LORD MCDONALD", "Lord McDonald", Gender.he),
+    ("MS ROE", "Ms Roe", Gender.she),
+    ("MRS LEE-SMITH", "Mrs Lee-Smith", Gender.she),
+    ("MISS ÖZIL", "Miss Özil", Gender.she),
+    ("LADY GREY", "Lady Grey", Gender.she),
+    ("DAME JO RAO", "Dame Jo Rao", Gender.she),
+    ("DR LORD", "Dr Lord", Gender.they),
+    ("THE CHAIR", "the Chair", Gender.they),
+    ("COUNSEL TO THE INQUIRY", "Counsel to the Inquiry", Gender.they),
+  )
+
+  expect person_tagged(tagged) == Person { who: :other(tagged), name, gender }
+}
