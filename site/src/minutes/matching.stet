@@ -43,3 +43,13 @@ pub fn sources_of(later: [Text], earlier: [Text]) -> List<Int?> {
 
   matching.sources
 }
+
+// Gives each sentence that has no source its `second` choice, unless another sentence has that.
+pub fn filled_in(sources: [Int?], second: [Int?]) -> List<Int?> {
+  var matching = Matching { sources: sources.list(), taken: Set.of(sources.filter_map(it => it)) }
+  for index, choice in second {
+    if choice is some(source) { matching.pair(index, source) }
+  }
+
+  matching.sources
+}

@@ -3,12 +3,13 @@
 // converting can't shift a sentence twice.
 import json { Json }
 import ../reading/labels { cut_label }
-import ../reading/sentences { sentences_of }
 import ../reporting/corrections { Correction }
 import ../reporting/doubts { Meaning }
 import ../reporting/draft { Answers }
 import ../reporting/hearing { Hearing }
-import ./matching { sources_of }
+import ../reporting/people { Details, Who }
+import ./division { Division, divided }
+import ./turns { Turn }
 
 // The last two are the clerk's own choice, where `converted` leaves it to the page.
 pub type Stage = waiting | converted | quoted | reported
@@ -20,12 +21,26 @@ pub data Sentence {
   stage: Stage = :waiting,
   answers: Answers = Map(),
   corrections: List<Correction> = [],
+  // The number of its turn, in a transcript.
+  turn: Int? = none,
+  // The first sentence of a turn is shown with the turn's tag.
+  tag: Text = "",
+  // A note is nobody's words, and has no turn.
+  is_note: Bool = false,
 }
 
 pub Sentence is Json
 
+pub fn Sentence.opens_line(self) -> Bool { @starts_paragraph and @tag.is_empty() }
+
 // The answers and corrections number these words.
-pub fn Sentence.after_label(self) -> Str { cut_label(@spoken, @starts_paragraph).1 }
+pub fn Sentence.after_label(self) -> Str { cut_label(@spoken, @opens_line()).1 }
+
+pub fn Sentence.with_tag(self) -> Text {
+  if @tag.is_empty() { @spoken } else { @tag + " " + @spoken }
+}
+
+pub fn Sentence.is_waiting(self) -> Bool { @stage == :waiting and not @is_note }
 
 // Work that was saved with an earlier edition is brought up to date once, when it's opened.
 pub const current_edition = 2
@@ -35,18 +50,29 @@ pub type Record {
   pub readonly testimony: Text = "",
   pub readonly sentences: List<Sentence> = [],
   pub readonly edition: Int = 0,
+  pub readonly is_transcript: Bool = false,
+  pub readonly turns: List<Turn> = [],
+  // What the clerk has changed about anyone but the witness, under the name in their tag.
+  pub readonly people: Map<Text, Details> = Map(),
 }
-  // Only pasting new testimony changes what the witness said.
+  claim have_turns(@sentences, @turns.size)
+  // Only pasting new testimony changes what was said, or in which turn.
   claim every method except [revise] { has_same_words(old self, self) }
   claim every method except [mark_current] { @edition == old @edition }
 
 pub Record is Json
+
+pub fn have_turns(sentences: [Sentence], count: Int) -> Bool {
+  sentences.all(sentence => sentence.turn is not some(turn) or 0 <= turn < count)
+}
 
 pub spec fn has_same_words(a: Record, b: Record) -> Bool {
   a.testimony == b.testimony
     and a.sentences.size == b.sentences.size
     and every index in 0..a.sentences.size {
       a.sentences[index].spoken == b.sentences[index].spoken
+        and a.sentences[index].turn == b.sentences[index].turn
+        and a.sentences[index].is_note == b.sentences[index].is_note
     }
 }
 
@@ -59,27 +85,17 @@ pub fn Record.new(hearing: Hearing) -> Record {
 pub fn Record.mark_current(edit self) { @edition = current_edition }
 
 // Replaces the testimony. A sentence that's still there, word for word, keeps its decisions.
-pub fn Record.revise(edit self, testimony: Str) {
-  claim @sentences.map(it => it.spoken) == sentences_of(testimony).map(it => it.text)
+pub fn Record.revise(edit self, testimony: Str, is_transcript: Bool = false) {
+  claim @sentences.map(it => (it.spoken, it.turn))
+    == divided(testimony, is_transcript).sentences.map(it => (it.spoken, it.turn))
 
-  earlier = replace(edit @sentences, [])
-  passages = sentences_of(testimony)
-  sources = sources_of(passages.map(it => it.text), earlier.map(it => it.spoken))
-  for index, passage in passages {
-    sentence = if sources[index] is some(source) {
-      earlier[source]
-    } else {
-      Sentence { spoken: passage.text, starts_paragraph: false }
-    }
-
-    @sentences.push(Sentence {
-      ..sentence,
-      spoken: passage.text,
-      starts_paragraph: passage.starts_paragraph,
-    })
-  }
-
+  earlier = Division { turns: @turns, sentences: @sentences, is_transcript: @is_transcript }
+  var later = divided(testimony, is_transcript)
+  later.keep_decisions_of(earlier, @hearing)
+  @turns = later.turns
+  @sentences = later.sentences
   @testimony = testimony
+  @is_transcript = is_transcript
 }
 
 pub fn Record.set_hearing(edit self, hearing: Hearing) {
@@ -88,8 +104,10 @@ pub fn Record.set_hearing(edit self, hearing: Hearing) {
   @hearing = hearing
 }
 
+pub fn Record.set_details(edit self, tagged: Str, details: Details) { @people[tagged] = details }
+
 pub fn Record.next_waiting(self) -> Int? {
-  @sentences.find_where(sentence => sentence.stage == :waiting)
+  @sentences.find_where(sentence => sentence.is_waiting())
 }
 
 // Each of these methods ignores a sentence that isn't there, since another tab may have removed it.
@@ -110,8 +128,12 @@ pub fn Record.set_quoted(edit self, index: Int, is_quoted: Bool) {
 // Takes a sentence back to the words as spoken, and forgets what was decided about it.
 pub fn Record.put_back(edit self, index: Int) {
   if edit @sentences.get(index) is some(sentence) {
-    sentence = Sentence { spoken: sentence.spoken, starts_paragraph: sentence.starts_paragraph }
+    sentence = Sentence { ..sentence, stage: :waiting, answers: Map(), corrections: [] }
   }
+}
+
+pub fn Record.give_turn(edit self, turn: Int, who: Who) {
+  if edit @turns.get(turn) is some(given) { given.given_to = who }
 }
 
 pub fn Record.answer(edit self, index: Int, word: Int, meaning: Meaning) {

@@ -3,8 +3,8 @@ import ./blocks { blocks_of, is_bracketed, trimmed }
 import ./sentences { Passage, sentences_in, without_outer_marks }
 import ./tags { cut_tag, name_in }
 
-// A sentence has the number of its turn, and a note has none.
-pub data Entry { passage: Passage, turn: Int? }
+// A sentence has the number of its turn, and a note has none. A turn's first sentence has its tag.
+pub data Entry { passage: Passage, turn: Int?, tag: Text = "" }
 
 // There's a tag for each turn, even one in which nothing is said.
 pub data Transcript { tags: List<Text> = [], entries: List<Entry> = [] }
@@ -20,8 +20,12 @@ fn Transcript.add_notes(edit self, block: Str) {
 fn Transcript.add_speech(edit self, speech: Str) {
   turn = @tags.size - 1
   follows_tag = @entries.last_where(entry => entry.turn is not none)?.turn != turn
-  for passage in sentences_in(speech, follows_tag: follows_tag) {
-    @entries.push(Entry { passage, turn })
+  for index, passage in sentences_in(speech, follows_tag: follows_tag) {
+    @entries.push(Entry {
+      passage,
+      turn,
+      tag: if follows_tag and index == 0 { @tags[turn] } else { "" },
+    })
   }
 }
 

@@ -9,6 +9,10 @@ pub Who is Json
 
 pub data Person { key who: Who, name: Text, gender: Gender }
 
+// What the clerk can change about a person. The name can be blank.
+pub data Details { name: Text, gender: Gender }
+pub Details is Json
+
 pub table gender_for_title(title: Str) -> Gender? {
   "Mr" or "Sir" or "Lord"                     => :he
   "Ms" or "Mrs" or "Miss" or "Lady" or "Dame" => :she

@@ -1,0 +1,18 @@
+import ../reporting/hearing { Hearing }
+import ../reporting/helpers { hearing_of }
+import ./record { Record }
+
+// A " / " is a new line, as it is in the ticket's cases.
+pub fn in_lines(text: Str) -> Text { text.replace(" / ", "\n") }
+
+pub fn convert_all(edit record: Record) {
+  for index in 0..record.sentences.size { record.convert(index) }
+}
+
+// A transcript that's been converted, with nothing answered.
+pub fn heard(transcript: Str, hearing: Hearing = hearing_of()) -> Record {
+  var record = Record(hearing)
+  record.revise(in_lines(transcript), is_transcript: true)
+  convert_all(edit record)
+  record
+}
