@@ -1,5 +1,7 @@
 import ../reporting/hearing { Hearing }
 import ../reporting/helpers { hearing_of }
+import ./fair_copy { fair_text, paragraphs_of }
+import ./lines { lines_of }
 import ./record { Record }
 
 // A " / " is a new line, as it is in the ticket's cases.
@@ -15,4 +17,8 @@ pub fn heard(transcript: Str, hearing: Hearing = hearing_of()) -> Record {
   record.revise(in_lines(transcript), is_transcript: true)
   convert_all(edit record)
   record
+}
+
+pub fn paragraphs(record: Record) -> List<Text> {
+  paragraphs_of(lines_of(record)).map(paragraph => paragraph.map(fair_text).join(" "))
 }

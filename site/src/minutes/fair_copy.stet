@@ -9,7 +9,7 @@ pub fn title_of(hearing: Hearing) -> Text { "Evidence of {hearing.speaker_name()
 pub fn dateline_of(hearing: Hearing) -> Text { "Heard on {date_with_weekday(hearing.date)}" }
 
 pub fn fair_text(line: Line) -> Text {
-  line.minute?.text else "[Not yet converted: {line.sentence.spoken}]"
+  line.minute?.text else "[Not yet converted: {line.sentence.with_tag()}]"
 }
 
 pub fn paragraphs_of(lines: [Line]) -> List<List<Line>> {
@@ -35,7 +35,7 @@ spec fn set_out(lines: [Line]) -> [u8] {
     gap = if line.sentence.starts_paragraph { "\n\n" } else { " " }
     match line.minute {
       some(minute) => gap + minute.text
-      none => gap + "[Not yet converted: " + line.sentence.spoken + "]"
+      none => gap + "[Not yet converted: " + line.sentence.with_tag() + "]"
     }
   })
 }

@@ -6,13 +6,15 @@ import ../reporting/context { Context }
 import ../reporting/day_promises { dates_days }
 import ../reporting/doubts { Topic }
 import ../reporting/minuted { named_sign, whole_sentence }
+import ../reporting/people { Person }
 import ../reporting/pieces { Piece }
 import ../reporting/promises { survives_in }
-import ../reporting/report { Ground, Minute, report }
+import ../reporting/report { Ground, Minute, left_whole, report }
+import ./cast { Cast, cast_of }
 import ./record { Record, Sentence }
 
-// A sentence that's waiting has no minute.
-pub data Line { key index: Int, sentence: Sentence, minute: Minute? }
+// A sentence that's waiting has no minute, and only one that's in a turn has a speaker.
+pub data Line { key index: Int, sentence: Sentence, speaker: Person?, minute: Minute? }
 
 pub fn Line.open_pieces(self) -> List<Piece> {
   minute = @minute else return []
@@ -24,12 +26,13 @@ table remark_on(ground: Ground) -> Str {
   :unmarked_speech   => "This may give someone else’s words with no quotation marks, so it’s quoted."
   :unclear_quotation => "It isn’t clear where a quotation here ends, so the sentence is quoted whole."
   :span_after_day    => "A day such as “tomorrow week” can’t safely be dated, so it’s quoted."
+  :broken_off        => "This breaks off at the end of its turn, so it’s quoted as it was spoken."
 }
 
 // Says why a sentence, or a part of it, wasn't converted as the clerk might expect.
 pub fn Line.remark(self) -> Str? {
   minute = try @minute
-  if @sentence.stage == :quoted { return none }
+  if @sentence.stage == :quoted or @sentence.is_note { return none }
   match minute.style {
     :already_minuted => "This reads as minutes already, so it hasn’t been shifted again."
     :quoted => remark_on(try minute.ground)
@@ -42,7 +45,12 @@ pub fn Line.remark(self) -> Str? {
 
 // Returns the context that all the sentences share.
 fn context_of(record: Record) -> Context {
-  names = names_in(record.sentences.map(it => "{it.after_label()}"))
+  names = names_in(record.sentences.filter_map(it => if it.is_note {
+    none
+  } else {
+    some("{it.after_label()}")
+  }))
+
   Context { hearing: record.hearing, names }
 }
 
@@ -52,11 +60,25 @@ fn is_minutes(sentence: Sentence, context: Context) -> Bool {
   sign == :by_name or sentence.answers.get(whole_sentence) != :spoken
 }
 
+// A turn carries on after a note, so notes are looked past on both sides.
+fn enter_turn(edit context: Context, record: Record, cast: Cast, index: Int) {
+  turn = record.sentences[index].turn else return
+  last = record.sentences[..index].last_where(it => not it.is_note)?.turn
+  context.is_reply = last != turn and cast.is_reply(turn, last else 0)
+  context.ends_turn = record.sentences[index + 1..].first_where(it => not it.is_note)?.turn != turn
+  if last == turn { return }
+  exchange = cast.exchange_in(turn, record)
+  context.hearing = exchange.hearing_for(record.hearing)
+  context.exchange = exchange
+}
+
 // Moves on to a sentence from the one before it.
-fn turn_to(edit context: Context, sentences: [Sentence], index: Int) {
+fn move_to(edit context: Context, record: Record, cast: Cast, index: Int) {
+  enter_turn(edit context, record, cast, index)
+  sentences = record.sentences
   sentence = sentences[index]
   is_first = index == 0 or sentence.starts_paragraph
-  context.opens_line = sentence.starts_paragraph
+  context.opens_line = sentence.opens_line()
   context.place_in_paragraph = if is_first { 0 } else { context.place_in_paragraph + 1 }
   context.follows_minutes =
     not is_first and (context.follows_minutes or is_minutes(sentences[index - 1], context))
@@ -66,11 +88,17 @@ fn turn_to(edit context: Context, sentences: [Sentence], index: Int) {
   context.is_reported = sentence.stage == :reported
 }
 
+fn minute_of(sentence: Sentence, context: Context) -> Minute? {
+  if sentence.is_note { return left_whole(sentence.spoken, true) }
+  if sentence.stage == :waiting { none } else { report(sentence.spoken, context) }
+}
+
 spec fn is_line_for(line: Line, sentence: Sentence) -> Bool {
   identical(line.sentence, sentence) and match line.minute {
-    some(minute) =>
-      sentence.stage != :waiting and survives_in(minute, sentence.spoken, sentence.starts_paragraph)
-    none => sentence.stage == :waiting
+    some(minute) => not sentence.is_waiting()
+      and survives_in(minute, sentence.spoken, sentence.opens_line())
+      and if sentence.is_note { minute.text == sentence.spoken }
+    none => sentence.is_waiting()
   }
 }
 
@@ -90,13 +118,14 @@ pub fn lines_of(record: Record) -> List<Line> {
     }
   }
 
+  cast = cast_of(record)
   var context = context_of(record), lines = List<Line>()
   for index, sentence in record.sentences {
-    invariant lines.size == index and context.hearing == record.hearing
+    invariant lines.size == index and context.hearing.date == record.hearing.date
 
-    turn_to(edit context, record.sentences, index)
-    minute = if sentence.stage == :waiting { none } else { some(report(sentence.spoken, context)) }
-    lines.push(Line { index, sentence, minute })
+    move_to(edit context, record, cast, index)
+    speaker = if sentence.is_note { none } else { context.exchange?.speaker }
+    lines.push(Line { index, sentence, speaker, minute: minute_of(sentence, context) })
   }
 
   lines
@@ -104,8 +133,9 @@ pub fn lines_of(record: Record) -> List<Line> {
 
 // What the page would write for a sentence without the clerk's own wording.
 pub fn uncorrected_pieces(record: Record, index: Int) -> List<Piece> {
+  cast = cast_of(record)
   var context = context_of(record)
-  for reached in 0..=index { turn_to(edit context, record.sentences, reached) }
+  for reached in 0..=index { move_to(edit context, record, cast, reached) }
   context.corrections = []
   report(record.sentences[index].spoken, context).pieces
 }
@@ -122,12 +152,13 @@ pub fn first_open_on(lines: [Line], topic: Topic) -> List<Place> {
   })
 }
 
+// Notes aren't counted.
 pub data Progress { sentences: Int, converted: Int, open_doubts: Int }
 
 pub fn progress_of(lines: [Line]) -> Progress {
   Progress {
-    sentences: lines.size,
-    converted: lines.count(line => line.minute is not none),
+    sentences: lines.count(line => not line.sentence.is_note),
+    converted: lines.count(line => line.minute is not none and not line.sentence.is_note),
     open_doubts: lines.sum(line => line.open_pieces().size),
   }
 }

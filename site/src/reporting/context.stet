@@ -1,10 +1,17 @@
 import ./corrections { Correction }
 import ./draft { Answers }
 import ./hearing { Hearing }
+import ./people { Exchange }
 
 // What a sentence's minute depends on, apart from the sentence itself.
 pub data Context {
+  // Its speaker is whoever's turn it is.
   hearing: Hearing,
+  // There's none unless the testimony is a transcript.
+  exchange: Exchange? = none,
+  // Whether it's the witness's first sentence after someone else's turn.
+  is_reply: Bool = false,
+  ends_turn: Bool = false,
   opens_line: Bool = true,
   place_in_paragraph: Int = 0,
   // Whether an earlier sentence of its paragraph is plainly minutes already.
@@ -18,3 +25,5 @@ pub data Context {
   // Whether the clerk has chosen to report it, even if it may hold someone else's words.
   is_reported: Bool = false,
 }
+
+pub fn Context.is_witness(self) -> Bool { @exchange?.speaker.who is not some(:other(_)) }

@@ -38,9 +38,28 @@ fn speaker_in(words: [Word], hearing: Hearing, place_in_paragraph: Int) -> Text 
 }
 
 // The verbs are neutral on purpose. "Admitted" or "claimed" would be a finding.
-fn frame_verb(question: Question?, first: Int, place_in_paragraph: Int) -> Text {
-  asked = question else return if place_in_paragraph % 2 == 1 { "added that" } else { "said that" }
-  if asked.start > first { "asked," } else { "asked" }
+fn frame_verb(question: Question?, first: Int, place_in_paragraph: Int, is_reply: Bool) -> Text {
+  if question is some(asked) { return if asked.start > first { "asked," } else { "asked" } }
+  if is_reply { return "replied that" }
+  if place_in_paragraph % 2 == 1 { "added that" } else { "said that" }
+}
+
+fn opens_with_name(wording: Str, name: Str) -> Bool {
+  capitalised(wording).starts_with("{capitalised(name)} ")
+}
+
+// The clerk may have put a name in place of "She added that" while the turn was someone else's.
+fn is_reworded_for_another(frame: Str, context: Context) -> Bool {
+  exchange = context.exchange else return false
+  context.corrections.any(it => {
+    it.instead_of.starts_with(frame)
+      and not opens_with_name(it.wording, exchange.speaker.name)
+      and exchange.others.any(other => opens_with_name(it.wording, other.name))
+  })
+}
+
+fn framed(speaker: Str, verb: Str, opening: Opening) -> Text {
+  if opening.has_connective { "{speaker} {verb}" } else { capitalised("{speaker} {verb}") }
 }
 
 pub fn add_frame(
@@ -50,10 +69,12 @@ pub fn add_frame(
   question: Question?,
   context: Context,
 ) {
-  frames = [context.place_in_paragraph, 0, 1, 2].map(place => {
-    speaker = speaker_in(words, context.hearing, place)
-    frame = "{speaker} {frame_verb(question, opening.first, place)}"
-    if opening.has_connective { frame } else { capitalised(frame) }
+  places = [(context.place_in_paragraph, context.is_reply), (0, false), (1, false), (2, false), (0, true)]
+  frames = places.map(((place, is_reply)) => {
+    verb = frame_verb(question, opening.first, place, is_reply)
+    frame = framed(speaker_in(words, context.hearing, place), verb, opening)
+    if not is_reworded_for_another(frame, context) { return frame }
+    framed(context.hearing.speaker_name(), verb, opening)
   })
 
   // A frame that's been reworded stays when its sentence moves, so that the rewording holds.
@@ -72,7 +93,7 @@ pub fn add_frame(
 }
 
 pub fn frame_for_quoting(words: [Word], context: Context) -> Text {
-  verb = if is_question(words) { "asked" } else { "said" }
+  verb = if is_question(words) { "asked" } else if context.is_reply { "replied" } else { "said" }
   capitalised("{speaker_in(words, context.hearing, context.place_in_paragraph)} {verb}:")
 }
 
@@ -92,6 +113,12 @@ pub fn is_statement(words: [Word], first: Int, finite: [FiniteVerb]) -> Bool {
     and not is_order
     and not is_exclamation
     and not opens_as_question(words, first)
+}
+
+// As in "and I --" and "Did you –?".
+pub fn breaks_off(sentence: Str) -> Bool {
+  sentence.char_list().last_where(char => char is not '.' | '?' | '!' | ' ')
+    is some('-' | '‐'..='―' | '−')
 }
 
 fn needs_full_stop(words: [Word]) -> Bool {

@@ -171,6 +171,9 @@ pub fn named_sign(sentence: Str, hearing: Hearing) -> Sign? {
 pub fn sign_of_minutes(sentence: Str, words: [Word], context: Context) -> Sign {
   (first, hearing) = (opening_of(words).first, context.hearing)
   if sign_of_speaker(sentence, words, hearing) is some(sign) { return sign }
+
+  // Counsel often says "She said that…" or "The witness said…", and a fair copy has no tags.
+  if not context.is_witness() and not context.follows_minutes { return :unframed }
   pronoun = pronoun_for(hearing.gender).in_case(:subject)
   has_pronoun = words.get(first)?.text.lower_ascii() == pronoun
   is_framed = has_pronoun and is_full_frame(words, first + 1)

@@ -1,7 +1,7 @@
 // The people who speak in a transcript.
 import json { Json }
 import unicode
-import ./hearing { Gender, capitalised }
+import ./hearing { Gender, Hearing, letters_of }
 
 // Anyone else is known by the name in their tag, such as "MR HALE", whatever the minutes call them.
 pub type Who = witness | other(Text)
@@ -36,6 +36,39 @@ fn word_of_name(word: Str) -> Text {
 pub fn person_tagged(tagged: Str) -> Person {
   name = tagged.words().list().map(word_of_name).join(" ")
   Person { who: :other(tagged), name, gender: gender_for_title(name.cut(' ').0) else :they }
+}
+
+pub fn is_same_name(a: Str, b: Str) -> Bool {
+  letters_of(a.lower_ascii().trim_prefix("the ")) == letters_of(b.lower_ascii().trim_prefix("the "))
+}
+
+// "The Chair" is still the person whose tag says so, once they've been given another name.
+pub fn Person.is_called(self, name: Str) -> Bool {
+  is_same_name(@name, name) or (@who is :other(tagged) and is_same_name(tagged, name))
+}
+
+// Who is speaking to whom in a turn. The others are in the order that "you" offers them.
+pub data Exchange {
+  speaker: Person,
+  others: List<Person>,
+  // Whether it's a "Q" turn, which is put to the witness.
+  is_examining: Bool,
+}
+
+// The rules know the speaker by the hearing's details, so these are changed for each turn.
+pub fn Exchange.hearing_for(self, hearing: Hearing) -> Hearing {
+  claim (result.speaker, result.gender) == (@speaker.name, @speaker.gender)
+  claim result.date == hearing.date
+  claim result.body == if @speaker.who == :witness { hearing.body } else { "" }
+
+  listener = if @speaker.is_called(hearing.listener) {
+    ""
+  } else {
+    @others.first_where(person => person.is_called(hearing.listener))?.name else hearing.listener
+  }
+
+  body = if @speaker.who == :witness { hearing.body } else { "" }
+  Hearing { speaker: @speaker.name, gender: @speaker.gender, body, listener, date: hearing.date }
 }
 
 test "a name and its pronouns start from the tag" {
