@@ -1,8 +1,10 @@
 // Finds where the subject ends in a question such as "Was | the night manager | told?". It gives up
 // when that isn't clear, since a wrong guess would scramble the sentence.
 import ../reading/words { Word, term_at }
+import ./clause { is_verb_of_saying }
 import ./evidence { has_object }
-import ./verb_groups { is_infinitive, is_participle }
+import ./finite_verbs { finite_verbs }
+import ./verb_groups { is_infinitive, is_inverted, is_participle }
 import ./verbs
 import ./vocabulary { after, before, class_at, is_be, is_have, starts_time }
 
@@ -132,4 +134,25 @@ pub fn subject_end(words: [Word], auxiliary: Str, start: Int, question_word: Str
 
   if not is_have(auxiliary) { return end_before_infinitive(words, start) }
   before(words, try first_after_noun(words, start, at => is_participle(words, at))) + 1
+}
+
+// Whether the "you" at `at` is a subject, as in "he said you left", and not as in "he saw you
+// leave".
+pub fn is_subject(words: [Word], at: Int) -> Bool {
+  earlier = before(words, at)
+  class = class_at(words, earlier)
+  if class == :preposition and term_at(words, earlier) != "out" { return false }
+  if class == :auxiliary and is_inverted(words, earlier) { return true }
+  verb = finite_verbs(words, _ => false).first_where(it => it.at > at)?.at else return false
+  next = after(words, at)
+  if verb == next { return true }
+
+  // Something comes before its verb, as in "you and Smith left" and "you, as manager, knew".
+  opens_clause = class is :edge | :relative | :conjunction | :link
+    or (class == :joiner and term_at(words, earlier) is not "and" | "or")
+  if opens_clause { return term_at(words, earlier) is not "than" | "as" }
+  term_at(words, next) is "and" | "or"
+    and verb > next + 1
+    and (class == :joiner or is_verb_of_saying(term_at(words, earlier)))
+    and verbs.any_base_of(term_at(words, earlier)) is not "tell" | "warn" | "assure" | "promise"
 }

@@ -159,7 +159,14 @@ const dated_sentences = [
   "I saw it this morning.", "I read it, we said.",
 ]
 
-type Answer = past | present | further | unchanged | body
+table Answer | meaning: Meaning {
+  past       | :past
+  present    | :present
+  further    | :further
+  unchanged  | :unchanged
+  body       | :body
+}
+
 type Days = Int where -7 <= it <= 7
 type Near = Int where 2 <= it <= 4
 type Step = answer(Answer) | reword(Near) | move_hearing(Days) | quote(Bool) | start_again
@@ -171,7 +178,7 @@ test "any work that's saved reopens with the same fair copy" (steps: Steps) {
     var record = converted(spoken)
     for step in steps {
       match step {
-        :answer(answer) => record.answer(0, 3, Meaning.from_name(answer.name) else panic("unknown"))
+        :answer(answer) => record.answer(0, 3, answer.meaning)
         :reword(word) => reword(edit record, 0, word, "whenever")
         :move_hearing(days) => move_hearing(edit record, days)
         :quote(is_quoted) => record.set_quoted(0, is_quoted)

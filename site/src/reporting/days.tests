@@ -1,6 +1,6 @@
 import ../reading/words { words_of }
 import ./doubts { Meaning }
-import ./helpers { hearing_of, minuted }
+import ./helpers { plain_meanings, hearing_of, minuted }
 import ./pieces { pieces_of, text_of }
 
 // The hearing is on Wednesday 3 March 2027.
@@ -247,7 +247,7 @@ test "a span before a longer period, or an owner, isn't counted from it" {
 test "'ago' never gives the hearing a date that the witness spoke of" {
   span = each("a week", "three days", "two years")
   for day in ["Friday", "Friday 14 June", "5 May", "the 5th"] {
-    for answer in Meaning.all {
+    for answer in plain_meanings {
       expect not minuted("I wrote {span} ago on {day}.", answer: answer).contains("hearing on")
     }
   }

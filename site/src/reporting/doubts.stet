@@ -1,5 +1,6 @@
 // A doubt is a word that has several readings. The page never guesses at one, but asks the clerk.
 import json { Json }
+import ./people { Who }
 
 // The clerk's answer is kept as a meaning and not as wording, so it still holds when a name or the
 // hearing date is changed.
@@ -23,6 +24,7 @@ pub type Meaning =
   | spoken
   | common
   | unchanged
+  | person(Who)
 
 pub Meaning is Json
 

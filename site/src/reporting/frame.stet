@@ -39,7 +39,10 @@ fn speaker_in(words: [Word], hearing: Hearing, place_in_paragraph: Int) -> Text 
 
 // The verbs are neutral on purpose. "Admitted" or "claimed" would be a finding.
 fn frame_verb(question: Question?, first: Int, place_in_paragraph: Int, is_reply: Bool) -> Text {
-  if question is some(asked) { return if asked.start > first { "asked," } else { "asked" } }
+  if question is some(asked) {
+    return if asked.start > first { "asked," } else { "asked" }
+  }
+
   if is_reply { return "replied that" }
   if place_in_paragraph % 2 == 1 { "added that" } else { "said that" }
 }
@@ -69,7 +72,13 @@ pub fn add_frame(
   question: Question?,
   context: Context,
 ) {
-  places = [(context.place_in_paragraph, context.is_reply), (0, false), (1, false), (2, false), (0, true)]
+  places = [
+    (context.place_in_paragraph, context.is_reply),
+    (0, false),
+    (1, false),
+    (2, false),
+    (0, true),
+  ]
   frames = places.map(((place, is_reply)) => {
     verb = frame_verb(question, opening.first, place, is_reply)
     frame = framed(speaker_in(words, context.hearing, place), verb, opening)

@@ -47,3 +47,10 @@ pub fn overwritten(sentence: Str, wording: Str) -> Text {
   corrections = corrections_for(pieces, List<Text>.filled(pieces.size, wording))
   report(sentence, Context { ..context, corrections }).text
 }
+
+// Every meaning but a person.
+pub const plain_meanings: List<Meaning> = [
+  :body, :colleagues, :with_listener, :others, :listener, :inquiry, :anyone, :past, :present,
+  :future, :further, :obligation, :untruth, :at_hearing, :elsewhere, :minuted, :spoken, :common,
+  :unchanged,
+]

@@ -2,6 +2,7 @@
 import unicode
 import ./doubts { Meaning }
 import ./hearing { Gender, Hearing }
+import ./people { Exchange, Person, is_same_name }
 
 // As in "we", "us", "our", "ours" and "ourselves".
 pub type Case = subject | object | possessive | standalone | reflexive
@@ -42,7 +43,11 @@ pub data Party {
   is_plural: Bool = false,
   // Whether the pronoun may take the name's place once that's been given.
   is_shortened: Bool = true,
+  // The other meanings that go by the same name, and so aren't offered.
+  aliases: List<Meaning> = [],
 }
+
+pub fn Party.is_person(self) -> Bool { @meaning is :person(_) }
 
 pub fn Party.called(self, case: Case, by_pronoun: Bool) -> Text {
   if by_pronoun or @name.is_empty() or case == :reflexive { return @pronoun.in_case(case) }
@@ -87,5 +92,29 @@ pub fn parties_for_you(hearing: Hearing) -> List<Party> {
 
   parties.push(Party { meaning: :inquiry, note: "As a body", name: inquiry, pronoun: :it })
   parties.push(Party { meaning: :anyone, note: "People in general", pronoun: :one })
+  parties
+}
+
+fn party_for(person: Person) -> Party {
+  Party {
+    meaning: :person(person.who),
+    note: if person.who == :witness { "The witness" } else { "Another speaker" },
+    name: person.name,
+    pronoun: pronoun_for(person.gender),
+  }
+}
+
+// In a transcript, "you" may be any of the other people too.
+pub fn parties_addressed_in(exchange: Exchange, hearing: Hearing) -> List<Party> {
+  var parties = List<Party>()
+  for party in exchange.others.map(party_for) + parties_for_you(hearing) {
+    if is_same_name(party.name, exchange.speaker.name) { continue }
+    if edit parties.first_where(it => is_same_name(it.name, party.name)) is some(namesake) {
+      namesake.aliases.push(party.meaning)
+    } else {
+      parties.push(party)
+    }
+  }
+
   parties
 }

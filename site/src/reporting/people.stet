@@ -39,7 +39,8 @@ pub fn person_tagged(tagged: Str) -> Person {
 }
 
 pub fn is_same_name(a: Str, b: Str) -> Bool {
-  letters_of(a.lower_ascii().trim_prefix("the ")) == letters_of(b.lower_ascii().trim_prefix("the "))
+  letters = letters_of(a.lower_ascii().trim_prefix("the "))
+  not letters.is_empty() and letters == letters_of(b.lower_ascii().trim_prefix("the "))
 }
 
 // "The Chair" is still the person whose tag says so, once they've been given another name.

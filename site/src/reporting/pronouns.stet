@@ -1,5 +1,6 @@
 // Puts the first and second persons into the third. "I" is always the speaker, but only the clerk
-// can say who "we" and "you" are.
+// can say who "we" and "you" are, apart from the "you" of a question that's put to the witness.
+import ../english/subjects { is_subject }
 import ../english/verbs
 import ../english/vocabulary { class_at }
 import ../reading/words { Word, term_at }
@@ -7,8 +8,10 @@ import ./doubts { Doubt, Meaning, Reading, Topic }
 import ./draft { Draft }
 import ./hearing { Hearing }
 import ./parties {
-  Case, Party, Pronoun, name_in_case, parties_for_we, parties_for_you, pronoun_for,
+  Case, Party, Pronoun, name_in_case, parties_addressed_in, parties_for_we, parties_for_you,
+  pronoun_for,
 }
+import ./people { Exchange, gender_for_title }
 import ./tenses { Plurals }
 
 type Person = speaker | we | you
@@ -59,15 +62,79 @@ pub fn is_taken(words: [Word], pronoun: Pronoun) -> Bool {
   words.any(word => pronoun.has_form(word.term))
 }
 
-fn resolve_speaker(edit draft: Draft, words: [Word], at: Int, case: Case, hearing: Hearing) {
+// As in "her (Ms Okafor’s)".
+fn with_name(pronoun: Pronoun, name: Str, case: Case) -> Text {
+  "{pronoun.in_case(case)} ({name_in_case(name, case)})"
+}
+
+// `earlier` has whoever "we" and "you" have stood for so far in the sentence.
+fn resolve_speaker(
+  edit draft: Draft,
+  words: [Word],
+  at: Int,
+  case: Case,
+  hearing: Hearing,
+  earlier: [Party],
+) {
   pronoun = pronoun_for(hearing.gender)
-  text = pronoun.in_case(case)
-  if is_taken(words, pronoun) and case != :reflexive {
-    named = "{text} ({name_in_case(hearing.speaker_name(), case)})"
+  is_shared =
+    is_taken(words, pronoun) or earlier.any(it => it.is_person() and it.pronoun == pronoun)
+  if is_shared and case != :reflexive {
+    named = with_name(pronoun, hearing.speaker_name(), case)
     draft.replace(at, named, :person, "The speaker, named because someone else has this pronoun")
   } else {
-    draft.replace(at, text, :person, "The speaker")
+    draft.replace(at, pronoun.in_case(case), :person, "The speaker")
   }
+}
+
+// Whether this person's pronoun could be taken for the speaker, or for someone else in the
+// sentence.
+fn shares_pronoun(party: Party, words: [Word], exchange: Exchange, earlier: [Party]) -> Bool {
+  said = words.filter(word => word.kind != :quotation).map(word => word.text).join(" ")
+  rest = said.replace(party.name, "")
+  var genders = rest.words().list().filter_map(gender_for_title)
+  genders.push(exchange.speaker.gender)
+  for other in exchange.others {
+    if rest.contains(other.name) { genders.push(other.gender) }
+  }
+
+  genders.any(gender => pronoun_for(gender) == party.pronoun)
+    or is_taken(words, party.pronoun)
+    or earlier.any(it => it.meaning != party.meaning and it.pronoun == party.pronoun)
+}
+
+// A person is named the first time in a sentence, and then takes their pronoun.
+fn person_called(
+  party: Party,
+  case: Case,
+  words: [Word],
+  at: Int,
+  exchange: Exchange,
+  earlier: [Party],
+) -> Text {
+  Party { name, pronoun, .. } = party
+  if earlier.all(it => it.meaning != party.meaning) {
+    return if case == :reflexive {
+      "{name} {pronoun.in_case(case)}"
+    } else {
+      name_in_case(name, case)
+    }
+  }
+
+  // "You" is spelled the same as a subject and as an object.
+  used: Case = if case == :subject and not is_subject(words, at) { :object } else { case }
+  is_shared = case != :reflexive and shares_pronoun(party, words, exchange, earlier)
+  if is_shared { with_name(pronoun, name, used) } else { pronoun.in_case(used) }
+}
+
+// The "Your" of "Your Honour" is never the witness's.
+fn starts_title(words: [Word], at: Int) -> Bool {
+  words.get(at + 1)?.text is some("Honour" | "Lordship" | "Ladyship" | "Worship")
+}
+
+fn parties_for(topic: Topic, hearing: Hearing, exchange: Exchange?) -> List<Party> {
+  if topic == :we { return parties_for_we(hearing) }
+  parties_addressed_in(exchange else return parties_for_you(hearing), hearing)
 }
 
 // Each "we" or "you" is taken to mean what the last one in its sentence did, until the clerk says
@@ -79,35 +146,61 @@ fn resolve_group(
   case: Case,
   topic: Topic,
   parties: [Party],
+  exchange: Exchange?,
+  earlier: [Party],
   last: Meaning?,
 ) -> Party? {
   readings = parties.map(party => {
     by_pronoun = last == party.meaning and party.is_shortened and not is_taken(words, party.pronoun)
-    Reading { meaning: party.meaning, text: party.called(case, by_pronoun), note: party.note }
+    text = if party.is_person() and exchange is some(turn) {
+      person_called(party, case, words, at, turn, earlier)
+    } else {
+      party.called(case, by_pronoun)
+    }
+
+    Reading { meaning: party.meaning, text, note: party.note }
   })
 
+  if edit draft.answers.get(words[at].at) is some(answer) {
+    answer = parties.first_where(party => party.aliases.has(answer))?.meaning else answer
+  }
+
+  assumed: Meaning? = if topic == :you and exchange?.is_examining == true {
+    if starts_title(words, at) { none } else { some(last else :person(:witness)) }
+  } else {
+    last
+  }
+
   doubt = Doubt { topic, question: "Who is meant by “{words[at].term}”?", readings }
-  meaning = draft.ask(words, at, doubt, :person, assumed: last)
+  meaning = draft.ask(words, at, doubt, :person, assumed: assumed)
   parties.first_where(party => party.meaning == meaning)
 }
 
-pub fn resolve_pronouns(edit draft: Draft, words: [Word], hearing: Hearing) -> Plurals {
-  var plurals = Plurals(), last_meanings = Map<Topic, Meaning>()
+pub fn resolve_pronouns(
+  edit draft: Draft,
+  words: [Word],
+  hearing: Hearing,
+  exchange: Exchange? = none,
+) -> Plurals {
+  var plurals = Plurals(), last_meanings = Map<Topic, Meaning>(), earlier = List<Party>()
   for at, word in words {
     (person, case) = person_of(word.term) else continue
     if is_a_mine(words, at) { continue }
     if person == :speaker {
-      resolve_speaker(edit draft, words, at, case, hearing)
+      resolve_speaker(edit draft, words, at, case, hearing, earlier)
       plurals[at] = hearing.gender == :they
       continue
     }
 
     topic: Topic = if person == :we { :we } else { :you }
-    parties = if person == :we { parties_for_we(hearing) } else { parties_for_you(hearing) }
+    parties = parties_for(topic, hearing, exchange)
     last: Meaning? = last_meanings.get(topic)
-    party = resolve_group(edit draft, words, at, case, topic, parties, last) else continue
-    plurals[at] = party.is_plural
+    party = resolve_group(edit draft, words, at, case, topic, parties, exchange, earlier, last)
+      else continue
+    is_by_pronoun = party.is_person() and earlier.any(it => it.meaning == party.meaning)
+    plurals[at] = party.is_plural or (is_by_pronoun and party.pronoun == :they)
     last_meanings[topic] = party.meaning
+    earlier.push(party)
   }
 
   plurals

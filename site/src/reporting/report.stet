@@ -163,7 +163,10 @@ pub fn report(sentence: Str, context: Context) -> Minute {
     }
   }
 
-  if context.ends_turn and breaks_off(said) { return quoted(label, said, words, context, :broken_off) }
+  if context.ends_turn and breaks_off(said) {
+    return quoted(label, said, words, context, :broken_off)
+  }
+
   if words.any(word => word.kind == :quotation) and has_quotation(said, :unclear) {
     return quoted(label, said, words, context, :unclear_quotation)
   }

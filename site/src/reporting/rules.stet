@@ -24,7 +24,7 @@ pub fn apply_rules(
 
   add_frame(edit draft, words, opening, question, context)
   resolve_pointers(edit draft, words)
-  plurals = resolve_pronouns(edit draft, words, context.hearing)
+  plurals = resolve_pronouns(edit draft, words, context.hearing, exchange: context.exchange)
   shift_tenses(edit draft, words, plurals)
   if question?.inversion is some(inversion) { settle_auxiliary(edit draft, words, inversion) }
   first_spoken = words.find_where(word => word.at == opening.first)
