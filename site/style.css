@@ -150,6 +150,18 @@ main > .alert { margin-top: 0.75rem }
 .numeral { text-align: end; font: 0.8rem var(--font-typed); color: var(--muted-foreground) }
 .spoken { margin: 0; font: 0.92rem / 1.7 var(--font-typed); color: var(--muted-foreground); overflow-wrap: anywhere }
 .minute { margin: 0; font: 1.25rem / 1.65 var(--font-serif); overflow-wrap: anywhere }
+.note { grid-column: 2 / -1; margin: 0; font: italic 1.05rem / 1.65 var(--font-serif); color: var(--muted-foreground); overflow-wrap: anywhere }
+
+.turn {
+  grid-column: 2 / -1;
+  margin: 0 0 0.15rem;
+  font-size: 0.8rem;
+  font-weight: 600;
+  color: var(--muted-foreground);
+  overflow-wrap: anywhere;
+
+  &.is-witness { color: var(--primary-text) }
+}
 
 .is-tense { color: var(--tense) }
 .is-person { color: var(--person) }

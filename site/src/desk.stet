@@ -52,13 +52,13 @@ pub fn redo() {
   @is_revising_hearing = false
 }
 
-pub fn start(testimony: Str, hearing: Hearing) {
+pub fn start(testimony: Str, is_transcript: Bool, hearing: Hearing) {
   var fresh = Record(hearing)
-  fresh.revise(testimony)
+  fresh.revise(testimony, is_transcript: is_transcript)
   change(it => it = copy fresh)
 }
 
-pub fn revise(testimony: Str) { change(it => it.revise(testimony)) }
+pub fn revise(testimony: Str, is_transcript: Bool) { change(it => it.revise(testimony, is_transcript: is_transcript)) }
 
 pub fn set_hearing(hearing: Hearing) { change(it => it.set_hearing(hearing), is_to_hearing: true) }
 

@@ -30,6 +30,7 @@ pub view Original(line: Line, minute: Minute) {
   <div class="original">
     <blockquote class="spoken">
       (label, said) = cut_label(line.sentence.spoken, line.sentence.opens_line())
+      if not line.sentence.tag.is_empty() { "{line.sentence.tag} " }
       {label}
       for word in words_of(said) key word.at {
         if word.is_protected() or word.kind == :hedging_verb {

@@ -2,6 +2,7 @@
 import icons { Icon }
 import ../desk
 import ../minutes/lines { Line }
+import ../reporting/hearing { capitalised }
 import ../reporting/report { Minute }
 import ./minute_text { MinuteText }
 import ./original { Original }
@@ -13,7 +14,7 @@ pub fn go_to_sentence(index: Int) {
 }
 
 view Waiting(line: Line) {
-  <p class="spoken">{line.sentence.spoken}</p>
+  <p class="spoken">{line.sentence.with_tag()}</p>
   <button
     class="small"
     aria-label="Convert sentence {line.index + 1}"
@@ -53,8 +54,12 @@ pub view Sentences() {
         class.starts-paragraph={line.sentence.starts_paragraph}
         class.is-next={@next == line.index}
       >
+        if line.sentence.starts_paragraph and line.speaker is some(speaker) {
+          <p class="turn" class.is-witness={speaker.who == :witness}>{capitalised(speaker.name)}</p>
+        }
         <span class="numeral" aria-hidden="true">"{line.index + 1}"</span>
         match line.minute {
+          some(note) if line.sentence.is_note => <p class="note">{note.text}</p>
           some(minute) => <Converted line={line} minute={minute}/>
           none => <Waiting line={line}/>
         }

@@ -3,8 +3,9 @@ import icons { Icon }
 import locale
 import uploads
 import ../desk
+import ../minutes/division { divided }
 import ../minutes/sample { is_sample }
-import ../reading/sentences { sentences_of }
+import ../reading/transcript { looks_like_transcript }
 import ../reporting/hearing { Hearing, HearingDate }
 import ./form_dialog { FormDialog }
 import ./hearing_fields { HearingFields }
@@ -17,20 +18,31 @@ fn hearing_for_next_witness() -> Hearing {
   Hearing { speaker: "", gender: :they, body: "", listener: last.listener, date }
 }
 
+data Pasted { testimony: Text, is_transcript: Bool }
+
+fn pasted_on_desk() -> Pasted {
+  Pasted { testimony: desk.record.testimony, is_transcript: desk.record.is_transcript }
+}
+
 view TestimonyForm(
   title: Str,
   notice: Str,
-  initial: Str,
+  initial: Pasted?,
   accept: Str,
   is_stale: Bool = false,
   children: view(),
-  on.accept: Text,
+  on.accept: Pasted,
   on.close,
 ) {
-  var testimony: Text = initial
+  var testimony: Text = initial?.testimony else ""
+
+  // Until the box has been set, it goes by the text.
+  var is_ticked: Bool? = initial?.is_transcript
   var is_unreadable = false
   var has_changed = false
-  live sentence_count = sentences_of(@testimony).size
+  live is_transcript = @is_ticked else looks_like_transcript(@testimony)
+  live sentences = divided(@testimony, @is_transcript).sentences
+  live note_count = @sentences.count(sentence => sentence.is_note)
 
   action open_file(file: File) {
     restart if running
@@ -42,12 +54,12 @@ view TestimonyForm(
   }
 
   <FormDialog class="testimony" title={title} has_changed={edit @has_changed} on.close={on.close()}>
-    <form on.submit={on.accept(@testimony)}>
+    <form on.submit={on.accept(Pasted { testimony: @testimony, is_transcript: @is_transcript })}>
       <h2>{title}</h2>
       <textarea
         aria-label="Testimony"
         autofocus
-        placeholder="Paste the witness’s own words here."
+        placeholder="Paste the witness’s own words, or a transcript, here."
         value={edit @testimony}
       ></textarea>
       <div class="row">
@@ -62,7 +74,19 @@ view TestimonyForm(
         if @is_unreadable {
           <small class="danger" role="alert">"That isn’t a plain text file."</small>
         }
-        <small class="end muted">{@sentence_count.with_noun("sentence", "sentences")}</small>
+        <small class="end muted">
+          {(@sentences.size - @note_count).with_noun("sentence", "sentences")}
+          if @note_count > 0 { " and {@note_count.with_noun("note", "notes")}" }
+        </small>
+      </div>
+      <div class="row">
+        <label>
+          <input type="checkbox" checked={@is_transcript} on.change={@is_ticked = checked}/>
+          "Transcript"
+        </label>
+        <small class="muted">
+          "A line that opens with “Q.”, “A.” or “MR HALE:” starts someone’s turn."
+        </small>
       </div>
       children()
       if is_stale {
@@ -73,7 +97,7 @@ view TestimonyForm(
       <footer>
         <small class="muted">{notice}</small>
         <button type="button" on.click={on.close()}>"Cancel"</button>
-        <button class="primary" disabled={@sentence_count == 0 or is_stale}>{accept}</button>
+        <button class="primary" disabled={@sentences.is_empty() or is_stale}>{accept}</button>
       </footer>
     </form>
   </FormDialog>
@@ -85,10 +109,10 @@ pub view NewTestimony(on.close) {
   <TestimonyForm
     title="New testimony"
     notice="This replaces the testimony on the desk. Nothing leaves your browser."
-    initial=""
+    initial={none}
     accept="Start"
     on.accept={
-      desk.start(value, @hearing)
+      desk.start(value.testimony, value.is_transcript, @hearing)
       on.close()
     }
     on.close={on.close()}
@@ -98,16 +122,16 @@ pub view NewTestimony(on.close) {
 }
 
 pub view EditTestimony(on.close) {
-  var opened_on = copy desk.record.testimony
+  var opened_on = pasted_on_desk()
 
   <TestimonyForm
     title="Edit the testimony"
     notice="A sentence that you leave as it is keeps its conversion."
-    initial={desk.record.testimony}
+    initial={@opened_on}
     accept="Save"
-    is_stale={desk.record.testimony != @opened_on}
+    is_stale={pasted_on_desk() != @opened_on}
     on.accept={
-      desk.revise(value)
+      desk.revise(value.testimony, value.is_transcript)
       on.close()
     }
     on.close={on.close()}
