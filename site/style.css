@@ -56,11 +56,12 @@ html, body { background: var(--desk) }
   padding-top: 1.25rem;
 
   h2 { font: 700 1.3rem var(--font-serif) }
+  h3 { margin: 0; padding-top: 1rem; border-top: 1px solid var(--input); font: 700 1.05rem var(--font-serif) }
 }
 
-/* In a shorter window, the end of a sidebar that stuck could never be reached. */
+/* In a shorter window, or with a list of people, the end of a sidebar that stuck could never be reached. */
 @media (min-height: 46rem) and (min-width: 60.01rem) {
-  .details { position: sticky; top: 0 }
+  .details:not(:has(.people)) { position: sticky; top: 0 }
 }
 
 .hearing-fields {
@@ -70,6 +71,18 @@ html, body { background: var(--desk) }
 
   input, select { width: 100%; background-color: var(--paper) }
   .yesterday { color: var(--day) }
+}
+
+.people {
+  display: grid;
+  gap: 0.6rem 0.85rem;
+  margin: 0;
+  padding: 0;
+  list-style: none;
+
+  li { display: grid; grid-template-columns: minmax(0, 1fr) auto; gap: 0 0.4rem; margin: 0 }
+  .tag { grid-column: 1 / -1; font: 0.75rem / 1.8 var(--font-typed); color: var(--muted-foreground); overflow-wrap: anywhere }
+  input, select { width: 100%; background-color: var(--paper) }
 }
 
 .key {
@@ -339,7 +352,7 @@ dialog.reword {
 @media screen and (max-width: 60rem) {
   .desk { grid-template-columns: minmax(0, 1fr); padding-inline: 1rem }
   .details { order: 1; margin-top: 1rem }
-  .hearing-fields, .key { grid-template-columns: repeat(auto-fill, minmax(14rem, 1fr)) }
+  .hearing-fields, .people, .key { grid-template-columns: repeat(auto-fill, minmax(14rem, 1fr)) }
 }
 
 @media screen and (max-width: 40rem) {

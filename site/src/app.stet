@@ -9,6 +9,7 @@ import ./ui/fair_copy_view { FairCopy }
 import ./ui/hearing_fields { HearingFields }
 import ./ui/keys { KeysDialog }
 import ./ui/minute_text { Key }
+import ./ui/people { People }
 import ./ui/reword_dialog { RewordDialog }
 import ./ui/sentences { Sentences }
 import ./ui/testimony_dialogs { EditTestimony, NewTestimony }
@@ -72,6 +73,7 @@ view Page() {
     <aside class="details" aria-label="The hearing">
       <h2>"The hearing"</h2>
       <HearingFields hearing={desk.record.hearing} on.revise={desk.set_hearing(value)}/>
+      <People/>
       <Key/>
     </aside>
     <main>

@@ -1,6 +1,7 @@
 // The page's state: the record, which is kept in the browser, and the minutes that follow from it.
 import storage
 import extra/undo { History }
+import ./minutes/cast { cast_of }
 import ./minutes/lines { Place, lines_of, progress_of }
 import ./minutes/record { Record }
 import ./minutes/sample { sample_record }
@@ -8,6 +9,7 @@ import ./minutes/saved_work { record_from }
 import ./reporting/corrections { Correction }
 import ./reporting/doubts { Meaning }
 import ./reporting/hearing { Hearing }
+import ./reporting/people { Details, Who }
 
 pub var history = History<Record>.new(max_steps: 200)
 
@@ -25,6 +27,7 @@ live saved = storage.slot(
 pub live record = @saved.value
 pub live is_unreadable = @saved.is_unreadable
 pub live lines = lines_of(@record)
+pub live people = cast_of(@record).people
 pub live progress = progress_of(@lines)
 
 fn forget_history() {
@@ -61,6 +64,12 @@ pub fn start(testimony: Str, is_transcript: Bool, hearing: Hearing) {
 pub fn revise(testimony: Str, is_transcript: Bool) { change(it => it.revise(testimony, is_transcript: is_transcript)) }
 
 pub fn set_hearing(hearing: Hearing) { change(it => it.set_hearing(hearing), is_to_hearing: true) }
+
+pub fn set_details(tagged: Str, details: Details) {
+  change(it => it.set_details(tagged, details), is_to_hearing: true)
+}
+
+pub fn give_turn(turn: Int, who: Who) { change(it => it.give_turn(turn, who)) }
 
 pub fn convert(index: Int) { change(it => it.convert(index)) }
 

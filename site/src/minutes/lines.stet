@@ -144,11 +144,21 @@ pub fn uncorrected_pieces(record: Record, index: Int) -> List<Piece> {
 pub data Place { sentence: Int, word: Int }
 
 // The first open doubt on a topic in each sentence. Any others in the sentence follow its answer.
-pub fn first_open_on(lines: [Line], topic: Topic) -> List<Place> {
+fn first_open_on(lines: [Line], topic: Topic) -> List<Place> {
   lines.filter_map(line => {
     open = line.open_pieces()
     piece = try open.first_where(piece => piece.choice?.doubt.topic == topic)
     Place { sentence: line.index, word: piece.slot.at }
+  })
+}
+
+// The other doubts that one answer may settle. Each person's "we" and "you" are their own.
+pub fn open_alike(lines: [Line], place: Place, topic: Topic) -> List<Place> {
+  if topic == :other { return [] }
+  who = lines.get(place.sentence)?.speaker?.who
+  first_open_on(lines, topic).filter(other => {
+    other.sentence != place.sentence
+      and (topic is not :we | :you or lines[other.sentence].speaker?.who == who)
   })
 }
 

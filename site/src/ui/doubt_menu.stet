@@ -2,7 +2,7 @@
 import icons { Icon }
 import widgets/menus
 import ../desk
-import ../minutes/lines { Place, first_open_on }
+import ../minutes/lines { Place, open_alike }
 import ../reporting/doubts { Meaning }
 import ../reporting/draft { Choice }
 import ./reword_dialog { reword }
@@ -23,11 +23,7 @@ pub fn open_next_doubt() {
 
 view Readings(place: Place, choice: Choice) {
   var is_for_all = false
-  live others = if choice.doubt.topic == :other {
-    List<Place>()
-  } else {
-    first_open_on(desk.lines, choice.doubt.topic).filter(other => other.sentence != place.sentence)
-  }
+  live others = open_alike(desk.lines, place, choice.doubt.topic)
 
   fn choose(meaning: Meaning) {
     var places: List<Place> = [place]

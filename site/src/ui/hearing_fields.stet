@@ -3,6 +3,12 @@ import ../reporting/calendar { date_of, date_with_weekday }
 import ../reporting/hearing { Gender, Hearing }
 import ../reporting/parties { pronoun_for }
 
+pub view GenderOptions() {
+  for gender in Gender.all {
+    <option value={gender.name}>"{gender.name} / {pronoun_for(gender).in_case(:object)}"</option>
+  }
+}
+
 pub view HearingFields(hearing: Hearing, on.revise: Hearing) {
   <div class="hearing-fields">
     <label>
@@ -17,11 +23,7 @@ pub view HearingFields(hearing: Hearing, on.revise: Hearing) {
     <label>
       "Pronouns"
       <select value={hearing.gender} on.change={on.revise(Hearing { ..hearing, gender: value })}>
-        for gender in Gender.all {
-          <option value={gender.name}>
-            "{gender.name} / {pronoun_for(gender).in_case(:object)}"
-          </option>
-        }
+        <GenderOptions/>
       </select>
     </label>
     <label>

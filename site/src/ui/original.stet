@@ -1,10 +1,12 @@
 // A converted sentence's original, with what was changed and why.
 import icons { Icon }
+import widgets/menus
 import ../desk
 import ../minutes/alterations { Alteration, alterations_in }
 import ../minutes/lines { Line }
 import ../reading/labels { cut_label }
 import ../reading/words { words_of }
+import ../reporting/people { Who }
 import ../reporting/report { Minute }
 import ./minute_text { marking_for }
 import ./reword_dialog { reword }
@@ -22,6 +24,19 @@ view AlterationItem(alteration: Alteration) {
     " "
     <small>{alteration.note}</small>
   </li>
+}
+
+view TurnMenu(turn: Int, speaker: Who) {
+  <menus.Menu class="small" popup_label="Whose turn is this?">
+    view label() {
+      <Icon name={icons.user_round}/>"Give this turn to" <Icon name={icons.chevron_down}/>
+    }
+    for person in desk.people {
+      <menus.RadioItem checked={person.who == speaker} on.click={desk.give_turn(turn, person.who)}>
+        {person.name}
+      </menus.RadioItem>
+    }
+  </menus.Menu>
 }
 
 pub view Original(line: Line, minute: Minute) {
@@ -69,6 +84,9 @@ pub view Original(line: Line, minute: Minute) {
       >
         <Icon name={icons.rotate_ccw}/>"Put it back"
       </button>
+      if line.sentence.turn is some(turn) and line.speaker is some(speaker) {
+        <TurnMenu turn={turn} speaker={speaker.who}/>
+      }
     </div>
   </div>
 }

@@ -92,6 +92,96 @@ test "ticking the box is a change that Escape keeps, and that makes another tab'
   expect first.is_disabled("Save")
 }
 
+fn converted(testimony: Str) -> BrowserTab {
+  tab = pasted(testimony)
+  tab.click("Start")
+  tab.click("Convert all")
+  tab
+}
+
+test "the minutes follow a change to someone's name, after a reload too" {
+  tab = converted(
+    "Q. Didn't you hear the alarm? / A. No. / Q. Didn't anyone check? / A. Who told you that?"
+  )
+  tab.click("1 to decide")
+  expect tab.texts(css(".reading span")) == ["Counsel", "the Chair", "the Inquiry", "one"]
+  tab.click(css(".reading span", text: "Counsel"))
+  tab.type("Name for COUNSEL", "Mr Hale")
+  tab.reload()
+  expect fair_copy(tab) == [
+    "Mr Hale asked whether Ms Okafor had not heard the alarm.",
+    "Ms Okafor replied: “No.”",
+    "Mr Hale asked: “Didn't anyone check?”",
+    "Ms Okafor asked who had told Mr Hale that.",
+  ]
+}
+
+test "the others are listed with their pronouns, which can be changed and undone" {
+  tab = converted("MS ROE: I am late. / THE CHAIR: I am here to help. / MS OKAFOR: Yes.")
+  expect tab.texts(css(".people .tag")) == ["MS ROE", "THE CHAIR"]
+  expect tab.value("Name for THE CHAIR") == "the Chair"
+    and tab.value("Pronouns for MS ROE") == "she"
+  tab.type("Pronouns for MS ROE", "they / them")
+  expect fair_copy(tab)[0] == "Ms Roe said that they were late."
+  tab.click("Undo")
+  expect fair_copy(tab)[0] == "Ms Roe said that she was late."
+  tab.click("New testimony")
+  tab.type("Testimony", "I left.")
+  tab.click("Start")
+  expect tab.count(css(".people")) == 0
+}
+
+test "a turn can be given to someone else, which outlasts Redo, a reload and an edit" {
+  tab = converted(
+    "MR HALE: I have the log. / MS ROE: I have the rota. / Q. Was it locked? / A. Yes."
+  )
+  before = fair_copy(tab)
+  expect before[2] == "Ms Roe asked whether it had been locked."
+  var given = copy before
+  given[2] = "Mr Hale asked whether it had been locked."
+  tab.click("Original of sentence 3")
+  tab.click("Give this turn to")
+  expect tab.texts(css("[role=menuitemradio]")) == ["Ms Okafor", "Mr Hale", "Ms Roe"]
+  tab.click(css("[role=menuitemradio]", text: "Mr Hale"))
+  expect fair_copy(tab) == given and tab.texts(css(".turn"))[2] == "Mr Hale"
+  tab.click("Undo")
+  expect fair_copy(tab) == before
+  tab.click("Redo")
+  tab.reload()
+  expect fair_copy(tab) == given
+  tab.click("Edit")
+  tab.type("Testimony", "THE CHAIR: We will begin.\n{tab.value("Testimony")}")
+  tab.click("Save")
+  expect fair_copy(tab)[1..] == given
+}
+
+test "one answer for every 'we' goes only to the same person's" {
+  tab = converted("A. We left. We came. / MR HALE: We know.")
+  tab.click("we, to decide in sentence 1")
+  tab.click("Answer for 1 other sentence too")
+  tab.click("she and her colleagues")
+  expect fair_copy(tab)[1] == "Mr Hale said that [we?] knew." and tab.is_visible("1 to decide")
+}
+
+test "two tabs can change the people and the turns at once" {
+  first = converted("MR HALE: Go on. / MS ROE: Yes. / Q. Was it locked?")
+  second = open_tab("/")
+  first.click("Original of sentence 3")
+  first.click("Give this turn to")
+  second.type("Name for MR HALE", "Sir John")
+  first.click(css("[role=menuitemradio]", text: "Sir John"))
+  expect fair_copy(second)[2] == "Sir John asked whether it had been locked."
+}
+
+test "a transcript fits a phone, and random clicks and keys don't break it" {
+  set_time_limit(120s)
+  tab = converted("DAY 3 / COUNSEL TO THE INQUIRY: We know you. / (Pause) / {case_1}")
+  tab.resize(360, 740)
+  tab.click("Original of sentence 2")
+  expect not tab.overflows_horizontally(css("html"))
+  tab.run_random_steps(60)
+}
+
 // Case 1, as the page saved it before it knew of transcripts.
 const earlier_work = [
   `{"hearing":{"speaker":"Ms Okafor","gender":"she","body":"the Trust","listener":"the Chair",`,
