@@ -5,12 +5,12 @@ import ../reporting/capitals { names_in }
 import ../reporting/context { Context }
 import ../reporting/day_promises { dates_days }
 import ../reporting/doubts { Topic }
-import ../reporting/minuted { named_sign, whole_sentence }
 import ../reporting/people { Person }
 import ../reporting/pieces { Piece }
 import ../reporting/promises { survives_in }
 import ../reporting/report { Ground, Minute, left_whole, report }
 import ./cast { Cast, cast_of }
+import ./pasting { is_minutes, others_paragraphs }
 import ./record { Record, Sentence }
 
 // A sentence that's waiting has no minute, and only one that's in a turn has a speaker.
@@ -54,12 +54,6 @@ fn context_of(record: Record) -> Context {
   Context { hearing: record.hearing, names }
 }
 
-fn is_minutes(sentence: Sentence, context: Context) -> Bool {
-  if sentence.answers.any((_, answer) => answer == :minuted) { return true }
-  sign = named_sign(sentence.spoken, context.hearing) else return false
-  sign == :by_name or sentence.answers.get(whole_sentence) != :spoken
-}
-
 // A turn carries on after a note, so notes are looked past on both sides.
 fn enter_turn(edit context: Context, record: Record, cast: Cast, index: Int) {
   turn = record.sentences[index].turn else return
@@ -72,8 +66,8 @@ fn enter_turn(edit context: Context, record: Record, cast: Cast, index: Int) {
   context.exchange = exchange
 }
 
-// Moves on to a sentence from the one before it.
-fn move_to(edit context: Context, record: Record, cast: Cast, index: Int) {
+// Moves on to a sentence from the one before it. `others` is from others_paragraphs.
+fn move_to(edit context: Context, record: Record, cast: Cast, others: Set<Int>, index: Int) {
   enter_turn(edit context, record, cast, index)
   sentences = record.sentences
   sentence = sentences[index]
@@ -81,7 +75,9 @@ fn move_to(edit context: Context, record: Record, cast: Cast, index: Int) {
   context.opens_line = sentence.opens_line()
   context.place_in_paragraph = if is_first { 0 } else { context.place_in_paragraph + 1 }
   context.follows_minutes =
-    not is_first and (context.follows_minutes or is_minutes(sentences[index - 1], context))
+    not is_first and (context.follows_minutes or is_minutes(sentences[index - 1], context.hearing))
+  if is_first { context.is_others_minutes = others.has(index) }
+  context.has_others_minutes = not others.is_empty()
   context.answers = sentence.answers
   context.corrections = sentence.corrections
   context.is_quoted = sentence.stage == :quoted
@@ -119,11 +115,12 @@ pub fn lines_of(record: Record) -> List<Line> {
   }
 
   cast = cast_of(record)
+  others = others_paragraphs(record, cast)
   var context = context_of(record), lines = List<Line>()
   for index, sentence in record.sentences {
     invariant lines.size == index and context.hearing.date == record.hearing.date
 
-    move_to(edit context, record, cast, index)
+    move_to(edit context, record, cast, others, index)
     speaker = if sentence.is_note { none } else { context.exchange?.speaker }
     lines.push(Line { index, sentence, speaker, minute: minute_of(sentence, context) })
   }
@@ -134,8 +131,9 @@ pub fn lines_of(record: Record) -> List<Line> {
 // What the page would write for a sentence without the clerk's own wording.
 pub fn uncorrected_pieces(record: Record, index: Int) -> List<Piece> {
   cast = cast_of(record)
+  others = others_paragraphs(record, cast)
   var context = context_of(record)
-  for reached in 0..=index { move_to(edit context, record, cast, reached) }
+  for reached in 0..=index { move_to(edit context, record, cast, others, reached) }
   context.corrections = []
   report(record.sentences[index].spoken, context).pieces
 }

@@ -4,6 +4,7 @@ import ../reporting/corrections { corrections_for }
 import ../reporting/doubts { Meaning }
 import ../reporting/hearing { Gender, Hearing, HearingDate }
 import ../reporting/helpers { hearing_of, tossed }
+import ../reporting/minuted { whole_sentence }
 import ./fair_copy { fair_text, paragraphs_of }
 
 fn record_of(testimony: Str) -> Record {

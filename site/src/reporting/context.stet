@@ -16,6 +16,9 @@ pub data Context {
   place_in_paragraph: Int = 0,
   // Whether an earlier sentence of its paragraph is plainly minutes already.
   follows_minutes: Bool = false,
+  // Whether its paragraph, and whether any, may be a note or someone else's minutes, pasted back.
+  is_others_minutes: Bool = false,
+  has_others_minutes: Bool = false,
   // Words that are known to be names from the rest of the testimony.
   names: Set<Text> = Set(),
   answers: Answers = Map(),

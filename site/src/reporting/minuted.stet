@@ -22,14 +22,14 @@ pub type Sign = unframed | by_name | by_pronoun | unsure
 // An unsure sentence is asked about as a whole, so its answer is kept at a place that no word has.
 pub const whole_sentence = -1
 
-// The page writes the first three, and a clerk may have put in any of the others.
-const frame_verbs = word_set("""
-  said added asked stated explained accepted agreed confirmed noted recalled replied told answered
+// The page writes the first four, and a clerk may have put in any of the others.
+pub const frame_verbs = word_set("""
+  said added asked replied stated explained accepted agreed confirmed noted recalled told answered
   denied admitted insisted maintained acknowledged conceded claimed emphasised stressed testified
   """)
 
 // Whether the words from `at` go on as the page's own frames do.
-fn is_full_frame(words: [Word], at: Int) -> Bool {
+pub fn is_full_frame(words: [Word], at: Int) -> Bool {
   next = term_at(words, at + 1)
   match term_at(words, at) {
     "asked" => next is "whether" | ":" | ","
@@ -68,7 +68,7 @@ fn after_name(name: Str, words: [Word], first: Int) -> Int? {
 }
 
 // Minutes only say "I" or "you" where they quote, or in a name such as "Your Honour".
-fn is_in_own_voice(words: [Word]) -> Bool {
+pub fn is_in_own_voice(words: [Word]) -> Bool {
   any at in 0..words.size {
     is_first_or_second_person(words[at]) and not starts_name(words, at)
   }
@@ -171,12 +171,16 @@ pub fn named_sign(sentence: Str, hearing: Hearing) -> Sign? {
 pub fn sign_of_minutes(sentence: Str, words: [Word], context: Context) -> Sign {
   (first, hearing) = (opening_of(words).first, context.hearing)
   if sign_of_speaker(sentence, words, hearing) is some(sign) { return sign }
+  if context.is_others_minutes { return :unsure }
 
   // Counsel often says "She said that…" or "The witness said…", and a fair copy has no tags.
   if not context.is_witness() and not context.follows_minutes { return :unframed }
   pronoun = pronoun_for(hearing.gender).in_case(:subject)
   has_pronoun = words.get(first)?.text.lower_ascii() == pronoun
   is_framed = has_pronoun and is_full_frame(words, first + 1)
+
+  // A transcript's fair copy has one kind of menu, so that its words all stand as they were.
+  if is_framed and context.follows_minutes and context.has_others_minutes { return :unsure }
   if is_framed and term_at(words, first + 2) == ":" { return :by_pronoun }
   if is_in_own_voice(words) {
     return if is_framed and context.follows_minutes { :unsure } else { :unframed }

@@ -1,0 +1,57 @@
+// Finds the paragraphs of a transcript's fair copy that's been pasted back in. They're known by the
+// witness's minutes among them, since alone "Mr Hale asked whether…" is her testimony.
+import ../reading/blocks { is_bracketed }
+import ../reading/tokens { tokens_of }
+import ../reporting/hearing { Hearing }
+import ../reporting/minuted { named_sign, whole_sentence }
+import ../reporting/others_minutes { opens_with_frame }
+import ./cast { Cast }
+import ./record { Record, Sentence }
+
+const unfinished = "[Not yet converted: "
+
+pub fn is_minutes(sentence: Sentence, hearing: Hearing) -> Bool {
+  if sentence.answers.any((_, answer) => answer == :minuted) { return true }
+  sign = named_sign(sentence.spoken, hearing) else return false
+  sign == :by_name or sentence.answers.get(whole_sentence) != :spoken
+}
+
+fn paragraph_at(sentences: [Sentence], start: Int) -> Text {
+  later = sentences[start + 1..]
+  size = later.find_where(it => it.starts_paragraph) else later.size
+  sentences[start..=start + size].map(it => it.spoken).join(" ")
+}
+
+// If its first sentence wasn't converted, the rest of a paragraph may say only "He added that".
+fn may_be_anothers(paragraph: Str) -> Bool {
+  has_lost_opening =
+    paragraph.starts_with(unfinished) and tokens_of(paragraph).any(token => token.shape == :word)
+  has_lost_opening or is_bracketed(paragraph) or opens_with_frame(paragraph)
+}
+
+// Where each paragraph starts that may be a note, or minutes of someone whose turn it isn't.
+pub fn others_paragraphs(record: Record, cast: Cast) -> Set<Int> {
+  Record { sentences, hearing, .. } = record
+  var starts = List<Int>()
+  for index, sentence in sentences {
+    if sentence.opens_line() and not sentence.is_note { starts.push(index) }
+  }
+
+  own = starts.filter(
+    at => is_minutes(sentences[at], hearing) or sentences[at].spoken.starts_with(unfinished)
+  )
+  if own.is_empty() { return Set() }
+  var others = Set.of(starts.filter(at => {
+    named_sign(sentences[at].spoken, hearing) is none
+      and may_be_anothers(paragraph_at(sentences, at))
+  }))
+
+  if others.is_empty() { return others }
+
+  // The fair copy may have been pasted at the end of counsel's turn.
+  for at in own {
+    if sentences[at].turn is some(turn) and cast.speakers[turn] != :witness { others.add(at) }
+  }
+
+  others
+}
