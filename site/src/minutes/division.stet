@@ -1,21 +1,21 @@
 // Divides testimony into the record's sentences and turns, and carries the clerk's decisions over
 // when it's edited.
-import ../reading/sentences { sentences_of }
 import ../reading/transcript { transcript_of }
 import ../reporting/hearing { Hearing }
 import ./matching { filled_in, sources_of }
+import ./pasting { passages_of }
 import ./record { Sentence, have_turns }
 import ./turns { Turn }
 
 pub data Division { turns: List<Turn> = [], sentences: List<Sentence>, is_transcript: Bool }
 
-pub fn divided(testimony: Str, is_transcript: Bool) -> Division {
+pub fn divided(testimony: Str, is_transcript: Bool, hearing: Hearing) -> Division {
   claim have_turns(result.sentences, result.turns.size)
   claim is_transcript
-    or result.sentences.map(it => it.spoken) == sentences_of(testimony).map(it => it.text)
+    or result.sentences.map(it => it.spoken) == passages_of(testimony, hearing).map(it => it.text)
 
   if not is_transcript {
-    sentences = sentences_of(testimony)
+    sentences = passages_of(testimony, hearing)
       .map(it => Sentence { spoken: it.text, starts_paragraph: it.starts_paragraph })
     return Division { sentences, is_transcript }
   }

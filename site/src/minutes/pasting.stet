@@ -1,6 +1,8 @@
 // Finds the paragraphs of a transcript's fair copy that's been pasted back in. They're known by the
 // witness's minutes among them, since alone "Mr Hale asked whether…" is her testimony.
-import ../reading/blocks { is_bracketed }
+import unicode
+import ../reading/blocks { blocks_of, is_bracketed, trimmed }
+import ../reading/sentences { Passage, sentences_in, sentences_of, without_outer_marks }
 import ../reading/tokens { tokens_of }
 import ../reporting/hearing { Hearing }
 import ../reporting/minuted { named_sign, whole_sentence }
@@ -54,4 +56,18 @@ pub fn others_paragraphs(record: Record, cast: Cast) -> Set<Int> {
   }
 
   others
+}
+
+// A line that opens in lower case was only wrapped.
+fn opens_paragraph(line: Str, hearing: Hearing) -> Bool {
+  first = line.char_list().first() else return false
+  named_sign(line, hearing) is not none or (not unicode.is_lower(first) and opens_with_frame(line))
+}
+
+// A fair copy may come with no empty lines, and its paragraphs needn't end with a full stop.
+pub fn passages_of(testimony: Str, hearing: Hearing) -> List<Passage> {
+  is_fair_copy = testimony.lines().any(line => named_sign(trimmed(line), hearing) == :by_name)
+  if not is_fair_copy { return sentences_of(testimony) }
+  blocks_of(without_outer_marks(testimony), line => opens_paragraph(line, hearing))
+    .flat_map(block => sentences_in(block))
 }

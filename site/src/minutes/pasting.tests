@@ -21,9 +21,9 @@ const transcripts = [
   "MS ROE: I see. It is late. Thank you. / Q. But is it? / A. It is. / (She stands. It rains.)",
 ]
 
-test "a transcript's fair copy comes back word for word" {
+test "a transcript's fair copy comes back word for word, with or without its empty lines" {
   minutes = paragraphs(heard(each(transcripts)))
-  expect without_menus(pasted(minutes.join("\n\n"))) == minutes
+  expect without_menus(pasted(minutes.join(each("\n\n", "\n", "\r\n")))) == minutes
 }
 
 test "with none of the witness's minutes beside it, someone else's is her testimony" {
@@ -71,4 +71,15 @@ test "an unfinished fair copy isn't shifted again" {
 test "nor is one that's pasted at the end of counsel's turn" {
   minutes = paragraphs(heard(transcripts[0]))
   expect without_menus(heard("Q. Why? / {minutes.join("\n")}"))[1..] == minutes
+}
+
+test "a heading doesn't take in the first paragraph, and a wrapped line is still joined" {
+  record = pasted(
+    in_lines(
+      "DAY 3 / Counsel asked why it was / wet. / Ms Okafor replied that / the men said that it leaked."
+    )
+  )
+  expect without_menus(record)[1..]
+    == ["Counsel asked why it was wet.", "Ms Okafor replied that the men said that it leaked."]
+  expect pasted("I saw him\n(twice)\nand Smith said that it was late.").sentences.size == 1
 }

@@ -87,10 +87,10 @@ pub fn Record.mark_current(edit self) { @edition = current_edition }
 // Replaces the testimony. A sentence that's still there, word for word, keeps its decisions.
 pub fn Record.revise(edit self, testimony: Str, is_transcript: Bool = false) {
   claim @sentences.map(it => (it.spoken, it.turn))
-    == divided(testimony, is_transcript).sentences.map(it => (it.spoken, it.turn))
+    == divided(testimony, is_transcript, @hearing).sentences.map(it => (it.spoken, it.turn))
 
   earlier = Division { turns: @turns, sentences: @sentences, is_transcript: @is_transcript }
-  var later = divided(testimony, is_transcript)
+  var later = divided(testimony, is_transcript, @hearing)
   later.keep_decisions_of(earlier, @hearing)
   @turns = later.turns
   @sentences = later.sentences

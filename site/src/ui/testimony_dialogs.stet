@@ -28,6 +28,7 @@ view TestimonyForm(
   title: Str,
   notice: Str,
   initial: Pasted?,
+  hearing: Hearing,
   accept: Str,
   is_stale: Bool = false,
   children: view(),
@@ -41,7 +42,7 @@ view TestimonyForm(
   var is_unreadable = false
   var has_changed = false
   live is_transcript = @is_ticked else looks_like_transcript(@testimony)
-  live sentences = divided(@testimony, @is_transcript).sentences
+  live sentences = divided(@testimony, @is_transcript, hearing).sentences
   live note_count = @sentences.count(sentence => sentence.is_note)
 
   action open_file(file: File) {
@@ -110,6 +111,7 @@ pub view NewTestimony(on.close) {
     title="New testimony"
     notice="This replaces the testimony on the desk. Nothing leaves your browser."
     initial={none}
+    hearing={@hearing}
     accept="Start"
     on.accept={
       desk.start(value.testimony, value.is_transcript, @hearing)
@@ -128,6 +130,7 @@ pub view EditTestimony(on.close) {
     title="Edit the testimony"
     notice="A sentence that you leave as it is keeps its conversion."
     initial={@opened_on}
+    hearing={desk.record.hearing}
     accept="Save"
     is_stale={pasted_on_desk() != @opened_on}
     on.accept={
