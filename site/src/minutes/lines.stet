@@ -138,6 +138,18 @@ pub fn uncorrected_pieces(record: Record, index: Int) -> List<Piece> {
   report(record.sentences[index].spoken, context).pieces
 }
 
+// What the page would write if it took no paragraph for someone else's minutes.
+pub fn minutes_without_others(record: Record) -> List<Minute?> {
+  cast = cast_of(record)
+  var context = context_of(record), minutes = List<Minute?>()
+  for index, sentence in record.sentences {
+    move_to(edit context, record, cast, Set(), index)
+    minutes.push(minute_of(sentence, context))
+  }
+
+  minutes
+}
+
 // A word in doubt, by its sentence and its place in that.
 pub data Place { sentence: Int, word: Int }
 

@@ -8,6 +8,7 @@ import ../reporting/draft { Answers }
 import ../reporting/minuted { named_sign, whole_sentence }
 import ../reporting/pieces { Piece }
 import ../reporting/report { report }
+import ./lines { lines_of, minutes_without_others }
 import ./record { Record, current_edition, has_same_words }
 import ./renumbering { renumbered }
 
@@ -74,7 +75,7 @@ fn carried_over(pieces: [Piece], answers: Answers, saved: [Correction]) -> List<
   corrections
 }
 
-fn bring_up_to_date(edit record: Record) {
+fn bring_to_edition_2(edit record: Record) {
   for index in 0..record.sentences.size {
     if record.sentences[index].stage == :waiting { continue }
     var (answers, corrections) = renumbered(record.sentences[index])
@@ -94,7 +95,26 @@ fn bring_up_to_date(edit record: Record) {
     minute = report(sentence.spoken, Context { hearing, opens_line, answers })
     record.correct(index, carried_over(minute.pieces, answers, corrections))
   }
+}
 
+// Before edition 3, nobody else's minutes were looked for. A sentence that had been settled as
+// testimony, or as minutes, isn't asked about again.
+fn bring_to_edition_3(edit record: Record) {
+  lines = lines_of(record)
+  for index, settled in minutes_without_others(record) {
+    minute = settled else continue
+    if lines[index].minute?.text == minute.text { continue }
+    if minute.style != :already_minuted {
+      record.answer(index, whole_sentence, :spoken)
+    } else if not minute.pieces.any(piece => piece.is_open()) {
+      record.answer(index, whole_sentence, :minuted)
+    }
+  }
+}
+
+fn bring_up_to_date(edit record: Record) {
+  if record.edition < 2 { bring_to_edition_2(edit record) }
+  bring_to_edition_3(edit record)
   record.mark_current()
 }
 

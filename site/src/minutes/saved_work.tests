@@ -6,6 +6,7 @@ import ../reporting/doubts { Meaning }
 import ../reporting/hearing { Hearing }
 import ../reporting/helpers { hearing_of }
 import ../reporting/pieces { Slot }
+import ./cases { paragraphs }
 import ./fair_copy { plain_text }
 import ./lines { lines_of, uncorrected_pieces }
 
@@ -114,7 +115,7 @@ fn move_hearing(edit record: Record, days: Int) {
 // The page saved no edition at first, even after it had stopped leaving day phrases as spoken.
 fn reopened_copy(record: Record, has_edition: Bool) -> Text {
   saved = json.encode(record)
-  text = if has_edition { saved } else { saved.replace(`,"edition":2`, "") }
+  text = if has_edition { saved } else { saved.replace(`,"edition":3`, "") }
   expect text.contains("edition") == has_edition
   fair_copy_of(record_from(text) else panic("the work can't be read"))
 }
@@ -146,7 +147,7 @@ test "earlier work is carried over only once" {
 test "earlier work isn't asked again whether its converted sentences are minutes" {
   var record = converted("She said it was late. She said it was wet.")
   record.put_back(1)
-  var opened = record_from(json.encode(record).replace(`,"edition":2`, "")) else panic("unread")
+  var opened = record_from(json.encode(record).replace(`,"edition":3`, "")) else panic("unread")
   opened.convert(1)
   expect fair_copy_of(opened)
     .ends_with("said that she had said it had been late. [Minutes?] She said it was wet.\n")
@@ -204,7 +205,7 @@ fn from_edition_1(spoken: Str, answers: [(Int, Meaning)], corrections: [Correcti
   var record = converted(spoken)
   for (at, meaning) in answers { record.answer(0, at, meaning) }
   record.correct(0, corrections)
-  saved = json.encode(record).replace(`"edition":2`, `"edition":1`)
+  saved = json.encode(record).replace(`"edition":3`, `"edition":1`)
   opened = record_from(saved) else panic("the work can't be read")
   expect record_from(json.encode(opened)) == opened
   lines_of(opened)[0].minute?.text else ""
@@ -291,4 +292,30 @@ test "the decisions after a word that's now taken apart differently stay with th
   corrections = [rewording(size + 3, "had left", "had gone"), rewording(size + 4, ".", "!")]
   expect from_edition_1("{lead} we know we left", answers, corrections: corrections)
     == "Ms Okafor said that {minuted} the Trust knew they had gone!"
+}
+
+test "earlier work keeps its decisions where it's now taken for a transcript's fair copy" {
+  var record = converted(
+    "Ms Okafor said that it was wet. She added that she knew.\n\n"
+      + "Mr Hale said that we were late. It was dark. It was cold.\n\n(It rained.)"
+  )
+
+  record.answer(1, 0, :minuted)
+  record.answer(2, 4, :body)
+  record.put_back(4)
+  var opened = record_from(json.encode(record).replace(`"edition":3`, `"edition":2`))
+    else panic("the work can't be read")
+  opened.convert(4)
+  expect paragraphs(opened) == [
+    "Ms Okafor said that it was wet. She added that she knew.",
+    "Ms Okafor said that Mr Hale had said that the Trust had been late. "
+      + "She added that it had been dark. [Minutes?] It was cold.",
+    "(Ms Okafor said that it had rained.)",
+  ]
+}
+
+test "edition 2's decisions stay on their words" {
+  var record = converted("1.2 We know we left.")
+  record.answer(0, 2, :body)
+  expect record_from(json.encode(record).replace(`"edition":3`, `"edition":2`)) == record
 }
