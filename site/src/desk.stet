@@ -61,7 +61,9 @@ pub fn start(testimony: Str, is_transcript: Bool, hearing: Hearing) {
   change(it => it = copy fresh)
 }
 
-pub fn revise(testimony: Str, is_transcript: Bool) { change(it => it.revise(testimony, is_transcript: is_transcript)) }
+pub fn revise(testimony: Str, is_transcript: Bool) {
+  change(it => it.revise(testimony, is_transcript: is_transcript))
+}
 
 pub fn set_hearing(hearing: Hearing) { change(it => it.set_hearing(hearing), is_to_hearing: true) }
 

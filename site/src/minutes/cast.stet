@@ -29,6 +29,8 @@ fn person_for(who: Who, record: Record) -> Person {
 
 // Someone stays listed while they have a tag, or a turn that was given to them.
 pub fn cast_of(record: Record) -> Cast {
+  claim result.speakers == speakers_of(record.turns, record.hearing)
+
   speakers = speakers_of(record.turns, record.hearing)
   var listed = Set.of([Who.witness])
   for who in tagged_speakers(record.turns, record.hearing) + speakers { listed.add(who) }

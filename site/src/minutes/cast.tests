@@ -1,5 +1,4 @@
 import ../reporting/corrections { corrections_for }
-import ../reporting/helpers { hearing_of }
 import ./cases { heard, in_lines, paragraphs }
 import ./lines { Progress, lines_of, progress_of, uncorrected_pieces }
 

@@ -5,13 +5,14 @@ import ../reporting/capitals { names_in }
 import ../reporting/context { Context }
 import ../reporting/day_promises { dates_days }
 import ../reporting/doubts { Topic }
-import ../reporting/people { Person }
+import ../reporting/people { Person, Who }
 import ../reporting/pieces { Piece }
 import ../reporting/promises { survives_in }
 import ../reporting/report { Ground, Minute, left_whole, report }
 import ./cast { Cast, cast_of }
 import ./pasting { is_minutes, others_paragraphs }
 import ./record { Record, Sentence }
+import ./turns { speaker_of }
 
 // A sentence that's waiting has no minute, and only one that's in a turn has a speaker.
 pub data Line { key index: Int, sentence: Sentence, speaker: Person?, minute: Minute? }
@@ -54,13 +55,23 @@ fn context_of(record: Record) -> Context {
   Context { hearing: record.hearing, names }
 }
 
+// The rules are given this person's name and pronouns as the speaker's.
+spec fn is_in_turn(context: Context, who: Who) -> Bool {
+  context.exchange is some(exchange)
+    and exchange.speaker.who == who
+    and (context.hearing.speaker, context.hearing.gender)
+      == (exchange.speaker.name, exchange.speaker.gender)
+}
+
 // A turn carries on after a note, so notes are looked past on both sides.
 fn enter_turn(edit context: Context, record: Record, cast: Cast, index: Int) {
+  claim context.hearing.date == record.hearing.date or context.hearing == old context.hearing
+  claim if record.sentences[index].turn is some(turn) { is_in_turn(context, cast.speakers[turn]) }
+
   turn = record.sentences[index].turn else return
   last = record.sentences[..index].last_where(it => not it.is_note)?.turn
   context.is_reply = last != turn and cast.is_reply(turn, last else 0)
   context.ends_turn = record.sentences[index + 1..].first_where(it => not it.is_note)?.turn != turn
-  if last == turn { return }
   exchange = cast.exchange_in(turn, record)
   context.hearing = exchange.hearing_for(record.hearing)
   context.exchange = exchange
@@ -68,6 +79,11 @@ fn enter_turn(edit context: Context, record: Record, cast: Cast, index: Int) {
 
 // Moves on to a sentence from the one before it. `others` is from others_paragraphs.
 fn move_to(edit context: Context, record: Record, cast: Cast, others: Set<Int>, index: Int) {
+  claim context.hearing.date == record.hearing.date or context.hearing == old context.hearing
+  claim if record.sentences[index].turn is some(turn) { is_in_turn(context, cast.speakers[turn]) }
+  claim context.opens_line == record.sentences[index].opens_line()
+  claim context.corrections == record.sentences[index].corrections
+
   enter_turn(edit context, record, cast, index)
   sentences = record.sentences
   sentence = sentences[index]
@@ -84,16 +100,30 @@ fn move_to(edit context: Context, record: Record, cast: Cast, others: Set<Int>, 
   context.is_reported = sentence.stage == :reported
 }
 
-fn minute_of(sentence: Sentence, context: Context) -> Minute? {
-  if sentence.is_note { return left_whole(sentence.spoken, true) }
-  if sentence.stage == :waiting { none } else { report(sentence.spoken, context) }
+fn line_for(index: Int, sentence: Sentence, context: Context) -> Line {
+  proved require context.opens_line == sentence.opens_line()
+  claim is_line_for(result, sentence)
+  claim sentence.is_note or result.speaker == context.exchange?.speaker
+  claim if result.minute is some(minute) and minute.style == :reported {
+    dates_days(minute, words_of(sentence.after_label()), context.hearing.date, context.corrections)
+  }
+
+  if sentence.is_note {
+    return Line { index, sentence, speaker: none, minute: left_whole(sentence.spoken, true) }
+  }
+
+  minute = if sentence.stage == :waiting { none } else { some(report(sentence.spoken, context)) }
+  Line { index, sentence, speaker: context.exchange?.speaker, minute }
 }
 
 spec fn is_line_for(line: Line, sentence: Sentence) -> Bool {
   identical(line.sentence, sentence) and match line.minute {
     some(minute) => not sentence.is_waiting()
-      and survives_in(minute, sentence.spoken, sentence.opens_line())
-      and if sentence.is_note { minute.text == sentence.spoken }
+      and if sentence.is_note {
+        minute.text == sentence.spoken
+      } else {
+        survives_in(minute, sentence.spoken, sentence.opens_line())
+      }
     none => sentence.is_waiting()
   }
 }
@@ -101,6 +131,12 @@ spec fn is_line_for(line: Line, sentence: Sentence) -> Bool {
 pub fn lines_of(record: Record) -> List<Line> {
   claim result.size == record.sentences.size
   claim every index in 0..result.size { is_line_for(result[index], record.sentences[index]) }
+
+  claim every line in result {
+    if line.sentence.turn is some(turn) and not line.sentence.is_note {
+      line.speaker?.who == speaker_of(record.turns, turn, record.hearing)
+    }
+  }
 
   // The dates are counted from the record's hearing as it stands now.
   claim every line in result {
@@ -121,8 +157,7 @@ pub fn lines_of(record: Record) -> List<Line> {
     invariant lines.size == index and context.hearing.date == record.hearing.date
 
     move_to(edit context, record, cast, others, index)
-    speaker = if sentence.is_note { none } else { context.exchange?.speaker }
-    lines.push(Line { index, sentence, speaker, minute: minute_of(sentence, context) })
+    lines.push(line_for(index, sentence, context))
   }
 
   lines
@@ -144,7 +179,7 @@ pub fn minutes_without_others(record: Record) -> List<Minute?> {
   var context = context_of(record), minutes = List<Minute?>()
   for index, sentence in record.sentences {
     move_to(edit context, record, cast, Set(), index)
-    minutes.push(minute_of(sentence, context))
+    minutes.push(line_for(index, sentence, context).minute)
   }
 
   minutes

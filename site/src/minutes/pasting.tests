@@ -1,5 +1,4 @@
 import ../reporting/helpers { hearing_of }
-import ../reporting/people { Details }
 import ./cases { convert_all, heard, in_lines, paragraphs }
 
 fn pasted(text: Str) -> Record {

@@ -133,6 +133,11 @@ pub fn Record.put_back(edit self, index: Int) {
 }
 
 pub fn Record.give_turn(edit self, turn: Int, who: Who) {
+  claim identical(self, Record { ..old self, turns: @turns }) and @turns.size == old @turns.size
+  claim every index, before in old @turns {
+    @turns[index] == if index == turn { Turn { ..before, given_to: who } } else { before }
+  }
+
   if edit @turns.get(turn) is some(given) { given.given_to = who }
 }
 

@@ -62,7 +62,16 @@ pub fn Turn.chosen(self, hearing: Hearing) -> Who? {
   }
 }
 
+pub spec fn speaker_of(turns: [Turn], turn: Int, hearing: Hearing) -> Who {
+  turns[turn].chosen(hearing)
+    else turns[turn].named(hearing)
+    else questioner_after(turns[..turn], hearing)
+}
+
 pub fn speakers_of(turns: [Turn], hearing: Hearing) -> List<Who> {
+  claim result.size == turns.size
+  claim every turn in 0..turns.size { result[turn] == speaker_of(turns, turn, hearing) }
+
   var speakers = tagged_speakers(turns, hearing)
   for index, turn in turns {
     if turn.chosen(hearing) is some(who) { speakers[index] = who }

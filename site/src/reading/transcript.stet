@@ -7,7 +7,8 @@ import ./tags { cut_tag, name_in }
 pub data Entry { passage: Passage, turn: Int?, tag: Text = "" }
 
 // There's a tag for each turn, even one in which nothing is said.
-pub data Transcript { tags: List<Text> = [], entries: List<Entry> = [] }
+pub type Transcript { pub readonly tags: List<Text> = [], pub readonly entries: List<Entry> = [] }
+  claim every entry in @entries { entry.turn is not some(turn) or 0 <= turn < @tags.size }
 
 fn Transcript.add_notes(edit self, block: Str) {
   for line in block.split('\n') {
@@ -18,6 +19,8 @@ fn Transcript.add_notes(edit self, block: Str) {
 }
 
 fn Transcript.add_speech(edit self, speech: Str) {
+  proved require not @tags.is_empty()
+
   turn = @tags.size - 1
   follows_tag = @entries.last_where(entry => entry.turn is not none)?.turn != turn
   for index, passage in sentences_in(speech, follows_tag: follows_tag) {

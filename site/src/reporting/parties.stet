@@ -106,6 +106,11 @@ fn party_for(person: Person) -> Party {
 
 // In a transcript, "you" may be any of the other people too.
 pub fn parties_addressed_in(exchange: Exchange, hearing: Hearing) -> List<Party> {
+  claim every party in result { not is_same_name(party.name, exchange.speaker.name) }
+  claim every later in 0..result.size {
+    every earlier in 0..later { not is_same_name(result[earlier].name, result[later].name) }
+  }
+
   var parties = List<Party>()
   for party in exchange.others.map(party_for) + parties_for_you(hearing) {
     if is_same_name(party.name, exchange.speaker.name) { continue }
