@@ -58,6 +58,9 @@ pub fn others_paragraphs(record: Record, cast: Cast) -> Set<Int> {
   others
 }
 
+// Enough bytes for all but the name in "1.2 (b)(ii) However, Ms Okafor replied that".
+const room_for_frame = 48
+
 // A line that opens in lower case was only wrapped.
 fn opens_paragraph(line: Str, hearing: Hearing) -> Bool {
   first = line.char_list().first() else return false
@@ -66,7 +69,9 @@ fn opens_paragraph(line: Str, hearing: Hearing) -> Bool {
 
 // A fair copy may come with no empty lines, and its paragraphs needn't end with a full stop.
 pub fn passages_of(testimony: Str, hearing: Hearing) -> List<Passage> {
-  is_fair_copy = testimony.lines().any(line => named_sign(trimmed(line), hearing) == :by_name)
+  opening_size = hearing.speaker_name().size + room_for_frame
+  is_fair_copy = testimony.lines()
+    .any(line => named_sign(trimmed(line).first_bytes(opening_size), hearing) == :by_name)
   if not is_fair_copy { return sentences_of(testimony) }
   blocks_of(without_outer_marks(testimony), line => opens_paragraph(line, hearing))
     .flat_map(block => sentences_in(block))

@@ -50,5 +50,7 @@ pub fn transcript_of(testimony: Str) -> Transcript {
 
 // One tag may only be a label, as in "A. I left."
 pub fn looks_like_transcript(testimony: Str) -> Bool {
+  // This is asked at every key that's typed, and most testimony has no line that could be a tag.
+  if testimony.lines().all(line => cut_tag(trimmed(line)) is none) { return false }
   Set.of(transcript_of(testimony).tags.map(name_in)).size >= 2
 }
