@@ -1,6 +1,6 @@
 # Minuted
 
-A web page that turns a witness's own words into third-person minutes.
+A web page that turns a witness's own words, or a whole transcript, into third-person minutes.
 
 > I wrote to you yesterday, and we will publish soon.
 >
@@ -62,12 +62,68 @@ after a note.
 
 **Pasting back.** A fair copy has no tags. Where any paragraph opens as the witness's minutes,
 another that opens with a name and "said", "asked", "added" or "replied" waits behind **Minutes**
-menus, one for each sentence. So does a bracketed note.
+menus, one for each sentence. So does a bracketed note, and so does the witness's own "She added
+that" in such a fair copy.
+
+### Their limits
+
+- Any line that looks like a tag is one. "DANGER: KEEP OUT" starts a turn for someone called Danger,
+  and a wrapped line that opens "A. Rao said" starts an answer. Join it to the line before, or put
+  it in quotation marks.
+- Printed line numbers aren't understood. "12 Q. Did you" has no tag, so remove them first, with any
+  page headings. Nor is "Mr Hale:", "MR HALE (to the witness):" or a "Q" with no stop a tag.
+- Only the whole of the Speaker's name is the witness, whatever its capitals and stops. If the
+  Speaker is "Ms Adaeze Okafor", "MS OKAFOR" is listed as someone else.
+- Only "THE CHAIR" is passed over for "Q". After "THE CHAIRMAN:" or "THE USHER:", the questions are
+  theirs until counsel is named again, and a heading such as "Questions by MR HALE" names nobody. A
+  line with only "MR HALE:" does.
+- A note has to be one whole line. The "(Nods)" of "A. (Nods)" is taken for the witness's words, and
+  so is a bracketed note that's wrapped. A note in the middle of a sentence cuts it in two.
+- Two stray quotation marks in different turns can make one quotation, which hides the tags between.
+- Whether a later "you" is "she" or "her" goes by finding its verb, and is wrong if that's missed.
+- Pasted back, text from before the first tag is taken for testimony. So are the others' minutes if
+  the witness never speaks, or if the Speaker isn't set to her name.
+
+### Choices where the ticket is silent
+
+- A tag may be indented, and may have "Mc", "Mac", stops or a later figure, as in "MR. McDONALD:" and
+  "WITNESS 12:". "A.M." and "AT 10:30" aren't tags. "Q." and "Q:" are the same tag.
+- A quotation hides a tag or a note only if it's surely closed. The apostrophe of "the boys' coats",
+  or the inch mark of `a 6" pipe`, doesn't close one from an earlier turn.
+- Each line before the first tag is a note of its own, so with no tags every line is. Notes are
+  numbered in the draft, but aren't counted among the sentences to convert.
+- A figure straight after a tag, as in "A. 12. I counted them.", is an answer and not a label.
+- Someone else shares a pronoun with "you" if the sentence has that pronoun, a title such as "Mrs",
+  or the name of someone listed who takes it. An "I" after a "you" who shares its pronoun is named
+  too, as in "she (Ms Roe)". Anyone who's picked for "you" is named first, as the witness is. The
+  "Your" of "Your Honour" is always asked about.
+- After the previous speaker, "you" offers the witness and then the list. Two people with one name
+  are offered once, and **Speaking to** follows the name of a listed person whom it names.
+- One answer for several "we"s or "you"s goes only to the same person's sentences.
+- Giving a turn away changes no later "Q". It lasts while any sentence of the turn is left as it was,
+  unless the tag is changed, and the person stays listed even if their own tag goes. An answer that
+  the new speaker isn't offered is asked again, and a frame that was reworded to open with someone
+  else's name lapses.
+- Ticking or unticking the box keeps the decisions on the witness's sentences, and on no others.
+- In anyone else's turn, "She said that…" and "Ms Okafor said that…" are their words, with no menu.
+- Pasted back, a name is words with capitals, such as "Counsel to the Inquiry". Another, such as "The
+  usher", counts if the page's own "said that" or "asked whether" follows, with no "I", "we" or
+  "you". So does a name before a reworded frame such as "explained that". An unfinished fair copy is
+  known by its "[Not yet converted", and its paragraphs needn't have empty lines between them.
+  Earlier work isn't asked about a sentence that it had settled.
 
 ## The rules that it keeps
 
-**Negatives, numbers and hedges survive.** These are proved, whatever the rules propose and however
-the clerk rewords:
+**Each sentence is the words of the person whose turn it is.** It's proved that each sentence of a
+turn is assigned to whoever the clerk gave the turn to, or else to whoever its tag names, or for a
+"Q" to the last person named other than the witness and the Chair. It's also proved that giving a
+turn away changes nothing else in the saved work, and that a note reaches the fair copy unchanged.
+Finding the tags and the notes, telling that a tag names the witness, and keeping a sentence within
+its turn are only tested, partly on random transcripts. So are the frame and the pronouns that are
+then written, and what each menu offers.
+
+**Negatives, numbers and hedges survive.** These are proved, whoever speaks, whatever the rules
+propose and however the clerk rewords:
 
 - Each word that's recognised as one of these is written unchanged, once for each time that it was
   spoken. It stands whole in the minute's text, with no ASCII letter or digit run into it, so the
@@ -124,12 +180,13 @@ the browser's storage, undo, and all that the page draws.
 The grammar is rules of thumb over word lists, for British English, and it will sometimes miss a
 verb or shift a word that isn't one. So read each sentence, and reword what's wrong. Unless
 **Transcript** is ticked, all of the text is taken to be one witness's. Each change works out the
-whole testimony again, which took about 60 ms for 275 converted sentences and 200 ms for 1,100.
+whole testimony again, which took about 60 ms for 275 converted sentences and 200 ms for 1,100. A
+transcript takes somewhat longer, and one of 6,000 sentences took about 0.8 s.
 
 A hedge that isn't listed can still be reworded, and so can a hedging verb with a capital in
 mid-sentence, which is taken for a name. A sentence of minutes that's pasted in by itself, with no
-"said" and no speaker's name, can't be told from testimony, and nor can minutes of anyone but the
-speaker who's been set.
+"said" and no speaker's name, can't be told from testimony, and nor can anyone else's minutes unless
+the witness's are beside them.
 
 A reload ends Undo, so testimony that's been replaced can't then be brought back. A browser that's
 killed may lose its last minute of saves.
@@ -233,14 +290,14 @@ These are known to come out wrong with no menu, and need rewording or quoting:
 
 | In site/src | |
 |-|-|
-| `reading/` | Cuts text into sentences and words, and recognises the protected ones. |
+| `reading/` | Cuts text into turns, sentences and words, and recognises the protected ones. |
 | `english/` | Verb forms, and finding the verbs and subjects of a sentence. |
 | `reporting/` | Each rule proposes changes in a draft, and `pieces.stet` carries them out. Start at `report.stet`. |
 | `reporting/promises.stet`, `day_promises.stet` | What the claims on `report` and `lines_of` mean. |
-| `minutes/` | The saved record, and the lines and fair copy that follow from it. |
+| `minutes/` | The saved record, whose each turn is, and the lines and fair copy that follow. |
 | `desk.stet`, `app.stet`, `ui/` | The page's state and views. |
 
 The page uses Stet's look, icons, menus, dialogs, tabs, toasts, tooltips, shortcuts, file button and
 undo. It leaves out extra/diff_view, which would show that words differ but not why, and couldn't
 hold the menus. It leaves out extra/panes, since an original opens under its own sentence, and
-combobox, since a doubt has only a few readings.
+combobox, since a doubt has only a few readings and a hearing only a few people.
