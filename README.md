@@ -102,8 +102,8 @@ that" in such a fair copy.
 - One answer for several "we"s or "you"s goes only to the same person's sentences.
 - Giving a turn away changes no later "Q". It lasts while any sentence of the turn is left as it was,
   unless the tag is changed, and the person stays listed even if their own tag goes. An answer that
-  the new speaker isn't offered is asked again, and a frame that was reworded to open with someone
-  else's name lapses.
+  the new speaker isn't offered lapses, and so does a frame that was reworded to open with someone
+  else's name.
 - Ticking or unticking the box keeps the decisions on the witness's sentences, and on no others.
 - In anyone else's turn, "She said that…" and "Ms Okafor said that…" are their words, with no menu.
 - Pasted back, a name is words with capitals, such as "Counsel to the Inquiry". Another, such as "The

@@ -128,15 +128,16 @@ spec fn is_line_for(line: Line, sentence: Sentence) -> Bool {
   }
 }
 
+spec fn has_its_speaker(line: Line, record: Record) -> Bool {
+  turn = line.sentence.turn else return true
+  line.sentence.is_note or line.speaker?.who == speaker_of(record.turns, turn, record.hearing)
+}
+
 pub fn lines_of(record: Record) -> List<Line> {
   claim result.size == record.sentences.size
   claim every index in 0..result.size { is_line_for(result[index], record.sentences[index]) }
 
-  claim every line in result {
-    if line.sentence.turn is some(turn) and not line.sentence.is_note {
-      line.speaker?.who == speaker_of(record.turns, turn, record.hearing)
-    }
-  }
+  claim every line in result { has_its_speaker(line, record) }
 
   // The dates are counted from the record's hearing as it stands now.
   claim every line in result {
@@ -156,8 +157,15 @@ pub fn lines_of(record: Record) -> List<Line> {
   for index, sentence in record.sentences {
     invariant lines.size == index and context.hearing.date == record.hearing.date
 
+    // This spares the proof of the speakers a long search.
+    invariant every line in lines { has_its_speaker(line, record) }
+
     move_to(edit context, record, cast, others, index)
-    lines.push(line_for(index, sentence, context))
+    line = line_for(index, sentence, context)
+
+    // The context has the speaker of this sentence's turn.
+    prove has_its_speaker(line, record)
+    lines.push(line)
   }
 
   lines

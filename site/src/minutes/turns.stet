@@ -44,7 +44,6 @@ pub fn tagged_speakers(turns: [Turn], hearing: Hearing) -> List<Who> {
   var speakers = List<Who>(), questioner = Who.other("COUNSEL")
   for index, turn in turns {
     invariant speakers.size == index and questioner == questioner_after(turns[..index], hearing)
-    invariant questioner is :other(name) and name != "THE CHAIR"
 
     speaker = turn.named(hearing) else questioner
     if speaker is :other(name) and name != "THE CHAIR" { questioner = speaker }
