@@ -1,4 +1,5 @@
 // A "you" that opens a clause with nothing to announce it, as in "the statement you made".
+import ../reporting/doubts { Meaning }
 import ../reporting/helpers { hearing_of }
 import ./cases { convert_all, heard, paragraphs }
 import ./lines { lines_of, progress_of }
@@ -75,4 +76,118 @@ test "a 'you' that's an object is still 'her'" {
   )
 
   expect paragraphs(heard("Q. {question}")) == ["Counsel asked whether {minute}."]
+}
+
+// Each "_" is a place where a clause may open.
+const places = [
+  "the door _",
+  "the report _",
+  "the safety checks _",
+  "the job offer _",
+  "the fire training _",
+  "the hearing _",
+  "any concerns _",
+  "the one _",
+  "the two _",
+  "anything _",
+  "anything else _",
+  "all _",
+  "on Ward B _",
+  "it is right _",
+  "it is likely _",
+  "it is odd _",
+  "Smith is certain _",
+  "Smith was worried _",
+  "the truth is _",
+  "it turns out _",
+  "Smith reminded them _",
+  "Smith accepted _",
+  "Smith will concede _",
+  "Smith is suggesting _",
+  "Smith denied _",
+  "Smith noticed _",
+  "it seems _",
+]
+
+const asides = ["", "never ", "probably ", "also just ", "in fact ", "sort of ", "at least "]
+
+// What follows "you", and what follows "he".
+const predicates = [
+  ("made", "made"),
+  ("checked on Monday", "checked on Monday"),
+  ("missed 2 times", "missed 2 times"),
+  ("signed and returned", "signed and returned"),
+  ("wrote", "wrote"),
+  ("relied on", "relied on"),
+  ("want to add", "wants to add"),
+  ("know", "knows"),
+  ("have seen", "has seen"),
+  ("are using", "is using"),
+  ("didn't read", "didn't read"),
+  ("and Smith ignored", "and Smith ignored"),
+]
+
+// "You" is named the first time, so it's the second that shows its case.
+fn minute_of(clause: Str) -> Text { paragraphs(heard("Q. You knew that {clause}."))[0] }
+
+test "wherever a clause may open, one with 'you' is minuted as one with 'he' is" (
+  aside: u8,
+  predicate: u8,
+) {
+  between = asides[Int(aside) % asides.size]
+  (after_you, after_he) = predicates[Int(predicate) % predicates.size]
+  if after_you.starts_with("and") and not between.is_empty() { return }
+  for place in places {
+    with_you = minute_of(place.replace("_", "you {between}{after_you}"))
+    with_he = minute_of(place.replace("_", "he {between}{after_he}"))
+    expect with_you == with_he.replace(" he ", " she ")
+  }
+}
+
+test "a verb after such a 'you' agrees with whoever that is" {
+  (meaning, written) = each(
+    (none, "[you?] were"),
+    (some(Meaning.inquiry), "the Inquiry was"),
+    (some(Meaning.person(:other("COUNSEL"))), "Counsel was"),
+  )
+
+  var record = heard("Q. Why? / A. The letter you are holding is the one you want.")
+  if meaning is some(answer) { record.answer(1, 2, answer) }
+  minute = paragraphs(record)[1]
+  expect minute.starts_with("Ms Okafor replied that the letter {written} holding was the one ")
+  expect minute.ends_with(" wanted.")
+}
+
+test "whatever completes its verb, an object 'you' is minuted as 'him' is" {
+  (verb, completions) = each(
+    ("keep", "informed|waiting|locked out|posted"),
+    ("want", "sacked|moved|to go"),
+    ("get", "sacked|help"),
+    ("leave", "exhausted|stranded|alone"),
+    ("find", "injured|locked in|asleep|work|shaken"),
+    ("see", "leave|hit the door|attacked|sign it|running|last week"),
+    ("hear", "shout|say it|complain"),
+    ("watch", "work|sign it"),
+    ("let", "go|have it|put it there"),
+    ("make", "sign it|wait|do it"),
+    ("help", "lift it|move"),
+    ("offer", "help|work|advice|support"),
+    ("give", "notice|signed copies|written advice"),
+    ("promise", "help|overtime"),
+    ("deny", "leave|access"),
+    ("show", "records|written advice"),
+    ("allocate", "work|overtime"),
+    ("treat", "like a child|well"),
+    ("know", "well|better"),
+    ("escort", "to the ward|home"),
+    ("sit opposite", "last night|twice"),
+  )
+
+  for lead in ["managers", "the manager would", "they did not", "he tried to"] {
+    for completion in completions.split('|') {
+      with_him = minute_of("{lead} {verb} him {completion}")
+      with_you = minute_of("{lead} {verb} you {completion}")
+      expect with_you == with_him.replace(" him ", " her ")
+    }
+  }
 }
