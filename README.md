@@ -80,7 +80,6 @@ that" in such a fair copy.
 - A note has to be one whole line. The "(Nods)" of "A. (Nods)" is taken for the witness's words, and
   so is a bracketed note that's wrapped. A note in the middle of a sentence cuts it in two.
 - Two stray quotation marks in different turns can make one quotation, which hides the tags between.
-- Whether a later "you" is "she" or "her" goes by finding its verb, and is wrong if that's missed.
 - Pasted back, text from before the first tag is taken for testimony. So are the others' minutes if
   the witness never speaks, or if the Speaker isn't set to her name.
 
@@ -111,6 +110,29 @@ that" in such a fair copy.
   "you". So does a name before a reworded frame such as "explained that". An unfinished fair copy is
   known by its "[Not yet converted", and its paragraphs needn't have empty lines between them.
   Earlier work isn't asked about a sentence that it had settled.
+
+## Clauses with nothing to announce them
+
+These rules hold in any turn, and in plain testimony.
+
+**"You" as a subject.** A "you" is the subject of the verb that follows it, past any word such as
+"never" or "probably", when it comes straight after:
+
+- a noun, or a word such as "anything", as in "the statement you made";
+- an adjective, as in "Is it right you joined?";
+- a verb that could take "that" there, as in "Do you accept you missed it?".
+
+It's then "she" and not "her". Its verb shifts as it would after "he", whether or not the menu for
+"you" has been answered, and agrees with whoever "you" is. An object stays an object, as in "behind
+you", "keep you informed", "saw you leave" and "offered you help". Where it could be either, as in
+"he saw you pushed", the next word is a menu, and its answer settles "she" or "her" too. So is a
+present tense that the page doesn't know, as in "the patients you triage".
+
+*Its limit.* This goes by lists of words, and some sentences can't be settled from their words. The
+"you" of "The man who believed you resigned" is taken for the one who resigned, with no menu, and
+that of "He noticed you put it there" for an object. Anywhere else, "she" or "her" goes by whether
+a verb is found next. So "After he left you locked it" gets "her", and "The letter he sent you was
+late" gets "she".
 
 ## The rules that it keeps
 

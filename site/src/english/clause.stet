@@ -1,6 +1,7 @@
 // What's known about the clause that a left-to-right reading has reached.
 import ../reading/kinds { word_set }
 import ../reading/words { Word, term_at }
+import ./second_person { opens_clause }
 import ./verb_groups { Ending, Group }
 import ./verbs
 import ./vocabulary { after, class_at }
@@ -63,7 +64,7 @@ pub fn opens_question(words: [Word], at: Int) -> Bool {
 pub fn Clause.pass(edit self, words: [Word], at: Int) {
   is_at_start = not @has_subject and not @has_verb
   match class_at(words, at) {
-    :subject => @open(true)
+    :subject | :pronoun if opens_clause(words, at) => @open(true)
     :relative if only_points(words, at) => if not @is_preamble { @has_subject = true }
     :relative | :conjunction => if not opens_question(words, at) { @open(false) }
     :joiner => @join()

@@ -2,6 +2,7 @@
 import ../reading/kinds { word_set }
 import ../reading/words { Word, term_at }
 import ./clause { Clause, Tense, is_verb_of_saying }
+import ./second_person { is_used_as_verb, opens_clause }
 import ./verbs
 import ./vocabulary { after, before, class_at, is_plural }
 
@@ -26,6 +27,8 @@ pub fn has_object(words: [Word], at: Int) -> Bool {
   next = term_at(words, at + 1)
   match class_at(words, at + 1) {
     :determiner | :object => true
+    :pronoun if opens_clause(words, at + 1) =>
+      is_verb_of_saying(term_at(words, at)) or is_used_as_verb(words, at)
     :pronoun => next != "there"
     :pointer => next is "this" | "these" and not times.has(term_at(words, at + 2))
     :name => term_at(words, at) is not "called" | "named" | "dated" | "marked" | "headed"
@@ -55,7 +58,8 @@ fn follows_noun(words: [Word], at: Int) -> Bool {
 fn rival_after(words: [Word], start: Int, clause: Clause) -> Verdict {
   var sure = 0, found = Verdict.no
   for at in start + 1..words.size {
-    if class_at(words, at) is :subject | :relative | :conjunction | :link | :joiner { break }
+    if class_at(words, at) is :relative | :conjunction | :link | :joiner { break }
+    if opens_clause(words, at) { break }
     term = term_at(words, at)
     earlier = before(words, at)
     if class_at(words, earlier) == :auxiliary or term_at(words, earlier) == "to" { continue }
@@ -106,7 +110,7 @@ fn present_after_noun(words: [Word], at: Int, clause: Clause) -> Verdict {
   verdict = unless_rivalled(words, at, clause)
   is_called_for = clause.waiting > 0 and not clause.has_verb
   if verdict == :no or (not is_called_for and clause.last_tense == :past) { return :no }
-  starts_relative = class_at(words, at + 1) is :subject | :relative
+  starts_relative = class_at(words, at + 1) == :relative or opens_clause(words, at + 1)
   if is_called_for and not starts_relative { verdict } else { :doubtful }
 }
 

@@ -2,6 +2,7 @@
 import ../reading/words { Word, term_at }
 import ./clause { Clause, Tense, opens_question }
 import ./evidence { Verdict, after_joiner, after_noun, has_object, is_finite_auxiliary }
+import ./second_person { is_before_infinitive, verdict_after_you, you_before }
 import ./verb_groups { group_from, is_modal_need, is_participle }
 import ./verbs
 import ./vocabulary { after, before, class_at, is_plural, starts_time }
@@ -70,7 +71,9 @@ fn is_bare_auxiliary(words: [Word], at: Int, clause: Clause) -> Bool {
     and clause.last_ending == :infinitive
     and not is_participle(words, after(words, at))
     and term_at(words, at + 1) != "not"
-  term_at(words, at) is "have" | "do" and (is_shared or (earlier == :object and clause.has_verb))
+  follows_object =
+    earlier == :object or (is_before_infinitive(words, at - 1) and group_from(words, at).last == at)
+  term_at(words, at) is "have" | "do" and (is_shared or (follows_object and clause.has_verb))
 }
 
 fn verb_at(words: [Word], at: Int, clause: Clause) -> FiniteVerb? {
@@ -88,6 +91,11 @@ fn verb_at(words: [Word], at: Int, clause: Clause) -> FiniteVerb? {
   class = class_at(words, at)
   if class_at(words, earlier) == :subject and (class == :open or verbs.is_base(term)) {
     return after_subject(words, at)
+  }
+
+  if class is :open | :adjective and you_before(words, at) is some(you) {
+    is_doubtful = verdict_after_you(words, you) == :doubtful
+    return FiniteVerb { at, tense: after_subject(words, at)?.tense else :present, is_doubtful }
   }
 
   if class != :open or is_thing_asked_for(words, at) { return none }

@@ -4,6 +4,7 @@ import ../reading/words { Word, term_at }
 import ./clause { is_verb_of_saying }
 import ./evidence { has_object }
 import ./finite_verbs { finite_verbs }
+import ./second_person { verb_of, verdict_after_you }
 import ./verb_groups { is_infinitive, is_inverted, is_participle }
 import ./verbs
 import ./vocabulary { after, before, class_at, is_be, is_have, starts_time }
@@ -138,7 +139,13 @@ pub fn subject_end(words: [Word], auxiliary: Str, start: Int, question_word: Str
 
 // Whether the "you" at `at` is a subject, as in "he said you left", and not as in "he saw you
 // leave".
-pub fn is_subject(words: [Word], at: Int) -> Bool {
+pub fn is_subject(words: [Word], at: Int, is_ruled_out: fn(Word) -> Bool) -> Bool {
+  match verdict_after_you(words, at) {
+    :verb => return true
+    :doubtful => return verb_of(words, at) is some(verb) and not is_ruled_out(words[verb])
+    :no => {}
+  }
+
   earlier = before(words, at)
   class = class_at(words, earlier)
   if class == :preposition and term_at(words, earlier) != "out" { return false }

@@ -103,6 +103,18 @@ pub fn participle_of_past(past: Str) -> Text {
   prefix + (by_past.get(verb)?.participle else verb)
 }
 
+// Every form of these verbs, whether or not they're known ones, and some harmless misspellings.
+pub fn forms_of(bases: Str) -> Set<Text> {
+  var forms = Set<Text>()
+  for base in bases.words() {
+    stem = with_ed(base).trim_suffix("ed")
+    for ending in ["", "s", "ing"] { forms.add("{base}{ending}") }
+    for form in [past_of(base), participle_of(base), "{stem}es", "{stem}ing"] { forms.add(form) }
+  }
+
+  forms
+}
+
 // The base of a known verb in any of its simple forms. Any other word comes back as it is.
 pub fn any_base_of(term: Str) -> Text {
   if by_past.get(term) is some(verb) { return verb.base }

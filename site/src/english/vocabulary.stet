@@ -79,7 +79,8 @@ const singulars = word_set("gas news lens series canvas")
 fn starts_adverb_pair(words: [Word], at: Int) -> Bool {
   match (term_at(words, at), term_at(words, at + 1)) {
     ("no", "longer") => true
-    ("sort" | "kind", "of") => classes.get(term_at(words, at - 1)) is some(:subject | :auxiliary)
+    ("sort" | "kind", "of") => term_at(words, at - 1) == "you"
+      or classes.get(term_at(words, at - 1)) is some(:subject | :auxiliary)
     else => false
   }
 }

@@ -71,6 +71,8 @@ test "a 'you' that's an object is still 'her'" {
     ("Did you want him to keep you informed?", "Ms Okafor had wanted him to keep her informed"),
     ("Did you know he saw you leave?", "Ms Okafor had known he had seen her leave"),
     ("Did you say he offered you help?", "Ms Okafor had said he had offered her help"),
+    ("Did you say he promised you help?", "Ms Okafor had said he had promised her help"),
+    ("Did you say he would allocate you work?", "Ms Okafor had said he would allocate her work"),
     ("Did you think he wanted you sacked?", "Ms Okafor had thought he had wanted her sacked"),
     ("Did the man behind you shout?", "the man behind Ms Okafor had shouted"),
   )
@@ -173,10 +175,10 @@ test "whatever completes its verb, an object 'you' is minuted as 'him' is" {
     ("help", "lift it|move"),
     ("offer", "help|work|advice|support"),
     ("give", "notice|signed copies|written advice"),
-    ("promise", "help|overtime"),
+    ("promise", "overtime"),
     ("deny", "leave|access"),
     ("show", "records|written advice"),
-    ("allocate", "work|overtime"),
+    ("grant", "leave|overtime"),
     ("treat", "like a child|well"),
     ("know", "well|better"),
     ("escort", "to the ward|home"),
@@ -190,4 +192,16 @@ test "whatever completes its verb, an object 'you' is minuted as 'him' is" {
       expect with_you == with_him.replace(" him ", " her ")
     }
   }
+}
+
+test "where 'you' may be either, a menu on the next word settles both" {
+  (answer, written) = each(
+    (none, "she [pushed?]"),
+    (some(Meaning.past), "she had pushed"),
+    (some(Meaning.unchanged), "her pushed"),
+  )
+
+  var record = heard("Q. You knew he saw you pushed.")
+  if answer is some(meaning) { record.answer(0, 5, meaning) }
+  expect paragraphs(record) == ["Counsel said that Ms Okafor had known he had seen {written}."]
 }

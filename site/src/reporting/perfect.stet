@@ -1,5 +1,6 @@
 // Moves a past tense back to the past perfect, with "had" where a writer would put it.
 import ../english/evidence { has_object }
+import ../english/second_person { opens_clause }
 import ../english/verb_groups { governed, group_from, is_helping_do, is_inverted }
 import ../english/verbs
 import ../english/vocabulary { after, before, class_at, starts_time }
@@ -66,7 +67,8 @@ pub fn verbs_helped_by(words: [Word], at: Int) -> List<Int> {
   first = governed(words, at)
   var helped: List<Int> = [first]
   for later in first + 2..words.size {
-    if class_at(words, later) is :subject | :relative | :conjunction | :auxiliary { break }
+    if class_at(words, later) is :relative | :conjunction | :auxiliary { break }
+    if opens_clause(words, later) { break }
     if group_from(words, later - 1).ending == :infinitive { break }
     is_joined = words[later - 1].term is "and" | "or"
       and verbs.is_base(words[later].term)

@@ -5,14 +5,14 @@ import ../english/verbs
 import ../english/vocabulary { class_at }
 import ../reading/words { Word, term_at }
 import ./doubts { Doubt, Meaning, Reading, Topic }
-import ./draft { Draft }
+import ./draft { Answers, Draft }
 import ./hearing { Hearing }
 import ./parties {
   Case, Party, Pronoun, name_in_case, parties_addressed_in, parties_for_we, parties_for_you,
   pronoun_for,
 }
 import ./people { Exchange, gender_for_title }
-import ./tenses { Plurals }
+import ./tenses { Plurals, rules_out }
 
 type Person = speaker | we | you
 
@@ -111,6 +111,7 @@ fn person_called(
   at: Int,
   exchange: Exchange,
   earlier: [Party],
+  answers: Answers,
 ) -> Text {
   Party { name, pronoun, .. } = party
   if earlier.all(it => it.meaning != party.meaning) {
@@ -122,7 +123,8 @@ fn person_called(
   }
 
   // "You" is spelled the same as a subject and as an object.
-  used: Case = if case == :subject and not is_subject(words, at) { :object } else { case }
+  is_object = case == :subject and not is_subject(words, at, word => rules_out(answers, word))
+  used: Case = if is_object { :object } else { case }
   is_shared = case != :reflexive and shares_pronoun(party, words, exchange, earlier)
   if is_shared { with_name(pronoun, name, used) } else { pronoun.in_case(used) }
 }
@@ -153,7 +155,7 @@ fn resolve_group(
   readings = parties.map(party => {
     by_pronoun = last == party.meaning and party.is_shortened and not is_taken(words, party.pronoun)
     text = if party.is_person() and exchange is some(turn) {
-      person_called(party, case, words, at, turn, earlier)
+      person_called(party, case, words, at, turn, earlier, draft.answers)
     } else {
       party.called(case, by_pronoun)
     }

@@ -1,5 +1,6 @@
 // Puts a simple question into the order of a statement: "Why did you go?" into "why you did go".
 import ../english/evidence { is_finite_auxiliary }
+import ../english/nouns { deeds }
 import ../english/subjects { subject_end }
 import ../english/verb_groups { is_helping_do, is_infinitive }
 import ../english/verbs
@@ -152,18 +153,6 @@ fn may_be_short_for_do(words: [Word], question: Question) -> Bool {
     and subject_end(words, "do", at + 1, "") is some(end)
     and is_infinitive(words, after(words, end - 1))
 }
-
-// The known verbs that also name something that can be done.
-const deeds = word_set("""
-  act address alert appeal approach arrest attempt audit brief build burn call care challenge change
-  charge check claim clean climb control copy count cover cut damage deal design dig draft drain draw
-  drive drop email escape estimate feed file fill finish fit fix flow forecast form guard handle help
-  hire interview launch lift list load lock log look mark measure monitor move note notice offer
-  order overflow override pass pay pick plan play present press print pump query question read
-  rebuild record release repair reply report request rescue reset review rewrite ring risk run search
-  set share shoot show sign start step stop store study supply support sweep switch talk test text
-  transfer trip turn update visit vote walk wash watch welcome work
-  """)
 
 // These seldom stand before another noun.
 const doers = word_set("""

@@ -1,12 +1,13 @@
 // Moves each finite verb one step back in time. Every rule reads the word as it was spoken.
 import ../english/evidence { has_object }
 import ../english/finite_verbs { FiniteVerb, finite_verbs }
+import ../english/second_person { you_before }
 import ../english/verb_groups { governed, is_inverted, is_modal_need, is_participle }
 import ../english/verbs
 import ../english/vocabulary { before, class_at }
 import ../reading/words { Word, term_at }
 import ./doubts { Doubt, Reading }
-import ./draft { Draft }
+import ./draft { Answers, Draft }
 import ./perfect { put_in_perfect, shift_did, shift_had, shift_was }
 
 // Whether each pronoun, by its position, has become something plural.
@@ -28,6 +29,10 @@ fn pronoun_subject(words: [Word], at: Int) -> Int? {
   if is_inverted(words, at) { return at + 1 }
   earlier = before(words, at)
   if words[at].term == "am" { return words[..at].find_last_where(word => word.term == "i") }
+  if you_before(words, at) is some(you) and term_at(words, you + 1) is not "and" | "or" {
+    return you
+  }
+
   if class_at(words, earlier) == :joiner {
     return words[..at].find_last_where(word => word.term is "we" | "you")
   }
@@ -158,8 +163,11 @@ fn is_supposed(words: [Word], clause_start: Int, at: Int) -> Bool {
   is_subjunctive or (has_would and opening.any(word => word.term is "if" | "unless"))
 }
 
+// Whether the clerk has said that a doubtful word isn't a verb.
+pub fn rules_out(answers: Answers, word: Word) -> Bool { answers.get(word.at) == :unchanged }
+
 pub fn verbs_to_shift(draft: Draft, words: [Word]) -> List<FiniteVerb> {
-  finite_verbs(words, word => draft.answers.get(word.at) == :unchanged)
+  finite_verbs(words, word => rules_out(draft.answers, word))
 }
 
 pub fn shift_tenses(edit draft: Draft, words: [Word], plurals: Plurals) {
