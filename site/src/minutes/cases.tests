@@ -19,6 +19,14 @@ pub fn heard(transcript: Str, hearing: Hearing = hearing_of()) -> Record {
   record
 }
 
+// The same, with the Transcript box unticked.
+pub fn unticked(testimony: Str) -> Record {
+  var record = Record(hearing_of())
+  record.revise(testimony)
+  convert_all(edit record)
+  record
+}
+
 pub fn paragraphs(record: Record) -> List<Text> {
   paragraphs_of(lines_of(record)).map(paragraph => paragraph.map(fair_text).join(" "))
 }

@@ -1,16 +1,7 @@
 // A "you" that opens a clause with nothing to announce it, as in "the statement you made".
 import ../reporting/doubts { Meaning }
-import ../reporting/helpers { hearing_of }
-import ./cases { convert_all, heard, paragraphs }
+import ./cases { heard, paragraphs, unticked }
 import ./lines { lines_of, progress_of }
-import ./record { Record }
-
-fn unticked(testimony: Str) -> Record {
-  var record = Record(hearing_of())
-  record.revise(testimony)
-  convert_all(edit record)
-  record
-}
 
 test "a 'you' that opens a clause is 'she', and its verb is shifted" {
   (spoken, minute) = each(
