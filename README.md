@@ -115,6 +115,19 @@ that" in such a fair copy.
 
 These rules hold in any turn, and in plain testimony.
 
+**A question's subject.** A question is quoted if its subject runs straight on into a clause that
+opens with "I", "you", "he", "she", "we" or "they", as in "Was the door you used locked?", "What was
+the first thing you did?", "Which door you used was locked?" and "Who was it you saw?". Where the
+clause comes later, as in "Was that the last time you saw him?", it's reported. But it's quoted if
+the subject's end is unclear, as in "Is this the statement you made?" and "Was the door open the
+night you left?", or if the clause has a word to spare that could be what's asked. So "Did the Trust
+claim you needed help?" is quoted, as "Did the phone call you made help?" has to be.
+
+*Its limit.* A clause that opens with a noun isn't noticed, so "Was the door the nurse used locked?"
+is put in the wrong order, with no menu. And where the words also make a whole question with the
+clause at its end, that's how they're read. "Was the nurse on the ward you visited in the room?" is
+taken to ask whether she was on the ward.
+
 **"You" as a subject.** A "you" is the subject of the verb that follows it, past any word such as
 "never" or "probably", when it comes straight after:
 

@@ -1,5 +1,5 @@
-// The nouns that are spelled as verbs are, such as the last words of "the safety checks" and "the
-// fire training".
+// What's known about nouns, which is chiefly which ones are spelled as verbs are, such as the last
+// words of "the safety checks" and "the fire training".
 import ../reading/kinds { word_set }
 import ./verbs
 
@@ -23,10 +23,18 @@ const other_things = word_set("""
   train travel trouble trust use value wait wish worry
   booking briefing building coaching counselling drawing dressing feeling finding funding handling
   hearing learning listing meeting mentoring monitoring planning posting reading recording ruling
-  screening setting staffing testing timing training understanding warning wording writing
+  screening setting staffing testing timing training understanding warning washing wording writing
   """)
 
 pub fn is_also_noun(term: Str) -> Bool {
   singular = verbs.base_of(verbs.head(term))
   deeds.has(singular) or other_things.has(singular)
 }
+
+// These seldom stand before another noun.
+const doers = word_set("""
+  nurse doctor surgeon consultant porter paramedic manager supervisor engineer inspector officer
+  director chairman contractor colleague man woman
+  """)
+
+pub fn is_doer(term: Str) -> Bool { doers.has(term.trim_suffix("s")) }

@@ -34,8 +34,8 @@ const verbs_of_people = verbs.forms_of(of_people)
 const verbs_before_infinitive = verbs.forms_of("feel hear help let make notice observe see watch")
 
 // As in "offered you help".
-const verbs_of_giving = verbs.forms_of("""
-  afford allocate allow ask assign award bring buy cause cost deny earn email find get give grant
+pub const verbs_of_giving = verbs.forms_of("""
+  afford allocate allow ask assign award bring buy call cause cost deny earn email find get give grant
   guarantee hand issue leave lend loan offer owe pay promise refuse save send show spare teach tell
   text wish write
   """)
@@ -170,9 +170,12 @@ fn on_participle(words: [Word], lead: Int, next: Int) -> Verdict {
     return if has_object { :doubtful } else { :no }
   }
 
-  // As in "saw you pushed" and "denied you paid leave".
-  is_either = (verbs.any_base_of(verb) is "see" | "find" and not has_object)
-    or (verbs_of_giving.has(verb) and follower == :open and is_used_as_verb(words, lead))
+  // As in "saw you pushed" and "denied you paid leave", but not "the log shows you left work".
+  base = verbs.any_base_of(verb)
+  is_giving = verbs_of_giving.has(verb)
+    and is_used_as_verb(words, lead)
+    and (base != "show" or subject_of(words, lead) is "i" | "we" | "he" | "she" | "they")
+  is_either = (base is "see" | "find" and not has_object) or (is_giving and follower == :open)
   if is_either { :doubtful } else { :verb }
 }
 
@@ -193,10 +196,8 @@ fn after_open_word(words: [Word], lead: Int, you: Int, next: Int) -> Verdict {
     and class_at(words, next) != :adjective
     and class_at(words, you + 1) != :number
     and term_at(words, you + 1) != ","
-  if not is_plain and (verbs_of_people.has(term) or (is_also_noun(term) and not is_verb)) {
-    return :no
-  }
-
+  if is_verb and verbs_of_people.has(term) and not is_plain { return :no }
+  if verbs_of_giving.has(term) and not is_known_verb(words, next) { return :no }
   is_helper = class_at(words, next) == :auxiliary and group_from(words, next).last > next
   if is_helper or is_only_past(next_term) { return :verb }
   if verbs.is_base(next_term) {
@@ -213,7 +214,7 @@ pub fn verdict_after_you(words: [Word], at: Int) -> Verdict {
   next = verb_of(words, at) else return :no
   lead = before(words, at)
   verdict: Verdict = match class_at(words, lead) {
-    _ if term_at(words, at - 1) is "all" | "likely" | "unlikely" | "out" => :verb
+    _ if term_at(words, at - 1) is "all" | "likely" | "unlikely" | "out" | "that" => :verb
     :name | :number | :pronoun | :pointer | :object | :determiner | :adjective => :verb
     :open => after_open_word(words, lead, at, next)
     // As in "the truth is you left", and not as in "it was you".
@@ -235,6 +236,17 @@ pub fn you_before(words: [Word], verb: Int) -> Int? {
 // Whether "I", "you", "he", "she", "we" or "they" surely opens a clause here.
 pub fn opens_clause(words: [Word], at: Int) -> Bool {
   class_at(words, at) == :subject or verdict_after_you(words, at) == :verb
+}
+
+pub fn may_open_clause(words: [Word], at: Int) -> Bool {
+  class_at(words, at) == :subject or verdict_after_you(words, at) != :no
+}
+
+pub fn is_you_after_noun(words: [Word], at: Int) -> Bool {
+  term_at(words, at) == "you"
+    and class_at(words, at - 1) is :open | :name | :pronoun
+    and not like_prepositions.has(term_at(words, at - 1))
+    and not is_used_as_verb(words, at - 1)
 }
 
 // As in "let you have it".

@@ -4,7 +4,7 @@ import ../reading/words { Word, term_at }
 import ./clause { is_verb_of_saying }
 import ./evidence { has_object }
 import ./finite_verbs { finite_verbs }
-import ./second_person { verb_of, verdict_after_you }
+import ./second_person { may_open_clause, verb_of, verdict_after_you }
 import ./verb_groups { is_infinitive, is_inverted, is_participle }
 import ./verbs
 import ./vocabulary { after, before, class_at, is_be, is_have, starts_time }
@@ -21,10 +21,11 @@ fn follows_noun(words: [Word], at: Int, start: Int) -> Bool {
 }
 
 // A simple subject stops before any punctuation or inner clause.
-fn limit_of(words: [Word], start: Int) -> Int {
+pub fn limit_of(words: [Word], start: Int) -> Int {
   for at in start + 1..words.size {
     is_joined = words[at].term is "and" | "or" or words[at - 1].term is "and" | "or"
-    is_boundary = class_at(words, at) is :joiner | :relative | :conjunction | :link | :subject
+    is_boundary = class_at(words, at) is :joiner | :relative | :conjunction | :link
+      or may_open_clause(words, at)
     if is_boundary and not is_joined { return at }
   }
 

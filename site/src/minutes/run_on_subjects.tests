@@ -12,6 +12,15 @@ test "a question is quoted if its subject runs on into a clause" {
     "Did the nurse you called come?",
     "Was the door you used locked?",
     "What was the first thing you did?",
+    "Was the letter sent to the man you called returned?",
+    "Has the letter sent to the man you called arrived?",
+    "Was the fire door you had locked?",
+    "Who did the man you reported to criticise?",
+    "Was the door you in my view used locked?",
+    "Has the formal written warning you received expired?",
+    "Whose was the letter you sent?",
+    "Who was it you saw?",
+    "Was the fire door you used in the corridor?",
   )
 
   expect asked(question) == "Counsel asked: “{question}”"
@@ -32,7 +41,7 @@ fn picked(choices: [Str], pick: u8) -> Str { choices[Int(pick) % choices.size] }
 const pronouns = ["you", "I", "he", "she", "we", "they", "you and Smith", "you never", "you two"]
 
 const inner_verbs = [
-  "used", "saw", "reported to", "had", "did", "have read", "sent him", "put there",
+  "used", "saw", "reported to", "had seen", "did", "have read", "sent him", "put there",
 ]
 
 // Many of these end with a word that could be taken for the question's own verb.
@@ -46,8 +55,8 @@ const heads = [
   "the two signed statements",
   "the letter from the review team",
   "the nurse on the ward",
-  "the letter sent to the man",
   "this statement",
+  "the second night",
   "anything",
   "anything else",
   "those",
@@ -102,6 +111,18 @@ test "a clause that comes after the subject leaves the question reported, whoeve
     (
       "When was the letter sent to the man _ called?",
       "when the letter had been sent to the man _ had called",
+    ),
+    (
+      "Was the nurse aware of the concerns _ raised about safety?",
+      "whether the nurse had been aware of the concerns _ had raised about safety",
+    ),
+    (
+      "Did the board reply to the letter _ sent about care?",
+      "whether the board had replied to the letter _ had sent about care",
+    ),
+    (
+      "Was the fire drill the last time _ saw it?",
+      "whether the fire drill had been the last time _ had seen it",
     ),
     ("Did the team say _ needed help?", "whether the team had said _ had needed help"),
     ("Did the nurse notice _ left work?", "whether the nurse had noticed _ had left work"),

@@ -1,6 +1,7 @@
 // Puts a simple question into the order of a statement: "Why did you go?" into "why you did go".
 import ../english/evidence { is_finite_auxiliary }
-import ../english/nouns { deeds }
+import ../english/nouns { deeds, is_doer }
+import ../english/run_on { may_be_subject, starts_with_clause, subject_runs_on }
 import ../english/subjects { subject_end }
 import ../english/verb_groups { is_helping_do, is_infinitive }
 import ../english/verbs
@@ -154,12 +155,6 @@ fn may_be_short_for_do(words: [Word], question: Question) -> Bool {
     and is_infinitive(words, after(words, end - 1))
 }
 
-// These seldom stand before another noun.
-const doers = word_set("""
-  nurse doctor surgeon consultant porter paramedic manager supervisor engineer inspector officer
-  director chairman contractor colleague man woman
-  """)
-
 // In "Who did the safety check?", "the safety check" may be what was done.
 fn may_ask_who_did(words: [Word], question: Question) -> Bool {
   Inversion { auxiliary, subject, end } = question.inversion else return false
@@ -176,7 +171,25 @@ fn may_ask_who_did(words: [Word], question: Question) -> Bool {
     and is_do(words[auxiliary].term)
     and subject == auxiliary + 1
     and deeds.has(verbs.head(term_at(words, end)))
-    and not (is_named or is_stranded or doers.has(words[end - 1].term.trim_suffix("s")))
+    and not (is_named or is_stranded or is_doer(words[end - 1].term))
+}
+
+// As in "Was the door you used locked?" and "Which door you used was locked?".
+fn has_clause_in_subject(words: [Word], question: Question) -> Bool {
+  if question.inversion is some(inversion) {
+    asked = words[question.start..inversion.auxiliary].first_where(it => is_question_word(it.term))
+    return subject_runs_on(
+      words,
+      words[inversion.auxiliary].term,
+      inversion.subject,
+      inversion.end,
+      asked?.term else "",
+    )
+  }
+
+  starts_with_clause(words, question.start)
+    or (auxiliary_after(words, question.start) is some(auxiliary)
+      and may_be_subject(words, auxiliary))
 }
 
 // Whether it's in the order of a question, whatever stop it has.
@@ -199,6 +212,7 @@ pub fn read_question(words: [Word], first: Int) -> Question? {
   }
 
   if may_be_short_for_do(words, question) or may_ask_who_did(words, question) { return none }
+  if has_clause_in_subject(words, question) { return none }
   if asks_again(words, question.inversion?.end else (question.start + 2)) { none } else { question }
 }
 
