@@ -40,6 +40,18 @@ test "anyone's sentence is quoted if it breaks off with any dash, but only at th
   expect minutes_of("A. I had it{dash} / (Pause) / I left.")[0].starts_with("Ms Okafor said that")
 }
 
+test "a sentence that opens its turn with a dash is quoted" {
+  dash = each("--", "—")
+  expect minutes_of(
+    "A. I locked it {dash} / Q. {dash} did you check it? / A. {dash} and then I left. I was tired."
+  )
+    == [
+      "Ms Okafor said: “I locked it {dash}”",
+      "Counsel asked: “{dash} did you check it?”",
+      "Ms Okafor replied: “{dash} and then I left.” She added that she had been tired.",
+    ]
+}
+
 test "a tag inside a quotation is nobody's, and an unclosed quotation ends with its turn" {
   record = heard(
     `Q. What did the note say? / A. The note said, "Ring me. / MR HALE: call tomorrow." I kept it.`
