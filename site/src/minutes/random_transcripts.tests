@@ -102,6 +102,21 @@ test "no 'you' offers its speaker or anyone twice, and only the witness's 'we' o
   }
 }
 
+const dashes = ["-- ", "--", "- ", "-", "– ", "—", "— ", "―", "− ", "- - "]
+
+test "whatever follows a turn's opening dash, its minute opens with the speaker and keeps the dash" (
+  turn: Spoken,
+  dash: u8,
+) {
+  spoken = "{dashes[Int(dash) % dashes.size]}then I left {tossed(turn.picks)}"
+  note = if turn.has_note { "(Pause) / " } else { "" }
+  line = lines_of(heard("{turn.tag.text} / {note}{spoken}"))
+      .first_where(it => it.speaker is not none)
+    else panic("something was said")
+  text = line.minute?.text else ""
+  expect text.starts_with("{turn.tag.name} ") and text.ends_with(": “{line.sentence.spoken}”")
+}
+
 const names = [
   "Mr Hale",
   "the usher",
