@@ -54,7 +54,8 @@ never whoever is speaking, or anyone twice.
 **Answers.** The witness's first sentence after someone else's turn has "replied" in place of
 "said", whether it's reported or quoted. A question is still "asked". An answer is never filled out
 from its question, so a bare "No." is quoted. So is a sentence that breaks off with a dash at the end
-of a turn.
+of a turn, and anyone's that opens its turn with a dash, as "-- and then I left" does. The minus
+sign of "-5" isn't one.
 
 **Notes.** Text before the first tag, and a line that's wholly in round brackets, are nobody's
 words. They stand unchanged, as paragraphs of their own, and need no converting. A turn carries on
@@ -79,6 +80,8 @@ that" in such a fair copy.
   line with only "MR HALE:" does.
 - A note has to be one whole line. The "(Nods)" of "A. (Nods)" is taken for the witness's words, and
   so is a bracketed note that's wrapped. A note in the middle of a sentence cuts it in two.
+- A dash that opens a later sentence of a turn, after a note or an empty line, stays in front of the
+  frame, as a list's does. So does any opening dash while **Transcript** is unticked.
 - Two stray quotation marks in different turns can make one quotation, which hides the tags between.
 - Pasted back, text from before the first tag is taken for testimony. So are the others' minutes if
   the witness never speaks, or if the Speaker isn't set to her name.

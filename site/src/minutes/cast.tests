@@ -1,5 +1,5 @@
 import ../reporting/corrections { corrections_for }
-import ./cases { heard, in_lines, paragraphs }
+import ./cases { heard, in_lines, paragraphs, unticked }
 import ./lines { Progress, lines_of, progress_of, uncorrected_pieces }
 
 fn minutes_of(transcript: Str) -> List<Text> { paragraphs(heard(transcript)) }
@@ -50,6 +50,15 @@ test "a sentence that opens its turn with a dash is quoted" {
       "Counsel asked: “{dash} did you check it?”",
       "Ms Okafor replied: “{dash} and then I left.” She added that she had been tired.",
     ]
+}
+
+test "a minus sign is no dash, and any other opening dash is read as it's written" {
+  expect minutes_of("A. -5 was the reading.") == ["Ms Okafor said that -5 had been the reading."]
+  expect minutes_of("A. --5 people came.") == ["Ms Okafor said: “--5 people came.”"]
+  expect lines_of(heard("A. -- and I left."))[0].remark()
+    == "This carries on after a dash at the start of its turn, so it’s quoted."
+  expect minutes_of("A. I did this. /  / - I left.")[1] == "- Ms Okafor said that she had left."
+  expect paragraphs(unticked("-- and I left.")) == ["-- and Ms Okafor said that she had left."]
 }
 
 test "a tag inside a quotation is nobody's, and an unclosed quotation ends with its turn" {

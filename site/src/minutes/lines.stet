@@ -27,6 +27,7 @@ table remark_on(ground: Ground) -> Str {
   :unmarked_speech   => "This may give someone else’s words with no quotation marks, so it’s quoted."
   :unclear_quotation => "It isn’t clear where a quotation here ends, so the sentence is quoted whole."
   :span_after_day    => "A day such as “tomorrow week” can’t safely be dated, so it’s quoted."
+  :carried_on        => "This carries on after a dash at the start of its turn, so it’s quoted."
   :broken_off        => "This breaks off at the end of its turn, so it’s quoted as it was spoken."
 }
 
@@ -71,6 +72,7 @@ fn enter_turn(edit context: Context, record: Record, cast: Cast, index: Int) {
   turn = record.sentences[index].turn else return
   last = record.sentences[..index].last_where(it => not it.is_note)?.turn
   context.is_reply = last != turn and cast.is_reply(turn, last else 0)
+  context.opens_turn = last != turn
   context.ends_turn = record.sentences[index + 1..].first_where(it => not it.is_note)?.turn != turn
   exchange = cast.exchange_in(turn, record)
   context.hearing = exchange.hearing_for(record.hearing)

@@ -17,6 +17,7 @@ const transcripts = [
   "Q. Didn't you hear the alarm? / A. No. / Q. Didn't anyone check? / A. Who told you that?",
   "MS ROE: I have the log. / THE CHAIR: Can you speak up? / Q. Are you sure that you left? / A. Yes, I am. / THE CHAIR: We will resume tomorrow.",
   "Q. Who had the keys? / A. I had one set, and I -- / Q. Was it locked? / A. I think so. / (Pause) / I locked it at 9. / (The hearing adjourned at 4.15 pm)",
+  "A. I locked it -- / Q. -- did you check it? / A. -- and then I left. I was tired.",
   "MS ROE: I see. It is late. Thank you. / Q. But is it? / A. It is. / (She stands. It rains.)",
 ]
 

@@ -11,6 +11,7 @@ pub data Context {
   exchange: Exchange? = none,
   // Whether it's the witness's first sentence after someone else's turn.
   is_reply: Bool = false,
+  opens_turn: Bool = false,
   ends_turn: Bool = false,
   opens_line: Bool = true,
   place_in_paragraph: Int = 0,

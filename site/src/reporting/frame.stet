@@ -124,10 +124,16 @@ pub fn is_statement(words: [Word], first: Int, finite: [FiniteVerb]) -> Bool {
     and not opens_as_question(words, first)
 }
 
+fn is_dash(char: Char?) -> Bool { char is some('-' | '‐'..='―' | '−') }
+
+// As in "-- and then I left", but not "-5 was the reading".
+pub fn carries_on(sentence: Str, words: [Word]) -> Bool {
+  is_dash(sentence.char_list().first()) and (words[0].kind == :mark or sentence.starts_with("--"))
+}
+
 // As in "and I --" and "Did you –?".
 pub fn breaks_off(sentence: Str) -> Bool {
-  sentence.char_list().last_where(char => char is not '.' | '?' | '!' | ' ')
-    is some('-' | '‐'..='―' | '−')
+  is_dash(sentence.char_list().last_where(char => char is not '.' | '?' | '!' | ' '))
 }
 
 fn needs_full_stop(words: [Word]) -> Bool {
