@@ -26,6 +26,11 @@ test "a transcript's fair copy comes back word for word, with or without its emp
   expect without_menus(pasted(minutes.join(each("\n\n", "\n", "\r\n")))) == minutes
 }
 
+test "stops that stand in front of a frame are pasted back as a part of its minute" {
+  minutes = paragraphs(heard(each("A. ... then I left.", "A. ? wrote", "A. ! ( ? then I left.")))
+  expect paragraphs(pasted(minutes.join("\n"))) == minutes
+}
+
 test "with none of the witness's minutes beside it, someone else's is her testimony" {
   expect paragraphs(pasted("Mr Hale asked whether it was locked.\n\n(It rained.)")) == [
     "Ms Okafor said that Mr Hale had asked whether it had been locked.",
