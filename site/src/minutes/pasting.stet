@@ -67,6 +67,19 @@ fn opens_paragraph(line: Str, hearing: Hearing) -> Bool {
   named_sign(line, hearing) is not none or (not unicode.is_lower(first) and opens_with_frame(line))
 }
 
+// The stops of "... Ms Okafor said that" are no sentence of their own.
+fn minutes_in(block: Str) -> List<Passage> {
+  var passages = sentences_in(block)
+  while passages is [first, second, ..]
+      and not second.starts_paragraph
+      and tokens_of(first.text).all(token => token.shape == :mark) {
+    passages[0].text = "{first.text} {second.text}"
+    _ = passages.remove(1)
+  }
+
+  passages
+}
+
 // A fair copy may come with no empty lines, and its paragraphs needn't end with a full stop.
 pub fn passages_of(testimony: Str, hearing: Hearing) -> List<Passage> {
   opening_size = hearing.speaker_name().size + room_for_frame
@@ -74,5 +87,5 @@ pub fn passages_of(testimony: Str, hearing: Hearing) -> List<Passage> {
     .any(line => named_sign(trimmed(line).first_bytes(opening_size), hearing) == :by_name)
   if not is_fair_copy { return sentences_of(testimony) }
   blocks_of(without_outer_marks(testimony), line => opens_paragraph(line, hearing))
-    .flat_map(block => sentences_in(block))
+    .flat_map(block => minutes_in(block))
 }

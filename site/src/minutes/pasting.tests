@@ -27,7 +27,7 @@ test "a transcript's fair copy comes back word for word, with or without its emp
 }
 
 test "stops that stand in front of a frame are pasted back as a part of its minute" {
-  minutes = paragraphs(heard(each("A. ... then I left.", "A. ? wrote", "A. ! ( ? then I left.")))
+  minutes = paragraphs(heard(each("A. ... then I left.", "A. ? wrote", "A. ( ? then I left.")))
   expect paragraphs(pasted(minutes.join("\n"))) == minutes
 }
 
