@@ -31,6 +31,14 @@ test "stops that stand in front of a frame are pasted back as a part of its minu
   expect paragraphs(pasted(minutes.join("\n"))) == minutes
 }
 
+test "a fair copy is known wherever its first line has a word that begins as a pronoun does" {
+  word = each("week", "youth", "meeting", "user")
+  for size in 1..40 {
+    minutes = paragraphs(heard("MS ROE: -- / A. I saw {"x".repeat(size)} {word} 4. / (Pause)"))
+    expect without_menus(pasted(minutes.join("\n"))) == minutes
+  }
+}
+
 test "with none of the witness's minutes beside it, someone else's is her testimony" {
   expect paragraphs(pasted("Mr Hale asked whether it was locked.\n\n(It rained.)")) == [
     "Ms Okafor said that Mr Hale had asked whether it had been locked.",
