@@ -61,6 +61,11 @@ pub fn others_paragraphs(record: Record, cast: Cast) -> Set<Int> {
 // Enough bytes for all but the name in "1.2 (b)(ii) However, Ms Okafor replied that".
 const room_for_frame = 48
 
+// It ends with a whole word, so that "week" isn't read as "we".
+fn opening_of(line: Str, size: Int) -> Str {
+  if line.size <= size { line } else { line.first_bytes(size).cut_last(' ').0 }
+}
+
 // A line that opens in lower case was only wrapped.
 fn opens_paragraph(line: Str, hearing: Hearing) -> Bool {
   first = line.char_list().first() else return false
@@ -84,7 +89,7 @@ fn minutes_in(block: Str) -> List<Passage> {
 pub fn passages_of(testimony: Str, hearing: Hearing) -> List<Passage> {
   opening_size = hearing.speaker_name().size + room_for_frame
   is_fair_copy = testimony.lines()
-    .any(line => named_sign(trimmed(line).first_bytes(opening_size), hearing) == :by_name)
+    .any(line => named_sign(opening_of(trimmed(line), opening_size), hearing) == :by_name)
   if not is_fair_copy { return sentences_of(testimony) }
   blocks_of(without_outer_marks(testimony), line => opens_paragraph(line, hearing))
     .flat_map(block => minutes_in(block))
