@@ -196,3 +196,22 @@ test "where 'you' may be either, a menu on the next word settles both" {
   if answer is some(meaning) { record.answer(0, 5, meaning) }
   expect paragraphs(record) == ["Counsel said that Ms Okafor had known he had seen {written}."]
 }
+
+test "'last' before a verb is passed over as 'first' is" {
+  spoken = each(
+    "When did you _ see him?",
+    "Do you remember the day you _ saw him?",
+    "Do you accept he _ checked it in May?",
+    "I _ saw it in May.",
+    "You had _ worked there in 2019.",
+  )
+
+  with_first = paragraphs(heard("Q. {spoken.replace("_", "first")}"))[0]
+  expect paragraphs(heard("Q. {spoken.replace("_", "last")}"))
+    == [with_first.replace("first", "last")]
+}
+
+test "'last' is still a verb where no other follows it" {
+  expect paragraphs(heard("Q. Did it last? They last a year."))
+    == ["Counsel asked whether it had lasted. Counsel added that they lasted a year."]
+}
