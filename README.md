@@ -203,6 +203,11 @@ proved that a sentence which is recognised as minutes, or as possibly minutes, i
 the clerk says that it's testimony. Recognising it is only tested, partly by pasting whole random
 fair copies back in. So is the rule that "had written" and "would" go no further back.
 
+**A question isn't reordered through a clause, and "you" is minuted as "he" is.** These are only
+tested, within the limits above. Questions are drawn with a clause in their subject, and each has to
+be quoted. Clauses with "you" are drawn in each kind of place, and compared with the same ones with
+"he", and objects with "him".
+
 **Saved work reopens as it was.** It's proved that opening changes nothing in work that this page
 saved, so no rewording lapses or comes back while the page's rules stay the same. A later page whose
 rules read a sentence differently may reword it, or ask about it again. Work from an earlier edition

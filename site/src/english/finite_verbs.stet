@@ -86,9 +86,8 @@ fn verb_at(words: [Word], at: Int, clause: Clause) -> FiniteVerb? {
     }
   }
 
-  if starts_time(words, at) { return none }
-  earlier = before(words, at)
-  class = class_at(words, at)
+  (earlier, class) = (before(words, at), class_at(words, at))
+  if starts_time(words, at) or class == :adverb { return none }
   if class_at(words, earlier) == :subject and (class == :open or verbs.is_base(term)) {
     return after_subject(words, at)
   }

@@ -75,14 +75,25 @@ const nouns_in_ly = word_set("family assembly ally anomaly monopoly july italy e
 const plurals = word_set("people staff men women children police crew others data media")
 const singulars = word_set("gas news lens series canvas")
 
+fn may_lead_to_verb(term: Str) -> Bool {
+  term == "you" or classes.get(term) is some(:subject | :auxiliary)
+}
+
 // Two words that act as one adverb: "no longer", and "sort of" in "I sort of knew".
 fn starts_adverb_pair(words: [Word], at: Int) -> Bool {
   match (term_at(words, at), term_at(words, at + 1)) {
     ("no", "longer") => true
-    ("sort" | "kind", "of") => term_at(words, at - 1) == "you"
-      or classes.get(term_at(words, at - 1)) is some(:subject | :auxiliary)
+    ("sort" | "kind", "of") => may_lead_to_verb(term_at(words, at - 1))
     else => false
   }
+}
+
+// As in "I last saw it" and "when you did last see it".
+fn is_last_before_verb(words: [Word], at: Int) -> Bool {
+  next = term_at(words, at + 1)
+  may_lead_to_verb(term_at(words, at - 1))
+    and (verbs.is_base(next) or verbs.is_past(next) or verbs.is_participle(next))
+    and not starts_time(words, at)
 }
 
 pub fn class_at(words: [Word], at: Int) -> Class {
@@ -96,6 +107,7 @@ pub fn class_at(words: [Word], at: Int) -> Class {
   if term.is_empty() { return :name }
 
   if starts_adverb_pair(words, at) or starts_adverb_pair(words, at - 1) { return :adverb }
+  if term == "last" and is_last_before_verb(words, at) { return :adverb }
   if classes.get(term) is some(class) { return class }
   if word.kind == :number { return :number }
   is_adverb = term.ends_with("ly") and not nouns_in_ly.has(term) and not verbs.is_base(term)

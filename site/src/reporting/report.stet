@@ -8,7 +8,9 @@ import ./corrections { corrected }
 import ./day_promises { dates_are_written, dates_days, may_skip_a_day }
 import ./days { is_inside_day }
 import ./draft { Choice, Draft }
-import ./frame { breaks_off, carries_on, frame_for_quoting, full_stop_for, is_statement, opening_of }
+import ./frame {
+  breaks_off, carries_on, frame_for_quoting, full_stop_for, is_statement, opening_of,
+}
 import ./minuted { choice_on_sentence, doubt_on_frame, sign_of_minutes, whole_sentence }
 import ./pieces {
   Piece, Slot, frame_piece, menu_piece, pieces_of, protected_pieces, protected_words, text_of,
@@ -25,7 +27,13 @@ import ./whole_words { is_set_apart, label_keeps }
 pub type Style = reported | quoted | already_minuted
 
 // Why the page has quoted a sentence of its own accord.
-pub type Ground = not_simple | unmarked_speech | unclear_quotation | span_after_day | broken_off | carried_on
+pub type Ground =
+  | not_simple
+  | unmarked_speech
+  | unclear_quotation
+  | span_after_day
+  | broken_off
+  | carried_on
 
 // The page draws the label and the pieces, and the fair copy is made of the text.
 pub type Minute {
