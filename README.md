@@ -241,8 +241,9 @@ These are known to come out wrong with no menu, and need rewording or quoting:
   plain listener comes before the comma ("He told me yesterday, I will go"), or if they open with a
   joining word ("He said, but I will go").
 - "I told Smith Yesterday" is taken to hold a name, and an opening "Today programme" isn't.
-- "Was the meeting last Friday difficult?" and "Who had the pump checked?" are put in the wrong
-  order, and a question inside a statement isn't reordered.
+- "Was the meeting last Friday difficult?", "Who had the pump checked?", "Is that you in the photo?"
+  and "Which of the notes did you keep?" are put in the wrong order, and a question inside a
+  statement isn't reordered.
 - "Wont" and "cant" are read as negatives unless the words round them show a noun, as in "my wont"
   or "as is his wont". So "such cant" and "true to his wont" gain a "not".
 - An amount that opens a line before a capital, as in "1.2 NTU was safe", is taken for a label. A

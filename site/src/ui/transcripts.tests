@@ -173,6 +173,22 @@ test "two tabs can change the people and the turns at once" {
   expect fair_copy(second)[2] == "Sir John asked whether it had been locked."
 }
 
+const interrupted = "Q. Was the door you used locked? / A. I locked it -- / "
+  + "Q. -- do you accept you missed it? / Q. Do you stand by the statement you made? / "
+  + "A. — and then I left."
+
+test "counsel's everyday questions reach the fair copy with nothing to decide" {
+  tab = converted(interrupted)
+  expect tab.count(css(".to-decide")) == 0
+  expect fair_copy(tab) == [
+    "Counsel asked: “Was the door you used locked?”",
+    "Ms Okafor replied: “I locked it --”",
+    "Counsel asked: “-- do you accept you missed it?”",
+    "Counsel asked whether Ms Okafor stood by the statement she had made.",
+    "Ms Okafor replied: “— and then I left.”",
+  ]
+}
+
 test "a transcript fits a phone, and random clicks and keys don't break it" {
   set_time_limit(120s)
   tab = converted("DAY 3 / COUNSEL TO THE INQUIRY: We know you. / (Pause) / {case_1}")
