@@ -30,3 +30,11 @@ pub fn unticked(testimony: Str) -> Record {
 pub fn paragraphs(record: Record) -> List<Text> {
   paragraphs_of(lines_of(record)).map(paragraph => paragraph.map(fair_text).join(" "))
 }
+
+// The minute of one of counsel's questions.
+pub fn asked(question: Str) -> Text { paragraphs(heard("Q. {question}"))[0] }
+
+// Whether the question is minuted as "Counsel asked" and then `reported`, or else is quoted whole.
+pub fn is_right_or_quoted(question: Str, reported: Str) -> Bool {
+  ["Counsel asked {reported}.", "Counsel asked: “{question}”"].has(asked(question))
+}

@@ -1,7 +1,5 @@
 // Questions with a clause that nothing announces, as in "Was the door you used locked?".
-import ./cases { heard, paragraphs, unticked }
-
-fn asked(question: Str) -> Text { paragraphs(heard("Q. {question}"))[0] }
+import ./cases { asked, paragraphs, unticked }
 
 test "a question is quoted if its subject runs on into a clause" {
   question = each(
