@@ -122,8 +122,7 @@ These rules hold in any turn, and in plain testimony.
 opens with "I", "you", "he", "she", "we" or "they", as in "Was the door you used locked?", "What was
 the first thing you did?", "Which door you used was locked?" and "Who was it you saw?". Where the
 clause comes later, as in "Was that the last time you saw him?", it's reported. But it's quoted if
-the subject's end is unclear, as in "Is this the statement you made?" and "Was the door open the
-night you left?", or if the clause has a word to spare that could be what's asked. So "Did the Trust
+the subject's end is unclear, as in "Was the door open the night you left?", or if the clause has a word to spare that could be what's asked. So "Did the Trust
 claim you needed help?" is quoted, as "Did the phone call you made help?" has to be.
 
 *Its limit.* A clause that opens with a noun isn't noticed, so "Was the door the nurse used locked?"
@@ -149,6 +148,29 @@ present tense that the page doesn't know, as in "the patients you triage".
 that of "He noticed you put it there" for an object. Anywhere else, "she" or "her" goes by whether
 a verb is found next. So "After he left you locked it" gets "her", and "The letter he sent you was
 late" gets "she".
+
+## Where a question's subject begins and ends
+
+These rules hold in any turn, and in plain testimony.
+
+**"That" as the whole subject.** After "is", "are", "was" or "were", a "this", "that", "these" or
+"those" is the whole subject if the next word is "the", "a" or "an", a possessive such as "your" or
+"Smith's", or a pronoun such as "you" or "someone". So "Is that your signature on page 4?" gives
+"whether that was Ms Okafor’s signature on page 4".
+
+*Its limit.* "That" stays with an owner that has no capital, so "Is that nurse's signature on page
+4?" asks where the signature is. A few, such as "counsel's" and "yesterday's", count as names. It
+also stays with a weekday or a body that something is then asked of, as in "Was that Friday's
+meeting cancelled?", and with "one", unless that's "one of".
+
+**"That" before any other word.** The question is quoted if what's left after the subject could be
+a noun, or if the subject would end with an adjective. So "Was that normal practice?" and "Was that
+normal for you?" are quoted, and "Was that door locked at night?" and "Was that normal?" aren't.
+
+*Its limit.* Adjectives are known by lists and endings, so "Was that policy standard?" and "Was that
+door heavy?" are quoted too. And a lone noun before a preposition is always taken for the subject's.
+That's right for "Was that policy in place?", but "Was that policy at the time?" is put in the wrong
+order, with no menu.
 
 ## The rules that it keeps
 
@@ -241,8 +263,7 @@ These are known to come out wrong with no menu, and need rewording or quoting:
   plain listener comes before the comma ("He told me yesterday, I will go"), or if they open with a
   joining word ("He said, but I will go").
 - "I told Smith Yesterday" is taken to hold a name, and an opening "Today programme" isn't.
-- "Was the meeting last Friday difficult?", "Who had the pump checked?", "Is that you in the photo?"
-  and "Which of the notes did you keep?" are put in the wrong order, and a question inside a
+- "Was the meeting last Friday difficult?", "Who had the pump checked?" and "Which of the notes did you keep?" are put in the wrong order, and a question inside a
   statement isn't reordered.
 - "Wont" and "cant" are read as negatives unless the words round them show a noun, as in "my wont"
   or "as is his wont". So "such cant" and "true to his wont" gain a "not".

@@ -2,7 +2,7 @@
 import ../reading/kinds { word_set }
 import ../reading/words { Word, term_at }
 import ./second_person { opens_clause }
-import ./verb_groups { Ending, Group }
+import ./verb_groups { Ending, Group, starts_moved_subject }
 import ./verbs
 import ./vocabulary { after, class_at }
 
@@ -45,9 +45,10 @@ fn Clause.join(edit self) {
   (@has_subject, @has_verb, @may_open, @is_preamble) = (false, false, true, false)
 }
 
-// Whether "that" or "what" only points, as in "on that day".
+// Whether "that" only points, as in "on that day", or in a question's subject.
 fn only_points(words: [Word], at: Int) -> Bool {
-  term_at(words, at) == "that" and class_at(words, at - 1) is :preposition | :edge
+  term_at(words, at) == "that"
+    and (class_at(words, at - 1) is :preposition | :edge or starts_moved_subject(words, at))
 }
 
 // The word that a question begins with opens no second clause, as "what" does in "What I saw is

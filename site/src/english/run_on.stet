@@ -2,6 +2,7 @@
 // locked?". The subject may only seem to end before the clause, and reordering would scramble it.
 import ../reading/kinds { word_set }
 import ../reading/words { Word, term_at }
+import ./demonstratives { is_demonstrative, stands_alone }
 import ./evidence { has_object }
 import ./finite_verbs { finite_verbs }
 import ./nouns { is_also_noun, is_doer }
@@ -27,7 +28,7 @@ const mass_nouns = word_set("advice evidence information work training help equi
 
 const occasions = word_set("time day night morning afternoon evening week month year moment way")
 
-fn is_linking(auxiliary: Str) -> Bool { is_be(auxiliary) or auxiliary == "'s" }
+pub fn is_linking(auxiliary: Str) -> Bool { is_be(auxiliary) or auxiliary == "'s" }
 
 // Where the first clause after `start` begins, unless something announces it. The "he" of "Was it
 // he who left?" begins none.
@@ -38,7 +39,7 @@ fn clause_after(words: [Word], start: Int) -> Int? {
   if may_open_clause(words, at) and has_more { at } else { none }
 }
 
-fn may_be_adjective(words: [Word], at: Int) -> Bool {
+pub fn may_be_adjective(words: [Word], at: Int) -> Bool {
   term = term_at(words, at)
   has_ending = ["ful", "ble", "ous", "ive", "ate", "less"].any(ending => term.ends_with(ending))
   class_at(words, at) == :adjective or has_ending or other_adjectives.has(term)
@@ -137,8 +138,8 @@ fn runs_on_after_be(words: [Word], start: Int, end: Int, clause: Int, question_w
       and (clause == end + 1 or is_participle(words, clause - 1) or has_object(words, end)))
   if is_sure { return false }
   if not is_verb and not needs_more { return true }
-  is_pointed_at = words[end - 1].term is "this" | "that" | "these" | "those"
-    and (is_plural(last) or mass_nouns.has(last))
+  is_pointed_at =
+    is_demonstrative(words[end - 1].term) and (is_plural(last) or mass_nouns.has(last))
   if is_phrase or is_pointed_at {
     has_spare_words(words, clause, "is")
   } else {
@@ -159,7 +160,9 @@ pub fn subject_runs_on(
   if any at in start + 1..end { is_you_after_noun(words, at) } { return true }
   clause = clause_after(words, start) else return false
   if clause == end { return true }
-  is_pronoun = class_at(words, start) == :subject or words[start].term is "you" | "it" | "there"
+  is_pronoun = class_at(words, start) == :subject
+    or words[start].term is "you" | "it" | "there"
+    or stands_alone(words, start)
   if is_pronoun and end == start + 1 { return false }
   if is_linking(auxiliary) {
     return runs_on_after_be(words, start, end, clause, question_word)

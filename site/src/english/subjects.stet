@@ -2,6 +2,7 @@
 // when that isn't clear, since a wrong guess would scramble the sentence.
 import ../reading/words { Word, term_at }
 import ./clause { is_verb_of_saying }
+import ./demonstratives { stands_alone }
 import ./evidence { has_object }
 import ./finite_verbs { finite_verbs }
 import ./second_person { may_open_clause, verb_of, verdict_after_you }
@@ -75,7 +76,7 @@ fn end_before_complement(words: [Word], start: Int, question_word: Str) -> Int? 
   }
 
   if question_word is "where" | "when" | "how" { return limit }
-  if follows_noun(words, limit - 1, start) { limit - 1 } else { none }
+  if follows_noun(words, limit - 1, start) { before(words, limit - 1) + 1 } else { none }
 }
 
 // In "Was the cost £4 million?" and "Was that Jo Smith?", what's asked about may begin before
@@ -129,6 +130,7 @@ pub fn subject_end(words: [Word], auxiliary: Str, start: Int, question_word: Str
 
   if not can_begin { return none }
   if is_linking {
+    if stands_alone(words, start) { return start + 1 }
     end = try end_before_complement(words, start, question_word)
     if may_cut_off_day(words, start, end) { return none }
     return if not may_be_asked_for and may_cut_answer(words, start, end) { none } else { end }

@@ -25,9 +25,9 @@ test "a question is quoted if its subject runs on into a clause" {
   expect paragraphs(unticked(question)) == ["Ms Okafor asked: “{question}”"]
 }
 
-test "a question whose clause comes later is reported rightly, or else quoted" {
+test "a question whose clause comes later is reported" {
   expect asked("Is this the statement you made?")
-    == "Counsel asked: “Is this the statement you made?”"
+    == "Counsel asked whether that was the statement Ms Okafor had made."
   expect asked("Was that the last time you saw him?")
     == "Counsel asked whether that had been the last time Ms Okafor had seen him."
   expect asked("Was the door locked when you left?")

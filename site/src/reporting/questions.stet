@@ -1,7 +1,8 @@
 // Puts a simple question into the order of a statement: "Why did you go?" into "why you did go".
+import ../english/demonstratives { may_have_swallowed }
 import ../english/evidence { is_finite_auxiliary }
 import ../english/nouns { deeds, is_doer }
-import ../english/run_on { may_be_subject, starts_with_clause, subject_runs_on }
+import ../english/run_on { is_linking, may_be_subject, starts_with_clause, subject_runs_on }
 import ../english/subjects { subject_end }
 import ../english/verb_groups { is_helping_do, is_infinitive }
 import ../english/verbs
@@ -174,6 +175,15 @@ fn may_ask_who_did(words: [Word], question: Question) -> Bool {
     and not (is_named or is_stranded or is_doer(words[end - 1].term))
 }
 
+// "What was that normal practice?" asks nothing more of its subject, but "Was that…?" and "In what
+// way was that…?" do.
+fn may_misread_that(words: [Word], question: Question) -> Bool {
+  Inversion { auxiliary, subject, end } = question.inversion else return false
+  is_linking(words[auxiliary].term)
+    and term_at(words, question.start) is not "who" | "what" | "which" | "whose"
+    and may_have_swallowed(words, subject, end)
+}
+
 // As in "Was the door you used locked?" and "Which door you used was locked?".
 fn has_clause_in_subject(words: [Word], question: Question) -> Bool {
   if question.inversion is some(inversion) {
@@ -212,7 +222,7 @@ pub fn read_question(words: [Word], first: Int) -> Question? {
   }
 
   if may_be_short_for_do(words, question) or may_ask_who_did(words, question) { return none }
-  if has_clause_in_subject(words, question) { return none }
+  if has_clause_in_subject(words, question) or may_misread_that(words, question) { return none }
   if asks_again(words, question.inversion?.end else (question.start + 2)) { none } else { question }
 }
 
