@@ -220,3 +220,8 @@ test "a day after 'that' is parted from it only where nothing more is asked of t
       == "Ms Okafor asked whether that had been {day}{rest}."
   }
 }
+
+test "a question's 'did' helps a verb that the page doesn't know" {
+  expect minuted("Did you unlock the door?")
+    == "Ms Okafor asked whether the Chair had unlocked the door."
+}
