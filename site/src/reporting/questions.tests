@@ -225,3 +225,29 @@ test "a question's 'did' helps a verb that the page doesn't know" {
   expect minuted("Did you unlock the door?")
     == "Ms Okafor asked whether the Chair had unlocked the door."
 }
+
+test "after a pronoun, an unlisted verb is minuted as a listed one is" {
+  verb = each("unlock", "bleep", "sedate", "triage")
+  for opening in ["", "Why ", "Who ", "Which ward ", "How many patients ", "If so, what "] {
+    for auxiliary in ["did", "didn't", "do", "would"] {
+      for subject in ["you", "they", "I", "you ever"] {
+        for rest in ["", " for the blood test"] {
+          listed = minuted("{opening}{auxiliary} {subject} inspect{rest}?")
+          expect minuted("{opening}{auxiliary} {subject} {verb}{rest}?")
+            == listed.replace("inspected", "{verb.trim_suffix("e")}ed").replace("inspect", verb)
+        }
+      }
+    }
+  }
+}
+
+test "a word that's no verb isn't taken for an unlisted one" {
+  (question, expected) = each(
+    ("Did he earlier?", "whether he had done earlier."),
+    ("Did he afterwards?", "whether he had done afterwards."),
+    ("Who did you favours?", "who had done the Chair favours."),
+    ("Who did you a favour?", "who had done the Chair a favour."),
+  )
+
+  expect minuted(question) == "Ms Okafor asked {expected}"
+}
