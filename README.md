@@ -313,6 +313,8 @@ These are known to come out wrong with no menu, and need rewording or quoting:
 - "Who did the safety check?" is quoted, since its last noun could be its verb. That goes by a list
   of such words, so "Who did the team call?" is quoted too. After a name, a pronoun or a word such
   as "nurse", it's taken for the verb.
+- After a question's "did" or "do" and a pronoun, a word that the page doesn't know is taken for a
+  regular verb. So "Did you unlock it?" gives "had unlocked", but "Did you undo it?" gives "undoed".
 - An opening "IT", "US" or "WHO" is a name, unless the whole sentence is in capitals.
 - The frame is always "said", "added", "asked" or "replied", since "admitted" or "claimed" would be
   a finding.

@@ -4,7 +4,9 @@ import ../reading/kinds { word_set }
 import ../reading/words { Word, term_at }
 import ./vocabulary { class_at, is_have }
 
-const lone_asides = word_set("yet once twice")
+const lone_asides = word_set("""
+  yet once twice instead otherwise afterward afterwards thereafter meanwhile nonetheless nevertheless
+  """)
 
 // After any auxiliary but "have", these are likelier to lead to a noun, as in "did much work".
 const asides_of_have = word_set("since before earlier long each much")

@@ -64,7 +64,7 @@ const like_prepositions = word_set("""
 // Nor are these verbs.
 const like_adverbs = word_set("""
   well better best more less enough alone back away home earlier anyway nevertheless please sir madam
-  either neither each people
+  either neither each people instead otherwise afterward thereafter meanwhile nonetheless overnight
   """)
 
 // The last word of a longer subject, as in "you two", "you and Smith" and "you, as manager,".
@@ -96,17 +96,23 @@ fn is_known_verb(words: [Word], at: Int) -> Bool {
   verbs.is_past(term) or (verbs.is_base(term) and not starts_time(words, at))
 }
 
+// Whether it could be a verb with no ending, even if it's not a known one.
+pub fn may_be_bare_verb(words: [Word], at: Int) -> Bool {
+  term = term_at(words, at)
+  is_other_word = is_plural(term)
+    or verbs.is_past(term)
+    or verbs.is_ing_form(term)
+    or like_adverbs.has(term)
+    or like_prepositions.has(term)
+  class_at(words, at) == :open and not is_other_word
+}
+
 // The word that's its verb, if it's a subject.
 pub fn verb_of(words: [Word], you: Int) -> Int? {
   last = last_of_subject(words, you)
   at = if term_at(words, last) == "," { after(words, last) } else { try past_asides(words, last) }
   if is_known_verb(words, at) { return at }
-  term = term_at(words, at)
-  is_other_word = is_plural(term)
-    or verbs.is_ing_form(term)
-    or like_adverbs.has(term)
-    or like_prepositions.has(term)
-  if last == you and class_at(words, at) == :open and not is_other_word { at } else { none }
+  if last == you and may_be_bare_verb(words, at) { at } else { none }
 }
 
 // "Her" is left out, since it may be an object, as in "let her help you".

@@ -5,7 +5,7 @@ import ./clause { is_verb_of_saying }
 import ./demonstratives { stands_alone }
 import ./evidence { has_object }
 import ./finite_verbs { finite_verbs }
-import ./second_person { may_open_clause, verb_of, verdict_after_you }
+import ./second_person { may_be_bare_verb, may_open_clause, verb_of, verdict_after_you }
 import ./verb_groups { is_infinitive, is_inverted, is_participle }
 import ./verbs
 import ./vocabulary { after, before, class_at, is_be, is_have, starts_time }
@@ -119,6 +119,7 @@ pub fn subject_end(words: [Word], auxiliary: Str, start: Int, question_word: Str
   may_be_asked_for = question_word is "who" | "what" | "which" | "whose" | "many"
   is_pronoun = class_at(words, start) == :subject
     or (term is "you" | "it" and (is_linking or not may_be_asked_for))
+    or (term == "you" and not is_have(auxiliary) and may_be_bare_verb(words, after(words, start)))
     or (term == "there" and not may_be_asked_for)
   if is_pronoun and term_at(words, start + 1) is not "and" | "or" { return start + 1 }
   is_verb = is_infinitive(words, start) or is_participle(words, start) or verbs.is_ing_form(term)

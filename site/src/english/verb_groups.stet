@@ -2,6 +2,7 @@
 // tense.
 import ../reading/words { Word, term_at }
 import ./asides { past_asides }
+import ./second_person { may_be_bare_verb }
 import ./verbs
 import ./vocabulary { after, class_at, is_be, is_do, is_have, is_modal, starts_time }
 
@@ -53,7 +54,10 @@ pub fn is_helping_do(words: [Word], at: Int) -> Bool {
   if starts_time(words, verb) { return false }
   is_negated = any between in at + 1..verb { term_at(words, between) == "not" }
   needs_verb = is_negated or is_inverted(words, at)
-  is_infinitive(words, verb) or (needs_verb and class_at(words, verb) is :open | :adjective)
+  was_before_subject = words[at].at < at
+  is_infinitive(words, verb)
+    or (needs_verb and class_at(words, verb) is :open | :adjective)
+    or (was_before_subject and may_be_bare_verb(words, verb))
 }
 
 pub fn is_participle(words: [Word], at: Int) -> Bool {

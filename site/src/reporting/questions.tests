@@ -245,6 +245,7 @@ test "a word that's no verb isn't taken for an unlisted one" {
   (question, expected) = each(
     ("Did he earlier?", "whether he had done earlier."),
     ("Did he afterwards?", "whether he had done afterwards."),
+    ("Did he instead call Smith?", "whether he had instead called Smith."),
     ("Who did you favours?", "who had done the Chair favours."),
     ("Who did you a favour?", "who had done the Chair a favour."),
   )
