@@ -153,6 +153,20 @@ late" gets "she".
 
 These rules hold in any turn, and in plain testimony.
 
+**A longer opening phrase.** Where "I", "you", "he", "she", "we" or "they" follows the auxiliary,
+"Which of the notes did you keep?" is reported as "Which notes did you keep?" is. So is a lone "it"
+or "that" after "is" or "was", as in "What day of the week was it?". Where a noun follows and may be
+the subject, the question is quoted, as "Which of the doors did the porter lock?" is. So is one whose
+opening phrase has a clause or an aside in it, as in "Which of the nurses who came did you see?".
+Nothing moves where the phrase is its own subject, as in "Which of the nurses did the audit?".
+
+*Its limit.* A noun is taken for the subject only if a verb or a spare preposition may follow it, or
+if the phrase asks for a time, a side or a kind. So "Which of the wards was the fire?" and "Which of
+the doors was the fire nearest?" stay in the order that they were asked in, with no menu. And a
+phrase that is its own subject is quoted where the words could be read the other way, as in "Which
+of the nurses did the head count?", "Who at the Trust had the lock changed?" and "Which of the
+nurses is the person named in it?".
+
 **"That" as the whole subject.** After "is", "are", "was" or "were", a "this", "that", "these" or
 "those" is the whole subject if the next word is "the", "a" or "an", a possessive such as "your" or
 "Smith's", or a pronoun such as "you" or "someone". So "Is that your signature on page 4?" gives
@@ -263,8 +277,9 @@ These are known to come out wrong with no menu, and need rewording or quoting:
   plain listener comes before the comma ("He told me yesterday, I will go"), or if they open with a
   joining word ("He said, but I will go").
 - "I told Smith Yesterday" is taken to hold a name, and an opening "Today programme" isn't.
-- "Was the meeting last Friday difficult?", "Who had the pump checked?" and "Which of the notes did you keep?" are put in the wrong order, and a question inside a
-  statement isn't reordered.
+- "Was the meeting last Friday difficult?" and "Who had the pump checked?" are put in the wrong
+  order. So are "Which doors were staff using?" and "Which nurse did Smith bleep?", where a noun
+  follows a short opening phrase. A question inside a statement isn't reordered.
 - "Wont" and "cant" are read as negatives unless the words round them show a noun, as in "my wont"
   or "as is his wont". So "such cant" and "true to his wont" gain a "not".
 - An amount that opens a line before a capital, as in "1.2 NTU was safe", is taken for a label. A

@@ -29,7 +29,7 @@ const other_adjectives = word_set("""
   final consistent different similar real legal official normal usual unusual common typical fair
   """)
 
-fn may_describe(words: [Word], at: Int) -> Bool {
+pub fn may_describe(words: [Word], at: Int) -> Bool {
   is_participle(words, at)
     or may_be_adjective(words, at)
     or other_adjectives.has(term_at(words, at))

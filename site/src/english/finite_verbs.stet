@@ -3,7 +3,7 @@ import ../reading/words { Word, term_at }
 import ./clause { Clause, Tense, opens_question }
 import ./evidence { Verdict, after_joiner, after_noun, has_object, is_finite_auxiliary }
 import ./second_person { is_before_infinitive, verdict_after_you, you_before }
-import ./verb_groups { group_from, is_modal_need, is_participle }
+import ./verb_groups { group_from, is_modal_need, is_participle, starts_moved_subject }
 import ./verbs
 import ./vocabulary { after, before, class_at, is_plural, starts_time }
 
@@ -37,10 +37,23 @@ fn after_subject(words: [Word], at: Int) -> FiniteVerb? {
   FiniteVerb { at, tense }
 }
 
-// As in "Which pump failed?", where a verb would be "Which works?". In "What checks did he make?",
-// the auxiliary has since moved from beside the word.
+// In "which safety checks on the ward he did make", the auxiliary has moved from beside the opening
+// phrase. That has no verb, unless a second word such as "who" opens a clause in it.
+fn is_in_opening_phrase(words: [Word], at: Int) -> Bool {
+  var subject = at + 1
+  while subject < words.size and words[subject].at == subject and words[subject].text != "," {
+    subject += 1
+  }
+
+  if not starts_moved_subject(words, subject) { return false }
+  start = words[..at].find_last_where(word => word.text == ",") else 0
+  subject == at + 1
+    or words[start..at].count(word => class_at(words, word.at) is :relative | :conjunction) <= 1
+}
+
+// As in "Which pump failed?", where a verb would be "Which works?".
 fn is_thing_asked_for(words: [Word], at: Int) -> Bool {
-  if words[at].at == at and words.get(at + 1) is some(next) and next.at > at + 1 { return true }
+  if is_in_opening_phrase(words, at) { return true }
   term_at(words, at - 1) is "which" | "what"
     and opens_question(words, at - 1)
     and verbs.is_base(term_at(words, at))

@@ -6,7 +6,7 @@ import ./demonstratives { stands_alone }
 import ./evidence { has_object }
 import ./finite_verbs { finite_verbs }
 import ./second_person { may_be_bare_verb, may_open_clause, verb_of, verdict_after_you }
-import ./verb_groups { is_infinitive, is_inverted, is_participle }
+import ./verb_groups { is_infinitive, is_inverted, is_participle, starts_moved_subject }
 import ./verbs
 import ./vocabulary { after, before, class_at, is_be, is_have, starts_time }
 
@@ -144,6 +144,7 @@ pub fn subject_end(words: [Word], auxiliary: Str, start: Int, question_word: Str
 // Whether the "you" at `at` is a subject, as in "he said you left", and not as in "he saw you
 // leave".
 pub fn is_subject(words: [Word], at: Int, is_ruled_out: fn(Word) -> Bool) -> Bool {
+  if starts_moved_subject(words, at) { return true }
   match verdict_after_you(words, at) {
     :verb => return true
     :doubtful => return verb_of(words, at) is some(verb) and not is_ruled_out(words[verb])

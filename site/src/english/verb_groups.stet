@@ -26,7 +26,7 @@ pub fn is_inverted(words: [Word], at: Int) -> Bool {
 
 // Once a question is in the order of a statement, only its subject comes sooner than it was spoken.
 pub fn starts_moved_subject(words: [Word], at: Int) -> Bool {
-  words[at].at > at and (at == 0 or words[at - 1].at == at - 1)
+  words.get(at) is some(word) and word.at > at and (at == 0 or words[at - 1].at == at - 1)
 }
 
 // The position of the word that the auxiliary at `at` would govern.

@@ -1,7 +1,8 @@
 // Puts a simple question into the order of a statement: "Why did you go?" into "why you did go".
-import ../english/demonstratives { may_have_swallowed }
+import ../english/demonstratives { is_demonstrative, may_have_swallowed }
 import ../english/evidence { is_finite_auxiliary }
 import ../english/nouns { deeds, is_doer }
+import ../english/opening_phrases { may_have_later_subject, verb_after_phrase }
 import ../english/run_on { is_linking, may_be_subject, starts_with_clause, subject_runs_on }
 import ../english/subjects { subject_end }
 import ../english/verb_groups { is_helping_do, is_infinitive }
@@ -65,6 +66,22 @@ fn auxiliary_after(words: [Word], question_word: Int) -> Int? {
   none
 }
 
+// After a phrase such as "which of the notes", only a pronoun is surely the subject.
+fn inversion_after_phrase(words: [Word], at: Int, question_word: Str) -> Inversion? {
+  auxiliary = try verb_after_phrase(words, at)
+  if not is_finite_auxiliary(words, auxiliary) or term_at(words, at + 1) is "if" | "about" {
+    return none
+  }
+
+  inversion = try inversion_at(words, auxiliary, question_word)
+  (verb, subject) = (words[auxiliary].term[..], words[inversion.subject].term[..])
+  is_lone = is_linking(verb) and inversion.end == inversion.subject + 1
+  is_sure = class_at(words, inversion.subject) == :subject
+    or (subject == "you" and verb is not "is" | "was" | "'s" | "has")
+    or (is_lone and (subject == "it" or is_demonstrative(subject)))
+  if is_sure { inversion } else { none }
+}
+
 // "Who did the work?" has an object after its auxiliary, but "What did Smith rewire?" has a
 // subject.
 fn has_later_subject(words: [Word], question_word: Int) -> Bool {
@@ -91,15 +108,16 @@ fn question_from(words: [Word], start: Int) -> Question? {
   inversion = if auxiliary_after(words, at) is some(auxiliary) {
     inversion_at(words, auxiliary, question_word)
   } else {
-    none
+    inversion_after_phrase(words, at, question_word)
   }
 
+  if inversion is not none { return Question { start, is_yes_or_no: false, inversion } }
   is_own_subject = at == start
     and question_word is "who" | "what" | "which" | "whose" | "many"
     and term_at(words, at + 1) is not "if" | "about"
     and not has_later_subject(words, at)
-  if inversion is none and not is_own_subject { return none }
-  Question { start, is_yes_or_no: false, inversion }
+    and not may_have_later_subject(words, at)
+  if is_own_subject { Question { start, is_yes_or_no: false } } else { none }
 }
 
 const quantifiers = word_set("""

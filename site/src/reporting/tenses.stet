@@ -2,7 +2,9 @@
 import ../english/evidence { has_object }
 import ../english/finite_verbs { FiniteVerb, finite_verbs }
 import ../english/second_person { you_before }
-import ../english/verb_groups { governed, is_inverted, is_modal_need, is_participle }
+import ../english/verb_groups {
+  governed, is_inverted, is_modal_need, is_participle, starts_moved_subject,
+}
 import ../english/verbs
 import ../english/vocabulary { before, class_at }
 import ../reading/words { Word, term_at }
@@ -28,6 +30,7 @@ table past_of_auxiliary(term: Str) -> Str? {
 fn pronoun_subject(words: [Word], at: Int) -> Int? {
   if is_inverted(words, at) { return at + 1 }
   earlier = before(words, at)
+  if starts_moved_subject(words, earlier) { return earlier }
   if words[at].term == "am" { return words[..at].find_last_where(word => word.term == "i") }
   if you_before(words, at) is some(you) and term_at(words, you + 1) is not "and" | "or" {
     return you
