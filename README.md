@@ -51,6 +51,14 @@ else in the sentence shares it. In any other turn, or a "Q" that's been given to
 is an open menu. It offers the previous speaker, the other people and then the usual choices, but
 never whoever is speaking, or anyone twice.
 
+**Several people.** The page can't know who else a "you" takes in. So where it would be answered as
+the witness, a sentence is quoted, with a remark, if it has:
+
+- "of you" straight after a number, or after "both", "either", "neither", "each", "all", "any",
+  "some", "none", "many", "most", "several", "which" or "the rest", as in "Did either of you call?";
+- "you both", "you all" or "you two" at its start, or straight after a question's auxiliary, as in
+  "Did you both see it?". An opening "And", "So" or "Well," isn't counted, and nor is a "n't".
+
 **Answers.** The witness's first sentence after someone else's turn has "replied" in place of
 "said", whether it's reported or quoted. A question is still "asked". An answer is never filled out
 from its question, so a bare "No." is quoted. So is a sentence that breaks off with a dash at the end
@@ -82,6 +90,10 @@ that" in such a fair copy.
   so is a bracketed note that's wrapped. A note in the middle of a sentence cuts it in two.
 - A dash that opens a later sentence of a turn, after a note or an empty line, stays in front of the
   frame, as a list's does. So does any opening dash while **Transcript** is unticked.
+- Only the listed forms show that "you" is several people. "Did he see you both?", "Were you not both
+  there?" and "Then you both left" are minuted as put to the witness alone, with no open menu. And
+  the forms go by their words alone, so "Are you all right?" and "Were you two hours late?" are
+  quoted. A sentence that's quoted for this reason can't be reported instead.
 - Two stray quotation marks in different turns can make one quotation, which hides the tags between.
 - Pasted back, text from before the first tag is taken for testimony. So are the others' minutes if
   the witness never speaks, or if the Speaker isn't set to her name.
@@ -243,6 +255,14 @@ fair copies back in. So is the rule that "had written" and "would" go no further
 tested, within the limits above. Questions are drawn with a clause in their subject, and each has to
 be quoted. Clauses with "you" are drawn in each kind of place, and compared with the same ones with
 "he", and objects with "him".
+
+**A question of the shapes above is put in the order of a statement, or quoted.** This is only
+tested, within the limits above. Longer opening phrases are compared with their short form, and
+questions with "that" with the statement that they were built from.
+
+**What's put to several people isn't minuted as put to the witness alone.** It's proved that a
+sentence which is recognised as put to several people is never reported, whatever the clerk has
+chosen. Recognising the listed forms in a "Q" turn is only tested.
 
 **Saved work reopens as it was.** It's proved that opening changes nothing in work that this page
 saved, so no rewording lapses or comes back while the page's rules stay the same. A later page whose

@@ -28,6 +28,7 @@ table remark_on(ground: Ground) -> Str {
   :unclear_quotation => "It isn’t clear where a quotation here ends, so the sentence is quoted whole."
   :span_after_day    => "A day such as “tomorrow week” can’t safely be dated, so it’s quoted."
   :carried_on        => "This carries on after a dash at the start of its turn, so it’s quoted."
+  :several_people    => "This seems to be put to several people, not just the witness, so it’s quoted."
   :broken_off        => "This breaks off at the end of its turn, so it’s quoted as it was spoken."
 }
 

@@ -29,7 +29,7 @@ pub fn is_question_word(term: Str) -> Bool {
   term is "who" | "whom" | "whose" | "what" | "which" | "when" | "where" | "why" | "how"
 }
 
-fn after_negative(words: [Word], auxiliary: Int) -> Int {
+pub fn after_negative(words: [Word], auxiliary: Int) -> Int {
   if term_at(words, auxiliary + 1) == "not" { auxiliary + 2 } else { auxiliary + 1 }
 }
 

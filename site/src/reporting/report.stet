@@ -19,6 +19,7 @@ import ./pieces {
 import ./promises { every_word_is_written, is_left_as, keeps_words, survives_in }
 import ./questions { Inversion, in_statement_order, is_question, read_question }
 import ./rules { apply_rules }
+import ./several_people { is_put_to_several }
 import ./spans { has_span_after_day }
 import ./tenses { verbs_to_shift }
 import ./whole_words { is_set_apart, label_keeps }
@@ -34,6 +35,7 @@ pub type Ground =
   | span_after_day
   | broken_off
   | carried_on
+  | several_people
 
 // The page draws the label and the pieces, and the fair copy is made of the text.
 pub type Minute {
@@ -144,6 +146,9 @@ pub fn report(sentence: Str, context: Context) -> Minute {
     dates_days(result, spoken, context.hearing.date, context.corrections)
   }
 
+  // What's put to several people never has the witness's name written for them.
+  claim if is_put_to_several(spoken, context) { result.style != :reported }
+
   // What reads as minutes is never shifted, unless the clerk has said that it's testimony.
   claim match sign_of_minutes(sentence, spoken, context) {
     :by_name => result.text == sentence
@@ -184,6 +189,10 @@ pub fn report(sentence: Str, context: Context) -> Minute {
   }
 
   if has_span_after_day(words) { return quoted(label, said, words, context, :span_after_day) }
+  if is_put_to_several(words, context) {
+    return quoted(label, said, words, context, :several_people)
+  }
+
   minute = reported(label, words, draft, context)
     else return quoted(label, said, words, context, :not_simple)
   if has_unmarked_speech(words) and not context.is_reported {
