@@ -201,3 +201,14 @@ test "whatever an opening phrase does or is, it stays the subject" {
     expect asked("{capitalised(phrase)} {spoken}?") == "Counsel asked {phrase} {minute}."
   }
 }
+
+test "with no question mark it's quoted, as 'Who did you tell.' is" {
+  rest = each("did you tell.", "would he have called.", "were they on!")
+  for phrase in phrases {
+    sentence = "{capitalised(phrase)} {rest}"
+    expect asked(sentence) == "Counsel said: “{sentence}”"
+  }
+
+  expect asked("What matters to the families is you left.")
+    == "Counsel said that what mattered to the families was Ms Okafor had left."
+}
