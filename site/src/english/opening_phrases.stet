@@ -215,7 +215,7 @@ fn may_lead_noun(words: [Word], question_word: Int, auxiliary: Int) -> Bool {
 }
 
 // "You" is no subject in "Which of them is you?", "Who had you down?" or "Who did you a favour?".
-fn leads_pronoun(words: [Word], auxiliary: Int) -> Bool {
+pub fn leads_pronoun(words: [Word], auxiliary: Int) -> Bool {
   (term, start) = (words[auxiliary].term[..], after(words, auxiliary))
   if term is "is" | "was" | "'s" { return false }
   if term_at(words, start) != "you" { return class_at(words, start) == :subject }

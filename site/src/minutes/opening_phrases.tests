@@ -209,6 +209,8 @@ test "with no question mark it's quoted, as 'Who did you tell.' is" {
     expect asked(sentence) == "Counsel said: “{sentence}”"
   }
 
+  expect asked("What Smith did he never knew.")
+    == "Counsel said that what Smith had done he had never known."
   expect asked("What matters to the families is you left.")
     == "Counsel said that what mattered to the families was Ms Okafor had left."
 }

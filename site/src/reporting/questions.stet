@@ -2,7 +2,7 @@
 import ../english/demonstratives { is_demonstrative, may_have_swallowed }
 import ../english/evidence { is_finite_auxiliary }
 import ../english/nouns { deeds, is_doer }
-import ../english/opening_phrases { may_have_later_subject, verb_after_phrase }
+import ../english/opening_phrases { leads_pronoun, may_have_later_subject, verb_after_phrase }
 import ../english/run_on { is_linking, may_be_subject, starts_with_clause, subject_runs_on }
 import ../english/subjects { subject_end }
 import ../english/verb_groups { is_helping_do, is_infinitive }
@@ -222,10 +222,18 @@ fn has_clause_in_subject(words: [Word], question: Question) -> Bool {
 
 // Whether it's in the order of a question, whatever stop it has.
 pub fn opens_as_question(words: [Word], first: Int) -> Bool {
-  is_question_word(term_at(words, first))
-    and is_finite_auxiliary(words, first + 1)
-    and class_at(words, after_negative(words, first + 1)) is :subject | :pronoun | :determiner
+  at = if class_at(words, first) == :preposition { first + 1 } else { first }
+  if not is_question_word(term_at(words, at)) { return false }
+  auxiliary = verb_after_phrase(words, at) else return false
+  if not is_finite_auxiliary(words, auxiliary) { return false }
+  if auxiliary == first + 1 {
+    return class_at(words, after_negative(words, auxiliary)) is :subject | :pronoun | :determiner
       | :name
+  }
+
+  // A shorter phrase may open a statement, as in "What Smith did I can't say".
+  leads_pronoun(words, auxiliary)
+    and any inner in at..auxiliary { class_at(words, inner) is :preposition | :determiner }
 }
 
 // Returns none for a question that isn't simple.
