@@ -189,6 +189,22 @@ test "counsel's everyday questions reach the fair copy with nothing to decide" {
   ]
 }
 
+test "longer openings and 'that' are reported, and the draft says why 'the two of you' is quoted" {
+  tab = converted(
+    "Q. Is that your signature on page 4? / A. It is. / Q. Which of the nurses did you call? / "
+      + "Q. Did the two of you discuss it?"
+  )
+  expect tab.count(css(".to-decide")) == 0
+  expect tab.texts(css(".remark"))
+    == ["This seems to be put to several people, not just the witness, so it’s quoted."]
+  expect fair_copy(tab) == [
+    "Counsel asked whether that was Ms Okafor’s signature on page 4.",
+    "Ms Okafor replied that it was.",
+    "Counsel asked which of the nurses Ms Okafor had called.",
+    "Counsel asked: “Did the two of you discuss it?”",
+  ]
+}
+
 test "a transcript fits a phone, and random clicks and keys don't break it" {
   set_time_limit(120s)
   tab = converted("DAY 3 / COUNSEL TO THE INQUIRY: We know you. / (Pause) / {case_1}")
