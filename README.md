@@ -90,10 +90,11 @@ that" in such a fair copy.
   so is a bracketed note that's wrapped. A note in the middle of a sentence cuts it in two.
 - A dash that opens a later sentence of a turn, after a note or an empty line, stays in front of the
   frame, as a list's does. So does any opening dash while **Transcript** is unticked.
-- Only the listed forms show that "you" is several people. "Did he see you both?", "Were you not both
-  there?" and "Then you both left" are minuted as put to the witness alone, with no open menu. And
-  the forms go by their words alone, so "Are you all right?" and "Were you two hours late?" are
-  quoted. A sentence that's quoted for this reason can't be reported instead.
+- Only the listed forms show that "you" is several people. "Did he see you both?", "Did the pair of
+  you leave?", "You were both there" and "Then you both left" are minuted as put to the witness
+  alone, with no open menu. And the forms go by their words alone, so "Are you all right?" and "Were
+  you two hours late?" are quoted. A sentence that's quoted for this reason can't be reported
+  instead.
 - Two stray quotation marks in different turns can make one quotation, which hides the tags between.
 - Pasted back, text from before the first tag is taken for testimony. So are the others' minutes if
   the witness never speaks, or if the Speaker isn't set to her name.
@@ -134,8 +135,9 @@ These rules hold in any turn, and in plain testimony.
 opens with "I", "you", "he", "she", "we" or "they", as in "Was the door you used locked?", "What was
 the first thing you did?", "Which door you used was locked?" and "Who was it you saw?". Where the
 clause comes later, as in "Was that the last time you saw him?", it's reported. But it's quoted if
-the subject's end is unclear, as in "Was the door open the night you left?", or if the clause has a word to spare that could be what's asked. So "Did the Trust
-claim you needed help?" is quoted, as "Did the phone call you made help?" has to be.
+the subject's end is unclear, as in "Was the door open the night you left?", or if the clause has a
+word to spare that could be what's asked. So "Did the Trust claim you needed help?" is quoted, as
+"Did the phone call you made help?" has to be.
 
 *Its limit.* A clause that opens with a noun isn't noticed, so "Was the door the nurse used locked?"
 is put in the wrong order, with no menu. And where the words also make a whole question with the
@@ -168,9 +170,10 @@ These rules hold in any turn, and in plain testimony.
 **A longer opening phrase.** Where "I", "you", "he", "she", "we" or "they" follows the auxiliary,
 "Which of the notes did you keep?" is reported as "Which notes did you keep?" is. So is a lone "it"
 or "that" after "is" or "was", as in "What day of the week was it?". Where a noun follows and may be
-the subject, the question is quoted, as "Which of the doors did the porter lock?" is. So is one whose
-opening phrase has a clause or an aside in it, as in "Which of the nurses who came did you see?".
-Nothing moves where the phrase is its own subject, as in "Which of the nurses did the audit?".
+the subject, the question is quoted, as "Which of the doors did the porter lock?" is. So is one
+whose opening phrase has a clause or an aside in it, as in "Which of the nurses who came did you
+see?". Nothing moves where the phrase is its own subject, as in "Which of the nurses did the
+audit?".
 
 *Its limit.* A noun is taken for the subject only if a verb or a spare preposition may follow it, or
 if the phrase asks for a time, a side or a kind. So "Which of the wards was the fire?" and "Which of
@@ -187,11 +190,14 @@ nurses is the person named in it?".
 *Its limit.* "That" stays with an owner that has no capital, so "Is that nurse's signature on page
 4?" asks where the signature is. A few, such as "counsel's" and "yesterday's", count as names. It
 also stays with a weekday or a body that something is then asked of, as in "Was that Friday's
-meeting cancelled?", and with "one", unless that's "one of".
+meeting cancelled?", and with "one", unless that's "one of". As in a statement, a later clause that
+opens with a noun may keep its tense, as "left" does in "Was that the reason the nurse left?".
 
 **"That" before any other word.** The question is quoted if what's left after the subject could be
 a noun, or if the subject would end with an adjective. So "Was that normal practice?" and "Was that
 normal for you?" are quoted, and "Was that door locked at night?" and "Was that normal?" aren't.
+Nor is a question that opens with "who", "what", "which" or "whose", as in "What was that normal
+practice?".
 
 *Its limit.* Adjectives are known by lists and endings, so "Was that policy standard?" and "Was that
 door heavy?" are quoted too. And a lone noun before a preposition is always taken for the subject's.
