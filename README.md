@@ -204,6 +204,31 @@ door heavy?" are quoted too. And a lone noun before a preposition is always take
 That's right for "Was that policy in place?", but "Was that policy at the time?" is put in the wrong
 order, with no menu.
 
+## Fillers
+
+These rules hold in any turn, and in plain testimony.
+
+**For the owner: "sort of" and "kind of" always stay.** The ticket lists them as fillers, but they're
+hedges too, and the brief says that hedges always survive. "It was, sort of, a threat" doesn't say
+that it was a threat, and the words can't show when nothing was meant by them.
+
+**What goes.** "Um", "er", "erm", "uh" and "you know" are left out where they're set off, by a comma
+or the sentence's start before them, and a comma or its full stop after. So is an "I mean" that has
+only other fillers or a "Well," before it. The minute is then what the rest of the sentence gives.
+If that's a quotation, it has every word, fillers and all. **Original** lists each one that went.
+
+**Commas.** A filler at either end takes its comma with it. In the middle, both commas go if the
+word after it carries on the phrase before it, as a noun does after "the", a verb after its subject,
+or an object after its verb. Otherwise one stays.
+
+**What can't safely go** stays as it was spoken:
+
+- "ER", and any filler with a capital in mid-sentence, which may be a name;
+- one between two numbers, two names or two days, which may mark a correction, as in "5, er, 10 mg";
+- one after "no" or "not", if the comma would decide what's denied, as in "No, um, staff came".
+
+**Saved work** loses its fillers, and keeps the answers and rewordings for its other words.
+
 ## The rules that it keeps
 
 **Each sentence is the words of the person whose turn it is.** It's proved that each sentence of a
