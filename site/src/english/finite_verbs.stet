@@ -41,14 +41,14 @@ fn after_subject(words: [Word], at: Int) -> FiniteVerb? {
 // phrase. That has no verb, unless a second word such as "who" opens a clause in it.
 fn is_in_opening_phrase(words: [Word], at: Int) -> Bool {
   var subject = at + 1
-  while subject < words.size and words[subject].at == subject and words[subject].text != "," {
+  while subject < words.size and words[subject].order == subject and words[subject].text != "," {
     subject += 1
   }
 
   if not starts_moved_subject(words, subject) { return false }
   start = words[..at].find_last_where(word => word.text == ",") else 0
   subject == at + 1
-    or words[start..at].count(word => class_at(words, word.at) is :relative | :conjunction) <= 1
+    or words[start..at].count(word => class_at(words, word.order) is :relative | :conjunction) <= 1
 }
 
 // As in "Which pump failed?", where a verb would be "Which works?".

@@ -86,5 +86,5 @@ fn is_said_or_told(word: Word) -> Bool {
 pub fn has_unmarked_speech(words: [Word]) -> Bool {
   if not words.any(is_said_or_told) { return false }
   finite = finite_verbs(words, _ => false).map(verb => verb.at)
-  words.any(word => is_said_or_told(word) and brings_in_speech(words, word.at, finite))
+  words.any(word => is_said_or_told(word) and brings_in_speech(words, word.order, finite))
 }

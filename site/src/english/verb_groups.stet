@@ -26,7 +26,7 @@ pub fn is_inverted(words: [Word], at: Int) -> Bool {
 
 // Once a question is in the order of a statement, only its subject comes sooner than it was spoken.
 pub fn starts_moved_subject(words: [Word], at: Int) -> Bool {
-  words.get(at) is some(word) and word.at > at and (at == 0 or words[at - 1].at == at - 1)
+  words.get(at) is some(word) and word.order > at and (at == 0 or words[at - 1].order == at - 1)
 }
 
 // The position of the word that the auxiliary at `at` would govern.
@@ -54,7 +54,7 @@ pub fn is_helping_do(words: [Word], at: Int) -> Bool {
   if starts_time(words, verb) { return false }
   is_negated = any between in at + 1..verb { term_at(words, between) == "not" }
   needs_verb = is_negated or is_inverted(words, at)
-  was_before_subject = words[at].at < at
+  was_before_subject = words[at].order < at
   is_infinitive(words, verb)
     or (needs_verb and class_at(words, verb) is :open | :adjective)
     or (was_before_subject and may_be_bare_verb(words, verb))

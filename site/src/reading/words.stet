@@ -9,6 +9,8 @@ import ./tokens { Shape, tokens_of }
 pub data Word {
   // Its place in the sentence as spoken, by which the clerk's decisions refer to it.
   at: Int,
+  // Its place among the words that the rules are given, before a question is reordered.
+  order: Int,
   // Exactly what was said, with the space before it.
   spoken: Text,
   // How the minutes write it if no rule applies: "not" for "n't".
@@ -114,6 +116,7 @@ pub fn words_of(sentence: Str) -> List<Word> {
     is_lowered = at == first and has_term and kind.is_protected and is_spelled_out(unit.text)
     words.push(Word {
       at,
+      order: at,
       spoken: unit.spoken,
       text: if is_lowered { unicode.lower(unit.text) } else { unit.text },
       term: if has_term { terms[at] } else { "" },

@@ -127,7 +127,7 @@ fn is_always_dated(phrase: [Word]) -> Bool {
 
 // The term that was spoken `back` words earlier, which may have moved if this is a question.
 fn spoken_before(words: [Word], at: Int, back: Int) -> Text {
-  words.first_where(word => word.at == words[at].at - back)?.term else ""
+  words.first_where(word => word.order == words[at].order - back)?.term else ""
 }
 
 // "That last night" may be a night in the story, or "that" and then the night before the hearing.

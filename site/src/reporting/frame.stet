@@ -144,7 +144,8 @@ fn needs_full_stop(words: [Word]) -> Bool {
 
 pub fn full_stop_for(words: [Word]) -> Word? {
   if not needs_full_stop(words) { return none }
-  Word { at: words.size, spoken: "", text: ".", term: ".", kind: :mark, is_spaced: false }
+  at = 1 + (words.map(word => word.at).max() else -1)
+  Word { at, order: words.size, spoken: "", text: ".", term: ".", kind: :mark, is_spaced: false }
 }
 
 // Minutes neither ask nor exclaim, so they end with one full stop.

@@ -27,7 +27,7 @@ pub fn apply_rules(
   plurals = resolve_pronouns(edit draft, words, context.hearing, exchange: context.exchange)
   shift_tenses(edit draft, words, plurals)
   if question?.inversion is some(inversion) { settle_auxiliary(edit draft, words, inversion) }
-  first_spoken = words.find_where(word => word.at == opening.first)
+  first_spoken = words.find_where(word => word.order == opening.first)
   if first_spoken is some(at) and not opening.has_connective {
     settle_capital(edit draft, words, at, context.names)
   }
