@@ -95,6 +95,12 @@ pub fn add_frame(
     draft.insert(asked.start, "whether", :question, "A question that takes a yes or a no")
   }
 
+  // The "but" of "Um, but I left" now opens the minute.
+  start = first_spoken(words.map(word => word.kind))
+  if opening.has_connective and words[start].at > start {
+    draft.replace(start, capitalised(words[start].text), :spelling, "It now opens the sentence")
+  }
+
   if opening.filler_size > 0 {
     at = opening.first - opening.filler_size
     draft.replace(at, "", :frame, "A filler is left out", size: opening.filler_size)

@@ -8,6 +8,7 @@ import ./corrections { corrected }
 import ./day_promises { dates_are_written, dates_days, may_skip_a_day }
 import ./days { is_inside_day }
 import ./draft { Choice, Draft }
+import ./fillers { without_fillers }
 import ./frame {
   breaks_off, carries_on, frame_for_quoting, full_stop_for, is_statement, opening_of,
 }
@@ -160,6 +161,7 @@ pub fn report(sentence: Str, context: Context) -> Minute {
 
   (label, said) = cut_label(sentence, context.opens_line)
   words = words_of(said)
+  fluent = without_fillers(words)
   sign = sign_of_minutes(sentence, words, context)
   if sign == :by_name { return left_whole(sentence, true) }
   if context.is_quoted { return quoted(label, said, words, context, none) }
@@ -188,14 +190,14 @@ pub fn report(sentence: Str, context: Context) -> Minute {
     return quoted(label, said, words, context, :unclear_quotation)
   }
 
-  if has_span_after_day(words) { return quoted(label, said, words, context, :span_after_day) }
-  if is_put_to_several(words, context) {
+  if has_span_after_day(fluent) { return quoted(label, said, words, context, :span_after_day) }
+  if is_put_to_several(words, context) or is_put_to_several(fluent, context) {
     return quoted(label, said, words, context, :several_people)
   }
 
-  minute = reported(label, words, draft, context)
+  minute = reported(label, fluent, draft, context)
     else return quoted(label, said, words, context, :not_simple)
-  if has_unmarked_speech(words) and not context.is_reported {
+  if has_unmarked_speech(fluent) and not context.is_reported {
     return quoted(label, said, words, context, :unmarked_speech)
   }
 

@@ -1,0 +1,62 @@
+// Leaves a sentence's fillers out, so that the rules read it as if they hadn't been spoken.
+import ../reading/fillers { Filler, fillers_in }
+import ../reading/words { Word, first_spoken }
+
+fn first_of(words: [Word]) -> Int { first_spoken(words.map(word => word.kind)) }
+
+pub fn fillers_of(words: [Word]) -> List<Filler> {
+  if not words.any(word => word.text == ",") { return [] }
+  fillers_in(words.map(word => word.text), first_of(words))
+}
+
+fn is_all_fillers(words: [Word], fillers: [Filler]) -> Bool {
+  words.count(word => word.kind != :mark and word.text.lower_ascii() != "well")
+    == fillers.sum(filler => filler.end - filler.start)
+}
+
+// Several in a row go as one. "Sort of" and "kind of" are hedges, which always survive.
+fn runs_in(words: [Word]) -> List<Filler> {
+  fillers = fillers_of(words)
+  var runs = List<Filler>()
+  if fillers.is_empty() or is_all_fillers(words, fillers) { return runs }
+  for filler in fillers {
+    if words[filler.start].is_protected() { continue }
+    if edit runs.last() is some(run) and run.end + 1 == filler.start {
+      run.end = filler.end
+    } else {
+      runs.push(filler)
+    }
+  }
+
+  runs
+}
+
+// Each word keeps its `at`, so the clerk's decisions stay with it.
+fn without(words: [Word], left_out: Set<Int>) -> List<Word> {
+  var kept = List<Word>(), is_spaced: Bool? = none
+  for at, word in words {
+    if left_out.has(at) {
+      is_spaced = is_spaced else (word.is_spaced or word.kind == :mark)
+      continue
+    }
+
+    has_space = if word.kind == :mark { none } else { is_spaced }
+    kept.push(Word { ..word, order: kept.size, is_spaced: has_space else word.is_spaced })
+    is_spaced = none
+  }
+
+  kept
+}
+
+pub fn without_fillers(words: [Word]) -> List<Word> {
+  var left_out = Set<Int>()
+  for run in runs_in(words) {
+    if run.start == first_of(words) {
+      for at in run.start..=run.end { left_out.add(at) }
+    } else if words[run.end].text == "." {
+      for at in run.start - 1..run.end { left_out.add(at) }
+    }
+  }
+
+  without(words, left_out)
+}
