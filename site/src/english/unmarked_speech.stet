@@ -64,15 +64,19 @@ fn is_accounted_for(words: [Word], mark: Int, finite: [Int]) -> Bool {
     or (next.term is "who" | "whom" | "whose" and class_at(words, mark - 1) is :open | :name)
 }
 
-fn brings_in_speech(words: [Word], verb: Int, finite: [Int]) -> Bool {
-  mark = if words[verb].text.lower_ascii() == "told" {
+// The position after a verb of saying and any listener.
+fn saying_end(words: [Word], verb: Int, finite: [Int]) -> Int {
+  if words[verb].text.lower_ascii() == "told" {
     people_end(words, verb + 1, finite)
   } else if term_at(words, verb + 1) == "to" {
     people_end(words, verb + 2, finite)
   } else {
     verb + 1
   }
+}
 
+fn brings_in_speech(words: [Word], verb: Int, finite: [Int]) -> Bool {
+  mark = saying_end(words, verb, finite)
   term_at(words, mark) is "," | ":"
     and not is_accounted_for(words, mark, finite)
     and not is_aside(words, verb, finite)
@@ -87,4 +91,10 @@ pub fn has_unmarked_speech(words: [Word]) -> Bool {
   if not words.any(is_said_or_told) { return false }
   finite = finite_verbs(words, _ => false).map(verb => verb.at)
   words.any(word => is_said_or_told(word) and brings_in_speech(words, word.order, finite))
+}
+
+// Whether the last words are such as "said" or "told the nurse".
+pub fn ends_with_saying(words: [Word]) -> Bool {
+  verb = words.find_last_where(is_said_or_told) else return false
+  saying_end(words, verb, finite_verbs(words, _ => false).map(it => it.at)) == words.size
 }

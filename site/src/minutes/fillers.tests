@@ -64,3 +64,140 @@ test "a sentence that's nothing but fillers keeps them" {
   expect answered("You know.") == "Ms Okafor said that [you?] knew."
   expect answered("Well, you know.") == "Ms Okafor said that [you?] knew."
 }
+
+test "both commas go where the phrase runs straight on" {
+  (spoken, minute) = each(
+    ("Um, it was, you know, a busy night.", "it had been a busy night"),
+    ("I, er, checked it.", "she had checked it"),
+    ("I had, uh, 4 residents.", "she had had 4 residents"),
+    ("I went to the, erm, office yesterday.", "she had gone to the office on 2 March 2027"),
+    ("Well, um, er, I left at 9.", "she had left at 9"),
+    ("I saw the,um,£4 fee.", "she had seen the £4 fee"),
+  )
+
+  expect answered(spoken) == "Ms Okafor said that {minute}."
+  expect asked("Did you, you know, check it?") == "Counsel asked whether Ms Okafor had checked it."
+}
+
+test "one comma stays between two clauses, two items or a repeated word, and after 'Yes'" {
+  (spoken, minute) = each(
+    ("When I arrived, um, he had gone.", "when she had arrived, he had gone"),
+    ("I took the keys, um, the log and the rota.", "she had taken the keys, the log and the rota"),
+    ("Yes, er, I did.", "yes, she had done"),
+    ("I, er, I left at 9.", "she, she had left at 9"),
+  )
+
+  expect answered(spoken) == "Ms Okafor said that {minute}."
+}
+
+// The marked sentence gives the same minute with a filler at any one mark, or at all of them, as it
+// does with none. A "|" stands for a comma, and a "_" for a space.
+fn expect_as_unspoken(marked: Str) {
+  plain = marked.replace("|", ", ").replace("_", " ")
+  minute = asked(plain)
+  expect not minute.contains("“")
+  expect asked(marked.replace("_", "|").replace("|", ", er, you know, ")) == minute
+  for at, mark in marked.bytes {
+    if mark is not '|' | '_' { continue }
+    spoken = "{marked[..at]}, um, {marked[at + 1..]}".replace("|", ", ").replace("_", " ")
+    expect (spoken, asked(spoken)) == (spoken, minute)
+  }
+}
+
+test "a statement is minuted as it is with its fillers unspoken" {
+  expect_as_unspoken(
+    each(
+      "I_did_not_lock_the_door_at_9.",
+      "Yes|the_old_door_was_locked_last_night.",
+      "When_I_got_in|the_door_was_not_open.",
+      "When he said that|I_left.",
+      "I think the_key to_the_door was_lost.",
+      "I_came_in|locked_the_door|and_left.",
+      "I_knocked|the_porter_came.",
+      "It_was_a_very_busy_night|but_we_never_saw_Mr_Smith.",
+      "Smith|the_porter|locked_it.",
+      "The_nurse|who_was_new|left.",
+      "On ward 4|residents_were_asleep.",
+      "Two_nurses_came_for_4_hours.",
+      "I_looked_in_the_office|in_the_hall and_in_the_ward.",
+      "I_was_tired|hungry and cold.",
+      "I_left|at 9 I came back.",
+      "I_left_the day_before_yesterday.",
+      "I_saw_her_three_days_ago.",
+      "I_was_there_this_morning.",
+      "I could_have_been_told_to_check_it.",
+      "I don't_know_why_he_left.",
+      "He said_that_it_was_locked.",
+      "I_told_my_manager_about_it.",
+      "Smith did|not me.",
+      "I did|no|I didn't.",
+      "It was|sort of, a threat.",
+      "It was, sort of|a threat.",
+      "It was Smith|I mean|Jones.",
+      "However|I_left.",
+      "Look|the door was open.",
+    )
+  )
+}
+
+test "a question is minuted as it is with its fillers unspoken" {
+  expect_as_unspoken(
+    each(
+      "Didn't_you_check_it?",
+      "Did_the_nurse_lock_the_door_yesterday?",
+      "Was_the_door_open?",
+      "Was_it_a_busy_night?",
+      "Is_that_your_signature?",
+      "Why_did_you_leave?",
+      "Which_door_did_the_nurse_use?",
+      "What_kind of_alarm_did_you_have?",
+      "On the night|did_you_lock_it?",
+      "When_you_came|was_the_door_locked?",
+      "So|did you check it?",
+    )
+  )
+}
+
+test "a filler doesn't hide what has a sentence quoted" {
+  sentence = each(
+    "He said, um, I will go.",
+    "He said, er, my fault.",
+    "He said, you know, on Monday I will go.",
+    "He, um, told me, um, we will sack you.",
+    "I was told, um, lock your door.",
+    "I go tomorrow, um, week.",
+    "Did you, um, both see it?",
+    "Did either, er, of you call?",
+    "Didn't, um, anyone check?",
+    "Did you lock it, um, did you leave?",
+  )
+
+  expect asked(sentence).ends_with(": “{sentence}”")
+}
+
+test "a transcript loses its fillers, and comes back as it went in" {
+  minutes = paragraphs(
+    heard(
+      "Q. Um, did you, you know, lock the door? / A. Er, yes. / Q. When? / "
+        + "A. It was, erm, yesterday, you know."
+    )
+  )
+
+  expect minutes == [
+    "Counsel asked whether Ms Okafor had locked the door.",
+    "Ms Okafor replied: “Er, yes.”",
+    "Counsel asked: “When?”",
+    "Ms Okafor replied that it had been on 2 March 2027.",
+  ]
+
+  expect paragraphs(unticked(minutes.join("\n\n"))).map(it => it.replace("[Minutes?] ", ""))
+    == minutes
+}
+
+test "plain testimony loses its fillers too" {
+  expect paragraphs(unticked("1.2 Erm, I wrote to the, uh, council yesterday."))
+    == ["1.2 Ms Okafor said that she had written to the council on 2 March 2027."]
+  record = unticked("Um, we, you know, locked it.")
+  expect paragraphs(record) == ["Ms Okafor said that [we?] had locked it."]
+  expect progress_of(lines_of(record)).open_doubts == 1
+}

@@ -1,4 +1,5 @@
 // Leaves a sentence's fillers out, so that the rules read it as if they hadn't been spoken.
+import ../english/pauses { runs_straight_on }
 import ../reading/fillers { Filler, fillers_in }
 import ../reading/words { Word, first_spoken }
 
@@ -49,13 +50,20 @@ fn without(words: [Word], left_out: Set<Int>) -> List<Word> {
 }
 
 pub fn without_fillers(words: [Word]) -> List<Word> {
+  (runs, first) = (runs_in(words), first_of(words))
   var left_out = Set<Int>()
-  for run in runs_in(words) {
-    if run.start == first_of(words) {
-      for at in run.start..=run.end { left_out.add(at) }
-    } else if words[run.end].text == "." {
-      for at in run.start - 1..run.end { left_out.add(at) }
-    }
+  for run in runs {
+    start = if run.start == first { first } else { run.start - 1 }
+    end = if words[run.end].text == "," { run.end + 1 } else { run.end }
+    for at in start..end { left_out.add(at) }
+  }
+
+  // Each pause is judged with the later ones closed up, and the earlier ones as they were settled.
+  for run in runs {
+    if run.start == first or words[run.end].text != "," { continue }
+    rest = without(words, left_out)
+    at = rest.find_where(word => word.at > run.end) else continue
+    if not runs_straight_on(rest, at) { _ = left_out.swap_remove(run.start - 1) }
   }
 
   without(words, left_out)
