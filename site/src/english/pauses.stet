@@ -13,7 +13,7 @@ import ./verbs
 import ./vocabulary { after, before, class_at, is_be, is_do, is_modal, starts_time }
 
 const articles = word_set("a an the my our your its their every")
-const interjections = word_set("yes yeah no well now oh okay ok look right sorry however")
+pub const interjections = word_set("yes yeah no well now oh okay ok look right sorry however")
 const ends_of_times = word_set("ago morning afternoon evening night week fortnight o'clock")
 
 fn is_spelled_as_verb(words: [Word], at: Int) -> Bool {
@@ -44,7 +44,7 @@ fn is_verb(words: [Word], at: Int) -> Bool {
   }
 }
 
-pub fn may_be_in_noun(words: [Word], at: Int) -> Bool {
+fn may_be_in_noun(words: [Word], at: Int) -> Bool {
   class_at(words, at) is :open | :adjective | :name | :number
 }
 
@@ -96,7 +96,7 @@ fn is_asking(words: [Word], at: Int) -> Bool {
     }
 }
 
-fn has_verb(words: [Word], at: Int) -> Bool {
+pub fn has_verb(words: [Word], at: Int) -> Bool {
   any earlier in clause_start(words, at)..at {
     is_verb(words, earlier) and not is_asking(words, earlier)
   }
@@ -147,6 +147,7 @@ fn is_before_its_noun(words: [Word], at: Int) -> Bool {
   earlier = class_at(words, before(words, at - 1))
   is_describing = match class_at(words, at - 1) {
     :determiner | :pointer | :relative => true
+    :number if words[at].kind == :number => false
     :number => earlier != :name and (earlier != :open or is_verb(words, before(words, at - 1)))
     else => words[at - 1].kind == :hedge
       or (may_be_adjective(words, at - 1)

@@ -201,3 +201,53 @@ test "plain testimony loses its fillers too" {
   expect paragraphs(record) == ["Ms Okafor said that [we?] had locked it."]
   expect progress_of(lines_of(record)).open_doubts == 1
 }
+
+test "a filler stays where leaving it out could change the evidence" {
+  (sentence, kept) = each(
+    ("I gave 5, er, 10 mg.", "5, er, 10 mg"),
+    ("There were twenty, um, five.", "twenty, um, five"),
+    ("It was two, um, hundred and five.", "two, um, hundred"),
+    ("It was Smith, er, Jones.", "Smith, er, Jones"),
+    ("Smith, er, Jones locked it.", ", er, Jones"),
+    ("I left yesterday, er, today.", "2027, er, on 3 March"),
+    ("No, um, staff came.", "no, um, staff"),
+    ("No, er, one came.", "no, er, one"),
+    ("No, er, CCTV was working.", "no, er, CCTV"),
+    ("I said no, um, more than once.", "no, um, more"),
+    ("Not, um, everyone came.", "not, um, everyone"),
+    ("It was not, um, because he left.", ", um, because"),
+    ("I saw nobody, um, but Smith.", "nobody, um, but"),
+    ("I don't think, um, it was locked.", "think, um, it"),
+    ("I'm not sure, um, he came.", "sure, um, he"),
+    ("I had been there before, um, I knew it.", "before, um, she"),
+    ("He said, um.", "said, um.”"),
+    ("You know, and I know, that it was locked.", "[you?] knew, and she knew"),
+    ("You know, of course, why he left.", "[you?] knew, of course"),
+    ("You know, don't you?", "know, don't you?”"),
+    ("You know, er, don't you?", "know, er, don't you?”"),
+  )
+
+  expect answered(sentence).contains(kept)
+  expect answered("Um, {sentence.replace("No", "no").replace("You", "you")}").contains(kept)
+}
+
+test "a filler beside a negative, a number or a name goes where the sense is plain" {
+  expect_as_unspoken(
+    each(
+      "No|I didn't.",
+      "No|the door was locked.",
+      "No|Smith locked it.",
+      "No|nobody came.",
+      "There_was_no_alarm.",
+      "It was not|it was open.",
+      "I didn't|but Smith did.",
+      "I don't know|I wasn't there.",
+      "I had 4|4 residents.",
+      "I checked rooms 4|5 and 6.",
+      "I saw Smith|Mr Jones and Ms Roe.",
+      "When I saw Smith|Jones left.",
+      "I saw Smith_yesterday.",
+      "I left_before_9.",
+    )
+  )
+}

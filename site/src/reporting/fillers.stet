@@ -2,6 +2,7 @@
 import ../english/pauses { runs_straight_on }
 import ../reading/fillers { Filler, fillers_in }
 import ../reading/words { Word, first_spoken }
+import ./needed_fillers { is_needed_at_end, is_needed_at_pause, is_needed_at_start }
 
 fn first_of(words: [Word]) -> Int { first_spoken(words.map(word => word.kind)) }
 
@@ -49,22 +50,39 @@ fn without(words: [Word], left_out: Set<Int>) -> List<Word> {
   kept
 }
 
-pub fn without_fillers(words: [Word]) -> List<Word> {
-  (runs, first) = (runs_in(words), first_of(words))
-  var left_out = Set<Int>()
-  for run in runs {
-    start = if run.start == first { first } else { run.start - 1 }
-    end = if words[run.end].text == "," { run.end + 1 } else { run.end }
-    for at in start..end { left_out.add(at) }
-  }
+fn with_commas(words: [Word], run: Filler) -> List<Int> {
+  start = if words.get(run.start - 1)?.text == "," { run.start - 1 } else { run.start }
+  end = if words[run.end].text == "," { run.end + 1 } else { run.end }
+  List.filled_by(end - start, index => start + index)
+}
+
+// The places of the fillers that can go, and of the commas that go with them.
+fn places_left_out(words: [Word]) -> Set<Int> {
+  runs = runs_in(words)
+  var left_out = Set.of(runs.flat_map(run => with_commas(words, run)))
 
   // Each pause is judged with the later ones closed up, and the earlier ones as they were settled.
   for run in runs {
-    if run.start == first or words[run.end].text != "," { continue }
     rest = without(words, left_out)
-    at = rest.find_where(word => word.at > run.end) else continue
-    if not runs_straight_on(rest, at) { _ = left_out.swap_remove(run.start - 1) }
+    at = rest.find_where(word => word.at >= run.end) else rest.size
+    is_opening = run.start == first_of(words)
+    is_pause = not is_opening and words[run.end].text == "," and 0 < at < rest.size
+    is_needed = if is_opening {
+      is_needed_at_start(words[run.start..run.end], rest[at..])
+    } else if is_pause {
+      is_needed_at_pause(rest, at)
+    } else {
+      is_needed_at_end(rest[..at])
+    }
+
+    if is_needed {
+      for place in with_commas(words, run) { _ = left_out.swap_remove(place) }
+    } else if is_pause and not runs_straight_on(rest, at) {
+      _ = left_out.swap_remove(run.start - 1)
+    }
   }
 
-  without(words, left_out)
+  left_out
 }
+
+pub fn without_fillers(words: [Word]) -> List<Word> { without(words, places_left_out(words)) }
