@@ -1,4 +1,5 @@
 // Fillers, such as "um" and "you know", are left out of the minutes.
+import ../reporting/helpers { overwritten }
 import ./cases { asked, heard, paragraphs, unticked }
 import ./lines { lines_of, progress_of }
 
@@ -250,4 +251,16 @@ test "a filler beside a negative, a number or a name goes where the sense is pla
       "I left_before_9.",
     )
   )
+}
+
+test "a hedge with a filler in it is still a hedge" {
+  expect_as_unspoken("I left about_three_days_ago.")
+  (spoken, kept) = each(
+    ("There were about, um, 40.", "about 40"),
+    ("It took at, er, you know, least an hour.", "at least"),
+    ("I am not, uh, sure.", "not sure"),
+    ("I did that, um, sort of quickly.", "sort of"),
+  )
+
+  expect overwritten(spoken, "") == kept
 }

@@ -30,3 +30,10 @@ pub fn fillers_in(texts: [Text], first: Int) -> List<Filler> {
 
   fillers
 }
+
+// The places of its words, and of the commas on either side.
+pub fn places_of(filler: Filler, texts: [Text]) -> List<Int> {
+  start = if texts.get(filler.start - 1) == "," { filler.start - 1 } else { filler.start }
+  end = if texts[filler.end] == "," { filler.end + 1 } else { filler.end }
+  List.filled_by(end - start, index => start + index)
+}

@@ -1,6 +1,7 @@
 // Reads a sentence as the words that the rules of reported speech work on.
 import unicode
 import ./contractions { is_acronym, parts_of, term_of }
+import ./fillers { fillers_in, places_of }
 import ./hedging_verbs { is_hedging_verb }
 import ./kinds { Kind, kinds_of, word_set }
 import ./sentences { starts_with_capital }
@@ -94,7 +95,20 @@ fn kinds_in(units: [Unit], terms: [Text]) -> List<Kind> {
     }
   }
 
+  add_parted_hedges(edit kinds, units, terms)
   kinds
+}
+
+// "About, um, 40" is as much of a hedge as "about 40" is.
+fn add_parted_hedges(edit kinds: List<Kind>, units: [Unit], terms: [Text]) {
+  if not terms.has(",") { return }
+  texts = units.map(unit => unit.text)
+  skipped = Set.of(fillers_in(texts, first_spoken(kinds)).flat_map(it => places_of(it, texts)))
+  if skipped.is_empty() { return }
+  places = List.filled_by(terms.size, at => at).filter(at => not skipped.has(at))
+  for index, kind in kinds_of(places.map(at => terms[at])) {
+    if kind == :hedge and kinds[places[index]] == :plain { kinds[places[index]] = :hedge }
+  }
 }
 
 // The position of the first word, after any opening bracket.

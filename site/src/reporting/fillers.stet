@@ -1,6 +1,6 @@
 // Leaves a sentence's fillers out, so that the rules read it as if they hadn't been spoken.
 import ../english/pauses { runs_straight_on }
-import ../reading/fillers { Filler, fillers_in }
+import ../reading/fillers { Filler, fillers_in, places_of }
 import ../reading/words { Word, first_spoken }
 import ./needed_fillers { is_needed_at_end, is_needed_at_pause, is_needed_at_start }
 
@@ -50,16 +50,12 @@ fn without(words: [Word], left_out: Set<Int>) -> List<Word> {
   kept
 }
 
-fn with_commas(words: [Word], run: Filler) -> List<Int> {
-  start = if words.get(run.start - 1)?.text == "," { run.start - 1 } else { run.start }
-  end = if words[run.end].text == "," { run.end + 1 } else { run.end }
-  List.filled_by(end - start, index => start + index)
-}
-
 // The places of the fillers that can go, and of the commas that go with them.
 fn places_left_out(words: [Word]) -> Set<Int> {
   runs = runs_in(words)
-  var left_out = Set.of(runs.flat_map(run => with_commas(words, run)))
+  if runs.is_empty() { return Set() }
+  texts = words.map(word => word.text)
+  var left_out = Set.of(runs.flat_map(run => places_of(run, texts)))
 
   // Each pause is judged with the later ones closed up, and the earlier ones as they were settled.
   for run in runs {
@@ -76,7 +72,7 @@ fn places_left_out(words: [Word]) -> Set<Int> {
     }
 
     if is_needed {
-      for place in with_commas(words, run) { _ = left_out.swap_remove(place) }
+      for place in places_of(run, texts) { _ = left_out.swap_remove(place) }
     } else if is_pause and not runs_straight_on(rest, at) {
       _ = left_out.swap_remove(run.start - 1)
     }
