@@ -4,6 +4,8 @@ import ../reading/fillers { Filler, fillers_in, places_of }
 import ../reading/words { Word, first_spoken }
 import ./needed_fillers { is_needed_at_end, is_needed_at_pause, is_needed_at_start }
 
+pub const filler_note = "A filler is left out"
+
 fn first_of(words: [Word]) -> Int { first_spoken(words.map(word => word.kind)) }
 
 pub fn fillers_of(words: [Word]) -> List<Filler> {

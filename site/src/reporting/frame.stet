@@ -7,6 +7,7 @@ import ../reading/sentences { ends_with_stop, is_stop }
 import ../reading/words { Word, first_spoken, term_at }
 import ./context { Context }
 import ./draft { Draft }
+import ./fillers { filler_note }
 import ./hearing { Hearing, capitalised }
 import ./parties { pronoun_for }
 import ./pronouns { is_taken }
@@ -103,7 +104,7 @@ pub fn add_frame(
 
   if opening.filler_size > 0 {
     at = opening.first - opening.filler_size
-    draft.replace(at, "", :frame, "A filler is left out", size: opening.filler_size)
+    draft.replace(at, "", :frame, filler_note, size: opening.filler_size)
   }
 }
 

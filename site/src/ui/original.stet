@@ -40,7 +40,7 @@ view TurnMenu(turn: Int, speaker: Who) {
 }
 
 pub view Original(line: Line, minute: Minute) {
-  live alterations = alterations_in(minute.pieces)
+  live alterations = alterations_in(minute, words_of(line.sentence.after_label()))
 
   <div class="original">
     <blockquote class="spoken">

@@ -1,4 +1,4 @@
-import test_tabs { css, open_tab }
+import test_tabs { BrowserTab, css, open_tab }
 
 with test_tabs
 
@@ -62,4 +62,33 @@ test "someone else's unmarked words are quoted with a remark, until the clerk ha
   tab.click("Put it back")
   tab.click("Convert all")
   expect tab.texts(css(".minute")) == [quoted]
+}
+
+fn original_of(sentence: Str) -> BrowserTab {
+  tab = open_tab("/")
+  tab.click("Edit")
+  tab.type("Testimony", sentence)
+  tab.click("Save")
+  tab.click("Convert all")
+  tab.click("Original of sentence 1")
+  tab
+}
+
+test "the original has every word, and lists each filler that was left out" {
+  tab = original_of("Um, we, you know, locked it.")
+  expect tab.texts(css(".minute")) == ["Ms Okafor said that we had locked it."]
+  expect tab.count(css(".minute .doubt.is-open")) == 1
+  expect tab.texts(css(".original blockquote")) == ["Um, we, you know, locked it."]
+  expect tab.texts(css(".alterations .was")) == ["Um", "you know", "locked"]
+  expect tab.texts(css(".alterations .now")) == ["left out", "left out", "had locked"]
+}
+
+test "a filler is listed in its place, and only if it went" {
+  (sentence, listed) = each(
+    ("1.2 Well, um, er, I left last, uh, week, erm.", "Well,|um|er|I|left|last week|uh|erm"),
+    ("Um, it is, sort of, 5, er, 10.", "Um|is"),
+    ("Er, yes.", ""),
+  )
+
+  expect original_of(sentence).texts(css(".alterations .was")).join("|") == listed
 }
