@@ -264,3 +264,23 @@ test "a hedge with a filler in it is still a hedge" {
 
   expect overwritten(spoken, "") == kept
 }
+
+test "a filler neither raises nor hides the question whether a sentence is minutes" {
+  expect answered("He left because, um, she said it was late.")
+    == "Ms Okafor said that he had left because she had said it had been late."
+  expect answered("She, er, said it was late.") == "[Minutes?] She, er, said it was late."
+  var record = unticked("Um, she said that it was, you know, late.")
+  expect paragraphs(record) == ["Um, [she?] said that it was, you know, late."]
+  record.answer(0, 2, :spoken)
+  expect paragraphs(record) == ["Ms Okafor said that she had said that it had been late."]
+}
+
+test "earlier minutes that kept a filler aren't changed when they're pasted back" {
+  minute = each(
+    "Ms Okafor said that she had gone to the, erm, office.",
+    "Ms Okafor said that [Um?], it had been, [you?] knew, a busy night.",
+  )
+
+  expect paragraphs(unticked(minute)) == [minute]
+  expect answered("Um, Ms Okafor said that it was.") == "[Minutes?] Um, Ms Okafor said that it was."
+}

@@ -167,10 +167,11 @@ pub fn named_sign(sentence: Str, hearing: Hearing) -> Sign? {
   sign_of_speaker(sentence, words_of(cut_label(sentence, true).1), hearing)
 }
 
-// `words` are those after any label.
-pub fn sign_of_minutes(sentence: Str, words: [Word], context: Context) -> Sign {
+// `spoken` has the words after any label, and `words` has those without their fillers. The page's
+// own frame never had a filler, so "Um, Ms Okafor said" isn't left as minutes unasked.
+pub fn sign_of_minutes(sentence: Str, spoken: [Word], words: [Word], context: Context) -> Sign {
   (first, hearing) = (opening_of(words).first, context.hearing)
-  if sign_of_speaker(sentence, words, hearing) is some(sign) { return sign }
+  if sign_of_speaker(sentence, spoken, hearing) is some(sign) { return sign }
   if context.is_others_minutes { return :unsure }
 
   // Counsel often says "She said that…" or "The witness said…", and a fair copy has no tags.

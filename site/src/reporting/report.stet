@@ -142,19 +142,20 @@ fn left_with_menu(sentence: Str, pronoun: Word, choice: Choice) -> Minute {
 
 pub fn report(sentence: Str, context: Context) -> Minute {
   spec spoken = words_of(cut_label(sentence, context.opens_line).1)
+  spec heard = without_fillers(spoken)
   claim survives_in(result, sentence, context.opens_line)
   claim if result.style == :reported {
     dates_days(result, spoken, context.hearing.date, context.corrections)
   }
 
   // What's put to several people never has the witness's name written for them.
-  claim if is_put_to_several(spoken, context) { result.style != :reported }
+  claim if is_put_to_several(spoken, context) or is_put_to_several(heard, context) { result.style != :reported }
 
   // What reads as minutes is never shifted, unless the clerk has said that it's testimony.
-  claim match sign_of_minutes(sentence, spoken, context) {
+  claim match sign_of_minutes(sentence, spoken, heard, context) {
     :by_name => result.text == sentence
     :by_pronoun =>
-      result.style != :reported or context.answers.get(opening_of(spoken).first) == :spoken
+      result.style != :reported or context.answers.get(heard[opening_of(heard).first].at) == :spoken
     :unsure => result.style != :reported or context.answers.get(whole_sentence) == :spoken
     :unframed => result.style != :already_minuted
   }
@@ -162,7 +163,7 @@ pub fn report(sentence: Str, context: Context) -> Minute {
   (label, said) = cut_label(sentence, context.opens_line)
   words = words_of(said)
   fluent = without_fillers(words)
-  sign = sign_of_minutes(sentence, words, context)
+  sign = sign_of_minutes(sentence, words, fluent, context)
   if sign == :by_name { return left_whole(sentence, true) }
   if context.is_quoted { return quoted(label, said, words, context, none) }
   if sign == :unsure and context.answers.get(whole_sentence) != :spoken {
@@ -171,10 +172,10 @@ pub fn report(sentence: Str, context: Context) -> Minute {
 
   var draft = Draft { answers: context.answers }
   if sign == :by_pronoun {
-    first = opening_of(words).first
-    answer = draft.ask(words, first, doubt_on_frame(words[first], context.hearing), :frame)
+    first = opening_of(fluent).first
+    answer = draft.ask(fluent, first, doubt_on_frame(fluent[first], context.hearing), :frame)
     if answer != :spoken {
-      return left_with_menu(sentence, words[first], draft.choices[first])
+      return left_with_menu(sentence, fluent[first], draft.choices[first])
     }
   }
 
