@@ -248,6 +248,7 @@ test "a filler beside a negative, a number or a name goes where the sense is pla
       "I saw Smith|Mr Jones and Ms Roe.",
       "When I saw Smith|Jones left.",
       "I saw Smith_yesterday.",
+      "I saw Smith_last_Friday.",
       "I left_before_9.",
     )
   )

@@ -37,7 +37,7 @@ fn may_mark_correction(words: [Word], at: Int) -> Bool {
   fact = fact_at(words, at) else return false
   is_between_clauses = fact != :number and has_verb(words, at) and starts_clause(words, at)
   fact_at(words, at - 1) == fact
-    and not titles.has(words[at - 1].text.lower_ascii())
+    and not (titles.has(words[at - 1].text.lower_ascii()) or starts_time(words, at - 1))
     and not (is_between_clauses or goes_on_as_list(words, at))
 }
 
