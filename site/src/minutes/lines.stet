@@ -196,6 +196,19 @@ pub fn minutes_without_others(record: Record) -> List<Minute?> {
   minutes
 }
 
+// Works something out for each sentence, in its context.
+pub fn map_in_context<T: Owned>(record: Record, work_out: fn(Sentence, Context) -> T) -> List<T> {
+  cast = cast_of(record)
+  others = others_paragraphs(record, cast)
+  var context = context_of(record), results = List<T>()
+  for index, sentence in record.sentences {
+    move_to(edit context, record, cast, others, index)
+    results.push(work_out(sentence, context))
+  }
+
+  results
+}
+
 // A word in doubt, by its sentence and its place in that.
 pub data Place { sentence: Int, word: Int }
 

@@ -2,13 +2,16 @@
 // were saved by a page that left a day phrase as spoken, or dated it without asking. Those are tied
 // to what the page writes now, so that they hold until the hearing date changes, as any other does.
 import json
+import ../reading/words { words_of }
 import ../reporting/context { Context }
 import ../reporting/corrections { Correction, proposal }
 import ../reporting/draft { Answers }
+import ../reporting/fillers { fillers_of }
 import ../reporting/minuted { named_sign, whole_sentence }
 import ../reporting/pieces { Piece }
 import ../reporting/report { report }
-import ./lines { lines_of, minutes_without_others }
+import ./lines { lines_of, map_in_context, minutes_without_others }
+import ./lost_fillers { decisions_without_fillers }
 import ./record { Record, current_edition, has_same_words }
 import ./renumbering { renumbered }
 
@@ -112,9 +115,24 @@ fn bring_to_edition_3(edit record: Record) {
   }
 }
 
+fn bring_to_edition_4(edit record: Record) {
+  decisions = map_in_context(record, (sentence, context) => {
+    if sentence.stage == :waiting or sentence.is_note { return none }
+    if fillers_of(words_of(sentence.after_label())).is_empty() { return none }
+    some(decisions_without_fillers(sentence.spoken, context))
+  })
+
+  for index, decided in decisions {
+    (answers, corrections) = decided else continue
+    record.set_answers(index, answers)
+    record.correct(index, corrections)
+  }
+}
+
 fn bring_up_to_date(edit record: Record) {
   if record.edition < 2 { bring_to_edition_2(edit record) }
-  bring_to_edition_3(edit record)
+  if record.edition < 3 { bring_to_edition_3(edit record) }
+  bring_to_edition_4(edit record)
   record.mark_current()
 }
 

@@ -28,6 +28,8 @@ pub data Context {
   is_quoted: Bool = false,
   // Whether the clerk has chosen to report it, even if it may hold someone else's words.
   is_reported: Bool = false,
+  // Whether to minute its fillers, as the page did when earlier work was saved.
+  keeps_fillers: Bool = false,
 }
 
 pub fn Context.is_witness(self) -> Bool { @exchange?.speaker.who is not some(:other(_)) }

@@ -140,9 +140,13 @@ fn left_with_menu(sentence: Str, pronoun: Word, choice: Choice) -> Minute {
   ])
 }
 
+fn words_heard(words: [Word], context: Context) -> List<Word> {
+  if context.keeps_fillers { words.list() } else { without_fillers(words) }
+}
+
 pub fn report(sentence: Str, context: Context) -> Minute {
   spec spoken = words_of(cut_label(sentence, context.opens_line).1)
-  spec heard = without_fillers(spoken)
+  spec heard = words_heard(spoken, context)
   claim survives_in(result, sentence, context.opens_line)
   claim if result.style == :reported {
     dates_days(result, spoken, context.hearing.date, context.corrections)
@@ -162,7 +166,7 @@ pub fn report(sentence: Str, context: Context) -> Minute {
 
   (label, said) = cut_label(sentence, context.opens_line)
   words = words_of(said)
-  fluent = without_fillers(words)
+  fluent = words_heard(words, context)
   sign = sign_of_minutes(sentence, words, fluent, context)
   if sign == :by_name { return left_whole(sentence, true) }
   if context.is_quoted { return quoted(label, said, words, context, none) }
