@@ -1,5 +1,8 @@
 // Fillers, such as "um" and "you know", are left out of the minutes.
-import ../reporting/helpers { overwritten }
+import ../reading/words { words_of }
+import ../reporting/context { Context }
+import ../reporting/helpers { hearing_of, overwritten, tossed }
+import ../reporting/report { report }
 import ./cases { asked, heard, paragraphs, unticked }
 import ./lines { lines_of, progress_of }
 
@@ -284,4 +287,33 @@ test "earlier minutes that kept a filler aren't changed when they're pasted back
 
   expect paragraphs(unticked(minute)) == [minute]
   expect answered("Um, Ms Okafor said that it was.") == "[Minutes?] Um, Ms Okafor said that it was."
+}
+
+const hesitations = [
+  " ", " ", " ", ", um, ", ", er, erm, ", ", you know, ", ", sort of, ", ", I mean, ", ", ",
+]
+
+type Picks = List<(u8, u8)> where it.size <= 12
+
+fn hesitant(picks: Picks) -> Text {
+  parts = picks.map(((word, gap)) => hesitations[Int(gap) % hesitations.size] + tossed([word]))
+  parts.join("").trim_prefix(",").trim()
+}
+
+test "whatever stands round a filler, only fillers and their commas are left out" (picks: Picks) {
+  sentence = each("I saw _, uh.", "Uh, _.", "Did _?").replace("_", hesitant(picks))
+  spoken = words_of(sentence)
+  minute = report(sentence, Context { hearing: hearing_of() })
+  if minute.style != :reported { return }
+  var missing = ""
+  for word in spoken {
+    is_kept = minute.pieces.any(piece => piece.slot.at == word.at)
+    missing.add(if is_kept or word.text == "," { "|" } else { word.text.lower_ascii() })
+  }
+
+  for part in missing.split('|') {
+    expect part is "" | "um" | "er" | "erm" | "uh" | "youknow" | "imean"
+  }
+
+  expect minute.text.count("sort of") == sentence.count("sort of")
 }
