@@ -130,9 +130,10 @@ fn follows_opener(words: [Word], at: Int) -> Bool {
     :joiner => words[last].term is "and" | "but" | "or" | "nor"
     :preposition => not has_verb(words, at) and class_at(words, at) != :subject
     // The "that" of "I did that" and "when I saw that" opens nothing.
-    :relative => words[last].term != "that" or not (is_do(term_at(words, last - 1))
-      or class_at(words, last - 1) is :preposition | :link
-      or class_at(words, clause_start(words, last) - 1) == :conjunction)
+    :relative => words[last].term != "that"
+      or not (is_do(term_at(words, last - 1))
+        or class_at(words, last - 1) is :preposition | :link
+        or class_at(words, clause_start(words, last) - 1) == :conjunction)
     else => false
   }
 }

@@ -32,7 +32,10 @@ pub fn alterations_in(minute: Minute, words: [Word]) -> List<Alteration> {
     if is_tail and edit alterations.last() is some(phrase) {
       phrase.spoken.add(piece.spoken)
     } else {
-      while fillers is [(at, _), ..] and at < piece.slot.at { alterations.push(fillers.remove(0).1) }
+      while fillers is [(at, _), ..] and at < piece.slot.at {
+        alterations.push(fillers.remove(0).1)
+      }
+
       spoken = piece.spoken.trim()
       alterations.push(Alteration {
         spoken,

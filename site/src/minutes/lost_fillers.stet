@@ -17,7 +17,8 @@ fn answers_now(spoken: Str, take context: Context, earlier: Minute) -> Answers {
   is_minuted = earlier.style == :already_minuted
   if is_minuted and earlier.pieces.any(piece => piece.is_open()) { return context.answers }
   minute = plain_minute(spoken, context, false)
-  if minute.style == :already_minuted and minute.pieces.first_where(it => it.is_open()) is some(menu) {
+  if minute.style == :already_minuted
+      and minute.pieces.first_where(it => it.is_open()) is some(menu) {
     context.answers[menu.slot.at] = if is_minuted { :minuted } else { :spoken }
   }
 
@@ -45,12 +46,12 @@ fn is_clerks(piece: Piece) -> Bool { piece.change?.reason == :clerk }
 fn helps_reworded_verb(pieces: [Piece], index: Int, worded: [Piece]) -> Bool {
   if pieces[index].change?.reason != :tense { return false }
   verb = if pieces[index].text == "had" {
-    pieces[index + 1..].first_where(piece => piece.change?.reason == :tense)
+    pieces[index + 1..].first_where(piece => piece.change?.reason == :tense)?.slot
   } else {
-    pieces[..index].last_where(piece => piece.change?.reason == :tense)
+    pieces[..index].last_where(piece => piece.change?.reason == :tense)?.slot
   }
 
-  worded.any(piece => piece.slot == verb?.slot and is_clerks(piece))
+  worded.any(piece => piece.slot == verb and is_clerks(piece))
 }
 
 // The clerk may have taken out the comma before a filler, and left the one after it.
@@ -68,7 +69,9 @@ fn wording_now(pieces: [Piece], index: Int, plain: [Piece], worded: [Piece]) -> 
 
   if not is_clerks(worded[source]) { return none }
   wording = worded[source].text
-  if piece.text == "," and wording.is_empty() { return comma_left(pieces, worded[source + 1..]) else "" }
+  if piece.text == "," and wording.is_empty() {
+    return comma_left(pieces, worded[source + 1..]) else ""
+  }
 
   // The wording for a part of "last, um, Friday" mustn't stand in for the date of the whole.
   is_new_day = piece.change?.reason == :day

@@ -2,7 +2,9 @@
 import ../english/pauses { runs_straight_on }
 import ../reading/fillers { Filler, fillers_in, places_of }
 import ../reading/words { Word, first_spoken }
+import ./filler_promises { is_evidence, keeps_evidence }
 import ./needed_fillers { is_needed_at_end, is_needed_at_pause, is_needed_at_start }
+import ./questions { is_question }
 
 pub const filler_note = "A filler is left out"
 
@@ -35,11 +37,22 @@ fn runs_in(words: [Word]) -> List<Filler> {
   runs
 }
 
-// Each word keeps its `at`, so the clerk's decisions stay with it.
+fn may_go(word: Word) -> Bool {
+  claim result == not is_evidence(word)
+
+  word.kind is :plain | :mark
+    and word.text.lower_ascii() is "," | "um" | "er" | "erm" | "uh" | "you" | "know" | "i" | "mean"
+}
+
+// Whatever is proposed, no other word goes. Each keeps its `at`, and so the clerk's decisions.
 fn without(words: [Word], left_out: Set<Int>) -> List<Word> {
+  claim keeps_evidence(result, words)
+
   var kept = List<Word>(), is_spaced: Bool? = none
   for at, word in words {
-    if left_out.has(at) {
+    invariant keeps_evidence(kept, words[..at])
+
+    if left_out.has(at) and may_go(word) {
       is_spaced = is_spaced else (word.is_spaced or word.kind == :mark)
       continue
     }
@@ -83,4 +96,10 @@ fn places_left_out(words: [Word]) -> Set<Int> {
   left_out
 }
 
-pub fn without_fillers(words: [Word]) -> List<Word> { without(words, places_left_out(words)) }
+pub fn without_fillers(words: [Word]) -> List<Word> {
+  claim keeps_evidence(result, words) and is_question(result) == is_question(words)
+
+  // Only a question mark at the very end makes a question, so "Was it?, um." mustn't become one.
+  kept = without(words, places_left_out(words))
+  if is_question(kept) == is_question(words) { kept } else { words.list() }
+}

@@ -61,7 +61,8 @@ fn may_part_denial(words: [Word], at: Int) -> Bool {
   is_open = if last.kind == :negative {
     class_at(words, at) != :subject and next is not "it" | "there" | "you" | "no"
   } else {
-    last.kind is :hedge | :hedging_verb and words[max(0, at - 3)..at].any(it => it.kind == :negative)
+    last.kind is :hedge | :hedging_verb
+      and words[max(0, at - 3)..at].any(it => it.kind == :negative)
   }
 
   is_open and not runs_straight_on(words, at)
@@ -80,7 +81,8 @@ pub fn is_needed_at_pause(words: [Word], at: Int) -> Bool {
 // "You know" is meant in "You know, of course, that it was" and in "You know, don't you?".
 pub fn is_needed_at_start(fillers: [Word], rest: [Word]) -> Bool {
   you = after_negative(rest, 0)
-  is_tag = (term_at(rest, 0), term_at(rest, you)) == ("do", "you") and class_at(rest, you + 1) == :joiner
+  is_tag =
+    (term_at(rest, 0), term_at(rest, you)) == ("do", "you") and class_at(rest, you + 1) == :joiner
   has_object = any at in 1..rest.size {
     rest[at - 1].text == ","
       and (rest[at].term is "what" | "why" | "how" | "whether"

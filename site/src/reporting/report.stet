@@ -8,6 +8,7 @@ import ./corrections { corrected }
 import ./day_promises { dates_are_written, dates_days, may_skip_a_day }
 import ./days { is_inside_day }
 import ./draft { Choice, Draft }
+import ./filler_promises { keeps_evidence, spoken_days_are_dated, spoken_words_are_kept }
 import ./fillers { without_fillers }
 import ./frame {
   breaks_off, carries_on, frame_for_quoting, full_stop_for, is_statement, opening_of,
@@ -141,6 +142,8 @@ fn left_with_menu(sentence: Str, pronoun: Word, choice: Choice) -> Minute {
 }
 
 fn words_heard(words: [Word], context: Context) -> List<Word> {
+  claim keeps_evidence(result, words) and is_question(result) == is_question(words)
+
   if context.keeps_fillers { words.list() } else { without_fillers(words) }
 }
 
@@ -153,7 +156,9 @@ pub fn report(sentence: Str, context: Context) -> Minute {
   }
 
   // What's put to several people never has the witness's name written for them.
-  claim if is_put_to_several(spoken, context) or is_put_to_several(heard, context) { result.style != :reported }
+  claim if is_put_to_several(spoken, context) or is_put_to_several(heard, context) {
+    result.style != :reported
+  }
 
   // What reads as minutes is never shifted, unless the clerk has said that it's testimony.
   claim match sign_of_minutes(sentence, spoken, heard, context) {
@@ -206,5 +211,7 @@ pub fn report(sentence: Str, context: Context) -> Minute {
     return quoted(label, said, words, context, :unmarked_speech)
   }
 
+  proof spoken_words_are_kept(minute, fluent, words)
+  proof spoken_days_are_dated(minute, fluent, words, context.hearing.date, context.corrections)
   minute
 }
