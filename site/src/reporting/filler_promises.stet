@@ -63,5 +63,7 @@ pub proof fn spoken_days_are_dated(
   claim dates_days(minute, words, hearing, corrections)
 
   prove may_skip_a_day(words) or not may_skip_a_day(kept)
+
+  // No day word is a filler, so each is among those that were kept.
   prove every word in words { days_meant_by(word, true) is none or is_evidence(word) }
 }
