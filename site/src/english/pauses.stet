@@ -7,10 +7,11 @@ import ../reading/words { Word, term_at }
 import ./clause { is_verb_of_saying }
 import ./evidence { has_object, is_finite_auxiliary }
 import ./run_on { may_be_adjective }
+import ./second_person { verbs_of_giving }
 import ./unmarked_speech { ends_with_saying }
 import ./verb_groups { group_from }
 import ./verbs
-import ./vocabulary { after, before, class_at, is_be, is_do, is_modal, starts_time }
+import ./vocabulary { after, before, class_at, is_be, is_do, is_modal, is_plural, starts_time }
 
 const articles = word_set("a an the my our your its their every")
 pub const interjections = word_set("yes yeah no well now oh okay ok look right sorry however")
@@ -199,7 +200,7 @@ fn is_before_its_object(words: [Word], at: Int) -> Bool {
   (verb, next) = (before(words, at), after(words, at - 1))
   if not is_verb(words, verb) and class_at(words, verb) != :preposition { return false }
   if group_from(words, verb).last >= at { return true }
-  if words[at].term is "that" | "what" | "why" | "how" | "whether" {
+  if words[at].term is "that" | "what" | "who" | "where" | "why" | "how" | "whether" {
     if is_verb_of_saying(words[verb].term) or words[verb].term.starts_with("ask") { return true }
   }
 
@@ -211,14 +212,30 @@ fn is_before_its_object(words: [Word], at: Int) -> Bool {
   not (is_described or is_second_verb or starts_clause(words, at))
 }
 
+// As in "gave him | the keys" and "saw nothing | unusual".
+fn completes_pronoun(words: [Word], at: Int) -> Bool {
+  last = words[at - 1].term
+  is_completed = match (class_at(words, at - 1), class_at(words, at)) {
+    (:object, :determiner) => verbs_of_giving.has(term_at(words, at - 2))
+    (:pronoun, :open | :adjective) => last is not "you" | "it" | "there"
+      and not is_plural(words[at].term)
+      and not verbs.is_past(words[at].term)
+    else => false
+  }
+
+  is_completed and not starts_clause(words, at)
+}
+
 // As in "the keys | in the office" and "it | yesterday", but not "in the hall | in the office".
 fn is_before_its_ending(words: [Word], at: Int) -> Bool {
   next = after(words, at - 1)
   if ends_of_times.has(words[at].term) { return not starts_clause(words, at) }
-  is_time = starts_time(words, at)
+  is_like_adverb = starts_time(words, at)
+    or words[at].term == "there"
     or (words[at].term == "this" and ends_of_times.has(term_at(words, at + 1)))
-  is_listed = words[clause_start(words, at)..at].any(word => word.term == words[at].term)
-  (is_time or class_at(words, at) is :preposition | :link | :adverb)
+  is_listed = class_at(words, at) == :preposition
+    and words[clause_start(words, at)..at].any(word => word.term == words[at].term)
+  (is_like_adverb or class_at(words, at) is :preposition | :link | :adverb)
     and class_at(words, before(words, at)) is not :edge | :joiner
     and not articles.has(words[at - 1].term)
     and not (class_at(words, at - 1) == :adverb and class_at(words, at) == :adverb)
@@ -251,6 +268,7 @@ pub fn runs_straight_on(words: [Word], at: Int) -> Bool {
   if follows_opener(words, at) or is_before_its_noun(words, at) { return true }
   (is_after_its_subject(words, at)
       or is_before_its_object(words, at)
+      or completes_pronoun(words, at)
       or is_before_its_ending(words, at))
     and not may_bring_in_speech(words, at)
 }

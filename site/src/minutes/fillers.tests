@@ -253,6 +253,12 @@ test "a filler beside a negative, a number or a name goes where the sense is pla
       "I saw Smith_yesterday.",
       "I saw Smith_last_Friday.",
       "I left_before_9.",
+      "I didn't see anything_unusual.",
+      "I didn't give him_the keys.",
+      "There was nobody_there.",
+      "I saw nothing|there was smoke.",
+      "Anyway|Smith left.",
+      "Do you know_who locked it?",
     )
   )
 }

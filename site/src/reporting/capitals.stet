@@ -44,7 +44,7 @@ fn is_surely_name(words: [Word], at: Int, names: Set<Text>) -> Bool {
     or time.month_names.has(text)
 }
 
-fn is_common(term: Str) -> Bool {
+pub fn is_common(term: Str) -> Bool {
   is_verb =
     verbs.is_base(verbs.any_base_of(term)) and term is not "mark" | "grant" | "rose" | "drew"
   is_verb

@@ -5,6 +5,7 @@ import ../english/pauses { has_verb, interjections, is_repeated, runs_straight_o
 import ../english/vocabulary { class_at, starts_time }
 import ../reading/sentences { titles }
 import ../reading/words { Word, term_at }
+import ./capitals { is_common }
 import ./occasions { weekday_of }
 import ./questions { after_negative }
 
@@ -19,7 +20,9 @@ fn fact_at(words: [Word], at: Int) -> Fact? {
   if is_day { return :day }
 
   // The first word has a capital anyway.
-  may_be_name = at == 0 and class_at(words, at) == :open and not interjections.has(word.term)
+  may_be_name = at == 0
+    and class_at(words, at) == :open
+    and not (interjections.has(word.term) or is_common(word.term))
   if word.is_name() or may_be_name { :name } else { none }
 }
 
