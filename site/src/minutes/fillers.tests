@@ -14,6 +14,7 @@ test "a filler at either end goes with its comma, and leaves nothing to decide" 
     ("Um, the door was locked.", "the door had been locked"),
     ("I mean, I did my best.", "she had done her best"),
     ("I locked it, you know.", "she had locked it"),
+    ("What I did was right, you know.", "what she had done had been right"),
     ("Um, well, I left at 9.", "she had left at 9"),
     ("Um, I mean, you know, Smith left, er, erm.", "Smith had left"),
     ("UH, I left yesterday, um.", "she had left on 2 March 2027"),
@@ -225,6 +226,7 @@ test "a filler stays where leaving it out could change the evidence" {
     ("I'm not sure, um, he came.", "sure, um, he"),
     ("I had been there before, um, I knew it.", "before, um, she"),
     ("He said, um.", "said, um.”"),
+    ("What happened next, you know.", "next, [you?] knew"),
     ("You know, and I know, that it was locked.", "[you?] knew, and she knew"),
     ("You know, of course, why he left.", "[you?] knew, of course"),
     ("You know, don't you?", "know, don't you?”"),
@@ -232,7 +234,9 @@ test "a filler stays where leaving it out could change the evidence" {
   )
 
   expect answered(sentence).contains(kept)
-  expect answered("Um, {sentence.replace("No", "no").replace("You", "you")}").contains(kept)
+  expect answered(
+    "Um, {sentence.replace("No", "no").replace("You", "you").replace("What", "what")}"
+  ).contains(kept)
 }
 
 test "a filler beside a negative, a number or a name goes where the sense is plain" {

@@ -1,13 +1,14 @@
 // Recognises the fillers that can't go, since the sentence might then say something else. The words
 // that are given here have had their fillers taken out.
 import ../english/clause { is_verb_of_saying }
+import ../english/finite_verbs { finite_verbs }
 import ../english/pauses { has_verb, interjections, is_repeated, runs_straight_on, starts_clause }
 import ../english/vocabulary { class_at, starts_time }
 import ../reading/sentences { titles }
 import ../reading/words { Word, term_at }
 import ./capitals { is_common }
 import ./occasions { weekday_of }
-import ./questions { after_negative }
+import ./questions { after_negative, is_question_word }
 
 type Fact = number | day | name
 
@@ -95,5 +96,8 @@ pub fn is_needed_at_start(fillers: [Word], rest: [Word]) -> Bool {
   fillers.any(word => word.term == "know") and (is_tag or has_object)
 }
 
-// In "He said, um.", it may be all that he said.
-pub fn is_needed_at_end(earlier: [Word]) -> Bool { earlier.last()?.term is some("said" | "says") }
+// The filler may be all that "He said, um." reports, or the main clause of "What he did, you know."
+pub fn is_needed_at_end(earlier: [Word]) -> Bool {
+  earlier.last()?.term is some("said" | "says")
+    or (is_question_word(term_at(earlier, 0)) and finite_verbs(earlier, _ => false).size < 2)
+}
