@@ -8,7 +8,7 @@ A web page that turns a witness's own words, or a whole transcript, into third-p
 
 1. Press **New testimony**, paste it in, and set the speaker and the hearing date.
 2. Press **Convert next** (or `N`) for each sentence. Verbs shift back, pronouns and day words are
-   resolved, and simple questions become statements.
+   resolved, fillers such as "um" are left out, and simple questions become statements.
 3. Answer the amber menus (`D` opens the next). The page asks about "we", "you", "here", "last
    Monday", "they read" and other words that have several readings.
 4. **Original** shows what was said, and why each word changed. From there you can reword the
@@ -57,7 +57,8 @@ the witness, a sentence is quoted, with a remark, if it has:
 - "of you" straight after a number, or after "both", "either", "neither", "each", "all", "any",
   "some", "none", "many", "most", "several", "which" or "the rest", as in "Did either of you call?";
 - "you both", "you all" or "you two" at its start, or straight after a question's auxiliary, as in
-  "Did you both see it?". An opening "And", "So" or "Well," isn't counted, and nor is a "n't".
+  "Did you both see it?". An opening "And", "So" or "Well," isn't counted, and nor is a "n't" or a
+  filler.
 
 **Answers.** The witness's first sentence after someone else's turn has "replied" in place of
 "said", whether it's reported or quoted. A question is still "asked". An answer is never filled out
@@ -214,20 +215,43 @@ that it was a threat, and the words can't show when nothing was meant by them.
 
 **What goes.** "Um", "er", "erm", "uh" and "you know" are left out where they're set off, by a comma
 or the sentence's start before them, and a comma or its full stop after. So is an "I mean" that has
-only other fillers or a "Well," before it. The minute is then what the rest of the sentence gives.
-If that's a quotation, it has every word, fillers and all. **Original** lists each one that went.
+only other fillers or a "Well," before it. The minute is then what the rest of the sentence gives,
+and **Original** lists each one that went. A sentence that's quoted, or left as minutes, has every
+word, so "Yes, you know." is quoted whole, as "Yes." is.
+
+*Its limit.* A "?", a "!", a "..." or no stop at all doesn't set a filler off. A capital after an
+opening filler makes a name, as it does after "Well,", so "Um, The door" keeps its "The". And a "you
+know" that's meant, but set off, can still be lost, as in "I know, you know, he knows".
 
 **Commas.** A filler at either end takes its comma with it. In the middle, both commas go if the
 word after it carries on the phrase before it, as a noun does after "the", a verb after its subject,
-or an object after its verb. Otherwise one stays.
+or an object or "at 9" after its verb. Otherwise one stays.
 
-**What can't safely go** stays as it was spoken:
+*Its limit.* This goes by lists of words, and leans towards keeping a comma. So "the fire, um, door"
+is taken for two items, and "I had, um, the lock changed" and "I think, um, he left" for two
+clauses. A spare comma can raise a menu, or have a question quoted, as "Was Smith, um, the manager?"
+is. A comma is sometimes lost too: "I ran, um, the alarm ringing" is taken for a verb and its
+object, and "I know that, um, I was there" for one thing that's known.
 
-- "ER", and any filler with a capital in mid-sentence, which may be a name;
-- one between two numbers, two names or two days, which may mark a correction, as in "5, er, 10 mg";
-- one after "no" or "not", if the comma would decide what's denied, as in "No, um, staff came".
+**What can't safely go** stays as it was spoken, though the sentence's other fillers go:
 
-**Saved work** loses its fillers, and keeps the answers and rewordings for its other words.
+- "ER", and an "Um" or the like with a capital in mid-sentence, which may be a name.
+- A filler between two numbers, two names or two days, which may mark a correction, as in "5, er, 10
+  mg". It goes if the word is only repeated, if a list goes on, as in "4, um, 5 and 6", or if a name
+  or a day opens a new clause.
+- One after a negative, where a comma might change what's denied, as in "No, um, staff came", "I saw
+  nobody, um, but Smith" and "I don't think, um, it was locked". It goes from "No, um, I didn't" and
+  "I did not, um, check it".
+- One between "before", "since" or "once" and a clause, as in "I had been there before, um, I knew".
+- One that ends a sentence after "said" or "says", or after a lone clause such as "What he did",
+  since it may be what was said or known.
+- An opening "You know," that may be meant: before "don't you" or "do you", or with a later comma
+  before "what", "why", "how", "whether" or a clause with "that".
+- Those of a sentence that has nothing else, or only "Well,".
+
+**Saved work** loses its fillers, and keeps the answers and rewordings for its other words, even
+where the page now words them differently. A rewording of a filler goes with it, and so does one of
+a part of a day that now has one date, such as the "last" of "last, um, Friday".
 
 ## The rules that it keeps
 
@@ -294,6 +318,13 @@ questions with "that" with the statement that they were built from.
 **What's put to several people isn't minuted as put to the witness alone.** It's proved that a
 sentence which is recognised as put to several people is never reported, whatever the clerk has
 chosen. Recognising the listed forms in a "Q" turn is only tested.
+
+**Leaving out a filler never changes the evidence.** It's proved that this step adds and moves
+nothing, and takes out only commas and the words "um", "er", "erm", "uh", "you", "know", "I" and
+"mean", and never one that's recognised as a hedge. The proofs above, of negatives, numbers, hedges
+and dates, are about the sentence as spoken, fillers and all. That those words go only where they're
+fillers is only tested, partly on random sentences. So are the commas, the fillers that have to
+stay, and the list under **Original**.
 
 **Saved work reopens as it was.** It's proved that opening changes nothing in work that this page
 saved, so no rewording lapses or comes back while the page's rules stay the same. A later page whose
@@ -395,7 +426,8 @@ These are known to come out wrong with no menu, and need rewording or quoting:
   Once the menu is answered it goes, and **Put it back** asks again.
 - A sentence that says "I", "we" or "you", in any of their forms, is testimony. But it gets the
   **Minutes** menu if it opens as "Ms Okafor said that" does, or as "She said that" does among
-  minutes. One in a quotation or a name, such as "Your Honour", doesn't count.
+  minutes. One in a quotation or a name, such as "Your Honour", doesn't count, and nor does a filler
+  that would be left out.
 - Work from before there was a **Minutes** menu isn't given one for a sentence that it had shifted.
 - A hedging verb is locked wherever it stands, so "appeared in court" and "the suspect" are too. The
   clerk can only pick another of its forms. A bound such as "at least" or "up to 40" is a hedge.
@@ -426,7 +458,7 @@ These are known to come out wrong with no menu, and need rewording or quoting:
 | `reading/` | Cuts text into turns, sentences and words, and recognises the protected ones. |
 | `english/` | Verb forms, and finding the verbs and subjects of a sentence. |
 | `reporting/` | Each rule proposes changes in a draft, and `pieces.stet` carries them out. Start at `report.stet`. |
-| `reporting/promises.stet`, `day_promises.stet` | What the claims on `report` and `lines_of` mean. |
+| `reporting/promises.stet`, `day_promises.stet`, `filler_promises.stet` | What the claims on `report` and `lines_of` mean. |
 | `minutes/` | The saved record, whose each turn is, and the lines and fair copy that follow. |
 | `desk.stet`, `app.stet`, `ui/` | The page's state and views. |
 
