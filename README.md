@@ -209,9 +209,9 @@ order, with no menu.
 
 These rules hold in any turn, and in plain testimony.
 
-**For the owner: "sort of" and "kind of" always stay.** The ticket lists them as fillers, but they're
-hedges too, and the brief says that hedges always survive. "It was, sort of, a threat" doesn't say
-that it was a threat, and the words can't show when nothing was meant by them.
+**For the owner: "sort of" and "kind of" always stay.** The ticket lists them as fillers, but they
+are hedges too, and the brief says that hedges always survive. "It was, sort of, a threat" doesn't
+say that it was a threat, and the words can't show when nothing was meant by them.
 
 **What goes.** "Um", "er", "erm", "uh" and "you know" are left out where they're set off, by a comma
 or the sentence's start before them, and a comma or its full stop after. So is an "I mean" that has
