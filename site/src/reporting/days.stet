@@ -88,9 +88,11 @@ fn put_after_noun(edit draft: Draft, words: [Word], at: Int, size: Int, occasion
 
   article = if follows_article(words, at) { "" } else { "the" }
   draft.replace(at, article, :day, occasion.note, size: size)
+  prove builds_on(draft, old draft, at)
   draft.insert(end, "of {occasion.name}", :day, occasion.note)
 
-  // This spares the proof a long search for the place where the name went.
+  // These steps spare the proof a long search.
+  prove builds_on(draft, old draft, at)
   prove 0 <= end < words.size and draft.replacements.has(at)
   prove draft.insertions.get(end) is some(inserted) and closes_with(inserted.text, occasion.name)
 }
