@@ -255,86 +255,83 @@ a part of a day that now has one date, such as the "last" of "last, um, Friday".
 
 ## The rules that it keeps
 
-**Each sentence is the words of the person whose turn it is.** It's proved that each sentence of a
-turn is assigned to whoever the clerk gave the turn to, or else to whoever its tag names, or for a
-"Q" to the last person named other than the witness and the Chair. It's also proved that giving a
-turn away changes nothing else in the saved work, and that a note reaches the fair copy unchanged.
-Finding the tags and the notes, telling that a tag names the witness, and keeping a sentence within
-its turn are only tested, partly on random transcripts. So are the frame and the pronouns that are
-then written, and what each menu offers.
+Each rule is in bold, followed by how much of it is proved. The proofs share three limits:
 
-**Negatives, numbers and hedges survive.** These are proved, whoever speaks, whatever the rules
-propose and however the clerk rewords:
+- **They start from the words that the page has found.** Cutting the pasted text into turns, notes,
+  labels, sentences and words is only tested, and so is losing nothing on the way.
+- **They cover what the page recognises.** Telling that something is a negative, a number, a hedge, a
+  quotation, a filler or minutes is only tested. It goes mostly by lists of words.
+- **They don't say that a minute means what was said.** The grammar, the order of the words and the
+  punctuation are only tested. REVIEWS.md has cases that came out wrong.
 
-- Each word that's recognised as one of these is written unchanged, once for each time that it was
-  spoken. It stands whole in the minute's text, with no ASCII letter or digit run into it, so the
-  "no" of "know" and the "4" of "40" don't count.
-- A hedge that's a verb, such as "think" or "may", is written as one of its own listed forms.
-- The only other outcome is that the whole sentence is kept word for word, apart from the brackets
-  of an open menu.
-- A paragraph's label, such as "1.2", is written unchanged. It opens a reported or quoted minute,
-  so a quoted sentence's marks begin after it. Finding the label is only tested.
-- The copied or downloaded text is exactly the heading and then every sentence, in order.
+They also assume that the page finishes its work without an error. Whatever isn't called proved here
+is only tested, including the browser's storage, undo, the buttons and all that the page draws.
 
-Recognising the words is only tested. That goes by digits and the lists in `reading/kinds.stet` and
-`reading/hedging_verbs.stet`, and includes spelling "n't" out as "not". It's only tested that an
-ordinary sentence is reported and not just quoted, and that a negative still denies the same thing
-once a question has been reordered. The proof doesn't cover the words' order, so it's only tested
-that "£4 million" or "<5" stays together. Nothing limits what a clerk adds, such as a "not" of their
-own, and they can reword a word such as "unsafe" or "metres", with no warning.
+**Each sentence is the words of the person whose turn it is.** It's proved that the clerk's choice
+of speaker comes before the tag, and that a "Q" otherwise goes to the last person named, other than
+the witness and the Chair. It's also proved that giving a turn away changes nothing else in the saved
+work, and that a note reaches the fair copy unchanged. Telling which person a tag or the clerk's
+choice stands for is only tested. So are the names and pronouns that are then written, and what each
+menu offers.
 
-**A nested quotation is untouched.** A whole quotation is one such protected word, so the same proof
-covers it. Finding where it begins and ends is only tested, and so is noticing someone else's words
-that have no marks.
+**Negatives, numbers and hedges survive.** These are proved, whoever speaks and however the clerk
+rewords:
 
-**"Yesterday" is counted from the hearing date.** It's proved, for every hearing date from the year
-2 to 9997, that a "yesterday", "today", "tonight" or "tomorrow" in a reported sentence reaches the
-minute as the right date, written as "2 March 2027". That's counted from the hearing date as it now
-stands, and only the clerk's rewording of that very date can take its place. The proof covers these
-words in lower case, with or without "'s", and with a capital as the very first word of a statement,
-after any label. It leaves out any sentence that has "day" as well as "before" or "after".
+- Each of these words is written unchanged, once for each time that it was spoken. It stands as a
+  whole word, so the "no" of "know" and the "4" of "40" don't count.
+- A hedge that's a verb, such as "think" or "may", stays, but may change its form, as to "thought".
+  Which forms it may take is only tested.
+- A sentence that's quoted, or left as minutes, is kept word for word, apart from the brackets of an
+  open menu.
+- A paragraph's label, such as "1.2", is written unchanged, ahead of the minute.
+- The text to copy or download is the heading and then every sentence, in order.
 
-The count to the nearest Monday, or other weekday, is proved too, and so is the count for "the day
-before yesterday" and "the day after tomorrow". That those reach the minute is only tested, as are
-"last night", "this morning", "ago", weeks, months, years, the words round a date, such as the
-"after" for "a week tomorrow", and cutting a sentence into words.
+It's only tested that "n't" is spelled out as "not", that a negative still denies the same thing,
+that "£4 million" or "<5" stays together, and that an ordinary sentence is reported and not just
+quoted. Nothing limits what a clerk adds, such as a "not" of their own, and they can reword a word
+such as "unsafe" or "metres", with no warning.
+
+**A nested quotation is untouched.** It's proved that a quotation is written whole and unchanged.
+Finding where it begins and ends is only tested, and so is noticing someone else's words that have no
+quotation marks.
+
+**"Yesterday" is counted from the hearing date.** It's proved that a "yesterday", "today", "tonight"
+or "tomorrow" in a reported sentence reaches the minute as the right date, written as "2 March 2027".
+That holds for any hearing date from the year 2 to 9997, and after the date is changed. Only the
+clerk's rewording of that very date can take its place. The proof covers these words in lower case,
+with or without "'s", and with a capital as the very first word of a statement. It leaves out any
+sentence that has "day" as well as "before" or "after". A quoted sentence isn't dated.
+
+For the nearest Monday or other weekday, "the day before yesterday" and "the day after tomorrow", the
+count is proved, but it's only tested that it reaches the minute. All other day phrases are only
+tested, such as "last night", "this morning", "ago" and "next year". So are the words round a date,
+such as the "after" for "a week tomorrow".
 
 **A sentence is never shifted back twice.** Minutes are worked out afresh from the spoken words, and
 are never stored. It's proved that converting a sentence again changes nothing, and that no
-conversion, answer, rewording or change to the hearing's details alters the spoken words. It's also
-proved that a sentence which is recognised as minutes, or as possibly minutes, isn't shifted unless
-the clerk says that it's testimony. Recognising it is only tested, partly by pasting whole random
-fair copies back in. So is the rule that "had written" and "would" go no further back.
+conversion, answer, rewording or change to the hearing's details alters the spoken words. For text
+that's pasted back in, it's proved that a sentence which may be minutes isn't shifted unless it's
+marked as testimony. That it's marked only by the clerk's own answer, or as earlier saved work had
+it, is only tested. So is the rule that "had written" and "would" go no further back.
 
-**A question isn't reordered through a clause, and "you" is minuted as "he" is.** These are only
-tested, within the limits above. Questions are drawn with a clause in their subject, and each has to
-be quoted. Clauses with "you" are drawn in each kind of place, and compared with the same ones with
-"he", and objects with "him".
-
-**A question of the shapes above is put in the order of a statement, or quoted.** This is only
-tested, within the limits above. Longer opening phrases are compared with their short form, and
-questions with "that" with the statement that they were built from.
+**A question is put in the order of a statement, or quoted, and "you" is minuted as "he" would be.**
+These are only tested, on generated sentences, and have the limits given in the sections above.
 
 **What's put to several people isn't minuted as put to the witness alone.** It's proved that a
 sentence which is recognised as put to several people is never reported, whatever the clerk has
-chosen. Recognising the listed forms in a "Q" turn is only tested.
+chosen. Recognising it in a "Q" turn is only tested.
 
-**Leaving out a filler never changes the evidence.** It's proved that this step adds and moves
-nothing, and takes out only commas and the words "um", "er", "erm", "uh", "you", "know", "I" and
-"mean", and never one that's recognised as a hedge. The proofs above, of negatives, numbers, hedges
-and dates, are about the sentence as spoken, fillers and all. That those words go only where they're
-fillers is only tested, partly on random sentences. So are the commas, the fillers that have to
-stay, and the list under **Original**.
+**Leaving out a filler never changes the evidence.** Only a part of this is proved: that the step
+keeps every word, in order, apart from commas and "um", "er", "erm", "uh", "you", "know", "I" and
+"mean". The proofs of negatives, numbers, hedges and dates hold with or without fillers. What happens
+to commas and to those eight words is only tested, though a comma or a lost "you know" can change
+what a sentence says. So is the list of fillers under **Original**.
 
-**Saved work reopens as it was.** It's proved that opening changes nothing in work that this page
-saved, so no rewording lapses or comes back while the page's rules stay the same. A later page whose
-rules read a sentence differently may reword it, or ask about it again. Work from an earlier edition
-is brought up to date once, and it's proved that its spoken words and its hearing stay the same.
-What happens to its answers and rewordings is only tested, and so is writing the work as JSON and
-reading it back.
-
-The proofs are about calls that return. Everything else is only tested: the grammar, the wording,
-the browser's storage, undo, and all that the page draws.
+**Saved work reopens as it was.** It's proved that, once work from this version of the page has been
+read, opening it changes nothing. For work from an earlier version, it's proved only that the spoken
+words and the hearing stay the same, and its answers and rewordings are only tested. Writing the work
+and reading it back are only tested too. A later version whose rules read a sentence differently may
+reword it, or ask about it again.
 
 ## What it can't do
 
