@@ -31,6 +31,9 @@ pub fn paragraphs(record: Record) -> List<Text> {
   paragraphs_of(lines_of(record)).map(paragraph => paragraph.map(fair_text).join(" "))
 }
 
+// The minute of one of the witness's answers.
+pub fn answered(answer: Str) -> Text { paragraphs(heard("A. {answer}"))[0] }
+
 // The minute of one of counsel's questions.
 pub fn asked(question: Str) -> Text { paragraphs(heard("Q. {question}"))[0] }
 

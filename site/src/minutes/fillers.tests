@@ -3,11 +3,8 @@ import ../reading/words { words_of }
 import ../reporting/context { Context }
 import ../reporting/helpers { hearing_of, overwritten, tossed }
 import ../reporting/report { report }
-import ./cases { asked, heard, paragraphs, unticked }
+import ./cases { answered, asked, heard, paragraphs, unticked }
 import ./lines { lines_of, progress_of }
-
-// The minute of one of the witness's answers.
-fn answered(answer: Str) -> Text { paragraphs(heard("A. {answer}"))[0] }
 
 test "a filler at either end goes with its comma, and leaves nothing to decide" {
   (spoken, minute) = each(
