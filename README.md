@@ -380,7 +380,9 @@ These are known to come out wrong with no menu, and need rewording or quoting:
   or dates and the words as spoken, and is undecided until it's answered. "His last night", "the
   last Friday in June" and "that Friday" are left.
 - "Ago" is counted from a day word that comes straight after it, so "a week ago yesterday" is a week
-  before yesterday's date. Otherwise it's counted from the hearing.
+  before yesterday's date. Otherwise it's counted from the hearing. But after moments, seconds,
+  minutes, hours or a "while", however many, it's "earlier", since that may be within the hearing.
+  The last unit decides, so "two days and an hour ago" has "earlier" too.
 - A span before a day, as in "a week tomorrow", "a fortnight last Friday" or "a week ago on Friday",
   is a menu. The clerk says whether it's counted back from that day, on from it, or neither.
 - A sentence with "week" or "fortnight" straight after a day word or a weekday, as in "tomorrow

@@ -43,7 +43,7 @@ pub fn Sentence.with_tag(self) -> Text {
 pub fn Sentence.is_waiting(self) -> Bool { @stage == :waiting and not @is_note }
 
 // Work that was saved with an earlier edition is brought up to date once, when it's opened.
-pub const current_edition = 4
+pub const current_edition = 5
 
 pub type Record {
   pub readonly hearing: Hearing,

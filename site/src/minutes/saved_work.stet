@@ -12,6 +12,7 @@ import ../reporting/pieces { Piece }
 import ../reporting/report { report }
 import ./lines { lines_of, map_in_context, minutes_without_others }
 import ./lost_fillers { decisions_without_fillers }
+import ./new_wordings { corrections_now }
 import ./record { Record, current_edition, has_same_words }
 import ./renumbering { renumbered }
 
@@ -129,10 +130,17 @@ fn bring_to_edition_4(edit record: Record) {
   }
 }
 
+fn bring_to_edition_5(edit record: Record) {
+  for index, corrections in map_in_context(record, corrections_now) {
+    record.correct(index, corrections)
+  }
+}
+
 fn bring_up_to_date(edit record: Record) {
   if record.edition < 2 { bring_to_edition_2(edit record) }
   if record.edition < 3 { bring_to_edition_3(edit record) }
-  bring_to_edition_4(edit record)
+  if record.edition < 4 { bring_to_edition_4(edit record) }
+  bring_to_edition_5(edit record)
   record.mark_current()
 }
 

@@ -6,7 +6,7 @@ import ../reporting/doubts { Meaning }
 import ../reporting/hearing { Hearing }
 import ../reporting/helpers { hearing_of }
 import ../reporting/pieces { Slot }
-import ./cases { paragraphs }
+import ./cases { heard, paragraphs }
 import ./fair_copy { plain_text }
 import ./lines { lines_of, uncorrected_pieces }
 
@@ -115,7 +115,7 @@ fn move_hearing(edit record: Record, days: Int) {
 // The page saved no edition at first, even after it had stopped leaving day phrases as spoken.
 fn reopened_copy(record: Record, has_edition: Bool) -> Text {
   saved = json.encode(record)
-  text = if has_edition { saved } else { saved.replace(`,"edition":4`, "") }
+  text = if has_edition { saved } else { saved.replace(`,"edition":5`, "") }
   expect text.contains("edition") == has_edition
   fair_copy_of(record_from(text) else panic("the work can't be read"))
 }
@@ -147,7 +147,7 @@ test "earlier work is carried over only once" {
 test "earlier work isn't asked again whether its converted sentences are minutes" {
   var record = converted("She said it was late. She said it was wet.")
   record.put_back(1)
-  var opened = record_from(json.encode(record).replace(`,"edition":4`, "")) else panic("unread")
+  var opened = record_from(json.encode(record).replace(`,"edition":5`, "")) else panic("unread")
   opened.convert(1)
   expect fair_copy_of(opened)
     .ends_with("said that she had said it had been late. [Minutes?] She said it was wet.\n")
@@ -205,7 +205,7 @@ fn from_edition_1(spoken: Str, answers: [(Int, Meaning)], corrections: [Correcti
   var record = converted(spoken)
   for (at, meaning) in answers { record.answer(0, at, meaning) }
   record.correct(0, corrections)
-  saved = json.encode(record).replace(`"edition":4`, `"edition":1`)
+  saved = json.encode(record).replace(`"edition":5`, `"edition":1`)
   opened = record_from(saved) else panic("the work can't be read")
   expect record_from(json.encode(opened)) == opened
   lines_of(opened)[0].minute?.text else ""
@@ -303,7 +303,7 @@ test "earlier work keeps its decisions where it's now taken for a transcript's f
   record.answer(1, 0, :minuted)
   record.answer(2, 4, :body)
   record.put_back(4)
-  var opened = record_from(json.encode(record).replace(`"edition":4`, `"edition":2`))
+  var opened = record_from(json.encode(record).replace(`"edition":5`, `"edition":2`))
     else panic("the work can't be read")
   opened.convert(4)
   expect paragraphs(opened) == [
@@ -317,7 +317,7 @@ test "earlier work keeps its decisions where it's now taken for a transcript's f
 test "edition 2's decisions stay on their words" {
   var record = converted("1.2 We know we left.")
   record.answer(0, 2, :body)
-  expect record_from(json.encode(record).replace(`"edition":4`, `"edition":2`)) == record
+  expect record_from(json.encode(record).replace(`"edition":5`, `"edition":2`)) == record
 }
 
 // As saved by a page that minuted fillers.
@@ -344,7 +344,7 @@ fn from_edition_3(spoken: Str, corrections: [Correction], answers: [(Int, Meanin
   for (at, meaning) in answers { record.answer(last, at, meaning) }
   record.correct(last, corrections)
   record.set_quoted(last, true)
-  var opened = record_from(json.encode(record).replace(`"edition":4`, `"edition":3`))
+  var opened = record_from(json.encode(record).replace(`"edition":5`, `"edition":3`))
     else panic("the work can't be read")
   expect record_from(json.encode(opened)) == opened
   opened.set_quoted(last, false)
@@ -398,4 +398,29 @@ test "a sentence with a filler isn't asked about again once it's settled" {
   expect from_edition_3(spoken, [], answers: [(whole_sentence, :spoken)]) == shifted
   expect from_edition_3(spoken, [], answers: [(whole_sentence, :minuted)]) == spoken
   expect from_edition_3(spoken, []) == "Um, [she?] said that it was late."
+}
+
+// The minute of a turn of one sentence, which edition 4 saved with these decisions. Each rewording
+// has its word's place, what the page wrote, and what the clerk did.
+fn from_edition_4(
+  turn: Str,
+  rewordings: [(Int, Text, Text)],
+  answers: [(Int, Meaning)] = [],
+) -> Text {
+  var record = heard(turn)
+  for (at, meaning) in answers { record.answer(0, at, meaning) }
+  record.correct(0, rewordings.map(((at, was, wording)) => rewording(at, was, wording)))
+  opened = record_from(json.encode(record).replace(`"edition":5`, `"edition":4`))
+    else panic("the work can't be read")
+  expect record_from(json.encode(opened)) == opened
+  paragraphs(opened)[0].trim_prefix("Ms Okafor said that ")
+}
+
+test "a rewording of 'ago' holds now that the page writes 'earlier'" {
+  expect from_edition_4("A. I left an hour ago.", [(4, "before the hearing", "previously")])
+    == "she had left an hour previously."
+  expect from_edition_4("A. I left an hour ago today.", [(5, "3 March 2027", "that day")])
+    == "she had left an hour earlier that day."
+  expect from_edition_4("A. I left an hour ago today.", [(5, "1 March 2027", "that day")])
+    == "she had left an hour earlier on 3 March 2027."
 }

@@ -12,7 +12,7 @@ import ./doubts { Doubt, Reading }
 import ./draft { Draft }
 import ./hearing { HearingDate }
 import ./occasions { Occasion, Phrase, phrase_at, weekday_of }
-import ./spans { follows_span }
+import ./spans { follows_short_span, follows_span }
 import ./spoken_dates { gives_date, is_dated_month }
 import ./tenses { verbs_to_shift }
 import ./whole_words { closes_with }
@@ -56,7 +56,8 @@ fn has_preposition(words: [Word], at: Int) -> Bool {
     "to" => term_at(words, at - 2) is not "spoke" | "spoken" | "talked" | "wrote" | "referred"
     "on" => is_weekday(words[at]) or not is_on_of_verb(words, at)
     "since" | "until" | "till" | "by" | "from" | "of" | "for" | "before" | "after" | "than" => true
-    "during" | "between" | "ago" => true
+    "during" | "between" => true
+    "ago" => not follows_short_span(words, at - 1)
     else => false
   }
 }
@@ -220,6 +221,9 @@ fn resolve_ago(edit draft: Draft, words: [Word], at: Int, next: Phrase?, hearing
   claim builds_on(draft, old draft, at) and identical(draft.choices, old draft.choices)
 
   if term_at(words, at + 1) == "on" and follows_span(words, at + 2) { return }
+  if follows_short_span(words, at) {
+    return draft.replace(at, "earlier", :day, "It may have been during the hearing")
+  }
 
   // "A week ago yesterday" is counted from yesterday, but "years ago today's rules were new" isn't.
   is_from_day = next is some(day)

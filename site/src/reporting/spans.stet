@@ -1,5 +1,7 @@
 // "A week tomorrow" is most often a week after that day, and "a week last Friday" a week before it.
 // But "I booked a week yesterday" is neither, so the clerk says which is meant.
+import ../english/verbs
+import ../reading/kinds { word_set }
 import ../reading/words { Word, term_at }
 import ./doubts { Doubt, Reading }
 import ./draft { Draft }
@@ -55,6 +57,21 @@ pub fn resolve_spans(edit draft: Draft, words: [Word]) {
     doubt = doubt_on_span(word.text, term_at(words, at + 1) == "ago")
     draft.ask(words, at, doubt, :day, size: size)
   }
+}
+
+const short_units = word_set("moment second sec minute min hour hr while awhile")
+
+// As in "an hour and a half" and "a minute or so".
+const after_units = word_set("and or a so more less bit")
+
+// Whether the span that ends before `at` is so short that it may lie within the hearing.
+pub fn follows_short_span(words: [Word], at: Int) -> Bool {
+  for word in reverse words[..at] {
+    if short_units.has(verbs.head(word.term).trim_suffix("s")) { return true }
+    if word.kind != :number and not after_units.has(word.term) { break }
+  }
+
+  false
 }
 
 // "Tomorrow week" isn't tomorrow, and has no place for a word that says which way it's counted.
