@@ -1,4 +1,6 @@
 // A "she" that was spoken can be told from one that stands for the speaker.
+import ../reporting/hearing { Gender }
+import ../reporting/helpers { hearing_of }
 import ./cases { answered, asked, heard, paragraphs, unticked }
 import ./lines { lines_of, progress_of }
 
@@ -47,4 +49,53 @@ test "nothing is marked where nobody could be mistaken, or in a question or a qu
   expect answered("Did she give it?") == "Ms Okafor asked whether she had given it."
   expect answered("Did Mrs Smith cut my wrist?")
     == "Ms Okafor asked whether Mrs Smith had cut her wrist."
+}
+
+// A figure is a place for a person: 0 as a subject, 1 as an object, 2 before a noun, 3 as its owner
+// with no noun, and 4 as a reflexive.
+const clauses = [
+  "0 gave it", "0 never locked it", "0 fell", "Smith hit 1", "Mrs Smith blamed 1",
+  "Mr Jones spoke to 1", "it was 2 fault", "Mrs Smith cut 2 wrist", "the keys were 3",
+  "0 lost 2 keys", "0 hurt 4", "we saw 1", "the door was open",
+]
+
+const me = ["I", "me", "my", "mine", "myself"]
+const you = ["you", "you", "your", "yours", "yourself"]
+const she = ["she", "her", "her", "hers", "herself"]
+const he = ["he", "him", "his", "his", "himself"]
+
+fn about(person: [Str], clause: Str) -> Text {
+  var text: Text = clause
+  for figure, form in person { text = text.replace("{figure}", form) }
+  text
+}
+
+// Every statement of two clauses, each of which is about one of two people, has a minute of its
+// own.
+fn expect_told_apart(opening: Str, one: [Str], other: [Str], gender: Gender) {
+  (first, second) = (each(clauses), each(clauses))
+  var minuted = Map<Text, Text>()
+  for a in [one, other] {
+    for b in [one, other] {
+      spoken = "{opening} Then {about(a, first)} because {about(b, second)}."
+      minute = paragraphs(heard(spoken, hearing: hearing_of(gender: gender))).last() else ""
+      expect (minute, minuted.get_or_insert(minute, spoken)) == (minute, spoken)
+    }
+  }
+}
+
+test "a statement about someone else never has the minute of one about its speaker" {
+  (tag, other, gender) = each(
+    ("A.", she, Gender.she),
+    ("A.", he, Gender.he),
+    ("MS ROE:", she, Gender.he),
+    ("MR HALE:", he, Gender.she),
+  )
+
+  expect_told_apart(tag, me, other, gender)
+}
+
+test "nor of one that's put to the witness" {
+  (other, gender) = each((she, Gender.she), (he, Gender.he))
+  expect_told_apart("{each("MS ROE:", "MR HALE:")} / Q.", you, other, gender)
 }
