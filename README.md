@@ -128,6 +128,31 @@ that" in such a fair copy.
   known by its "[Not yet converted", and its paragraphs needn't have empty lines between them.
   Earlier work isn't asked about a sentence that it had settled.
 
+## Someone else with the speaker's pronoun
+
+These rules hold for a statement in any turn, and in plain testimony. They leave out questions, and
+speakers who take "they".
+
+**The speaker is named** in brackets if the sentence has a spoken "he" or "she", in any form, that
+shares her pronoun. She's also named at each "I", "me", "my" or "mine" after a title that shares it,
+so "Mrs Smith cut my wrist" gives "her (Ms Okafor’s) wrist".
+
+**Otherwise the first such pronoun is marked,** as in "she (not Ms Okafor)" and "her (not Ms
+Okafor’s) fault". There's no menu, and the clerk can reword it. That rewording outlasts a change of
+name or pronouns, unless it has a "(not …)" of its own. The pronoun is also marked if the speaker is
+only named after a later title or "you", since "She gave Mrs Smith my keys" would otherwise get the
+minute of "I gave Mrs Smith my keys".
+
+**After a "you" that's the witness,** her pronoun is marked in the same way if the speaker's is the
+other one. So Mr Hale's "You lost her keys" gives "Ms Okafor had lost her (not Ms Okafor’s) keys".
+
+*Their limits.* "Counsel" takes "they" until that's changed, so Counsel's "You lost her keys" and
+"You lost your keys" get the same minute. Only the titles listed under **People** count, so "My
+sister cut my wrist" gives a plain "her wrist", which is then always the speaker's. Whether "her" is
+an owner goes by lists of words, so "He saw her work" gets "(not Ms Okafor)" and "He called her
+names" gets "(not Ms Okafor’s)". A pronoun with a capital that's beside a name, as in "Dr He", is
+taken for a part of it.
+
 ## Clauses with nothing to announce them
 
 These rules hold in any turn, and in plain testimony.
@@ -416,7 +441,8 @@ These are known to come out wrong with no menu, and need rewording or quoting:
   a finding.
 - A later "we" or "you" follows the answer for the one before it in the sentence, until it's
   changed.
-- Where someone else shares the speaker's pronoun, the speaker is named, as in "her (Ms Okafor)".
+- Where a spoken pronoun is the speaker's too, the speaker is named, as in "her (Ms Okafor)". That
+  goes for questions and for "they" as well.
 - A sentence that opens with the speaker's name, however it's punctuated, and a verb such as "said",
   "asked" or "told" is left as minutes. For "She said that", the clerk is asked.
 - Any other sentence that could be minutes waits behind a **Minutes** menu. That's "She said it

@@ -31,7 +31,8 @@ const verbs_taking_that = verbs.forms_of("{of_facts} {of_people}")
 const verbs_of_people = verbs.forms_of(of_people)
 
 // As in "saw you leave".
-const verbs_before_infinitive = verbs.forms_of("feel hear help let make notice observe see watch")
+pub const verbs_before_infinitive =
+  verbs.forms_of("feel hear help let make notice observe see watch")
 
 // As in "offered you help".
 pub const verbs_of_giving = verbs.forms_of("""

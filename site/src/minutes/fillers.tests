@@ -278,12 +278,13 @@ test "a hedge with a filler in it is still a hedge" {
 
 test "a filler neither raises nor hides the question whether a sentence is minutes" {
   expect answered("He left because, um, she said it was late.")
-    == "Ms Okafor said that he had left because she had said it had been late."
+    == "Ms Okafor said that he had left because she (not Ms Okafor) had said it had been late."
   expect answered("She, er, said it was late.") == "[Minutes?] She, er, said it was late."
   var record = unticked("Um, she said that it was, you know, late.")
   expect paragraphs(record) == ["Um, [she?] said that it was, you know, late."]
   record.answer(0, 2, :spoken)
-  expect paragraphs(record) == ["Ms Okafor said that she had said that it had been late."]
+  expect paragraphs(record)
+    == ["Ms Okafor said that she (not Ms Okafor) had said that it had been late."]
 }
 
 test "earlier minutes that kept a filler aren't changed when they're pasted back" {

@@ -11,6 +11,7 @@ fn was_written_as(piece: Piece, text: Str) -> Bool {
   match piece.change?.reason {
     some(:day) if piece.text == "earlier" => text.starts_with("before")
     some(:day) => piece.text == "on {text}" or piece.text == "in {text}"
+    some(:person) => piece.choice is none and piece.text.starts_with("{text} (")
     else => false
   }
 }

@@ -149,8 +149,9 @@ test "earlier work isn't asked again whether its converted sentences are minutes
   record.put_back(1)
   var opened = record_from(json.encode(record).replace(`,"edition":5`, "")) else panic("unread")
   opened.convert(1)
-  expect fair_copy_of(opened)
-    .ends_with("said that she had said it had been late. [Minutes?] She said it was wet.\n")
+  expect fair_copy_of(opened).ends_with(
+    "that she (not Ms Okafor) had said it had been late. [Minutes?] She said it was wet.\n"
+  )
 }
 
 // Each has its doubt or its day at word 3, so that the steps often meet.
@@ -392,7 +393,7 @@ test "a 'you' keeps the answer that it took from 'you know'" {
 }
 
 test "a sentence with a filler isn't asked about again once it's settled" {
-  shifted = "Ms Okafor said that she had said that it had been late."
+  shifted = "Ms Okafor said that she (not Ms Okafor) had said that it had been late."
   expect from_edition_3("She said that it was, you know, late.", []) == shifted
   spoken = "Um, she said that it was late."
   expect from_edition_3(spoken, [], answers: [(whole_sentence, :spoken)]) == shifted
@@ -423,4 +424,40 @@ test "a rewording of 'ago' holds now that the page writes 'earlier'" {
     == "she had left an hour earlier that day."
   expect from_edition_4("A. I left an hour ago today.", [(5, "1 March 2027", "that day")])
     == "she had left an hour earlier on 3 March 2027."
+}
+
+// As saved by a page that left a spoken "she" unmarked.
+const work_with_she = [
+  `{"hearing":{"speaker":"Ms Okafor","gender":"she","body":"the Trust","listener":"the Chair",`,
+  `"date":"2027-03-03"},"testimony":"A. She gave it to us.","sentences":[`,
+  `{"spoken":"She gave it to us.","starts_paragraph":true,"stage":"converted",`,
+  `"answers":[[4,"body"]],"corrections":[{"slot":{"at":0,"is_insertion":false},`,
+  `"instead_of":"she","wording":"the manager"}],"turn":0,"tag":"A.","is_note":false}],`,
+  `"edition":4,"is_transcript":true,"turns":[{"tag":"A."}],"people":{}}`,
+].join("")
+
+test "a saved rewording of 'she' holds, whoever the speaker turns out to be" {
+  tab = opened_on(work_with_she)
+  tab.click("Fair copy")
+  expect tab.texts(css(".paragraph"))
+    == ["Ms Okafor said that the manager had given it to the Trust."]
+  expect tab.count(css(".unfinished")) == 0
+  tab.type("Speaker", "Ms Obi")
+  expect tab.texts(css(".paragraph")) == ["Ms Obi said that the manager had given it to the Trust."]
+  tab.type("Pronouns", "he / him")
+  expect tab.texts(css(".paragraph")) == ["Ms Obi said that the manager had given it to the Trust."]
+}
+
+test "a rewording of a mark lapses with the speaker's name only if it's a mark itself" {
+  (wording, renamed) = each(("she", "she"), ("the RN (not Ms Okafor)", "she (not Ms Obi)"))
+  var record = converted("Then she left.")
+  reword(edit record, 0, 1, wording)
+  expect paragraphs(record) == ["Ms Okafor said that then {wording} had left."]
+  record.set_hearing(Hearing { ..record.hearing, speaker: "Ms Obi" })
+  expect paragraphs(record) == ["Ms Obi said that then {renamed} had left."]
+}
+
+test "a rewording of 'my' holds now that the speaker is named after a title" {
+  expect from_edition_4("A. Mrs Smith cut my wrist.", [(3, "her", "the witness’s")])
+    == "Mrs Smith had cut the witness’s wrist."
 }

@@ -51,12 +51,57 @@ test "nothing is marked where nobody could be mistaken, or in a question or a qu
     == "Ms Okafor asked whether Mrs Smith had cut her wrist."
 }
 
+test "the mark is an owner's where the pronoun is" {
+  (spoken, marked) = each(
+    ("Her notes were lost.", "her (not Ms Okafor’s) notes"),
+    ("He took her mother's keys.", "her (not Ms Okafor’s) mother's"),
+    ("He went to her old room.", "her (not Ms Okafor’s) old"),
+    ("It was her first shift.", "her (not Ms Okafor’s) first"),
+    ("He gave her keys to Smith.", "her (not Ms Okafor’s) keys"),
+    ("He hurt her back.", "her (not Ms Okafor’s) back"),
+    ("The keys were hers.", "hers (not Ms Okafor’s)."),
+    ("He hit her.", "her (not Ms Okafor)."),
+    ("He hit her twice.", "her (not Ms Okafor) twice"),
+    ("He saw her two days later.", "her (not Ms Okafor) two"),
+    ("He gave her the dose.", "her (not Ms Okafor) the"),
+    ("He gave her 5 mg.", "her (not Ms Okafor) 5"),
+    ("He saw her leave.", "her (not Ms Okafor) leave"),
+    ("He found her dead.", "her (not Ms Okafor) dead"),
+    ("He kept her informed.", "her (not Ms Okafor) informed"),
+    ("He took her home.", "her (not Ms Okafor) home"),
+    ("He saw her yesterday.", "her (not Ms Okafor) on 2"),
+    ("Mrs Smith cut herself.", "herself (not Ms Okafor)."),
+    ("No, SHE gave it.", "SHE (not Ms Okafor) had"),
+  )
+
+  expect answered(spoken).contains(marked)
+}
+
+test "the speaker is named at each word for her after a title, and at none before it" {
+  expect answered("I told Mrs Smith that I hurt myself on my ward.")
+    == "Ms Okafor said that she had "
+      + "told Mrs Smith that she (Ms Okafor) [hurt?] herself on her (Ms Okafor’s) ward."
+  expect answered("I gave Mrs Smith my keys.")
+    == "Ms Okafor said that she had given Mrs Smith her (Ms Okafor’s) keys."
+  expect answered("She gave Mrs Smith my keys.")
+    == "Ms Okafor said that she (not Ms Okafor) had given Mrs Smith her (Ms Okafor’s) keys."
+  expect answered("Mr Smith cut my wrist.") == "Ms Okafor said that Mr Smith had cut her wrist."
+}
+
+test "a name isn't marked, and nor is anything that's said by a speaker who takes 'they'" {
+  expect paragraphs(heard("MR HALE: Then Dr He left. His Honour knew."))
+    .all(minute => not minute.contains("(not"))
+  expect paragraphs(heard("A. They saw her.", hearing: hearing_of(gender: :they)))
+    == ["Ms Okafor said that they had seen her."]
+  expect asked("You lost her keys.") == "Counsel said that Ms Okafor had lost her keys."
+}
+
 // A figure is a place for a person: 0 as a subject, 1 as an object, 2 before a noun, 3 as its owner
 // with no noun, and 4 as a reflexive.
 const clauses = [
   "0 gave it", "0 never locked it", "0 fell", "Smith hit 1", "Mrs Smith blamed 1",
   "Mr Jones spoke to 1", "it was 2 fault", "Mrs Smith cut 2 wrist", "the keys were 3",
-  "0 lost 2 keys", "0 hurt 4", "we saw 1", "the door was open",
+  "0 lost 2 keys", "0 hurt 4", "we saw 1", "you hit 1", "the door was open",
 ]
 
 const me = ["I", "me", "my", "mine", "myself"]
@@ -90,6 +135,7 @@ test "a statement about someone else never has the minute of one about its speak
     ("A.", he, Gender.he),
     ("MS ROE:", she, Gender.he),
     ("MR HALE:", he, Gender.she),
+    ("MS ROE: / Q.", she, Gender.she),
   )
 
   expect_told_apart(tag, me, other, gender)

@@ -12,6 +12,7 @@ import ./parties {
   pronoun_for,
 }
 import ./people { Exchange, gender_for_title }
+import ./questions { is_question }
 import ./tenses { Plurals, rules_out }
 
 type Person = speaker | we | you
@@ -77,8 +78,11 @@ fn resolve_speaker(
   earlier: [Party],
 ) {
   pronoun = pronoun_for(hearing.gender)
-  is_shared =
-    is_taken(words, pronoun) or earlier.any(it => it.is_person() and it.pronoun == pronoun)
+  follows_title = not is_question(words)
+    and words[..at].any(word => gender_for_title(word.text) == hearing.gender)
+  is_shared = is_taken(words, pronoun)
+    or follows_title
+    or earlier.any(it => it.is_person() and it.pronoun == pronoun)
   if is_shared and case != :reflexive {
     named = with_name(pronoun, hearing.speaker_name(), case)
     draft.replace(at, named, :person, "The speaker, named because someone else has this pronoun")
@@ -130,7 +134,7 @@ fn person_called(
 }
 
 // The "Your" of "Your Honour" is never the witness's.
-fn starts_title(words: [Word], at: Int) -> Bool {
+pub fn starts_title(words: [Word], at: Int) -> Bool {
   words.get(at + 1)?.text is some("Honour" | "Lordship" | "Ladyship" | "Worship")
 }
 

@@ -17,7 +17,7 @@ test "the frame varies through a paragraph, and names the speaker where it has t
   expect minuted("I agree!", place: 1) == "She added that she agreed."
   expect minuted("But I agree.", place: 2) == "But she said that she agreed."
   expect minuted("Well, this is new.", place: 2) == "She said that that was new."
-  expect minuted("She agrees.", place: 2) == "Ms Okafor said that she agreed."
+  expect minuted("She agrees.", place: 2) == "Ms Okafor said that she (not Ms Okafor) agreed."
 }
 
 test "a paragraph's number stays in front of the frame" {
@@ -393,7 +393,7 @@ test "the clerk says whether 'She said that' is minutes or testimony about someo
   expect minuted(sentence) == "[She?] added that it was late."
   expect minuted(sentence, answer: :minuted) == sentence
   expect minuted(sentence, answer: :spoken)
-    == "Ms Okafor said that she had added that it had been late."
+    == "Ms Okafor said that she (not Ms Okafor) had added that it had been late."
   expect minuted("She said that mine workers knew.") == "[She?] said that mine workers knew."
   expect minuted(`She said: “a " was you “”`).starts_with("[She?] said:")
   expect minuted("She said that I knew.")
@@ -402,8 +402,8 @@ test "the clerk says whether 'She said that' is minutes or testimony about someo
 
 test "the clerk is asked about any other sentence that could be minutes" {
   (sentence, converted) = each(
-    ("She said she was unwell.", "she had said she had been unwell."),
-    ("She then asked if it was shut.", "she had then asked if it had been shut."),
+    ("She said she was unwell.", "she (not Ms Okafor) had said she had been unwell."),
+    ("She then asked if it was shut.", "she (not Ms Okafor) had then asked if it had been shut."),
     ("Mrs Okafor said it was late.", "Mrs Okafor had said it had been late."),
     ("Ms Grace Okafor said that it was.", "Ms Grace Okafor had said that it had been."),
     ("The witness said that it was late.", "the witness had said that it had been late."),
@@ -448,9 +448,11 @@ fn answered(sentence: Str, meaning: Meaning, place: Int = 0) -> Minute {
   report(sentence, Context { hearing: hearing_of(), answers, place_in_paragraph: place })
 }
 
-// This counts by spelling alone, so that it shares nothing with the code that recognises words.
+// This counts by spelling alone, so that it shares nothing with the code that recognises words. The
+// mark on someone else's "she" denies nothing that was said.
 fn times_in(text: Str, word: Str) -> Int {
-  spelled_out = text.replace("n't", " not").replace("“", "").replace("”", "").lower_ascii()
+  unmarked = text.replace("(not Ms Okafor", "")
+  spelled_out = unmarked.replace("n't", " not").replace("“", "").replace("”", "").lower_ascii()
   spelled_out.split_in(ascii_set(" ,.?!()")).count(part => part == word)
 }
 

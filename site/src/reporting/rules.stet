@@ -9,6 +9,7 @@ import ./frame { Opening, add_frame, settle_stops }
 import ./pointers { resolve_pointers }
 import ./pronouns { resolve_pronouns }
 import ./questions { Question, settle_auxiliary }
+import ./someone_else { mark_someone_else }
 import ./spans { resolve_spans }
 import ./tenses { shift_tenses }
 
@@ -25,6 +26,7 @@ pub fn apply_rules(
   add_frame(edit draft, words, opening, question, context)
   resolve_pointers(edit draft, words)
   plurals = resolve_pronouns(edit draft, words, context.hearing, exchange: context.exchange)
+  if question is none { mark_someone_else(edit draft, words, context) }
   shift_tenses(edit draft, words, plurals)
   if question?.inversion is some(inversion) { settle_auxiliary(edit draft, words, inversion) }
   first_spoken = words.find_where(word => word.order == opening.first)

@@ -71,8 +71,8 @@ test "the clerk says whether pasted sentences are minutes already, for all of th
     ("Minutes", "She said it was late. She said it was wet."),
     (
       "Testimony",
-      "Ms Okafor said that she had said it had been late. "
-        + "Ms Okafor added that she had said it had been wet.",
+      "Ms Okafor said that she (not Ms Okafor) had said it had been late. "
+        + "Ms Okafor added that she (not Ms Okafor) had said it had been wet.",
     ),
   )
 
