@@ -153,6 +153,26 @@ an owner goes by lists of words, so "He saw her work" gets "(not Ms Okafor)" and
 names" gets "(not Ms Okafor’s)". A pronoun with a capital that's beside a name, as in "Dr He", is
 taken for a part of it.
 
+## A short "'s" or "'d"
+
+**An "'s" that's a verb** is a menu, with "had" and "was", before any past participle but "been",
+"got" or "had", as in "He's owed an apology". So are "he's no" and "she's no", apart from "no
+longer". Elsewhere it's "is".
+
+**A "'d" before a noun** is "had", and is shifted as that is, so "I'd no idea" gives "had had no
+idea". The noun may have a word such as "a", "the", "no", "my", "some" or "good" before it.
+
+**An owner's "'s" stays.** After a noun, it's read as a verb only before "a", "an", "the", "my",
+"our", "your", "not", "never", "going", "been" or "got". Before all but the last two, it still stays
+if two of these hold: its clause has had a verb, other than one such as "think"; its noun follows a
+preposition; and a time follows it, as in "I went to my mother's the day before". It also stays
+after an opening "at", as in "At my mother's the door was locked".
+
+*Their limits.* "She's nothing to hide" is taken for "is". A noun with nothing before it is known by
+a plural, an ending such as "-tion" or a short list, so "I'd work to do" gets "would". "It was my
+mother's not mine" still gains a "was". And "Smith's owed an apology" is taken for an owner, so it's
+quoted, or left as spoken if the sentence has another verb.
+
 ## Clauses with nothing to announce them
 
 These rules hold in any turn, and in plain testimony.

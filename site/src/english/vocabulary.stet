@@ -79,10 +79,16 @@ fn may_lead_to_verb(term: Str) -> Bool {
   term == "you" or classes.get(term) is some(:subject | :auxiliary)
 }
 
+fn is_verb_form(term: Str) -> Bool {
+  term is "be" | "been" or verbs.is_base(term) or verbs.is_participle(term)
+}
+
 // Two words that act as one adverb: "no longer", and "sort of" in "I sort of knew".
 fn starts_adverb_pair(words: [Word], at: Int) -> Bool {
   match (term_at(words, at), term_at(words, at + 1)) {
     ("no", "longer") => true
+    ("no", "sooner" | "doubt") if term_at(words, at - 1) == "'d" =>
+      is_verb_form(term_at(words, at + 2))
     ("sort" | "kind", "of") => may_lead_to_verb(term_at(words, at - 1))
     else => false
   }

@@ -461,3 +461,30 @@ test "a rewording of 'my' holds now that the speaker is named after a title" {
   expect from_edition_4("A. Mrs Smith cut my wrist.", [(3, "her", "the witness’s")])
     == "Mrs Smith had cut the witness’s wrist."
 }
+
+test "a rewording of a short form holds, and leaves nothing to decide" {
+  expect from_edition_4("A. He's owed an apology.", [(1, "had", "was")])
+    == "he was owed an apology."
+  expect from_edition_4("A. He's no family.", [(1, "was", "had")]) == "he had no family."
+  expect from_edition_4("A. I'd no idea.", [(1, "would", "had")]) == "she had no idea."
+  (rewordings, place) = each(
+    ([(4, "mother", "mother's"), (5, "was", "")], "mother's"),
+    ([(4, "mother", "mother's"), (5, "was", "house")], "mother's house"),
+    ([(4, "mother", "aunt"), (5, "was", "'s")], "aunt's"),
+  )
+
+  saved: List<(Int, Text, Text)> =
+    rewordings.map(((at, was, wording)) => (at, "{was}", "{wording}"))
+  expect from_edition_4(
+    "A. I went to my mother's the day before we left.",
+    saved + [(10, "had left", "had gone")],
+    answers: [(9, :body)],
+  ) == "she had gone to her {place} the day before the Trust had gone."
+}
+
+test "a rewording beside a short form stays lapsed if an answer made it lapse" {
+  expect from_edition_4("A. He's gone.", [(1, "had", "had long")], answers: [(1, :present)])
+    == "he was gone."
+  expect from_edition_4("A. It's true we are late.", [(4, "were", "ran")], answers: [(3, :body)])
+    == "it was true the Trust was late."
+}

@@ -71,6 +71,7 @@ test "an 's that can be only one verb is minuted as its full form is" {
     ("I think the man at the desk_ a nurse.", "is"),
     ("I heard my mother_ the night nurse.", "is"),
     ("I said to him my mother_ not well.", "is"),
+    ("I found out my mother_ a nurse.", "is"),
     ("I went in and the ward_ a mess.", "is"),
     ("At the moment staffing_ a problem.", "is"),
     ("I went to the shop that_ the nearest.", "is"),
@@ -83,7 +84,7 @@ const owned = [
   "no idea", "a key", "an idea", "the keys", "my doubts", "two residents", "4 keys", "some time",
   "nothing to do", "time to check", "concerns", "doubts about it", "reason to go", "permission",
   "good reason", "serious concerns", "absolutely no idea", "not a clue", "no doubt that he left",
-  "Smith's key", "little time", "enough staff",
+  "Smith's key", "little time", "safeguarding training", "enough staff",
 ]
 
 test "a 'd before a noun is minuted as 'had' is" {
@@ -120,6 +121,8 @@ test "an 's with no noun after it stays where its clause has no room for another
     "I went to _ the day before.",
     "My son stayed at _ a week later.",
     "I left _ the next morning.",
+    "I went round _ a lot.",
+    "I went to Jo's and _ the day before.",
     "I was at _ not at home.",
     "I drove from _ a different way.",
     "At _ the door was locked.",

@@ -11,7 +11,7 @@ const endings = [
   ("'s", "'s"),
 ]
 
-const never_owners = word_set("he she it that there here what who where when why how")
+pub const never_owners = word_set("he she it that there here what who where when why how")
 const never_owned = word_set("been got not never a an the my our your going")
 
 // People leave the apostrophe out of these, and seldom mean another word by them.

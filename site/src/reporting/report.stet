@@ -22,6 +22,7 @@ import ./promises { every_word_is_written, is_left_as, keeps_words, survives_in 
 import ./questions { Inversion, in_statement_order, is_question, read_question }
 import ./rules { apply_rules }
 import ./several_people { is_put_to_several }
+import ./short_forms { with_short_forms_settled }
 import ./spans { has_span_after_day }
 import ./tenses { verbs_to_shift }
 import ./whole_words { is_set_apart, label_keeps }
@@ -144,7 +145,9 @@ fn left_with_menu(sentence: Str, pronoun: Word, choice: Choice) -> Minute {
 fn words_heard(words: [Word], context: Context) -> List<Word> {
   claim keeps_evidence(result, words) and is_question(result) == is_question(words)
 
-  if context.keeps_fillers { words.list() } else { without_fillers(words) }
+  with_short_forms_settled(
+    if context.keeps_fillers { words.list() } else { without_fillers(words) }
+  )
 }
 
 pub fn report(sentence: Str, context: Context) -> Minute {

@@ -9,6 +9,7 @@ import ./frame { Opening, add_frame, settle_stops }
 import ./pointers { resolve_pointers }
 import ./pronouns { resolve_pronouns }
 import ./questions { Question, settle_auxiliary }
+import ./short_forms { write_short_forms }
 import ./someone_else { mark_someone_else }
 import ./spans { resolve_spans }
 import ./tenses { shift_tenses }
@@ -24,6 +25,7 @@ pub fn apply_rules(
   claim may_skip_a_day(words) or has_dates(draft, words, words.size, context.hearing.date)
 
   add_frame(edit draft, words, opening, question, context)
+  write_short_forms(edit draft, words)
   resolve_pointers(edit draft, words)
   plurals = resolve_pronouns(edit draft, words, context.hearing, exchange: context.exchange)
   if question is none { mark_someone_else(edit draft, words, context) }

@@ -1,5 +1,4 @@
 // Moves each finite verb one step back in time. Every rule reads the word as it was spoken.
-import ../english/evidence { has_object }
 import ../english/finite_verbs { FiniteVerb, finite_verbs }
 import ../english/second_person { you_before }
 import ../english/verb_groups {
@@ -64,13 +63,9 @@ fn shift_contraction(edit draft: Draft, words: [Word], at: Int, plurals: Plurals
   term = term_at(words, verb)
   is_would = words[at].term == "'d"
   other = if is_would { "would" } else { was_or_were(words, at, plurals) }
-  could_be_had = is_participle(words, verb) or (is_would and term == "better")
-  must_be_had = if is_would {
-    not verbs.is_base(term)
-  } else {
-    term is "been" | "got" or has_object(words, verb)
-  }
-
+  may_lack = term == "no" and term_at(words, before(words, at)) is "he" | "she"
+  could_be_had = is_participle(words, verb) or if is_would { term == "better" } else { may_lack }
+  must_be_had = if is_would { not verbs.is_base(term) } else { term is "been" | "got" | "had" }
   if not could_be_had or must_be_had {
     return draft.replace(at, if could_be_had { "had" } else { other }, :tense, present_note)
   }
