@@ -254,49 +254,64 @@ order, with no menu.
 
 These rules hold in any turn, and in plain testimony.
 
-**For the owner: "sort of" and "kind of" always stay.** The ticket lists them as fillers, but they
-are hedges too, and the brief says that hedges always survive. "It was, sort of, a threat" doesn't
-say that it was a threat, and the words can't show when nothing was meant by them.
-
-**What goes.** "Um", "er", "erm", "uh" and "you know" are left out where they're set off, by a comma
-or the sentence's start before them, and a comma or its full stop after. So is an "I mean" that has
-only other fillers or a "Well," before it. The minute is then what the rest of the sentence gives,
-and **Original** lists each one that went. A sentence that's quoted, or left as minutes, has every
+**The fillers** are "um", "er", "erm", "uh" and "you know", where they're set off by a comma or the
+sentence's start before them, and a comma or its full stop after. So is an "I mean" that has only
+other fillers or a "Well," before it. "Sort of" and "kind of" are hedges, and always stay.
+**Original** lists each filler that went. A sentence that's quoted, or left as minutes, has every
 word, so "Yes, you know." is quoted whole, as "Yes." is.
 
-*Its limit.* A "?", a "!", a "..." or no stop at all doesn't set a filler off. A capital after an
-opening filler makes a name, as it does after "Well,", so "Um, The door" keeps its "The". And a "you
-know" that's meant, but set off, can still be lost, as in "I know, you know, he knows".
+*Their limit.* A "?", a "!", a "..." or no stop at all doesn't set a filler off. "ER", and an "Um" or
+the like with a capital in mid-sentence, may be names and aren't fillers. A capital after an opening
+filler makes a name, as it does after "Well,", so "Um, The door" keeps its "The".
 
-**Commas.** A filler at either end takes its comma with it. In the middle, both commas go if the
-word after it carries on the phrase before it, as a noun does after "the", a verb after its subject,
-or an object or "at 9" after its verb. Otherwise one stays.
+**At either end,** a filler goes with its comma. So does one after an opening such as "Well," or
+"So,". But these stay, and are minuted as any other words are:
 
-*Its limit.* This goes by lists of words, and leans towards keeping a comma. So "the fire, um, door"
-is taken for two items, and "I had, um, the lock changed" and "I think, um, he left" for two
-clauses. A spare comma can raise a menu, or have a question quoted, as "Was Smith, um, the manager?"
-is. A comma is sometimes lost too: "I ran, um, the alarm ringing" is taken for a verb and its
-object, and "I know that, um, I was there" for one thing that's known.
-
-**What can't safely go** stays as it was spoken, though the sentence's other fillers go:
-
-- "ER", and an "Um" or the like with a capital in mid-sentence, which may be a name.
-- A filler between two numbers, two names or two days, which may mark a correction, as in "5, er, 10
-  mg". It goes if the word is only repeated, if a list goes on, as in "4, um, 5 and 6", or if a name
-  or a day opens a new clause.
-- One after a negative, where a comma might change what's denied, as in "No, um, staff came", "I saw
-  nobody, um, but Smith" and "I don't think, um, it was locked". It goes from "No, um, I didn't" and
-  "I did not, um, check it".
-- One between "before", "since" or "once" and a clause, as in "I had been there before, um, I knew".
 - One that ends a sentence after "said" or "says", or after a lone clause such as "What he did",
-  since it may be what was said or known.
-- An opening "You know," that may be meant: before "don't you" or "do you", or with a later comma
-  before "what", "why", "how", "whether" or a clause with "that".
+  since it may be what was said or known. So does the "er, you know" of "someone, er, you know".
+- An opening "You know," that may be meant: before "don't you" or "do you", or with a later comma or
+  a hesitation before "what", "why", "how", "whether" or a clause with "that".
 - Those of a sentence that has nothing else, or only "Well,".
 
-**Saved work** loses its fillers, and keeps the answers and rewordings for its other words, even
-where the page now words them differently. A rewording of a filler goes with it, and so does one of
-a part of a day that now has one date, such as the "last" of "last, um, Friday".
+**In mid-sentence, a filler goes only in these safe forms,** where "|" is its place. Both commas go:
+
+- between "a", "an", "the", "my", "our", "your", "its" or "their" and its noun or adjective, between
+  "the" and a number or a name, and between a title and its name: "the | office", "Mr | Smith";
+- between a pronoun that's the subject and its verb: "I | checked it", "Did you | check it?";
+- between "have", "do" or a word such as "could", with any "not", and its verb: "did not | check";
+- after "be" or "have", before one of those words for "a" or "the", a number, a listed adjective or
+  a day word, unless a new clause starts there: "was | a busy night", "had | 4 residents";
+- between "at", "for", "from", "into", "of", "to" or "with" and such an "a" or "the";
+- inside "last | Friday", "this | morning" and "yesterday | morning";
+- between "and", "but" or "because" and "I", "we", "he", "she" or "they".
+
+One comma stays:
+
+- after an opening "Yes" or "No", before a subject pronoun or such an "a" or "the": "No | I didn't";
+- where one of those small words is repeated: "I | I left";
+- between an opening clause with "when", "while", "if", "before", "after" or "once" and a subject
+  pronoun, if there's no other comma: "When I arrived | he had gone";
+- in a list of three single words with "the" that ends its clause: "the keys | the log and the rota".
+
+**Everywhere else it stays,** with its commas, as in "5 mg, er, 10 mg" and "No, um, first aid". The
+other words are shifted as they would be without it, and it raises no menu. The exception is a
+filler straight after a negative, between two numbers, names or days, or between "before", "since"
+or "once" and a clause. That may be read as any other words are, so a "you know" there is a menu.
+
+*Their limits.* A correction that has a safe form still loses its filler, so "the nurse, er, the
+doctor and the porter" reads as three people. A "you know" that's meant can still be lost at either
+end, as in "He is a friend, you know". And the forms go by lists of words, so a filler may stay in
+one, as it does in "I had, um, the lock changed".
+
+**A question** has the words that it would have without its fillers, apart from any that stay, or
+else it's quoted with a remark. So is any sentence where one would stay inside a day, as in "the day
+before, er, yesterday". **Report it instead** overrules that, and the words may then need rewording.
+
+**Saved work** keeps the answers and rewordings for its other words, even where the page now words
+them differently. A rewording of a filler that goes, goes with it, and so does one of a part of a day
+that now has one date, such as the "last" of "last, um, Friday". A filler that an earlier version
+left out comes back if it isn't safe, unless the clerk had reworded its comma or taken out the word
+before it. A sentence that they had reworded isn't quoted for its filler.
 
 ## The rules that it keeps
 

@@ -93,17 +93,44 @@ test "one comma stays between two clauses, two items or a repeated word, and aft
 }
 
 // The marked sentence gives the same minute with a filler at any one mark, or at all of them, as it
-// does with none. A "|" stands for a comma, and a "_" for a space.
+// does with none, apart from any filler that stays. A "|" stands for a comma, and a "_" for a
+// space.
 fn expect_as_unspoken(marked: Str) {
   plain = marked.replace("|", ", ").replace("_", " ")
   minute = asked(plain)
   expect not minute.contains("“")
-  expect asked(marked.replace("_", "|").replace("|", ", er, you know, ")) == minute
+  everywhere = asked(marked.replace("_", "|").replace("|", ", er, you know, "))
+  expect everywhere.replace(", er, you know,", "").replace(",", "") == minute.replace(",", "")
   for at, mark in marked.bytes {
     if mark is not '|' | '_' { continue }
     spoken = "{marked[..at]}, um, {marked[at + 1..]}".replace("|", ", ").replace("_", " ")
-    expect (spoken, asked(spoken)) == (spoken, minute)
+    expect (spoken, asked(spoken).replace(", um,", if mark == '|' { "," } else { "" }))
+      == (spoken, minute)
   }
+}
+
+test "a filler goes from each of the safe forms" {
+  marked = each(
+    "It was in the_old room with a_nurse and Mr_Smith.",
+    "I saw the_4 keys at_the desk of_my_ward.",
+    "We_never locked it and_he_left because_I_was_late.",
+    "I did not_lock it, but_I had_checked it, and they could_see.",
+    "It_was_a mess, and he had_2 keys.",
+    "It was_yesterday, or last_Friday_night, or this_morning.",
+    "Did you_lock it?",
+    "So|did you lock it?",
+    "No|the door was locked.",
+    "If he fell|I rang.",
+    "I saw the|the log.",
+  )
+
+  expect_as_unspoken(marked)
+  expect not asked(marked.replace("_", "|").replace("|", ", um, ")).contains("um,")
+}
+
+test "a filler that may part one day from another has its sentence quoted" {
+  sentence = each("I left the day before, er, yesterday.", "I go the day, um, after tomorrow.")
+  expect answered(sentence) == "Ms Okafor said: “{sentence}”"
 }
 
 test "a statement is minuted as it is with its fillers unspoken" {
@@ -124,7 +151,7 @@ test "a statement is minuted as it is with its fillers unspoken" {
       "I_looked_in_the_office|in_the_hall and_in_the_ward.",
       "I_was_tired|hungry and cold.",
       "I_left|at 9 I came back.",
-      "I_left_the day_before_yesterday.",
+      "I_left_the day before yesterday.",
       "I_saw_her_three_days_ago.",
       "I_was_there_this_morning.",
       "I could_have_been_told_to_check_it.",
@@ -226,6 +253,9 @@ test "a filler stays where leaving it out could change the evidence" {
     ("What happened next, you know.", "next, [you?] knew"),
     ("You know, and I know, that it was locked.", "[you?] knew, and she knew"),
     ("You know, of course, why he left.", "[you?] knew, of course"),
+    ("You know, um, that it was locked.", "[you?] knew, um, that"),
+    ("He is someone, er, you know.", "someone, er, [you?] knew"),
+    ("As, um, you know, he left.", ", um, you know, he"),
     ("You know, don't you?", "know, don't you?”"),
     ("You know, er, don't you?", "know, er, don't you?”"),
   )
@@ -236,7 +266,7 @@ test "a filler stays where leaving it out could change the evidence" {
   ).contains(kept)
 }
 
-test "a filler beside a negative, a number or a name goes where the sense is plain" {
+test "a filler beside a negative, a number or a name upsets none of the other words" {
   expect_as_unspoken(
     each(
       "No|I didn't.",

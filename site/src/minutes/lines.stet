@@ -29,6 +29,7 @@ table remark_on(ground: Ground) -> Str {
   :span_after_day    => "A day such as “tomorrow week” can’t safely be dated, so it’s quoted."
   :carried_on        => "This carries on after a dash at the start of its turn, so it’s quoted."
   :several_people    => "This seems to be put to several people, not just the witness, so it’s quoted."
+  :unclear_pause     => "A filler here leaves room for two readings, so the sentence is quoted."
   :broken_off        => "This breaks off at the end of its turn, so it’s quoted as it was spoken."
 }
 

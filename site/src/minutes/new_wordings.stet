@@ -1,11 +1,13 @@
 // Edition 5 writes some words differently. A rewording holds only while the page would write what
 // it replaced, so an earlier one of such a word is tied to what the page writes now.
-import ../reading/words { words_of }
+import ../reading/words { Word, words_of }
 import ../reporting/context { Context }
 import ../reporting/corrections { Correction, proposal }
 import ../reporting/draft { Answers }
-import ../reporting/pieces { Piece }
-import ../reporting/report { report }
+import ../reporting/fillers { pauses_in }
+import ../reporting/pieces { Piece, Slot }
+import ../reporting/report { report, words_heard }
+import ../reporting/staying_fillers { staying_in }
 import ./record { Sentence }
 
 // A rewording of any other text had already lapsed, as one does when the hearing date changes.
@@ -26,17 +28,59 @@ fn may_be_read_anew(piece: Piece, text: Str, answers: Answers) -> Bool {
     and not (is_agreement or answers.has(piece.slot.at))
 }
 
-pub fn corrections_now(sentence: Sentence, saved: Context) -> List<Correction> {
-  if sentence.corrections.is_empty() { return [] }
+// The frame moves if the sentence now opens with another word.
+fn piece_for(correction: Correction, pieces: [Piece]) -> Piece? {
+  pieces.first_where(piece => piece.slot == correction.slot)
+    else pieces.first_where(it => it.change?.reason == :frame and it.text == correction.instead_of)
+}
+
+// A filler isn't put back where the clerk has dealt with the pause, by rewording its comma or by
+// taking out the word before it.
+fn fillers_kept_out(words: [Word], context: Context) -> List<Correction> {
+  heard = words_heard(words, context)
+  var corrections = List<Correction>()
+  for before, filler in staying_in(pauses_in(words, heard), heard) {
+    is_settled = context.corrections.any(it => {
+      word = words.get(it.slot.at) else return false
+      is_beside = not it.slot.is_insertion and before <= word.at <= before + 1
+      is_beside and (word.text == "," or it.wording.is_empty())
+    })
+
+    if not is_settled { continue }
+    for word in filler {
+      slot = Slot { at: word.at, is_insertion: false }
+      corrections.push(Correction { slot, instead_of: word.text, wording: "" })
+    }
+  }
+
+  corrections
+}
+
+// Returns the sentence with the decisions that keep its minute as the clerk had it.
+pub fn with_decisions_kept(sentence: Sentence, saved: Context) -> Sentence {
+  if sentence.corrections.is_empty() { return sentence }
 
   // A quoted sentence's decisions hold again if it's reported instead.
   context = Context { ..saved, corrections: [], is_quoted: false, is_reported: true }
   pieces = report(sentence.spoken, context).pieces
-  has_short_form = words_of(sentence.after_label()).any(word => word.text is "'s" | "'d")
-  sentence.corrections.map(it => {
-    piece = pieces.first_where(piece => piece.slot == it.slot) else return it
+  words = words_of(sentence.after_label())
+  has_short_form = words.any(word => word.text is "'s" | "'d")
+  corrections = sentence.corrections.map(it => {
+    piece = piece_for(it, pieces) else return it
     holds = was_written_as(piece, it.instead_of)
       or (has_short_form and may_be_read_anew(piece, it.instead_of, sentence.answers))
-    if holds { Correction { ..it, instead_of: proposal(piece) } } else { it }
+    Correction {
+      ..it,
+      slot: piece.slot,
+      instead_of: if holds { proposal(piece) } else { it.instead_of },
+    }
   })
+
+  // Quoting it now would lose the clerk's wording.
+  is_unclear = report(sentence.spoken, saved).ground == :unclear_pause
+  Sentence {
+    ..sentence,
+    stage: if is_unclear { :reported } else { sentence.stage },
+    corrections: corrections + fillers_kept_out(words, saved),
+  }
 }

@@ -12,7 +12,7 @@ import ../reporting/pieces { Piece }
 import ../reporting/report { report }
 import ./lines { lines_of, map_in_context, minutes_without_others }
 import ./lost_fillers { decisions_without_fillers }
-import ./new_wordings { corrections_now }
+import ./new_wordings { with_decisions_kept }
 import ./record { Record, current_edition, has_same_words }
 import ./renumbering { renumbered }
 
@@ -131,8 +131,9 @@ fn bring_to_edition_4(edit record: Record) {
 }
 
 fn bring_to_edition_5(edit record: Record) {
-  for index, corrections in map_in_context(record, corrections_now) {
-    record.correct(index, corrections)
+  for index, sentence in map_in_context(record, with_decisions_kept) {
+    record.correct(index, sentence.corrections)
+    if sentence.stage == :reported { record.set_quoted(index, false) }
   }
 }
 

@@ -362,10 +362,10 @@ test "a reworded frame holds when the fillers before it go" {
 
 test "a rewording holds where the page words it differently without the filler" {
   (spoken, corrections, minute) = each(
-    ("I never, um, saw it.", [(5, "had seen", "had noticed")], "she never had noticed it"),
-    ("I was, um, not there.", [(1, "had been", "had stood")], "she had stood not there"),
-    ("I was, um, not there.", [(6, "there", "in")], "she had not been in"),
-    ("I left since, um, today.", [(6, "on 3 March 2027", "then")], "she had left since then"),
+    ("I never, um, saw it.", [(5, "had seen", "had noticed")], "she never, um, had noticed it"),
+    ("I was, um, not there.", [(1, "had been", "had stood")], "she had stood, um, not there"),
+    ("I was, um, not there.", [(6, "there", "in")], "she had, um, not been in"),
+    ("I left since, um, today.", [(6, "on 3 March 2027", "then")], "she had left since, um, then"),
   )
 
   saved = corrections.map(((at, instead_of, wording)) => rewording(at, instead_of, wording))
@@ -401,6 +401,13 @@ test "a sentence with a filler isn't asked about again once it's settled" {
   expect from_edition_3(spoken, []) == "Um, [she?] said that it was late."
 }
 
+fn reopened_from_4(record: Record) -> Record {
+  opened = record_from(json.encode(record).replace(`"edition":5`, `"edition":4`))
+    else panic("the work can't be read")
+  expect record_from(json.encode(opened)) == opened
+  opened
+}
+
 // The minute of a turn of one sentence, which edition 4 saved with these decisions. Each rewording
 // has its word's place, what the page wrote, and what the clerk did.
 fn from_edition_4(
@@ -411,10 +418,7 @@ fn from_edition_4(
   var record = heard(turn)
   for (at, meaning) in answers { record.answer(0, at, meaning) }
   record.correct(0, rewordings.map(((at, was, wording)) => rewording(at, was, wording)))
-  opened = record_from(json.encode(record).replace(`"edition":5`, `"edition":4`))
-    else panic("the work can't be read")
-  expect record_from(json.encode(opened)) == opened
-  paragraphs(opened)[0].trim_prefix("Ms Okafor said that ")
+  paragraphs(reopened_from_4(record))[0].trim_prefix("Ms Okafor said that ")
 }
 
 test "a rewording of 'ago' holds now that the page writes 'earlier'" {
@@ -487,4 +491,29 @@ test "a rewording beside a short form stays lapsed if an answer made it lapse" {
     == "he was gone."
   expect from_edition_4("A. It's true we are late.", [(4, "were", "ran")], answers: [(3, :body)])
     == "it was true the Trust was late."
+}
+
+test "saved work gets its fillers back, unless the clerk had dealt with the pause" {
+  expect from_edition_4("A. We left before, er, after lunch.", [(7, "lunch", "tea")], answers: [
+    (0, :body),
+  ]) == "the Trust had left before, er, after tea."
+  expect from_edition_4("A. It was before, er, after lunch.", [(2, "before", "")])
+    == "it had been after lunch."
+  expect from_edition_4("A. It was 5 mg, er, 10 mg.", [(4, ",", "or rather")])
+    == "it had been 5 mg or rather 10 mg."
+}
+
+test "a question that the clerk had put right isn't quoted for its filler" {
+  question = "Which one did, um, you use?"
+  expect from_edition_4("Q. {question}", []) == "Counsel asked: “{question}”"
+  expect from_edition_4("Q. {question}", [
+    (2, "had done", ""), (3, ",", ""), (7, "used", "had used"),
+  ]) == "Counsel asked which one Ms Okafor had used."
+}
+
+test "a reworded frame holds when a 'you know' before it comes back" {
+  var record = heard("Q. You know, um, that it was locked.")
+  record.correct(0, [rewording(5, "Counsel said that", "Counsel put it that", is_frame: true)])
+  expect paragraphs(reopened_from_4(record))
+    == ["Counsel put it that Ms Okafor knew, um, that it had been locked."]
 }

@@ -19,6 +19,16 @@ test "a filler that may part a denial, or mark a correction, stays with its comm
   expect answered(spoken) == "Ms Okafor said that {minute}."
 }
 
+test "a filler that stays upsets no tense or date, and raises no menu" {
+  expect answered("I have never, er, always checked it since, you know, yesterday.")
+    == "Ms Okafor said that she had never, er, always checked it since, you know, 2 March 2027."
+}
+
+test "a question that starts again is quoted" {
+  question = each("Did you, er, didn't you lock it?", "Was he, er, she there?")
+  expect asked(question) == "Counsel asked: “{question}”"
+}
+
 test "a pause doesn't garble a question" {
   (question, reported) = each(
     ("Which one did, um, you use?", "which one Ms Okafor had used"),
@@ -94,7 +104,7 @@ const questions = [
   "Did Mr Smith see it?",
   "When you came, was the door locked?",
   "On the night, did you lock it?",
-  "So did you check it?",
+  "So, did you check it?",
   "When exactly did you see him last Friday?",
   "Was the door you used locked?",
   "Who was there?",
@@ -105,6 +115,7 @@ const questions = [
   "Could the porter have left it open?",
   "What did you think he would do?",
   "Who did you tell?",
+  "In which room did Smith rewire it?",
   "Is it right you joined in 2019?",
   "How long had he been lying there?",
   "Were there any staff?",

@@ -26,7 +26,8 @@ pub data Context {
   corrections: List<Correction> = [],
   // Whether the clerk has chosen to quote the sentence.
   is_quoted: Bool = false,
-  // Whether the clerk has chosen to report it, even if it may hold someone else's words.
+  // Whether the clerk has chosen to report it, even if it may hold someone else's words, or has a
+  // filler that leaves it unclear.
   is_reported: Bool = false,
   // Whether to minute its fillers, as the page did when earlier work was saved.
   keeps_fillers: Bool = false,

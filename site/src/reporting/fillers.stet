@@ -1,4 +1,5 @@
-// Leaves a sentence's fillers out, so that the rules read it as if they hadn't been spoken.
+// Takes a sentence's fillers out, so that the rules read it as if they hadn't been spoken.
+// staying_fillers.stet puts back those that the minute has to keep.
 import ../english/pauses { runs_straight_on }
 import ../reading/fillers { Filler, fillers_in, places_of }
 import ../reading/words { Word, first_spoken }
@@ -83,7 +84,7 @@ fn places_left_out(words: [Word]) -> Set<Int> {
     } else if is_pause {
       is_needed_at_pause(rest, at)
     } else {
-      is_needed_at_end(rest[..at])
+      is_needed_at_end(words[run.start..run.end], rest[..at])
     }
 
     if is_needed {
@@ -102,4 +103,22 @@ pub fn without_fillers(words: [Word]) -> List<Word> {
   // Only a question mark at the very end makes a question, so "Was it?, um." mustn't become one.
   kept = without(words, places_left_out(words))
   if is_question(kept) == is_question(words) { kept } else { words.list() }
+}
+
+// A run of fillers in mid-sentence. The rules read the words from `start` up to `end` in its place,
+// which are none, a comma or the whole run. `unread` has the rest of it, with its commas.
+pub data Pause { start: Int, end: Int, unread: List<Word> }
+
+// `heard` is what's left of `words` once their fillers have been taken out.
+pub fn pauses_in(words: [Word], heard: [Word]) -> List<Pause> {
+  first = first_of(words)
+  runs_in(words).filter_map(run => {
+    start = heard.partition_point(word => word.at < run.start - 1)
+    end = heard.partition_point(word => word.at <= run.end)
+    if run.start == first or words[run.end].text != "," or start == 0 or end == heard.size {
+      return none
+    }
+
+    Pause { start, end, unread: words[run.start - 1 + end - start..=run.end].list() }
+  })
 }

@@ -1,14 +1,15 @@
-// Recognises the fillers that can't go, since the sentence might then say something else. The words
-// that are given here have had their fillers taken out.
+// Recognises the fillers that the rules mustn't read across, since they might then misread the
+// sentence. The words that are given here have had their fillers taken out.
 import ../english/clause { is_verb_of_saying }
 import ../english/finite_verbs { finite_verbs }
+import ../english/nouns { is_doer }
 import ../english/pauses { has_verb, interjections, is_repeated, runs_straight_on, starts_clause }
 import ../english/vocabulary { class_at, starts_time }
 import ../reading/sentences { titles }
 import ../reading/words { Word, term_at }
 import ./capitals { is_common }
 import ./occasions { weekday_of }
-import ./questions { after_negative, is_question_word }
+import ./questions { after_negative, is_question, is_question_word }
 
 type Fact = number | day | name
 
@@ -87,17 +88,30 @@ pub fn is_needed_at_start(fillers: [Word], rest: [Word]) -> Bool {
   you = after_negative(rest, 0)
   is_tag =
     (term_at(rest, 0), term_at(rest, you)) == ("do", "you") and class_at(rest, you + 1) == :joiner
-  has_object = any at in 1..rest.size {
-    rest[at - 1].text == ","
-      and (rest[at].term is "what" | "why" | "how" | "whether"
-        or (rest[at].term == "that" and starts_clause(rest, at + 1)))
-  }
+  has_object = any at in 1..rest.size { rest[at - 1].text == "," and opens_object(rest, at) }
 
-  fillers.any(word => word.term == "know") and (is_tag or has_object)
+  // In "You know, um, that it was", the commas may be the hesitation's alone.
+  is_own_object = fillers.last()?.term != "know" and opens_object(rest, 0) and not is_question(rest)
+  fillers.any(word => word.term == "know") and (is_tag or has_object or is_own_object)
+}
+
+fn opens_object(words: [Word], at: Int) -> Bool {
+  term_at(words, at) is "what" | "why" | "how" | "whether"
+    or (term_at(words, at) == "that" and starts_clause(words, at + 1))
+}
+
+// As in "someone, er, you know", where the commas may be the hesitation's alone.
+fn may_be_known(fillers: [Word], earlier: [Word]) -> Bool {
+  last = term_at(earlier, earlier.size - 1)
+  is_thing = class_at(earlier, earlier.size - 1) == :pronoun and last is not "you" | "it" | "there"
+  fillers.size > 2
+    and fillers.last()?.term == "know"
+    and (is_thing or is_doer(last) or last is "person" | "people" | "all" | "as" | "what" | "who")
 }
 
 // The filler may be all that "He said, um." reports, or the main clause of "What he did, you know."
-pub fn is_needed_at_end(earlier: [Word]) -> Bool {
+pub fn is_needed_at_end(fillers: [Word], earlier: [Word]) -> Bool {
   earlier.last()?.term is some("said" | "says")
+    or may_be_known(fillers, earlier)
     or (is_question_word(term_at(earlier, 0)) and finite_verbs(earlier, _ => false).size < 2)
 }

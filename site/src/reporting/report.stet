@@ -9,7 +9,7 @@ import ./day_promises { dates_are_written, dates_days, may_skip_a_day }
 import ./days { is_inside_day }
 import ./draft { Choice, Draft }
 import ./filler_promises { keeps_evidence, spoken_days_are_dated, spoken_words_are_kept }
-import ./fillers { without_fillers }
+import ./fillers { pauses_in, without_fillers }
 import ./frame {
   breaks_off, carries_on, frame_for_quoting, full_stop_for, is_statement, opening_of,
 }
@@ -24,7 +24,9 @@ import ./rules { apply_rules }
 import ./several_people { is_put_to_several }
 import ./short_forms { with_short_forms_settled }
 import ./spans { has_span_after_day }
+import ./staying_fillers { Staying, staying_in, with_fillers }
 import ./tenses { verbs_to_shift }
+import ./unclear_pauses { has_unclear_pause }
 import ./whole_words { is_set_apart, label_keeps }
 
 // A sentence that can't safely be reworded is quoted as it was spoken.
@@ -39,6 +41,7 @@ pub type Ground =
   | broken_off
   | carried_on
   | several_people
+  | unclear_pause
 
 // The page draws the label and the pieces, and the fair copy is made of the text.
 pub type Minute {
@@ -82,7 +85,13 @@ fn parts_day(spoken: [Word], inversion: Inversion, context: Context) -> Bool {
 }
 
 // Returns none for an order, a fragment, or a question that isn't simple.
-fn reported(label: Str, spoken: [Word], take draft: Draft, context: Context) -> Minute? {
+pub fn reported(
+  label: Str,
+  spoken: [Word],
+  staying: Staying,
+  take draft: Draft,
+  context: Context,
+) -> Minute? {
   proved require is_set_apart(label)
   claim if result is some(minute) { minute.style == :reported and minute.label == label }
   claim if result is some(minute) { keeps_words(minute, spoken) }
@@ -103,7 +112,7 @@ fn reported(label: Str, spoken: [Word], take draft: Draft, context: Context) -> 
   }
 
   apply_rules(edit draft, words, opening, question, context)
-  proposed = pieces_of(words, draft)
+  proposed = with_fillers(pieces_of(words, draft), staying)
   pieces = corrected(proposed, context.corrections)
   proof dates_are_written(pieces, proposed, draft, words, context.hearing.date, context.corrections)
   proof every_word_is_written(pieces, spoken)
@@ -142,7 +151,7 @@ fn left_with_menu(sentence: Str, pronoun: Word, choice: Choice) -> Minute {
   ])
 }
 
-fn words_heard(words: [Word], context: Context) -> List<Word> {
+pub fn words_heard(words: [Word], context: Context) -> List<Word> {
   claim keeps_evidence(result, words) and is_question(result) == is_question(words)
 
   with_short_forms_settled(
@@ -208,10 +217,15 @@ pub fn report(sentence: Str, context: Context) -> Minute {
     return quoted(label, said, words, context, :several_people)
   }
 
-  minute = reported(label, fluent, draft, context)
+  pauses = pauses_in(words, fluent)
+  minute = reported(label, fluent, staying_in(pauses, fluent), draft, context)
     else return quoted(label, said, words, context, :not_simple)
   if has_unmarked_speech(fluent) and not context.is_reported {
     return quoted(label, said, words, context, :unmarked_speech)
+  }
+
+  if not context.is_reported and has_unclear_pause(words, fluent, pauses, context) {
+    return quoted(label, said, words, context, :unclear_pause)
   }
 
   proof spoken_words_are_kept(minute, fluent, words)

@@ -68,7 +68,8 @@ pub view Original(line: Line, minute: Minute) {
           <Icon name={icons.pencil}/>"Reword it"
         </button>
       }
-      is_quoted = line.sentence.stage == :quoted or minute.ground == :unmarked_speech
+      is_quoted =
+        line.sentence.stage == :quoted or minute.ground is some(:unmarked_speech | :unclear_pause)
       if minute.style == :reported or is_quoted {
         <button class="small" on.click={desk.set_quoted(line.index, not is_quoted)}>
           <Icon name={icons.quote}/>

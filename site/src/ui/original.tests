@@ -87,8 +87,16 @@ test "a filler is listed in its place, and only if it went" {
   (sentence, listed) = each(
     ("1.2 Well, um, er, I left last, uh, week, erm.", "Well,|um|er|I|left|last week|uh|erm"),
     ("Um, it is, sort of, 5, er, 10.", "Um|is"),
+    ("Um, it is on, er, off.", "Um|is"),
     ("Er, yes.", ""),
   )
 
   expect original_of(sentence).texts(css(".alterations .was")).join("|") == listed
+}
+
+test "a question that's quoted for its filler says why, and can be reported instead" {
+  tab = original_of("Was he, er, she there?")
+  expect tab.is_visible("A filler here leaves room for two readings, so the sentence is quoted.")
+  tab.click("Report it instead")
+  expect tab.texts(css(".minute")) == ["Ms Okafor asked whether he had been, er, she there."]
 }

@@ -1,0 +1,76 @@
+// A pause may or may not stand for a comma. Where that decides a question's words, or a date, the
+// sentence is quoted.
+import ../english/pauses { has_verb }
+import ../english/safe_pauses { starts_again }
+import ../reading/words { Word, words_of }
+import ./context { Context }
+import ./days { is_inside_day }
+import ./draft { Draft }
+import ./fillers { Pause }
+import ./frame { opening_of }
+import ./questions { is_question, is_question_word, read_question }
+import ./report { reported, words_heard }
+import ./several_people { is_put_to_several }
+import ./staying_fillers { is_safe }
+
+// The page's own words for a sentence, apart from commas and any of `fillers` that it leaves alone.
+fn wording_of(heard: [Word], fillers: Set<Int>, context: Context) -> Text? {
+  if is_put_to_several(heard, context) { return none }
+  minute = try reported("", heard, Map(), Draft {}, Context { ..context, corrections: [] })
+  minute.pieces
+    .filter(
+      it => it.text is not "" | "," and (it.change is not none or not fillers.has(it.slot.at))
+    )
+    .map(it => it.text)
+    .join(" ")
+}
+
+fn wording_without(words: [Word], left_out: Set<Int>, context: Context) -> Text? {
+  var sentence = ""
+  for word in words {
+    if left_out.has(word.at) { continue }
+    sentence.add(if left_out.has(word.at - 1) { " {word.spoken}" } else { word.spoken })
+  }
+
+  wording_of(words_heard(words_of(sentence), context), Set(), context)
+}
+
+// As "in which room" is, and "when you came" isn't.
+fn is_asking_phrase(words: [Word], start: Int, end: Int) -> Bool {
+  words[start..end].any(word => is_question_word(word.term)) and not has_verb(words, end)
+}
+
+// Only the comma after an opening "Well," or a lead-in such as "When you came," is called for. And
+// that of a lead-in isn't if the question reads another way without it.
+fn changes_question(words: [Word], heard: [Word], pauses: [Pause], context: Context) -> Bool {
+  first = opening_of(heard).first
+  question = read_question(heard, first) else return false
+  var places = Set<Int>(), lead_in_comma: Int? = none
+  for pause in pauses {
+    if pause.end == first { continue }
+    if pause.end == question.inversion?.end and starts_again(heard, pause.end) { return true }
+    if pause.end == question.start and not is_asking_phrase(heard, first, pause.start) {
+      lead_in_comma = heard[pause.start].at
+    }
+
+    for word in pause.unread + heard[pause.start..pause.end] { places.add(word.at) }
+  }
+
+  wording = wording_of(heard, places, context)
+  if wording_without(words, places, context) is some(other) { return other != wording }
+  _ = places.swap_remove(lead_in_comma else return true)
+  wording_without(words, places, context) != wording
+}
+
+// `words` are as they were spoken, and `heard` are those that the rules read.
+pub fn has_unclear_pause(words: [Word], heard: [Word], pauses: [Pause], context: Context) -> Bool {
+  // "The day before, er, yesterday" may be one day, or two.
+  parts_day = pauses.any(
+    pause => not is_safe(pause, heard) and is_inside_day(heard, pause.end, context.hearing.date)
+  )
+
+  parts_day
+    or (not pauses.is_empty()
+      and is_question(heard)
+      and changes_question(words, heard, pauses, context))
+}
