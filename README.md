@@ -173,6 +173,25 @@ a plural, an ending such as "-tion" or a short list, so "I'd work to do" gets "w
 mother's not mine" still gains a "was". And "Smith's owed an apology" is taken for an owner, so it's
 quoted, or left as spoken if the sentence has another verb.
 
+## A year such as '98
+
+An apostrophe and two figures are a year, whichever way the mark faces, and are minuted as "1998"
+would be. The mark opens a quotation instead if a later one in the paragraph closes it:
+
+- A mark that can't be an apostrophe does, unless it's in a later sentence and the figures follow a
+  word such as "in", "since" or "May".
+- One that can, as in "residents'", does so only in the same sentence, and not if the figures follow
+  such a word, or have a stop or a word such as "was" or "and" next.
+- After a word such as "said", the figures open a quotation even if it's never closed, unless they
+  have a stop or such a word next. So does "'20 of" anywhere but after a word such as "in".
+
+*Its limit.* "It was '98 residents' week" is taken to hold a quotation, and "I filled in '20 were
+yours'" to hold a year.
+
+**Saved work** that has such a year is divided into sentences and turns afresh when it's opened, and
+each answer and rewording stays with its word. The apostrophe is now a part of the number, so a
+rewording of the mark itself goes.
+
 ## Clauses with nothing to announce them
 
 These rules hold in any turn, and in plain testimony.
@@ -388,10 +407,11 @@ to commas and to those eight words is only tested, though a comma or a lost "you
 what a sentence says. So is the list of fillers under **Original**.
 
 **Saved work reopens as it was.** It's proved that, once work from this version of the page has been
-read, opening it changes nothing. For work from an earlier version, it's proved only that the spoken
-words and the hearing stay the same, and its answers and rewordings are only tested. Writing the work
-and reading it back are only tested too. A later version whose rules read a sentence differently may
-reword it, or ask about it again.
+read, opening it changes nothing. For work from an earlier version, it's proved only that the hearing
+and the testimony stay the same, and so do its sentences, unless one has a year such as '98 and
+they're divided afresh. Its answers and rewordings are only tested. Writing the work and reading it
+back are only tested too. A later version whose rules read a sentence differently may reword it, or
+ask about it again.
 
 ## What it can't do
 

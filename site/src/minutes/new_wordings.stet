@@ -20,8 +20,8 @@ fn was_written_as(piece: Piece, text: Str) -> Bool {
   }
 }
 
-// Once a short form is read anew, any verb near it may be too. But the rewording of a verb lapses
-// by itself when its own answer changes, or its subject's number.
+// Once a short form or a year is read anew, any verb near it may be too. But the rewording of a
+// verb lapses by itself when its own answer changes, or its subject's number.
 fn may_be_read_anew(piece: Piece, text: Str, answers: Answers) -> Bool {
   is_agreement = text is "was" | "were" and piece.text is "was" | "were"
   piece.change?.reason is none | some(:tense | :spelling)
@@ -57,18 +57,18 @@ fn fillers_kept_out(words: [Word], context: Context) -> List<Correction> {
 }
 
 // Returns the sentence with the decisions that keep its minute as the clerk had it.
-pub fn with_decisions_kept(sentence: Sentence, saved: Context) -> Sentence {
+pub fn with_decisions_kept(sentence: Sentence, saved: Context, had_year: Bool) -> Sentence {
   if sentence.corrections.is_empty() { return sentence }
 
   // A quoted sentence's decisions hold again if it's reported instead.
   context = Context { ..saved, corrections: [], is_quoted: false, is_reported: true }
   pieces = report(sentence.spoken, context).pieces
   words = words_of(sentence.after_label())
-  has_short_form = words.any(word => word.text is "'s" | "'d")
+  is_read_anew = had_year or words.any(word => word.text is "'s" | "'d")
   corrections = sentence.corrections.map(it => {
     piece = piece_for(it, pieces) else return it
     holds = was_written_as(piece, it.instead_of)
-      or (has_short_form and may_be_read_anew(piece, it.instead_of, sentence.answers))
+      or (is_read_anew and may_be_read_anew(piece, it.instead_of, sentence.answers))
     Correction {
       ..it,
       slot: piece.slot,

@@ -10,6 +10,8 @@ import ../reporting/fillers { fillers_of }
 import ../reporting/minuted { named_sign, whole_sentence }
 import ../reporting/pieces { Piece }
 import ../reporting/report { report }
+import ./division { divided }
+import ./freed_years { divide_afresh, has_year }
 import ./lines { lines_of, map_in_context, minutes_without_others }
 import ./lost_fillers { decisions_without_fillers }
 import ./new_wordings { with_decisions_kept }
@@ -131,7 +133,13 @@ fn bring_to_edition_4(edit record: Record) {
 }
 
 fn bring_to_edition_5(edit record: Record) {
-  for index, sentence in map_in_context(record, with_decisions_kept) {
+  unchanged = Set.of(record.sentences.filter(it => not has_year(it)).map(it => it.spoken))
+  if record.sentences.any(has_year) { divide_afresh(edit record) }
+  kept = map_in_context(record, (sentence, context) => {
+    with_decisions_kept(sentence, context, not unchanged.has(sentence.spoken))
+  })
+
+  for index, sentence in kept {
     record.correct(index, sentence.corrections)
     if sentence.stage == :reported { record.set_quoted(index, false) }
   }
@@ -145,13 +153,22 @@ fn bring_up_to_date(edit record: Record) {
   record.mark_current()
 }
 
+// Work with a short year has the sentences and turns that its testimony would have if pasted today.
+spec fn is_divided_afresh(saved: Record, opened: Record) -> Bool {
+  fresh = divided(saved.testimony, saved.is_transcript, saved.hearing)
+  saved.sentences.any(has_year)
+    and opened.testimony == saved.testimony
+    and opened.sentences.map(it => (it.spoken, it.turn))
+      == fresh.sentences.map(it => (it.spoken, it.turn))
+}
+
 pub fn record_from(text: Str) -> Record? {
   // Work of this edition opens just as it was saved, so no rewording can lapse or come back.
   claim match json.try_decode<Record>(text) {
     some(saved) => result is some(opened)
       and opened.edition >= current_edition
       and opened.hearing == saved.hearing
-      and has_same_words(saved, opened)
+      and (has_same_words(saved, opened) or is_divided_afresh(saved, opened))
       and if saved.edition >= current_edition { identical(opened, saved) }
     none => result is none
   }

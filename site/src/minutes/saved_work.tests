@@ -9,6 +9,7 @@ import ../reporting/pieces { Slot }
 import ./cases { heard, paragraphs }
 import ./fair_copy { plain_text }
 import ./lines { lines_of, uncorrected_pieces }
+import ./turns { Turn }
 
 with test_tabs
 
@@ -516,4 +517,49 @@ test "a reworded frame holds when a 'you know' before it comes back" {
   record.correct(0, [rewording(5, "Counsel said that", "Counsel put it that", is_frame: true)])
   expect paragraphs(reopened_from_4(record))
     == ["Counsel put it that Ms Okafor knew, um, that it had been locked."]
+}
+
+// As saved by a page that took '98 to open a quotation, which here runs over two more turns.
+const work_with_year = [
+  `{"hearing":{"speaker":"Ms Okafor","gender":"she","body":"the Trust","listener":"the Chair",`,
+  `"date":"2027-03-03"},"testimony":"THE CHAIR: We left.\nA. We joined in '98. We left.\n`,
+  `Q. Whose were they?\nA. They were the residents', and we lost them. We left.","sentences":[`,
+  `{"spoken":"We left.","starts_paragraph":true,"stage":"quoted",`,
+  `"answers":[],"corrections":[],"turn":0,"tag":"THE CHAIR:"},`,
+  `{"spoken":"We joined in '98. We left.\nQ. Whose were they?\nA. They were the residents', `,
+  `and we lost them.","starts_paragraph":true,"stage":"converted",`,
+  `"answers":[[0,"others"],[6,"body"]],"corrections":[`,
+  `{"slot":{"at":1,"is_insertion":false},"instead_of":"had joined","wording":"had begun"},`,
+  `{"slot":{"at":8,"is_insertion":false},"instead_of":"them","wording":"the notes"}],`,
+  `"turn":1,"tag":"A."},`,
+  `{"spoken":"We left.","starts_paragraph":false,"stage":"converted",`,
+  `"answers":[[0,"colleagues"]],"corrections":[],"turn":1}],`,
+  `"edition":4,"is_transcript":true,"turns":[{"tag":"THE CHAIR:"},{"tag":"A."}],"people":{}}`,
+].join("")
+
+test "saved work gets back what a year swallowed, and each decision stays with its word" {
+  tab = opened_on(work_with_year)
+  tab.click("Fair copy")
+  expect tab.texts(css(".paragraph")) == [
+    "The Chair said: “We left.”",
+    "Ms Okafor replied that they had begun in '98. She added that [we?] had left.",
+    "Counsel asked whose they had been.",
+    "Ms Okafor replied that they had been the residents', and the Trust had lost the notes. "
+      + "She added that she and her colleagues had left.",
+  ]
+}
+
+test "a turn that's divided afresh stays with whoever it was given to" {
+  given = json.encode(Turn { tag: "A.", given_to: :other("THE CHAIR") })
+  opened = record_from(work_with_year.replace(`{"tag":"A."}`, given)) else panic("unread")
+  expect paragraphs(opened)[1].starts_with("The Chair said that they had begun in '98.")
+  expect record_from(json.encode(opened)) == opened
+}
+
+test "the decisions after a curly year stay with their words, now that it's one word" {
+  expect from_edition_4(
+    "A. In ’98 we left",
+    [(4, "had left", "had gone"), (5, ".", "!")],
+    answers: [(3, :body)],
+  ) == "in ’98 the Trust had gone!"
 }

@@ -29,6 +29,8 @@ test "a quotation may still open with a figure" {
 const dated = [
   "I joined in _.",
   "It was _.",
+  "It was Jan. _.",
+  "I left. _ was a bad year.",
   "_ was a bad year.",
   "I was there from _ to _.",
   "I said _, not 97.",

@@ -1,6 +1,7 @@
 // Finds where a nested quotation begins and ends. Where the marks leave room for doubt, the longer
 // reading wins, since leaving a word alone is safer than rewriting someone else's.
 import unicode
+import ./years { is_plainly_year, starts_year }
 
 // A clerk's note in square brackets, such as [inaudible], is treated as a quotation too.
 type Family = double | single | angled | bracket
@@ -43,7 +44,7 @@ fn ends_clause(chars: [Char], at: Int) -> Bool {
   chars.get(at) is some('.' | ',' | ';' | ':' | '?' | '!' | ')') and chars.get(at + 1) != '.'
 }
 
-fn opens(chars: [Char], at: Int) -> Bool {
+pub fn opens(chars: [Char], at: Int) -> Bool {
   follows_gap = is_blank(chars, at - 1) or chars[at - 1] is '(' | '[' | ':'
   leads_on = follows_gap
     and not is_blank(chars, at + 1)
@@ -70,7 +71,7 @@ fn may_open(chars: [Char], at: Int) -> Bool {
   }
 }
 
-fn closes(chars: [Char], at: Int) -> Bool {
+pub fn closes(chars: [Char], at: Int) -> Bool {
   match chars[at] {
     '”' | '»' | '›' | ']' | '"' => true
     '\'' | '’' | '`' => not is_letter_or_digit(chars, at + 1)
@@ -79,7 +80,7 @@ fn closes(chars: [Char], at: Int) -> Bool {
 }
 
 // The marks in "a 6" pipe" and 'the drivers' rota' only look like the end of a quotation.
-fn may_belong_to_word(chars: [Char], at: Int) -> Bool {
+pub fn may_belong_to_word(chars: [Char], at: Int) -> Bool {
   before = chars.get(at - 1) else return false
   match chars[at] {
     '"' | '”' => before.is_digit()
@@ -132,7 +133,7 @@ fn closed_extent(chars: [Char], start: Int, family: Family, is_sure: Bool) -> Ex
   var likely_end: Int? = none
   for at in start + 1..chars.size {
     if likely_end is not none and is_paragraph_break(chars, at) { has_left_paragraph = true }
-    if family_of(chars[at]) != family { continue }
+    if family_of(chars[at]) != family or is_plainly_year(chars, at) { continue }
     if opens(chars, at) {
       if likely_end is not none { later_quotations += 1 }
       if has_left_paragraph or later_quotations > max_later_quotations { break }
@@ -170,6 +171,7 @@ pub fn is_surely_marked(chars: [Char], start: Int, end: Int) -> Bool {
 // end of its paragraph.
 pub fn quotation_at(chars: [Char], start: Int) -> Extent? {
   family = try family_of(chars[start])
+  if starts_year(chars, start) { return none }
 
   // A straight double mark with space on both sides can't be an inch mark or an apostrophe.
   stands_alone = chars[start] == '"' and is_blank(chars, start - 1)

@@ -3,13 +3,14 @@
 import unicode
 import ./contractions { is_apostrophe, term_of }
 import ./quotations { Closing, is_blank, is_letter_or_digit, quotation_at }
+import ./years { starts_year }
 
 pub type Shape = word | mark | quotation(Closing)
 
 // `gap` is the white space that comes before the token.
 pub data Token { gap: Text, text: Text, shape: Shape }
 
-fn is_digit(chars: [Char], at: Int) -> Bool { chars.get(at) is some(char) and char.is_digit() }
+pub fn is_digit(chars: [Char], at: Int) -> Bool { chars.get(at) is some(char) and char.is_digit() }
 
 // Whether the mark at `at` is inside a word, as in "didn't", "1,200", "9:15" and "a.m".
 fn joins(chars: [Char], at: Int) -> Bool {
@@ -23,13 +24,13 @@ fn joins(chars: [Char], at: Int) -> Bool {
   }
 }
 
-// A number keeps its sign and its point, as in "£40", "-3" and ".5".
+// A number keeps its sign and its point, as in "£40", "-3" and ".5", and a year its apostrophe.
 fn starts_word(chars: [Char], at: Int) -> Bool {
   is_sign = chars[at] is '£' | '$' | '€' | '-' | '−' and is_digit(chars, at + 1)
   follows_text = is_letter_or_digit(chars, at - 1)
     or chars.get(at - 1) is some('.' | ')' | ']' | '%' | '"' | '”' | '\'' | '’')
   is_point = chars[at] == '.' and is_digit(chars, at + 1) and not follows_text
-  is_sign or is_point or is_letter_or_digit(chars, at)
+  is_sign or is_point or is_letter_or_digit(chars, at) or starts_year(chars, at)
 }
 
 // A hyphen after one of these was typed for a dash, as in "I don't-I didn't".
