@@ -73,9 +73,9 @@ fn is_after_noun(words: [Word], at: Int) -> Bool {
     and term_at(words, at + 1) is not "been" | "got"
 }
 
-pub fn owners_endings(words: [Word]) -> Set<Int> {
+pub fn owners_endings(words: [Word]) -> List<Int> {
   endings = List.filled_by(words.size, at => at).filter(at => is_after_noun(words, at))
-  if endings.is_empty() { return Set() }
+  if endings.is_empty() { return [] }
   finite = finite_verbs(words, _ => false).map(verb => verb.at)
-  Set.of(endings.filter(at => is_owners(words, at, finite)))
+  endings.filter(at => is_owners(words, at, finite))
 }

@@ -10,7 +10,8 @@ import ../reporting/corrections { Correction }
 import ../reporting/draft { Answers }
 import ../reporting/minuted { whole_sentence }
 import ../reporting/pieces { Slot }
-import ./record { Record, Sentence }
+import ./division { divided }
+import ./record { Record, Sentence, has_same_words }
 
 // A letter in place of each year's first figure has it read as it used to be.
 fn as_read_before(spoken: Str) -> Text {
@@ -22,7 +23,7 @@ fn as_read_before(spoken: Str) -> Text {
   }))
 }
 
-pub fn has_year(sentence: Sentence) -> Bool { as_read_before(sentence.spoken) != sentence.spoken }
+pub fn has_year(spoken: Str) -> Bool { as_read_before(spoken) != spoken }
 
 fn squeezed(text: Str) -> Text {
   text_of(text.char_list().filter(char => not is_blank([char], 0)))
@@ -85,9 +86,9 @@ fn source_of(spoken: Str, earlier: [Sentence], last: Int, end: Int) -> (Int, Int
   none
 }
 
-pub fn divide_afresh(edit record: Record) {
-  earlier = copy record
-  record.revise(earlier.testimony, is_transcript: earlier.is_transcript)
+fn take_all_decisions(edit record: Record, earlier: Record) {
+  claim has_same_words(old record, record) and record.hearing == old record.hearing
+
   var last = 0, end = 0
   for index in 0..record.sentences.size {
     spoken = squeezed(record.sentences[index].spoken)
@@ -100,4 +101,22 @@ pub fn divide_afresh(edit record: Record) {
       record.give_turn(turn, who)
     }
   }
+}
+
+pub fn divide_afresh(edit record: Record) {
+  claim is_divided_afresh(old record, record) and record.hearing == old record.hearing
+
+  earlier = copy record
+  record.revise(earlier.testimony, is_transcript: earlier.is_transcript)
+  take_all_decisions(edit record, earlier)
+}
+
+// It has the sentences and turns that its testimony would have if that were pasted today.
+pub spec fn is_divided_afresh(saved: Record, opened: Record) -> Bool {
+  fresh = divided(saved.testimony, saved.is_transcript, saved.hearing).sentences
+  opened.testimony == saved.testimony
+    and opened.sentences.size == fresh.size
+    and every index, it in opened.sentences {
+      it.spoken == fresh[index].spoken and it.turn == fresh[index].turn
+    }
 }

@@ -68,6 +68,7 @@ pub fn have_turns(sentences: [Sentence], count: Int) -> Bool {
 
 pub spec fn has_same_words(a: Record, b: Record) -> Bool {
   a.testimony == b.testimony
+    and a.is_transcript == b.is_transcript
     and a.sentences.size == b.sentences.size
     and every index in 0..a.sentences.size {
       a.sentences[index].spoken == b.sentences[index].spoken

@@ -10,8 +10,7 @@ import ../reporting/fillers { fillers_of }
 import ../reporting/minuted { named_sign, whole_sentence }
 import ../reporting/pieces { Piece }
 import ../reporting/report { report }
-import ./division { divided }
-import ./freed_years { divide_afresh, has_year }
+import ./freed_years { divide_afresh, has_year, is_divided_afresh }
 import ./lines { lines_of, map_in_context, minutes_without_others }
 import ./lost_fillers { decisions_without_fillers }
 import ./new_wordings { with_decisions_kept }
@@ -132,9 +131,10 @@ fn bring_to_edition_4(edit record: Record) {
   }
 }
 
-fn bring_to_edition_5(edit record: Record) {
-  unchanged = Set.of(record.sentences.filter(it => not has_year(it)).map(it => it.spoken))
-  if record.sentences.any(has_year) { divide_afresh(edit record) }
+// The sentences of `unchanged` were there before any were divided afresh, and had no year.
+fn keep_rewordings(edit record: Record, unchanged: Set<Text>) {
+  claim has_same_words(old record, record) and record.hearing == old record.hearing
+
   kept = map_in_context(record, (sentence, context) => {
     with_decisions_kept(sentence, context, not unchanged.has(sentence.spoken))
   })
@@ -145,6 +145,20 @@ fn bring_to_edition_5(edit record: Record) {
   }
 }
 
+// Only work with a year such as '98 may have other sentences than it was saved with.
+spec fn keeps_testimony(saved: Record, opened: Record) -> Bool {
+  has_same_words(saved, opened)
+    or (is_divided_afresh(saved, opened) and any it in saved.sentences { has_year(it.spoken) })
+}
+
+fn bring_to_edition_5(edit record: Record) {
+  claim keeps_testimony(old record, record) and record.hearing == old record.hearing
+
+  unchanged = Set.of(record.sentences.map(it => it.spoken).filter(it => not has_year(it)))
+  if record.sentences.any(it => has_year(it.spoken)) { divide_afresh(edit record) }
+  keep_rewordings(edit record, unchanged)
+}
+
 fn bring_up_to_date(edit record: Record) {
   if record.edition < 2 { bring_to_edition_2(edit record) }
   if record.edition < 3 { bring_to_edition_3(edit record) }
@@ -153,22 +167,13 @@ fn bring_up_to_date(edit record: Record) {
   record.mark_current()
 }
 
-// Work with a short year has the sentences and turns that its testimony would have if pasted today.
-spec fn is_divided_afresh(saved: Record, opened: Record) -> Bool {
-  fresh = divided(saved.testimony, saved.is_transcript, saved.hearing)
-  saved.sentences.any(has_year)
-    and opened.testimony == saved.testimony
-    and opened.sentences.map(it => (it.spoken, it.turn))
-      == fresh.sentences.map(it => (it.spoken, it.turn))
-}
-
 pub fn record_from(text: Str) -> Record? {
   // Work of this edition opens just as it was saved, so no rewording can lapse or come back.
   claim match json.try_decode<Record>(text) {
     some(saved) => result is some(opened)
       and opened.edition >= current_edition
       and opened.hearing == saved.hearing
-      and (has_same_words(saved, opened) or is_divided_afresh(saved, opened))
+      and keeps_testimony(saved, opened)
       and if saved.edition >= current_edition { identical(opened, saved) }
     none => result is none
   }

@@ -24,7 +24,7 @@ import ./rules { apply_rules }
 import ./several_people { is_put_to_several }
 import ./short_forms { with_short_forms_settled }
 import ./spans { has_span_after_day }
-import ./staying_fillers { Staying, staying_in, with_fillers }
+import ./staying_fillers { Staying, fillers_undo_nothing, staying_in, with_fillers }
 import ./tenses { verbs_to_shift }
 import ./unclear_pauses { has_unclear_pause }
 import ./whole_words { is_set_apart, label_keeps }
@@ -112,7 +112,9 @@ pub fn reported(
   }
 
   apply_rules(edit draft, words, opening, question, context)
-  proposed = with_fillers(pieces_of(words, draft), staying)
+  drafted = pieces_of(words, draft)
+  proposed = with_fillers(drafted, staying)
+  proof fillers_undo_nothing(proposed, drafted, words, draft)
   pieces = corrected(proposed, context.corrections)
   proof dates_are_written(pieces, proposed, draft, words, context.hearing.date, context.corrections)
   proof every_word_is_written(pieces, spoken)

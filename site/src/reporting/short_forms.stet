@@ -5,7 +5,8 @@ import ../english/owners { owners_endings }
 import ../english/short_had { is_had_before_noun }
 import ../reading/words { Word }
 import ./draft { Draft }
-import ./filler_promises { keeps_evidence }
+import ./filler_promises { evidence_in, is_same_word, keeps_evidence }
+import ./pieces { protected_words }
 import ./questions { is_question, is_question_word }
 
 // The "'d" of "What'd the doctor say?" is "did".
@@ -14,23 +15,39 @@ fn is_short_had(words: [Word], at: Int) -> Bool {
     and not (at > 0 and is_question_word(words[at - 1].term) and is_question(words))
 }
 
-pub fn with_short_forms_settled(words: [Word]) -> List<Word> {
-  claim keeps_evidence(result, words) and is_question(result) == is_question(words)
+// An owner's ending has no term, so no rule applies to it, and it's joined to its noun.
+fn with_terms(words: [Word], terms: Map<Int, Text>) -> List<Word> {
+  claim keeps_evidence(result, words) and result.size == words.size
+  claim every at, word in words { is_same_word(result[at], word) }
 
-  endings = owners_endings(words)
   var settled = List<Word>()
   for at, word in words {
-    invariant keeps_evidence(settled, words[..at]) and settled.size == at
-    invariant every done in 0..at {
-      settled[done].kind == words[done].kind and settled[done].text == words[done].text
-    }
+    invariant evidence_in(settled) == evidence_in(words[..at])
+    invariant protected_words(settled) == protected_words(words[..at])
+    invariant settled.size == at
+      and every done in 0..at { is_same_word(settled[done], words[done]) }
 
-    is_ending = endings.has(at)
-    term: Text = if is_ending { "" } else if is_short_had(words, at) { "had" } else { word.term }
-    settled.push(Word { ..word, term, is_spaced: word.is_spaced and not is_ending })
+    term = terms.get(at)
+    settled.push(Word {
+      ..word,
+      term: term else word.term,
+      is_spaced: word.is_spaced and term != "",
+    })
   }
 
   settled
+}
+
+pub fn with_short_forms_settled(words: [Word]) -> List<Word> {
+  claim keeps_evidence(result, words) and is_question(result) == is_question(words)
+
+  var terms = Map<Int, Text>()
+  for at in owners_endings(words) { terms[at] = "" }
+  for at in 0..words.size {
+    if is_short_had(words, at) { terms[at] = "had" }
+  }
+
+  with_terms(words, terms)
 }
 
 // A tense that's shifted takes the place of this.

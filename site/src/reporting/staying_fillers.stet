@@ -2,9 +2,10 @@
 // the minute unless it's known to be safe, since it may show that something was taken back.
 import ../english/safe_pauses { is_safe_at_comma, is_safe_in_phrase }
 import ../reading/words { Word }
+import ./draft { Draft }
 import ./fillers { Pause }
 import ./frame { opening_of }
-import ./pieces { Piece, Slot, protected_pieces }
+import ./pieces { Piece, Slot, carries_out, keeps_verbs, protected_pieces }
 
 // One that follows an opening "Well," or "So," is as good as at the start.
 pub fn is_safe(pause: Pause, heard: [Word]) -> Bool {
@@ -59,4 +60,16 @@ pub fn with_fillers(pieces: [Piece], staying: Staying) -> List<Piece> {
   }
 
   written
+}
+
+// The pieces and their fillers are still what the draft proposed.
+pub proof fn fillers_undo_nothing(written: [Piece], pieces: [Piece], words: [Word], draft: Draft) {
+  require every piece in pieces {
+    any other in written { identical(other, piece) }
+  }
+
+  require keeps_verbs(pieces, words),
+    every at, word in words { carries_out(pieces, draft, word, at) }
+  claim keeps_verbs(written, words)
+  claim every at, word in words { carries_out(written, draft, word, at) }
 }
