@@ -67,7 +67,11 @@ pub fn with_decisions_kept(sentence: Sentence, saved: Context, had_year: Bool) -
   is_read_anew = had_year or words.any(word => word.text is "'s" | "'d")
   corrections = sentence.corrections.map(it => {
     piece = piece_for(it, pieces) else return it
+
+    // Whoever shared the speaker's pronoun may now be in another sentence.
+    is_unnamed = had_year and piece.choice is none and it.instead_of.starts_with("{piece.text} (")
     holds = was_written_as(piece, it.instead_of)
+      or is_unnamed
       or (is_read_anew and may_be_read_anew(piece, it.instead_of, sentence.answers))
     Correction {
       ..it,

@@ -549,6 +549,19 @@ test "saved work gets back what a year swallowed, and each decision stays with i
   ]
 }
 
+test "a rewording of the speaker holds where a new sentence leaves her unnamed" {
+  saved = work_with_year
+    .replace("We joined", "I joined")
+    .replace("we lost", "she lost")
+    .replace(
+      `{"at":8,"is_insertion":false},"instead_of":"them","wording":"the notes"`,
+      `{"at":0,"is_insertion":false},"instead_of":"she (Ms Okafor)","wording":"the witness"`,
+    )
+
+  expect paragraphs(record_from(saved) else panic("unread"))[1]
+    .starts_with("Ms Okafor replied that the witness had begun in '98.")
+}
+
 test "a turn that's divided afresh stays with whoever it was given to" {
   given = json.encode(Turn { tag: "A.", given_to: :other("THE CHAIR") })
   opened = record_from(work_with_year.replace(`{"tag":"A."}`, given)) else panic("unread")
