@@ -180,10 +180,12 @@ would be. The mark opens a quotation instead if a later one in the paragraph clo
 
 - A mark that can't be an apostrophe does, unless it's in a later sentence and the figures follow a
   word such as "in", "since" or "May".
-- One that can, as in "residents'", does so only in the same sentence, and not if the figures follow
-  such a word, or have a stop or a word such as "was" or "and" next.
-- After a word such as "said", the figures open a quotation even if it's never closed, unless they
-  have a stop or such a word next. So does "'20 of" anywhere but after a word such as "in".
+- One that can, as in "residents'", does so in the same sentence, unless the figures follow such a
+  word. Nor does it if its own noun comes next, and the figures stand alone, with a stop or a word
+  such as "was" or "and" after them.
+- After a word such as "said", any mark in the sentence closes it. Figures that don't stand alone
+  open a quotation there even if it's never closed, and so does "'20 of" anywhere but after a word
+  such as "in".
 
 *Its limit.* "It was '98 residents' week" is taken to hold a quotation, and "I filled in '20 were
 yours'" to hold a year.

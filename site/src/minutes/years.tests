@@ -29,6 +29,7 @@ test "a quotation may still open with a figure" {
 const dated = [
   "I joined in _.",
   "It was _.",
+  "I joined last June _.",
   "It was Jan. _.",
   "I left. _ was a bad year.",
   "_ was a bad year.",
@@ -83,6 +84,8 @@ test "whatever figure opens a quotation, it's untouched, and what follows is con
     "10:30 is my time",
     "200 are mine",
     "12 of my patients",
+    "20, I have the keys",
+    "15 to go and I am on my rounds",
     "20 are mine, he said 'no' to me",
   ] {
     minute = answered("{lead}{open}{words}{close} and I left.")

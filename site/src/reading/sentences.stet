@@ -5,7 +5,7 @@ import ./kinds { word_set }
 import ./labels { shape_size, starts_labelled_line }
 import ./quotations { is_blank, quotation_at }
 import ./tokens { Token, text_of, tokens_of }
-import ./years { has_year_shape }
+import ./years { is_short_year }
 
 pub data Passage { text: Text, starts_paragraph: Bool }
 
@@ -36,7 +36,7 @@ pub fn ends_with_stop(quotation: Str) -> Bool {
 fn is_abbreviation(word: Str, next: Str) -> Bool {
   is_initial = word.size == 1 and word != "I" and starts_with_capital(word)
   lower = word.lower_ascii()
-  is_number = next[0].is_digit() or (lower != "no" and has_year_shape(next.char_list(), 0))
+  is_number = next[0].is_digit() or (lower != "no" and is_short_year(next))
   is_initial or titles.has(lower) or (before_numbers.has(lower) and is_number)
 }
 

@@ -11,7 +11,7 @@ const before_years = word_set("""
   september october november december
   """)
 
-const after_years = word_set("was is when that and or to but so because i we he she they it the")
+const never_nouns = word_set("was is when that and or to but so because i we he she they it the")
 const before_speech = word_set("said says say told wrote written read shouted asked replied")
 
 // With no limit, each year in a long testimony would have all the rest of it searched.
@@ -46,6 +46,10 @@ pub fn has_year_shape(chars: [Char], at: Int) -> Bool {
     and (word_from(chars, at + 3) != "of" or has_lead(chars, at))
 }
 
+pub fn is_short_year(word: Str) -> Bool {
+  not word.is_empty() and has_year_shape(word.char_list(), 0)
+}
+
 fn has_lead(chars: [Char], at: Int) -> Bool {
   before_years.has(word_from(chars, word_before(chars, at, ['-'])))
 }
@@ -59,10 +63,14 @@ fn follows_saying(chars: [Char], at: Int) -> Bool {
   before_speech.has(word_from(chars, start))
 }
 
+fn leads_to_noun(chars: [Char], at: Int) -> Bool {
+  next = word_from(chars, at)
+  not (next.is_empty() or never_nouns.has(next))
+}
+
 // A count would have its noun next.
 fn stands_as_year(chars: [Char], at: Int) -> Bool {
-  next = word_from(chars, at + 3)
-  has_lead(chars, at) or next.is_empty() or after_years.has(next)
+  has_lead(chars, at) or not leads_to_noun(chars, at + 3)
 }
 
 // Whether the words on each side show that it's a year, whatever marks come later.
@@ -101,5 +109,8 @@ pub fn starts_year(chars: [Char], at: Int) -> Bool {
   }
 
   if not may_belong_to_word(chars, end) { return has_lead(chars, at) and not is_in_sentence }
-  if is_in_sentence { is_plainly_year(chars, at) } else { may_be_year }
+  if not is_in_sentence { return may_be_year }
+
+  // An owner's apostrophe would have its noun next.
+  has_lead(chars, at) or (is_plainly_year(chars, at) and leads_to_noun(chars, end + 1))
 }

@@ -4,6 +4,7 @@ import time
 import ../english/verbs
 import ../english/vocabulary { class_at }
 import ../reading/words { Word, term_at }
+import ../reading/years { is_short_year }
 import ./calendar { weekday_names }
 
 const date_marks = ascii_set("/.-")
@@ -57,8 +58,9 @@ fn gives_day(words: [Word], start: Int) -> Bool {
 // Whether a month is followed by its own day or year, as in "June 14" and "June 2019".
 pub fn is_dated_month(words: [Word], at: Int) -> Bool {
   if not is_month(words, at) { return false }
-  is_year = term_at(words, at + 1).to_int() is some(1900..=2099) and counts_nothing(words, at + 1)
-  is_year or gives_day(words, at + 1)
+  next = term_at(words, at + 1)
+  is_year = next.to_int() is some(1900..=2099) or is_short_year(next)
+  (is_year and counts_nothing(words, at + 1)) or gives_day(words, at + 1)
 }
 
 // Whether the words from `start`, which follow a weekday, give that day's date.
