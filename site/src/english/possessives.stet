@@ -38,6 +38,7 @@ fn only_describes(words: [Word], at: Int) -> Bool {
 
 pub fn owns_noun(words: [Word], at: Int) -> Bool {
   (verb, next) = (term_at(words, at - 1), term_at(words, at + 1))
+  if at == 0 and starts_time(words, 1) { return true }
   if next is "own" | "will" or next.ends_with("'s") { return true }
   start = if next is "very" | "first" { at + 2 } else { at + 1 }
   var end = start

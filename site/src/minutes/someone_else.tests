@@ -54,12 +54,14 @@ test "nothing is marked where nobody could be mistaken, or in a question or a qu
 test "the mark is an owner's where the pronoun is" {
   (spoken, marked) = each(
     ("Her notes were lost.", "her (not Ms Okafor’s) notes"),
+    ("Her next week was worse.", "her (not Ms Okafor’s) [next"),
     ("He took her mother's keys.", "her (not Ms Okafor’s) mother's"),
     ("He went to her old room.", "her (not Ms Okafor’s) old"),
     ("It was her first shift.", "her (not Ms Okafor’s) first"),
     ("He gave her keys to Smith.", "her (not Ms Okafor’s) keys"),
     ("He hurt her back.", "her (not Ms Okafor’s) back"),
     ("The keys were hers.", "hers (not Ms Okafor’s)."),
+    ("Her and Smith left.", "her (not Ms Okafor) and"),
     ("He hit her.", "her (not Ms Okafor)."),
     ("He hit her twice.", "her (not Ms Okafor) twice"),
     ("He saw her two days later.", "her (not Ms Okafor) two"),
