@@ -8,7 +8,8 @@ A web page that turns a witness's own words, or a whole transcript, into third-p
 
 1. Press **New testimony**, paste it in, and set the speaker and the hearing date.
 2. Press **Convert next** (or `N`) for each sentence. Verbs shift back, pronouns and day words are
-   resolved, fillers such as "um" are left out, and simple questions become statements.
+   resolved, fillers such as "um" are left out where that's safe, and simple questions become
+   statements.
 3. Answer the amber menus (`D` opens the next). The page asks about "we", "you", "here", "last
    Monday", "they read" and other words that have several readings.
 4. **Original** shows what was said, and why each word changed. From there you can reword the
@@ -369,8 +370,9 @@ rewords:
 
 It's only tested that "n't" is spelled out as "not", that a negative still denies the same thing,
 that "£4 million" or "<5" stays together, and that an ordinary sentence is reported and not just
-quoted. Nothing limits what a clerk adds, such as a "not" of their own, and they can reword a word
-such as "unsafe" or "metres", with no warning.
+quoted. The page adds a "not" of its own in "she (not Ms Okafor)". Nothing limits what a clerk adds,
+such as a "not" of their own, and they can reword a word such as "unsafe" or "metres", with no
+warning.
 
 **A nested quotation is untouched.** It's proved that a quotation is written whole and unchanged.
 Finding where it begins and ends is only tested, and so is noticing someone else's words that have no
@@ -406,7 +408,12 @@ chosen. Recognising it in a "Q" turn is only tested.
 keeps every word, in order, apart from commas and "um", "er", "erm", "uh", "you", "know", "I" and
 "mean". The proofs of negatives, numbers, hedges and dates hold with or without fillers. What happens
 to commas and to those eight words is only tested, though a comma or a lost "you know" can change
-what a sentence says. So is the list of fillers under **Original**.
+what a sentence says. So it's only tested that a filler stays outside the safe forms, that a question
+has the words that it would have without, and that **Original** lists the fillers that went.
+
+**A statement about someone else never gets the minute of one about the speaker.** This is only
+tested, on generated pairs, and leaves out questions and speakers who take "they". So are short
+forms, and a year such as '98.
 
 **Saved work reopens as it was.** It's proved that, once work from this version of the page has been
 read, opening it changes nothing. For work from an earlier version, it's proved only that the hearing
@@ -509,7 +516,7 @@ These are known to come out wrong with no menu, and need rewording or quoting:
 - A sentence that says "I", "we" or "you", in any of their forms, is testimony. But it gets the
   **Minutes** menu if it opens as "Ms Okafor said that" does, or as "She said that" does among
   minutes. One in a quotation or a name, such as "Your Honour", doesn't count, and nor does a filler
-  that would be left out.
+  that the rules read across.
 - Work from before there was a **Minutes** menu isn't given one for a sentence that it had shifted.
 - A hedging verb is locked wherever it stands, so "appeared in court" and "the suspect" are too. The
   clerk can only pick another of its forms. A bound such as "at least" or "up to 40" is a hedge.

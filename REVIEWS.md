@@ -1,5 +1,8 @@
 # Reviews
 
+Bugs 1 to 4 of the first review have been mended since, and so has its last gap, the lost comma. So
+have bugs 1, 2 and 4 of the second. The rest are open.
+
 ## 9 January 2027, at 1e10109
 
 I converted about 650 sentences and short transcripts, on fillers, day words, quotations, questions
