@@ -259,7 +259,6 @@ pub fn resolve_days(edit draft: Draft, words: [Word], hearing: HearingDate) {
   spec is_covered = draft.choices.is_empty() and not may_skip_a_day(words)
   var at = 0
   while at < words.size {
-    invariant 0 <= at <= words.size
     invariant if is_covered {
       every asked, _ in draft.choices { asked < at }
     }
@@ -269,6 +268,8 @@ pub fn resolve_days(edit draft: Draft, words: [Word], hearing: HearingDate) {
     spec before_ago = draft
     if words[at].term == "ago" {
       resolve_ago(edit draft, words, at, phrase_at(plain[at + 1..], hearing), hearing)
+
+      // Whatever "ago" becomes, the earlier words keep their dates.
       proof keeps_dates(draft, before_ago, words, at, hearing)
     }
 

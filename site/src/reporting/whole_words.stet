@@ -84,6 +84,7 @@ pub spec fn is_set_apart(label: [u8]) -> Bool {
 pub proof fn label_keeps(label: [u8], text: [u8]) {
   require is_set_apart(label)
   claim every part: [u8] { times_in(label + text, part) >= times_in(text, part) } by {
+    // A label's last mark keeps it from running on into the text.
     joining_keeps(label, text, part)
   }
 }
