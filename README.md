@@ -167,12 +167,13 @@ idea". The noun may have a word such as "a", "the", "no", "my", "some" or "good"
 "our", "your", "not", "never", "going", "been" or "got". Before all but the last two, it still stays
 if two of these hold: its clause has had a verb, other than one such as "think"; its noun follows a
 preposition; and a time follows it, as in "I went to my mother's the day before". It also stays
-after an opening "at", as in "At my mother's the door was locked".
+after an opening "at", as in "At my mother's the door was locked", and in "It was my mother's not
+mine".
 
 *Their limits.* "She's nothing to hide" is taken for "is". A noun with nothing before it is known by
-a plural, an ending such as "-tion" or a short list, so "I'd work to do" gets "would". "It was my
-mother's not mine" still gains a "was". And "Smith's owed an apology" is taken for an owner, so it's
-quoted, or left as spoken if the sentence has another verb.
+a plural, an ending such as "-tion" or a short list, so "I'd work to do" gets "would". And "Smith's
+owed an apology" is taken for an owner, so it's quoted, or left as spoken if the sentence has
+another verb.
 
 ## A year such as '98
 

@@ -56,7 +56,9 @@ fn leads_to_place(words: [Word], at: Int) -> Bool {
 fn is_owners(words: [Word], at: Int, finite: [Int]) -> Bool {
   start = noun_start(words, at - 1)
   (is_place, is_dated) = (leads_to_place(words, start - 1), opens_time(words, at + 1))
-  if has_had_verb(words, start, finite) { return is_place or is_dated }
+  is_contrast = term_at(words, at + 1) == "not"
+    and term_at(words, at + 2) is "mine" | "yours" | "hers" | "ours" | "theirs"
+  if has_had_verb(words, start, finite) { return is_place or is_dated or is_contrast }
 
   // "At my mother's the door was locked" has its verb still to come.
   is_lead_in = term_at(words, start - 1) == "at"

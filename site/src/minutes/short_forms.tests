@@ -122,6 +122,7 @@ test "an 's with no noun after it stays where its clause has no room for another
     "My son stayed at _ a week later.",
     "I left _ the next morning.",
     "I went round _ a lot.",
+    "The key was _ not theirs.",
     "I went to Jo's and _ the day before.",
     "I was at _ not at home.",
     "I drove from _ a different way.",
