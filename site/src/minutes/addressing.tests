@@ -1,16 +1,11 @@
 // Who "you" and "we" are in a transcript.
+import ../reporting/doubts { Meaning }
 import ../reporting/hearing { Gender, Hearing }
 import ../reporting/helpers { hearing_of }
 import ../reporting/people { Details }
-import ./cases { heard, in_lines, paragraphs }
+import ./cases { heard, in_lines, offered, paragraphs }
 import ./lines { lines_of, progress_of }
 import ./record { Record }
-
-// What the first menu of a sentence offers.
-fn offered(record: Record, index: Int) -> List<Text> {
-  pieces = lines_of(record)[index].minute?.pieces else panic("it's waiting")
-  pieces.filter_map(piece => piece.choice)[0].doubt.readings.map(reading => reading.text)
-}
 
 test "the 'you' of a question is the witness, however her answer is tagged" {
   record = heard(
@@ -66,6 +61,17 @@ test "only the witness's 'we' can be her organisation" {
   record.give_turn(1, :other("MR HALE"))
   expect offered(record, 1) == ["he and his colleagues", "he and the Chair", "they"]
   expect paragraphs(record)[1] == "Mr Hale said that [we?] had left."
+}
+
+test "'ourselves' and 'ours' follow the answer for 'we'" {
+  (meaning, minute) = each(
+    (Meaning.body, "the Trust had blamed itself, and the fault was its own"),
+    (Meaning.colleagues, "she and her colleagues had blamed themselves, and the fault was theirs"),
+  )
+
+  var record = heard("A. We blamed ourselves, and the fault is ours.")
+  record.answer(0, 0, meaning)
+  expect paragraphs(record) == ["Ms Okafor said that {minute}."]
 }
 
 test "the witness is named once in each sentence, and verbs agree with what she's called" {

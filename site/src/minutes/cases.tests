@@ -41,3 +41,9 @@ pub fn asked(question: Str) -> Text { paragraphs(heard("Q. {question}"))[0] }
 pub fn is_right_or_quoted(question: Str, reported: Str) -> Bool {
   ["Counsel asked {reported}.", "Counsel asked: “{question}”"].has(asked(question))
 }
+
+// What the first menu of a sentence offers.
+pub fn offered(record: Record, index: Int) -> List<Text> {
+  pieces = lines_of(record)[index].minute?.pieces else panic("it's waiting")
+  pieces.filter_map(piece => piece.choice)[0].doubt.readings.map(reading => reading.text)
+}

@@ -576,3 +576,23 @@ test "the decisions after a curly year stay with their words, now that it's one 
     answers: [(3, :body)],
   ) == "in ’98 the Trust had gone!"
 }
+
+// As saved by a page that minuted fillers, left "she" unmarked, and wrote "before the hearing".
+const work_for_two_upgrades = [
+  `{"hearing":{"speaker":"Ms Okafor","gender":"she","body":"the Trust","listener":"the Chair",`,
+  `"date":"2027-03-03"},"testimony":"She gave the, um, keys to us an hour ago.","sentences":[`,
+  `{"spoken":"She gave the, um, keys to us an hour ago.","starts_paragraph":true,`,
+  `"stage":"converted","answers":[[8,"body"]],"corrections":[`,
+  `{"slot":{"at":0,"is_insertion":false},"instead_of":"she","wording":"the manager"},`,
+  `{"slot":{"at":11,"is_insertion":false},"instead_of":"before the hearing",`,
+  `"wording":"previously"}],"tag":"","is_note":false}],`,
+  `"edition":3,"is_transcript":false,"turns":[],"people":{}}`,
+].join("")
+
+test "work that needs two upgrades keeps its decisions through both" {
+  tab = opened_on(work_for_two_upgrades)
+  tab.click("Fair copy")
+  expect tab.texts(css(".paragraph"))
+    == ["Ms Okafor said that the manager had given the keys to the Trust an hour previously."]
+  expect tab.count(css(".unfinished")) == 0
+}

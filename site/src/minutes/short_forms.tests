@@ -25,6 +25,7 @@ test "a short form that the words settle has no menu" {
   (spoken, minute) = each(
     ("I'd no idea.", "she had had no idea"),
     ("I went to my mother's the day before.", "she had gone to her mother's the day before"),
+    ("I went to my mother's a fortnight later.", "she had gone to her mother's a fortnight later"),
     ("He's been told.", "he had been told"),
     ("My mother's a nurse.", "her mother was a nurse"),
     ("I'd leave.", "she would leave"),

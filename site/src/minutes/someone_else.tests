@@ -35,6 +35,15 @@ test "it goes by whoever's turn it is" {
   ]
 }
 
+test "a name that ends in 's' is marked and named as any other is" {
+  expect paragraphs(heard("MS JONES: It was her fault."))
+    == ["Ms Jones said that it had been her (not Ms Jones’) fault."]
+  expect paragraphs(heard("MS JONES: Mrs Smith cut my wrist."))
+    == ["Ms Jones said that Mrs Smith had cut her (Ms Jones’) wrist."]
+  expect paragraphs(heard("MS JONES: She cut my wrist."))
+    == ["Ms Jones said that she had cut her (Ms Jones’) wrist."]
+}
+
 test "nothing is marked where nobody could be mistaken, or in a question or a quotation" {
   (spoken, minute) = each(
     ("I gave it.", "she had given it"),

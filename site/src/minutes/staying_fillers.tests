@@ -19,6 +19,17 @@ test "a filler that may part a denial, or mark a correction, stays with its comm
   expect answered(spoken) == "Ms Okafor said that {minute}."
 }
 
+test "a filler goes after a word that needs its noun, or inside a day, but not after a near miss" {
+  (spoken, minute) = each(
+    ("I took their, um, keys.", "she had taken their keys"),
+    ("I took his, um, keys.", "she had taken his, um, keys"),
+    ("I checked every, um, door.", "she had checked every, um, door"),
+    ("I go tomorrow, um, evening.", "she went on the evening of 4 March 2027"),
+  )
+
+  expect answered(spoken) == "Ms Okafor said that {minute}."
+}
+
 test "a filler that stays upsets no tense or date, and raises no menu" {
   expect answered("I have never, er, always checked it since, you know, yesterday.")
     == "Ms Okafor said that she had never, er, always checked it since, you know, 2 March 2027."

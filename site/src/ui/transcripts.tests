@@ -92,8 +92,10 @@ test "ticking the box is a change that Escape keeps, and that makes another tab'
   expect first.is_disabled("Save")
 }
 
-fn converted(testimony: Str) -> BrowserTab {
+// One turn doesn't tick the Transcript box by itself.
+fn converted(testimony: Str, is_one_turn: Bool = false) -> BrowserTab {
   tab = pasted(testimony)
+  if is_one_turn { tab.click("Transcript") }
   tab.click("Start")
   tab.click("Convert all")
   tab
@@ -202,6 +204,35 @@ test "longer openings and 'that' are reported, and the draft says why 'the two o
     "Ms Okafor replied that it was.",
     "Counsel asked which of the nurses Ms Okafor had called.",
     "Counsel asked: “Did the two of you discuss it?”",
+  ]
+}
+
+test "where there are two grounds for quoting, the remark gives one that can't be overruled" {
+  span = "A day such as “tomorrow week” can’t safely be dated, so it’s quoted."
+  broken_off = "This breaks off at the end of its turn, so it’s quoted as it was spoken."
+  (tag, sentence, frame, remark) = each(
+    ("Q.", "Did you both go tomorrow week?", "Counsel asked", span),
+    ("A.", "He said, I will go tomorrow week.", "Ms Okafor said", span),
+    ("Q.", "Did you both, er, see it --", "Counsel said", broken_off),
+  )
+
+  tab = converted("{tag} {sentence}", is_one_turn: true)
+  expect tab.texts(css(".minute")) == ["{frame}: “{sentence}”"]
+  expect tab.texts(css(".remark")) == [remark]
+  tab.click("Original of sentence 1")
+  expect tab.is_visible("Put it back") and not tab.is_visible("Report it instead")
+}
+
+test "the original lists a filler, a marked pronoun, a short form and 'ago' in their order" {
+  tab = converted("A. Um, she'd no idea five minutes ago.", is_one_turn: true)
+  expect fair_copy(tab)
+    == ["Ms Okafor said that she (not Ms Okafor) had had no idea five minutes earlier."]
+  tab.click("Original of sentence 1")
+  expect tab.texts(css(".alterations li")) == [
+    "Um → left out A filler is left out",
+    "she → she (not Ms Okafor) Someone else, who shares this pronoun with Ms Okafor",
+    "'d → had had The past moves back to the past perfect",
+    "ago → earlier It may have been during the hearing",
   ]
 }
 
