@@ -1,10 +1,11 @@
+// The helpers for tests that go from pasted text to its minutes.
 import ../reporting/hearing { Hearing }
 import ../reporting/helpers { hearing_of }
 import ./fair_copy { fair_text, paragraphs_of }
 import ./lines { lines_of }
 import ./record { Record }
 
-// A " / " is a new line, as it is in the ticket's cases.
+// A " / " is a new line, so that a short transcript fits on one.
 pub fn in_lines(text: Str) -> Text { text.replace(" / ", "\n") }
 
 pub fn convert_all(edit record: Record) {
@@ -20,8 +21,8 @@ pub fn heard(transcript: Str, hearing: Hearing = hearing_of()) -> Record {
 }
 
 // The same, with the Transcript box unticked.
-pub fn unticked(testimony: Str) -> Record {
-  var record = Record(hearing_of())
+pub fn unticked(testimony: Str, hearing: Hearing = hearing_of()) -> Record {
+  var record = Record(hearing)
   record.revise(testimony)
   convert_all(edit record)
   record
@@ -29,6 +30,16 @@ pub fn unticked(testimony: Str) -> Record {
 
 pub fn paragraphs(record: Record) -> List<Text> {
   paragraphs_of(lines_of(record)).map(paragraph => paragraph.map(fair_text).join(" "))
+}
+
+// Its paragraphs, without the menus that ask whether a sentence is minutes.
+pub fn without_menus(record: Record) -> List<Text> {
+  paragraphs(record).map(paragraph => paragraph.replace("[Minutes?] ", ""))
+}
+
+// A fair copy that's pasted in and converted comes back word for word.
+pub fn expect_pastes_back(minutes: List<Text>, gap: Str = "\n\n") {
+  expect without_menus(unticked(minutes.join(gap))) == minutes
 }
 
 // The minute of one of the witness's answers.

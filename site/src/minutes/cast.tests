@@ -2,7 +2,7 @@ import ../reporting/corrections { corrections_for }
 import ./cases { heard, in_lines, paragraphs, unticked }
 import ./lines { Progress, lines_of, progress_of, uncorrected_pieces }
 
-fn minutes_of(transcript: Str) -> List<Text> { paragraphs(heard(transcript)) }
+fn transcript_minutes(transcript: Str) -> List<Text> { paragraphs(heard(transcript)) }
 
 fn listed(record: Record) -> List<Text> { cast_of(record).people.map(person => person.name) }
 
@@ -31,18 +31,19 @@ test "notes stand unchanged, and an answer that breaks off is quoted" {
 
 test "anyone's sentence is quoted if it breaks off with any dash, but only at the end of a turn" {
   dash = each(" --", "-", " –", "—", " --.")
-  expect minutes_of("MR HALE: I left. I had it{dash} / (Pause) / A. I had it{dash}") == [
+  expect transcript_minutes("MR HALE: I left. I had it{dash} / (Pause) / A. I had it{dash}") == [
     "Mr Hale said that he had left. He said: “I had it{dash}”",
     "(Pause)",
     "Ms Okafor replied: “I had it{dash}”",
   ]
 
-  expect minutes_of("A. I had it{dash} / (Pause) / I left.")[0].starts_with("Ms Okafor said that")
+  expect transcript_minutes("A. I had it{dash} / (Pause) / I left.")[0]
+    .starts_with("Ms Okafor said that")
 }
 
 test "a sentence that opens its turn with a dash is quoted" {
   dash = each("--", "—")
-  expect minutes_of(
+  expect transcript_minutes(
     "A. I locked it {dash} / Q. {dash} did you check it? / A. {dash} and then I left. I was tired."
   )
     == [
@@ -53,11 +54,13 @@ test "a sentence that opens its turn with a dash is quoted" {
 }
 
 test "a minus sign is no dash, and any other opening dash is read as it's written" {
-  expect minutes_of("A. -5 was the reading.") == ["Ms Okafor said that -5 had been the reading."]
-  expect minutes_of("A. --5 people came.") == ["Ms Okafor said: “--5 people came.”"]
+  expect transcript_minutes("A. -5 was the reading.")
+    == ["Ms Okafor said that -5 had been the reading."]
+  expect transcript_minutes("A. --5 people came.") == ["Ms Okafor said: “--5 people came.”"]
   expect lines_of(heard("A. -- and I left."))[0].remark()
     == "This carries on after a dash at the start of its turn, so it’s quoted."
-  expect minutes_of("A. I did this. /  / - I left.")[1] == "- Ms Okafor said that she had left."
+  expect transcript_minutes("A. I did this. /  / - I left.")[1]
+    == "- Ms Okafor said that she had left."
   expect paragraphs(unticked("-- and I left.")) == ["-- and Ms Okafor said that she had left."]
 }
 
@@ -69,12 +72,12 @@ test "a tag inside a quotation is nobody's, and an unclosed quotation ends with 
   expect record.turns.size == 2 and listed(record) == ["Ms Okafor", "Counsel"]
   expect paragraphs(record)[1]
     == "Ms Okafor replied that the note had said, \"Ring me.\nMR HALE: call tomorrow.\" She added that she had kept it."
-  expect minutes_of(`Q. Did he say "go now? / A. I left yesterday.`)[1..]
+  expect transcript_minutes(`Q. Did he say "go now? / A. I left yesterday.`)[1..]
     == ["Ms Okafor replied that she had left on 2 March 2027."]
 }
 
 test "only the witness's first sentence after someone else's turn is a reply" {
-  expect minutes_of(
+  expect transcript_minutes(
     "A. I came. / MR HALE: I see. / (Pause) / A. No. I left. / A. I sat. / Q. Why? / A. Am I late? I ran."
   )
     == [
@@ -87,7 +90,7 @@ test "only the witness's first sentence after someone else's turn is a reply" {
       "Ms Okafor asked whether she was late. She added that she had run.",
     ]
 
-  expect minutes_of("Q. How many? / A. / A. 12. I counted.")[1]
+  expect transcript_minutes("Q. How many? / A. / A. 12. I counted.")[1]
     == "Ms Okafor replied: “12.” She added that she had counted."
 }
 
@@ -114,12 +117,14 @@ test "the minutes follow a person's details, and a blank name is the one they st
 }
 
 test "counsel's words about the witness aren't taken for her minutes" {
-  expect minutes_of("MS ROE: Ms Okafor said that it was wet. The witness said it was late.") == [
-    "Ms Roe said that Ms Okafor had said that it had been wet. "
-      + "She added that the witness had said it had been late.",
-  ]
+  expect transcript_minutes("MS ROE: Ms Okafor said that it was wet. The witness said it was late.")
+    == [
+      "Ms Roe said that Ms Okafor had said that it had been wet. "
+        + "She added that the witness had said it had been late.",
+    ]
 
-  expect minutes_of("A. Ms Okafor said that it was wet.") == ["Ms Okafor said that it was wet."]
+  expect transcript_minutes("A. Ms Okafor said that it was wet.")
+    == ["Ms Okafor said that it was wet."]
 }
 
 fn reword_frame(edit record: Record, index: Int, wording: Str) {

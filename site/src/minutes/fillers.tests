@@ -3,7 +3,7 @@ import ../reading/words { words_of }
 import ../reporting/context { Context }
 import ../reporting/helpers { hearing_of, overwritten, tossed }
 import ../reporting/report { report }
-import ./cases { answered, asked, heard, paragraphs, unticked }
+import ./cases { answered, asked, expect_pastes_back, heard, paragraphs, unticked }
 import ./lines { lines_of, progress_of }
 
 test "a filler at either end goes with its comma, and leaves nothing to decide" {
@@ -219,8 +219,7 @@ test "a transcript loses its fillers, and comes back as it went in" {
     "Ms Okafor replied that it had been on 2 March 2027.",
   ]
 
-  expect paragraphs(unticked(minutes.join("\n\n"))).map(it => it.replace("[Minutes?] ", ""))
-    == minutes
+  expect_pastes_back(minutes)
 }
 
 test "plain testimony loses its fillers too" {

@@ -5,9 +5,10 @@ import ../reporting/doubts { Meaning }
 import ../reporting/hearing { Gender, Hearing, HearingDate }
 import ../reporting/helpers { hearing_of, tossed }
 import ../reporting/minuted { whole_sentence }
+import ./cases { paragraphs, unticked }
 import ./fair_copy { fair_text, paragraphs_of }
 
-fn record_of(testimony: Str) -> Record {
+fn unconverted(testimony: Str) -> Record {
   var record = Record(hearing_of())
   record.revise(testimony)
   record
@@ -16,7 +17,7 @@ fn record_of(testimony: Str) -> Record {
 fn texts(record: Record) -> List<Text> { lines_of(record).map(line => line.minute?.text else "") }
 
 test "sentences are converted one at a time, and doing it again changes nothing" {
-  var record = record_of("I am here to help. I left.\nI know.")
+  var record = unconverted("I am here to help. I left.\nI know.")
   record.convert(1)
   record.convert(2)
   record.convert(2)
@@ -25,7 +26,7 @@ test "sentences are converted one at a time, and doing it again changes nothing"
 }
 
 test "the minutes follow the hearing date and the speaker" {
-  var record = record_of("I left yesterday.")
+  var record = unconverted("I left yesterday.")
   record.convert(0)
   date = Date { year: 2028, month: 1, day: 1 }
   record.set_hearing(Hearing { ..hearing_of(gender: :he), speaker: " ", date })
@@ -45,7 +46,7 @@ test "every day phrase follows a change of hearing date, even once it's been rew
     ("tomorrow evening", 1, "on the evening of"),
     ("the day after tomorrow", 2, "on"),
   ] {
-    var record = record_of("I go {phrase}.")
+    var record = unconverted("I go {phrase}.")
     record.convert(0)
     record.set_hearing(Hearing { ..hearing_of(), date: first })
     pieces = uncorrected_pieces(record, 0)
@@ -61,7 +62,7 @@ test "every day phrase follows a change of hearing date, even once it's been rew
 }
 
 test "revised testimony keeps the decisions on the sentences that are still there" {
-  var record = record_of("We left. It rained.")
+  var record = unconverted("We left. It rained.")
   record.convert(0)
   record.convert(1)
   record.answer(0, 0, :body)
@@ -70,7 +71,7 @@ test "revised testimony keeps the decisions on the sentences that are still ther
 }
 
 test "a sentence that was said twice keeps its own answer when the other is cut" {
-  var record = record_of("I met the board. We agreed. I met my crew. We agreed.")
+  var record = unconverted("I met the board. We agreed. I met my crew. We agreed.")
   for index in 0..4 { record.convert(index) }
   record.answer(1, 0, :body)
   record.answer(3, 0, :colleagues)
@@ -81,7 +82,7 @@ test "a sentence that was said twice keeps its own answer when the other is cut"
 test "cutting or adding a passage leaves every other sentence with its own decisions" {
   (start, size) = (each(0..4), each(1..3))
   passages = List.filled_by(5, day => "I met team {day}. We agreed.")
-  var record = record_of(passages.join("\n"))
+  var record = unconverted(passages.join("\n"))
   for index in 0..10 { record.answer(index, index, :body) }
   before = copy record.sentences
   kept = before[..2 * start].list() + before[2 * (start + size)..]
@@ -97,7 +98,7 @@ test "cutting or adding a passage leaves every other sentence with its own decis
 }
 
 test "a sentence that's moved keeps its decisions" {
-  var record = record_of("We left. It rained. It froze.")
+  var record = unconverted("We left. It rained. It froze.")
   record.convert(0)
   record.answer(0, 0, :body)
   record.revise("It rained. It froze. We left.")
@@ -105,7 +106,7 @@ test "a sentence that's moved keeps its decisions" {
 }
 
 test "putting a sentence back forgets its answers" {
-  var record = record_of("We left.")
+  var record = unconverted("We left.")
   record.convert(0)
   record.answer(0, 0, :body)
   record.put_back(0)
@@ -115,7 +116,7 @@ test "putting a sentence back forgets its answers" {
 }
 
 test "only the doubts in converted sentences are counted" {
-  var record = record_of("We told you our plan. I asked you. We left.")
+  var record = unconverted("We told you our plan. I asked you. We left.")
   record.convert(0)
   record.convert(1)
   lines = lines_of(record)
@@ -126,7 +127,7 @@ test "only the doubts in converted sentences are counted" {
 }
 
 test "a sentence with no frame is asked about if it follows minutes in its paragraph" {
-  var record = record_of("It was late. Ms Okafor said so. It was wet. I left.\nIt was dry.")
+  var record = unconverted("It was late. Ms Okafor said so. It was wet. I left.\nIt was dry.")
   for index in 0..5 { record.convert(index) }
   expect texts(record) == [
     "Ms Okafor said that it had been late.",
@@ -138,17 +139,16 @@ test "a sentence with no frame is asked about if it follows minutes in its parag
 }
 
 test "a sentence is asked about if it follows one that the clerk has said is minutes" {
-  var record = record_of("She said that it was late. It was wet.")
+  var record = unconverted("She said that it was late. It was wet.")
   for index in 0..2 { record.convert(index) }
   record.answer(0, 0, :minuted)
   expect texts(record) == ["She said that it was late.", "[Minutes?] It was wet."]
 }
 
-fn converted(testimony: Str, hearing: Hearing, answer: Meaning) -> List<Line> {
-  var record = Record(hearing)
-  record.revise(testimony)
+// The testimony converted, with one answer for every doubt.
+fn answering_all(testimony: Str, hearing: Hearing, answer: Meaning) -> List<Line> {
+  var record = unticked(testimony, hearing: hearing)
   for index in 0..record.sentences.size {
-    record.convert(index)
     for word in -1..words_of(record.sentences[index].spoken).size {
       record.answer(index, word, answer)
     }
@@ -162,9 +162,9 @@ fn fair_copy_of(lines: [Line]) -> Text {
 }
 
 // The minutes may be cut into other sentences than the testimony was, which can move a space.
-fn paste_back(testimony: Str, hearing: Hearing, answer: Meaning) {
-  minutes = fair_copy_of(converted(testimony, hearing, answer))
-  again = fair_copy_of(converted(minutes, hearing, :minuted))
+fn expect_unchanged_as_minutes(testimony: Str, hearing: Hearing, answer: Meaning) {
+  minutes = fair_copy_of(answering_all(testimony, hearing, answer))
+  again = fair_copy_of(answering_all(minutes, hearing, :minuted))
   expect again.replace(" ", "") == minutes.replace(" ", "")
 }
 
@@ -172,7 +172,7 @@ test "a minute that reads as two sentences isn't shifted again when it's pasted 
   hearing = Hearing { ..hearing_of(), body: "Acme", listener: "Your Honour" }
   testimony = each(`"Stop!" we said, and it is so.`, `I left. "Why?" you say, and it is late.`)
   for answer in [Meaning.body, Meaning.listener, Meaning.past] {
-    paste_back(testimony, hearing, answer)
+    expect_unchanged_as_minutes(testimony, hearing, answer)
   }
 }
 
@@ -208,14 +208,14 @@ test "a whole fair copy that's pasted back comes out as it went in" (
   }
 
   said = passages.map(it => "we saw {tossed(it.picks)}{stops[Int(it.stop) % stops.size]}We")
-  paste_back(said.join(" know "), hearing, answer)
+  expect_unchanged_as_minutes(said.join(" know "), hearing, answer)
 }
 
 test "a number reaches the fair copy with all its signs, however the clerk rewords" {
   sign = each("", "-", "–", "−", "+", "±", "<", "> ", "≤", "~", "#", "£", "£ ", "¥", "-£", "<-")
   for figure in ["5", ".5", "0.25"] {
     for form in ["_ was the reading.", "It read _ on the gauge.", "It was low (_).", "Was it _?"] {
-      var record = record_of(form.replace("_", sign + figure))
+      var record = unconverted(form.replace("_", sign + figure))
       record.convert(0)
       expect texts(record) is [only] and only.contains(sign + figure)
       pieces = uncorrected_pieces(record, 0)
@@ -228,7 +228,7 @@ test "a number reaches the fair copy with all its signs, however the clerk rewor
 test "a rewording holds wherever its sentence is moved to" {
   sentence = each("I left.", "But I left.", "Did it fail?", "If so, why did it fail?")
   (from, to) = (each(0..4), each(0..4))
-  var record = record_of("It rained. ".repeat(from) + sentence)
+  var record = unconverted("It rained. ".repeat(from) + sentence)
   record.convert(from)
   pieces = uncorrected_pieces(record, from)
   record.correct(from, corrections_for(pieces, List.filled_by(pieces.size, index => "w{index}")))
@@ -239,18 +239,14 @@ test "a rewording holds wherever its sentence is moved to" {
 
 test "a quotation whose end is unclear is quoted with a remark, even across a full stop" {
   testimony = "He said 'yes'. I checked the patients' notes."
-  [line] = converted(testimony, hearing_of(), :past) else panic("the quotation was cut")
+  [line] = answering_all(testimony, hearing_of(), :past) else panic("the quotation was cut")
   expect fair_text(line) == "Ms Okafor said: “{testimony}”"
   expect line.remark()
     == "It isn’t clear where a quotation here ends, so the sentence is quoted whole."
 }
 
 // The fair copy of a testimony that's been converted, with nothing answered.
-fn minutes_of(testimony: Str) -> Text {
-  var record = record_of(testimony)
-  for index in 0..record.sentences.size { record.convert(index) }
-  fair_copy_of(lines_of(record))
-}
+fn plain_minutes(testimony: Str) -> Text { paragraphs(unticked(testimony)).join("\n\n") }
 
 test "a paragraph's label stays ahead of the frame, and its minute can be pasted back" {
   (spoken, expected) = each(
@@ -262,8 +258,8 @@ test "a paragraph's label stays ahead of the frame, and its minute can be pasted
     ),
   )
 
-  expect minutes_of(spoken) == expected
-  expect minutes_of(expected) == expected
+  expect plain_minutes(spoken) == expected
+  expect plain_minutes(expected) == expected
 }
 
 const labels = [
@@ -279,15 +275,15 @@ test "a sentence is minuted after any label just as it is without one" {
     "Which pump failed?", "Never have I seen it.", "Thank you.", "He said, I will go.",
     `"Stop" was the word.`, "She said that it was late.", "Ms Okafor said that it was late.",
   ] {
-    expect minutes_of("{label} {sentence}") == "{label} {minutes_of(sentence)}"
+    expect plain_minutes("{label} {sentence}") == "{label} {plain_minutes(sentence)}"
   }
 }
 
 test "a label starts a paragraph, however the line before it ends" {
   label = each(labels)
   for line in ["I did this:", "I wrote; and", "1.1 I am a nurse", "My role", "I said no."] {
-    expect minutes_of("{line}\n{label} I left.")
-      == "{minutes_of(line)}\n\n{label} Ms Okafor said that she had left."
+    expect plain_minutes("{line}\n{label} I left.")
+      == "{plain_minutes(line)}\n\n{label} Ms Okafor said that she had left."
   }
 }
 
@@ -302,27 +298,27 @@ test "a figure that's no label stays in its sentence" {
     ("(I left.)", "(Ms Okafor said that she had left.)"),
   )
 
-  expect minutes_of(spoken).ends_with(expected)
+  expect plain_minutes(spoken).ends_with(expected)
 }
 
 test "numbered minutes that are pasted back are left with no menu, whatever the speaker is called" {
   hearing = Hearing { ..hearing_of(), speaker: each("Ms Okafor", "", "A. Rao", "999 caller") }
   for label in labels {
     for sentence in ["I am unwell.", "But I am unwell.", "Is it late?", "Thank you."] {
-      minutes = fair_copy_of(converted("{label} {sentence}", hearing, :past))
+      minutes = fair_copy_of(answering_all("{label} {sentence}", hearing, :past))
       expect minutes.starts_with("{label} ")
-      expect fair_copy_of(converted(minutes, hearing, :spoken)) == minutes
+      expect fair_copy_of(answering_all(minutes, hearing, :spoken)) == minutes
     }
   }
 }
 
 test "a number with a full stop is a label even before a figure" {
   label = each("12.", "1.2.")
-  expect minutes_of("{label} 40 came.") == "{label} Ms Okafor said that 40 had come."
+  expect plain_minutes("{label} 40 came.") == "{label} Ms Okafor said that 40 had come."
 }
 
 test "the clerk says whether the speaker's frame before a 'me' is minutes, and so what follows it" {
-  var record = record_of("Ms Okafor said that she would ring me. It was wet.")
+  var record = unconverted("Ms Okafor said that she would ring me. It was wet.")
   record.convert(0)
   expect progress_of(lines_of(record)).open_doubts == 1
   record.convert(1)
@@ -336,6 +332,6 @@ test "the clerk says whether the speaker's frame before a 'me' is minutes, and s
 }
 
 test "a remark says why 'tomorrow week' is quoted" {
-  expect converted("I will go tomorrow week.", hearing_of(), :past)[0].remark()
+  expect answering_all("I will go tomorrow week.", hearing_of(), :past)[0].remark()
     == "A day such as “tomorrow week” can’t safely be dated, so it’s quoted."
 }

@@ -1,16 +1,5 @@
 import ../reporting/helpers { hearing_of }
-import ./cases { convert_all, heard, in_lines, paragraphs }
-
-fn pasted(text: Str) -> Record {
-  var record = Record(hearing_of())
-  record.revise(text)
-  convert_all(edit record)
-  record
-}
-
-fn without_menus(record: Record) -> List<Text> {
-  paragraphs(record).map(paragraph => paragraph.replace("[Minutes?] ", ""))
-}
+import ./cases { expect_pastes_back, heard, in_lines, paragraphs, unticked, without_menus }
 
 const transcripts = [
   "MR HALE: I have the log. / Q. Did you check your notes yesterday? / A. No, I didn't. I was probably asleep.",
@@ -22,25 +11,24 @@ const transcripts = [
 ]
 
 test "a transcript's fair copy comes back word for word, with or without its empty lines" {
-  minutes = paragraphs(heard(each(transcripts)))
-  expect without_menus(pasted(minutes.join(each("\n\n", "\n", "\r\n")))) == minutes
+  expect_pastes_back(paragraphs(heard(each(transcripts))), gap: each("\n\n", "\n", "\r\n"))
 }
 
 test "stops that stand in front of a frame are pasted back as a part of its minute" {
   minutes = paragraphs(heard(each("A. ... then I left.", "A. ? wrote", "A. ( ? then I left.")))
-  expect paragraphs(pasted(minutes.join("\n"))) == minutes
+  expect paragraphs(unticked(minutes.join("\n"))) == minutes
 }
 
 test "a fair copy is known wherever its first line has a word that begins as a pronoun does" {
   word = each("week", "youth", "meeting", "user")
   for size in 1..40 {
     minutes = paragraphs(heard("MS ROE: -- / A. I saw {"x".repeat(size)} {word} 4. / (Pause)"))
-    expect without_menus(pasted(minutes.join("\n"))) == minutes
+    expect_pastes_back(minutes, gap: "\n")
   }
 }
 
 test "with none of the witness's minutes beside it, someone else's is her testimony" {
-  expect paragraphs(pasted("Mr Hale asked whether it was locked.\n\n(It rained.)")) == [
+  expect paragraphs(unticked("Mr Hale asked whether it was locked.\n\n(It rained.)")) == [
     "Ms Okafor said that Mr Hale had asked whether it had been locked.",
     "(Ms Okafor said that it had rained.)",
   ]
@@ -52,7 +40,7 @@ test "with none of the witness's minutes beside it, someone else's is her testim
 }
 
 test "the clerk says whether each sentence of someone else's paragraph is minutes" {
-  var record = pasted("Mr Hale said it was late. I left.\nMs Okafor said so.\nI came back.")
+  var record = unticked("Mr Hale said it was late. I left.\nMs Okafor said so.\nI came back.")
   expect paragraphs(record) == [
     "[Minutes?] Mr Hale said it was late. [Minutes?] I left.",
     "Ms Okafor said so.",
@@ -66,9 +54,7 @@ test "the clerk says whether each sentence of someone else's paragraph is minute
 
 test "the Speaker may be named after the fair copy has been pasted" {
   minutes = paragraphs(heard(transcripts[0]))
-  var record = Record(Hearing { ..hearing_of(), speaker: "" })
-  record.revise(minutes.join("\n\n"))
-  convert_all(edit record)
+  var record = unticked(minutes.join("\n\n"), hearing: Hearing { ..hearing_of(), speaker: "" })
   record.set_hearing(hearing_of())
   expect without_menus(record) == minutes
 }
@@ -77,7 +63,7 @@ test "an unfinished fair copy isn't shifted again" {
   var record = heard("Q. Go on. Is it late? / A. It is. / Q. Is it wet?")
   for index in [0, 2] { record.put_back(index) }
   minutes = paragraphs(record)
-  again = without_menus(pasted(minutes.join("\n\n")))
+  again = without_menus(unticked(minutes.join("\n\n")))
   expect again[0] == minutes[0] and again[2] == minutes[2]
 }
 
@@ -87,12 +73,12 @@ test "nor is one that's pasted at the end of counsel's turn" {
 }
 
 test "a heading doesn't take in the first paragraph, and a wrapped line is still joined" {
-  record = pasted(
+  record = unticked(
     in_lines(
       "DAY 3 / Counsel asked why it was / wet. / Ms Okafor replied that / the men said that it leaked."
     )
   )
   expect without_menus(record)[1..]
     == ["Counsel asked why it was wet.", "Ms Okafor replied that the men said that it leaked."]
-  expect pasted("I saw him\n(twice)\nand Smith said that it was late.").sentences.size == 1
+  expect unticked("I saw him\n(twice)\nand Smith said that it was late.").sentences.size == 1
 }

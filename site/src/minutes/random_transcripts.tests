@@ -1,10 +1,10 @@
 // Random transcripts, checked against a plain model of the rules in README.md.
 import ../reading/transcript { looks_like_transcript }
 import ../reporting/doubts { Meaning }
-import ../reporting/hearing { Gender, Hearing, capitalised }
-import ../reporting/helpers { hearing_of, tossed }
+import ../reporting/hearing { Gender, capitalised }
+import ../reporting/helpers { tossed }
 import ../reporting/people { Details, Who }
-import ./cases { convert_all, heard, paragraphs }
+import ./cases { heard, paragraphs, unticked }
 import ./lines { Line, lines_of }
 import ./record { Record }
 
@@ -46,7 +46,7 @@ fn text_of(turn: Spoken, index: Int, has_figure: Bool = true) -> Text {
   "{turn.tag.text} {opening} {tossed(turn.picks)}{ending}{note}"
 }
 
-fn record_of(turns: Turns, has_figures: Bool = true) -> Record {
+fn transcript_from(turns: Turns, has_figures: Bool = true) -> Record {
   var record = heard(
     List.filled_by(turns.size, at => text_of(turns[at], at, has_figure: has_figures)).join("\n")
   )
@@ -66,7 +66,7 @@ fn speaker_of(turns: Turns, index: Int) -> Tag {
 fn squeezed(text: Str) -> Text { text.words().list().map(word => "{word}").join("") }
 
 test "each sentence is minuted as the words of the person whose turn it is" (turns: Turns) {
-  lines = lines_of(record_of(turns))
+  lines = lines_of(transcript_from(turns))
   expect lines.count(line => line.sentence.is_note) == turns.count(turn => turn.has_note)
   for index, turn in turns {
     own = lines.filter(line => line.sentence.turn == index)
@@ -90,7 +90,7 @@ test "each sentence is minuted as the words of the person whose turn it is" (tur
 test "no 'you' offers its speaker or anyone twice, and only the witness's 'we' offers the Trust" (
   turns: Turns,
 ) {
-  for line in lines_of(record_of(turns)) {
+  for line in lines_of(transcript_from(turns)) {
     speaker = line.speaker else continue
     for piece in line.minute?.pieces else [] {
       meanings = (piece.choice else continue).doubt.readings.map(reading => reading.meaning)
@@ -138,7 +138,7 @@ test "a fair copy in which the witness speaks comes back as it went in" (
   answer: Meaning,
   has_empty_lines: Bool,
 ) {
-  var record = record_of(turns, has_figures: false)
+  var record = transcript_from(turns, has_figures: false)
   if lines_of(record).all(line => line.speaker?.who != :witness) { return }
   for tagged in ["COUNSEL", "MR HALE"] {
     record.set_details(tagged, Details { name: names[Int(name) % names.size], gender })
@@ -149,9 +149,6 @@ test "a fair copy in which the witness speaks comes back as it went in" (
   }
 
   minutes = paragraphs(record).join(if has_empty_lines { "\n\n" } else { "\n" })
-  var again = Record(hearing_of())
-  again.revise(minutes)
-  convert_all(edit again)
   expect not looks_like_transcript(minutes)
-  expect lines_of(again).all(line => line.minute?.style == :already_minuted)
+  expect lines_of(unticked(minutes)).all(line => line.minute?.style == :already_minuted)
 }

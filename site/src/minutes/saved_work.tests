@@ -6,7 +6,7 @@ import ../reporting/doubts { Meaning }
 import ../reporting/hearing { Hearing }
 import ../reporting/helpers { hearing_of }
 import ../reporting/pieces { Slot }
-import ./cases { heard, paragraphs }
+import ./cases { heard, paragraphs, unticked }
 import ./fair_copy { plain_text }
 import ./lines { lines_of, uncorrected_pieces }
 import ./turns { Turn }
@@ -15,7 +15,7 @@ with test_tabs
 
 // As saved by a page that left "this yesterday" and "that last Friday", and dated "that last
 // night".
-const earlier_work = [
+const work_with_days = [
   `{"hearing":{"speaker":"Ms Okafor","gender":"she","body":"the Rivers Trust",`,
   `"listener":"the Chair","date":"2027-03-03"},`,
   `"testimony":"We left last Monday. I saw this yesterday. I sat with him on that last night. `,
@@ -42,12 +42,6 @@ const earlier_work = [
   `{"slot":{"at":4,"is_insertion":false},"instead_of":"morning","wording":"at dawn"}]}]}`,
 ].join("")
 
-fn reopened() -> test_tabs.BrowserTab {
-  tab = opened_on(earlier_work)
-  tab.click("Fair copy")
-  tab
-}
-
 test "saved work opens with the clerk's answers and rewordings, and keeps them when it's saved again" {
   minutes = [
     "Ms Okafor said that they had left on Monday 22 February 2027.",
@@ -59,7 +53,8 @@ test "saved work opens with the clerk's answers and rewordings, and keeps them w
     "She added that she had seen that on the morning of 2 March 2027.",
   ].join(" ")
 
-  tab = reopened()
+  tab = opened_on(work_with_days)
+  tab.click("Fair copy")
   expect tab.texts(css(".paragraph")) == [minutes] and tab.count(css(".unfinished")) == 0
   tab.type("Speaking to", "the Panel")
   tab.reload()
@@ -68,7 +63,8 @@ test "saved work opens with the clerk's answers and rewordings, and keeps them w
 }
 
 test "a saved rewording of a day gives way when the hearing date changes" {
-  tab = reopened()
+  tab = opened_on(work_with_days)
+  tab.click("Fair copy")
   tab.type("Hearing date", "2027-03-10")
   tab.focus("Speaker")
   tab.reload()
@@ -90,14 +86,7 @@ test "a rewording of what the page writes now is opened just as it was saved" {
   }
 }
 
-fn fair_copy_of(record: Record) -> Text { plain_text(record.hearing, lines_of(record)) }
-
-fn converted(testimony: Str) -> Record {
-  var record = Record(hearing_of())
-  record.revise(testimony)
-  for index in 0..record.sentences.size { record.convert(index) }
-  record
-}
+fn downloaded(record: Record) -> Text { plain_text(record.hearing, lines_of(record)) }
 
 // Rewords the pieces that were spoken as `word`, as the dialog would.
 fn reword(edit record: Record, index: Int, word: Int, wording: Str) {
@@ -113,44 +102,52 @@ fn move_hearing(edit record: Record, days: Int) {
   record.set_hearing(Hearing { ..record.hearing, date })
 }
 
-// The page saved no edition at first, even after it had stopped leaving day phrases as spoken.
-fn reopened_copy(record: Record, has_edition: Bool) -> Text {
-  saved = json.encode(record)
-  text = if has_edition { saved } else { saved.replace(`,"edition":5`, "") }
-  expect text.contains("edition") == has_edition
-  fair_copy_of(record_from(text) else panic("the work can't be read"))
+fn read_back(saved: Str) -> Record { record_from(saved) else panic("the work can't be read") }
+
+// The record as it opens if that edition saved it. Edition 0 saved no number.
+fn reopened_from(edition: Int, record: Record) -> Record {
+  (saved, field) = (json.encode(record), `,"edition":`)
+  current = "{field}{current_edition}"
+  expect saved.contains(current)
+  upgraded = read_back(saved.replace(current, if edition == 0 { "" } else { "{field}{edition}" }))
+
+  // It's upgraded only once.
+  expect read_back(json.encode(upgraded)) == upgraded
+  upgraded
 }
 
 test "a rewording that lapsed with the hearing date stays lapsed when the work is opened" {
-  var record = converted("I left last Friday.")
+  var record = unticked("I left last Friday.")
   reword(edit record, 0, 2, "the week before")
-  expect fair_copy_of(record).contains("had left the week before.")
+  expect downloaded(record).contains("had left the week before.")
   move_hearing(edit record, -4)
-  expect reopened_copy(record, each(true, false)).contains("had left [last Friday?].")
+  expect downloaded(reopened_from(each(current_edition, 0), record))
+    .contains("had left [last Friday?].")
 }
 
 test "a rewording that lapsed with an answer stays lapsed when the work is opened" {
-  var record = converted("I left on Friday.")
+  var record = unticked("I left on Friday.")
   record.answer(0, 3, :unchanged)
   reword(edit record, 0, 3, "some Friday")
-  expect fair_copy_of(record).contains("had left on some Friday.")
+  expect downloaded(record).contains("had left on some Friday.")
   record.answer(0, 3, :past)
-  expect reopened_copy(record, each(true, false)).contains("had left on Friday 26 February 2027.")
+  expect downloaded(reopened_from(each(current_edition, 0), record))
+    .contains("had left on Friday 26 February 2027.")
 }
 
 test "earlier work is carried over only once" {
-  var record = record_from(earlier_work.replace("2027-03-03", "2027-03-10")) else panic("unread")
+  var record = read_back(work_with_days.replace("2027-03-03", "2027-03-10"))
   move_hearing(edit record, 0)
-  expect fair_copy_of(record).contains("with him on that [last night?].")
-  expect reopened_copy(record, true) == fair_copy_of(record)
+  expect downloaded(record).contains("with him on that [last night?].")
+  expect downloaded(reopened_from(current_edition, record)) == downloaded(record)
 }
 
 test "earlier work isn't asked again whether its converted sentences are minutes" {
-  var record = converted("She said it was late. She said it was wet.")
+  var record = unticked("She said it was late. She said it was wet.")
   record.put_back(1)
-  var opened = record_from(json.encode(record).replace(`,"edition":5`, "")) else panic("unread")
+  var opened = reopened_from(0, record)
   opened.convert(1)
-  expect fair_copy_of(opened).ends_with(
+  expect downloaded(opened).ends_with(
     "that she (not Ms Okafor) had said it had been late. [Minutes?] She said it was wet.\n"
   )
 }
@@ -178,7 +175,7 @@ type Steps = List<Step> where it.size <= 8
 test "any work that's saved reopens with the same fair copy" (steps: Steps) {
   set_time_limit(120s)
   for spoken in dated_sentences {
-    var record = converted(spoken)
+    var record = unticked(spoken)
     for step in steps {
       match step {
         :answer(answer) => record.answer(0, 3, answer.meaning)
@@ -193,7 +190,7 @@ test "any work that's saved reopens with the same fair copy" (steps: Steps) {
     }
 
     expect record_from(json.encode(record)) == record
-    expect reopened_copy(record, false) == fair_copy_of(record)
+    expect downloaded(reopened_from(0, record)) == downloaded(record)
   }
 }
 
@@ -204,13 +201,10 @@ fn rewording(at: Int, instead_of: Str, wording: Str, is_frame: Bool = false) -> 
 
 // The minute of a sentence that edition 1 saved with these decisions.
 fn from_edition_1(spoken: Str, answers: [(Int, Meaning)], corrections: [Correction] = []) -> Text {
-  var record = converted(spoken)
+  var record = unticked(spoken)
   for (at, meaning) in answers { record.answer(0, at, meaning) }
   record.correct(0, corrections)
-  saved = json.encode(record).replace(`"edition":5`, `"edition":1`)
-  opened = record_from(saved) else panic("the work can't be read")
-  expect record_from(json.encode(opened)) == opened
-  lines_of(opened)[0].minute?.text else ""
+  lines_of(reopened_from(1, record))[0].minute?.text else ""
 }
 
 test "the decisions on a numbered sentence stay with their words" {
@@ -249,10 +243,10 @@ test "the clerk is told when the saved work can't be read" {
 
 test "the notice is given for any damage to the saved work, and only then" {
   (saved, is_damaged) = each(
-    (earlier_work, false),
-    (earlier_work.first_bytes(300), true),
-    (earlier_work.replace("converted", "shifted"), true),
-    (earlier_work.replace("2027-03-03", "0001-03-03"), true),
+    (work_with_days, false),
+    (work_with_days.first_bytes(300), true),
+    (work_with_days.replace("converted", "shifted"), true),
+    (work_with_days.replace("2027-03-03", "0001-03-03"), true),
     ("", true),
     ("null", true),
     (`{}`, true),
@@ -276,7 +270,7 @@ test "there's no notice on a first visit, or once new work has been saved" {
 
 test "earlier work that was left as minutes isn't shifted unasked" {
   sentence = "Ms Okafor said that she would ring me."
-  expect reopened_copy(converted(sentence), false).ends_with("\n[Minutes?] {sentence}\n")
+  expect downloaded(reopened_from(0, unticked(sentence))).ends_with("\n[Minutes?] {sentence}\n")
 
   // Edition 1 gave this answer to every converted sentence of still earlier work.
   expect from_edition_1(sentence, [(whole_sentence, :spoken)]) == "[Minutes?] {sentence}"
@@ -297,7 +291,7 @@ test "the decisions after a word that's now taken apart differently stay with th
 }
 
 test "earlier work keeps its decisions where it's now taken for a transcript's fair copy" {
-  var record = converted(
+  var record = unticked(
     "Ms Okafor said that it was wet. She added that she knew.\n\n"
       + "Mr Hale said that we were late. It was dark. It was cold.\n\n(It rained.)"
   )
@@ -305,8 +299,7 @@ test "earlier work keeps its decisions where it's now taken for a transcript's f
   record.answer(1, 0, :minuted)
   record.answer(2, 4, :body)
   record.put_back(4)
-  var opened = record_from(json.encode(record).replace(`"edition":5`, `"edition":2`))
-    else panic("the work can't be read")
+  var opened = reopened_from(2, record)
   opened.convert(4)
   expect paragraphs(opened) == [
     "Ms Okafor said that it was wet. She added that she knew.",
@@ -317,9 +310,9 @@ test "earlier work keeps its decisions where it's now taken for a transcript's f
 }
 
 test "edition 2's decisions stay on their words" {
-  var record = converted("1.2 We know we left.")
+  var record = unticked("1.2 We know we left.")
   record.answer(0, 2, :body)
-  expect record_from(json.encode(record).replace(`"edition":5`, `"edition":2`)) == record
+  expect reopened_from(2, record) == record
 }
 
 // As saved by a page that minuted fillers.
@@ -341,14 +334,12 @@ test "saved work loses its fillers, and keeps its answer and its rewording" {
 
 // The minute of the last sentence, which edition 3 saved with these decisions.
 fn from_edition_3(spoken: Str, corrections: [Correction], answers: [(Int, Meaning)] = []) -> Text {
-  var record = converted(spoken)
+  var record = unticked(spoken)
   last = record.sentences.size - 1
   for (at, meaning) in answers { record.answer(last, at, meaning) }
   record.correct(last, corrections)
   record.set_quoted(last, true)
-  var opened = record_from(json.encode(record).replace(`"edition":5`, `"edition":3`))
-    else panic("the work can't be read")
-  expect record_from(json.encode(opened)) == opened
+  var opened = reopened_from(3, record)
   opened.set_quoted(last, false)
   lines_of(opened)[last].minute?.text else ""
 }
@@ -402,13 +393,6 @@ test "a sentence with a filler isn't asked about again once it's settled" {
   expect from_edition_3(spoken, []) == "Um, [she?] said that it was late."
 }
 
-fn reopened_from_4(record: Record) -> Record {
-  opened = record_from(json.encode(record).replace(`"edition":5`, `"edition":4`))
-    else panic("the work can't be read")
-  expect record_from(json.encode(opened)) == opened
-  opened
-}
-
 // The minute of a turn of one sentence, which edition 4 saved with these decisions. Each rewording
 // has its word's place, what the page wrote, and what the clerk did.
 fn from_edition_4(
@@ -419,7 +403,7 @@ fn from_edition_4(
   var record = heard(turn)
   for (at, meaning) in answers { record.answer(0, at, meaning) }
   record.correct(0, rewordings.map(((at, was, wording)) => rewording(at, was, wording)))
-  paragraphs(reopened_from_4(record))[0].trim_prefix("Ms Okafor said that ")
+  paragraphs(reopened_from(4, record))[0].trim_prefix("Ms Okafor said that ")
 }
 
 test "a rewording of 'ago' holds now that the page writes 'earlier'" {
@@ -455,7 +439,7 @@ test "a saved rewording of 'she' holds, whoever the speaker turns out to be" {
 
 test "a rewording of a mark lapses with the speaker's name only if it's a mark itself" {
   (wording, renamed) = each(("she", "she"), ("the RN (not Ms Okafor)", "she (not Ms Obi)"))
-  var record = converted("Then she left.")
+  var record = unticked("Then she left.")
   reword(edit record, 0, 1, wording)
   expect paragraphs(record) == ["Ms Okafor said that then {wording} had left."]
   record.set_hearing(Hearing { ..record.hearing, speaker: "Ms Obi" })
@@ -515,7 +499,7 @@ test "a question that the clerk had put right isn't quoted for its filler" {
 test "a reworded frame holds when a 'you know' before it comes back" {
   var record = heard("Q. You know, um, that it was locked.")
   record.correct(0, [rewording(5, "Counsel said that", "Counsel put it that", is_frame: true)])
-  expect paragraphs(reopened_from_4(record))
+  expect paragraphs(reopened_from(4, record))
     == ["Counsel put it that Ms Okafor knew, um, that it had been locked."]
 }
 
@@ -558,13 +542,13 @@ test "a rewording of the speaker holds where a new sentence leaves her unnamed" 
       `{"at":0,"is_insertion":false},"instead_of":"she (Ms Okafor)","wording":"the witness"`,
     )
 
-  expect paragraphs(record_from(saved) else panic("unread"))[1]
+  expect paragraphs(read_back(saved))[1]
     .starts_with("Ms Okafor replied that the witness had begun in '98.")
 }
 
 test "a turn that's divided afresh stays with whoever it was given to" {
   given = json.encode(Turn { tag: "A.", given_to: :other("THE CHAIR") })
-  opened = record_from(work_with_year.replace(`{"tag":"A."}`, given)) else panic("unread")
+  opened = read_back(work_with_year.replace(`{"tag":"A."}`, given))
   expect paragraphs(opened)[1].starts_with("The Chair said that they had begun in '98.")
   expect record_from(json.encode(opened)) == opened
 }

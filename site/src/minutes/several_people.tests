@@ -1,6 +1,6 @@
 // A "you" that's several people, where it would otherwise be answered as the witness.
 import ../reporting/hearing { capitalised }
-import ./cases { asked, heard, paragraphs, unticked }
+import ./cases { asked, expect_pastes_back, heard, paragraphs, unticked }
 import ./lines { lines_of }
 
 test "what's put to several people is quoted" {
@@ -47,8 +47,7 @@ test "a transcript with each kind of question is minuted, and comes back as it w
     "Ms Okafor replied: “No.”",
   ]
 
-  expect paragraphs(unticked(minutes.join("\n\n"))).map(it => it.replace("[Minutes?] ", ""))
-    == minutes
+  expect_pastes_back(minutes)
 }
 
 fn is_quoted(sentence: Str) -> Bool { asked(sentence).ends_with(": “{sentence}”") }

@@ -1,7 +1,7 @@
 // A "she" that was spoken can be told from one that stands for the speaker.
 import ../reporting/hearing { Gender }
 import ../reporting/helpers { hearing_of }
-import ./cases { answered, asked, heard, paragraphs, unticked }
+import ./cases { answered, asked, expect_pastes_back, heard, paragraphs, unticked }
 import ./lines { lines_of, progress_of }
 
 test "an accusation doesn't read as an admission, and comes back as it went in" {
@@ -11,8 +11,7 @@ test "an accusation doesn't read as an admission, and comes back as it went in" 
     "Ms Okafor replied that she (not Ms Okafor) had given it.",
   ]
 
-  expect paragraphs(unticked(minutes.join("\n\n"))).map(it => it.replace("[Minutes?] ", ""))
-    == minutes
+  expect_pastes_back(minutes)
 }
 
 test "someone who shares the speaker's pronoun is told from her, with nothing to decide" {

@@ -1,6 +1,6 @@
 // A "you" that opens a clause with nothing to announce it, as in "the statement you made".
 import ../reporting/doubts { Meaning }
-import ./cases { heard, paragraphs, unticked }
+import ./cases { asked, expect_pastes_back, heard, paragraphs, unticked }
 import ./lines { lines_of, progress_of }
 
 test "a 'you' that opens a clause is 'she', and its verb is shifted" {
@@ -51,8 +51,7 @@ test "its verb is shifted whoever speaks, and isn't shifted again when it's past
     "Ms Okafor replied that she had never seen the letter [you?] had mentioned.",
   ]
 
-  expect paragraphs(unticked(minutes.join("\n\n"))).map(it => it.replace("[Minutes?] ", ""))
-    == minutes
+  expect_pastes_back(minutes)
   expect paragraphs(unticked("I never saw the letter you mentioned."))
     == ["Ms Okafor said that she had never seen the letter [you?] had mentioned."]
 }
@@ -121,7 +120,7 @@ const predicates = [
 ]
 
 // "You" is named the first time, so it's the second that shows its case.
-fn minute_of(clause: Str) -> Text { paragraphs(heard("Q. You knew that {clause}."))[0] }
+fn put_as_known(clause: Str) -> Text { asked("You knew that {clause}.") }
 
 test "wherever a clause may open, one with 'you' is minuted as one with 'he' is" (
   aside: u8,
@@ -131,8 +130,8 @@ test "wherever a clause may open, one with 'you' is minuted as one with 'he' is"
   (after_you, after_he) = predicates[Int(predicate) % predicates.size]
   if after_you.starts_with("and") and not between.is_empty() { return }
   for place in places {
-    with_you = minute_of(place.replace("_", "you {between}{after_you}"))
-    with_he = minute_of(place.replace("_", "he {between}{after_he}"))
+    with_you = put_as_known(place.replace("_", "you {between}{after_you}"))
+    with_he = put_as_known(place.replace("_", "he {between}{after_he}"))
     expect with_you == with_he.replace(" he ", " she ")
   }
 }
@@ -178,8 +177,8 @@ test "whatever completes its verb, an object 'you' is minuted as 'him' is" {
 
   for lead in ["managers", "the manager would", "they did not", "he tried to"] {
     for completion in completions.split('|') {
-      with_him = minute_of("{lead} {verb} him {completion}")
-      with_you = minute_of("{lead} {verb} you {completion}")
+      with_him = put_as_known("{lead} {verb} him {completion}")
+      with_you = put_as_known("{lead} {verb} you {completion}")
       expect with_you == with_him.replace(" him ", " her ")
     }
   }

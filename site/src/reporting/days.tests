@@ -171,7 +171,7 @@ const steps_and_units = [
 ]
 
 // What the clerk is offered, in a sentence with one day phrase.
-fn offered(sentence: Str, hearing: HearingDate) -> List<Text> {
+fn days_offered(sentence: Str, hearing: HearingDate) -> List<Text> {
   words = words_of(sentence)
   var draft = Draft {}
   resolve_days(edit draft, words, hearing)
@@ -186,9 +186,9 @@ test "a day that may belong to the story offers its dates and the words as spoke
     forms = phrase.lower_ascii()
     dates = (phrase_at(forms.words().list(), hearing) else panic("not a day phrase")).occasions
     for lead in ["this", "that", "one", "the same", "her", "no", "at Smith's", "to Jo’s"] {
-      expect offered("I saw {lead} {phrase}.", hearing)
+      expect days_offered("I saw {lead} {phrase}.", hearing)
         == dates.map(date => "{date.preposition} {date.name}") + [phrase]
-      expect offered("I saw {lead} {phrase}'s log.", hearing)
+      expect days_offered("I saw {lead} {phrase}'s log.", hearing)
         == dates.map(date => "{date.name}’s") + ["{phrase}'s"]
     }
   }

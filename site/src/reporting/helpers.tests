@@ -5,7 +5,7 @@ import ./context { Context }
 import ./corrections { corrections_for }
 import ./doubts { Meaning }
 import ./hearing { Gender, Hearing }
-import ./report { report }
+import ./report { Minute, report }
 
 // Wednesday 3 March 2027.
 pub fn hearing_of(gender: Gender = :she) -> Hearing {
@@ -25,6 +25,12 @@ pub fn minuted(sentence: Str, place: Int = 0, answer: Meaning? = none) -> Text {
   }
 
   report(sentence, context).text
+}
+
+// The minute with one answer for every doubt.
+pub fn minute_answering(sentence: Str, meaning: Meaning, place: Int = 0) -> Minute {
+  answers = Map.of(words_of(sentence), word => (word.at, meaning))
+  report(sentence, Context { hearing: hearing_of(), answers, place_in_paragraph: place })
 }
 
 // Any of these may follow any other, which makes far stranger sentences than a witness would.

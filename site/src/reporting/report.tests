@@ -3,7 +3,7 @@ import ./capitals { names_in }
 import ./corrections { corrections_for }
 import ./doubts { Meaning }
 import ./hearing { Hearing, HearingDate }
-import ./helpers { hearing_of, minuted, overwritten, salad, tossed }
+import ./helpers { hearing_of, minute_answering, minuted, overwritten, salad, tossed }
 
 test "the brief's own example" {
   sentence = "I wrote to you yesterday, and we will publish soon"
@@ -443,11 +443,6 @@ test "minutes that open with a pronoun keep even their contractions" {
   expect minuted("12. But she {rest}", answer: :minuted) == "12. But she {rest}"
 }
 
-fn answered(sentence: Str, meaning: Meaning, place: Int = 0) -> Minute {
-  answers = Map.of(words_of(sentence), word => (word.at, meaning))
-  report(sentence, Context { hearing: hearing_of(), answers, place_in_paragraph: place })
-}
-
 // This counts by spelling alone, so that it shares nothing with the code that recognises words. The
 // mark on someone else's "she" denies nothing that was said.
 fn times_in(text: Str, word: Str) -> Int {
@@ -458,7 +453,7 @@ fn times_in(text: Str, word: Str) -> Int {
 
 test "no negative, number or hedge is lost or added" (picks: List<u8>, meaning: Meaning) {
   sentence = tossed(picks)
-  text = answered(sentence, meaning).text
+  text = minute_answering(sentence, meaning).text
   for word in ["not", "never", "nobody", "probably", "perhaps", "about", "three", "40"] {
     expect times_in(text, word) == times_in(sentence, word)
   }
@@ -488,15 +483,15 @@ test "no negative, number or hedge is lost, however the clerk rewords" (
 }
 
 test "converting the minutes changes nothing more" (picks: List<u8>, meaning: Meaning) {
-  first = answered("I saw {tossed(picks)}", meaning, place: each(0, 1)).text
-  expect answered(first, :minuted).text == first
+  first = minute_answering("I saw {tossed(picks)}", meaning, place: each(0, 1)).text
+  expect minute_answering(first, :minuted).text == first
 }
 
 test "a reported sentence has no 'I', 'we' or 'you' outside its quotations and doubts" (
   picks: List<u8>,
   meaning: Meaning,
 ) {
-  minute = answered(tossed(picks), meaning)
+  minute = minute_answering(tossed(picks), meaning)
   if minute.style != :reported { return }
   for piece in minute.pieces {
     expect piece.text.lower_ascii() is not "i" | "me" | "my" | "we" | "our" | "you" | "your"
@@ -531,7 +526,7 @@ test "a reported sentence has no 'yesterday', 'today' or 'tomorrow', whatever st
   meaning: Meaning,
 ) {
   day = each("yesterday", "today", "tomorrow's")
-  minute = answered("I saw {tossed(before)} {day} {tossed(after)}", meaning)
+  minute = minute_answering("I saw {tossed(before)} {day} {tossed(after)}", meaning)
   if minute.style != :reported { return }
   for piece in minute.pieces.filter(piece => piece.kind != :quotation) {
     expect not ["yesterday", "today", "tomorrow"].any(word => piece.text.contains(word))

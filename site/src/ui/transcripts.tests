@@ -3,17 +3,17 @@ import ../minutes/cases { in_lines }
 
 with test_tabs
 
-const case_1 = "MR HALE: I have the log. / Q. Did you check your notes yesterday? / "
+const short_hearing = "MR HALE: I have the log. / Q. Did you check your notes yesterday? / "
   + "A. No, I didn't. I was probably asleep."
 
-const case_1_minutes: List<Text> = [
+const short_hearing_minutes: List<Text> = [
   "Mr Hale said that he had the log.",
   "Mr Hale asked whether Ms Okafor had checked her notes on 2 March 2027.",
   "Ms Okafor replied that no, she had not. She added that she had probably been asleep.",
 ]
 
 // Fills in the dialog for new testimony, and leaves it open.
-fn pasted(testimony: Str) -> BrowserTab {
+fn pasted_in_dialog(testimony: Str) -> BrowserTab {
   tab = open_tab("/")
   tab.click("New testimony")
   tab.type("Testimony", in_lines(testimony))
@@ -32,7 +32,7 @@ fn fair_copy(tab: BrowserTab) -> List<Text> {
 }
 
 test "a transcript ticks the box, and its turns are shown before and after they're converted" {
-  tab = pasted(case_1)
+  tab = pasted_in_dialog(short_hearing)
   expect tab.is_checked("Transcript") and tab.is_visible("4 sentences")
   tab.click("Start")
   expect tab.texts(css(".turn")) == ["Mr Hale", "Mr Hale", "Ms Okafor"]
@@ -40,13 +40,13 @@ test "a transcript ticks the box, and its turns are shown before and after they'
   expect fair_copy(tab)[1] == "[Not yet converted: Q. Did you check your notes yesterday?]"
   tab.click("Convert all")
   expect tab.texts(css(".turn")) == ["Mr Hale", "Mr Hale", "Ms Okafor"]
-  expect fair_copy(tab) == case_1_minutes and tab.count(css(".to-decide")) == 0
+  expect fair_copy(tab) == short_hearing_minutes and tab.count(css(".to-decide")) == 0
   tab.click("Original of sentence 2")
   expect tab.texts(css(".original blockquote")) == ["Q. Did you check your notes yesterday?"]
 }
 
 test "notes are nobody's, and need no converting" {
-  tab = pasted("MS ADAEZE OKAFOR (sworn) / Q. Why? / A. I left. / (Pause) / I came.")
+  tab = pasted_in_dialog("MS ADAEZE OKAFOR (sworn) / Q. Why? / A. I left. / (Pause) / I came.")
   expect tab.is_visible("3 sentences and 2 notes")
   tab.click("Start")
   expect tab.texts(css(".note")) == ["MS ADAEZE OKAFOR (sworn)", "(Pause)"]
@@ -58,7 +58,7 @@ test "notes are nobody's, and need no converting" {
 }
 
 test "one tag doesn't tick the box" {
-  tab = pasted("A. I left.")
+  tab = pasted_in_dialog("A. I left.")
   expect not tab.is_checked("Transcript")
   tab.click("Start")
   tab.click("Convert all")
@@ -66,7 +66,7 @@ test "one tag doesn't tick the box" {
 }
 
 test "a box that's been set stays so while the clerk types on" {
-  tab = pasted("NAME: Adaeze Okafor / ROLE: Manager")
+  tab = pasted_in_dialog("NAME: Adaeze Okafor / ROLE: Manager")
   expect tab.is_checked("Transcript")
   tab.click("Transcript")
   tab.type("Testimony", "NAME: Adaeze Okafor\nROLE: Manager\n\nA. I left.")
@@ -93,8 +93,8 @@ test "ticking the box is a change that Escape keeps, and that makes another tab'
 }
 
 // One turn doesn't tick the Transcript box by itself.
-fn converted(testimony: Str, is_one_turn: Bool = false) -> BrowserTab {
-  tab = pasted(testimony)
+fn converted_in_tab(testimony: Str, is_one_turn: Bool = false) -> BrowserTab {
+  tab = pasted_in_dialog(testimony)
   if is_one_turn { tab.click("Transcript") }
   tab.click("Start")
   tab.click("Convert all")
@@ -102,7 +102,7 @@ fn converted(testimony: Str, is_one_turn: Bool = false) -> BrowserTab {
 }
 
 test "the minutes follow a change to someone's name, after a reload too" {
-  tab = converted(
+  tab = converted_in_tab(
     "Q. Didn't you hear the alarm? / A. No. / Q. Didn't anyone check? / A. Who told you that?"
   )
   tab.click("1 to decide")
@@ -119,7 +119,7 @@ test "the minutes follow a change to someone's name, after a reload too" {
 }
 
 test "the others are listed with their pronouns, which can be changed and undone" {
-  tab = converted("MS ROE: I am late. / THE CHAIR: I am here to help. / MS OKAFOR: Yes.")
+  tab = converted_in_tab("MS ROE: I am late. / THE CHAIR: I am here to help. / MS OKAFOR: Yes.")
   expect tab.texts(css(".people .tag")) == ["MS ROE", "THE CHAIR"]
   expect tab.value("Name for THE CHAIR") == "the Chair"
     and tab.value("Pronouns for MS ROE") == "she"
@@ -134,7 +134,7 @@ test "the others are listed with their pronouns, which can be changed and undone
 }
 
 test "a turn can be given to someone else, which outlasts Redo, a reload and an edit" {
-  tab = converted(
+  tab = converted_in_tab(
     "MR HALE: I have the log. / MS ROE: I have the rota. / Q. Was it locked? / A. Yes."
   )
   before = fair_copy(tab)
@@ -158,7 +158,7 @@ test "a turn can be given to someone else, which outlasts Redo, a reload and an 
 }
 
 test "one answer for every 'we' goes only to the same person's" {
-  tab = converted("A. We left. We came. / MR HALE: We know.")
+  tab = converted_in_tab("A. We left. We came. / MR HALE: We know.")
   tab.click("we, to decide in sentence 1")
   tab.click("Answer for 1 other sentence too")
   tab.click("she and her colleagues")
@@ -166,7 +166,7 @@ test "one answer for every 'we' goes only to the same person's" {
 }
 
 test "two tabs can change the people and the turns at once" {
-  first = converted("MR HALE: Go on. / MS ROE: Yes. / Q. Was it locked?")
+  first = converted_in_tab("MR HALE: Go on. / MS ROE: Yes. / Q. Was it locked?")
   second = open_tab("/")
   first.click("Original of sentence 3")
   first.click("Give this turn to")
@@ -180,7 +180,7 @@ const interrupted = "Q. Was the door you used locked? / A. I locked it -- / "
   + "A. — and then I left."
 
 test "counsel's everyday questions reach the fair copy with nothing to decide" {
-  tab = converted(interrupted)
+  tab = converted_in_tab(interrupted)
   expect tab.count(css(".to-decide")) == 0
   expect fair_copy(tab) == [
     "Counsel asked: “Was the door you used locked?”",
@@ -192,7 +192,7 @@ test "counsel's everyday questions reach the fair copy with nothing to decide" {
 }
 
 test "longer openings and 'that' are reported, and the draft says why 'the two of you' is quoted" {
-  tab = converted(
+  tab = converted_in_tab(
     "Q. Is that your signature on page 4? / A. It is. / Q. Which of the nurses did you call? / "
       + "Q. Did the two of you discuss it?"
   )
@@ -216,7 +216,7 @@ test "where there are two grounds for quoting, the remark gives one that can't b
     ("Q.", "Did you both, er, see it --", "Counsel said", broken_off),
   )
 
-  tab = converted("{tag} {sentence}", is_one_turn: true)
+  tab = converted_in_tab("{tag} {sentence}", is_one_turn: true)
   expect tab.texts(css(".minute")) == ["{frame}: “{sentence}”"]
   expect tab.texts(css(".remark")) == [remark]
   tab.click("Original of sentence 1")
@@ -224,7 +224,7 @@ test "where there are two grounds for quoting, the remark gives one that can't b
 }
 
 test "the original lists a filler, a marked pronoun, a short form and 'ago' in their order" {
-  tab = converted("A. Um, she'd no idea five minutes ago.", is_one_turn: true)
+  tab = converted_in_tab("A. Um, she'd no idea five minutes ago.", is_one_turn: true)
   expect fair_copy(tab)
     == ["Ms Okafor said that she (not Ms Okafor) had had no idea five minutes earlier."]
   tab.click("Original of sentence 1")
@@ -238,15 +238,15 @@ test "the original lists a filler, a marked pronoun, a short form and 'ago' in t
 
 test "a transcript fits a phone, and random clicks and keys don't break it" {
   set_time_limit(120s)
-  tab = converted("DAY 3 / COUNSEL TO THE INQUIRY: We know you. / (Pause) / {case_1}")
+  tab = converted_in_tab("DAY 3 / COUNSEL TO THE INQUIRY: We know you. / (Pause) / {short_hearing}")
   tab.resize(360, 740)
   tab.click("Original of sentence 2")
   expect not tab.overflows_horizontally(css("html"))
   tab.run_random_steps(60)
 }
 
-// Case 1, as the page saved it before it knew of transcripts.
-const earlier_work = [
+// The short hearing, as the page saved it before it knew of transcripts.
+const work_before_transcripts = [
   `{"hearing":{"speaker":"Ms Okafor","gender":"she","body":"the Trust","listener":"the Chair",`,
   `"date":"2027-03-03"},"testimony":"MR HALE: I have the log.\nQ. Did you check your notes `,
   `yesterday?\nA. No, I didn't. I was probably asleep.","sentences":[`,
@@ -262,7 +262,7 @@ const earlier_work = [
 
 test "earlier work opens unticked and as it was, and can then be ticked" {
   tab = open_blank_tab()
-  tab.store(:local, "record", earlier_work)
+  tab.store(:local, "record", work_before_transcripts)
   tab.visit("/")
   expect fair_copy(tab) == [
     "Ms Okafor said that MR HALE: she had the log.",
@@ -275,5 +275,5 @@ test "earlier work opens unticked and as it was, and can then be ticked" {
   tab.click("Transcript")
   tab.click("Save")
   tab.click("Convert all")
-  expect fair_copy(tab) == case_1_minutes
+  expect fair_copy(tab) == short_hearing_minutes
 }
