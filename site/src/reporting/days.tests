@@ -1,7 +1,11 @@
+import time
 import ../reading/words { words_of }
+import ./context { Context }
 import ./doubts { Meaning }
-import ./helpers { plain_meanings, hearing_of, minuted }
+import ./hearing { Hearing }
+import ./helpers { hearing_of, minute_answering, minuted, plain_meanings, salad, tossed }
 import ./pieces { pieces_of, text_of }
+import ./report { report }
 
 // The hearing is on Wednesday 3 March 2027.
 fn dated(sentence: Str, answer: Meaning? = none) -> Text {
@@ -328,4 +332,176 @@ test "a week that only stands near a day leaves it dated" {
   expect minuted("Yesterday, week 3 began.").contains("on 2 March 2027, week 3")
   expect minuted("Yesterday weeks of work ended.").contains("on 2 March 2027 weeks of work")
   expect minuted("I began yesterday's week.").contains("the week of 2 March 2027")
+}
+
+test "yesterday is the day before any hearing date" (date: HearingDate) {
+  context = Context { hearing: Hearing { ..hearing_of(), date } }
+  day = date.plus_days(-1) else panic("no such day")
+  written = "{day.day} {time.month_names[day.month - 1]} {day.year}"
+  expect report("I left yesterday.", context).text
+    == "Ms Okafor said that she had left on {written}."
+}
+
+test "a day word is dated after a word that points or describes" {
+  (spoken, expected) = each(
+    ("I only saw this yesterday.", "she had only seen that on 2 March 2027."),
+    ("I will check this tomorrow.", "she would check that on 4 March 2027."),
+    ("I said the same yesterday.", "she had said the same on 2 March 2027."),
+    ("I was shown this this morning.", "she had been shown that on the morning of 3 March 2027."),
+    ("I saw this this week.", "she had seen that in the week beginning 1 March 2027."),
+    ("I went to Smith's yesterday.", "she had gone to Smith's on 2 March 2027."),
+    (
+      "I missed the tomorrow evening shift.",
+      "she had missed the shift of the evening of 4 March 2027.",
+    ),
+    ("I saw it on the Today programme.", "she had seen it on the Today programme."),
+  )
+
+  expect minuted(spoken) == "Ms Okafor said that {expected}"
+}
+
+test "a count after a weekday doesn't stop it being dated" {
+  expect minuted("Last Friday, 20 staff walked out.")
+    == "Ms Okafor said that on Friday 26 February 2027, 20 staff had walked out."
+  expect minuted("I left on Friday 14 June.")
+    == "Ms Okafor said that she had left on Friday 14 June."
+}
+
+test "the clerk says whether 'that last night' is counted from the hearing" {
+  (spoken, open, meaning, settled) = each(
+    (
+      "I sat with him on that last night.",
+      "on that [last night?].",
+      Meaning.unchanged,
+      "on that last night.",
+    ),
+    (
+      "I said that last Friday.",
+      "said that [last Friday?].",
+      Meaning.past,
+      "said that on Friday 26 February 2027.",
+    ),
+    (
+      "I only saw this last week.",
+      "seen that [last week?].",
+      Meaning.present,
+      "seen that in the week beginning 22 February 2027.",
+    ),
+    ("Was that last Friday?", "been [last Friday?].", Meaning.unchanged, "been last Friday."),
+  )
+
+  expect minuted(spoken).ends_with(open)
+  expect minuted(spoken, answer: meaning).ends_with(settled)
+}
+
+test "'a week ago yesterday' is counted from yesterday" {
+  expect minuted("I wrote a week ago yesterday.")
+    == "Ms Okafor said that she had written a week before 2 March 2027."
+  expect minuted("I wrote two weeks ago last Friday.")
+    == "Ms Okafor said that she had written two weeks before Friday 26 February 2027."
+}
+
+test "a question never parts 'ago' from the day that it's counted from" {
+  day = each(
+    "yesterday",
+    "today",
+    "yesterday morning",
+    "this morning",
+    "last Friday",
+    "last night",
+    "Friday",
+  )
+  for form in ["Did the visit _ help?", "Was the visit _ minuted?", "Was _ the day?", "Was it _?"] {
+    expect not minuted(form.replace("_", "a week ago {day}")).contains("the hearing")
+  }
+}
+
+test "a question is given the date of its day phrase, or else is quoted" {
+  (day, date) = each(
+    ("yesterday morning", "the morning of 2 March 2027"),
+    ("this morning", "the morning of 3 March 2027"),
+    ("last night", "the night of 2 March 2027"),
+    ("the day before yesterday", " 1 March 2027"),
+    ("the day after tomorrow", " 5 March 2027"),
+    ("this week", "the week beginning 1 March 2027"),
+    ("last Friday", "Friday 26 February 2027"),
+    ("Friday night", "the night of Friday 26 February 2027"),
+    ("next month", "April 2027"),
+  )
+
+  for form in [
+    "Was the meeting _?", "When was _?", "How was _?", "Where was Smith _?", "Was the ward busy _?",
+    "Was _ wet?", "Did the visit _ help?", "Has the nurse _ gone?", "Did _ go well?",
+  ] {
+    question = form.replace("_", day)
+    text = minuted(question, answer: :past)
+    expect text.contains(date) or text == "Ms Okafor asked: “{question}”"
+  }
+
+  expect minuted("Was it {day}?", answer: :past).contains(date)
+}
+
+test "the 'last' of 'last night' is no verb" {
+  (spoken, expected) = each(
+    ("Did the one last night work?", "asked whether the one [last night?] had worked."),
+    ("I didn't last Friday.", "said that she had not on Friday 26 February 2027."),
+    (
+      "I didn't go today or last Friday.",
+      "said that she had not gone on 3 March 2027 or on Friday 26 February 2027.",
+    ),
+    ("Did it last long?", "asked whether it had lasted long."),
+  )
+
+  expect minuted(spoken) == "Ms Okafor {expected}"
+}
+
+// Words that a day phrase might be taken to belong to, as well as those of the salad.
+const neighbours =
+  "{salad} that one each every no his her Smith's same following previous on the_same"
+
+test "a day word gets its date whatever word comes before it" {
+  word = each(neighbours.words().list())
+
+  // By itself, "'s" would open a quotation.
+  neighbour = if word == "'s" { "it's" } else { word.replace("_", " ") }
+  for (day, date) in [
+    ("yesterday", "2 March 2027"),
+    ("today", "3 March 2027"),
+    ("tomorrow", "4 March 2027"),
+    ("tonight", "the night of 3 March 2027"),
+    ("this morning", "the morning of 3 March 2027"),
+    ("this afternoon", "the afternoon of 3 March 2027"),
+    ("this evening", "the evening of 3 March 2027"),
+  ] {
+    expect minuted("I saw {neighbour} {day}.").contains(date)
+  }
+}
+
+test "a reported sentence has no 'yesterday', 'today' or 'tomorrow', whatever stands round it" (
+  before: List<u8>,
+  after: List<u8>,
+  meaning: Meaning,
+) {
+  day = each("yesterday", "today", "tomorrow's")
+  minute = minute_answering("I saw {tossed(before)} {day} {tossed(after)}", meaning)
+  if minute.style != :reported { return }
+  for piece in minute.pieces.filter(piece => piece.kind != :quotation) {
+    expect not ["yesterday", "today", "tomorrow"].any(word => piece.text.contains(word))
+  }
+}
+
+test "no other rule takes a day out of the minute" {
+  neighbour = each(neighbours.words().list()).replace("_", " ")
+  for day in ["last Friday", "last week", "last night", "last June", "next year"] {
+    for form in [
+      "I saw _.",
+      "I _ left.",
+      "I didn't go _.",
+      "Did _ help?",
+      "Did the visit _ help?",
+    ] {
+      text = minuted(form.replace("_", "{neighbour} {day}"))
+      expect text.contains(day) or ["2026", "2027", "2028"].any(year => text.contains(year))
+    }
+  }
 }

@@ -252,3 +252,77 @@ test "a word that's no verb isn't taken for an unlisted one" {
 
   expect minuted(question) == "Ms Okafor asked {expected}"
 }
+
+test "a simple question becomes a statement" {
+  (spoken, expected) = each(
+    ("Did you read my letter?", "asked whether the Chair had read her letter."),
+    ("Why wasn't I told?!", "asked why she had not been told."),
+    ("Didn't the two pumps fail?", "asked whether the two pumps had not failed."),
+    ("What do you want?", "asked what the Chair wanted."),
+    ("Doesn't it matter?", "asked whether it did not matter."),
+    ("Shall I go on?", "asked whether she should go on."),
+    ("Would you agree?", "asked whether the Chair would agree."),
+    ("Are we late?", "asked whether the Trust was late."),
+    ("Who signed it?", "asked who had signed it."),
+    ("If it was safe, did they say so?", "asked, if it had been safe, whether they had said so."),
+  )
+
+  expect minuted(spoken) == "Ms Okafor {expected}"
+}
+
+test "'Didn't anyone check?' is quoted, since the minute would ask something else" {
+  question = each("Didn't anyone check?", "Why wasn't anything done?", "Why didn't anyone call me?")
+  expect minuted(question) == "Ms Okafor asked: “{question}”"
+}
+
+test "any other negative question is reported" {
+  (spoken, expected) = each(
+    ("Didn't the nurse see anyone?", "whether the nurse had not seen anyone."),
+    ("Did anyone not sign?", "whether anyone had not signed."),
+    ("Wasn't there anyone on duty?", "whether there had not been anyone on duty."),
+    ("Who hasn't any money?", "who had not any money."),
+    ("Did he know there wasn't any water?", "whether he had known there had not been any water."),
+  )
+
+  expect minuted(spoken) == "Ms Okafor asked {expected}"
+}
+
+// "Not anyone" is nobody, but "anyone not" is somebody.
+const swayed_subjects = [
+  "anyone", "anybody", "anything", "everyone", "everybody", "everything", "any nurse",
+  "any of them", "either nurse", "every nurse", "one nurse", "one of them", "a single nurse",
+  "anyone's nurse", "ANYONE", "someone", "somebody", "something", "some nurses", "each nurse",
+  "many nurses", "most nurses", "several nurses", "nobody", "two nurses", "a few nurses",
+  "Smith or Jones", "they or anyone", "the nurse or the doctor", "a member of any team",
+]
+
+test "a negative that was asked before 'anyone', or its like, is never minuted after it" {
+  lead = each("", "why ", "what ", "which pump ", "But ", "If so, why ", "Did he go, and ")
+  (auxiliary, rest) = each(
+    ("didn't", "check"),
+    ("did not", "check it"),
+    ("doesnt", "know"),
+    ("can’t", "help me"),
+    ("cannot", "say"),
+    ("wasn't", "told"),
+    ("hasn't", "been seen"),
+    ("won't", "recalibrate"),
+    ("didn't", "call, who was on duty"),
+  )
+
+  for subject in swayed_subjects {
+    question = "{lead}{auxiliary} {subject} {rest}?"
+    expect minuted(question) == "Ms Okafor asked: “{question}”"
+  }
+}
+
+test "a question with no negative before 'anyone', or its like, is still reported" {
+  subject = each(swayed_subjects)
+  expect minuted("Did {subject} check?") == "Ms Okafor asked whether {subject} had checked."
+  expect minuted("Did {subject} not check?") == "Ms Okafor asked whether {subject} had not checked."
+  expect minuted("Didn't he see {subject}?") == "Ms Okafor asked whether he had not seen {subject}."
+}
+
+test "'this' may be a question's whole subject, even before a weekday" {
+  expect minuted("Is this Friday?") == "Ms Okafor asked whether that was [Friday?]."
+}
