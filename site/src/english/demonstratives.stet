@@ -9,13 +9,9 @@ import ./run_on { may_be_adjective }
 import ./subjects { limit_of }
 import ./verb_groups { is_participle }
 import ./verbs
-import ./vocabulary { class_at }
+import ./vocabulary { class_at, is_article, is_lone_possessive }
 
 pub fn is_demonstrative(term: Str) -> Bool { term is "this" | "that" | "these" | "those" }
-
-fn is_lone_possessive(term: Str) -> Bool { term is "mine" | "ours" | "yours" | "hers" | "theirs" }
-
-const articles_and_possessives = word_set("the a an my our your his her its their")
 
 // These often go before a noun that has no article, as in "normal practice".
 const judgements = word_set("""
@@ -24,7 +20,7 @@ const judgements = word_set("""
   """)
 
 // These have no class or ending to show that they're adjectives.
-const other_adjectives = word_set("""
+const adjectives_of_quality = word_set("""
   better worse enough sufficient important relevant urgent difficult easy honest genuine complete
   final consistent different similar real legal official normal usual unusual common typical fair
   """)
@@ -32,7 +28,7 @@ const other_adjectives = word_set("""
 pub fn may_describe(words: [Word], at: Int) -> Bool {
   is_participle(words, at)
     or may_be_adjective(words, at)
-    or other_adjectives.has(term_at(words, at))
+    or adjectives_of_quality.has(term_at(words, at))
 }
 
 // Like a name, these never have a "that" of their own.
@@ -65,7 +61,8 @@ pub fn stands_alone(words: [Word], at: Int) -> Bool {
     // "That one" and "that mine" may be subjects, as in "Was that one locked?".
     "one" => term_at(words, at + 2) == "of"
     "mine" => class_at(words, at + 2) is not :open | :adjective
-    else => articles_and_possessives.has(next)
+    else => is_article(next)
+      or next is "his" | "her"
       or is_lone_possessive(next)
       or class_at(words, at + 1) is :subject | :pronoun | :object
       or starts_owner(words, at + 1)

@@ -14,7 +14,8 @@ const plainly_verbs = word_set("""
   respond resign refuse complain say think believe know want decide try begin continue
   """)
 
-const times = word_set("morning afternoon evening week month year time")
+// "This morning" says when, and is no verb's object.
+const times_after_this = word_set("morning afternoon evening week month year time")
 
 fn is_plainly_verb(term: Str) -> Bool { plainly_verbs.has(verbs.any_base_of(term)) }
 
@@ -30,7 +31,7 @@ pub fn has_object(words: [Word], at: Int) -> Bool {
     :pronoun if opens_clause(words, at + 1) =>
       is_verb_of_saying(term_at(words, at)) or is_used_as_verb(words, at)
     :pronoun => next != "there"
-    :pointer => next is "this" | "these" and not times.has(term_at(words, at + 2))
+    :pointer => next is "this" | "these" and not times_after_this.has(term_at(words, at + 2))
     :name => term_at(words, at) is not "called" | "named" | "dated" | "marked" | "headed"
     :subject | :relative => is_verb_of_saying(term_at(words, at))
     else => false

@@ -7,17 +7,17 @@ import ./demonstratives { is_demonstrative, may_describe }
 import ./evidence { is_finite_auxiliary, is_only_past }
 import ./finite_verbs { finite_verbs }
 import ./nouns { is_also_noun }
-import ./run_on { is_linking }
 import ./second_person { may_be_bare_verb, may_open_clause }
 import ./subjects { limit_of }
 import ./verb_groups { is_infinitive, is_participle }
 import ./verbs
-import ./vocabulary { after, before, class_at, is_do, is_have, is_plural, starts_time }
+import ./vocabulary { after, before, class_at, is_do, is_have, is_linking, is_plural, starts_time }
 
-const times =
+// As in "what time of day" and "on duty that night".
+const times_in_questions =
   word_set("time hour day night morning afternoon evening week weekend month year shift")
 
-fn is_time(term: Str) -> Bool { times.has(term.trim_suffix("s")) }
+fn is_time(term: Str) -> Bool { times_in_questions.has(term.trim_suffix("s")) }
 
 // Whether the word before can lead to a noun, as "of", "affecting" and "to close" can.
 fn is_linked(words: [Word], at: Int) -> Bool {

@@ -6,16 +6,16 @@ import ../reading/words { Word, term_at }
 import ./clause { is_verb_of_saying }
 import ./finite_verbs { finite_verbs }
 import ./verb_groups { group_from }
-import ./vocabulary { after, class_at }
+import ./vocabulary { after, class_at, is_lone_possessive }
 
-const times = word_set("""
+const times_after_owner = word_set("""
   day night morning afternoon evening week weekend fortnight month year hour minute time while
   """)
 
 // As in "the next day" and "a few hours later", but not "the night nurse".
 fn opens_time(words: [Word], at: Int) -> Bool {
   term_at(words, at) is "the" | "a" | "an" and any noun in at + 1..=at + 2 {
-    times.has(term_at(words, noun).trim_suffix("s"))
+    times_after_owner.has(term_at(words, noun).trim_suffix("s"))
       and (class_at(words, noun + 1) != :open or term_at(words, noun + 1) is "ago" | "earlier")
   }
 }
@@ -56,8 +56,7 @@ fn leads_to_place(words: [Word], at: Int) -> Bool {
 fn is_owners(words: [Word], at: Int, finite: [Int]) -> Bool {
   start = noun_start(words, at - 1)
   (is_place, is_dated) = (leads_to_place(words, start - 1), opens_time(words, at + 1))
-  is_contrast = term_at(words, at + 1) == "not"
-    and term_at(words, at + 2) is "mine" | "yours" | "hers" | "ours" | "theirs"
+  is_contrast = term_at(words, at + 1) == "not" and is_lone_possessive(term_at(words, at + 2))
   if has_had_verb(words, start, finite) { return is_place or is_dated or is_contrast }
 
   // "At my mother's the door was locked" has its verb still to come.

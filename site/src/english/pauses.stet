@@ -11,11 +11,17 @@ import ./second_person { verbs_of_giving }
 import ./unmarked_speech { ends_with_saying }
 import ./verb_groups { group_from }
 import ./verbs
-import ./vocabulary { after, before, class_at, is_be, is_do, is_modal, is_plural, starts_time }
+import ./vocabulary {
+  after, before, class_at, is_article, is_be, is_definite_pronoun, is_do, is_modal, is_plural,
+  starts_time,
+}
 
-const articles = word_set("a an the my our your its their every")
 pub const interjections = word_set("yes yeah no well now oh okay ok look right sorry however")
 const ends_of_times = word_set("ago morning afternoon evening night week fortnight o'clock")
+
+// "Every" needs its noun too, so the rules read across "every, um, door". But it isn't among the
+// safe forms, so that filler is still written.
+fn needs_noun(term: Str) -> Bool { is_article(term) or term == "every" }
 
 fn is_spelled_as_verb(words: [Word], at: Int) -> Bool {
   term = term_at(words, at)
@@ -141,7 +147,7 @@ fn follows_opener(words: [Word], at: Int) -> Bool {
 
 // As in "the | office", "a busy | night" and "4 | residents", but not "ward 4 | residents".
 fn is_before_its_noun(words: [Word], at: Int) -> Bool {
-  if articles.has(term_at(words, before(words, at))) {
+  if needs_noun(term_at(words, before(words, at))) {
     return may_be_in_noun(words, at) or class_at(words, at) is :adverb | :pointer
   }
 
@@ -217,7 +223,7 @@ fn completes_pronoun(words: [Word], at: Int) -> Bool {
   last = words[at - 1].term
   is_completed = match (class_at(words, at - 1), class_at(words, at)) {
     (:object, :determiner) => verbs_of_giving.has(term_at(words, at - 2))
-    (:pronoun, :open | :adjective) => last is not "you" | "it" | "there"
+    (:pronoun, :open | :adjective) => not is_definite_pronoun(last)
       and not is_plural(words[at].term)
       and not verbs.is_past(words[at].term)
     else => false
@@ -237,7 +243,7 @@ fn is_before_its_ending(words: [Word], at: Int) -> Bool {
     and words[clause_start(words, at)..at].any(word => word.term == words[at].term)
   (is_like_adverb or class_at(words, at) is :preposition | :link | :adverb)
     and class_at(words, before(words, at)) is not :edge | :joiner
-    and not articles.has(words[at - 1].term)
+    and not needs_noun(words[at - 1].term)
     and not (class_at(words, at - 1) == :adverb and class_at(words, at) == :adverb)
     and not (is_listed or starts_clause(words, at) or verbs.is_past(term_at(words, next)))
 }

@@ -9,7 +9,7 @@ import ./verbs
 import ./vocabulary { class_at, starts_time }
 
 // These aren't nouns, though they have no class of their own.
-const never_owned = word_set("""
+const adverbs_after_her = word_set("""
   afterwards alone anyway anywhere aside away downstairs earlier hard instead like overnight
   somewhere straight together twice upstairs
   """)
@@ -25,7 +25,7 @@ const verbs_of_moving =
 
 fn may_be_in_noun(words: [Word], at: Int) -> Bool {
   class_at(words, at) is :open | :adjective | :name | :number
-    and not (never_owned.has(words[at].term) or starts_time(words, at))
+    and not (adverbs_after_her.has(words[at].term) or starts_time(words, at))
 }
 
 fn only_describes(words: [Word], at: Int) -> Bool {

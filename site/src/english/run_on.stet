@@ -10,14 +10,17 @@ import ./second_person { is_you_after_noun, may_open_clause, verbs_of_giving }
 import ./subjects { limit_of }
 import ./verb_groups { group_from, is_infinitive, is_participle }
 import ./verbs
-import ./vocabulary { after, before, class_at, is_be, is_do, is_have, is_plural, starts_time }
+import ./vocabulary {
+  after, before, class_at, is_definite_pronoun, is_do, is_have, is_linking, is_plural, starts_time,
+}
 
 const adjectives_taking_that = word_set("""
   adamant afraid angry anxious aware certain clear confident conscious correct cross furious glad
   grateful happy obvious positive possible right sorry sure true unaware unhappy unsure wrong
   """)
 
-const other_adjectives = word_set("""
+// As in "the door open". They have no class or ending to show that they're adjectives.
+const adjectives_of_state = word_set("""
   open shut empty busy faulty alive awake asleep absent well ill dead dry wet dark clean hot cold
   """)
 
@@ -27,8 +30,6 @@ const verbs_taking_to = verbs.forms_of("go listen refer reply report respond sen
 const mass_nouns = word_set("advice evidence information work training help equipment")
 
 const occasions = word_set("time day night morning afternoon evening week month year moment way")
-
-pub fn is_linking(auxiliary: Str) -> Bool { is_be(auxiliary) or auxiliary == "'s" }
 
 // Where the first clause after `start` begins, unless something announces it. The "he" of "Was it
 // he who left?" begins none.
@@ -42,7 +43,7 @@ fn clause_after(words: [Word], start: Int) -> Int? {
 pub fn may_be_adjective(words: [Word], at: Int) -> Bool {
   term = term_at(words, at)
   has_ending = ["ful", "ble", "ous", "ive", "ate", "less"].any(ending => term.ends_with(ending))
-  class_at(words, at) == :adjective or has_ending or other_adjectives.has(term)
+  class_at(words, at) == :adjective or has_ending or adjectives_of_state.has(term)
 }
 
 // "You spoke to" may be a whole clause, but "you wanted to" seldom is.
@@ -161,7 +162,7 @@ pub fn subject_runs_on(
   clause = clause_after(words, start) else return false
   if clause == end { return true }
   is_pronoun = class_at(words, start) == :subject
-    or words[start].term is "you" | "it" | "there"
+    or is_definite_pronoun(words[start].term)
     or stands_alone(words, start)
   if is_pronoun and end == start + 1 { return false }
   if is_linking(auxiliary) {

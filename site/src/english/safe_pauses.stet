@@ -1,29 +1,25 @@
 // The forms in which a filler in mid-sentence can't be marking a correction, or parting a negative
 // from what it denies. README.md lists them, and any other filler stays. The words that are given
 // here have had their fillers taken out, and the pause comes just before the word at `at`.
-import ../reading/kinds { word_set }
+import ../reading/day_words { is_day_word, is_part_of_day }
 import ../reading/sentences { titles }
 import ../reading/words { Word, term_at }
 import ./evidence { is_finite_auxiliary, is_only_past }
 import ./pauses { has_verb, interjections, starts_clause }
 import ./verb_groups { is_infinitive, is_participle }
 import ./verbs
-import ./vocabulary { after, class_at, is_be, is_do, is_have, is_modal, starts_time }
-
-// "His" and "her" can do without a noun.
-const articles = word_set("a an the my our your its their")
-const parts_of_day = word_set("morning afternoon evening night")
+import ./vocabulary {
+  after, class_at, is_article, is_be, is_definite_pronoun, is_do, is_have, is_modal, starts_time,
+}
 
 fn is_title(word: Word) -> Bool { titles.has(word.text.lower_ascii()) }
-
-fn is_day_word(term: Str) -> Bool { term is "yesterday" | "today" | "tomorrow" | "tonight" }
 
 // As in "the | office" and "Mr | Smith", but not "a | two nurses" or "my | Mr Smith's key".
 fn is_before_its_noun(words: [Word], at: Int) -> Bool {
   (last, class) = (words[at - 1], class_at(words, at))
   if is_title(last) { return class == :name and not is_title(words[at]) }
   if last.term == "the" and class is :name | :number { return not is_title(words[at]) }
-  articles.has(last.term) and class is :open | :adjective
+  is_article(last.term) and class is :open | :adjective
 }
 
 // As in "I | checked it" and "did you | check", but not "I | care staff locked it".
@@ -57,16 +53,16 @@ fn is_after_auxiliary(words: [Word], at: Int) -> Bool {
 // As in "was | a busy night", "had | 4 residents" and "to | the office".
 fn is_before_what_it_needs(words: [Word], at: Int) -> Bool {
   (last, next) = (words[at - 1].term[..], words[at].term[..])
-  if last is "at" | "for" | "from" | "into" | "of" | "to" | "with" { return articles.has(next) }
+  if last is "at" | "for" | "from" | "into" | "of" | "to" | "with" { return is_article(next) }
   (is_be(last) or is_have(last))
-    and (articles.has(next) or class_at(words, at) is :number | :adjective or is_day_word(next))
+    and (is_article(next) or class_at(words, at) is :number | :adjective or is_day_word(next))
 }
 
 // As in "last | Friday" and "this | morning".
 fn is_inside_day(words: [Word], at: Int) -> Bool {
   last = words[at - 1].text.lower_ascii()
   starts_time(words, at - 1)
-    or ((last is "this" | "tomorrow" or last.ends_with("day")) and parts_of_day.has(words[at].term))
+    or ((last is "this" | "tomorrow" or last.ends_with("day")) and is_part_of_day(words[at].term))
 }
 
 // For a pause that has lost both its commas.
@@ -80,7 +76,7 @@ pub fn is_safe_in_phrase(words: [Word], at: Int) -> Bool {
 }
 
 fn is_subject_pronoun(words: [Word], at: Int) -> Bool {
-  class_at(words, at) == :subject or term_at(words, at) is "you" | "it" | "there"
+  class_at(words, at) == :subject or is_definite_pronoun(term_at(words, at))
 }
 
 // As in "When I arrived, | he had gone". With a later comma, it may be "When I arrived, | I left,".
@@ -102,7 +98,7 @@ fn is_in_plain_list(words: [Word], at: Int) -> Bool {
 // `first`.
 pub fn is_safe_at_comma(words: [Word], first: Int, at: Int) -> Bool {
   (last, next) = (term_at(words, at - 2), words[at].term[..])
-  is_small = is_subject_pronoun(words, at) or articles.has(next)
+  is_small = is_subject_pronoun(words, at) or is_article(next)
   is_after_opening = at - 2 == first and interjections.has(last) and last is not "right" | "sorry"
   (is_small and (is_after_opening or last == next))
     or ends_opening_clause(words, first, at)

@@ -6,7 +6,7 @@ import ./evidence { has_object }
 import ./nouns { is_also_noun }
 import ./verb_groups { governed, is_infinitive, is_participle }
 import ./verbs
-import ./vocabulary { class_at, is_plural }
+import ./vocabulary { class_at, is_definite_pronoun, is_plural }
 
 const bare_nouns = word_set("""
   access advice breakfast cause difficulty dinner experience faith flu food knowledge lunch money
@@ -41,7 +41,7 @@ pub fn is_had_before_noun(words: [Word], at: Int) -> Bool {
   term = term_at(words, next)
   match class_at(words, next) {
     :determiner => true
-    :pronoun => term is not "you" | "it" | "there"
+    :pronoun => not is_definite_pronoun(term)
     :number => term is not "half" | "twice"
     :pointer | :adjective =>
       term is not "each" | "either" | "neither" and leads_to_noun(words, next)

@@ -1,5 +1,6 @@
 // Finds where the subject ends in a question such as "Was | the night manager | told?". It gives up
 // when that isn't clear, since a wrong guess would scramble the sentence.
+import ../reading/day_words { is_part_of_day }
 import ../reading/words { Word, term_at }
 import ./clause { is_verb_of_saying }
 import ./demonstratives { stands_alone }
@@ -8,7 +9,7 @@ import ./finite_verbs { finite_verbs }
 import ./second_person { may_be_bare_verb, may_open_clause, verb_of, verdict_after_you }
 import ./verb_groups { is_infinitive, is_inverted, is_participle, starts_moved_subject }
 import ./verbs
-import ./vocabulary { after, before, class_at, is_be, is_have, starts_time }
+import ./vocabulary { after, before, class_at, is_have, is_linking, starts_time }
 
 fn is_pointer(words: [Word], at: Int) -> Bool {
   class_at(words, at) == :pointer or term_at(words, at) == "that"
@@ -98,8 +99,7 @@ fn may_cut_answer(words: [Word], start: Int, end: Int) -> Bool {
 fn may_cut_off_day(words: [Word], start: Int, end: Int) -> Bool {
   is_pointed_at = is_pointer(words, end - 1) or term_at(words, end - 1) == "one"
   if not is_pointed_at or not starts_time(words, end) { return false }
-  has_noun = class_at(words, end + 1) == :determiner
-    or term_at(words, end + 2) is "morning" | "afternoon" | "evening" | "night"
+  has_noun = class_at(words, end + 1) == :determiner or is_part_of_day(term_at(words, end + 2))
   var rest = after(words, if has_noun { end + 2 } else { end + 1 })
   if class_at(words, rest) == :preposition {
     rest = after(words, if class_at(words, rest + 1) == :determiner { rest + 2 } else { rest + 1 })
@@ -109,28 +109,30 @@ fn may_cut_off_day(words: [Word], start: Int, end: Int) -> Bool {
     or (rest < limit_of(words, start) and class_at(words, rest) != :joiner)
 }
 
+// In "Who did it?" and "Who was there?", the question word is the subject.
+pub fn may_ask_for_subject(question_word: Str) -> Bool {
+  question_word is "who" | "what" | "which" | "whose" | "many"
+}
+
 // Returns the position just after the subject that begins at `start`. `question_word` is "" in a
 // question that takes a yes or a no.
 pub fn subject_end(words: [Word], auxiliary: Str, start: Int, question_word: Str) -> Int? {
   term = term_at(words, start)
-  is_linking = is_be(auxiliary) or auxiliary == "'s"
-
-  // In "Who did it?" and "Who was there?", the question word is the subject.
-  may_be_asked_for = question_word is "who" | "what" | "which" | "whose" | "many"
+  may_be_asked_for = may_ask_for_subject(question_word)
   is_pronoun = class_at(words, start) == :subject
-    or (term is "you" | "it" and (is_linking or not may_be_asked_for))
+    or (term is "you" | "it" and (is_linking(auxiliary) or not may_be_asked_for))
     or (term == "you" and not is_have(auxiliary) and may_be_bare_verb(words, after(words, start)))
     or (term == "there" and not may_be_asked_for)
   if is_pronoun and term_at(words, start + 1) is not "and" | "or" { return start + 1 }
   is_verb = is_infinitive(words, start) or is_participle(words, start) or verbs.is_ing_form(term)
   can_begin = match class_at(words, start) {
-    :open => not is_verb and not (may_be_asked_for and is_linking)
+    :open => not is_verb and not (may_be_asked_for and is_linking(auxiliary))
     :determiner | :name | :number | :pointer | :pronoun | :subject => term != "there"
     else => term == "that"
   }
 
   if not can_begin { return none }
-  if is_linking {
+  if is_linking(auxiliary) {
     if stands_alone(words, start) { return start + 1 }
     end = try end_before_complement(words, start, question_word)
     if may_cut_off_day(words, start, end) { return none }

@@ -138,7 +138,7 @@ pub fn after(words: [Word], at: Int) -> Int {
   later
 }
 
-const times = word_set("""
+const times_after_last = word_set("""
   night week weekend month year spring summer autumn winter monday tuesday wednesday thursday friday
   saturday sunday january february march april may june july august september october november
   december
@@ -148,13 +148,25 @@ const times = word_set("""
 pub fn starts_time(words: [Word], at: Int) -> Bool {
   if term_at(words, at) is not "last" | "next" { return false }
   next = words.get(at + 1)?.text else return false
-  next != "may" and times.has(term_of(next).trim_suffix("'s"))
+  next != "may" and times_after_last.has(term_of(next).trim_suffix("'s"))
 }
 
 pub fn is_plural(term: Str) -> Bool {
   has_ending = term.ends_with("s") and not ["ss", "us", "is"].any(ending => term.ends_with(ending))
   plurals.has(term) or (has_ending and not singulars.has(term))
 }
+
+// The articles, and the possessives that need a noun as they do. "His" and "her" can do without.
+pub fn is_article(term: Str) -> Bool {
+  term is "a" | "an" | "the" | "my" | "our" | "your" | "its" | "their"
+}
+
+pub fn is_lone_possessive(term: Str) -> Bool {
+  term is "mine" | "ours" | "yours" | "hers" | "theirs"
+}
+
+// The others of the class `pronoun` are such as "someone" and "nothing", which can be described.
+pub fn is_definite_pronoun(term: Str) -> Bool { term is "you" | "it" | "there" }
 
 pub fn is_modal(term: Str) -> Bool {
   term is "will" | "shall" | "can" | "may" | "must" | "could" | "would" | "should" | "might"
@@ -163,6 +175,8 @@ pub fn is_modal(term: Str) -> Bool {
 pub fn is_be(term: Str) -> Bool {
   term is "am" | "is" | "are" | "was" | "were" | "be" | "been" | "being"
 }
+
+pub fn is_linking(auxiliary: Str) -> Bool { is_be(auxiliary) or auxiliary == "'s" }
 
 pub fn is_have(term: Str) -> Bool { term is "have" | "has" | "had" | "having" }
 

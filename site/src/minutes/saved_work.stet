@@ -2,6 +2,7 @@
 // were saved by a page that left a day phrase as spoken, or dated it without asking. Those are tied
 // to what the page writes now, so that they hold until the hearing date changes, as any other does.
 import json
+import ../reading/day_words { is_day_word }
 import ../reading/words { words_of }
 import ../reporting/context { Context }
 import ../reporting/corrections { Correction, proposal }
@@ -47,8 +48,7 @@ fn wording_for_left(phrase: [Piece], corrections: [Correction]) -> Text? {
   var words = List<Text>()
   for piece in phrase {
     wording = wording_for(piece, as_left(piece), corrections)
-    is_undated = as_left(piece).lower_ascii() is "yesterday" | "today" | "tomorrow" | "tonight"
-    if wording is none and is_undated { return none }
+    if wording is none and is_day_word(as_left(piece).lower_ascii()) { return none }
     words.push(wording else as_left(piece))
   }
 

@@ -12,7 +12,9 @@ const endings = [
 ]
 
 pub const never_owners = word_set("he she it that there here what who where when why how")
-const never_owned = word_set("been got not never a an the my our your going")
+
+// An "'s" before one of these is taken for "is" or "has".
+const after_short_verb = word_set("been got not never a an the my our your going")
 
 // People leave the apostrophe out of these, and seldom mean another word by them.
 const unmarked_negatives = word_set("""
@@ -79,7 +81,7 @@ fn halves_of(word: Str, next: Str) -> List<Part>? {
     stem = term.strip_suffix(ending) else continue
     is_owner = ending == "'s"
       and (not never_owners.has(stem) or is_acronym_with_s(word))
-      and not never_owned.has(term_of(next))
+      and not after_short_verb.has(term_of(next))
     if not stem.is_empty() and not is_owner { return with_ending(word, ending.size, text) }
   }
 

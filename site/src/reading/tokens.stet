@@ -2,6 +2,7 @@
 // later step can reach the words inside it.
 import unicode
 import ./contractions { is_apostrophe, term_of }
+import ./day_words { is_day_word }
 import ./quotations { Closing, is_blank, is_letter_or_digit, quotation_at }
 import ./years { starts_year }
 
@@ -36,7 +37,7 @@ fn starts_word(chars: [Char], at: Int) -> Bool {
 // A hyphen after one of these was typed for a dash, as in "I don't-I didn't".
 fn takes_no_hyphen(word: [Char]) -> Bool {
   term = term_of(text_of(word))
-  term is "yesterday" | "today" | "tonight" | "tomorrow" or term.ends_with("n't")
+  is_day_word(term) or term.ends_with("n't")
 }
 
 fn word_end(chars: [Char], start: Int) -> Int {

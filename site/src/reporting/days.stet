@@ -1,5 +1,6 @@
 // Replaces day words with dates, which are counted from the hearing.
-import ../english/vocabulary { class_at }
+import ../english/vocabulary { class_at, is_article }
+import ../reading/day_words { is_day_word, is_part_of_day, is_part_of_this_day, is_step }
 import ../reading/kinds { word_set }
 import ../reading/sentences { starts_with_capital }
 import ../reading/words { Word, term_at }
@@ -43,9 +44,9 @@ fn is_on_of_verb(words: [Word], at: Int) -> Bool {
     return false
   }
 
-  if plain_form(words[at]) is not "last" | "this" | "next" { return words[at].term != "the" }
+  if not is_step(plain_form(words[at])) { return words[at].term != "the" }
   unit = words[at + 1]
-  is_weekday(unit) or unit.term is "morning" | "afternoon" | "evening" | "night"
+  is_weekday(unit) or is_part_of_day(unit.term)
 }
 
 // Whether the sentence already leads into the date, as "since yesterday" does. The "to" of "the man
@@ -66,10 +67,7 @@ fn is_owner(words: [Word], at: Int, size: Int) -> Bool {
   class_at(words, at + size - 1) == :determiner
 }
 
-// These need a noun, where "his" and "Smith's" can do without one.
-fn follows_article(words: [Word], at: Int) -> Bool {
-  term_at(words, at - 1) is "a" | "an" | "the" | "my" | "our" | "your" | "its" | "their"
-}
+fn follows_article(words: [Word], at: Int) -> Bool { is_article(term_at(words, at - 1)) }
 
 // "Yesterday's meeting" and "the yesterday meeting" become "the meeting of 2 March 2027".
 fn put_after_noun(edit draft: Draft, words: [Word], at: Int, size: Int, occasion: Occasion) {
@@ -128,8 +126,7 @@ fn is_in_name(words: [Word], at: Int, size: Int) -> Bool {
 // "Yesterday" and "this morning" can only be counted from the hearing.
 fn is_always_dated(phrase: [Word]) -> Bool {
   forms = phrase.map(word => plain_form(word))
-  forms is ["this", "morning" | "afternoon" | "evening"]
-    or forms.any(form => form is "yesterday" | "today" | "tomorrow" | "tonight")
+  (forms is ["this", part] and is_part_of_this_day(part)) or forms.any(form => is_day_word(form))
 }
 
 // The term that was spoken `back` words earlier, which may have moved if this is a question.

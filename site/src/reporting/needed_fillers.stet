@@ -4,7 +4,8 @@ import ../english/clause { is_verb_of_saying }
 import ../english/finite_verbs { finite_verbs }
 import ../english/nouns { is_doer }
 import ../english/pauses { has_verb, interjections, is_repeated, runs_straight_on, starts_clause }
-import ../english/vocabulary { class_at, starts_time }
+import ../english/vocabulary { class_at, is_definite_pronoun, starts_time }
+import ../reading/day_words { is_day_word }
 import ../reading/sentences { titles }
 import ../reading/words { Word, term_at }
 import ./capitals { is_common }
@@ -16,7 +17,7 @@ type Fact = number | day | name
 fn fact_at(words: [Word], at: Int) -> Fact? {
   word = try words.get(at)
   if word.kind == :number { return :number }
-  is_day = word.term is "yesterday" | "today" | "tomorrow" | "tonight"
+  is_day = is_day_word(word.term)
     or weekday_of(word.text.lower_ascii()) is not none
     or starts_time(words, at)
   if is_day { return :day }
@@ -103,7 +104,7 @@ fn opens_object(words: [Word], at: Int) -> Bool {
 // As in "someone, er, you know", where the commas may be the hesitation's alone.
 fn may_be_known(fillers: [Word], earlier: [Word]) -> Bool {
   last = term_at(earlier, earlier.size - 1)
-  is_thing = class_at(earlier, earlier.size - 1) == :pronoun and last is not "you" | "it" | "there"
+  is_thing = class_at(earlier, earlier.size - 1) == :pronoun and not is_definite_pronoun(last)
   fillers.size > 2
     and fillers.last()?.term == "know"
     and (is_thing or is_doer(last) or last is "person" | "people" | "all" | "as" | "what" | "who")

@@ -1,5 +1,6 @@
 // Reads phrases such as "yesterday" and "next week" as the times that they could mean.
 import time { Date }
+import ../reading/day_words { is_part_of_day, is_part_of_this_day }
 import ./calendar {
   NamedDay, Weekday, counted_from, date_of, date_with_weekday, days_since, days_until, long_date,
   month_name, weekday_names,
@@ -44,8 +45,6 @@ table note_on(day: NamedDay) -> Str {
   :day_after_tomorrow   => "Two days after the hearing"
 }
 
-fn is_part_of_day(word: Str) -> Bool { word is "morning" | "afternoon" | "evening" | "night" }
-
 fn in_part(occasion: Occasion, part: Str) -> Occasion {
   Occasion { ..occasion, name: "the {part} of {occasion.name}" }
 }
@@ -83,7 +82,7 @@ fn named_day(words: [Str], hearing: HearingDate) -> Phrase? {
     ["tomorrow", ..] => (1, :tomorrow, none)
     ["tonight", ..] => (1, :today, "night")
     ["last", "night", ..] => (2, :yesterday, "night")
-    ["this", "morning" | "afternoon" | "evening", ..] => (2, :today, words[1])
+    ["this", second, ..] if is_part_of_this_day(second) => (2, :today, second)
     else => return none
   }
 

@@ -3,12 +3,13 @@ import ../english/demonstratives { is_demonstrative, may_have_swallowed }
 import ../english/evidence { is_finite_auxiliary }
 import ../english/nouns { deeds, is_doer }
 import ../english/opening_phrases { leads_pronoun, may_have_later_subject, verb_after_phrase }
-import ../english/run_on { is_linking, may_be_subject, starts_with_clause, subject_runs_on }
-import ../english/subjects { subject_end }
+import ../english/run_on { may_be_subject, starts_with_clause, subject_runs_on }
+import ../english/subjects { may_ask_for_subject, subject_end }
 import ../english/verb_groups { is_helping_do, is_infinitive }
 import ../english/verbs
-import ../english/vocabulary { after, class_at, is_be, is_do, is_have }
+import ../english/vocabulary { after, class_at, is_be, is_do, is_have, is_linking }
 import ../reading/contractions { term_of }
+import ../reading/day_words { is_day_word }
 import ../reading/kinds { word_set }
 import ../reading/words { Word, term_at }
 import ./draft { Draft }
@@ -49,7 +50,7 @@ fn inversion_at(words: [Word], auxiliary: Int, question_word: Str) -> Inversion?
   // The auxiliary mustn't come between "a week ago" and the day that it's counted from.
   if term_at(words, end - 1) == "ago" {
     if term_at(words, end) is "last" | "next" { return none }
-    if term_at(words, end) is "yesterday" | "today" | "tomorrow" | "tonight" { end += 1 }
+    if is_day_word(term_at(words, end)) { end += 1 }
   }
 
   Inversion { auxiliary, subject, end }
@@ -113,7 +114,7 @@ fn question_from(words: [Word], start: Int) -> Question? {
 
   if inversion is not none { return Question { start, is_yes_or_no: false, inversion } }
   is_own_subject = at == start
-    and question_word is "who" | "what" | "which" | "whose" | "many"
+    and may_ask_for_subject(question_word)
     and term_at(words, at + 1) is not "if" | "about"
     and not has_later_subject(words, at)
     and not may_have_later_subject(words, at)

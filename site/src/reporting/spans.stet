@@ -1,15 +1,14 @@
 // "A week tomorrow" is most often a week after that day, and "a week last Friday" a week before it.
 // But "I booked a week yesterday" is neither, so the clerk says which is meant.
 import ../english/verbs
+import ../reading/day_words { is_day_word, is_step }
 import ../reading/kinds { word_set }
 import ../reading/words { Word, term_at }
 import ./doubts { Doubt, Reading }
 import ./draft { Draft }
 import ./occasions { weekday_of }
 
-fn is_day(word: Str) -> Bool {
-  word is "yesterday" | "today" | "tonight" | "tomorrow" or weekday_of(word) is not none
-}
+fn is_day(word: Str) -> Bool { is_day_word(word) or weekday_of(word) is not none }
 
 // How many words, from a unit of time at `at`, lead up to a day that it may be counted from.
 fn link_size(words: [Word], at: Int) -> Int? {
@@ -21,7 +20,7 @@ fn link_size(words: [Word], at: Int) -> Int? {
   later = words[at + 1..min(at + 4, words.size)].map(word => word.text.lower_ascii())
   match later {
     [day, ..] if is_day(day) => 1
-    ["last" | "this" | "next", day, ..] if weekday_of(day) is not none => 1
+    [step, day, ..] if is_step(step) and weekday_of(day) is not none => 1
     ["on", day, ..] if weekday_of(day) is not none => 2
     ["ago", "on", day] if weekday_of(day) is not none => 3
     else => none
