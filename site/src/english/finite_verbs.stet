@@ -125,7 +125,7 @@ fn verb_at(words: [Word], at: Int, clause: Clause) -> FiniteVerb? {
 
 // A doubtful word that the clerk has ruled out is still listed, but leaves its clause in need of a
 // verb.
-pub fn finite_verbs(words: [Word], is_ruled_out: fn(Word) -> Bool) -> List<FiniteVerb> {
+pub fn finite_verbs_given(words: [Word], is_ruled_out: fn(Word) -> Bool) -> List<FiniteVerb> {
   var found = List<FiniteVerb>(), clause = Clause {}, at = 0
   while at < words.size {
     verb = verb_at(words, at, clause)
@@ -147,3 +147,8 @@ pub fn finite_verbs(words: [Word], is_ruled_out: fn(Word) -> Bool) -> List<Finit
 
   found
 }
+
+// The verbs as the words alone show them, before the clerk has answered anything.
+pub fn finite_verbs(words: [Word]) -> List<FiniteVerb> { finite_verbs_given(words, _ => false) }
+
+pub fn finite_places(words: [Word]) -> List<Int> { finite_verbs(words).map(verb => verb.at) }

@@ -3,7 +3,7 @@ import ../reading/words { words_of }
 // In a marked sentence, * comes before each finite verb, and ? before each doubtful one.
 fn marked(sentence: Str) -> Text {
   words = words_of(sentence.replace("*", "").replace("?", ""))
-  found = finite_verbs(words, _ => false)
+  found = finite_verbs(words)
   words
     .map(word => {
       verb = found.first_where(it => it.at == word.at) else return word.spoken
@@ -87,6 +87,6 @@ test "a word that could be read either way is doubtful" {
 
 test "once a doubtful word is ruled out, the clause looks further for its verb" {
   words = words_of("The site visits help.")
-  expect finite_verbs(words, _ => false).map(verb => verb.at) == [2]
-  expect finite_verbs(words, word => word.at == 2).map(verb => verb.at) == [2, 3]
+  expect finite_verbs(words).map(verb => verb.at) == [2]
+  expect finite_verbs_given(words, word => word.at == 2).map(verb => verb.at) == [2, 3]
 }

@@ -54,13 +54,13 @@ fn fits_phrase(words: [Word], question_word: Int, at: Int) -> Bool {
   }
 }
 
-fn finite_places(words: [Word]) -> List<Int> {
-  finite_verbs(words, _ => false).filter(verb => not verb.is_doubtful).map(verb => verb.at)
+fn sure_verb_places(words: [Word]) -> List<Int> {
+  finite_verbs(words).filter(verb => not verb.is_doubtful).map(verb => verb.at)
 }
 
 // The position of the question's first verb, unless a clause or an aside comes before that.
 pub fn verb_after_phrase(words: [Word], question_word: Int) -> Int? {
-  finite = finite_places(words)
+  finite = sure_verb_places(words)
   for at in question_word + 1..words.size {
     if is_finite_auxiliary(words, at) { return at }
 
@@ -83,7 +83,7 @@ fn has_after_noun(words: [Word], start: Int, test: fn(Int) -> Bool) -> Bool {
     class = class_at(words, at)
     if class is :conjunction | :link and words[at].term is not "as" | "once" { break }
     opens_clause = class == :relative or may_open_clause(words, at)
-    if opens_clause and inner_verbs.is_empty() { inner_verbs = finite_places(words) }
+    if opens_clause and inner_verbs.is_empty() { inner_verbs = sure_verb_places(words) }
 
     noun = before(words, at)
     follows_noun = class_at(words, noun) is :open | :name | :pronoun | :subject | :object

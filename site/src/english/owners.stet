@@ -4,7 +4,7 @@ import ../reading/contractions { never_owners, term_of }
 import ../reading/kinds { word_set }
 import ../reading/words { Word, term_at }
 import ./clause { is_verb_of_saying }
-import ./finite_verbs { finite_verbs }
+import ./finite_verbs { finite_places }
 import ./verb_groups { group_from }
 import ./vocabulary { after, class_at, is_lone_possessive }
 
@@ -77,6 +77,6 @@ fn is_after_noun(words: [Word], at: Int) -> Bool {
 pub fn owners_endings(words: [Word]) -> List<Int> {
   endings = List.filled_by(words.size, at => at).filter(at => is_after_noun(words, at))
   if endings.is_empty() { return [] }
-  finite = finite_verbs(words, _ => false).map(verb => verb.at)
+  finite = finite_places(words)
   endings.filter(at => is_owners(words, at, finite))
 }

@@ -4,7 +4,7 @@ import ../reading/kinds { word_set }
 import ../reading/words { Word, term_at }
 import ./demonstratives { is_demonstrative, stands_alone }
 import ./evidence { has_object }
-import ./finite_verbs { finite_verbs }
+import ./finite_verbs { finite_places, finite_verbs }
 import ./nouns { is_also_noun, is_doer }
 import ./second_person { is_you_after_noun, may_open_clause, verbs_of_giving }
 import ./subjects { limit_of }
@@ -82,7 +82,7 @@ fn could_follow(words: [Word], verb: Int, at: Int, auxiliary: Str) -> Bool {
 }
 
 fn first_verb_in(words: [Word], clause: Int) -> Int? {
-  finite_verbs(words, _ => false).first_where(verb => verb.at > clause)?.at
+  finite_verbs(words).first_where(verb => verb.at > clause)?.at
 }
 
 // Whether the clause ends with words to spare, as "you used locked" does.
@@ -184,7 +184,7 @@ pub fn subject_runs_on(
 // As in "Which safety checks you made were logged?", but not "Who claims you made them?".
 pub fn starts_with_clause(words: [Word], start: Int) -> Bool {
   clause = clause_after(words, start) else return false
-  finite = finite_verbs(words, _ => false).map(verb => verb.at)
+  finite = finite_places(words)
   may_be_noun = is_also_noun(words[clause - 1].term) and finite.count(at => at > clause) > 1
   not finite.any(at => start < at < clause and not (may_be_noun and at == clause - 1))
 }

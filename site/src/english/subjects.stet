@@ -157,7 +157,7 @@ pub fn is_subject(words: [Word], at: Int, is_ruled_out: fn(Word) -> Bool) -> Boo
   class = class_at(words, earlier)
   if class == :preposition and term_at(words, earlier) != "out" { return false }
   if class == :auxiliary and is_inverted(words, earlier) { return true }
-  verb = finite_verbs(words, _ => false).first_where(it => it.at > at)?.at else return false
+  verb = finite_verbs(words).first_where(it => it.at > at)?.at else return false
   next = after(words, at)
   if verb == next { return true }
 

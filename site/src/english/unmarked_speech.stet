@@ -2,7 +2,7 @@
 import ../reading/kinds { word_set }
 import ../reading/sentences { titles }
 import ../reading/words { Word, term_at }
-import ./finite_verbs { finite_verbs }
+import ./finite_verbs { finite_places }
 import ./vocabulary { before, class_at, starts_time }
 
 const joining_words = word_set("""
@@ -89,12 +89,12 @@ fn is_said_or_told(word: Word) -> Bool {
 
 pub fn has_unmarked_speech(words: [Word]) -> Bool {
   if not words.any(is_said_or_told) { return false }
-  finite = finite_verbs(words, _ => false).map(verb => verb.at)
+  finite = finite_places(words)
   words.any(word => is_said_or_told(word) and brings_in_speech(words, word.order, finite))
 }
 
 // Whether the last words are such as "said" or "told the nurse".
 pub fn ends_with_saying(words: [Word]) -> Bool {
   verb = words.find_last_where(is_said_or_told) else return false
-  saying_end(words, verb, finite_verbs(words, _ => false).map(it => it.at)) == words.size
+  saying_end(words, verb, finite_places(words)) == words.size
 }

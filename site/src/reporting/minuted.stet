@@ -1,5 +1,6 @@
 // Recognises a sentence that's in reported speech already, as when finished minutes are pasted back
 // in. Its verbs have been shifted once, and mustn't be again.
+import ../english/finite_verbs { finite_verbs }
 import ../english/vocabulary { after, class_at }
 import ../reading/kinds { word_set }
 import ../reading/labels { cut_label, opening_tokens, shape_size }
@@ -7,13 +8,12 @@ import ../reading/sentences { starts_with_capital }
 import ../reading/words { Word, term_at, words_of }
 import ./context { Context }
 import ./doubts { Doubt, Reading }
-import ./draft { Choice, Draft }
+import ./draft { Choice }
 import ./frame { opening_of }
 import ./hearing { Hearing, capitalised, letters_of }
 import ./parties { pronoun_for }
 import ./pronouns { is_a_mine, is_first_or_second_person }
 import ./questions { is_question_word }
-import ./tenses { verbs_to_shift }
 
 // A witness doesn't speak of themselves by name, but "She said that…" may be about someone else.
 // `unsure` is for any other sentence that could be minutes, such as "She said she was unwell".
@@ -143,7 +143,7 @@ fn reports_clause(words: [Word], first: Int) -> Bool {
   verb = after(words, first)
   is_loose_frame(words, verb)
     and (term_at(words, verb + 1) is not "and" | "but")
-    and verbs_to_shift(Draft {}, words).size > 1
+    and finite_verbs(words).size > 1
 }
 
 // The pronoun may come after an opening such as "In reply," or "[12]".

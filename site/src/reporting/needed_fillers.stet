@@ -114,5 +114,5 @@ fn may_be_known(fillers: [Word], earlier: [Word]) -> Bool {
 pub fn is_needed_at_end(fillers: [Word], earlier: [Word]) -> Bool {
   earlier.last()?.term is some("said" | "says")
     or may_be_known(fillers, earlier)
-    or (is_question_word(term_at(earlier, 0)) and finite_verbs(earlier, _ => false).size < 2)
+    or (is_question_word(term_at(earlier, 0)) and finite_verbs(earlier).size < 2)
 }

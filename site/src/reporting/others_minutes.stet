@@ -1,13 +1,12 @@
 // Recognises a paragraph that may be the minutes of someone other than the witness. A fair copy has
 // no tags to say who that was, and the clerk may have called them anything.
+import ../english/finite_verbs { finite_verbs }
 import ../english/vocabulary { class_at }
 import ../reading/kinds { word_set }
 import ../reading/labels { cut_label }
 import ../reading/sentences { starts_with_capital }
 import ../reading/words { Word, term_at, words_of }
-import ./draft { Draft }
 import ./minuted { frame_verbs, is_full_frame, is_in_own_voice }
-import ./tenses { verbs_to_shift }
 
 // As in "and the Chair" and "Counsel to the Inquiry".
 const small_words = word_set("and but so yet however the to of for de van von")
@@ -40,8 +39,7 @@ pub fn opens_with_frame(paragraph: Str) -> Bool {
   is_full_frame(words, verb)
     and not is_in_own_voice(words[..end])
     and (is_name
-      or verbs_to_shift(Draft {}, name)
-        .all(it => it.is_doubtful or term_at(name, it.at + 1) == "by"))
+      or finite_verbs(name).all(it => it.is_doubtful or term_at(name, it.at + 1) == "by"))
 }
 
 test opens_with_frame {

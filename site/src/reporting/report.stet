@@ -1,4 +1,5 @@
 // Turns one sentence of testimony into one sentence of minutes.
+import ../english/finite_verbs { finite_verbs }
 import ../english/unmarked_speech { has_unmarked_speech }
 import ../reading/labels { cut_label }
 import ../reading/tokens { has_quotation }
@@ -25,7 +26,6 @@ import ./several_people { is_put_to_several }
 import ./short_forms { with_short_forms_settled }
 import ./spans { has_span_after_day }
 import ./staying_fillers { Staying, fillers_undo_nothing, staying_in, with_fillers }
-import ./tenses { verbs_to_shift }
 import ./unclear_pauses { has_unclear_pause }
 import ./whole_words { is_set_apart, label_keeps }
 
@@ -106,7 +106,7 @@ pub fn reported(
   }
 
   words = arranged(spoken, question?.inversion)
-  finite = verbs_to_shift(Draft {}, words)
+  finite = finite_verbs(words)
   if finite.is_empty() or (question is none and not is_statement(words, opening.first, finite)) {
     return none
   }

@@ -1,5 +1,5 @@
 // Moves each finite verb one step back in time. Every rule reads the word as it was spoken.
-import ../english/finite_verbs { FiniteVerb, finite_verbs }
+import ../english/finite_verbs { FiniteVerb, finite_verbs_given }
 import ../english/second_person { you_before }
 import ../english/verb_groups {
   governed, is_inverted, is_modal_need, is_participle, starts_moved_subject,
@@ -164,8 +164,9 @@ fn is_supposed(words: [Word], clause_start: Int, at: Int) -> Bool {
 // Whether the clerk has said that a doubtful word isn't a verb.
 pub fn rules_out(answers: Answers, word: Word) -> Bool { answers.get(word.at) == :unchanged }
 
+// The verbs in the light of the clerk's answers.
 pub fn verbs_to_shift(draft: Draft, words: [Word]) -> List<FiniteVerb> {
-  finite_verbs(words, word => rules_out(draft.answers, word))
+  finite_verbs_given(words, word => rules_out(draft.answers, word))
 }
 
 pub fn shift_tenses(edit draft: Draft, words: [Word], plurals: Plurals) {
