@@ -14,7 +14,7 @@ import ./draft { Draft }
 import ./hearing { HearingDate }
 import ./occasions { Occasion, Phrase, phrase_at, weekday_of }
 import ./spans { follows_short_span, follows_span }
-import ./spoken_dates { gives_date, is_dated_month }
+import ./spoken_dates { starts_own_date, is_dated_month }
 import ./tenses { verbs_to_shift }
 import ./whole_words { closes_with }
 
@@ -156,7 +156,7 @@ fn is_fixed(words: [Word], at: Int, size: Int) -> Bool {
 
   if is_always_dated(words[at..at + size]) { return is_in_name(words, at, size) }
   ends_in_weekday = is_weekday(words[at + size - 1])
-  if ends_in_weekday and gives_date(words, at + size) { return true }
+  if ends_in_weekday and starts_own_date(words, at + size) { return true }
   if is_dated_month(words, at + size - 1) { return true }
 
   // No word before "this week" can make it another week.

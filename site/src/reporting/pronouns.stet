@@ -15,9 +15,10 @@ import ./people { Exchange, gender_for_title }
 import ./questions { is_question }
 import ./tenses { Plurals, rules_out }
 
-type Person = speaker | we | you
+// Whom a pronoun of the first or second person stands for.
+type Referent = speaker | we | you
 
-table person_of(term: Str) -> (Person, Case)? {
+table referent_of(term: Str) -> (Referent, Case)? {
   "i"                        => (:speaker, :subject)
   "me"                       => (:speaker, :object)
   "my"                       => (:speaker, :possessive)
@@ -55,7 +56,7 @@ pub fn is_a_mine(words: [Word], at: Int) -> Bool {
 
 // "Mine" doesn't count, since it may be a noun.
 pub fn is_first_or_second_person(word: Word) -> Bool {
-  person_of(word.term) is not none and word.term != "mine"
+  referent_of(word.term) is not none and word.term != "mine"
 }
 
 // Whether the witness uses this pronoun for someone or something else in the sentence.
@@ -190,15 +191,15 @@ pub fn resolve_pronouns(
 ) -> Plurals {
   var plurals = Plurals(), last_meanings = Map<Topic, Meaning>(), earlier = List<Party>()
   for at, word in words {
-    (person, case) = person_of(word.term) else continue
+    (referent, case) = referent_of(word.term) else continue
     if is_a_mine(words, at) { continue }
-    if person == :speaker {
+    if referent == :speaker {
       resolve_speaker(edit draft, words, at, case, hearing, earlier)
       plurals[at] = hearing.gender == :they
       continue
     }
 
-    topic: Topic = if person == :we { :we } else { :you }
+    topic: Topic = if referent == :we { :we } else { :you }
     parties = parties_for(topic, hearing, exchange)
     last: Meaning? = last_meanings.get(topic)
     party = resolve_group(edit draft, words, at, case, topic, parties, exchange, earlier, last)

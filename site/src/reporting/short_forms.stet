@@ -1,7 +1,7 @@
 // Settles the short forms that aren't what they seem: the "'d" of "I'd no idea", which is a verb by
 // itself, and the "'s" of "at my mother's the day before", which is none. Each keeps its place as
 // spoken, and so the clerk's decisions.
-import ../english/owners { owners_endings }
+import ../english/apostrophe_s { owners_endings }
 import ../english/short_had { is_had_before_noun }
 import ../reading/words { Word }
 import ./draft { Draft }

@@ -1,5 +1,5 @@
 // The minutes call a speaker "she", so a "she" that was spoken has to be marked as someone else.
-import ../english/possessives { owns_noun }
+import ../english/possessive_her { owns_noun }
 import ../reading/words { Word }
 import ./context { Context }
 import ./draft { Draft }

@@ -64,7 +64,7 @@ pub fn is_dated_month(words: [Word], at: Int) -> Bool {
 }
 
 // Whether the words from `start`, which follow a weekday, give that day's date.
-pub fn gives_date(words: [Word], start: Int) -> Bool {
+pub fn starts_own_date(words: [Word], start: Int) -> Bool {
   month = if term_at(words, start) == "," { start + 1 } else { start }
   gives_day(words, start)
     or (is_month(words, month)
