@@ -1,5 +1,5 @@
 // A "she" that was spoken can be told from one that stands for the speaker.
-import ../reporting/hearing { Gender }
+import ../reporting/hearing { Gender, Hearing }
 import ../reporting/helpers { hearing_of }
 import ./cases { answered, asked, expect_pastes_back, heard, paragraphs, unticked }
 import ./lines { lines_of, progress_of }
@@ -41,6 +41,14 @@ test "a name that ends in 's' is marked and named as any other is" {
     == ["Ms Jones said that Mrs Smith had cut her (Ms Jones’) wrist."]
   expect paragraphs(heard("MS JONES: She cut my wrist."))
     == ["Ms Jones said that she had cut her (Ms Jones’) wrist."]
+}
+
+test "a name in brackets that the clerk typed doesn't pass for the page's own naming" {
+  hearing = Hearing { ..hearing_of(), body: "Acme (Ms Okafor)" }
+  (spoken, subject) = each(("I told us.", "she"), ("She told us.", "she (not Ms Okafor)"))
+  var record = heard("A. {spoken}", hearing: hearing)
+  record.answer(0, 2, :body)
+  expect paragraphs(record) == ["Ms Okafor said that {subject} had told Acme (Ms Okafor)."]
 }
 
 test "nothing is marked where nobody could be mistaken, or in a question or a quotation" {

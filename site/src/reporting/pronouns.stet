@@ -64,12 +64,16 @@ pub fn is_taken(words: [Word], pronoun: Pronoun) -> Bool {
   words.any(word => pronoun.has_form(word.term))
 }
 
+// What's written for a pronoun, and whether that has a name in brackets.
+data Wording { text: Text, is_named: Bool = false }
+
 // As in "her (Ms Okafor’s)".
-fn with_name(pronoun: Pronoun, name: Str, case: Case) -> Text {
-  "{pronoun.in_case(case)} ({name_in_case(name, case)})"
+fn with_name(pronoun: Pronoun, name: Str, case: Case) -> Wording {
+  Wording { text: "{pronoun.in_case(case)} ({name_in_case(name, case)})", is_named: true }
 }
 
-// `earlier` has whoever "we" and "you" have stood for so far in the sentence.
+// Returns whether the speaker was named in brackets. `earlier` has whoever "we" and "you" have
+// stood for so far in the sentence.
 fn resolve_speaker(
   edit draft: Draft,
   words: [Word],
@@ -77,19 +81,22 @@ fn resolve_speaker(
   case: Case,
   hearing: Hearing,
   earlier: [Party],
-) {
+) -> Bool {
   pronoun = pronoun_for(hearing.gender)
   follows_title = not is_question(words)
     and words[..at].any(word => gender_for_title(word.text) == hearing.gender)
   is_shared = is_taken(words, pronoun)
     or follows_title
     or earlier.any(it => it.is_person() and it.pronoun == pronoun)
-  if is_shared and case != :reflexive {
-    named = with_name(pronoun, hearing.speaker_name(), case)
+  is_named = is_shared and case != :reflexive
+  if is_named {
+    named = with_name(pronoun, hearing.speaker_name(), case).text
     draft.replace(at, named, :person, "The speaker, named because someone else has this pronoun")
   } else {
     draft.replace(at, pronoun.in_case(case), :person, "The speaker")
   }
+
+  is_named
 }
 
 // Whether this person's pronoun could be taken for the speaker, or for someone else in the
@@ -117,21 +124,18 @@ fn person_called(
   exchange: Exchange,
   earlier: [Party],
   answers: Answers,
-) -> Text {
+) -> Wording {
   Party { name, pronoun, .. } = party
   if earlier.all(it => it.meaning != party.meaning) {
-    return if case == :reflexive {
-      "{name} {pronoun.in_case(case)}"
-    } else {
-      name_in_case(name, case)
-    }
+    if case == :reflexive { return Wording { text: "{name} {pronoun.in_case(case)}" } }
+    return Wording { text: name_in_case(name, case) }
   }
 
   // "You" is spelled the same as a subject and as an object.
   is_object = case == :subject and not is_subject(words, at, word => rules_out(answers, word))
   used: Case = if is_object { :object } else { case }
   is_shared = case != :reflexive and shares_pronoun(party, words, exchange, earlier)
-  if is_shared { with_name(pronoun, name, used) } else { pronoun.in_case(used) }
+  if is_shared { with_name(pronoun, name, used) } else { Wording { text: pronoun.in_case(used) } }
 }
 
 // The "Your" of "Your Honour" is never the witness's.
@@ -145,7 +149,7 @@ fn parties_for(topic: Topic, hearing: Hearing, exchange: Exchange?) -> List<Part
 }
 
 // Each "we" or "you" is taken to mean what the last one in its sentence did, until the clerk says
-// otherwise.
+// otherwise. Returns who that is, and whether they were named in brackets.
 fn resolve_group(
   edit draft: Draft,
   words: [Word],
@@ -156,17 +160,19 @@ fn resolve_group(
   exchange: Exchange?,
   earlier: [Party],
   last: Meaning?,
-) -> Party? {
-  readings = parties.map(party => {
+) -> (Party, Bool)? {
+  var readings = List<Reading>(), named = List<Meaning>()
+  for party in parties {
     by_pronoun = last == party.meaning and party.is_shortened and not is_taken(words, party.pronoun)
-    text = if party.is_person() and exchange is some(turn) {
+    Wording { text, is_named } = take if party.is_person() and exchange is some(turn) {
       person_called(party, case, words, at, turn, earlier, draft.answers)
     } else {
-      party.called(case, by_pronoun)
+      Wording { text: party.called(case, by_pronoun) }
     }
 
-    Reading { meaning: party.meaning, text, note: party.note }
-  })
+    readings.push(Reading { meaning: party.meaning, text, note: party.note })
+    if is_named { named.push(party.meaning) }
+  }
 
   if edit draft.answers.get(words[at].at) is some(answer) {
     answer = parties.first_where(party => party.aliases.has(answer))?.meaning else answer
@@ -179,8 +185,16 @@ fn resolve_group(
   }
 
   doubt = Doubt { topic, question: "Who is meant by “{words[at].term}”?", readings }
-  meaning = draft.ask(words, at, doubt, :person, assumed: assumed)
-  parties.first_where(party => party.meaning == meaning)
+  meaning = try draft.ask(words, at, doubt, :person, assumed: assumed)
+  (try parties.first_where(party => party.meaning == meaning), named.has(meaning))
+}
+
+// What the later rules need to know of a sentence's pronouns. The places are the first at which
+// the speaker's "I", and a "you" that's the witness, were given a name in brackets.
+pub data Resolved {
+  plurals: Plurals = Map(),
+  speaker_named_at: Int? = none,
+  witness_named_at: Int? = none,
 }
 
 pub fn resolve_pronouns(
@@ -188,27 +202,43 @@ pub fn resolve_pronouns(
   words: [Word],
   hearing: Hearing,
   exchange: Exchange? = none,
-) -> Plurals {
-  var plurals = Plurals(), last_meanings = Map<Topic, Meaning>(), earlier = List<Party>()
+) -> Resolved {
+  var resolved = Resolved {}, last_meanings = Map<Topic, Meaning>(), earlier = List<Party>()
   for at, word in words {
     (referent, case) = referent_of(word.term) else continue
     if is_a_mine(words, at) { continue }
     if referent == :speaker {
-      resolve_speaker(edit draft, words, at, case, hearing, earlier)
-      plurals[at] = hearing.gender == :they
+      if resolve_speaker(edit draft, words, at, case, hearing, earlier) {
+        resolved.speaker_named_at = resolved.speaker_named_at else at
+      }
+
+      resolved.plurals[at] = hearing.gender == :they
       continue
     }
 
     topic: Topic = if referent == :we { :we } else { :you }
     parties = parties_for(topic, hearing, exchange)
     last: Meaning? = last_meanings.get(topic)
-    party = resolve_group(edit draft, words, at, case, topic, parties, exchange, earlier, last)
-      else continue
+    (party, is_named) = resolve_group(
+      edit draft,
+      words,
+      at,
+      case,
+      topic,
+      parties,
+      exchange,
+      earlier,
+      last,
+    ) else continue
+    if is_named and party.meaning == :person(:witness) {
+      resolved.witness_named_at = resolved.witness_named_at else at
+    }
+
     is_by_pronoun = party.is_person() and earlier.any(it => it.meaning == party.meaning)
-    plurals[at] = party.is_plural or (is_by_pronoun and party.pronoun == :they)
+    resolved.plurals[at] = party.is_plural or (is_by_pronoun and party.pronoun == :they)
     last_meanings[topic] = party.meaning
     earlier.push(party)
   }
 
-  plurals
+  resolved
 }

@@ -8,7 +8,7 @@ import ./tenses { shift_tenses }
 fn resolved(sentence: Str, answers: [(Int, Meaning)] = [], gender: Gender = :she) -> Text {
   words = words_of(sentence)
   var draft = Draft { answers: Map.of(answers, answer => answer) }
-  plurals = resolve_pronouns(edit draft, words, hearing_of(gender: gender))
+  plurals = resolve_pronouns(edit draft, words, hearing_of(gender: gender)).plurals
   shift_tenses(edit draft, words, plurals)
   text_of(pieces_of(words, draft))
 }

@@ -27,9 +27,9 @@ pub fn apply_rules(
   add_frame(edit draft, words, opening, question, context)
   write_short_forms(edit draft, words)
   resolve_pointers(edit draft, words)
-  plurals = resolve_pronouns(edit draft, words, context.hearing, exchange: context.exchange)
-  if question is none { mark_someone_else(edit draft, words, context) }
-  shift_tenses(edit draft, words, plurals)
+  resolved = resolve_pronouns(edit draft, words, context.hearing, exchange: context.exchange)
+  if question is none { mark_someone_else(edit draft, words, resolved, context) }
+  shift_tenses(edit draft, words, resolved.plurals)
   if question?.inversion is some(inversion) { settle_auxiliary(edit draft, words, inversion) }
   first_spoken = words.find_where(word => word.order == opening.first)
   if first_spoken is some(at) and not opening.has_connective {

@@ -4,10 +4,10 @@ import ../reading/words { Word }
 import ./context { Context }
 import ./draft { Draft }
 import ./hearing { Gender }
-import ./parties { Case, Pronoun, name_in_case, pronoun_for }
+import ./parties { Pronoun, name_in_case, pronoun_for }
 import ./people { Person, gender_for_title }
 import ./pieces { Slot }
-import ./pronouns { starts_title }
+import ./pronouns { Resolved, starts_title }
 
 // A capital may be for emphasis, but it makes a name in "Dr He" and "Her Honour".
 fn is_form_at(words: [Word], at: Int, pronoun: Pronoun) -> Bool {
@@ -29,14 +29,6 @@ fn first_form(words: [Word], start: Int, gender: Gender) -> Int? {
   none
 }
 
-// The first word that has this name after it in brackets.
-fn first_named(draft: Draft, words: [Word], name: Str) -> Int? {
-  words.find_where(word => {
-    change = draft.replacements.get(word.order) else return false
-    [Case.subject, Case.possessive].any(it => change.text.ends_with(" ({name_in_case(name, it)})"))
-  })
-}
-
 fn addressed_at(draft: Draft, at: Int, context: Context) -> Person? {
   answer = try draft.choices.get(at)?.answer
   (try context.exchange).others.first_where(person => answer == :person(person.who))
@@ -44,8 +36,14 @@ fn addressed_at(draft: Draft, at: Int, context: Context) -> Person? {
 
 // The speaker is named after a title, or a "you", that shares her pronoun. If that's the only
 // place, it doesn't show who an earlier "she" is, as in "She gave Mrs Smith my keys".
-fn is_told_apart(draft: Draft, words: [Word], at: Int, context: Context) -> Bool {
-  named = first_named(draft, words, context.hearing.speaker_name()) else return false
+fn is_told_apart(
+  draft: Draft,
+  words: [Word],
+  at: Int,
+  resolved: Resolved,
+  context: Context,
+) -> Bool {
+  named = resolved.speaker_named_at else return false
   rival = words.find_where(word => {
     gender = gender_for_title(word.text) else addressed_at(draft, word.order, context)?.gender
     gender == context.hearing.gender
@@ -66,8 +64,7 @@ fn mark_after_you(edit draft: Draft, words: [Word], context: Context) {
     else return
   witness = addressed_at(draft, you, context) else return
   if witness.gender == :they or witness.gender == context.hearing.gender { return }
-  at = first_form(words, you, witness.gender) else return
-  if first_named(draft, words, witness.name) is none { mark(edit draft, words, at, witness.name) }
+  mark(edit draft, words, first_form(words, you, witness.gender) else return, witness.name)
 }
 
 fn spelling_of(word: Word) -> Str {
@@ -90,15 +87,15 @@ fn keep_reworded(edit draft: Draft, words: [Word], context: Context) {
 }
 
 // For a statement, once its "I" and "you" have been resolved.
-pub fn mark_someone_else(edit draft: Draft, words: [Word], context: Context) {
+pub fn mark_someone_else(edit draft: Draft, words: [Word], resolved: Resolved, context: Context) {
   hearing = context.hearing
   if hearing.gender != :they {
     if first_form(words, 0, hearing.gender) is some(at)
-        and not is_told_apart(draft, words, at, context) {
+        and not is_told_apart(draft, words, at, resolved, context) {
       mark(edit draft, words, at, hearing.speaker_name())
     }
 
-    mark_after_you(edit draft, words, context)
+    if resolved.witness_named_at is none { mark_after_you(edit draft, words, context) }
   }
 
   keep_reworded(edit draft, words, context)
