@@ -5,7 +5,6 @@ import ../reporting/helpers { hearing_of }
 import ../reporting/people { Details }
 import ./cases { heard, in_lines, offered, paragraphs }
 import ./lines { lines_of, progress_of }
-import ./record { Record }
 
 test "the 'you' of a question is the witness, however her answer is tagged" {
   record = heard(

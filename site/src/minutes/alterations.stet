@@ -1,7 +1,7 @@
 // Lists what a conversion did to a sentence, for a clerk who wants to check it.
+import ../fillers/fates { filler_note, fillers_of }
 import ../reading/words { Word }
 import ../reporting/draft { Reason }
-import ../reporting/fillers { filler_note, fillers_of }
 import ../reporting/report { Minute }
 
 // `spoken` is empty for words that were added, and `written` for those that were left out.

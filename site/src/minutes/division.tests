@@ -1,6 +1,6 @@
 import json
-import ../reporting/people { Who }
 import ../reporting/helpers { hearing_of }
+import ../reporting/people { Who }
 import ./cases { convert_all, heard, in_lines }
 import ./record { Record }
 

@@ -1,13 +1,13 @@
 // Edition 5 writes some words differently. A rewording holds only while the page would write what
 // it replaced, so an earlier one of such a word is tied to what the page writes now.
+import ../fillers/fates { pauses_in }
+import ../fillers/putting_back { staying_in }
 import ../reading/words { Word, words_of }
 import ../reporting/context { Context }
 import ../reporting/corrections { Correction, proposal }
 import ../reporting/draft { Answers }
-import ../reporting/fillers { pauses_in }
 import ../reporting/pieces { Piece, Slot }
 import ../reporting/report { report, words_heard }
-import ../reporting/staying_fillers { staying_in }
 import ./record { Sentence }
 
 // A rewording of any other text had already lapsed, as one does when the hearing date changes.

@@ -3,9 +3,9 @@ import ../reading/transcript { looks_like_transcript }
 import ../reporting/doubts { Meaning }
 import ../reporting/hearing { Gender, capitalised }
 import ../reporting/helpers { tossed }
-import ../reporting/people { Details, Who }
+import ../reporting/people { Details }
 import ./cases { heard, paragraphs, unticked }
-import ./lines { Line, lines_of }
+import ./lines { lines_of }
 import ./record { Record }
 
 table Tag  | text: Str    | name: Str   | pronoun: Str {

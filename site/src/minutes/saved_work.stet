@@ -2,12 +2,12 @@
 // were saved by a page that left a day phrase as spoken, or dated it without asking. Those are tied
 // to what the page writes now, so that they hold until the hearing date changes, as any other does.
 import json
+import ../fillers/fates { fillers_of }
 import ../reading/day_words { is_day_word }
 import ../reading/words { words_of }
 import ../reporting/context { Context }
 import ../reporting/corrections { Correction, proposal }
 import ../reporting/draft { Answers }
-import ../reporting/fillers { fillers_of }
 import ../reporting/minuted { named_sign, whole_sentence }
 import ../reporting/pieces { Piece }
 import ../reporting/report { report }

@@ -3,11 +3,11 @@ import ../english/finite_verbs { FiniteVerb }
 import ../english/verb_groups { is_inverted }
 import ../english/verbs
 import ../english/vocabulary { class_at }
+import ../fillers/fates { filler_note }
 import ../reading/sentences { ends_with_stop, is_stop }
 import ../reading/words { Word, first_spoken, term_at }
 import ./context { Context }
 import ./draft { Draft }
-import ./fillers { filler_note }
 import ./hearing { Hearing, capitalised }
 import ./parties { pronoun_for }
 import ./pronouns { is_taken }

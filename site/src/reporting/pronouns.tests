@@ -1,5 +1,4 @@
 import ../reading/words { words_of }
-import ./draft { Answers }
 import ./hearing { Gender }
 import ./helpers { hearing_of }
 import ./pieces { pieces_of, text_of }

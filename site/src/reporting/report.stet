@@ -1,6 +1,9 @@
 // Turns one sentence of testimony into one sentence of minutes.
 import ../english/finite_verbs { finite_verbs }
 import ../english/unmarked_speech { has_unmarked_speech }
+import ../fillers/fates { pauses_in, without_fillers }
+import ../fillers/putting_back { Staying, fillers_undo_nothing, staying_in, with_fillers }
+import ../fillers/unclear { has_unclear_pause }
 import ../reading/labels { cut_label }
 import ../reading/tokens { has_quotation }
 import ../reading/words { Word, words_of }
@@ -10,14 +13,13 @@ import ./day_promises { dates_are_written, dates_days, may_skip_a_day }
 import ./days { is_inside_day }
 import ./draft { Choice, Draft }
 import ./filler_promises { keeps_evidence, spoken_days_are_dated, spoken_words_are_kept }
-import ./fillers { pauses_in, without_fillers }
 import ./frame {
   breaks_off, carries_on, frame_for_quoting, full_stop_for, is_statement, opening_of,
 }
 import ./minuted { choice_on_sentence, doubt_on_frame, sign_of_minutes, whole_sentence }
 import ./pieces {
-  Piece, Slot, frame_piece, menu_piece, pieces_of, protected_pieces, protected_words, text_of,
-  untouched, verbatim, written,
+  Piece, Slot, frame_piece, menu_piece, pieces_of, protected_words, text_of, untouched, verbatim,
+  written,
 }
 import ./promises { every_word_is_written, is_left_as, keeps_words, survives_in }
 import ./questions { Inversion, in_statement_order, is_question, read_question }
@@ -25,8 +27,6 @@ import ./rules { apply_rules }
 import ./several_people { is_put_to_several }
 import ./short_forms { with_short_forms_settled }
 import ./spans { has_span_after_day }
-import ./staying_fillers { Staying, fillers_undo_nothing, staying_in, with_fillers }
-import ./unclear_pauses { has_unclear_pause }
 import ./whole_words { is_set_apart, label_keeps }
 
 // A sentence that can't safely be reworded is quoted as it was spoken.

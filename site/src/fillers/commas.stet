@@ -1,20 +1,20 @@
 // Tells whether a phrase runs straight on across a pause, as "the | office" does and "the keys |
 // the log" doesn't. A spare comma does less harm than a missing one, so any doubt counts against.
 // Throughout, the pause comes just before the word at `at`.
-import ../reading/kinds { word_set }
-import ../reading/sentences { titles }
-import ../reading/words { Word, term_at }
-import ./clause { is_verb_of_saying }
-import ./evidence { has_object, is_finite_auxiliary }
-import ./run_on { may_be_adjective }
-import ./second_person { verbs_of_giving }
-import ./unmarked_speech { ends_with_saying }
-import ./verb_groups { group_from }
-import ./verbs
-import ./vocabulary {
+import ../english/clause { is_verb_of_saying }
+import ../english/evidence { has_object, is_finite_auxiliary }
+import ../english/run_on { may_be_adjective }
+import ../english/second_person { verbs_of_giving }
+import ../english/unmarked_speech { ends_with_saying }
+import ../english/verb_groups { group_from }
+import ../english/verbs
+import ../english/vocabulary {
   after, before, class_at, is_article, is_be, is_definite_pronoun, is_do, is_modal, is_plural,
   starts_time,
 }
+import ../reading/kinds { word_set }
+import ../reading/sentences { titles }
+import ../reading/words { Word, term_at }
 
 pub const interjections = word_set("yes yeah no well now oh okay ok look right sorry however")
 const ends_of_times = word_set("ago morning afternoon evening night week fortnight o'clock")
@@ -146,7 +146,7 @@ fn follows_opener(words: [Word], at: Int) -> Bool {
 }
 
 // As in "the | office", "a busy | night" and "4 | residents", but not "ward 4 | residents".
-fn is_before_its_noun(words: [Word], at: Int) -> Bool {
+fn may_run_on_to_noun(words: [Word], at: Int) -> Bool {
   if needs_noun(term_at(words, before(words, at))) {
     return may_be_in_noun(words, at) or class_at(words, at) is :adverb | :pointer
   }
@@ -271,7 +271,7 @@ pub fn runs_straight_on(words: [Word], at: Int) -> Bool {
     and not is_be(words[at - 1].term)
     and not is_spelled_as_verb(words, after(words, at))
   if is_contrast { return false }
-  if follows_opener(words, at) or is_before_its_noun(words, at) { return true }
+  if follows_opener(words, at) or may_run_on_to_noun(words, at) { return true }
   (is_after_its_subject(words, at)
       or is_before_its_object(words, at)
       or completes_pronoun(words, at)

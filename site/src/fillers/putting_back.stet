@@ -1,11 +1,11 @@
 // The rules read across a pause, so that it upsets no tense or date. But its filler is put back in
 // the minute unless it's known to be safe, since it may show that something was taken back.
-import ../english/safe_pauses { is_safe_at_comma, is_safe_in_phrase }
 import ../reading/words { Word }
-import ./draft { Draft }
-import ./fillers { Pause }
-import ./frame { opening_of }
-import ./pieces { Piece, Slot, carries_out, keeps_verbs, protected_pieces }
+import ../reporting/draft { Draft }
+import ../reporting/frame { opening_of }
+import ../reporting/pieces { Piece, Slot, carries_out, keeps_verbs, protected_pieces }
+import ./fates { Pause }
+import ./safe_forms { is_safe_at_comma, is_safe_in_phrase }
 
 // One that follows an opening "Well," or "So," is as good as at the start.
 pub fn is_safe(pause: Pause, heard: [Word]) -> Bool {

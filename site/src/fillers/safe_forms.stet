@@ -1,16 +1,16 @@
 // The forms in which a filler in mid-sentence can't be marking a correction, or parting a negative
 // from what it denies. README.md lists them, and any other filler stays. The words that are given
 // here have had their fillers taken out, and the pause comes just before the word at `at`.
+import ../english/evidence { is_finite_auxiliary, is_only_past }
+import ../english/verb_groups { is_infinitive, is_participle }
+import ../english/verbs
+import ../english/vocabulary {
+  after, class_at, is_article, is_be, is_definite_pronoun, is_do, is_have, is_modal, starts_time,
+}
 import ../reading/day_words { is_day_word, is_part_of_day }
 import ../reading/sentences { titles }
 import ../reading/words { Word, term_at }
-import ./evidence { is_finite_auxiliary, is_only_past }
-import ./pauses { has_verb, interjections, starts_clause }
-import ./verb_groups { is_infinitive, is_participle }
-import ./verbs
-import ./vocabulary {
-  after, class_at, is_article, is_be, is_definite_pronoun, is_do, is_have, is_modal, starts_time,
-}
+import ./commas { has_verb, interjections, starts_clause }
 
 fn is_title(word: Word) -> Bool { titles.has(word.text.lower_ascii()) }
 
@@ -59,7 +59,7 @@ fn is_before_what_it_needs(words: [Word], at: Int) -> Bool {
 }
 
 // As in "last | Friday" and "this | morning".
-fn is_inside_day(words: [Word], at: Int) -> Bool {
+fn is_in_two_word_day(words: [Word], at: Int) -> Bool {
   last = words[at - 1].text.lower_ascii()
   starts_time(words, at - 1)
     or ((last is "this" | "tomorrow" or last.ends_with("day")) and is_part_of_day(words[at].term))
@@ -71,7 +71,7 @@ pub fn is_safe_in_phrase(words: [Word], at: Int) -> Bool {
     or is_after_pronoun(words, at)
     or is_after_auxiliary(words, at)
     or (is_before_what_it_needs(words, at) and not starts_clause(words, at))
-    or is_inside_day(words, at)
+    or is_in_two_word_day(words, at)
     or (words[at - 1].term is "and" | "but" | "because" and class_at(words, at) == :subject)
 }
 

@@ -1,11 +1,11 @@
 // Takes a sentence's fillers out, so that the rules read it as if they hadn't been spoken.
 // staying_fillers.stet puts back those that the minute has to keep.
-import ../english/pauses { runs_straight_on }
 import ../reading/fillers { Filler, fillers_in, places_of }
 import ../reading/words { Word, first_spoken }
-import ./filler_promises { is_evidence, keeps_evidence }
-import ./needed_fillers { is_needed_at_end, is_needed_at_pause, is_needed_at_start }
-import ./questions { is_question }
+import ../reporting/filler_promises { is_evidence, keeps_evidence }
+import ../reporting/questions { is_question }
+import ./commas { runs_straight_on }
+import ./misreadings { is_needed_at_end, is_needed_at_pause, is_needed_at_start }
 
 pub const filler_note = "A filler is left out"
 

@@ -3,14 +3,14 @@
 import ../english/clause { is_verb_of_saying }
 import ../english/finite_verbs { finite_verbs }
 import ../english/nouns { is_doer }
-import ../english/pauses { has_verb, interjections, is_repeated, runs_straight_on, starts_clause }
 import ../english/vocabulary { class_at, is_definite_pronoun, starts_time }
 import ../reading/day_words { is_day_word }
 import ../reading/sentences { titles }
 import ../reading/words { Word, term_at }
-import ./capitals { is_common }
-import ./occasions { weekday_of }
-import ./questions { after_negative, is_question, is_question_word }
+import ../reporting/capitals { is_common }
+import ../reporting/occasions { weekday_of }
+import ../reporting/questions { after_negative, is_question, is_question_word }
+import ./commas { has_verb, interjections, is_repeated, runs_straight_on, starts_clause }
 
 type Fact = number | day | name
 

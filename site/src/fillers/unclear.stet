@@ -1,17 +1,17 @@
 // A pause may or may not stand for a comma. Where that decides a question's words, or a date, the
 // sentence is quoted.
-import ../english/pauses { has_verb }
-import ../english/safe_pauses { starts_again }
 import ../reading/words { Word, words_of }
-import ./context { Context }
-import ./days { is_inside_day }
-import ./draft { Draft }
-import ./fillers { Pause }
-import ./frame { opening_of }
-import ./questions { is_question, is_question_word, read_question }
-import ./report { reported, words_heard }
-import ./several_people { is_put_to_several }
-import ./staying_fillers { is_safe }
+import ../reporting/context { Context }
+import ../reporting/days { is_inside_day }
+import ../reporting/draft { Draft }
+import ../reporting/frame { opening_of }
+import ../reporting/questions { is_question, is_question_word, read_question }
+import ../reporting/report { reported, words_heard }
+import ../reporting/several_people { is_put_to_several }
+import ./commas { has_verb }
+import ./fates { Pause }
+import ./putting_back { is_safe }
+import ./safe_forms { starts_again }
 
 // The page's own words for a sentence, apart from commas and any of `fillers` that it leaves alone.
 fn wording_of(heard: [Word], fillers: Set<Int>, context: Context) -> Text? {
