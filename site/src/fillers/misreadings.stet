@@ -1,5 +1,5 @@
-// Recognises the fillers that the rules mustn't read across, since they might then misread the
-// sentence. The words that are given here have had their fillers taken out.
+// Recognises the fillers that the rules have to hear as words, since they might otherwise misread
+// the sentence. The words that are given here have had their fillers taken out.
 import ../english/clause { is_verb_of_saying }
 import ../english/finite_verbs { finite_verbs }
 import ../english/nouns { is_doer }
@@ -75,7 +75,7 @@ fn may_part_denial(words: [Word], at: Int) -> Bool {
 }
 
 // The pause comes just before the word at `at`.
-pub fn is_needed_at_pause(words: [Word], at: Int) -> Bool {
+pub fn may_be_misread_across(words: [Word], at: Int) -> Bool {
   // "I had been there before | I knew it" can be read both ways.
   may_end_or_link = words[at - 1].term is "before" | "since" | "once"
     and has_verb(words, at)
@@ -85,7 +85,7 @@ pub fn is_needed_at_pause(words: [Word], at: Int) -> Bool {
 }
 
 // "You know" is meant in "You know, of course, that it was" and in "You know, don't you?".
-pub fn is_needed_at_start(fillers: [Word], rest: [Word]) -> Bool {
+pub fn may_be_meant_at_start(fillers: [Word], rest: [Word]) -> Bool {
   you = after_negative(rest, 0)
   is_tag =
     (term_at(rest, 0), term_at(rest, you)) == ("do", "you") and class_at(rest, you + 1) == :joiner
@@ -111,7 +111,7 @@ fn may_be_known(fillers: [Word], earlier: [Word]) -> Bool {
 }
 
 // The filler may be all that "He said, um." reports, or the main clause of "What he did, you know."
-pub fn is_needed_at_end(fillers: [Word], earlier: [Word]) -> Bool {
+pub fn may_be_meant_at_end(fillers: [Word], earlier: [Word]) -> Bool {
   earlier.last()?.term is some("said" | "says")
     or may_be_known(fillers, earlier)
     or (is_question_word(term_at(earlier, 0)) and finite_verbs(earlier).size < 2)

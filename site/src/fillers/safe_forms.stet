@@ -1,6 +1,6 @@
 // The forms in which a filler in mid-sentence can't be marking a correction, or parting a negative
-// from what it denies. README.md lists them, and any other filler stays. The words that are given
-// here have had their fillers taken out, and the pause comes just before the word at `at`.
+// from what it denies. README.md lists them, and any other filler is restored. The words that are
+// given here are as the rules hear them, and the pause comes just before the word at `at`.
 import ../english/evidence { is_finite_auxiliary, is_only_past }
 import ../english/verb_groups { is_infinitive, is_participle }
 import ../english/verbs

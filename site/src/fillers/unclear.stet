@@ -6,11 +6,10 @@ import ../reporting/days { is_inside_day }
 import ../reporting/draft { Draft }
 import ../reporting/frame { opening_of }
 import ../reporting/questions { is_question, is_question_word, read_question }
-import ../reporting/report { reported, words_heard }
+import ../reporting/report { reported }
 import ../reporting/several_people { is_put_to_several }
 import ./commas { has_verb }
-import ./fates { Pause }
-import ./putting_back { is_safe }
+import ./fates { Pause, hear }
 import ./safe_forms { starts_again }
 
 // The page's own words for a sentence, apart from commas and any of `fillers` that it leaves alone.
@@ -25,14 +24,14 @@ fn wording_of(heard: [Word], fillers: Set<Int>, context: Context) -> Text? {
     .join(" ")
 }
 
-fn wording_without(words: [Word], left_out: Set<Int>, context: Context) -> Text? {
+fn wording_without(spoken: [Word], left_out: Set<Int>, context: Context) -> Text? {
   var sentence = ""
-  for word in words {
+  for word in spoken {
     if left_out.has(word.at) { continue }
     sentence.add(if left_out.has(word.at - 1) { " {word.spoken}" } else { word.spoken })
   }
 
-  wording_of(words_heard(words_of(sentence), context), Set(), context)
+  wording_of(hear(words_of(sentence)).0, Set(), context)
 }
 
 // As "in which room" is, and "when you came" isn't.
@@ -42,7 +41,7 @@ fn is_asking_phrase(words: [Word], start: Int, end: Int) -> Bool {
 
 // Only the comma after an opening "Well," or a lead-in such as "When you came," is called for. And
 // that of a lead-in isn't if the question reads another way without it.
-fn changes_question(words: [Word], heard: [Word], pauses: [Pause], context: Context) -> Bool {
+fn changes_question(spoken: [Word], heard: [Word], pauses: [Pause], context: Context) -> Bool {
   first = opening_of(heard).first
   question = read_question(heard, first) else return false
   var places = Set<Int>(), lead_in_comma: Int? = none
@@ -53,24 +52,23 @@ fn changes_question(words: [Word], heard: [Word], pauses: [Pause], context: Cont
       lead_in_comma = heard[pause.start].at
     }
 
-    for word in pause.unread + heard[pause.start..pause.end] { places.add(word.at) }
+    for word in pause.unheard + heard[pause.start..pause.end] { places.add(word.at) }
   }
 
   wording = wording_of(heard, places, context)
-  if wording_without(words, places, context) is some(other) { return other != wording }
+  if wording_without(spoken, places, context) is some(other) { return other != wording }
   _ = places.swap_remove(lead_in_comma else return true)
-  wording_without(words, places, context) != wording
+  wording_without(spoken, places, context) != wording
 }
 
-// `words` are as they were spoken, and `heard` are those that the rules read.
-pub fn has_unclear_pause(words: [Word], heard: [Word], pauses: [Pause], context: Context) -> Bool {
+pub fn has_unclear_pause(spoken: [Word], heard: [Word], pauses: [Pause], context: Context) -> Bool {
   // "The day before, er, yesterday" may be one day, or two.
   parts_day = pauses.any(
-    pause => not is_safe(pause, heard) and is_inside_day(heard, pause.end, context.hearing.date)
+    pause => pause.fate == :restored and is_inside_day(heard, pause.end, context.hearing.date)
   )
 
   parts_day
     or (not pauses.is_empty()
       and is_question(heard)
-      and changes_question(words, heard, pauses, context))
+      and changes_question(spoken, heard, pauses, context))
 }

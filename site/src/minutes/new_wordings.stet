@@ -1,13 +1,12 @@
 // Edition 5 writes some words differently. A rewording holds only while the page would write what
 // it replaced, so an earlier one of such a word is tied to what the page writes now.
-import ../fillers/fates { pauses_in }
-import ../fillers/putting_back { staying_in }
+import ../fillers/fates { hear, restored_in }
 import ../reading/words { Word, words_of }
 import ../reporting/context { Context }
 import ../reporting/corrections { Correction, proposal }
 import ../reporting/draft { Answers }
 import ../reporting/pieces { Piece, Slot }
-import ../reporting/report { report, words_heard }
+import ../reporting/report { report }
 import ./record { Sentence }
 
 // A rewording of any other text had already lapsed, as one does when the hearing date changes.
@@ -37,9 +36,9 @@ fn piece_for(correction: Correction, pieces: [Piece]) -> Piece? {
 // A filler isn't put back where the clerk has dealt with the pause, by rewording its comma or by
 // taking out the word before it.
 fn fillers_kept_out(words: [Word], context: Context) -> List<Correction> {
-  heard = words_heard(words, context)
+  (heard, pauses) = hear(words)
   var corrections = List<Correction>()
-  for before, filler in staying_in(pauses_in(words, heard), heard) {
+  for before, filler in restored_in(pauses, heard) {
     is_settled = context.corrections.any(it => {
       word = words.get(it.slot.at) else return false
       is_beside = not it.slot.is_insertion and before <= word.at <= before + 1

@@ -1,8 +1,8 @@
 // Turns one sentence of testimony into one sentence of minutes.
 import ../english/finite_verbs { finite_verbs }
 import ../english/unmarked_speech { has_unmarked_speech }
-import ../fillers/fates { pauses_in, without_fillers }
-import ../fillers/putting_back { Staying, fillers_undo_nothing, staying_in, with_fillers }
+import ../fillers/fates { Pause, hear, restored_in }
+import ../fillers/removal { Restored, fillers_undo_nothing, with_fillers }
 import ../fillers/unclear { has_unclear_pause }
 import ../reading/labels { cut_label }
 import ../reading/tokens { has_quotation }
@@ -88,7 +88,7 @@ fn parts_day(spoken: [Word], inversion: Inversion, context: Context) -> Bool {
 pub fn reported(
   label: Str,
   spoken: [Word],
-  staying: Staying,
+  restored: Restored,
   take draft: Draft,
   context: Context,
 ) -> Minute? {
@@ -113,7 +113,7 @@ pub fn reported(
 
   apply_rules(edit draft, words, opening, question, context)
   drafted = pieces_of(words, draft)
-  proposed = with_fillers(drafted, staying)
+  proposed = with_fillers(drafted, restored)
   proof fillers_undo_nothing(proposed, drafted, words, draft)
   pieces = corrected(proposed, context.corrections)
   proof dates_are_written(pieces, proposed, draft, words, context.hearing.date, context.corrections)
@@ -153,17 +153,15 @@ fn left_with_menu(sentence: Str, pronoun: Word, choice: Choice) -> Minute {
   ])
 }
 
-pub fn words_heard(words: [Word], context: Context) -> List<Word> {
-  claim keeps_evidence(result, words) and is_question(result) == is_question(words)
+pub fn words_heard(words: [Word], context: Context) -> (List<Word>, List<Pause>) {
+  claim keeps_evidence(result.0, words) and is_question(result.0) == is_question(words)
 
-  with_short_forms_settled(
-    if context.keeps_fillers { words.list() } else { without_fillers(words) }
-  )
+  if context.keeps_fillers { (with_short_forms_settled(words), []) } else { hear(words) }
 }
 
 pub fn report(sentence: Str, context: Context) -> Minute {
   spec spoken = words_of(cut_label(sentence, context.opens_line).1)
-  spec heard = words_heard(spoken, context)
+  spec heard = words_heard(spoken, context).0
   claim survives_in(result, sentence, context.opens_line)
   claim if result.style == :reported {
     dates_days(result, spoken, context.hearing.date, context.corrections)
@@ -185,7 +183,7 @@ pub fn report(sentence: Str, context: Context) -> Minute {
 
   (label, said) = cut_label(sentence, context.opens_line)
   words = words_of(said)
-  fluent = words_heard(words, context)
+  (fluent, pauses) = words_heard(words, context)
   sign = sign_of_minutes(sentence, words, fluent, context)
   if sign == :by_name { return left_whole(sentence, true) }
   if context.is_quoted { return quoted(label, said, words, context, none) }
@@ -219,8 +217,7 @@ pub fn report(sentence: Str, context: Context) -> Minute {
     return quoted(label, said, words, context, :several_people)
   }
 
-  pauses = pauses_in(words, fluent)
-  minute = reported(label, fluent, staying_in(pauses, fluent), draft, context)
+  minute = reported(label, fluent, restored_in(pauses, fluent), draft, context)
     else return quoted(label, said, words, context, :not_simple)
   if has_unmarked_speech(fluent) and not context.is_reported {
     return quoted(label, said, words, context, :unmarked_speech)

@@ -1,32 +1,40 @@
-// The rules read across a pause, so that it upsets no tense or date. But its filler is put back in
-// the minute unless it's known to be safe, since it may show that something was taken back.
+// Takes fillers out of the words that the rules read, and restores some in the minute. Whatever
+// fates.stet decides, the claims here hold.
 import ../reading/words { Word }
 import ../reporting/draft { Draft }
-import ../reporting/frame { opening_of }
+import ../reporting/filler_promises { is_evidence, keeps_evidence }
 import ../reporting/pieces { Piece, Slot, carries_out, keeps_verbs, protected_pieces }
-import ./fates { Pause }
-import ./safe_forms { is_safe_at_comma, is_safe_in_phrase }
 
-// One that follows an opening "Well," or "So," is as good as at the start.
-pub fn is_safe(pause: Pause, heard: [Word]) -> Bool {
-  first = opening_of(heard).first
-  match pause.end - pause.start {
-    _ if pause.end == first => true
-    0 => is_safe_in_phrase(heard, pause.end)
-    1 => is_safe_at_comma(heard, first, pause.end)
-    else => false
+fn may_go(word: Word) -> Bool {
+  claim result == not is_evidence(word)
+
+  word.kind is :plain | :mark
+    and word.text.lower_ascii() is "," | "um" | "er" | "erm" | "uh" | "you" | "know" | "i" | "mean"
+}
+
+// Whatever is proposed, no other word goes. Each keeps its `at`, and so the clerk's decisions.
+pub fn without(words: [Word], left_out: Set<Int>) -> List<Word> {
+  claim keeps_evidence(result, words)
+
+  var kept = List<Word>(), is_spaced: Bool? = none
+  for at, word in words {
+    invariant keeps_evidence(kept, words[..at])
+
+    if left_out.has(at) and may_go(word) {
+      is_spaced = is_spaced else (word.is_spaced or word.kind == :mark)
+      continue
+    }
+
+    has_space = if word.kind == :mark { none } else { is_spaced }
+    kept.push(Word { ..word, order: kept.size, is_spaced: has_space else word.is_spaced })
+    is_spaced = none
   }
+
+  kept
 }
 
-// The fillers and commas to put back, under the place of the word that was spoken before them.
-pub type Staying = Map<Int, List<Word>>
-
-pub fn staying_in(pauses: [Pause], heard: [Word]) -> Staying {
-  Map.of(
-    pauses.filter(pause => not is_safe(pause, heard)),
-    pause => (heard[pause.end - 1].at, pause.unread),
-  )
-}
+// The fillers and commas to restore, under the place of the word that was spoken before them.
+pub type Restored = Map<Int, List<Word>>
 
 fn as_spoken(word: Word) -> Piece {
   claim not result.kind.is_protected
@@ -40,7 +48,7 @@ fn as_spoken(word: Word) -> Piece {
   }
 }
 
-pub fn with_fillers(pieces: [Piece], staying: Staying) -> List<Piece> {
+pub fn with_fillers(pieces: [Piece], restored: Restored) -> List<Piece> {
   claim protected_pieces(result) == protected_pieces(pieces)
   claim every piece in pieces {
     any other in result { identical(other, piece) }
@@ -54,7 +62,7 @@ pub fn with_fillers(pieces: [Piece], staying: Staying) -> List<Piece> {
     }
 
     written.push(piece)
-    if not piece.slot.is_insertion and staying.get(piece.slot.at) is some(words) {
+    if not piece.slot.is_insertion and restored.get(piece.slot.at) is some(words) {
       written.append(words.map(as_spoken))
     }
   }
