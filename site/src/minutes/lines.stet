@@ -100,8 +100,7 @@ fn move_to(edit context: Context, record: Record, cast: Cast, others: Set<Int>, 
   context.has_others_minutes = not others.is_empty()
   context.answers = sentence.answers
   context.corrections = sentence.corrections
-  context.is_quoted = sentence.stage == :quoted
-  context.is_reported = sentence.stage == :reported
+  context.stage = sentence.stage
 }
 
 fn line_for(index: Int, sentence: Sentence, context: Context) -> Line {

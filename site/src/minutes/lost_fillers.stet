@@ -89,7 +89,7 @@ fn wording_now(pieces: [Piece], index: Int, plain: [Piece], worded: [Piece]) -> 
 
 pub fn decisions_without_fillers(spoken: Str, saved: Context) -> (Answers, List<Correction>) {
   // A quoted sentence's decisions hold again if it's reported instead.
-  var context = Context { ..saved, is_quoted: false, is_reported: true }
+  var context = Context { ..saved, stage: :reported }
   plain = plain_minute(spoken, context, true)
   worded = report(spoken, Context { ..context, keeps_fillers: true })
   context.answers = answers_now(spoken, context, plain)

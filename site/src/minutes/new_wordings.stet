@@ -60,7 +60,7 @@ pub fn with_decisions_kept(sentence: Sentence, saved: Context, had_year: Bool) -
   if sentence.corrections.is_empty() { return sentence }
 
   // A quoted sentence's decisions hold again if it's reported instead.
-  context = Context { ..saved, corrections: [], is_quoted: false, is_reported: true }
+  context = Context { ..saved, corrections: [], stage: :reported }
   pieces = report(sentence.spoken, context).pieces
   words = words_of(sentence.after_label())
   is_read_anew = had_year or words.any(word => word.text is "'s" | "'d")

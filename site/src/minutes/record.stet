@@ -3,6 +3,7 @@
 // converting can't shift a sentence twice.
 import json { Json }
 import ../reading/labels { cut_label }
+import ../reporting/context { Stage }
 import ../reporting/corrections { Correction }
 import ../reporting/doubts { Meaning }
 import ../reporting/draft { Answers }
@@ -10,10 +11,6 @@ import ../reporting/hearing { Hearing }
 import ../reporting/people { Details, Who }
 import ./division { Division, divided }
 import ./turns { Turn }
-
-// The last two are the clerk's own choice, where `converted` leaves it to the page.
-pub type Stage = waiting | converted | quoted | reported
-pub Stage is Json
 
 pub data Sentence {
   spoken: Text,

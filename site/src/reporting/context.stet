@@ -1,7 +1,12 @@
+import json { Json }
 import ./corrections { Correction }
 import ./draft { Answers }
 import ./hearing { Hearing }
 import ./people { Exchange }
+
+// The last two are the clerk's own choice, where `converted` leaves it to the page.
+pub type Stage = waiting | converted | quoted | reported
+pub Stage is Json
 
 // What a sentence's minute depends on, apart from the sentence itself.
 pub data Context {
@@ -24,11 +29,7 @@ pub data Context {
   names: Set<Text> = Set(),
   answers: Answers = Map(),
   corrections: List<Correction> = [],
-  // Whether the clerk has chosen to quote the sentence.
-  is_quoted: Bool = false,
-  // Whether the clerk has chosen to report it, even if it may hold someone else's words, or has a
-  // filler that leaves it unclear.
-  is_reported: Bool = false,
+  stage: Stage = :converted,
   // Whether to minute its fillers, as the page did when earlier work was saved.
   keeps_fillers: Bool = false,
 }

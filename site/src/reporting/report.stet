@@ -186,7 +186,7 @@ pub fn report(sentence: Str, context: Context) -> Minute {
   (fluent, pauses) = words_heard(words, context)
   sign = sign_of_minutes(sentence, words, fluent, context)
   if sign == :by_name { return left_whole(sentence, true) }
-  if context.is_quoted { return quoted(label, said, words, context, none) }
+  if context.stage == :quoted { return quoted(label, said, words, context, none) }
   if sign == :unsure and context.answers.get(whole_sentence) != :spoken {
     return left_whole(sentence, context.answers.get(whole_sentence) == :minuted)
   }
@@ -219,11 +219,11 @@ pub fn report(sentence: Str, context: Context) -> Minute {
 
   minute = reported(label, fluent, restored_in(pauses, fluent), draft, context)
     else return quoted(label, said, words, context, :not_simple)
-  if has_unmarked_speech(fluent) and not context.is_reported {
+  if has_unmarked_speech(fluent) and context.stage != :reported {
     return quoted(label, said, words, context, :unmarked_speech)
   }
 
-  if not context.is_reported and has_unclear_pause(words, fluent, pauses, context) {
+  if context.stage != :reported and has_unclear_pause(words, fluent, pauses, context) {
     return quoted(label, said, words, context, :unclear_pause)
   }
 
