@@ -5,8 +5,8 @@ import ../reporting/context { Context }
 import ../reporting/days { is_inside_day }
 import ../reporting/draft { Draft }
 import ../reporting/frame { opening_of }
+import ../reporting/minute { reported }
 import ../reporting/questions { is_question, is_question_word, read_question }
-import ../reporting/report { reported }
 import ../reporting/several_people { is_put_to_several }
 import ./commas { has_verb }
 import ./fates { Pause, hear }

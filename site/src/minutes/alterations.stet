@@ -2,7 +2,7 @@
 import ../fillers/fates { filler_note, fillers_of }
 import ../reading/words { Word }
 import ../reporting/draft { Reason }
-import ../reporting/report { Minute }
+import ../reporting/minute { Minute }
 
 // `spoken` is empty for words that were added, and `written` for those that were left out.
 pub data Alteration { spoken: Text, written: Text, reason: Reason, note: Text }

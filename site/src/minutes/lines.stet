@@ -5,10 +5,11 @@ import ../reporting/capitals { names_in }
 import ../reporting/context { Context }
 import ../reporting/day_promises { dates_days }
 import ../reporting/doubts { Topic }
+import ../reporting/minute { Minute, left_whole }
 import ../reporting/people { Person, Who }
 import ../reporting/pieces { Piece }
 import ../reporting/promises { survives_in }
-import ../reporting/report { Ground, Minute, left_whole, report }
+import ../reporting/report { report }
 import ./cast { Cast, cast_of }
 import ./pasting { is_minutes, others_paragraphs }
 import ./record { Record, Sentence }
@@ -22,29 +23,23 @@ pub fn Line.open_pieces(self) -> List<Piece> {
   minute.pieces.filter(piece => piece.is_open())
 }
 
-table remark_on(ground: Ground) -> Str {
-  :not_simple        => "This isn’t a statement or a simple question, so it’s quoted as it was spoken."
-  :unmarked_speech   => "This may give someone else’s words with no quotation marks, so it’s quoted."
-  :unclear_quotation => "It isn’t clear where a quotation here ends, so the sentence is quoted whole."
-  :span_after_day    => "A day such as “tomorrow week” can’t safely be dated, so it’s quoted."
-  :carried_on        => "This carries on after a dash at the start of its turn, so it’s quoted."
-  :several_people    => "This seems to be put to several people, not just the witness, so it’s quoted."
-  :unclear_pause     => "A filler here leaves room for two readings, so the sentence is quoted."
-  :broken_off        => "This breaks off at the end of its turn, so it’s quoted as it was spoken."
-}
-
 // Says why a sentence, or a part of it, wasn't converted as the clerk might expect.
 pub fn Line.remark(self) -> Str? {
   minute = try @minute
   if @sentence.stage == :quoted or @sentence.is_note { return none }
   match minute.style {
     :already_minuted => "This reads as minutes already, so it hasn’t been shifted again."
-    :quoted => remark_on(try minute.ground)
+    :quoted => (try minute.ground).remark
     :reported if has_quotation(@sentence.spoken, :missing) => {
       "A quotation here is never closed, so the rest of its paragraph is untouched."
     }
     :reported => none
   }
+}
+
+// Whether it's quoted by the clerk's choice, or on a ground that the clerk can overrule.
+pub fn Line.can_be_reported(self) -> Bool {
+  @sentence.stage == :quoted or @minute?.ground?.can_be_overruled == true
 }
 
 // Returns the context that all the sentences share.

@@ -5,25 +5,28 @@ import ../reporting/context { Context }
 import ../reporting/corrections { Correction, proposal }
 import ../reporting/draft { Answers }
 import ../reporting/hearing { capitalised }
+import ../reporting/minute { Minute }
 import ../reporting/pieces { Piece }
-import ../reporting/report { Minute, report }
+import ../reporting/report { report_speech }
+import ../reporting/short_forms { with_short_forms_settled }
+import ../reporting/speech { Speech, speech_of }
 
-fn plain_minute(spoken: Str, context: Context, keeps_fillers: Bool) -> Minute {
-  report(spoken, Context { ..context, corrections: [], keeps_fillers })
+fn plain_minute(speech: Speech, context: Context) -> Minute {
+  report_speech(speech, Context { ..context, corrections: [] })
 }
 
-fn answers_now(spoken: Str, take context: Context, earlier: Minute) -> Answers {
+fn answers_now(speech: Speech, take context: Context, earlier: Minute) -> Answers {
   // A sentence that was settled as minutes, or as testimony, isn't asked about again.
   is_minuted = earlier.style == :already_minuted
   if is_minuted and earlier.pieces.any(piece => piece.is_open()) { return context.answers }
-  minute = plain_minute(spoken, context, false)
+  minute = plain_minute(speech, context)
   if minute.style == :already_minuted
       and minute.pieces.first_where(it => it.is_open()) is some(menu) {
     context.answers[menu.slot.at] = if is_minuted { :minuted } else { :spoken }
   }
 
   // A "you" may have followed the answer for that of "you know".
-  for piece in plain_minute(spoken, context, false).pieces {
+  for piece in plain_minute(speech, context).pieces {
     if piece.choice?.doubt.topic != :you { continue }
     answer = earlier.pieces.first_where(it => it.slot == piece.slot)?.choice?.answer else continue
     if piece.choice?.answer != answer { context.answers[piece.slot.at] = answer }
@@ -90,10 +93,13 @@ fn wording_now(pieces: [Piece], index: Int, plain: [Piece], worded: [Piece]) -> 
 pub fn decisions_without_fillers(spoken: Str, saved: Context) -> (Answers, List<Correction>) {
   // A quoted sentence's decisions hold again if it's reported instead.
   var context = Context { ..saved, stage: :reported }
-  plain = plain_minute(spoken, context, true)
-  worded = report(spoken, Context { ..context, keeps_fillers: true })
-  context.answers = answers_now(spoken, context, plain)
-  minute = plain_minute(spoken, context, false)
+  speech = speech_of(spoken, context.opens_line)
+
+  // Edition 3 heard every filler as words.
+  earlier = speech.heard_as(with_short_forms_settled(speech.spoken))
+  (plain, worded) = (plain_minute(earlier, context), report_speech(earlier, context))
+  context.answers = answers_now(speech, context, plain)
+  minute = plain_minute(speech, context)
   var corrections = saved.corrections.list()
   if (plain.style, minute.style) != (:reported, :reported) { return (context.answers, corrections) }
   for index, piece in minute.pieces {

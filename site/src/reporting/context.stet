@@ -30,8 +30,6 @@ pub data Context {
   answers: Answers = Map(),
   corrections: List<Correction> = [],
   stage: Stage = :converted,
-  // Whether to minute its fillers, as the page did when earlier work was saved.
-  keeps_fillers: Bool = false,
 }
 
 pub fn Context.is_witness(self) -> Bool { @exchange?.speaker.who is not some(:other(_)) }

@@ -5,9 +5,9 @@ import ./corrections { Correction, is_reworded_as }
 import ./days { plain_form }
 import ./draft { Draft }
 import ./hearing { HearingDate }
+import ./minute { Minute }
 import ./pieces { Piece, Slot, carries_out, written }
 import ./questions { is_question }
-import ./report { Minute }
 import ./spacing { are_apart, writing_keeps }
 import ./whole_words { adding_words_keeps, closes_with, last_words_stand, opens_with, times_in }
 

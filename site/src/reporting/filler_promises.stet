@@ -3,10 +3,10 @@ import ../reading/words { Word }
 import ./corrections { Correction }
 import ./day_promises { dates_days, days_meant_by, may_skip_a_day }
 import ./hearing { HearingDate }
+import ./minute { Minute }
 import ./pieces { protected_words }
 import ./promises { keeps_words }
 import ./questions { is_question }
-import ./report { Minute }
 
 // It's neither a comma nor a word of a filler, or else it's a negative, a number or a hedge.
 pub spec fn is_evidence(word: Word) -> Bool {

@@ -5,7 +5,8 @@ import ./context { Context }
 import ./corrections { corrections_for }
 import ./doubts { Meaning }
 import ./hearing { Gender, Hearing }
-import ./report { Minute, report }
+import ./minute { Minute }
+import ./report { report }
 
 // Wednesday 3 March 2027.
 pub fn hearing_of(gender: Gender = :she) -> Hearing {

@@ -167,30 +167,29 @@ pub fn named_sign(sentence: Str, hearing: Hearing) -> Sign? {
   sign_of_speaker(sentence, words_of(cut_label(sentence, true).1), hearing)
 }
 
-// `spoken` has the words after any label, and `words` has those without their fillers. The page's
-// own frame never had a filler, so "Um, Ms Okafor said" isn't left as minutes unasked.
-pub fn sign_of_minutes(sentence: Str, spoken: [Word], words: [Word], context: Context) -> Sign {
-  (first, hearing) = (opening_of(words).first, context.hearing)
+// The page's own frame never had a filler, so "Um, Ms Okafor said" isn't left as minutes unasked.
+pub fn sign_of_minutes(sentence: Str, spoken: [Word], heard: [Word], context: Context) -> Sign {
+  (first, hearing) = (opening_of(heard).first, context.hearing)
   if sign_of_speaker(sentence, spoken, hearing) is some(sign) { return sign }
   if context.is_others_minutes { return :unsure }
 
   // Counsel often says "She said that…" or "The witness said…", and a fair copy has no tags.
   if not context.is_witness() and not context.follows_minutes { return :unframed }
   pronoun = pronoun_for(hearing.gender).in_case(:subject)
-  has_pronoun = words.get(first)?.text.lower_ascii() == pronoun
-  is_framed = has_pronoun and is_full_frame(words, first + 1)
+  has_pronoun = heard.get(first)?.text.lower_ascii() == pronoun
+  is_framed = has_pronoun and is_full_frame(heard, first + 1)
 
   // A transcript's fair copy has one kind of menu, so that its words all stand as they were.
   if is_framed and context.follows_minutes and context.has_others_minutes { return :unsure }
-  if is_framed and term_at(words, first + 2) == ":" { return :by_pronoun }
-  if is_in_own_voice(words) {
+  if is_framed and term_at(heard, first + 2) == ":" { return :by_pronoun }
+  if is_in_own_voice(heard) {
     return if is_framed and context.follows_minutes { :unsure } else { :unframed }
   }
 
   if is_framed { return :by_pronoun }
   is_unsure = context.follows_minutes
-    or may_be_framed_by(pronoun, words, first)
-    or may_name_speaker(words, hearing)
+    or may_be_framed_by(pronoun, heard, first)
+    or may_name_speaker(heard, hearing)
   if is_unsure { :unsure } else { :unframed }
 }
 

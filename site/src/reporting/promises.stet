@@ -1,9 +1,14 @@
 // What the brief promises of a minute, for the claims in report.stet and lines.stet.
 import ../reading/labels { cut_label }
 import ../reading/words { Word, words_of }
+import ./context { Context }
+import ./frame { opening_of }
+import ./minute { Minute }
+import ./minuted { sign_of_minutes, whole_sentence }
 import ./pieces { Piece, keeps_verbs, protected_pieces, protected_words, written }
-import ./report { Minute }
+import ./several_people { is_put_to_several }
 import ./spacing { are_apart, protected_pieces_are_written }
+import ./speech { Speech }
 import ./whole_words { times_in }
 
 spec fn must_survive(word: Word) -> Bool { word.kind is :negative | :number | :hedge | :quotation }
@@ -51,5 +56,26 @@ pub spec fn survives_in(minute: Minute, sentence: Str, opens_line: Bool) -> Bool
     :reported => minute.text.starts_with(label) and keeps_words(minute, words_of(said))
     :quoted => minute.text.starts_with(label) and minute.text.ends_with("“" + said + "”")
     :already_minuted => is_left_as(minute, sentence)
+  }
+}
+
+// What's put to several people never has the witness's name written for them.
+pub spec fn spares_several(minute: Minute, speech: Speech, context: Context) -> Bool {
+  if is_put_to_several(speech.spoken, context) or is_put_to_several(speech.heard, context) {
+    minute.style != :reported
+  } else {
+    true
+  }
+}
+
+// What reads as minutes is never shifted, unless the clerk has said that it's testimony.
+pub spec fn leaves_minutes(minute: Minute, speech: Speech, context: Context) -> Bool {
+  Speech { sentence, spoken, heard, .. } = speech
+  match sign_of_minutes(sentence, spoken, heard, context) {
+    :by_name => minute.text == sentence
+    :by_pronoun =>
+      minute.style != :reported or context.answers.get(heard[opening_of(heard).first].at) == :spoken
+    :unsure => minute.style != :reported or context.answers.get(whole_sentence) == :spoken
+    :unframed => minute.style != :already_minuted
   }
 }

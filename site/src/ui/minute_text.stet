@@ -1,8 +1,8 @@
 // Draws a converted sentence, with each change and each protected word marked.
 import ../minutes/lines { Place }
 import ../reporting/draft { Reason }
+import ../reporting/minute { Minute }
 import ../reporting/pieces { Piece }
-import ../reporting/report { Minute }
 import ./doubt_menu { DoubtMenu }
 
 // The class that colours a change.

@@ -6,8 +6,8 @@ import ../minutes/alterations { Alteration, alterations_in }
 import ../minutes/lines { Line }
 import ../reading/labels { cut_label }
 import ../reading/words { words_of }
+import ../reporting/minute { Minute }
 import ../reporting/people { Who }
-import ../reporting/report { Minute }
 import ./minute_text { marking_for }
 import ./reword_dialog { reword }
 import ./sentences { go_to_sentence }
@@ -68,8 +68,7 @@ pub view Original(line: Line, minute: Minute) {
           <Icon name={icons.pencil}/>"Reword it"
         </button>
       }
-      is_quoted =
-        line.sentence.stage == :quoted or minute.ground is some(:unmarked_speech | :unclear_pause)
+      is_quoted = line.can_be_reported()
       if minute.style == :reported or is_quoted {
         <button class="small" on.click={desk.set_quoted(line.index, not is_quoted)}>
           <Icon name={icons.quote}/>

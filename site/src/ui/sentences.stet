@@ -3,7 +3,7 @@ import icons { Icon }
 import ../desk
 import ../minutes/lines { Line }
 import ../reporting/hearing { capitalised }
-import ../reporting/report { Minute }
+import ../reporting/minute { Minute }
 import ./minute_text { MinuteText }
 import ./original { Original }
 
