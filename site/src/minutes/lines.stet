@@ -1,19 +1,17 @@
 // Works out the minutes from the record.
 import ../reading/tokens { has_quotation }
 import ../reading/words { words_of }
-import ../reporting/capitals { names_in }
 import ../reporting/context { Context }
 import ../reporting/day_promises { dates_days }
 import ../reporting/doubts { Topic }
 import ../reporting/minute { Minute, left_whole }
-import ../reporting/people { Person, Who }
+import ../reporting/people { Person }
 import ../reporting/pieces { Piece }
 import ../reporting/promises { survives_in }
 import ../reporting/report { report }
-import ./cast { Cast, cast_of }
-import ./pasting { is_minutes, others_paragraphs }
 import ./record { Record, Sentence }
 import ./turns { speaker_of }
+import ./walk { Walk }
 
 // A sentence that's waiting has no minute, and only one that's in a turn has a speaker.
 pub data Line { key index: Int, sentence: Sentence, speaker: Person?, minute: Minute? }
@@ -40,62 +38,6 @@ pub fn Line.remark(self) -> Str? {
 // Whether it's quoted by the clerk's choice, or on a ground that the clerk can overrule.
 pub fn Line.can_be_reported(self) -> Bool {
   @sentence.stage == :quoted or @minute?.ground?.can_be_overruled == true
-}
-
-// Returns the context that all the sentences share.
-fn context_of(record: Record) -> Context {
-  names = names_in(record.sentences.filter_map(it => if it.is_note {
-    none
-  } else {
-    some("{it.after_label()}")
-  }))
-
-  Context { hearing: record.hearing, names }
-}
-
-// The rules are given this person's name and pronouns as the speaker's.
-spec fn is_in_turn(context: Context, who: Who) -> Bool {
-  context.exchange is some(exchange)
-    and exchange.speaker.who == who
-    and (context.hearing.speaker, context.hearing.gender)
-      == (exchange.speaker.name, exchange.speaker.gender)
-}
-
-// A turn carries on after a note, so notes are looked past on both sides.
-fn enter_turn(edit context: Context, record: Record, cast: Cast, index: Int) {
-  claim context.hearing.date == record.hearing.date or context.hearing == old context.hearing
-  claim if record.sentences[index].turn is some(turn) { is_in_turn(context, cast.speakers[turn]) }
-
-  turn = record.sentences[index].turn else return
-  last = record.sentences[..index].last_where(it => not it.is_note)?.turn
-  context.is_reply = last != turn and cast.is_reply(turn, last else 0)
-  context.opens_turn = last != turn
-  context.ends_turn = record.sentences[index + 1..].first_where(it => not it.is_note)?.turn != turn
-  exchange = cast.exchange_in(turn, record)
-  context.hearing = exchange.hearing_for(record.hearing)
-  context.exchange = exchange
-}
-
-// Moves on to a sentence from the one before it. `others` is from others_paragraphs.
-fn move_to(edit context: Context, record: Record, cast: Cast, others: Set<Int>, index: Int) {
-  claim context.hearing.date == record.hearing.date or context.hearing == old context.hearing
-  claim if record.sentences[index].turn is some(turn) { is_in_turn(context, cast.speakers[turn]) }
-  claim context.opens_line == record.sentences[index].opens_line()
-  claim context.corrections == record.sentences[index].corrections
-
-  enter_turn(edit context, record, cast, index)
-  sentences = record.sentences
-  sentence = sentences[index]
-  is_first = index == 0 or sentence.starts_paragraph
-  context.opens_line = sentence.opens_line()
-  context.place_in_paragraph = if is_first { 0 } else { context.place_in_paragraph + 1 }
-  context.follows_minutes =
-    not is_first and (context.follows_minutes or is_minutes(sentences[index - 1], context.hearing))
-  if is_first { context.is_others_minutes = others.has(index) }
-  context.has_others_minutes = not others.is_empty()
-  context.answers = sentence.answers
-  context.corrections = sentence.corrections
-  context.stage = sentence.stage
 }
 
 fn line_for(index: Int, sentence: Sentence, context: Context) -> Line {
@@ -149,17 +91,15 @@ pub fn lines_of(record: Record) -> List<Line> {
     }
   }
 
-  cast = cast_of(record)
-  others = others_paragraphs(record, cast)
-  var context = context_of(record), lines = List<Line>()
+  var walk = Walk(record), lines = List<Line>()
   for index, sentence in record.sentences {
-    invariant lines.size == index and context.hearing.date == record.hearing.date
+    invariant lines.size == index and walk.context.hearing.date == record.hearing.date
 
     // This spares the proof of the speakers a long search.
     invariant every line in lines { has_its_speaker(line, record) }
 
-    move_to(edit context, record, cast, others, index)
-    line = line_for(index, sentence, context)
+    walk.move_to(record, index)
+    line = line_for(index, sentence, walk.context)
 
     // The context has the speaker of this sentence's turn.
     prove has_its_speaker(line, record)
@@ -171,37 +111,9 @@ pub fn lines_of(record: Record) -> List<Line> {
 
 // What the page would write for a sentence without the clerk's own wording.
 pub fn uncorrected_pieces(record: Record, index: Int) -> List<Piece> {
-  cast = cast_of(record)
-  others = others_paragraphs(record, cast)
-  var context = context_of(record)
-  for reached in 0..=index { move_to(edit context, record, cast, others, reached) }
-  context.corrections = []
-  report(record.sentences[index].spoken, context).pieces
-}
-
-// What the page would write if it took no paragraph for someone else's minutes.
-pub fn minutes_without_others(record: Record) -> List<Minute?> {
-  cast = cast_of(record)
-  var context = context_of(record), minutes = List<Minute?>()
-  for index, sentence in record.sentences {
-    move_to(edit context, record, cast, Set(), index)
-    minutes.push(line_for(index, sentence, context).minute)
-  }
-
-  minutes
-}
-
-// Works something out for each sentence, in its context.
-pub fn map_in_context<T: Owned>(record: Record, work_out: fn(Sentence, Context) -> T) -> List<T> {
-  cast = cast_of(record)
-  others = others_paragraphs(record, cast)
-  var context = context_of(record), results = List<T>()
-  for index, sentence in record.sentences {
-    move_to(edit context, record, cast, others, index)
-    results.push(work_out(sentence, context))
-  }
-
-  results
+  var walk = Walk(record)
+  for reached in 0..=index { walk.move_to(record, reached) }
+  report(record.sentences[index].spoken, Context { ..walk.context, corrections: [] }).pieces
 }
 
 // A word in doubt, by its sentence and its place in that.

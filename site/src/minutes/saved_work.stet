@@ -7,16 +7,17 @@ import ../reading/day_words { is_day_word }
 import ../reading/words { words_of }
 import ../reporting/context { Context }
 import ../reporting/corrections { Correction, proposal }
+import ../reporting/doubts { Meaning }
 import ../reporting/draft { Answers }
 import ../reporting/minuted { named_sign, whole_sentence }
 import ../reporting/pieces { Piece }
 import ../reporting/report { report }
 import ./freed_years { divide_afresh, has_year, is_divided_afresh }
-import ./lines { lines_of, map_in_context, minutes_without_others }
 import ./lost_fillers { decisions_without_fillers }
 import ./new_wordings { with_decisions_kept }
-import ./record { Record, current_edition, has_same_words }
+import ./record { Record, Sentence, current_edition, has_same_words }
 import ./renumbering { renumbered }
+import ./walk { map_in_context }
 
 fn as_left(piece: Piece) -> Text {
   spoken = piece.spoken.trim()
@@ -105,16 +106,24 @@ fn bring_to_edition_2(edit record: Record) {
 // Before edition 3, nobody else's minutes were looked for. A sentence that had been settled as
 // testimony, or as minutes, isn't asked about again.
 fn bring_to_edition_3(edit record: Record) {
-  lines = lines_of(record)
-  for index, settled in minutes_without_others(record) {
-    minute = settled else continue
-    if lines[index].minute?.text == minute.text { continue }
-    if minute.style != :already_minuted {
-      record.answer(index, whole_sentence, :spoken)
-    } else if not minute.pieces.any(piece => piece.is_open()) {
-      record.answer(index, whole_sentence, :minuted)
-    }
+  for index, answer in map_in_context(
+    record,
+    (sentence, context) => settled_as(sentence, context),
+  ) {
+    record.answer(index, whole_sentence, answer else continue)
   }
+}
+
+fn settled_as(sentence: Sentence, context: Context) -> Meaning? {
+  if sentence.stage == :waiting or sentence.is_note or not context.has_others_minutes {
+    return none
+  }
+
+  alone = Context { ..context, is_others_minutes: false, has_others_minutes: false }
+  earlier = report(sentence.spoken, alone)
+  if report(sentence.spoken, context).text == earlier.text { return none }
+  if earlier.style != :already_minuted { return :spoken }
+  if earlier.pieces.any(piece => piece.is_open()) { none } else { :minuted }
 }
 
 fn bring_to_edition_4(edit record: Record) {
