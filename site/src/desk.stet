@@ -1,11 +1,11 @@
 // The page's state: the record, which is kept in the browser, and the minutes that follow from it.
 import storage
 import extra/undo { History }
+import ./editions/saved_work { record_from }
 import ./minutes/cast { cast_of }
 import ./minutes/lines { Place, lines_of, progress_of }
 import ./minutes/record { Record }
 import ./minutes/sample { sample_record }
-import ./minutes/saved_work { record_from }
 import ./reporting/corrections { Correction }
 import ./reporting/doubts { Meaning }
 import ./reporting/hearing { Hearing }

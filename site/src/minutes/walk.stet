@@ -4,7 +4,7 @@ import ../reporting/context { Context }
 import ../reporting/people { Who }
 import ./cast { Cast, cast_of }
 import ./pasting { is_minutes, others_paragraphs }
-import ./record { Record, Sentence }
+import ./record { Record }
 
 // `context` is that of the sentence which it has reached. `others` is from others_paragraphs.
 pub type Walk { pub readonly context: Context, pub readonly cast: Cast, others: Set<Int> }
@@ -68,15 +68,4 @@ pub fn Walk.move_to(edit self, record: Record, index: Int) {
   context.answers = sentence.answers
   context.corrections = sentence.corrections
   context.stage = sentence.stage
-}
-
-// Works something out for each sentence, in its context.
-pub fn map_in_context<T: Owned>(record: Record, work_out: fn(Sentence, Context) -> T) -> List<T> {
-  var walk = Walk(record), results = List<T>()
-  for index, sentence in record.sentences {
-    walk.move_to(record, index)
-    results.push(work_out(sentence, walk.context))
-  }
-
-  results
 }

@@ -20,6 +20,11 @@ pub fn proposal(piece: Piece) -> Text {
   piece.text
 }
 
+// The correction that puts this wording in the piece's place.
+pub fn tied_to(piece: Piece, wording: Str) -> Correction {
+  Correction { slot: piece.slot, instead_of: proposal(piece), wording }
+}
+
 // A piece changes only by the clerk's wording for what the page writes there now. So one that was
 // meant for another date, or another answer, has no effect.
 pub spec fn is_reworded_as(piece: Piece, reworded: Piece, corrections: [Correction]) -> Bool {
@@ -73,9 +78,7 @@ pub fn corrections_for(pieces: [Piece], wordings: [Text]) -> List<Correction> {
   var corrections = List<Correction>()
   for index, piece in pieces {
     wording = unicode.trim(wordings[index])
-    if wording != piece.text {
-      corrections.push(Correction { slot: piece.slot, instead_of: proposal(piece), wording })
-    }
+    if wording != piece.text { corrections.push(tied_to(piece, wording)) }
   }
 
   corrections

@@ -1,8 +1,10 @@
-// Before edition 4, fillers were minuted as any other words are. A decision stays under its word's
-// place as spoken, but without the fillers the page may word that differently, or ask about it
-// afresh. So earlier decisions are tied to what the page writes now.
+// Edition 4 leaves fillers out. A decision stays under its word's place as spoken, but without the
+// fillers the page may word that differently, or ask about it afresh.
+import ../fillers/fates { fillers_of }
+import ../minutes/record { Record, Sentence }
+import ../reading/words { words_of }
 import ../reporting/context { Context }
-import ../reporting/corrections { Correction, proposal }
+import ../reporting/corrections { proposal }
 import ../reporting/draft { Answers }
 import ../reporting/hearing { capitalised }
 import ../reporting/minute { Minute }
@@ -10,23 +12,20 @@ import ../reporting/pieces { Piece }
 import ../reporting/report { report_speech }
 import ../reporting/short_forms { with_short_forms_settled }
 import ../reporting/speech { Speech, speech_of }
-
-fn plain_minute(speech: Speech, context: Context) -> Minute {
-  report_speech(speech, Context { ..context, corrections: [] })
-}
+import ./decisions { retie, unreworded, untie, upgrade_each }
 
 fn answers_now(speech: Speech, take context: Context, earlier: Minute) -> Answers {
   // A sentence that was settled as minutes, or as testimony, isn't asked about again.
   is_minuted = earlier.style == :already_minuted
   if is_minuted and earlier.pieces.any(piece => piece.is_open()) { return context.answers }
-  minute = plain_minute(speech, context)
+  minute = unreworded(speech, context)
   if minute.style == :already_minuted
       and minute.pieces.first_where(it => it.is_open()) is some(menu) {
     context.answers[menu.slot.at] = if is_minuted { :minuted } else { :spoken }
   }
 
   // A "you" may have followed the answer for that of "you know".
-  for piece in plain_minute(speech, context).pieces {
+  for piece in unreworded(speech, context).pieces {
     if piece.choice?.doubt.topic != :you { continue }
     answer = earlier.pieces.first_where(it => it.slot == piece.slot)?.choice?.answer else continue
     if piece.choice?.answer != answer { context.answers[piece.slot.at] = answer }
@@ -90,25 +89,28 @@ fn wording_now(pieces: [Piece], index: Int, plain: [Piece], worded: [Piece]) -> 
   wording
 }
 
-pub fn decisions_without_fillers(spoken: Str, saved: Context) -> (Answers, List<Correction>) {
-  // A quoted sentence's decisions hold again if it's reported instead.
-  var context = Context { ..saved, stage: :reported }
-  speech = speech_of(spoken, context.opens_line)
+fn upgraded(sentence: Sentence, saved: Context) -> Sentence? {
+  if sentence.stage == :waiting or sentence.is_note { return none }
+  if fillers_of(words_of(sentence.after_label())).is_empty() { return none }
+  speech = speech_of(sentence.spoken, saved.opens_line)
 
   // Edition 3 heard every filler as words.
   earlier = speech.heard_as(with_short_forms_settled(speech.spoken))
-  (plain, worded) = (plain_minute(earlier, context), report_speech(earlier, context))
-  context.answers = answers_now(speech, context, plain)
-  minute = plain_minute(speech, context)
-  var corrections = saved.corrections.list()
-  if (plain.style, minute.style) != (:reported, :reported) { return (context.answers, corrections) }
+  plain = unreworded(earlier, saved)
+  worded = report_speech(earlier, Context { ..saved, stage: :reported })
+  var later = Sentence { ..sentence, answers: answers_now(speech, saved, plain) }
+  minute = unreworded(speech, Context { ..saved, answers: later.answers })
+  if (plain.style, minute.style) != (:reported, :reported) { return later }
   for index, piece in minute.pieces {
     wording = wording_now(minute.pieces, index, plain.pieces, worded.pieces) else continue
-    corrections.retain(it => it.slot != piece.slot)
-    if wording != piece.text {
-      corrections.push(Correction { slot: piece.slot, instead_of: proposal(piece), wording })
+    if wording == piece.text {
+      untie(edit later.corrections, piece)
+    } else {
+      retie(edit later.corrections, piece, wording)
     }
   }
 
-  (context.answers, corrections)
+  later
 }
+
+pub fn bring_to_edition_4(edit record: Record) { upgrade_each(edit record, upgraded) }

@@ -1,6 +1,8 @@
 // Before edition 5, the apostrophe of '98 could open a quotation, which made one sentence of all
 // that it ran over, and later turns too. Such work is divided afresh, and each decision follows its
 // word. A word is found by how many characters come before it, not counting white space.
+import ../minutes/division { divided }
+import ../minutes/record { Record, Sentence, has_same_words }
 import ../reading/labels { cut_label }
 import ../reading/quotations { is_blank }
 import ../reading/tokens { text_of }
@@ -10,8 +12,6 @@ import ../reporting/corrections { Correction }
 import ../reporting/draft { Answers }
 import ../reporting/minuted { whole_sentence }
 import ../reporting/pieces { Slot }
-import ./division { divided }
-import ./record { Record, Sentence, has_same_words }
 
 // A letter in place of each year's first figure has it read as it used to be.
 fn as_read_before(spoken: Str) -> Text {

@@ -1,13 +1,17 @@
-// Edition 5 writes some words differently. A rewording holds only while the page would write what
-// it replaced, so an earlier one of such a word is tied to what the page writes now.
-import ../fillers/fates { hear, restored_in }
-import ../reading/words { Word, words_of }
+// Edition 5 writes "earlier" for some "ago"s, names the speaker after a title, reads short forms
+// anew, and restores the fillers that aren't safe. It also reads '98 as a year, which
+// edition_5_years.stet deals with.
+import ../fillers/fates { restored_in }
+import ../minutes/record { Record, Sentence }
 import ../reporting/context { Context }
-import ../reporting/corrections { Correction, proposal }
+import ../reporting/corrections { Correction, tied_to }
 import ../reporting/draft { Answers }
 import ../reporting/pieces { Piece, Slot }
-import ../reporting/report { report }
-import ./record { Sentence }
+import ../reporting/report { report_speech }
+import ../reporting/speech { Speech, speech_of }
+import ./decisions { unreworded, upgrade_each }
+import ./edition_5_years { divide_afresh, has_year }
+import ./saved_work { keeps_testimony }
 
 // A rewording of any other text had already lapsed, as one does when the hearing date changes.
 fn was_written_as(piece: Piece, text: Str) -> Bool {
@@ -33,14 +37,13 @@ fn piece_for(correction: Correction, pieces: [Piece]) -> Piece? {
     else pieces.first_where(it => it.change?.reason == :frame and it.text == correction.instead_of)
 }
 
-// A filler isn't put back where the clerk has dealt with the pause, by rewording its comma or by
+// A filler isn't restored where the clerk has dealt with the pause, by rewording its comma or by
 // taking out the word before it.
-fn fillers_kept_out(words: [Word], context: Context) -> List<Correction> {
-  (heard, pauses) = hear(words)
+fn fillers_kept_out(speech: Speech, saved: [Correction]) -> List<Correction> {
   var corrections = List<Correction>()
-  for before, filler in restored_in(pauses, heard) {
-    is_settled = context.corrections.any(it => {
-      word = words.get(it.slot.at) else return false
+  for before, filler in restored_in(speech.pauses, speech.heard) {
+    is_settled = saved.any(it => {
+      word = speech.spoken.get(it.slot.at) else return false
       is_beside = not it.slot.is_insertion and before <= word.at <= before + 1
       is_beside and (word.text == "," or it.wording.is_empty())
     })
@@ -55,15 +58,11 @@ fn fillers_kept_out(words: [Word], context: Context) -> List<Correction> {
   corrections
 }
 
-// Returns the sentence with the decisions that keep its minute as the clerk had it.
-pub fn with_decisions_kept(sentence: Sentence, saved: Context, had_year: Bool) -> Sentence {
-  if sentence.corrections.is_empty() { return sentence }
-
-  // A quoted sentence's decisions hold again if it's reported instead.
-  context = Context { ..saved, corrections: [], stage: :reported }
-  pieces = report(sentence.spoken, context).pieces
-  words = words_of(sentence.after_label())
-  is_read_anew = had_year or words.any(word => word.text is "'s" | "'d")
+fn upgraded(sentence: Sentence, saved: Context, had_year: Bool) -> Sentence? {
+  if sentence.corrections.is_empty() { return none }
+  speech = speech_of(sentence.spoken, saved.opens_line)
+  pieces = unreworded(speech, saved).pieces
+  is_read_anew = had_year or speech.spoken.any(word => word.text is "'s" | "'d")
   corrections = sentence.corrections.map(it => {
     piece = piece_for(it, pieces) else return it
 
@@ -72,18 +71,25 @@ pub fn with_decisions_kept(sentence: Sentence, saved: Context, had_year: Bool) -
     holds = was_written_as(piece, it.instead_of)
       or is_unnamed
       or (is_read_anew and may_be_read_anew(piece, it.instead_of, sentence.answers))
-    Correction {
-      ..it,
-      slot: piece.slot,
-      instead_of: if holds { proposal(piece) } else { it.instead_of },
-    }
+    if holds { tied_to(piece, it.wording) } else { Correction { ..it, slot: piece.slot } }
   })
 
   // Quoting it now would lose the clerk's wording.
-  is_unclear = report(sentence.spoken, saved).ground == :unclear_pause
+  is_unclear = report_speech(speech, saved).ground == :unclear_pause
   Sentence {
     ..sentence,
     stage: if is_unclear { :reported } else { sentence.stage },
-    corrections: corrections + fillers_kept_out(words, saved),
+    corrections: corrections + fillers_kept_out(speech, sentence.corrections),
   }
+}
+
+pub fn bring_to_edition_5(edit record: Record) {
+  claim keeps_testimony(old record, record) and record.hearing == old record.hearing
+
+  // Any other sentence has a year, or was cut from one that had.
+  unchanged = Set.of(record.sentences.map(it => it.spoken).filter(it => not has_year(it)))
+  if record.sentences.any(it => has_year(it.spoken)) { divide_afresh(edit record) }
+  upgrade_each(edit record, (sentence, context) => {
+    upgraded(sentence, context, not unchanged.has(sentence.spoken))
+  })
 }

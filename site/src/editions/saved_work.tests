@@ -1,15 +1,15 @@
 import test_tabs { css, open_blank_tab }
 import time { Date }
-import ../reading/words { words_of }
-import ../reporting/corrections { corrections_for }
+import ../minutes/cases { heard, paragraphs, unticked }
+import ../minutes/fair_copy { plain_text }
+import ../minutes/lines { lines_of, uncorrected_pieces }
+import ../minutes/turns { Turn }
+import ../reporting/corrections { Correction, corrections_for }
 import ../reporting/doubts { Meaning }
 import ../reporting/hearing { Hearing }
 import ../reporting/helpers { hearing_of }
+import ../reporting/minuted { whole_sentence }
 import ../reporting/pieces { Slot }
-import ./cases { heard, paragraphs, unticked }
-import ./fair_copy { plain_text }
-import ./lines { lines_of, uncorrected_pieces }
-import ./turns { Turn }
 
 with test_tabs
 
@@ -72,17 +72,6 @@ test "a saved rewording of a day gives way when the hearing date changes" {
   minutes = tab.texts(css(".paragraph"))[0]
   for part in ["had noticed that on 9 March 2027.", "that [last night?].", "that [last Friday?]."] {
     expect minutes.contains(part)
-  }
-}
-
-test "a rewording of what the page writes now is opened just as it was saved" {
-  for spoken in ["I saw this this morning.", "I said that last Friday.", "I am here on Friday."] {
-    for answer in [Meaning.past, Meaning.unchanged, Meaning.body] {
-      answers = Map.of(words_of(spoken), word => (word.at, answer))
-      pieces = report(spoken, Context { hearing: hearing_of(), answers }).pieces
-      saved = corrections_for(pieces, pieces.map(piece => "{piece.text} or so"))
-      expect carried_over(pieces, answers, saved) == saved
-    }
   }
 }
 

@@ -1,6 +1,6 @@
-// A decision is saved under its word's place in the sentence. Before edition 2 a label's words were
-// counted too, and a few words were taken apart differently. So earlier decisions have to be moved
-// to stay with their words.
+// Edition 2 doesn't count a label's words, and takes a few words apart differently. A decision is
+// saved under its word's place in the sentence, so it has to be moved to stay with its word.
+import ../minutes/record { Record, Sentence }
 import ../reading/contractions { is_acronym_with_s }
 import ../reading/labels { cut_label }
 import ../reading/tokens { tokens_of }
@@ -8,9 +8,9 @@ import ../reading/words { Word, words_of }
 import ../reporting/corrections { Correction }
 import ../reporting/draft { Answers }
 import ../reporting/frame { opening_of }
-import ../reporting/minuted { whole_sentence }
+import ../reporting/minuted { named_sign, whole_sentence }
 import ../reporting/pieces { Slot }
-import ./record { Sentence }
+import ./edition_1 { rewordings_in_edition_1 }
 
 // How many words this one was counted as. The three parts of "dunno" were one.
 fn earlier_count(word: Word) -> Int {
@@ -35,7 +35,7 @@ fn places_now(label: Str, words: [Word]) -> Map<Int, Int> {
   places
 }
 
-pub fn renumbered(sentence: Sentence) -> (Answers, List<Correction>) {
+fn renumbered(sentence: Sentence) -> (Answers, List<Correction>) {
   (label, said) = cut_label(sentence.spoken, sentence.starts_paragraph)
   words = words_of(said)
   places = places_now(label, words)
@@ -56,4 +56,24 @@ pub fn renumbered(sentence: Sentence) -> (Answers, List<Correction>) {
   }
 
   (answers, corrections)
+}
+
+pub fn bring_to_edition_2(edit record: Record) {
+  for index in 0..record.sentences.size {
+    if record.sentences[index].stage == :waiting { continue }
+    var (answers, corrections) = renumbered(record.sentences[index])
+
+    // Edition 0 converted this sentence as testimony, and never asked. But one that opens with the
+    // speaker's frame was left as minutes, so that isn't settled.
+    if record.edition == 0 { answers[whole_sentence] = :spoken }
+    if named_sign(record.sentences[index].spoken, record.hearing) == :unsure {
+      _ = answers.swap_remove(whole_sentence)
+    }
+
+    record.set_answers(index, answers)
+    record.correct(index, corrections)
+    if record.edition == 0 and not corrections.is_empty() {
+      record.correct(index, rewordings_in_edition_1(record.sentences[index], record.hearing))
+    }
+  }
 }
