@@ -27,22 +27,23 @@ pub type Fate =
   | restored   // The rules didn't hear it, but the minute has it as spoken, with both its commas.
   | converted  // The rules heard it, and treat it as any other words. So "you know" is a menu.
 
-// Several fillers in a row, which share one fate.
-data Run { filler: Filler, heard_as: HeardAs }
+// Several fillers in a row, which share one fate. `places` has their words and their commas.
+data Run { filler: Filler, places: List<Int>, is_opening: Bool, heard_as: HeardAs = :nothing }
 
 // A run in mid-sentence. The heard words from `start` up to `end` are in its place, and `unheard`
 // has the rest of it, with its commas. A run at either end is never restored, so it's no pause.
 pub data Pause { start: Int, end: Int, unheard: List<Word>, fate: Fate }
 
 // `rest` is the sentence with this run closed up.
-fn how_heard(run: Filler, spoken: [Word], rest: [Word]) -> HeardAs {
-  fillers = spoken[run.start..run.end]
-  at = rest.find_where(word => word.at >= run.end) else rest.size
-  if run.start == first_of(spoken) {
+fn how_heard(run: Run, spoken: [Word], rest: [Word]) -> HeardAs {
+  Filler { start, end } = run.filler
+  fillers = spoken[start..end]
+  at = rest.find_where(word => word.at >= end) else rest.size
+  if run.is_opening {
     return if may_be_meant_at_start(fillers, rest[at..]) { :words } else { :nothing }
   }
 
-  if spoken[run.end].text != "," or at == 0 or at == rest.size {
+  if spoken[end].text != "," or at == 0 or at == rest.size {
     return if may_be_meant_at_end(fillers, rest[..at]) { :words } else { :nothing }
   }
 
@@ -50,9 +51,8 @@ fn how_heard(run: Filler, spoken: [Word], rest: [Word]) -> HeardAs {
   if runs_straight_on(rest, at) { :nothing } else { :comma }
 }
 
-// The pause ends just before the heard word at `end`.
-fn fate_of(heard_as: HeardAs, heard: [Word], end: Int) -> Fate {
-  first = opening_of(heard).first
+// The sentence proper begins at the heard word `first`, and the pause ends just before `end`.
+fn fate_of(heard_as: HeardAs, heard: [Word], first: Int, end: Int) -> Fate {
   match heard_as {
     :words => :converted
     // One that follows an opening "Well," or "So," is as good as at the start.
@@ -65,8 +65,10 @@ fn fate_of(heard_as: HeardAs, heard: [Word], end: Int) -> Fate {
 
 fn first_of(words: [Word]) -> Int { first_spoken(words.map(word => word.kind)) }
 
+fn has_comma(words: [Word]) -> Bool { words.any(word => word.text == ",") }
+
 pub fn fillers_of(words: [Word]) -> List<Filler> {
-  if not words.any(word => word.text == ",") { return [] }
+  if not has_comma(words) { return [] }
   fillers_in(words.map(word => word.text), first_of(words))
 }
 
@@ -76,10 +78,12 @@ fn is_all_fillers(words: [Word], fillers: [Filler]) -> Bool {
 }
 
 // "Sort of" and "kind of" are hedges, which always survive.
-fn runs_in(words: [Word]) -> List<Filler> {
-  fillers = fillers_of(words)
+fn runs_in(words: [Word]) -> List<Run> {
+  if not has_comma(words) { return [] }
+  (texts, first) = (words.map(word => word.text), first_of(words))
+  fillers = fillers_in(texts, first)
   var runs = List<Filler>()
-  if fillers.is_empty() or is_all_fillers(words, fillers) { return runs }
+  if fillers.is_empty() or is_all_fillers(words, fillers) { return [] }
   for filler in fillers {
     if words[filler.start].is_protected() { continue }
     if edit runs.last() is some(run) and run.end + 1 == filler.start {
@@ -89,39 +93,41 @@ fn runs_in(words: [Word]) -> List<Filler> {
     }
   }
 
-  runs
+  runs.map(it => Run { filler: it, places: places_of(it, texts), is_opening: it.start == first })
 }
 
-// The places of its words and commas that the rules don't hear.
-fn Run.unheard(self, texts: [Text]) -> List<Int> {
+// The places of its words and commas that the rules don't hear. A comma that they do is its first.
+fn Run.unheard(self) -> [Int] {
   match @heard_as {
-    :nothing => places_of(@filler, texts)
-    :comma => places_of(@filler, texts)[1..].list()
+    :nothing => @places
+    :comma => @places[1..]
     :words => []
   }
 }
 
-fn unheard_in(runs: [Run], texts: [Text]) -> Set<Int> {
-  Set.of(runs.flat_map(run => run.unheard(texts)))
-}
-
-// Each run is judged with the later ones closed up, and the earlier ones as they were settled.
-fn settle_runs(edit runs: List<Run>, spoken: [Word], texts: [Text]) {
-  for index in 0..runs.size {
-    rest = without(spoken, unheard_in(runs, texts))
-    runs[index].heard_as = how_heard(runs[index].filler, spoken, rest)
+// Says how each run is heard, and returns the words that are left. Each is judged with the later
+// ones closed up, and the earlier ones as they were settled.
+fn settle_runs(edit runs: List<Run>, spoken: [Word]) -> List<Word> {
+  var unheard = Set.of(runs.flat_map(run => run.places))
+  for edit run in runs {
+    run.heard_as = how_heard(run, spoken, without(spoken, unheard))
+    for at in run.places {
+      if not run.unheard().has(at) { _ = unheard.swap_remove(at) }
+    }
   }
+
+  without(spoken, unheard)
 }
 
-fn pauses_in(runs: [Run], spoken: [Word], texts: [Text], heard: [Word]) -> List<Pause> {
-  first = first_of(spoken)
+fn pauses_in(runs: [Run], spoken: [Word], heard: [Word]) -> List<Pause> {
+  first = opening_of(heard).first
   runs.filter_map(run => {
     start = heard.partition_point(word => word.at < run.filler.start - 1)
     end = heard.partition_point(word => word.at <= run.filler.end)
-    is_at_edge = run.filler.start == first or texts[run.filler.end] != ","
+    is_at_edge = run.is_opening or spoken[run.filler.end].text != ","
     if is_at_edge or start == 0 or end == heard.size { return none }
-    unheard = run.unheard(texts).map(at => spoken[at])
-    Pause { start, end, unheard, fate: fate_of(run.heard_as, heard, end) }
+    unheard = run.unheard().map(at => spoken[at])
+    Pause { start, end, unheard, fate: fate_of(run.heard_as, heard, first, end) }
   })
 }
 
@@ -129,11 +135,9 @@ fn pauses_in(runs: [Run], spoken: [Word], texts: [Text], heard: [Word]) -> List<
 pub fn hear(spoken: [Word]) -> (List<Word>, List<Pause>) {
   claim keeps_evidence(result.0, spoken) and is_question(result.0) == is_question(spoken)
 
-  var runs = runs_in(spoken).map(filler => Run { filler, heard_as: :nothing })
+  var runs = runs_in(spoken)
   if runs.is_empty() { return (with_short_forms_settled(spoken), []) }
-  texts = spoken.map(word => word.text)
-  settle_runs(edit runs, spoken, texts)
-  var kept = without(spoken, unheard_in(runs, texts))
+  var kept = settle_runs(edit runs, spoken)
 
   // Only a question mark at the very end makes a question, so "Was it?, um." mustn't become one.
   if is_question(kept) != is_question(spoken) {
@@ -142,7 +146,7 @@ pub fn hear(spoken: [Word]) -> (List<Word>, List<Pause>) {
   }
 
   heard = with_short_forms_settled(kept)
-  pauses = pauses_in(runs, spoken, texts, heard)
+  pauses = pauses_in(runs, spoken, heard)
   (heard, pauses)
 }
 
