@@ -139,3 +139,29 @@ test "opening a file, or resetting a rewording, is a change that Escape keeps to
   tab.press("escape")
   expect tab.count(css("dialog")) == 1
 }
+
+test "the example in README.md runs as shown" {
+  tab = open_tab("/")
+  tab.click("New testimony")
+  tab.type("Testimony", "I wrote to you yesterday, and we will publish soon.")
+  tab.type("Speaker", "Ms Okafor")
+  tab.type("Pronouns", "she / her")
+  tab.type("Hearing date", "2027-03-03")
+  tab.type("Speaking for", "the Trust")
+  tab.type("Speaking to", "the Chair")
+  tab.click("Start")
+  tab.click("Convert next")
+  expect tab.texts(css(".minute"))
+    == ["Ms Okafor said that she had written to you on 2 March 2027, and we would publish soon."]
+  expect tab.texts(css(".minute .doubt.is-open")) == ["you", "we"]
+  for answer in ["the Chair", "the Trust"] {
+    tab.press("d")
+    tab.click(css(".reading span", text: answer))
+  }
+
+  tab.click("Fair copy")
+  expect tab.texts(css(".paragraph")) == [
+    "Ms Okafor said that she had written to the Chair on 2 March 2027, "
+      + "and the Trust would publish soon.",
+  ]
+}
